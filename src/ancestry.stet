@@ -1,0 +1,78 @@
+// Reads the job and its ancestors from /proc. Nothing else in the program looks at the machine.
+import io
+import unix
+import ./proc_files { Pid, Stat }
+
+// One process, as it was when it was read.
+pub data Reading { pid: Pid, stat: Stat, arguments: List<Text> }
+
+// The outermost ancestor comes first, and the job last.
+pub type Chain = List<Reading> where it.size > 0
+
+pub data Ancestry {
+  chain: Chain,
+  now: Duration,               // The time since boot, on the clock that start times use.
+  hidden_parent: Pid? = none,  // An ancestor above the chain that this user can't see.
+}
+
+pub type ReadError = not_running(Pid) | malformed(Pid, Text)
+
+ReadError is Shown {
+  fn text(self) -> Text {
+    match self {
+      :not_running(pid) => "process {pid} isn't running, or is hidden from this user"
+      :malformed(pid, file) => "/proc/{pid}/{file} isn't in the form that Linux writes"
+    }
+  }
+}
+
+pub fn read(job: Pid) -> Ancestry {
+  // A walk only has to be repeated when an ancestor has exited, and they can't do so forever.
+  loop {
+    if walk(job) is some(ancestry) { return ancestry }
+  }
+}
+
+// Returns none if an ancestor exited during the walk.
+fn walk(job: Pid) -> Ancestry? {
+  var child = read_process(job) else fail ReadError.not_running(job)
+  var below = List<Reading>(), hidden_parent: Pid? = none
+  while child.stat.parent is some(pid) {
+    parent = read_process(pid)
+
+    // If the child still has this parent afterward, the ID can't have gone to another process.
+    again = try read_stat(child.pid)
+    if again.started != child.stat.started or again.parent != pid { return none }
+
+    if parent is some(found) {
+      below.push(replace(edit child, found))
+    } else {
+      hidden_parent = pid
+      break
+    }
+  }
+
+  Ancestry { chain: [child] + below.reversed(), now: since_boot(), hidden_parent }
+}
+
+// Returns none if the process has exited or is hidden.
+fn read_process(pid: Pid) -> Reading? {
+  stat = try read_stat(pid)
+  if stat.has_exited { return none }
+
+  Reading { pid, stat, arguments: proc_files.parse_arguments(try read_file(pid, "cmdline")) }
+}
+
+fn read_stat(pid: Pid) -> Stat? {
+  proc_files.parse_stat(try read_file(pid, "stat")) else fail ReadError.malformed(pid, "stat")
+}
+
+fn read_file(pid: Pid, name: Str) -> List<u8>? {
+  io.read("/proc/{pid}/{name}") catch e {
+    // If the process exits between the open and the read, the error is ESRCH and not ENOENT.
+    if e.reason is :missing | :denied or not io.exists("/proc/{pid}/{name}") { return none }
+    fail e
+  }
+}
+
+fn since_boot() -> Duration { 1us * (unix.Process.read_clock(:since_boot) / 1000) }

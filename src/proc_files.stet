@@ -1,0 +1,39 @@
+// Parsers for the files in /proc/PID. Each returns none if the file isn't laid out as in proc(5).
+
+pub type Pid = Int where 0 < it <= 0x7fff_ffff, "has to be a process ID"
+
+// /proc counts in ticks of USER_HZ, which is 100 whatever the kernel's own tick rate is.
+pub const tick = 10ms
+
+pub data Stat {
+  name: Text,         // The kernel's name for the process, cut to 15 bytes.
+  parent: Pid?,       // This is none at the top of a PID namespace.
+  started: Duration,  // The time from boot to the fork.
+  has_exited: Bool,
+}
+
+pub fn parse_stat(contents: [u8]) -> Stat? {
+  // The name may hold spaces and parentheses, so the fields begin after the last ")".
+  (head, some(tail)) = contents.cut_last(')') else return none
+  (_, some(name)) = head.cut('(') else return none
+  fields = tail.words().list()
+  state = try fields.first()
+
+  Stat {
+    name: name.utf8_lossy(),
+    parent: Pid.of(try number(fields, 4)),
+    started: tick * (try number(fields, 22)),
+    // A process whose main thread has ended shows as a zombie while its other threads work on.
+    has_exited: (state == "Z" or state == "X") and (try number(fields, 20)) <= 1,
+  }
+}
+
+// Returns a field by its number in proc(5), where the first one after the name is number 3.
+fn number(fields: [[u8]], field_number: u8) -> Size? {
+  Size.of(try (try fields.get(Int(field_number) - 3)).to_int())
+}
+
+pub fn parse_arguments(contents: [u8]) -> List<Text> {
+  if contents.is_empty() { return [] }
+  (contents.strip_suffix("\0") else contents).split(0).map(word => word.utf8_lossy())
+}

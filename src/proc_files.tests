@@ -1,0 +1,26 @@
+fn stat_line(name: Str, state: Str = "S", threads: Int = 1) -> Text {
+  "2096 ({name}) {state} 1984 1980 1424 0 -1 4194304 103 0 0 0 150 25 7000 900 20 0 {threads} 0 5603 3133440\n"
+}
+
+test "stat gives the parent and the start" {
+  expect parse_stat(stat_line("cat"))
+    == Stat { name: "cat", parent: 1984, started: 56.03s, has_exited: false }
+}
+
+test "no name can shift stat's fields" (name: Text) {
+  for tricky in [name, "a) Z 1 ({name}\n"] {
+    stat = parse_stat(stat_line(tricky)) else panic("not parsed")
+    expect stat.name == tricky and stat.parent == 1984 and not stat.has_exited
+  }
+}
+
+test "a zombie has exited, unless it still has threads" {
+  expect parse_stat(stat_line("cat", "Z"))?.has_exited == true
+  expect parse_stat(stat_line("cat", "Z", threads: 3))?.has_exited == false
+}
+
+expect parse_stat(each("", "1 (cat", "1 (cat) S 0")) is none
+
+expect parse_arguments("") == []
+expect parse_arguments("sh\0\0a b\0") == ["sh", "", "a b"]
+expect parse_arguments("retitled: worker") == ["retitled: worker"]
