@@ -1,0 +1,37 @@
+// Signals, by their numbers on Linux.
+import unix { SignalKind }
+
+// 0 is allowed, as it is by kill(2), and sends nothing.
+pub type Signal = Int where 0 <= it <= 64
+
+pub const kill: Signal = 9
+pub const term: Signal = 15
+
+// Reads a number, or a name in either case, with or without "SIG".
+pub fn parse(text: Str) -> Signal? {
+  if text.parse_digits(10) is some(number) { return Signal.of(number) }
+
+  lower = text.lower_ascii()
+  plain = lower.trim_prefix("sig")
+  if plain == "rtmin" { return 34 }
+  if plain == "rtmax" { return 64 }
+  if plain.strip_prefix("rtmin+") is some(offset) { return 34 + (try real_time_offset(offset)) }
+  if plain.strip_prefix("rtmax-") is some(offset) { return 64 - (try real_time_offset(offset)) }
+  Signal.of((try SignalKind.from_name(plain)).number)
+}
+
+type RealTimeOffset = Int where 0 <= it <= 30
+
+fn real_time_offset(text: Str) -> RealTimeOffset? { RealTimeOffset.of(try text.parse_digits(10)) }
+
+pub fn name(signal: Signal) -> Text {
+  if signal >= 34 { return "RTMIN+{signal - 34}" }
+  kind = SignalKind.of_number(signal) else return "signal {signal}"
+  kind.name.upper_ascii()
+}
+
+expect parse(each("KILL", "SIGKILL", "sigkill", "9")) == kill
+expect parse(each("RTMIN+2", "SIGRTMAX-28")) == 36
+expect parse(each("", "65", "-9", "SIG", "NOPE", "RTMIN+31")) is none
+expect name(term) == "TERM"
+expect name(0) == "signal 0"
