@@ -1,4 +1,5 @@
 // Lengths of time, as wrappers take them and as the report shows them.
+import json { Json }
 
 // The longest Duration, about 36,000 years. Arithmetic on Durations stops there.
 pub const forever = 1us * (1 << 60)
@@ -12,6 +13,8 @@ pub table Unit | length: Duration {
   h            | 1h
   d            | 24h
 }
+
+Unit is Json
 
 // Reads "90", "1.5m", "1e3", "1h30m" or "inf". A number by itself is in `bare_unit`.
 pub fn parse(text: Str, bare_unit: Unit) -> Length? {

@@ -1,0 +1,127 @@
+// Works out which program a process is running, and what a wrapper's arguments set.
+import ./descriptions { Description, Role }
+
+pub data Invocation { program: Text, arguments: List<Text> }
+
+// A script shows in /proc as its interpreter, with the script's path among the arguments.
+table Interpreter | code_letters: Str | value_letters: Str {
+  sh              | "cs"              | "o"
+  ash             | "cs"              | "o"
+  dash            | "cs"              | "o"
+  ksh             | "cs"              | "o"
+  zsh             | "cs"              | "o"
+  bash            | "cs"              | "oO"
+  python          | "c"               | "WX"
+  perl            | "eE"              | "I"
+  ruby            | "e"               | "Ir"
+  node            | "ep"              | "r"
+  php             | "r"               | "cd"
+}
+
+// Returns the script that the process runs, or else its own program.
+pub fn invocation(words: [Text]) -> Invocation? {
+  first = try words.first()
+  at = script_position(file_name(first), words) else 0
+  Invocation { program: file_name(words[at]), arguments: words[at + 1..] }
+}
+
+fn file_name(path: Str) -> Str { path.cut_last('/').1 else path }
+
+fn script_position(program: Str, words: [Text]) -> Int? {
+  interpreter = try Interpreter.from_name(program.trim_chars(version_characters))
+  var at = 1
+  while words.get(at) is some(word) {
+    if not word.starts_with("-") { return at }
+
+    // An option that ends in such a letter, as `-euo` does, is followed by code or by a value.
+    if not word.starts_with("--") {
+      letter = word[word.size - 1]
+      if word == "-" or interpreter.code_letters.bytes.has(letter) { return none }
+      if interpreter.value_letters.bytes.has(letter) { at += 1 }
+    }
+
+    at += 1
+  }
+
+  none
+}
+
+const version_characters = ascii_set("0123456789.")
+
+// Why a wrapper's settings aren't known. Guessing could put a deadline in the wrong place.
+pub type Unreadable = unknown_option(Text) | no_value(Role) | bad_value(Role, Text)
+
+Unreadable is Shown {
+  fn text(self) -> Text {
+    match self {
+      :unknown_option(name) => "its option {name} isn't described"
+      :no_value(role) => "its {role.name} is missing"
+      :bad_value(role, value) => "its {role.name} can't be \"{value}\""
+    }
+  }
+}
+
+// Returns the text that each role was given, or its default. It reads as getopt_long does, and
+// stops at the wrapped command, whose options aren't the wrapper's.
+pub fn settings(description: Description, arguments: [Text]) -> Map<Role, Text> {
+  var given = Map<Role, Text>()
+  for role in Role.all {
+    if description.defaults.get(role.name) is some(value) { given[role] = value }
+  }
+
+  names = description.option_names()
+  var operand_count = 0, takes_options = true, awaited: Role? = none
+  for word in arguments {
+    if awaited.take() is some(role) {
+      given[role] = word
+    } else if takes_options and word == "--" {
+      takes_options = false
+    } else if takes_options and word.starts_with("-") and word != "-" {
+      awaited = read_option(names, word, edit given)
+    } else {
+      role = description.operands.get(operand_count) else break
+      given[role] = word
+      operand_count += 1
+    }
+  }
+
+  if awaited is some(role) { fail Unreadable.no_value(role) }
+  for role in description.operands[operand_count..] {
+    if role != :other and not given.has(role) { fail Unreadable.no_value(role) }
+  }
+
+  given
+}
+
+// Returns the option's role if its value is the next word.
+fn read_option(names: [(Text, Role)], word: Str, edit given: Map<Role, Text>) -> Role? {
+  (name, joined) = word.cut('=')
+  if name.size > 2 and option_role(names, name) is some(role) {
+    if role.takes_value and joined is none { return role }
+    given[role] = joined else ""
+    return none
+  }
+
+  if word.starts_with("--") { fail Unreadable.unknown_option(name) }
+
+  var rest = word[1..]
+  for letter in word[1..].chars {
+    role = option_role(names, "-{letter}") else fail Unreadable.unknown_option("-{letter}")
+    rest = rest[letter.utf8_size()..]
+    if role.takes_value and rest.is_empty() { return role }
+    given[role] = if role.takes_value { rest } else { "" }
+    if role.takes_value { break }
+  }
+
+  none
+}
+
+// A name with two dashes may be cut short, if that leaves no doubt about its role.
+fn option_role(names: [(Text, Role)], name: Str) -> Role? {
+  if names.first_where(each => each.0 == name) is some((_, role)) { return role }
+  if not name.starts_with("--") { return none }
+
+  longer = names.filter(each => each.0.starts_with(name))
+  (_, role) = try longer.first()
+  if longer.all(each => each.1 == role) { role } else { none }
+}
