@@ -2,15 +2,18 @@ import cli
 import io
 import system
 import ./ancestry
+import ./descriptions
 import ./proc_files { Pid }
-import ./report
+import ./report { Report }
+import ./wrappers
 
 // Shows which timeout or processor limit will strike a running job first.
 data Options {
-  pid: Pid,  // the working process, inside all of its wrappers
+  pid: Pid,                  // the working process, inside all of its wrappers
+  wrappers: List<cli.File>,  // a JSON file that describes wrappers; may be repeated
 }
 
-Options is cli.Cli { pid as "PID" }
+Options is cli.Cli { pid as "PID", wrappers as "-w --wrappers FILE" }
 
 fn report_error(exit_code: u8, message: Str) -> u8 {
   io.report(exit_code, "deadlines: {system.unquoted_line(message)}")
@@ -18,7 +21,17 @@ fn report_error(exit_code: u8, message: Str) -> u8 {
 
 fn main() -> u8 {
   options = cli.read<Options>("deadlines") catch e { return cli.report(e) }
+  var described = descriptions.built_in()
+  for file in options.wrappers {
+    contents = io.read(file.path()) catch e { return report_error(2, e.unquoted()) }
+    described += (descriptions.parse(contents) catch e {
+      return report_error(2, "{file.text()}: {e}")
+    })
+  }
+
   found = ancestry.read(options.pid) catch e { return report_error(2, "{e}") }
-  io.write_stdout(report.render(found)) catch e { return report_error(3, "output was lost: {e}") }
-  0
+  layers = wrappers.identify(found.chain, found.now, described)
+  findings = Report { layers, hidden_parent: found.hidden_parent }
+  io.write_stdout(findings.render()) catch e { return report_error(3, "output was lost: {e}") }
+  if findings.gaps().is_empty() { 0 } else { 1 }
 }

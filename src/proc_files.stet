@@ -5,11 +5,14 @@ pub type Pid = Int where 0 < it <= 0x7fff_ffff, "has to be a process ID"
 // /proc counts in ticks of USER_HZ, which is 100 whatever the kernel's own tick rate is.
 pub const tick = 10ms
 
+const forked_without_exec = 0x40  // PF_FORKNOEXEC
+
 pub data Stat {
   name: Text,         // The kernel's name for the process, cut to 15 bytes.
   parent: Pid?,       // This is none at the top of a PID namespace.
   started: Duration,  // The time from boot to the fork.
   has_exited: Bool,
+  is_fork: Bool,  // It hasn't run a program since it was forked.
 }
 
 pub fn parse_stat(contents: [u8]) -> Stat? {
@@ -25,6 +28,7 @@ pub fn parse_stat(contents: [u8]) -> Stat? {
     started: tick * (try number(fields, 22)),
     // A process whose main thread has ended shows as a zombie while its other threads work on.
     has_exited: (state == "Z" or state == "X") and (try number(fields, 20)) <= 1,
+    is_fork: ((try number(fields, 9)) & forked_without_exec) != 0,
   }
 }
 

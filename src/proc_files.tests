@@ -4,7 +4,8 @@ fn stat_line(name: Str, state: Str = "S", threads: Int = 1) -> Text {
 
 test "stat gives the parent and the start" {
   expect parse_stat(stat_line("cat"))
-    == Stat { name: "cat", parent: 1984, started: 56.03s, has_exited: false }
+    == Stat { name: "cat", parent: 1984, started: 56.03s, has_exited: false, is_fork: false }
+  expect parse_stat(stat_line("sh").replace("4194304", "4194368"))?.is_fork == true
 }
 
 test "no name can shift stat's fields" (name: Text) {

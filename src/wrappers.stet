@@ -1,0 +1,80 @@
+// Matches each process in the chain with its description, and reads what it has been told to do.
+import ./ancestry { Reading }
+import ./command_lines { Unreadable }
+import ./descriptions { Description, Role }
+import ./durations { Length }
+import ./proc_files { Pid }
+import ./signals { Signal }
+
+// One process in the chain. A process that isn't a wrapper has no deadlines.
+pub data Layer {
+  pid: Pid,
+  program: Text,
+  age: Duration,
+  wrapper: Wrapper = Wrapper {},
+  unreadable: Unreadable? = none,
+}
+
+pub data Wrapper {
+  timeout: Length? = none,  // The time from the wrapper's start until it sends `signal`.
+  signal: Signal = signals.term,
+  kill_after: Length? = none,  // The time from that signal until KILL.
+  kill_at: Length? = none,     // The time from the wrapper's start until KILL.
+}
+
+// If two descriptions name the same program, the later one is used.
+pub fn identify(chain: [Reading], now: Duration, described: [Description]) -> List<Layer> {
+  var layers = List<Layer>()
+  for depth, process in chain {
+    invocation = command_lines.invocation(process.arguments)
+    program = invocation?.program else process.stat.name
+    var layer = Layer { pid: process.pid, program, age: now - process.stat.started }
+
+    is_subshell = depth > 0 and is_copy_of(process, chain[depth - 1])
+    description = described.last_where(each => each.program == program)
+    if not is_subshell and invocation is some(call) and description is some(found) {
+      layer.wrapper = read(found, call.arguments) catch reason {
+        layer.unreadable = reason
+        Wrapper {}
+      }
+    }
+
+    layers.push(layer)
+  }
+
+  layers
+}
+
+// A script's subshell has the script's arguments and a later start, but no deadline of its own.
+fn is_copy_of(process: Reading, parent: Reading) -> Bool {
+  process.stat.is_fork and process.arguments == parent.arguments
+}
+
+// A wrapper's settings, while they're still text.
+data Settings { description: read Description, given: Map<Role, Text> }
+
+pub fn read(description: Description, arguments: [Text]) -> Wrapper {
+  settings = Settings { description, given: command_lines.settings(description, arguments) }
+  Wrapper {
+    timeout: settings.deadline(:timeout),
+    signal: settings.value(:signal, signals.parse) else signals.term,
+    kill_after: settings.deadline(:kill_after),
+    kill_at: settings.deadline(:kill_at),
+  }
+}
+
+// Returns none if the role wasn't given, and fails if its text can't be parsed.
+fn Settings.value<T>(self, role: Role, parse: fn(Str) -> T?) -> T? {
+  text = try @given.get(role)
+  parse(text) else fail Unreadable.bad_value(role, text)
+}
+
+fn Settings.length(self, role: Role) -> Length? {
+  @value(role, text => durations.parse(text, @description.unit(role)))
+}
+
+fn Settings.deadline(self, role: Role) -> Length? {
+  length = try @length(role)
+  is_off = length == durations.forever or (length == 0s and @description.zero_disables)
+  if is_off { none } else { length }
+}

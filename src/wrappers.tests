@@ -1,0 +1,41 @@
+import ./proc_files { Stat }
+
+fn split(line: Str) -> List<Text> { line.words().map(word => "{word}") }
+
+fn timeout(line: Str) -> Wrapper { read(descriptions.built_in()[0], split(line)) }
+
+test "GNU timeout's settings" {
+  expect timeout("-s INT -k 30 10m job") == Wrapper { timeout: 10m, signal: 2, kill_after: 30s }
+  expect timeout(each("-k 0 0 job", "inf job")) == Wrapper {}
+  expect timeout("soon job") fails :bad_value(:timeout, "soon")
+  expect timeout("-s LOUD 5 job") fails :bad_value(:signal, "LOUD")
+}
+
+test "a description sets the units, and what zero means" {
+  guard = Description {
+    program: "guard",
+    operands: [:timeout, :kill_after],
+    units: Map.of_pairs([("timeout", durations.Unit.m)]),
+  }
+
+  expect read(guard, split("2 0 job")) == Wrapper { timeout: 2m, kill_after: 0s }
+}
+
+fn reading(line: Str, is_fork: Bool) -> Reading {
+  stat = Stat { name: "name", parent: 1, started: 0s, has_exited: false, is_fork }
+  Reading { pid: 2, stat, arguments: split(line) }
+}
+
+test "a wrapper's subshell isn't a second wrapper" {
+  is_fork = each(false, true)
+  chain = [reading("sh timeout 5 job", true), reading("sh timeout 5 job", is_fork)]
+  layers = identify(chain, 1s, descriptions.built_in())
+  expect layers[0].wrapper.timeout == 5s
+  expect (layers[1].wrapper.timeout is none) == is_fork
+}
+
+test "a later description replaces an earlier one" {
+  own = Description { program: "timeout", operands: [:kill_at] }
+  layers = identify([reading("timeout 5 job", false)], 1s, descriptions.built_in() + [own])
+  expect layers[0].wrapper == Wrapper { kill_at: 5s }
+}
