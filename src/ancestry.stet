@@ -2,9 +2,10 @@
 import io
 import unix
 import ./proc_files { Pid, Stat }
+import ./signals { Handling }
 
 // One process, as it was when it was read.
-pub data Reading { pid: Pid, stat: Stat, arguments: List<Text> }
+pub data Reading { pid: Pid, stat: Stat, arguments: List<Text>, handling: Handling = Handling {} }
 
 // The outermost ancestor comes first, and the job last.
 pub type Chain = List<Reading> where it.size > 0
@@ -60,11 +61,18 @@ fn read_process(pid: Pid) -> Reading? {
   stat = try read_stat(pid)
   if stat.has_exited { return none }
 
-  Reading { pid, stat, arguments: proc_files.parse_arguments(try read_file(pid, "cmdline")) }
+  Reading {
+    pid,
+    stat,
+    arguments: proc_files.parse_arguments(try read_file(pid, "cmdline")),
+    handling: try parse_file(pid, "status", proc_files.parse_handling),
+  }
 }
 
-fn read_stat(pid: Pid) -> Stat? {
-  proc_files.parse_stat(try read_file(pid, "stat")) else fail ReadError.malformed(pid, "stat")
+fn read_stat(pid: Pid) -> Stat? { parse_file(pid, "stat", proc_files.parse_stat) }
+
+fn parse_file<T: Owned>(pid: Pid, name: Str, parse: fn([u8]) -> T?) -> T? {
+  parse(try read_file(pid, name)) else fail ReadError.malformed(pid, name)
 }
 
 fn read_file(pid: Pid, name: Str) -> List<u8>? {

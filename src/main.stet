@@ -31,7 +31,7 @@ fn main() -> u8 {
 
   found = ancestry.read(options.pid) catch e { return report_error(2, "{e}") }
   layers = wrappers.identify(found.chain, found.now, described)
-  findings = Report { layers, hidden_parent: found.hidden_parent }
+  findings = Report(layers, found.hidden_parent)
   io.write_stdout(findings.render()) catch e { return report_error(3, "output was lost: {e}") }
   if findings.gaps().is_empty() { 0 } else { 1 }
 }

@@ -1,26 +1,33 @@
 // These tests run the real main on a simulated machine, with a made-up /proc.
-import tasks
 import unix
 import server/scenarios { CommandResult, run_command, write_file }
 
-data FakeProcess { pid: Int, parent: Int, command: Text, age: Duration = 0s }
+data FakeProcess { pid: Int, parent: Int, command: Text, age: Duration = 0s, caught: u64 = 0 }
 
-// Returns the made-up machine's time since boot. The tests begin once it has been up for a day.
-fn uptime() -> Duration { 1us * (unix.Process.read_clock(:since_boot) / 1000) }
+const uptime = 24h
+
+// Simulated file calls take time, so this pins the clock, to keep the reports exact.
+fn deadlines(arguments: Str) -> CommandResult {
+  unix.Process.read_clock.answer_next(uptime.micros() * 1000)
+  run_command(arguments)
+}
 
 fn FakeProcess.install(self) {
   name = @command.cut(' ').0
-  started = (uptime() - @age) / 10ms
+  started = (uptime - @age) / 10ms
   write_file(
     "/proc/{@pid}/stat",
     "{@pid} ({name}) S {@parent} 1 1 0 -1 0 0 0 0 0 0 0 0 0 20 0 1 0 {started} 0\n",
   )
   write_file("/proc/{@pid}/cmdline", @command.replace(" ", "\0") + "\0")
+  write_file(
+    "/proc/{@pid}/status",
+    "SigBlk:\t{0.hex(16)}\nSigIgn:\t{0.hex(16)}\nSigCgt:\t{@caught.hex(16)}\n",
+  )
 }
 
 fn with_processes(processes: [FakeProcess], scene: fn()) {
   scenarios.run(main, autostart: false, () => {
-    _ = tasks.sleep(24h)
     FakeProcess { pid: 1, parent: 0, command: "init", age: 24h }.install()
     for process in processes { process.install() }
     scene()
@@ -49,7 +56,7 @@ test "each ancestor is read by its description" with scenarios {
     nested([("timeout -k 30 10m x", 90s), ("/bin/sh ./guard --hard 80 x", 5s), ("report", 5s)])
   with_processes(chain, () => {
     write_file("w.json", `[{"program": "guard", "options": {"--hard": "kill_at"}}]`)
-    result = run_command("30 -w w.json")
+    result = deadlines("30 -w w.json")
     expect result.exit_code == 0
     expect section(result, "Processes") == """
       PID  Program  Age     Read as
@@ -64,7 +71,7 @@ test "each ancestor is read by its description" with scenarios {
 test "a report that may be missing a deadline says so" with scenarios {
   chain = nested([("hidden", 9s), ("timeout --new\u{1b} 60 x", 5s), ("report", 5s)])
   with_processes(chain[1..], () => {
-    result = run_command("30")
+    result = deadlines("30")
     expect result.exit_code == 1
     expect section(result, "Incomplete") == """
       process 10 and those above it are hidden
@@ -99,5 +106,40 @@ test "a process that can't be read gets no report" with scenarios {
     }
 
     expect run_command("0").exit_code == 2
+  })
+}
+
+const term_bit: u64 = 1 << 14
+
+test "the timeline, and the time left for a job with and without a handler" with scenarios {
+  var chain = nested([("timeout -k 30 10m x", 9m), ("timeout -s KILL 5m x", 1m), ("report", 1m)])
+  with_processes(chain, () => {
+    expect section(deadlines("30"), "Job report (30)") == """
+      First to strike:   TERM from timeout (10), in 1m
+      Time really left:  1m, until TERM from timeout (10), which the job doesn't handle
+      """
+
+    FakeProcess { ..chain[2], caught: term_bit }.install()
+    result = deadlines("30")
+    expect section(result, "Job").ends_with("left:  1m 30s, until KILL from timeout (10)")
+    expect section(result, "Timeline") == """
+      When       Kind         What                    Effect
+      in 1m      warning      TERM from timeout (10)  the job catches it
+      in 1m 30s  forced stop  KILL from timeout (10)  ends the job
+      in 4m      forced stop  KILL from timeout (20)  ends the job
+      """
+  })
+}
+
+test "a job with no limits, and one whose forced stop is overdue" with scenarios {
+  with_processes(nested([("timeout -k 5 10 x", 20s), ("report", 20s)]), () => {
+    expect section(deadlines("1"), "Job") == """
+      First to strike:   nothing
+      Time really left:  no limit was found that would end the job
+      """
+    expect section(deadlines("20"), "Job") == """
+      First to strike:   KILL from timeout (10), 5s ago
+      Time really left:  none, since KILL from timeout (10) is overdue
+      """
   })
 }

@@ -1,4 +1,6 @@
 // Parsers for the files in /proc/PID. Each returns none if the file isn't laid out as in proc(5).
+import codec
+import ./signals { Handling }
 
 pub type Pid = Int where 0 < it <= 0x7fff_ffff, "has to be a process ID"
 
@@ -40,4 +42,21 @@ fn number(fields: [[u8]], field_number: u8) -> Size? {
 pub fn parse_arguments(contents: [u8]) -> List<Text> {
   if contents.is_empty() { return [] }
   (contents.strip_suffix("\0") else contents).split(0).map(word => word.utf8_lossy())
+}
+
+pub fn parse_handling(status: [u8]) -> Handling? {
+  Handling {
+    caught: try signal_mask(status, "SigCgt:"),
+    ignored: try signal_mask(status, "SigIgn:"),
+    blocked: try signal_mask(status, "SigBlk:"),
+  }
+}
+
+fn signal_mask(status: [u8], label: Str) -> u64? {
+  (try codec.from_hex((try line_after(status, label)).trim())).be64(0)
+}
+
+// Returns the rest of the line that begins with `label`.
+fn line_after(contents: [u8], label: Str) -> [u8]? {
+  (try contents.split('\n').first_where(line => line.starts_with(label))).strip_prefix(label)
 }

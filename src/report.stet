@@ -3,13 +3,24 @@ import printf
 import unicode
 import ./durations { show }
 import ./proc_files { Pid }
-import ./signals
+import ./signals { Reaction }
+import ./timeline { Event }
 import ./wrappers { Layer }
 
-pub data Report {
+pub type Report {
   layers: List<Layer>,  // The outermost comes first, and the job last.
   hidden_parent: Pid?,
+  events: List<Event>,
 }
+
+pub fn Report.new(take layers: List<Layer>, hidden_parent: Pid?) -> Report {
+  require not layers.is_empty()
+
+  events = timeline.build(layers)
+  Report { layers, hidden_parent, events }
+}
+
+fn Report.job(self) -> read Layer { @layers[@layers.size - 1] }
 
 // Returns the reasons why there may be deadlines that the report doesn't have.
 pub fn Report.gaps(self) -> List<Text> {
@@ -25,9 +36,66 @@ pub fn Report.gaps(self) -> List<Text> {
 pub fn Report.render(self) -> Text {
   sections = [
     list_section("Incomplete: there may be less time than this shows", @gaps()),
+    @summary(),
+    @timeline(),
     @processes(),
   ]
   sections.filter(section => not section.is_empty()).join("\n")
+}
+
+fn Report.summary(self) -> Text {
+  first = if timeline.first_to_strike(@events) is some(event) {
+    "{@describe(event)}, {when(event)}"
+  } else {
+    "nothing"
+  }
+
+  left = if timeline.end_of_job(@events, @job()) is some(end) {
+    @time_until(end)
+  } else {
+    "no limit was found that would end the job"
+  }
+
+  list_section("Job {label(@job())}", ["First to strike:   {first}", "Time really left:  {left}"])
+}
+
+fn Report.time_until(self, end: Event) -> Text {
+  if end.at < 0s { return "none, since {@describe(end)} is overdue" }
+
+  reason = if end.is_forced() { "" } else { ", which the job doesn't handle" }
+  "{show(end.at)}, until {@describe(end)}{reason}"
+}
+
+fn Report.timeline(self) -> Text {
+  rows = @events.map(event => row([
+    when(event),
+    if event.is_forced() { "forced stop" } else { "warning" },
+    @describe(event),
+    @effect(event),
+  ]))
+  table_section("Timeline", ["When", "Kind", "What", "Effect"], rows)
+}
+
+fn Report.describe(self, event: Event) -> Text {
+  "{signals.name(event.signal)} from {label(@layers[event.depth])}"
+}
+
+fn Report.effect(self, event: Event) -> Text {
+  if not event.is_pending() { return "past" }
+  if event.at < 0s { return "overdue" }
+  reaction_text(@job().handling.reaction(event.signal))
+}
+
+table reaction_text(reaction: Reaction) -> Str {
+  :ends    => "ends the job"
+  :catches => "the job catches it"
+  :ignores => "the job ignores it"
+  :blocks  => "the job blocks it"
+  :pauses  => "pauses the job"
+}
+
+fn when(event: Event) -> Text {
+  if event.at < 0s { "{show(event.at)} ago" } else { "in {show(event.at)}" }
 }
 
 // Other arguments aren't shown, since they may hold secrets.

@@ -30,6 +30,35 @@ pub fn name(signal: Signal) -> Text {
   kind.name.upper_ascii()
 }
 
+// The signals that a process has made arrangements for, with bit n - 1 standing for signal n.
+pub data Handling { caught: u64 = 0, ignored: u64 = 0, blocked: u64 = 0 }
+
+pub type Reaction = ends | catches | ignores | blocks | pauses
+
+pub fn Handling.reaction(self, signal: Signal) -> Reaction {
+  claim if signal == kill { result == :ends }
+
+  if signal == 0 { return :ignores }
+  if signal == kill { return :ends }
+
+  bit = u64(1) << (signal - 1)
+  if (@ignored & bit) != 0 { return :ignores }
+  if (@caught & bit) != 0 { return :catches }
+  if (@blocked & bit) != 0 { return :blocks }
+
+  match SignalKind.of_number(signal) {
+    some(:chld | :cont | :urg | :winch) => :ignores
+    some(:stop | :tstp | :ttin | :ttou) => :pauses
+    else => :ends
+  }
+}
+
+expect Handling {}.reaction(each(term, 2, 24, 64)) == :ends
+expect Handling {}.reaction(each(0, 28)) == :ignores
+expect Handling {}.reaction(19) == :pauses
+expect Handling { caught: 0x4000 }.reaction(term) == :catches
+expect Handling { caught: 0x4000 }.reaction(each(14, 16)) == :ends
+
 expect parse(each("KILL", "SIGKILL", "sigkill", "9")) == kill
 expect parse(each("RTMIN+2", "SIGRTMAX-28")) == 36
 expect parse(each("", "65", "-9", "SIG", "NOPE", "RTMIN+31")) is none

@@ -4,13 +4,14 @@ import ./command_lines { Unreadable }
 import ./descriptions { Description, Role }
 import ./durations { Length }
 import ./proc_files { Pid }
-import ./signals { Signal }
+import ./signals { Handling, Signal }
 
 // One process in the chain. A process that isn't a wrapper has no deadlines.
 pub data Layer {
   pid: Pid,
   program: Text,
   age: Duration,
+  handling: Handling = Handling {},
   wrapper: Wrapper = Wrapper {},
   unreadable: Unreadable? = none,
 }
@@ -28,7 +29,12 @@ pub fn identify(chain: [Reading], now: Duration, described: [Description]) -> Li
   for depth, process in chain {
     invocation = command_lines.invocation(process.arguments)
     program = invocation?.program else process.stat.name
-    var layer = Layer { pid: process.pid, program, age: now - process.stat.started }
+    var layer = Layer {
+      pid: process.pid,
+      program,
+      age: now - process.stat.started,
+      handling: process.handling,
+    }
 
     is_subshell = depth > 0 and is_copy_of(process, chain[depth - 1])
     description = described.last_where(each => each.program == program)

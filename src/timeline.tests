@@ -1,0 +1,39 @@
+import ./signals { Handling }
+import ./wrappers { Wrapper }
+
+fn layer(age: Duration, wrapper: Wrapper = Wrapper {}) -> Layer {
+  Layer { pid: 2, program: "p", age, wrapper }
+}
+
+fn outline(events: [Event]) -> List<Text> {
+  events.map(event => "{event.at} {signals.name(event.signal)} {event.depth}")
+}
+
+test "each clock runs from its own start, so a longer timeout can strike first" {
+  outer = layer(90s, Wrapper { timeout: 100s, kill_after: 15s })
+  inner = layer(1s, Wrapper { timeout: 21s, kill_at: 60s })
+  expect outline(build([outer, inner])) == ["10s TERM 0", "20s TERM 1", "25s KILL 0", "59s KILL 1"]
+}
+
+test "at a tie, a forced stop comes first, and a KILL has no cleanup period" {
+  outer = layer(0s, Wrapper { timeout: 5s })
+  inner = layer(0s, Wrapper { timeout: 5s, signal: signals.kill, kill_after: 1s })
+  expect outline(build([outer, inner])) == ["5s KILL 1", "5s TERM 0"]
+}
+
+test "a warning ends a job that doesn't handle it" {
+  events = build([layer(0s, Wrapper { timeout: 5s, kill_after: 3s })])
+  expect end_of_job(events, layer(0s))?.at == 5s
+
+  term = u64(1) << 14
+  handling = each(Handling { caught: term }, Handling { ignored: term }, Handling { blocked: term })
+  expect end_of_job(events, Layer { ..layer(0s), handling })?.at == 8s
+}
+
+test "a past warning has been survived, but a past forced stop is overdue" {
+  wrapper = Wrapper { timeout: 5s, kill_after: 3s }
+  age = each(6s, 60s)
+  events = build([layer(age, wrapper)])
+  expect first_to_strike(events)?.at == 8s - age
+  expect end_of_job(events, layer(0s))?.at == 8s - age
+}
