@@ -1,11 +1,20 @@
 // Reads the job and its ancestors from /proc. Nothing else in the program looks at the machine.
 import io
+import tasks
 import unix
+import ./durations { Length }
 import ./proc_files { Pid, Stat }
+import ./processor { Rate, Usage }
 import ./signals { Handling }
 
 // One process, as it was when it was read.
-pub data Reading { pid: Pid, stat: Stat, arguments: List<Text>, handling: Handling = Handling {} }
+pub data Reading {
+  pid: Pid,
+  stat: Stat,
+  arguments: List<Text>,
+  handling: Handling = Handling {},
+  usage: Usage = Usage {},
+}
 
 // The outermost ancestor comes first, and the job last.
 pub type Chain = List<Reading> where it.size > 0
@@ -27,7 +36,33 @@ ReadError is Shown {
   }
 }
 
-pub fn read(job: Pid) -> Ancestry {
+// If any process has a processor limit, this reads the chain twice, `sample` apart, for the rates.
+pub fn read(job: Pid, sample: Duration) -> Ancestry {
+  before = snapshot(job)
+  if not before.chain.any(process => process.usage.limits.is_limited()) { return before }
+
+  _ = tasks.sleep(sample)
+  var after = snapshot(job)
+  if not after.job().is_same_process(before.job()) { fail ReadError.not_running(job) }
+
+  over = after.now - before.now
+  for edit process in after.chain {
+    earlier = before.chain.first_where(each => each.is_same_process(process)) else continue
+    used = Length.of(process.stat.used - earlier.stat.used) else panic("processor time never falls")
+    process.usage.rate = Rate { used, over }
+  }
+
+  after
+}
+
+fn Ancestry.job(self) -> read Reading { @chain[@chain.size - 1] }
+
+// An ID alone isn't enough, since it can be used again.
+fn Reading.is_same_process(self, other: Reading) -> Bool {
+  @pid == other.pid and @stat.started == other.stat.started
+}
+
+fn snapshot(job: Pid) -> Ancestry {
   // A walk only has to be repeated when an ancestor has exited, and they can't do so forever.
   loop {
     if walk(job) is some(ancestry) { return ancestry }
@@ -66,6 +101,10 @@ fn read_process(pid: Pid) -> Reading? {
     stat,
     arguments: proc_files.parse_arguments(try read_file(pid, "cmdline")),
     handling: try parse_file(pid, "status", proc_files.parse_handling),
+    usage: Usage {
+      limits: try parse_file(pid, "limits", proc_files.parse_limits),
+      used: stat.used,
+    },
   }
 }
 

@@ -11,7 +11,10 @@ import ./wrappers
 data Options {
   pid: Pid,                  // the working process, inside all of its wrappers
   wrappers: List<cli.File>,  // a JSON file that describes wrappers; may be repeated
+  sample: Sample = 1s,       // how long to measure processor use for
 }
+
+type Sample = Duration where it > 0s, "has to be more than zero"
 
 Options is cli.Cli { pid as "PID", wrappers as "-w --wrappers FILE" }
 
@@ -29,7 +32,7 @@ fn main() -> u8 {
     })
   }
 
-  found = ancestry.read(options.pid) catch e { return report_error(2, "{e}") }
+  found = ancestry.read(options.pid, options.sample) catch e { return report_error(2, "{e}") }
   layers = wrappers.identify(found.chain, found.now, described)
   findings = Report(layers, found.hidden_parent)
   io.write_stdout(findings.render()) catch e { return report_error(3, "output was lost: {e}") }

@@ -1,8 +1,17 @@
 // These tests run the real main on a simulated machine, with a made-up /proc.
+import tasks
 import unix
 import server/scenarios { CommandResult, run_command, write_file }
 
-data FakeProcess { pid: Int, parent: Int, command: Text, age: Duration = 0s, caught: u64 = 0 }
+data FakeProcess {
+  pid: Int,
+  parent: Int,
+  command: Text,
+  age: Duration = 0s,
+  caught: u64 = 0,
+  used: Duration = 0s,
+  limits: Text = "unlimited unlimited",
+}
 
 const uptime = 24h
 
@@ -17,8 +26,9 @@ fn FakeProcess.install(self) {
   started = (uptime - @age) / 10ms
   write_file(
     "/proc/{@pid}/stat",
-    "{@pid} ({name}) S {@parent} 1 1 0 -1 0 0 0 0 0 0 0 0 0 20 0 1 0 {started} 0\n",
+    "{@pid} ({name}) S {@parent} 1 1 0 -1 0 0 0 0 0 {@used / 10ms} 0 9000 0 20 0 1 0 {started} 0\n",
   )
+  write_file("/proc/{@pid}/limits", "Max cpu time {@limits} seconds\n")
   write_file("/proc/{@pid}/cmdline", @command.replace(" ", "\0") + "\0")
   write_file(
     "/proc/{@pid}/status",
@@ -123,10 +133,10 @@ test "the timeline, and the time left for a job with and without a handler" with
     result = deadlines("30")
     expect section(result, "Job").ends_with("left:  1m 30s, until KILL from timeout (10)")
     expect section(result, "Timeline") == """
-      When       Kind         What                    Effect
-      in 1m      warning      TERM from timeout (10)  the job catches it
-      in 1m 30s  forced stop  KILL from timeout (10)  ends the job
-      in 4m      forced stop  KILL from timeout (20)  ends the job
+      When       Kind         Basis  What                    Effect
+      in 1m      warning      fixed  TERM from timeout (10)  the job catches it
+      in 1m 30s  forced stop  fixed  KILL from timeout (10)  ends the job
+      in 4m      forced stop  fixed  KILL from timeout (20)  ends the job
       """
   })
 }
@@ -135,11 +145,73 @@ test "a job with no limits, and one whose forced stop is overdue" with scenarios
   with_processes(nested([("timeout -k 5 10 x", 20s), ("report", 20s)]), () => {
     expect section(deadlines("1"), "Job") == """
       First to strike:   nothing
-      Time really left:  no limit was found that would end the job
+      Time really left:  nothing was found that would end the job
       """
     expect section(deadlines("20"), "Job") == """
       First to strike:   KILL from timeout (10), 5s ago
       Time really left:  none, since KILL from timeout (10) is overdue
       """
+  })
+}
+
+// Runs the tool on process 30, and changes some processes halfway through its sample of 2s.
+fn sample_while(changed: [FakeProcess]) -> CommandResult {
+  unix.Process.read_clock.answer_next((uptime - 2s).micros() * 1000)
+  (result, _) = tasks.all(
+    () => deadlines("30 --sample 2s"),
+    () => {
+      _ = tasks.sleep(1s)
+      for process in changed { process.install() }
+    },
+  )
+  result
+}
+
+fn limited_chain() -> List<FakeProcess> {
+  var chain = nested([("timeout -k 30 10m x", 5m), ("sh", 4m), ("report", 4m)])
+  chain[1].limits = "100 110"
+  chain[2] = FakeProcess { ..chain[2], limits: "100 110", used: 79s }
+  chain
+}
+
+test "processor limits are estimated from the measured rate" with scenarios {
+  chain = limited_chain()
+  with_processes(chain, () => {
+    result = sample_while([FakeProcess { ..chain[2], used: 80s }])
+    expect section(result, "Job") == """
+      First to strike:   XCPU at the processor limit of report (30), in about 40s
+      Time really left:  about 40s, until XCPU at the processor limit of report (30), which the job doesn't handle
+      By fixed deadline: 5m, until TERM from timeout (10), which the job doesn't handle
+      """
+    expect section(result, "Timeline") == """
+      When          Kind         Basis     What                                        Effect
+      in about 40s  warning      estimate  XCPU at the processor limit of report (30)  ends the job
+      in about 1m   forced stop  estimate  KILL at the processor limit of report (30)  ends the job
+      in 5m         warning      fixed     TERM from timeout (10)                      ends the job
+      in 5m 30s     forced stop  fixed     KILL from timeout (10)                      ends the job
+      """
+    expect section(result, "Processor limits") == """
+      Process      Used    Soft    Hard    Rate
+      sh (20)      0s      1m 40s  1m 50s  idle for 2s, so no estimate
+      report (30)  1m 20s  1m 40s  1m 50s  50.0% of a core over 2s
+      """
+  })
+}
+
+test "a job whose ID is reused during the sample gets no report" with scenarios {
+  chain = limited_chain()
+  with_processes(chain, () => {
+    expect sample_while([FakeProcess { ..chain[2], age: 1s, used: 0s }]) == CommandResult {
+      exit_code: 2,
+      stderr: "deadlines: process 30 isn't running, or is hidden from this user\n",
+    }
+  })
+}
+
+test "a job that's orphaned during the sample has lost its wrappers" with scenarios {
+  chain = limited_chain()
+  with_processes(chain, () => {
+    result = sample_while([FakeProcess { ..chain[2], parent: 1 }])
+    expect result.exit_code == 0 and not result.stdout.contains("timeout")
   })
 }

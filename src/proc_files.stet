@@ -1,5 +1,7 @@
 // Parsers for the files in /proc/PID. Each returns none if the file isn't laid out as in proc(5).
 import codec
+import ./durations { Length }
+import ./processor { Limits }
 import ./signals { Handling }
 
 pub type Pid = Int where 0 < it <= 0x7fff_ffff, "has to be a process ID"
@@ -13,6 +15,7 @@ pub data Stat {
   name: Text,         // The kernel's name for the process, cut to 15 bytes.
   parent: Pid?,       // This is none at the top of a PID namespace.
   started: Duration,  // The time from boot to the fork.
+  used: Length,       // The processor time of its own threads, without its children's.
   has_exited: Bool,
   is_fork: Bool,  // It hasn't run a program since it was forked.
 }
@@ -23,13 +26,15 @@ pub fn parse_stat(contents: [u8]) -> Stat? {
   (_, some(name)) = head.cut('(') else return none
   fields = tail.words().list()
   state = try fields.first()
+  threads = try number(fields, 20)
 
   Stat {
     name: name.utf8_lossy(),
     parent: Pid.of(try number(fields, 4)),
     started: tick * (try number(fields, 22)),
+    used: tick * ((try number(fields, 14)) + (try number(fields, 15))),
     // A process whose main thread has ended shows as a zombie while its other threads work on.
-    has_exited: (state == "Z" or state == "X") and (try number(fields, 20)) <= 1,
+    has_exited: threads == 0 or (threads == 1 and (state == "Z" or state == "X")),
     is_fork: ((try number(fields, 9)) & forked_without_exec) != 0,
   }
 }
@@ -54,6 +59,19 @@ pub fn parse_handling(status: [u8]) -> Handling? {
 
 fn signal_mask(status: [u8], label: Str) -> u64? {
   (try codec.from_hex((try line_after(status, label)).trim())).be64(0)
+}
+
+pub fn parse_limits(contents: [u8]) -> Limits? {
+  [soft, hard, _unit] = (try line_after(contents, "Max cpu time")).words().list() else return none
+  Limits {
+    soft: if soft == "unlimited" { none } else { try seconds(soft) },
+    hard: if hard == "unlimited" { none } else { try seconds(hard) },
+  }
+}
+
+// A limit may be any u64, and one that's too long for a Duration is as good as forever.
+fn seconds(word: [u8]) -> Length? {
+  Length.of(if Int.of(try word.to_u64()) is some(count) { 1s * count } else { durations.forever })
 }
 
 // Returns the rest of the line that begins with `label`.

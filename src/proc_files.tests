@@ -2,9 +2,16 @@ fn stat_line(name: Str, state: Str = "S", threads: Int = 1) -> Text {
   "2096 ({name}) {state} 1984 1980 1424 0 -1 4194304 103 0 0 0 150 25 7000 900 20 0 {threads} 0 5603 3133440\n"
 }
 
-test "stat gives the parent and the start" {
-  expect parse_stat(stat_line("cat"))
-    == Stat { name: "cat", parent: 1984, started: 56.03s, has_exited: false, is_fork: false }
+test "stat gives the parent, the start and the process's own processor time" {
+  expect parse_stat(stat_line("cat")) == Stat {
+    name: "cat",
+    parent: 1984,
+    started: 56.03s,
+    used: 1.75s,
+    has_exited: false,
+    is_fork: false,
+  }
+
   expect parse_stat(stat_line("sh").replace("4194304", "4194368"))?.is_fork == true
 }
 
@@ -17,6 +24,7 @@ test "no name can shift stat's fields" (name: Text) {
 
 test "a zombie has exited, unless it still has threads" {
   expect parse_stat(stat_line("cat", "Z"))?.has_exited == true
+  expect parse_stat(stat_line("cat", "R", threads: 0))?.has_exited == true
   expect parse_stat(stat_line("cat", "Z", threads: 3))?.has_exited == false
 }
 
@@ -31,4 +39,13 @@ test "status gives the signal masks" {
   expect parse_handling(status)
     == Handling { caught: 0x8000_0000_0000_4002, ignored: 4, blocked: 0x10000 }
   expect parse_handling("Name:\tcat\n") is none
+}
+
+test "limits gives the processor limits" {
+  expect parse_limits(
+    "Limit  Soft Limit  Hard Limit  Units\nMax cpu time  60  unlimited  seconds \n"
+  ) == Limits { soft: 60s }
+  expect parse_limits("Max cpu time  0  18446744073709551614  seconds")
+    == Limits { soft: 0s, hard: durations.forever }
+  expect parse_limits(each("", "Max cpu time  60", "Max cpu time  soon  60  seconds")) is none
 }

@@ -1,8 +1,9 @@
 // Words the findings for a person to read.
 import printf
 import unicode
-import ./durations { show }
+import ./durations { Length, show }
 import ./proc_files { Pid }
+import ./processor { Rate }
 import ./signals { Reaction }
 import ./timeline { Event }
 import ./wrappers { Layer }
@@ -20,7 +21,8 @@ pub fn Report.new(take layers: List<Layer>, hidden_parent: Pid?) -> Report {
   Report { layers, hidden_parent, events }
 }
 
-fn Report.job(self) -> read Layer { @layers[@layers.size - 1] }
+fn Report.job_depth(self) -> Size { @layers.size - 1 }
+fn Report.job(self) -> read Layer { @layers[@job_depth()] }
 
 // Returns the reasons why there may be deadlines that the report doesn't have.
 pub fn Report.gaps(self) -> List<Text> {
@@ -38,6 +40,7 @@ pub fn Report.render(self) -> Text {
     list_section("Incomplete: there may be less time than this shows", @gaps()),
     @summary(),
     @timeline(),
+    @processor_limits(),
     @processes(),
   ]
   sections.filter(section => not section.is_empty()).join("\n")
@@ -50,39 +53,50 @@ fn Report.summary(self) -> Text {
     "nothing"
   }
 
-  left = if timeline.end_of_job(@events, @job()) is some(end) {
-    @time_until(end)
-  } else {
-    "no limit was found that would end the job"
+  end = timeline.end_of_job(@events, @job_depth(), @job().handling)
+  var lines: List<Text> = ["First to strike:   {first}", "Time really left:  {@time_until(end)}"]
+
+  // An estimate may not come true, so it never hides the fixed deadline behind it.
+  if end?.basis == :estimate {
+    fixed = @events.filter(event => event.basis == :fixed)
+    fixed_end = timeline.end_of_job(fixed, @job_depth(), @job().handling)
+    lines.push("By fixed deadline: {@time_until(fixed_end)}")
   }
 
-  list_section("Job {label(@job())}", ["First to strike:   {first}", "Time really left:  {left}"])
+  list_section("Job {label(@job())}", lines)
 }
 
-fn Report.time_until(self, end: Event) -> Text {
+fn Report.time_until(self, last: Event?) -> Text {
+  end = last else return "nothing was found that would end the job"
   if end.at < 0s { return "none, since {@describe(end)} is overdue" }
 
   reason = if end.is_forced() { "" } else { ", which the job doesn't handle" }
-  "{show(end.at)}, until {@describe(end)}{reason}"
+  "{distance(end)}, until {@describe(end)}{reason}"
 }
 
 fn Report.timeline(self) -> Text {
   rows = @events.map(event => row([
     when(event),
     if event.is_forced() { "forced stop" } else { "warning" },
+    event.basis.name,
     @describe(event),
     @effect(event),
   ]))
-  table_section("Timeline", ["When", "Kind", "What", "Effect"], rows)
+  table_section("Timeline", ["When", "Kind", "Basis", "What", "Effect"], rows)
 }
 
 fn Report.describe(self, event: Event) -> Text {
-  "{signals.name(event.signal)} from {label(@layers[event.depth])}"
+  source = label(@layers[event.depth])
+  match event.basis {
+    :fixed => "{signals.name(event.signal)} from {source}"
+    :estimate => "{signals.name(event.signal)} at the processor limit of {source}"
+  }
 }
 
 fn Report.effect(self, event: Event) -> Text {
   if not event.is_pending() { return "past" }
   if event.at < 0s { return "overdue" }
+  if not event.is_aimed_at(@job_depth()) { return "strikes only that process" }
   reaction_text(@job().handling.reaction(event.signal))
 }
 
@@ -95,7 +109,35 @@ table reaction_text(reaction: Reaction) -> Str {
 }
 
 fn when(event: Event) -> Text {
-  if event.at < 0s { "{show(event.at)} ago" } else { "in {show(event.at)}" }
+  if event.at < 0s { "{distance(event)} ago" } else { "in {distance(event)}" }
+}
+
+// Every time that comes from an event goes through here, so an estimate is always marked as one.
+fn distance(event: Event) -> Text {
+  match event.basis {
+    :fixed => show(event.at)
+    :estimate => "about {show(event.at)}"
+  }
+}
+
+fn Report.processor_limits(self) -> Text {
+  rows = @layers.filter(layer => layer.usage.limits.is_limited()).map(layer => row([
+    label(layer),
+    show(layer.usage.used),
+    limit_text(layer.usage.limits.soft),
+    limit_text(layer.usage.limits.hard),
+    rate_text(layer.usage.rate),
+  ]))
+  table_section("Processor limits", ["Process", "Used", "Soft", "Hard", "Rate"], rows)
+}
+
+fn limit_text(limit: Length?) -> Text { limit.map(length => show(length)) else "none" }
+
+fn rate_text(measured: Rate?) -> Text {
+  rate = measured else return "not measured"
+  if rate.used == 0s { return "idle for {show(rate.over)}, so no estimate" }
+  percent = 100.0 * rate.used.float_seconds() / rate.over.float_seconds()
+  "{percent.to_fixed(1)}% of a core over {show(rate.over)}"
 }
 
 // Other arguments aren't shown, since they may hold secrets.

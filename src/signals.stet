@@ -6,6 +6,7 @@ pub type Signal = Int where 0 <= it <= 64
 
 pub const kill: Signal = 9
 pub const term: Signal = 15
+pub const xcpu: Signal = 24
 
 // Reads a number, or a name in either case, with or without "SIG".
 pub fn parse(text: Str) -> Signal? {

@@ -1,11 +1,16 @@
 // The one timeline of warnings and forced stops, and the time that it leaves the job.
-import ./signals { Signal }
+import ./processor { Usage }
+import ./signals { Handling, Signal }
 import ./wrappers { Layer }
+
+// A wrapper's deadline is fixed. The time at which a processor limit strikes is an estimate.
+pub type Basis = fixed | estimate
 
 pub data Event {
   at: Duration,  // The time from now, which is negative for the past.
   depth: Size,   // The position in the chain of the process that it comes from.
   signal: Signal,
+  basis: Basis,
 }
 
 // A job can catch any other signal, so the others are warnings.
@@ -14,11 +19,22 @@ pub fn Event.is_forced(self) -> Bool { @signal == signals.kill }
 // A forced stop whose time has passed is overdue, since the job is still here.
 pub fn Event.is_pending(self) -> Bool { @at >= 0s or @is_forced() }
 
+// A wrapper acts on what it wraps, but a processor limit only on the process that has it.
+pub fn Event.is_aimed_at(self, depth: Size) -> Bool {
+  match @basis {
+    :fixed => @depth <= depth
+    :estimate => @depth == depth
+  }
+}
+
 // Returns the events in the order in which they strike.
 pub fn build(layers: [Layer]) -> List<Event> {
   var events = List<Event>()
-  for depth, layer in layers { events += deadlines(layer, depth) }
-  events.sorted_by(event => (event.at, not event.is_forced()))
+  for depth, layer in layers {
+    events += deadlines(layer, depth) + estimates(layer.usage, depth)
+  }
+
+  events.sorted_by(event => (event.at, not event.is_forced(), event.basis == :estimate))
 }
 
 fn deadlines(layer: Layer, depth: Size) -> List<Event> {
@@ -36,7 +52,7 @@ fn deadlines(layer: Layer, depth: Size) -> List<Event> {
   wrapper = layer.wrapper
   var events = List<Event>()
   if wrapper.timeout is some(timeout) {
-    first = Event { at: timeout - layer.age, depth, signal: wrapper.signal }
+    first = Event { at: timeout - layer.age, depth, signal: wrapper.signal, basis: :fixed }
     events.push(first)
     if not first.is_forced() and wrapper.kill_after is some(grace) {
       events.push(Event { ..first, at: first.at + grace, signal: signals.kill })
@@ -44,7 +60,25 @@ fn deadlines(layer: Layer, depth: Size) -> List<Event> {
   }
 
   if wrapper.kill_at is some(kill_at) {
-    events.push(Event { at: kill_at - layer.age, depth, signal: signals.kill })
+    events.push(Event { at: kill_at - layer.age, depth, signal: signals.kill, basis: :fixed })
+  }
+
+  events
+}
+
+fn estimates(usage: Usage, depth: Size) -> List<Event> {
+  claim every event in result { event.basis == :estimate and event.depth == depth }
+
+  var events = List<Event>()
+  if usage.limits.hard is some(hard) and usage.time_until(hard) is some(at) {
+    events.push(Event { at, depth, signal: signals.kill, basis: :estimate })
+  }
+
+  // If the two limits are equal, as `ulimit -t` sets them, there's no warning.
+  if usage.limits.soft is some(soft)
+      and soft != usage.limits.hard
+      and usage.time_until(soft) is some(at) {
+    events.push(Event { at, depth, signal: signals.xcpu, basis: :estimate })
   }
 
   events
@@ -62,17 +96,22 @@ pub fn first_to_strike(events: [Event]) -> Event? {
 }
 
 // Returns the first event that the job won't survive, which may be a mere warning.
-pub fn end_of_job(events: [Event], job: Layer) -> Event? {
-  // The time left is never more than any forced stop allows.
+pub fn end_of_job(events: [Event], job_depth: Size, handling: Handling) -> Event? {
+  // The time left is never more than a wrapper's forced stop allows, or the job's own hard limit.
   claim every stop in events {
-    if stop.signal == 9 { result is some(end) and end.at <= stop.at }
+    if stop.signal == 9
+        and (stop.depth == job_depth or (stop.depth < job_depth and stop.basis == :fixed)) {
+      result is some(end) and end.at <= stop.at
+    }
   }
 
-  claim if result is some(end) { events.has(end) and ends_job(end, job) }
+  // Another process's processor limit is never taken for the job's.
+  claim if result is some(end) {
+    events.has(end) and (end.basis == :fixed or end.depth == job_depth)
+  }
 
-  events.filter(event => ends_job(event, job)).min_by(event => event.at)
-}
-
-fn ends_job(event: Event, job: Layer) -> Bool {
-  event.is_pending() and job.handling.reaction(event.signal) == :ends
+  events
+    .filter(event => event.is_pending() and event.is_aimed_at(job_depth))
+    .filter(event => handling.reaction(event.signal) == :ends)
+    .min_by(event => event.at)
 }

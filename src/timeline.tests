@@ -1,4 +1,4 @@
-import ./signals { Handling }
+import ./processor { Limits, Rate }
 import ./wrappers { Wrapper }
 
 fn layer(age: Duration, wrapper: Wrapper = Wrapper {}) -> Layer {
@@ -23,11 +23,11 @@ test "at a tie, a forced stop comes first, and a KILL has no cleanup period" {
 
 test "a warning ends a job that doesn't handle it" {
   events = build([layer(0s, Wrapper { timeout: 5s, kill_after: 3s })])
-  expect end_of_job(events, layer(0s))?.at == 5s
+  expect end_of_job(events, 1, Handling {})?.at == 5s
 
   term = u64(1) << 14
   handling = each(Handling { caught: term }, Handling { ignored: term }, Handling { blocked: term })
-  expect end_of_job(events, Layer { ..layer(0s), handling })?.at == 8s
+  expect end_of_job(events, 1, handling)?.at == 8s
 }
 
 test "a past warning has been survived, but a past forced stop is overdue" {
@@ -35,5 +35,22 @@ test "a past warning has been survived, but a past forced stop is overdue" {
   age = each(6s, 60s)
   events = build([layer(age, wrapper)])
   expect first_to_strike(events)?.at == 8s - age
-  expect end_of_job(events, layer(0s))?.at == 8s - age
+  expect end_of_job(events, 1, Handling {})?.at == 8s - age
 }
+
+fn busy(limits: Limits, used: Duration, percent: u8) -> Layer {
+  Layer {
+    ..layer(0s),
+    usage: Usage { limits, used, rate: Rate { used: 10ms * percent, over: 1s } },
+  }
+}
+
+test "an inherited processor limit applies to each process by its own use" {
+  limits = Limits { soft: 50s, hard: 60s }
+  events = build([busy(limits, 1s, 0), busy(limits, 49s, 100), busy(limits, 10s, 50)])
+  expect outline(events) == ["1s XCPU 1", "11s KILL 1", "80s XCPU 2", "100s KILL 2"]
+  expect first_to_strike(events)?.at == 1s
+  expect end_of_job(events, 2, Handling {})?.at == 80s
+}
+
+expect outline(build([busy(Limits { soft: 5s, hard: 5s }, 0s, 100)])) == ["5s KILL 0"]

@@ -4,6 +4,7 @@ import ./command_lines { Unreadable }
 import ./descriptions { Description, Role }
 import ./durations { Length }
 import ./proc_files { Pid }
+import ./processor { Usage }
 import ./signals { Handling, Signal }
 
 // One process in the chain. A process that isn't a wrapper has no deadlines.
@@ -12,6 +13,7 @@ pub data Layer {
   program: Text,
   age: Duration,
   handling: Handling = Handling {},
+  usage: Usage = Usage {},
   wrapper: Wrapper = Wrapper {},
   unreadable: Unreadable? = none,
 }
@@ -34,6 +36,7 @@ pub fn identify(chain: [Reading], now: Duration, described: [Description]) -> Li
       program,
       age: now - process.stat.started,
       handling: process.handling,
+      usage: process.usage,
     }
 
     is_subshell = depth > 0 and is_copy_of(process, chain[depth - 1])

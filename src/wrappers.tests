@@ -22,7 +22,7 @@ test "a description sets the units, and what zero means" {
 }
 
 fn reading(line: Str, is_fork: Bool) -> Reading {
-  stat = Stat { name: "name", parent: 1, started: 0s, has_exited: false, is_fork }
+  stat = Stat { name: "name", parent: 1, started: 0s, used: 0s, has_exited: false, is_fork }
   Reading { pid: 2, stat, arguments: split(line) }
 }
 

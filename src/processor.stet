@@ -1,0 +1,39 @@
+// One process's processor limit (RLIMIT_CPU), and when it will be reached. The kernel charges a
+// process for its own threads alone, though its children inherit the same limit.
+import ./durations { Length }
+
+// The kernel sends XCPU at the soft limit, and KILL at the hard one.
+pub data Limits { soft: Length? = none, hard: Length? = none }
+
+pub fn Limits.is_limited(self) -> Bool { @soft is not none or @hard is not none }
+
+// The process used this much processor time over this much real time. Threads can make it more.
+pub data Rate { used: Length, over: Duration } where over > 0s
+
+pub data Usage { limits: Limits = Limits {}, used: Length = 0s, rate: Rate? = none }
+
+// Returns none if the limit would never be reached, as by an idle process.
+pub fn Usage.time_until(self, limit: Length) -> Length? {
+  // At the measured rate, the answer is the last microsecond that's within the allowance.
+  claim if limit <= @used { result == 0s }
+  claim if limit > @used and result is some(time) {
+    @rate is some(rate)
+      and time.micros() * rate.used.micros() <= (limit - @used).micros() * rate.over.micros()
+      and (limit - @used).micros() * rate.over.micros() < (time.micros() + 1) * rate.used.micros()
+  }
+
+  if limit <= @used { return 0s }
+
+  rate = try @rate
+  micros = try (limit - @used).micros().mul_div(rate.over.micros(), rate.used.micros(), :floor)
+  Length.of(try Duration.checked_from_micros(micros))
+}
+
+test "an allowance is converted by the measured rate" {
+  usage = Usage { used: 40s, rate: Rate { used: 250ms, over: 1s } }
+  expect usage.time_until(100s) == 4m
+  expect usage.time_until(each(30s, 40s)) == 0s
+  expect usage.time_until(durations.forever) is none
+  expect Usage { ..usage, rate: Rate { used: 4s, over: 1s } }.time_until(100s) == 15s
+  expect Usage { ..usage, rate: Rate { used: 0s, over: 1s } }.time_until(100s) is none
+}
