@@ -215,3 +215,31 @@ test "a job that's orphaned during the sample has lost its wrappers" with scenar
     expect result.exit_code == 0 and not result.stdout.contains("timeout")
   })
 }
+
+test "cleanup periods that are kept, cut short and lost" with scenarios {
+  chain = nested([
+    ("timeout -s KILL 100 x", 40s),
+    ("guard 58 2 x", 0s),
+    ("guard 50 30 x", 0s),
+    ("guard 70 30 x", 0s),
+    ("report", 0s),
+  ])
+  with_processes(chain, () => {
+    write_file("w.json", `[{"program": "guard", "operands": ["timeout", "kill_after"]}]`)
+    expect section(deadlines("50 -w w.json"), "Cleanup") == """
+      After                 Allowed  Outcome
+      TERM from guard (30)  30s      cut to 10s by KILL from timeout (10)
+      TERM from guard (20)  2s       not cut short
+      TERM from guard (40)  30s      lost entirely to KILL from timeout (10)
+      """
+  })
+}
+
+test "a cleanup period that rests on an estimate is marked as one" with scenarios {
+  var chain = limited_chain()
+  chain[0].command = "timeout -s KILL 350 x"
+  with_processes(chain, () => {
+    expect section(sample_while([FakeProcess { ..chain[2], used: 80s }]), "Cleanup")
+      .ends_with("(30)  about 20s  cut to about 10s by KILL from timeout (10)")
+  })
+}

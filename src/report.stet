@@ -1,11 +1,12 @@
 // Words the findings for a person to read.
 import printf
 import unicode
+import ./cleanup { Period }
 import ./durations { Length, show }
 import ./proc_files { Pid }
 import ./processor { Rate }
 import ./signals { Reaction }
-import ./timeline { Event }
+import ./timeline { Basis, Event }
 import ./wrappers { Layer }
 
 pub type Report {
@@ -40,6 +41,7 @@ pub fn Report.render(self) -> Text {
     list_section("Incomplete: there may be less time than this shows", @gaps()),
     @summary(),
     @timeline(),
+    @cleanup_periods(),
     @processor_limits(),
     @processes(),
   ]
@@ -112,12 +114,38 @@ fn when(event: Event) -> Text {
   if event.at < 0s { "{distance(event)} ago" } else { "in {distance(event)}" }
 }
 
-// Every time that comes from an event goes through here, so an estimate is always marked as one.
-fn distance(event: Event) -> Text {
-  match event.basis {
-    :fixed => show(event.at)
-    :estimate => "about {show(event.at)}"
+fn distance(event: Event) -> Text { span(event.at, [event]) }
+
+// Every time that's worked out from events goes through here, so an estimate is always marked.
+fn span(length: Duration, from: [Event]) -> Text {
+  if from.any(event => event.basis == :estimate) { "about {show(length)}" } else { show(length) }
+}
+
+fn Report.cleanup_periods(self) -> Text {
+  rows = cleanup.periods(@events).map(period => row([
+    @describe(period.warning),
+    span(period.stop.at - period.warning.at, [period.warning]),
+    @outcome(period),
+  ]))
+  table_section("Cleanup periods", ["After", "Allowed", "Outcome"], rows)
+}
+
+fn Report.outcome(self, period: Period) -> Text {
+  cuts = Basis.all.filter_map(basis => period.cut_by(@events, @job_depth(), basis))
+  if cuts.is_empty() { return "not cut short" }
+  cuts.sorted_by(cut => cut.at).map(cut => @cut_text(period, cut)).join("; or else ")
+}
+
+fn Report.cut_text(self, period: Period, cut: Event) -> Text {
+  kept = cut.at - period.warning.at
+  doubt = if cut.basis == :estimate or period.warning.basis == :estimate {
+    "by estimate, "
+  } else {
+    ""
   }
+
+  if kept <= 0s { return "{doubt}lost entirely to {@describe(cut)}" }
+  "cut to {span(kept, [period.warning, cut])} by {@describe(cut)}"
 }
 
 fn Report.processor_limits(self) -> Text {
