@@ -4,9 +4,11 @@
     "options": {
       "-k --kill-after": "kill_after",
       "-s --signal": "signal",
-      "--foreground -f --preserve-status -p --verbose -v": "flag"
+      "-f --foreground": "child_only",
+      "--preserve-status -p --verbose -v": "flag"
     },
     "operands": ["timeout"],
-    "zero_disables": true
+    "zero_disables": true,
+    "reach": "own_group"
   }
 ]

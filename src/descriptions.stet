@@ -9,10 +9,14 @@ pub table Role | takes_value: Bool = true {
   kill_after
   kill_at
   other
+  child_only   | false
   flag         | false
 }
 
 Role is Json
+
+// Which processes a wrapper signals. Each of these includes its child.
+pub type Reach = descendants | own_group | child_group | child
 
 pub data Description {
   program: ProgramName,
@@ -21,6 +25,7 @@ pub data Description {
   defaults: Map<Text, Text> = Map(),  // This and `units` are keyed by the name of a role.
   units: Map<Text, Unit> = Map(),
   zero_disables: Bool = false,
+  reach: Reach = :descendants,
 }
 
 Description is Json

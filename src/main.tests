@@ -8,6 +8,7 @@ data FakeProcess {
   parent: Int,
   command: Text,
   age: Duration = 0s,
+  group: Int = 1,
   caught: u64 = 0,
   used: Duration = 0s,
   limits: Text = "unlimited unlimited",
@@ -26,7 +27,7 @@ fn FakeProcess.install(self) {
   started = (uptime - @age) / 10ms
   write_file(
     "/proc/{@pid}/stat",
-    "{@pid} ({name}) S {@parent} 1 1 0 -1 0 0 0 0 0 {@used / 10ms} 0 9000 0 20 0 1 0 {started} 0\n",
+    "{@pid} ({name}) S {@parent} {@group} 1 0 -1 0 0 0 0 0 {@used / 10ms} 0 9000 0 20 0 1 0 {started} 0\n",
   )
   write_file("/proc/{@pid}/limits", "Max cpu time {@limits} seconds\n")
   write_file("/proc/{@pid}/cmdline", @command.replace(" ", "\0") + "\0")
@@ -241,5 +242,19 @@ test "a cleanup period that rests on an estimate is marked as one" with scenario
   with_processes(chain, () => {
     expect section(sample_while([FakeProcess { ..chain[2], used: 80s }]), "Cleanup")
       .ends_with("(30)  about 20s  cut to about 10s by KILL from timeout (10)")
+  })
+}
+
+test "a signal that can't reach the job's process group is said to miss it" with scenarios {
+  var chain =
+    nested([("timeout -k 5 10 x", 0s), ("sh", 0s), ("timeout -k 60 12 x", 0s), ("report", 0s)])
+  for index, group in [10, 10, 30, 30] { chain[index].group = group }
+  with_processes(chain, () => {
+    result = deadlines("40")
+    expect section(result, "Job")
+      .ends_with("10s, until TERM from timeout (10), which ends sh (20) but misses the job")
+    expect section(result, "Cleanup").ends_with(
+      "cut to 3s by KILL from timeout (10), though the job may outlive that as an orphan"
+    )
   })
 }

@@ -12,8 +12,9 @@ pub const tick = 10ms
 const forked_without_exec = 0x40  // PF_FORKNOEXEC
 
 pub data Stat {
-  name: Text,         // The kernel's name for the process, cut to 15 bytes.
-  parent: Pid?,       // This is none at the top of a PID namespace.
+  name: Text,    // The kernel's name for the process, cut to 15 bytes.
+  parent: Pid?,  // This is none at the top of a PID namespace.
+  group: Size,
   started: Duration,  // The time from boot to the fork.
   used: Length,       // The processor time of its own threads, without its children's.
   has_exited: Bool,
@@ -31,6 +32,7 @@ pub fn parse_stat(contents: [u8]) -> Stat? {
   Stat {
     name: name.utf8_lossy(),
     parent: Pid.of(try number(fields, 4)),
+    group: try number(fields, 5),
     started: tick * (try number(fields, 22)),
     used: tick * ((try number(fields, 14)) + (try number(fields, 15))),
     // A process whose main thread has ended shows as a zombie while its other threads work on.

@@ -6,6 +6,7 @@ test "stat gives the parent, the start and the process's own processor time" {
   expect parse_stat(stat_line("cat")) == Stat {
     name: "cat",
     parent: 1984,
+    group: 1980,
     started: 56.03s,
     used: 1.75s,
     has_exited: false,

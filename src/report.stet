@@ -55,13 +55,13 @@ fn Report.summary(self) -> Text {
     "nothing"
   }
 
-  end = timeline.end_of_job(@events, @job_depth(), @job().handling)
+  end = timeline.end_of_job(@events, @layers)
   var lines: List<Text> = ["First to strike:   {first}", "Time really left:  {@time_until(end)}"]
 
   // An estimate may not come true, so it never hides the fixed deadline behind it.
   if end?.basis == :estimate {
     fixed = @events.filter(event => event.basis == :fixed)
-    fixed_end = timeline.end_of_job(fixed, @job_depth(), @job().handling)
+    fixed_end = timeline.end_of_job(fixed, @layers)
     lines.push("By fixed deadline: {@time_until(fixed_end)}")
   }
 
@@ -72,8 +72,9 @@ fn Report.time_until(self, last: Event?) -> Text {
   end = last else return "nothing was found that would end the job"
   if end.at < 0s { return "none, since {@describe(end)} is overdue" }
 
-  reason = if end.is_forced() { "" } else { ", which the job doesn't handle" }
-  "{distance(end)}, until {@describe(end)}{reason}"
+  until = "{distance(end)}, until {@describe(end)}"
+  if not @reaches_job(end) { return "{until}, which {@effect(end)}" }
+  if end.is_forced() { until } else { "{until}, which the job doesn't handle" }
 }
 
 fn Report.timeline(self) -> Text {
@@ -99,8 +100,13 @@ fn Report.effect(self, event: Event) -> Text {
   if not event.is_pending() { return "past" }
   if event.at < 0s { return "overdue" }
   if not event.is_aimed_at(@job_depth()) { return "strikes only that process" }
-  reaction_text(@job().handling.reaction(event.signal))
+  if @reaches_job(event) { return reaction_text(@job().handling.reaction(event.signal)) }
+
+  victim = event.victim(@layers) else return "misses the job"
+  "ends {label(@layers[victim])} but misses the job"
 }
+
+fn Report.reaches_job(self, event: Event) -> Bool { event.reaches(@job_depth(), @layers) }
 
 table reaction_text(reaction: Reaction) -> Str {
   :ends    => "ends the job"
@@ -138,14 +144,18 @@ fn Report.outcome(self, period: Period) -> Text {
 
 fn Report.cut_text(self, period: Period, cut: Event) -> Text {
   kept = cut.at - period.warning.at
-  doubt = if cut.basis == :estimate or period.warning.basis == :estimate {
-    "by estimate, "
+  caveat = if @reaches_job(cut) { "" } else { ", though the job may outlive that as an orphan" }
+  if kept > 0s {
+    return "cut to {span(kept, [period.warning, cut])} by {@describe(cut)}{caveat}"
+  }
+
+  doubt = if [period.warning, cut].any(event => event.basis == :estimate) {
+    "probably "
   } else {
     ""
   }
 
-  if kept <= 0s { return "{doubt}lost entirely to {@describe(cut)}" }
-  "cut to {span(kept, [period.warning, cut])} by {@describe(cut)}"
+  "{doubt}lost entirely to {@describe(cut)}{caveat}"
 }
 
 fn Report.processor_limits(self) -> Text {

@@ -1,6 +1,6 @@
 // The one timeline of warnings and forced stops, and the time that it leaves the job.
 import ./processor { Usage }
-import ./signals { Handling, Signal }
+import ./signals { Signal }
 import ./wrappers { Layer }
 
 // A wrapper's deadline is fixed. The time at which a processor limit strikes is an estimate.
@@ -26,6 +26,42 @@ pub fn Event.is_aimed_at(self, depth: Size) -> Bool {
     :estimate => @depth == depth
   }
 }
+
+// A signal can miss what it's aimed at. GNU timeout signals only its own process group, for
+// example, and a second timeout inside it starts a new one.
+pub fn Event.reaches(self, target: Size, layers: [Layer]) -> Bool {
+  require target < layers.size
+
+  if not @is_aimed_at(target) { return false }
+  if target <= @depth + 1 { return true }
+
+  match layers[@depth].wrapper.reach {
+    :descendants => true
+    :own_group => layers[target].group == layers[@depth].group
+    :child_group => layers[target].group == layers[@depth + 1].group
+    :child => false
+  }
+}
+
+// Returns the process whose end at this event would end the job's run. That's the job itself if the
+// signal reaches it. Otherwise it's one that the job runs under, and the job is left an orphan.
+pub fn Event.victim(self, layers: [Layer]) -> Size? {
+  require @depth < layers.size
+
+  job = layers.size - 1
+  if not @is_aimed_at(job) { return none }
+  if @reaches(job, layers) {
+    return if @is_fatal_to(layers[job]) { job } else { none }
+  }
+
+  for depth in @depth + 1..job {
+    if @reaches(depth, layers) and @is_fatal_to(layers[depth]) { return depth }
+  }
+
+  none
+}
+
+fn Event.is_fatal_to(self, layer: Layer) -> Bool { layer.handling.reaction(@signal) == :ends }
 
 // Returns the events in the order in which they strike.
 pub fn build(layers: [Layer]) -> List<Event> {
@@ -95,8 +131,12 @@ pub fn first_to_strike(events: [Event]) -> Event? {
   events.filter(event => event.is_pending()).min_by(event => event.at)
 }
 
-// Returns the first event that the job won't survive, which may be a mere warning.
-pub fn end_of_job(events: [Event], job_depth: Size, handling: Handling) -> Event? {
+// Returns the first event that the job's run won't survive, which may be a mere warning.
+pub fn end_of_job(events: [Event], layers: [Layer]) -> Event? {
+  require every event in events { event.depth < layers.size }
+
+  spec job_depth = layers.size - 1
+
   // The time left is never more than a wrapper's forced stop allows, or the job's own hard limit.
   claim every stop in events {
     if stop.signal == 9
@@ -111,7 +151,6 @@ pub fn end_of_job(events: [Event], job_depth: Size, handling: Handling) -> Event
   }
 
   events
-    .filter(event => event.is_pending() and event.is_aimed_at(job_depth))
-    .filter(event => handling.reaction(event.signal) == :ends)
+    .filter(event => event.is_pending() and event.victim(layers) is not none)
     .min_by(event => event.at)
 }

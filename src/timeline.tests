@@ -1,4 +1,6 @@
+import ./descriptions { Reach }
 import ./processor { Limits, Rate }
+import ./signals { Handling }
 import ./wrappers { Wrapper }
 
 fn layer(age: Duration, wrapper: Wrapper = Wrapper {}) -> Layer {
@@ -23,11 +25,11 @@ test "at a tie, a forced stop comes first, and a KILL has no cleanup period" {
 
 test "a warning ends a job that doesn't handle it" {
   events = build([layer(0s, Wrapper { timeout: 5s, kill_after: 3s })])
-  expect end_of_job(events, 1, Handling {})?.at == 5s
+  expect end_of_job(events, [layer(0s), layer(0s)])?.at == 5s
 
   term = u64(1) << 14
   handling = each(Handling { caught: term }, Handling { ignored: term }, Handling { blocked: term })
-  expect end_of_job(events, 1, handling)?.at == 8s
+  expect end_of_job(events, [layer(0s), Layer { ..layer(0s), handling }])?.at == 8s
 }
 
 test "a past warning has been survived, but a past forced stop is overdue" {
@@ -35,7 +37,7 @@ test "a past warning has been survived, but a past forced stop is overdue" {
   age = each(6s, 60s)
   events = build([layer(age, wrapper)])
   expect first_to_strike(events)?.at == 8s - age
-  expect end_of_job(events, 1, Handling {})?.at == 8s - age
+  expect end_of_job(events, [layer(0s), layer(0s)])?.at == 8s - age
 }
 
 fn busy(limits: Limits, used: Duration, percent: u8) -> Layer {
@@ -47,10 +49,27 @@ fn busy(limits: Limits, used: Duration, percent: u8) -> Layer {
 
 test "an inherited processor limit applies to each process by its own use" {
   limits = Limits { soft: 50s, hard: 60s }
-  events = build([busy(limits, 1s, 0), busy(limits, 49s, 100), busy(limits, 10s, 50)])
+  layers = [busy(limits, 1s, 0), busy(limits, 49s, 100), busy(limits, 10s, 50)]
+  events = build(layers)
   expect outline(events) == ["1s XCPU 1", "11s KILL 1", "80s XCPU 2", "100s KILL 2"]
   expect first_to_strike(events)?.at == 1s
-  expect end_of_job(events, 2, Handling {})?.at == 80s
+  expect end_of_job(events, layers)?.at == 80s
 }
 
 expect outline(build([busy(Limits { soft: 5s, hard: 5s }, 0s, 100)])) == ["5s KILL 0"]
+
+// Returns the depths that a wrapper's signal reaches, where each process is in the given group.
+fn reached(reach: Reach, groups: [Size]) -> List<Int> {
+  var layers = groups.map(group => Layer { ..layer(0s), group })
+  layers[0].wrapper = Wrapper { timeout: 5s, reach }
+  event = build(layers)[0]
+  List.filled_by(groups.size - 1, at => at + 1).filter(depth => event.reaches(depth, layers))
+}
+
+test "a signal goes as far as its wrapper's reach" {
+  expect reached(:descendants, [1, 2, 3, 4]) == [1, 2, 3]
+  expect reached(:own_group, [1, 1, 1, 4]) == [1, 2]
+  expect reached(:own_group, [1, 2, 2, 2]) == [1]
+  expect reached(:child_group, [1, 2, 2, 4]) == [1, 2]
+  expect reached(:child, [1, 1, 1, 1]) == [1]
+}

@@ -1,7 +1,7 @@
 // Matches each process in the chain with its description, and reads what it has been told to do.
 import ./ancestry { Reading }
 import ./command_lines { Unreadable }
-import ./descriptions { Description, Role }
+import ./descriptions { Description, Reach, Role }
 import ./durations { Length }
 import ./proc_files { Pid }
 import ./processor { Usage }
@@ -12,6 +12,7 @@ pub data Layer {
   pid: Pid,
   program: Text,
   age: Duration,
+  group: Size = 0,
   handling: Handling = Handling {},
   usage: Usage = Usage {},
   wrapper: Wrapper = Wrapper {},
@@ -23,6 +24,7 @@ pub data Wrapper {
   signal: Signal = signals.term,
   kill_after: Length? = none,  // The time from that signal until KILL.
   kill_at: Length? = none,     // The time from the wrapper's start until KILL.
+  reach: Reach = :descendants,
 }
 
 // If two descriptions name the same program, the later one is used.
@@ -35,6 +37,7 @@ pub fn identify(chain: [Reading], now: Duration, described: [Description]) -> Li
       pid: process.pid,
       program,
       age: now - process.stat.started,
+      group: process.stat.group,
       handling: process.handling,
       usage: process.usage,
     }
@@ -69,6 +72,7 @@ pub fn read(description: Description, arguments: [Text]) -> Wrapper {
     signal: settings.value(:signal, signals.parse) else signals.term,
     kill_after: settings.deadline(:kill_after),
     kill_at: settings.deadline(:kill_at),
+    reach: if settings.given.has(:child_only) { :child } else { description.reach },
   }
 }
 

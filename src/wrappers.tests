@@ -5,8 +5,11 @@ fn split(line: Str) -> List<Text> { line.words().map(word => "{word}") }
 fn timeout(line: Str) -> Wrapper { read(descriptions.built_in()[0], split(line)) }
 
 test "GNU timeout's settings" {
-  expect timeout("-s INT -k 30 10m job") == Wrapper { timeout: 10m, signal: 2, kill_after: 30s }
-  expect timeout(each("-k 0 0 job", "inf job")) == Wrapper {}
+  gnu = Wrapper { reach: :own_group }
+  expect timeout("-s INT -k 30 10m job")
+    == Wrapper { ..gnu, timeout: 10m, signal: 2, kill_after: 30s }
+  expect timeout("--foreground 1 job").reach == :child
+  expect timeout(each("-k 0 0 job", "inf job")) == gnu
   expect timeout("soon job") fails :bad_value(:timeout, "soon")
   expect timeout("-s LOUD 5 job") fails :bad_value(:signal, "LOUD")
 }
@@ -22,7 +25,16 @@ test "a description sets the units, and what zero means" {
 }
 
 fn reading(line: Str, is_fork: Bool) -> Reading {
-  stat = Stat { name: "name", parent: 1, started: 0s, used: 0s, has_exited: false, is_fork }
+  stat = Stat {
+    name: "name",
+    parent: 1,
+    group: 1,
+    started: 0s,
+    used: 0s,
+    has_exited: false,
+    is_fork,
+  }
+
   Reading { pid: 2, stat, arguments: split(line) }
 }
 
