@@ -9,6 +9,7 @@
     },
     "operands": ["timeout"],
     "zero_disables": true,
-    "reach": "own_group"
+    "reach": "own_group",
+    "passes_on_warnings": true
   }
 ]

@@ -1,22 +1,23 @@
 // Cleanup periods, and the forced stops that would cut them short.
 import ./timeline { Basis, Event }
 
-// The time from a warning to the forced stop that comes from the same wrapper or processor limit.
+// The time from the first warning of a wrapper or a processor limit to its own forced stop.
 pub data Period { warning: Event, stop: Event }
 
+// The events have to be in order of time, as they are on the timeline.
 pub fn periods(events: [Event]) -> List<Period> {
-  events.filter_map(event => period_from(event, events))
-}
+  var found = List<Period>(), seen = Set<(Size, Basis)>()
+  for first in events {
+    source = (first.depth, first.basis)
+    if seen.has(source) { continue }
+    seen.add(source)
 
-fn period_from(warning: Event, events: [Event]) -> Period? {
-  if warning.is_forced() { return none }
+    stop = events.first_where(event => event.is_forced() and (event.depth, event.basis) == source)
+      else continue
+    if stop.at > first.at { found.push(Period { warning: first, stop }) }
+  }
 
-  stop = try events
-    .filter(
-      event => event.is_forced() and event.depth == warning.depth and event.basis == warning.basis
-    )
-    .min_by(event => event.at)
-  if stop.at > warning.at { Period { warning, stop } } else { none }
+  found
 }
 
 // Returns the first forced stop on this basis that cuts the period short. It's asked for each

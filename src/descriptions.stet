@@ -26,6 +26,7 @@ pub data Description {
   units: Map<Text, Unit> = Map(),
   zero_disables: Bool = false,
   reach: Reach = :descendants,
+  passes_on_warnings: Bool = false,
 }
 
 Description is Json

@@ -124,20 +124,25 @@ const term_bit: u64 = 1 << 14
 
 test "the timeline, and the time left for a job with and without a handler" with scenarios {
   var chain = nested([("timeout -k 30 10m x", 9m), ("timeout -s KILL 5m x", 1m), ("report", 1m)])
+  chain[1] = FakeProcess { ..chain[1], group: 20, caught: term_bit }
+  chain[2].group = 20
   with_processes(chain, () => {
     expect section(deadlines("30"), "Job report (30)") == """
       First to strike:   TERM from timeout (10), in 1m
-      Time really left:  1m, until TERM from timeout (10), which the job doesn't handle
+      Time really left:  1m, until TERM passed on by timeout (20), which the job doesn't handle
       """
 
     FakeProcess { ..chain[2], caught: term_bit }.install()
     result = deadlines("30")
-    expect section(result, "Job").ends_with("left:  1m 30s, until KILL from timeout (10)")
+    expect section(result, "Job").ends_with(
+      "left:  1m 30s, until KILL from timeout (10), which ends timeout (20) but misses the job"
+    )
     expect section(result, "Timeline") == """
-      When       Kind         Basis  What                    Effect
-      in 1m      warning      fixed  TERM from timeout (10)  the job catches it
-      in 1m 30s  forced stop  fixed  KILL from timeout (10)  ends the job
-      in 4m      forced stop  fixed  KILL from timeout (20)  ends the job
+      When       Kind         Basis  What                            Effect
+      in 1m      warning      fixed  TERM from timeout (10)          misses the job
+      in 1m      warning      fixed  TERM passed on by timeout (20)  the job catches it
+      in 1m 30s  forced stop  fixed  KILL from timeout (10)          ends timeout (20) but misses the job
+      in 4m      forced stop  fixed  KILL from timeout (20)          ends the job
       """
   })
 }

@@ -91,6 +91,7 @@ fn Report.timeline(self) -> Text {
 fn Report.describe(self, event: Event) -> Text {
   source = label(@layers[event.depth])
   match event.basis {
+    :fixed if event.is_passed_on => "{signals.name(event.signal)} passed on by {source}"
     :fixed => "{signals.name(event.signal)} from {source}"
     :estimate => "{signals.name(event.signal)} at the processor limit of {source}"
   }

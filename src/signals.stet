@@ -8,6 +8,9 @@ pub const kill: Signal = 9
 pub const term: Signal = 15
 pub const xcpu: Signal = 24
 
+// HUP, INT, QUIT and TERM ask a process to stop.
+pub fn asks_to_stop(signal: Signal) -> Bool { signal is 1 | 2 | 3 | 15 }
+
 // Reads a number, or a name in either case, with or without "SIG".
 pub fn parse(text: Str) -> Signal? {
   if text.parse_digits(10) is some(number) { return Signal.of(number) }

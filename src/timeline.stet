@@ -11,6 +11,7 @@ pub data Event {
   depth: Size,   // The position in the chain of the process that it comes from.
   signal: Signal,
   basis: Basis,
+  is_passed_on: Bool = false,  // It's an outer wrapper's warning, which this one forwards.
 }
 
 // A job can catch any other signal, so the others are warnings.
@@ -67,32 +68,62 @@ fn Event.is_fatal_to(self, layer: Layer) -> Bool { layer.handling.reaction(@sign
 pub fn build(layers: [Layer]) -> List<Event> {
   var events = List<Event>()
   for depth, layer in layers {
-    events += deadlines(layer, depth) + estimates(layer.usage, depth)
+    events += deadlines(layer, depth, passed_on(events, depth, layers))
+    events += estimates(layer.usage, depth)
   }
 
   events.sorted_by(event => (event.at, not event.is_forced(), event.basis == :estimate))
 }
 
-fn deadlines(layer: Layer, depth: Size) -> List<Event> {
-  // Each deadline is counted from the wrapper's own start.
-  claim if layer.wrapper.timeout is some(timeout) {
+// Returns the first warning from outside that the wrapper at `depth` forwards, if it does that.
+fn passed_on(outer_events: [Event], depth: Size, layers: [Layer]) -> Event? {
+  if not layers[depth].wrapper.passes_on_warnings { return none }
+
+  received = try outer_events
+    .filter(event => signals.asks_to_stop(event.signal) and event.reaches(depth, layers))
+    .filter(event => event.at >= -layers[depth].age)
+    .min_by(event => event.at)
+  Event { ..received, depth, is_passed_on: true }
+}
+
+fn deadlines(layer: Layer, depth: Size, forwarded: Event?) -> List<Event> {
+  require if forwarded is some(warning) { warning.is_passed_on }
+
+  // Each deadline is counted from the wrapper's own start, unless an outer warning comes first.
+  claim if layer.wrapper.timeout is some(timeout)
+      and not (forwarded is some(warning) and warning.at < timeout - layer.age) {
     any event in result {
       event.at == timeout - layer.age and event.signal == layer.wrapper.signal
     }
+      and if layer.wrapper.signal != 9 and layer.wrapper.kill_after is some(grace) {
+        any event in result {
+          event.at == timeout - layer.age + grace and event.signal == 9
+        }
+      }
   }
 
   claim if layer.wrapper.kill_at is some(kill_at) {
-    any event in result { event.at == kill_at - layer.age and event.is_forced() }
+    any event in result { event.at == kill_at - layer.age and event.signal == 9 }
   }
 
   wrapper = layer.wrapper
+  own = wrapper.timeout.map(timeout => Event {
+    at: timeout - layer.age,
+    depth,
+    signal: wrapper.signal,
+    basis: :fixed,
+  })
+
   var events = List<Event>()
-  if wrapper.timeout is some(timeout) {
-    first = Event { at: timeout - layer.age, depth, signal: wrapper.signal, basis: :fixed }
-    events.push(first)
-    if not first.is_forced() and wrapper.kill_after is some(grace) {
-      events.push(Event { ..first, at: first.at + grace, signal: signals.kill })
-    }
+  if own is some(event) { events.push(event) }
+  if forwarded is some(event) { events.push(event) }
+
+  // The first warning starts the countdown to KILL, which takes the place of the wrapper's timer.
+  if wrapper.kill_after is some(grace)
+      and events.min_by(event => event.at) is some(first)
+      and not first.is_forced() {
+    if first.is_passed_on { events = [first] }
+    events.push(Event { ..first, at: first.at + grace, signal: signals.kill, is_passed_on: false })
   }
 
   if wrapper.kill_at is some(kill_at) {

@@ -73,3 +73,24 @@ test "a signal goes as far as its wrapper's reach" {
   expect reached(:child_group, [1, 2, 2, 4]) == [1, 2]
   expect reached(:child, [1, 1, 1, 1]) == [1]
 }
+
+test "a forwarded warning starts an inner wrapper's countdown early" {
+  outer = layer(0s, Wrapper { timeout: 10s })
+  inner = Wrapper { timeout: 100s, kill_after: 2s, passes_on_warnings: true }
+  expect outline(build([outer, layer(0s, inner)])) == ["10s TERM 0", "10s TERM 1", "12s KILL 1"]
+  expect outline(build([outer, layer(95s, inner)]))
+    == ["5s TERM 1", "7s KILL 1", "10s TERM 0", "10s TERM 1"]
+  expect outline(build([outer, layer(0s, Wrapper { ..inner, kill_after: none })]))
+    == ["10s TERM 0", "10s TERM 1", "100s TERM 1"]
+}
+
+test "a warning isn't forwarded unless it reaches the wrapper and asks it to stop" {
+  outer = each(Wrapper { timeout: 10s, reach: :child }, Wrapper { timeout: 10s, signal: 10 })
+  inner = Wrapper { kill_after: 2s, passes_on_warnings: true }
+  expect build([layer(0s, outer), layer(0s), layer(0s, inner)]).size == 1
+}
+
+test "a wrapper doesn't forward a warning from before its own start" {
+  inner = Wrapper { kill_after: 2s, passes_on_warnings: true }
+  expect outline(build([layer(15s, Wrapper { timeout: 10s }), layer(1s, inner)])) == ["-5s TERM 0"]
+}

@@ -25,6 +25,7 @@ pub data Wrapper {
   kill_after: Length? = none,  // The time from that signal until KILL.
   kill_at: Length? = none,     // The time from the wrapper's start until KILL.
   reach: Reach = :descendants,
+  passes_on_warnings: Bool = false,
 }
 
 // If two descriptions name the same program, the later one is used.
@@ -73,6 +74,7 @@ pub fn read(description: Description, arguments: [Text]) -> Wrapper {
     kill_after: settings.deadline(:kill_after),
     kill_at: settings.deadline(:kill_at),
     reach: if settings.given.has(:child_only) { :child } else { description.reach },
+    passes_on_warnings: description.passes_on_warnings,
   }
 }
 
