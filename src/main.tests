@@ -8,6 +8,7 @@ data FakeProcess {
   parent: Int,
   command: Text,
   age: Duration = 0s,
+  state: Text = "S",
   group: Int = 1,
   caught: u64 = 0,
   used: Duration = 0s,
@@ -27,7 +28,7 @@ fn FakeProcess.install(self) {
   started = (uptime - @age) / 10ms
   write_file(
     "/proc/{@pid}/stat",
-    "{@pid} ({name}) S {@parent} {@group} 1 0 -1 0 0 0 0 0 {@used / 10ms} 0 9000 0 20 0 1 0 {started} 0\n",
+    "{@pid} ({name}) {@state} {@parent} {@group} 1 0 -1 0 0 0 0 0 {@used / 10ms} 0 9000 0 20 0 1 0 {started} 0\n",
   )
   write_file("/proc/{@pid}/limits", "Max cpu time {@limits} seconds\n")
   write_file("/proc/{@pid}/cmdline", @command.replace(" ", "\0") + "\0")
@@ -261,5 +262,17 @@ test "a signal that can't reach the job's process group is said to miss it" with
     expect section(result, "Cleanup").ends_with(
       "cut to 3s by KILL from timeout (10), though the job may outlive that as an orphan"
     )
+  })
+}
+
+test "doubts about a deadline are noted" with scenarios {
+  var chain = nested([("timeout 10m x", 90s), ("report", 30s)])
+  chain[0] = FakeProcess { ..chain[0], state: "T", parent: 0 }
+  with_processes(chain, () => {
+    expect section(deadlines("20"), "Notes") == """
+      timeout (10) is suspended, and sends nothing until it's resumed.
+      timeout (10) is 1m older than its child. If it set its timer that late, its deadlines are that much later.
+      timeout (10) has no parent in this PID namespace, so any wrappers outside it can't be seen.
+      """
   })
 }

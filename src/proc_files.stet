@@ -18,7 +18,8 @@ pub data Stat {
   started: Duration,  // The time from boot to the fork.
   used: Length,       // The processor time of its own threads, without its children's.
   has_exited: Bool,
-  is_fork: Bool,  // It hasn't run a program since it was forked.
+  is_suspended: Bool,  // A signal or a debugger has stopped it.
+  is_fork: Bool,       // It hasn't run a program since it was forked.
 }
 
 pub fn parse_stat(contents: [u8]) -> Stat? {
@@ -37,6 +38,7 @@ pub fn parse_stat(contents: [u8]) -> Stat? {
     used: tick * ((try number(fields, 14)) + (try number(fields, 15))),
     // A process whose main thread has ended shows as a zombie while its other threads work on.
     has_exited: threads == 0 or (threads == 1 and (state == "Z" or state == "X")),
+    is_suspended: state == "T" or state == "t",
     is_fork: ((try number(fields, 9)) & forked_without_exec) != 0,
   }
 }

@@ -10,9 +10,11 @@ test "stat gives the parent, the start and the process's own processor time" {
     started: 56.03s,
     used: 1.75s,
     has_exited: false,
+    is_suspended: false,
     is_fork: false,
   }
 
+  expect parse_stat(stat_line("cat", "T"))?.is_suspended == true
   expect parse_stat(stat_line("sh").replace("4194304", "4194368"))?.is_fork == true
 }
 

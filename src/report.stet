@@ -44,6 +44,7 @@ pub fn Report.render(self) -> Text {
     @cleanup_periods(),
     @processor_limits(),
     @processes(),
+    list_section("Notes", @notes()),
   ]
   sections.filter(section => not section.is_empty()).join("\n")
 }
@@ -177,6 +178,36 @@ fn rate_text(measured: Rate?) -> Text {
   if rate.used == 0s { return "idle for {show(rate.over)}, so no estimate" }
   percent = 100.0 * rate.used.float_seconds() / rate.over.float_seconds()
   "{percent.to_fixed(1)}% of a core over {show(rate.over)}"
+}
+
+// A wrapper usually takes some milliseconds to start its child, which isn't worth a note.
+const notable_wait = 1s
+
+fn Report.notes(self) -> List<Text> {
+  var notes = List<Text>()
+  for depth, layer in @layers {
+    if not @events.any(event => event.depth == depth and event.basis == :fixed) { continue }
+
+    if layer.is_suspended {
+      notes.push("{label(layer)} is suspended, and sends nothing until it's resumed.")
+    }
+
+    wait = timeline.wait_for_child(@layers, depth)
+    if wait >= notable_wait {
+      notes.push(
+        "{label(layer)} is {show(wait)} older than its child. If it set its timer that late, its deadlines are that much later."
+      )
+    }
+  }
+
+  top = @layers[0]
+  if top.pid != 1 and @hidden_parent is none {
+    notes.push(
+      "{label(top)} has no parent in this PID namespace, so any wrappers outside it can't be seen."
+    )
+  }
+
+  notes
 }
 
 // Other arguments aren't shown, since they may hold secrets.

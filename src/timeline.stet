@@ -1,4 +1,6 @@
 // The one timeline of warnings and forced stops, and the time that it leaves the job.
+import ./durations { Length }
+import ./proc_files
 import ./processor { Usage }
 import ./signals { Signal }
 import ./wrappers { Layer }
@@ -11,14 +13,17 @@ pub data Event {
   depth: Size,   // The position in the chain of the process that it comes from.
   signal: Signal,
   basis: Basis,
+  leeway: Length = 0s,         // How much later than `at` a fixed deadline could really be.
   is_passed_on: Bool = false,  // It's an outer wrapper's warning, which this one forwards.
 }
 
 // A job can catch any other signal, so the others are warnings.
 pub fn Event.is_forced(self) -> Bool { @signal == signals.kill }
 
+pub fn Event.latest(self) -> Duration { @at + @leeway }
+
 // A forced stop whose time has passed is overdue, since the job is still here.
-pub fn Event.is_pending(self) -> Bool { @at >= 0s or @is_forced() }
+pub fn Event.is_pending(self) -> Bool { @latest() >= 0s or @is_forced() }
 
 // A wrapper acts on what it wraps, but a processor limit only on the process that has it.
 pub fn Event.is_aimed_at(self, depth: Size) -> Bool {
@@ -68,11 +73,23 @@ fn Event.is_fatal_to(self, layer: Layer) -> Bool { layer.handling.reaction(@sign
 pub fn build(layers: [Layer]) -> List<Event> {
   var events = List<Event>()
   for depth, layer in layers {
-    events += deadlines(layer, depth, passed_on(events, depth, layers))
+    events += deadlines(layer, depth, leeway(layers, depth), passed_on(events, depth, layers))
     events += estimates(layer.usage, depth)
   }
 
   events.sorted_by(event => (event.at, not event.is_forced(), event.basis == :estimate))
+}
+
+// /proc gives the time of a process's fork, and a shell may have worked for a while before it
+// replaced itself with the wrapper. But the wrapper was running by the time that it made its child.
+pub fn wait_for_child(layers: [Layer], depth: Size) -> Length {
+  child = layers.get(depth + 1) else return 0s
+  max(layers[depth].age - child.age, 0s)
+}
+
+fn leeway(layers: [Layer], depth: Size) -> Length {
+  if layers[depth].is_suspended { return durations.forever }
+  wait_for_child(layers, depth) + proc_files.tick  // Start times are rounded down to a tick.
 }
 
 // Returns the first warning from outside that the wrapper at `depth` forwards, if it does that.
@@ -83,10 +100,15 @@ fn passed_on(outer_events: [Event], depth: Size, layers: [Layer]) -> Event? {
     .filter(event => signals.asks_to_stop(event.signal) and event.reaches(depth, layers))
     .filter(event => event.at >= -layers[depth].age)
     .min_by(event => event.at)
-  Event { ..received, depth, is_passed_on: true }
+  Event {
+    ..received,
+    depth,
+    leeway: max(received.leeway, leeway(layers, depth)),
+    is_passed_on: true,
+  }
 }
 
-fn deadlines(layer: Layer, depth: Size, forwarded: Event?) -> List<Event> {
+fn deadlines(layer: Layer, depth: Size, leeway: Length, forwarded: Event?) -> List<Event> {
   require if forwarded is some(warning) { warning.is_passed_on }
 
   // Each deadline is counted from the wrapper's own start, unless an outer warning comes first.
@@ -112,6 +134,7 @@ fn deadlines(layer: Layer, depth: Size, forwarded: Event?) -> List<Event> {
     depth,
     signal: wrapper.signal,
     basis: :fixed,
+    leeway,
   })
 
   var events = List<Event>()
@@ -127,7 +150,13 @@ fn deadlines(layer: Layer, depth: Size, forwarded: Event?) -> List<Event> {
   }
 
   if wrapper.kill_at is some(kill_at) {
-    events.push(Event { at: kill_at - layer.age, depth, signal: signals.kill, basis: :fixed })
+    events.push(Event {
+      at: kill_at - layer.age,
+      depth,
+      signal: signals.kill,
+      basis: :fixed,
+      leeway,
+    })
   }
 
   events

@@ -94,3 +94,13 @@ test "a wrapper doesn't forward a warning from before its own start" {
   inner = Wrapper { kill_after: 2s, passes_on_warnings: true }
   expect outline(build([layer(15s, Wrapper { timeout: 10s }), layer(1s, inner)])) == ["-5s TERM 0"]
 }
+
+test "a deadline has leeway if its wrapper's child started late, or the wrapper is suspended" {
+  wrapper = layer(100s, Wrapper { timeout: 60s })
+  expect build([wrapper, layer(100s)])[0].latest() == -39.99s
+  expect not build([wrapper, layer(100s)])[0].is_pending()
+
+  late = build([wrapper, layer(10s)])[0]
+  expect late.at == -40s and late.latest() == 50.01s and late.is_pending()
+  expect build([Layer { ..wrapper, is_suspended: true }, layer(100s)])[0].is_pending()
+}

@@ -13,6 +13,7 @@ pub data Layer {
   program: Text,
   age: Duration,
   group: Size = 0,
+  is_suspended: Bool = false,
   handling: Handling = Handling {},
   usage: Usage = Usage {},
   wrapper: Wrapper = Wrapper {},
@@ -39,6 +40,7 @@ pub fn identify(chain: [Reading], now: Duration, described: [Description]) -> Li
       program,
       age: now - process.stat.started,
       group: process.stat.group,
+      is_suspended: process.stat.is_suspended,
       handling: process.handling,
       usage: process.usage,
     }

@@ -32,6 +32,7 @@ fn reading(line: Str, is_fork: Bool) -> Reading {
     started: 0s,
     used: 0s,
     has_exited: false,
+    is_suspended: false,
     is_fork,
   }
 
