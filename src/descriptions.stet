@@ -8,6 +8,11 @@ pub table Role | takes_value: Bool = true {
   signal
   kill_after
   kill_at
+  attempts
+  retries
+  delay
+  backoff
+  max_delay
   other
   child_only   | false
   flag         | false
@@ -72,7 +77,13 @@ fn Description.mistake(self) -> Text? {
     if Role.from_name(name) is none { return "\"{name}\" isn't a role" }
   }
 
+  if @has(:attempts) and @has(:retries) { return "it can't have both attempts and retries" }
+
   none
+}
+
+fn Description.has(self, role: Role) -> Bool {
+  @options.values().has(role) or @operands.has(role) or @defaults.has(role.name)
 }
 
 pub fn Description.option_names(self) -> List<(Text, Role)> {

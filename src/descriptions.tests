@@ -12,6 +12,8 @@ test "a mistake in a description is refused" {
     == "guard: -t is described twice"
   expect mistake_in(`"operands": ["flag"]`) == "guard: an operand can't be a flag"
   expect mistake_in(`"defaults": {"timeot": "5"}`) == `guard: "timeot" isn't a role`
+  expect mistake_in(`"operands": ["attempts"], "defaults": {"retries": "2"}`)
+    == "guard: it can't have both attempts and retries"
   expect mistake_in(`"operand": ["timeout"]`).contains("operand")
   expect mistake_in(`"operands": ["deadline"]`).contains("operands[0]")
 }

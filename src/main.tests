@@ -276,3 +276,21 @@ test "doubts about a deadline are noted" with scenarios {
       """
   })
 }
+
+const retry_json = `[{"program": "retry", "operands": ["attempts", "delay"], "options": {"-b": "backoff", "-m": "max_delay"}}]`
+
+// Runs the tool on the last of these processes, with a description of `retry ATTEMPTS DELAY`.
+fn with_retries(commands: [(Str, Duration)], check: fn(CommandResult)) {
+  chain = nested(commands)
+  with_processes(chain, () => {
+    write_file("w.json", retry_json)
+    check(deadlines("{10 * chain.size} -w w.json"))
+  })
+}
+
+test "a retry wrapper is shown as it was read" with scenarios {
+  with_retries([("retry -b 1.5 -m 2m 4 30 x", 0s), ("report", 0s)], result => {
+    expect section(result, "Processes")
+      .contains("3 retries with a pause of 30s, growing 1.5 times up to 2m")
+  })
+}

@@ -5,6 +5,7 @@ import ./cleanup { Period }
 import ./durations { Length, show }
 import ./proc_files { Pid }
 import ./processor { Rate }
+import ./retry_policy { Policy }
 import ./signals { Reaction }
 import ./timeline { Basis, Event }
 import ./wrappers { Layer }
@@ -231,7 +232,24 @@ fn duties(layer: Layer) -> Text {
 
   if wrapper.kill_after is some(length) { parts.push("KILL {show(length)} after a warning") }
   if wrapper.kill_at is some(length) { parts.push("KILL at {show(length)}") }
+  if wrapper.retry is some(policy) { parts.push(policy_text(policy)) }
   if parts.is_empty() { "-" } else { parts.join(", ") }
+}
+
+fn policy_text(policy: Policy) -> Text {
+  var text = if policy.retries == retry_policy.unlimited {
+    "unlimited retries"
+  } else {
+    policy.retries.with_noun("retry", "retries")
+  }
+
+  text.add(" with a pause of {show(policy.first_pause())}")
+  if policy.backoff > 1000 {
+    text.add(", growing {F64(policy.backoff) / 1000.0} times")
+    if policy.max_delay < durations.forever { text.add(" up to {show(policy.max_delay)}") }
+  }
+
+  text
 }
 
 fn label(layer: Layer) -> Text { "{layer.program} ({layer.pid})" }

@@ -5,6 +5,7 @@ import ./descriptions { Description, Reach, Role }
 import ./durations { Length }
 import ./proc_files { Pid }
 import ./processor { Usage }
+import ./retry_policy { Policy }
 import ./signals { Handling, Signal }
 
 // One process in the chain. A process that isn't a wrapper has no deadlines.
@@ -27,6 +28,7 @@ pub data Wrapper {
   kill_at: Length? = none,     // The time from the wrapper's start until KILL.
   reach: Reach = :descendants,
   passes_on_warnings: Bool = false,
+  retry: Policy? = none,
 }
 
 // If two descriptions name the same program, the later one is used.
@@ -77,6 +79,22 @@ pub fn read(description: Description, arguments: [Text]) -> Wrapper {
     kill_at: settings.deadline(:kill_at),
     reach: if settings.given.has(:child_only) { :child } else { description.reach },
     passes_on_warnings: description.passes_on_warnings,
+    retry: settings.retry(),
+  }
+}
+
+fn Settings.retry(self) -> Policy? {
+  retries =
+    @value(:retries, retry_policy.parse_retries) else @value(:attempts, retry_policy.parse_attempts)
+  delay = @length(:delay)
+  if retries is none and delay is none { return none }
+
+  usual = Policy {}
+  Policy {
+    retries: retries else usual.retries,
+    delay: delay else usual.delay,
+    backoff: @value(:backoff, retry_policy.parse_backoff) else usual.backoff,
+    max_delay: @deadline(:max_delay) else usual.max_delay,
   }
 }
 

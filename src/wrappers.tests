@@ -24,6 +24,24 @@ test "a description sets the units, and what zero means" {
   expect read(guard, split("2 0 job")) == Wrapper { timeout: 2m, kill_after: 0s }
 }
 
+test "a retry wrapper's settings" {
+  again = Description {
+    program: "again",
+    options: Map.of_pairs([
+      ("-n", Role.attempts),
+      ("-d", Role.delay),
+      ("-b", Role.backoff),
+      ("-m", Role.max_delay),
+    ]),
+  }
+
+  expect read(again, split("-n 4 -d 30 -b 1.5 -m 2m job")).retry
+    == Policy { retries: 3, delay: 30s, backoff: 1500, max_delay: 2m }
+  expect read(again, split("-d 30 job")).retry == Policy { delay: 30s }
+  expect read(again, split("job")).retry is none
+  expect read(again, split("-n few job")) fails :bad_value(:attempts, "few")
+}
+
 fn reading(line: Str, is_fork: Bool) -> Reading {
   stat = Stat {
     name: "name",
