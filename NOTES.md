@@ -2,7 +2,7 @@
 
 ## Open questions
 - **Is TERM a forced stop?** It's taken to be a warning, since a job can catch it. Only KILL is a
-  forced stop. So a plain `timeout 60` never makes a retry impossible, only unlikely.
+  forced stop. So a plain `timeout 60` never makes a retry impossible, only doubtful.
 - **What is a retry's earliest start?** The running attempt could fail right now, and so could each
   later one. So it's now plus the pauses before that retry, and inner timeouts add nothing to it.
 

@@ -294,3 +294,26 @@ test "a retry wrapper is shown as it was read" with scenarios {
       .contains("3 retries with a pause of 30s, growing 1.5 times up to 2m")
   })
 }
+
+test "each kind of verdict on a retry" with scenarios {
+  commands = [
+    ("timeout -k 100 10m x", 5m),
+    ("retry 9 90 x", 5m),
+    ("timeout 2m x", 1m),
+    ("report", 1m),
+  ]
+  with_retries(commands, result => {
+    expect result.stdout.contains(
+      "Retries by retry (20), counted from now (up to 2 of its 8 may be used up already)"
+    )
+    expect section(result, "Retries") == """
+      Retry   Earliest start  If attempts time out  Verdict
+      1       in 1m 30s       in 2m 30s             possible
+      2       in 3m           in 6m                 possible, but after TERM from timeout (10) if attempts time out
+      3       in 4m 30s       in 9m 30s             possible, but after TERM from timeout (10) if attempts time out
+      4       in 6m           in 13m                doubtful: after TERM from timeout (10)
+      5       in 7m 30s       in 16m 30s            impossible: after KILL from timeout (10)
+      6 to 8  in 9m           in 20m                impossible: after KILL from timeout (10)
+      """
+  })
+}

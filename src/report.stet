@@ -5,6 +5,7 @@ import ./cleanup { Period }
 import ./durations { Length, show }
 import ./proc_files { Pid }
 import ./processor { Rate }
+import ./retries { Run, Verdict }
 import ./retry_policy { Policy }
 import ./signals { Reaction }
 import ./timeline { Basis, Event }
@@ -43,6 +44,7 @@ pub fn Report.render(self) -> Text {
     @summary(),
     @timeline(),
     @cleanup_periods(),
+    @all_retries(),
     @processor_limits(),
     @processes(),
     list_section("Notes", @notes()),
@@ -161,6 +163,48 @@ fn Report.cut_text(self, period: Period, cut: Event) -> Text {
   "{doubt}lost entirely to {@describe(cut)}{caveat}"
 }
 
+fn Report.all_retries(self) -> Text {
+  var sections = List<Text>()
+  for depth, layer in @layers {
+    policy = layer.wrapper.retry else continue
+    if policy.retries > 0 { sections.push(@retries_of(policy, depth)) }
+  }
+
+  sections.join("\n")
+}
+
+fn Report.retries_of(self, policy: Policy, depth: Size) -> Text {
+  var title = "Retries by {label(@layers[depth])}, counted from now"
+  used = retries.most_used(policy, depth, @layers)
+  if used > 0 and policy.retries != retry_policy.unlimited {
+    title.add(" (up to {used} of its {policy.retries} may be used up already)")
+  }
+
+  rows = retries.forecast(policy, depth, @layers, @events).map(run => row([
+    numbers(run),
+    "in {show(run.earliest)}",
+    run.if_timed_out.map(start => "in {show(start)}") else "-",
+    @verdict_text(run.verdict, depth),
+  ]))
+  table_section(title, ["Retry", "Earliest start", "If attempts time out", "Verdict"], rows)
+}
+
+fn numbers(run: Run) -> Text {
+  if run.last == retry_policy.unlimited { return "{run.first} and later" }
+  if run.first == run.last { "{run.first}" } else { "{run.first} to {run.last}" }
+}
+
+fn Report.verdict_text(self, verdict: Verdict, depth: Size) -> Text {
+  match verdict {
+    :possible => "possible"
+    :late_if_timed_out(event) => "possible, but after {@describe(event)} if attempts time out"
+    :doubtful(event) if not event.reaches(depth, @layers) =>
+      "doubtful: after {@describe(event)}, which misses this wrapper"
+    :doubtful(event) => "doubtful: after {@describe(event)}"
+    :impossible(stop) => "impossible: after {@describe(stop)}"
+  }
+}
+
 fn Report.processor_limits(self) -> Text {
   rows = @layers.filter(layer => layer.usage.limits.is_limited()).map(layer => row([
     label(layer),
@@ -265,5 +309,6 @@ fn table_section(title: Str, headings: List<Text>, rows: [List<Text>]) -> Text {
 
 fn list_section(title: Str, lines: [Text]) -> Text {
   if lines.is_empty() { return "" }
-  "{title}\n" + lines.map(line => "  {printf.replace_control_chars(line)}\n").join("")
+  "{printf.replace_control_chars(title)}\n"
+    + lines.map(line => "  {printf.replace_control_chars(line)}\n").join("")
 }

@@ -89,6 +89,13 @@ pub spec fn exact_total(policy: Policy, count: Int) -> Int {
   }
 }
 
+pub proof fn totals_never_fall(policy: Policy, fewer: Int, more: Int) {
+  require 0 <= fewer <= more
+  claim exact_total(policy, fewer) <= exact_total(policy, more)
+
+  if more > fewer { totals_never_fall(policy, fewer, more - 1) }
+}
+
 proof fn steady_pauses(policy: Policy, from: Int, to: Int) {
   require 0 <= from <= to, exact_pause(policy, from + 1) == exact_pause(policy, from)
   claim exact_pause(policy, to) == exact_pause(policy, from)

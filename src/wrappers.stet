@@ -15,6 +15,7 @@ pub data Layer {
   age: Duration,
   group: Size = 0,
   is_suspended: Bool = false,
+  may_be_pausing: Bool = false,  // If it retries, it may be between attempts.
   handling: Handling = Handling {},
   usage: Usage = Usage {},
   wrapper: Wrapper = Wrapper {},
@@ -43,6 +44,7 @@ pub fn identify(chain: [Reading], now: Duration, described: [Description]) -> Li
       age: now - process.stat.started,
       group: process.stat.group,
       is_suspended: process.stat.is_suspended,
+      may_be_pausing: may_be_pausing(process, chain[depth + 1..]),
       handling: process.handling,
       usage: process.usage,
     }
@@ -65,6 +67,13 @@ pub fn identify(chain: [Reading], now: Duration, described: [Description]) -> Li
 // A script's subshell has the script's arguments and a later start, but no deadline of its own.
 fn is_copy_of(process: Reading, parent: Reading) -> Bool {
   process.stat.is_fork and process.arguments == parent.arguments
+}
+
+// The user may have named the retry wrapper itself, or the `sleep` that it runs between attempts.
+fn may_be_pausing(process: Reading, below: [Reading]) -> Bool {
+  child = below.first() else return true
+  child.stat.name == "sleep"
+    and process.arguments.last_items(child.arguments.size) != child.arguments
 }
 
 // A wrapper's settings, while they're still text.

@@ -44,7 +44,7 @@ test "a retry wrapper's settings" {
 
 fn reading(line: Str, is_fork: Bool) -> Reading {
   stat = Stat {
-    name: "name",
+    name: line.cut(' ').0,
     parent: 1,
     group: 1,
     started: 0s,
@@ -69,4 +69,11 @@ test "a later description replaces an earlier one" {
   own = Description { program: "timeout", operands: [:kill_at] }
   layers = identify([reading("timeout 5 job", false)], 1s, descriptions.built_in() + [own])
   expect layers[0].wrapper == Wrapper { kill_at: 5s }
+}
+
+test "a wrapper may be pausing if it has no child in the chain, or a sleep that isn't its command" {
+  wrapper = reading("retry 3 30 sleep 99", false)
+  expect may_be_pausing(wrapper, [])
+  expect may_be_pausing(wrapper, [reading("sleep 30", false)])
+  expect not may_be_pausing(wrapper, [reading(each("sleep 99", "report"), false)])
 }

@@ -1,0 +1,190 @@
+// Which of a wrapper's coming retries can still happen. They're numbered from now, so retry 1 is
+// the next, since /proc doesn't say how many there have been.
+import ./durations { Length }
+import ./proc_files
+import ./retry_policy { Count, Policy }
+import ./timeline { Event }
+import ./wrappers { Layer }
+
+// Each case holds the event that the retry would come after.
+pub type Verdict =
+  | possible
+  | late_if_timed_out(Event)  // It's only in time if an attempt fails before its own timeout.
+  | doubtful(Event)           // It's after an event that isn't sure to stop the wrapper.
+  | impossible(Event)
+
+// Retries in a row that have the same verdict. The times are those of the first of them.
+pub data Run {
+  first: Count,
+  last: Count,
+  earliest: Length,
+  if_timed_out: Length?,
+  verdict: Verdict,
+}
+
+// This many retries get a run each, before the rest are grouped.
+const listed_singly = 5
+
+// Returns the verdicts on all the retries that the wrapper at `depth` could have left.
+pub fn forecast(policy: Policy, depth: Size, layers: [Layer], events: [Event]) -> List<Run> {
+  require depth < layers.size
+
+  // A retry is called impossible only if its earliest start is after an enclosing forced stop.
+  claim every run in result {
+    is_justified(run, policy, layers[depth].may_be_pausing, depth, events)
+  }
+
+  schedule = Schedule {
+    policy,
+    may_be_pausing: layers[depth].may_be_pausing,
+    attempt: attempt(depth, layers),
+  }
+
+  obstacles = Obstacles.find(depth, layers, events)
+  var runs = List<Run>(), done: Count = 0
+  while done < policy.retries {
+    invariant every run in runs {
+      is_justified(run, policy, layers[depth].may_be_pausing, depth, events)
+    }
+
+    first: Count = done + 1
+    verdict = obstacles.judge(schedule, first)
+
+    // Later retries start later, so a verdict that has changed never comes back.
+    done = if first <= listed_singly {
+      first
+    } else {
+      last_where(first, policy.retries, number => obstacles.judge(schedule, number) == verdict)
+    }
+
+    runs.push(Run {
+      first,
+      last: done,
+      earliest: schedule.earliest(first),
+      if_timed_out: schedule.if_timed_out(first),
+      verdict,
+    })
+  }
+
+  runs
+}
+
+// Only the first of a run is named here, since retry_policy.totals_never_fall covers the others.
+spec fn is_justified(
+  run: Run,
+  policy: Policy,
+  may_be_pausing: Bool,
+  depth: Size,
+  events: [Event],
+) -> Bool {
+  served = if may_be_pausing { retry_policy.exact_total(policy, 1) } else { 0 }
+  if run.verdict is :impossible(stop) {
+    events.has(stop)
+      and stop.signal == 9
+      and stop.basis == :fixed
+      and stop.depth < depth
+      and retry_policy.exact_total(policy, run.first) - served > stop.at.micros()
+  } else {
+    true
+  }
+}
+
+// Returns the most retries that the wrapper has had time for, before its running attempt.
+pub fn most_used(policy: Policy, depth: Size, layers: [Layer]) -> Count {
+  time = layers[depth].age - (layers.get(depth + 1)?.age else 0s)
+  if time <= 0s { return 0 }
+  last_where(0, policy.retries, count => policy.total_pause(count) <= time + proc_files.tick)
+}
+
+// Returns the last number that passes, given that `from` does, and that none does after one fails.
+fn last_where(from: Count, to: Count, passes: fn(Count) -> Bool) -> Count {
+  var low = from, high = to
+  while low < high {
+    middle = low + (high - low + 1) / 2
+    if passes(middle) { low = middle } else { high = middle - 1 }
+  }
+
+  low
+}
+
+// The first timeout inside a retry wrapper: when it comes, and how long it gives a fresh attempt.
+data Attempt { left: Length, length: Length }
+
+fn attempt(depth: Size, layers: [Layer]) -> Attempt? {
+  var ends = List<Duration>()
+  for inner in layers[depth + 1..] {
+    for length in [inner.wrapper.timeout, inner.wrapper.kill_at] {
+      if length is some(time) { ends.push(time - inner.age) }
+    }
+
+    // A timeout below another retry wrapper ends that one's attempt, and not ours.
+    if inner.wrapper.retry is not none { break }
+  }
+
+  end = try ends.min()
+  Attempt { left: max(end, 0s), length: max(end + layers[depth + 1].age, 0s) }
+}
+
+data Schedule { policy: Policy, may_be_pausing: Bool, attempt: Attempt? }
+
+// Any attempt can fail at once, including the one that's running, so only the pauses are certain.
+fn Schedule.earliest(self, number: Count) -> Length {
+  served = if @may_be_pausing { @policy.total_pause(1) } else { 0s }
+  max(@policy.total_pause(number) - served, 0s)
+}
+
+fn Schedule.if_timed_out(self, number: Count) -> Length? {
+  each = try @attempt
+  @earliest(number) + each.left + each.length * max(number - 1, 0)
+}
+
+data Obstacles {
+  first: Event?,    // The first event of any kind that's aimed at the retry wrapper.
+  certain: Event?,  // The first that's sure to have stopped it.
+}
+
+fn Obstacles.find(depth: Size, layers: [Layer], events: [Event]) -> Obstacles {
+  require depth < layers.size
+
+  claim if result.certain is some(stop) {
+    events.has(stop) and is_certain_stop(stop, depth, layers)
+  }
+
+  claim every stop in events {
+    if is_certain_stop(stop, depth, layers) {
+      result.certain is some(found) and found.latest() <= stop.latest()
+    }
+  }
+
+  Obstacles {
+    first: events.filter(event => event.is_aimed_at(depth)).min_by(event => event.at),
+    certain: events
+      .filter(event => is_certain_stop(event, depth, layers))
+      .min_by(event => event.latest()),
+  }
+}
+
+// A wrapper's own timeout doesn't enclose it, and may well apply to each attempt. A stop whose
+// latest time has passed has shown that it can't be relied on.
+fn is_certain_stop(event: Event, depth: Size, layers: [Layer]) -> Bool {
+  require depth < layers.size
+
+  event.is_forced()
+    and event.basis == :fixed
+    and event.depth < depth
+    and event.reaches(depth, layers)
+    and event.latest() >= 0s
+}
+
+fn Obstacles.judge(self, schedule: Schedule, number: Count) -> Verdict {
+  earliest = schedule.earliest(number)
+  if @certain is some(stop) and earliest > stop.latest() { return :impossible(stop) }
+
+  first = @first else return :possible
+  if earliest > first.at { return :doubtful(first) }
+  if schedule.if_timed_out(number) is some(start) and start > first.at {
+    return :late_if_timed_out(first)
+  }
+
+  :possible
+}

@@ -1,0 +1,123 @@
+import ./processor { Limits, Rate, Usage }
+import ./signals
+import ./wrappers { Wrapper }
+
+fn layer(wrapper: Wrapper = Wrapper {}, age: Duration = 0s) -> Layer {
+  Layer { pid: 2, program: "p", age, wrapper }
+}
+
+fn retrying(policy: Policy = Policy { retries: 4, delay: 10s }) -> Layer {
+  layer(Wrapper { retry: policy })
+}
+
+fn runs_of(layers: [Layer]) -> List<Run> {
+  depth = layers.find_where(each => each.wrapper.retry is not none) else panic("no retry wrapper")
+  policy = layers[depth].wrapper.retry else panic("no policy")
+  forecast(policy, depth, layers, timeline.build(layers))
+}
+
+fn letter(verdict: Verdict) -> Text {
+  match verdict {
+    :possible => "p"
+    :late_if_timed_out(_) => "l"
+    :doubtful(_) => "d"
+    :impossible(_) => "X"
+  }
+}
+
+// Returns a letter for each retry.
+fn verdicts(layers: [Layer]) -> Text {
+  runs_of(layers).map(run => letter(run.verdict).repeat(run.last - run.first + 1)).join("")
+}
+
+test "a retry is impossible after a forced stop, but not at it or after a warning" {
+  expect verdicts([layer(Wrapper { kill_at: 25s }), retrying()]) == "ppXX"
+  expect verdicts([layer(Wrapper { kill_at: 30s }), retrying()]) == "pppX"
+  expect verdicts([layer(Wrapper { timeout: 25s }), retrying()]) == "ppdd"
+  expect verdicts([layer(Wrapper { timeout: 15s, kill_after: 20s }), retrying()]) == "pddX"
+}
+
+test "an inner timeout makes no retry impossible, since an attempt can fail sooner" {
+  inner = layer(Wrapper { kill_at: 20s })
+  expect verdicts([retrying(), inner]) == "pppp"
+  expect verdicts([layer(Wrapper { kill_at: 35s }), retrying(), inner]) == "pllX"
+  expect verdicts([layer(Wrapper { kill_at: 35s }), retrying(), retrying(), inner]) == "pppX"
+}
+
+test "a stop that isn't certain only makes a retry doubtful" {
+  outer = layer(Wrapper { kill_at: 25s })
+  expect verdicts([Layer { ..outer, is_suspended: true }, retrying()]) == "ppdd"
+  expect verdicts([layer(Wrapper { kill_at: 25s, reach: :child }), layer(), retrying()]) == "ppdd"
+  expect verdicts([layer(Wrapper { ..retrying().wrapper, kill_at: 25s })]) == "ppdd"
+  expect verdicts([Layer { ..outer, age: 10s }, retrying()]) == "pdXX"
+  expect verdicts([Layer { ..outer, age: 30s }, Layer { ..retrying(), age: 30s }]) == "dddd"
+}
+
+test "a processor limit only casts doubt, and only if it's the retry wrapper's own" {
+  usage = Usage { limits: Limits { hard: 25s }, rate: Rate { used: 1s, over: 1s } }
+  expect verdicts([Layer { ..retrying(), usage }]) == "ppdd"
+  expect verdicts([Layer { ..layer(), usage }, retrying(), Layer { ..layer(), usage }]) == "pppp"
+}
+
+test "a pause that may be under way isn't counted" {
+  expect verdicts([layer(Wrapper { kill_at: 25s }), Layer { ..retrying(), may_be_pausing: true }])
+    == "pppX"
+}
+
+test "unlimited retries are grouped" {
+  outer = layer(Wrapper { timeout: 1h, kill_after: 1m })
+  expect runs_of([outer, retrying(Policy { delay: 1s })])[5..]
+      .map(run => (run.first, letter(run.verdict)))
+    == [(6, "p"), (3601, "d"), (3661, "X")]
+  expect runs_of([outer, retrying(Policy {})]).all(run => run.verdict == :possible)
+}
+
+test "the pauses bound how many retries are used up" {
+  policy = Policy { retries: 4, delay: 10s }
+  (waited, used) = each((0s, 0), (9s, 0), (10s, 1), (29s, 2), (1h, 4))
+  expect most_used(policy, 0, [layer(age: waited + 5s), layer(age: 5s)]) == used
+}
+
+type Seconds = Int where 0 <= it <= 120
+type Small = Int where 1 <= it <= 12
+
+// This plays the retries out one by one, with every attempt failing at once, and with every
+// attempt running to its timeout.
+test "the verdicts match a run of the wrappers" (
+  warning: Seconds,
+  grace: Small,
+  retries: Small,
+  delay: Small,
+  doubles: Bool,
+  longest: Small,
+  inner: Small,
+) {
+  var expected = "", quick = 0, slow = 0, pause: Int = min(delay, longest)
+  for _ in 0..retries {
+    quick += pause
+    slow += inner + pause
+    if doubles { pause = min(2 * pause, longest) }
+    expected += if quick > warning + grace {
+      "X"
+    } else if quick > warning {
+      "d"
+    } else if slow > warning {
+      "l"
+    } else {
+      "p"
+    }
+  }
+
+  policy = Policy {
+    retries,
+    delay: 1s * delay,
+    backoff: if doubles { 2000 } else { 1000 },
+    max_delay: 1s * longest,
+  }
+
+  expect verdicts([
+    layer(Wrapper { timeout: 1s * warning, kill_after: 1s * grace }),
+    retrying(policy),
+    layer(Wrapper { timeout: 1s * inner, signal: signals.kill }),
+  ]) == expected
+}
