@@ -317,3 +317,15 @@ test "each kind of verdict on a retry" with scenarios {
       """
   })
 }
+
+test "a forced stop that may never be sent is noted, and a name can't control the terminal"
+    with scenarios {
+  var chain = nested([("timeout -k 5 10 x", 0s), ("sh", 0s), ("re\u{1b}port", 0s)])
+  chain[2].caught = term_bit
+  with_processes(chain, () => {
+    result = deadlines("30")
+    expect section(result, "Notes")
+      == "timeout (10) may exit without sending KILL, since its warning ends sh (20) but not the job."
+    expect not result.stdout.contains("\u{1b}")
+  })
+}

@@ -237,6 +237,16 @@ fn Report.notes(self) -> List<Text> {
       notes.push("{label(layer)} is suspended, and sends nothing until it's resumed.")
     }
 
+    if @events.any(
+      stop => stop.depth == depth
+        and @reaches_job(stop)
+        and stop.may_be_called_off(@job_depth(), @layers, @events)
+    ) {
+      notes.push(
+        "{label(layer)} may exit without sending KILL, since its warning ends {label(@layers[depth + 1])} but not the job."
+      )
+    }
+
     wait = timeline.wait_for_child(@layers, depth)
     if wait >= notable_wait {
       notes.push(

@@ -147,11 +147,11 @@ fn Obstacles.find(depth: Size, layers: [Layer], events: [Event]) -> Obstacles {
   require depth < layers.size
 
   claim if result.certain is some(stop) {
-    events.has(stop) and is_certain_stop(stop, depth, layers)
+    events.has(stop) and is_certain_stop(stop, depth, layers, events)
   }
 
   claim every stop in events {
-    if is_certain_stop(stop, depth, layers) {
+    if is_certain_stop(stop, depth, layers, events) {
       result.certain is some(found) and found.latest() <= stop.latest()
     }
   }
@@ -159,14 +159,14 @@ fn Obstacles.find(depth: Size, layers: [Layer], events: [Event]) -> Obstacles {
   Obstacles {
     first: events.filter(event => event.is_aimed_at(depth)).min_by(event => event.at),
     certain: events
-      .filter(event => is_certain_stop(event, depth, layers))
+      .filter(event => is_certain_stop(event, depth, layers, events))
       .min_by(event => event.latest()),
   }
 }
 
 // A wrapper's own timeout doesn't enclose it, and may well apply to each attempt. A stop whose
 // latest time has passed has shown that it can't be relied on.
-fn is_certain_stop(event: Event, depth: Size, layers: [Layer]) -> Bool {
+fn is_certain_stop(event: Event, depth: Size, layers: [Layer], events: [Event]) -> Bool {
   require depth < layers.size
 
   event.is_forced()
@@ -174,6 +174,7 @@ fn is_certain_stop(event: Event, depth: Size, layers: [Layer]) -> Bool {
     and event.depth < depth
     and event.reaches(depth, layers)
     and event.latest() >= 0s
+    and not event.may_be_called_off(depth, layers, events)
 }
 
 fn Obstacles.judge(self, schedule: Schedule, number: Count) -> Verdict {

@@ -53,6 +53,16 @@ test "a stop that isn't certain only makes a retry doubtful" {
   expect verdicts([Layer { ..outer, age: 30s }, Layer { ..retrying(), age: 30s }]) == "dddd"
 }
 
+test "a wrapper that outlives the warning can outlive the wrapper that was to kill it" {
+  outer = layer(Wrapper { timeout: 15s, kill_after: 20s })
+  handling = signals.Handling { caught: 1 << 14 }
+  stubborn = Layer { ..retrying(), handling }
+  expect verdicts([outer, layer(), stubborn]) == "pddd"
+  expect verdicts([outer, layer(), retrying()]) == "pddX"
+  expect verdicts([outer, stubborn]) == "pddX"
+  expect verdicts([outer, Layer { ..layer(), handling }, stubborn]) == "pddX"
+}
+
 test "a processor limit only casts doubt, and only if it's the retry wrapper's own" {
   usage = Usage { limits: Limits { hard: 25s }, rate: Rate { used: 1s, over: 1s } }
   expect verdicts([Layer { ..retrying(), usage }]) == "ppdd"

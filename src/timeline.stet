@@ -67,6 +67,21 @@ pub fn Event.victim(self, layers: [Layer]) -> Size? {
   none
 }
 
+// A wrapper exits when its child does. So if its warning ends the child and not `target`, the
+// forced stop that was to follow may never be sent.
+pub fn Event.may_be_called_off(self, target: Size, layers: [Layer], events: [Event]) -> Bool {
+  require target < layers.size
+
+  @is_forced() and @basis == :fixed and @depth + 1 < target and events.any(warning => {
+    warning.depth == @depth
+      and warning.basis == :fixed
+      and warning.at < @at
+      and warning.is_pending()
+      and warning.is_fatal_to(layers[@depth + 1])
+      and not (warning.reaches(target, layers) and warning.is_fatal_to(layers[target]))
+  })
+}
+
 fn Event.is_fatal_to(self, layer: Layer) -> Bool { layer.handling.reaction(@signal) == :ends }
 
 // Returns the events in the order in which they strike.
