@@ -10,7 +10,7 @@ import ./wrappers
 // Shows which timeout or processor limit will strike a running job first.
 data Options {
   pid: Pid,                  // the working process, inside all of its wrappers
-  wrappers: List<cli.File>,  // a JSON file that describes wrappers; may be repeated
+  wrappers: List<cli.File>,  // a JSON file that describes wrappers
   sample: Sample = 1s,       // how long to measure processor use for
 }
 

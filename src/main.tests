@@ -325,7 +325,7 @@ test "a forced stop that may never be sent is noted, and a name can't control th
   with_processes(chain, () => {
     result = deadlines("30")
     expect section(result, "Notes")
-      == "timeout (10) may exit without sending KILL, since its warning ends sh (20) but not the job."
+      == "timeout (10) may never send its KILL: an earlier deadline ends it or its child, and the job lives on."
     expect not result.stdout.contains("\u{1b}")
   })
 }

@@ -243,7 +243,7 @@ fn Report.notes(self) -> List<Text> {
         and stop.may_be_called_off(@job_depth(), @layers, @events)
     ) {
       notes.push(
-        "{label(layer)} may exit without sending KILL, since its warning ends {label(@layers[depth + 1])} but not the job."
+        "{label(layer)} may never send its KILL: an earlier deadline ends it or its child, and the job lives on."
       )
     }
 

@@ -63,6 +63,11 @@ test "a wrapper that outlives the warning can outlive the wrapper that was to ki
   expect verdicts([outer, Layer { ..layer(), handling }, stubborn]) == "pddX"
 }
 
+test "a forced stop isn't certain if its wrapper is killed first" {
+  outer = layer(Wrapper { kill_at: 15s, reach: :child })
+  expect verdicts([outer, layer(Wrapper { kill_at: 25s }), retrying()]) == "pddd"
+}
+
 test "a processor limit only casts doubt, and only if it's the retry wrapper's own" {
   usage = Usage { limits: Limits { hard: 25s }, rate: Rate { used: 1s, over: 1s } }
   expect verdicts([Layer { ..retrying(), usage }]) == "ppdd"

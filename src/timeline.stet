@@ -61,25 +61,28 @@ pub fn Event.victim(self, layers: [Layer]) -> Size? {
   }
 
   for depth in @depth + 1..job {
-    if @reaches(depth, layers) and @is_fatal_to(layers[depth]) { return depth }
+    if @ends(depth, layers) { return depth }
   }
 
   none
 }
 
-// A wrapper exits when its child does. So if its warning ends the child and not `target`, the
-// forced stop that was to follow may never be sent.
+// A forced stop may never be sent if an earlier deadline ends its wrapper, or ends that wrapper's
+// child, since a wrapper exits with its child. That only matters if `target` lives on.
 pub fn Event.may_be_called_off(self, target: Size, layers: [Layer], events: [Event]) -> Bool {
   require target < layers.size
 
-  @is_forced() and @basis == :fixed and @depth + 1 < target and events.any(warning => {
-    warning.depth == @depth
-      and warning.basis == :fixed
-      and warning.at < @at
-      and warning.is_pending()
-      and warning.is_fatal_to(layers[@depth + 1])
-      and not (warning.reaches(target, layers) and warning.is_fatal_to(layers[target]))
-  })
+  if not @is_forced() or @basis != :fixed or @depth >= target { return false }
+
+  earlier = events.filter(event => event.basis == :fixed and event.is_pending() and event.at < @at)
+  earlier.any(event => event.ends(@depth, layers) or event.ends(@depth + 1, layers))
+    and not earlier.any(event => event.ends(target, layers))
+}
+
+fn Event.ends(self, target: Size, layers: [Layer]) -> Bool {
+  require target < layers.size
+
+  @depth < target and @reaches(target, layers) and @is_fatal_to(layers[target])
 }
 
 fn Event.is_fatal_to(self, layer: Layer) -> Bool { layer.handling.reaction(@signal) == :ends }
