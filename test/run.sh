@@ -1,11 +1,66 @@
 #!/bin/sh
-# Runs the built program on this machine's real /proc.
+# Checks the built program's forecasts against what real wrappers and the kernel then do.
 set -eu
+. "$(dirname "$0")/helpers.sh"
 
-"$PROGRAM" $$ > out
-tail -n 1 out | grep -q "^  $$ "
+# Checks that the job ends within a second of when the report says that it will.
+expect_true_time_left() {
+  inspect
+  reported=$(now)
+  left=$(sed -n 's/^  Time really left:  \([0-9.]*\)s, .*/\1/p' out)
+  [ -n "$left" ] || fail "no time left was given"
+  wait_for "$job"
+  awk "BEGIN { miss = $(now) - $reported - $left; exit !(-1 < miss && miss < 1) }" ||
+    fail "the job ended at $(now), not $left s after $reported"
+}
 
+echo "the outer clock has a head start, and cuts the inner cleanup short"
+start timeout -s KILL 8 sh -c 'sleep 2; timeout --foreground -k 30 3 ./job; :'
+expect_true_time_left
+expect 'First to strike: +TERM from timeout'
+expect 'TERM from timeout .* 30s +cut to [0-9.]+s by KILL from timeout'
+
+echo "a forwarded warning starts the inner countdown"
+start timeout 4 timeout -k 2 100 ./job
+expect_true_time_left
+expect 'TERM passed on by timeout'
+
+echo "a KILL that's said to miss the job does"
+start timeout -s KILL 5 timeout 60 ./job
+inspect
+expect 'but misses the job'
+sleep 6
+is_running "$job" || fail "the job was killed"
+stop
+
+echo "when every attempt fails at once, just the possible retries happen"
+start timeout -s KILL 11.9 "$examples/retry" -n 9 -d 4 ./job
+wrapper=$(sed -n 's/^PPid:.//p' "/proc/$job/status")
+inspect
+stop
+wait_for "$wrapper"
+expect '^  2 +in 8s .* possible$'
+expect '^  3 +in 12s .* impossible'
+[ "$(wc -l < attempts)" -eq 3 ] || fail "there were $(wc -l < attempts) attempts"
+
+echo "a script's subshell isn't a second wrapper"
+printf '#!/usr/bin/env bash\n( ./job; : )\n:\n' > retry
+chmod +x retry
+start ./retry
+inspect
+stop
+[ "$(grep -c '^Retries by' out)" = 1 ] || fail "expected one retry wrapper"
+
+echo "an inherited processor limit is only estimated for the process that's busy"
+start prlimit --cpu=20:30 sh -c 'sh -c "echo \$\$ > pid; until [ -e quit ]; do :; done"; :'
+inspect --sample 500ms
+stop
+expect "Time really left: +about .* XCPU at the processor limit of sh \($job\)"
+expect '20s +30s +idle for'
+[ "$(grep -c ' estimate  ' out)" = 2 ] || fail "expected two estimates"
+
+echo "a job that has exited gets no report"
 code=0
-"$PROGRAM" 2147483647 2> err || code=$?
-[ "$code" = 2 ]
-grep -q "isn't running" err
+"$PROGRAM" "$job" > out 2>&1 || code=$?
+[ "$code" = 2 ] || fail "exit code $code"
+expect "isn't running"

@@ -1,0 +1,41 @@
+# Shared by the scripts that run the built program, $PROGRAM, on real processes.
+examples=$(cd "$(dirname "$0")/../examples" && pwd)
+
+fail() {
+  echo "$1"
+  cat out
+  exit 1
+}
+
+# The job writes its ID to the file "pid", catches TERM, and fails when the file "quit" appears.
+cat > job <<'END'
+#!/bin/sh
+trap : TERM
+echo attempt >> attempts
+echo $$ > pid.new && mv pid.new pid
+until [ -e quit ] || [ ! -e job ]; do sleep 0.05; done
+exit 1
+END
+chmod +x job
+trap 'touch quit' EXIT
+
+# Starts a command outside any wrappers that this script runs under, and waits for its job.
+start() {
+  rm -f pid quit attempts
+  setsid -f "$@" > log 2>&1
+  tries=0
+  until [ -s pid ]; do
+    tries=$((tries + 1))
+    [ "$tries" -lt 600 ] || { echo "the job didn't start: $(cat log)"; exit 1; }
+    sleep 0.05
+  done
+  job=$(cat pid)
+}
+
+is_running() { grep -qs '^State:.[^ZX]' "/proc/$1/status"; }
+wait_for() { while is_running "$1"; do sleep 0.02; done; }
+stop() { touch quit; wait_for "$job"; }
+now() { cut -d ' ' -f 1 /proc/uptime; }
+
+inspect() { "$PROGRAM" -w "$examples/wrappers.json" "$@" "$job" > out || fail "exit code $?"; }
+expect() { grep -qE -- "$1" out || fail "expected a line like: $1"; }

@@ -1,0 +1,38 @@
+#!/bin/sh
+# Runs the built program on a very deep chain, and on chains that change while they're read.
+set -eu
+. "$(dirname "$0")/helpers.sh"
+
+echo "600 wrappers, each with a long command line"
+set -- ./job "$(printf '%0100000d' 0)"
+for level in $(seq 300); do
+  set -- timeout --foreground -k 9 "$((200 + level))" "$examples/retry" -n 2 -d 0 "$@"
+done
+start timeout -s KILL 100 "$@"
+inspect
+kill -s KILL -- "-$(cut -d ' ' -f 5 "/proc/$job/stat")"
+[ "$(grep -c '^Retries by' out)" = 300 ] || fail "expected 300 retry wrappers"
+expect 'Time really left: .* until KILL from timeout'
+
+echo "ancestors exit, from the outermost in, while several runs read them"
+cat > dying <<'END'
+#!/bin/sh
+[ "$1" -gt 0 ] || exec ./job
+./dying $(($1 - 1)) &
+until [ -e pid ]; do sleep 0.1; done
+sleep "$(awk "BEGIN { print (101 - $1) / 50 }")"
+END
+chmod +x dying
+start ./dying 100
+readers=
+for reader in 1 2 3; do
+  (
+    for _ in $(seq 2000); do
+      "$PROGRAM" "$job" > "out$reader" 2>&1 || { cat "out$reader"; exit 1; }
+      grep -q dying "out$reader" || exit 0
+    done
+  ) &
+  readers="$readers $!"
+done
+for reader in $readers; do wait "$reader"; done
+stop
