@@ -329,3 +329,11 @@ test "a forced stop that may never be sent is noted, and a name can't control th
     expect not result.stdout.contains("\u{1b}")
   })
 }
+
+test "a wrapper that's given in place of the job is pointed out" with scenarios {
+  with_retries([(each("timeout 60 x", "retry 3 10 x"), 5s)], result => {
+    expect result.exit_code == 1
+    expect section(result, "Incomplete")
+      .ends_with("(10) is itself a wrapper: give the ID of the process that it runs")
+  })
+}

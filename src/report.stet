@@ -35,6 +35,10 @@ pub fn Report.gaps(self) -> List<Text> {
     if layer.unreadable is some(reason) { gaps.push("{label(layer)} is left out: {reason}") }
   }
 
+  if @job().is_wrapper() {
+    gaps.push("{label(@job())} is itself a wrapper: give the ID of the process that it runs")
+  }
+
   gaps
 }
 

@@ -32,6 +32,11 @@ pub data Wrapper {
   retry: Policy? = none,
 }
 
+pub fn Layer.is_wrapper(self) -> Bool {
+  [@wrapper.timeout, @wrapper.kill_after, @wrapper.kill_at].any(length => length is not none)
+    or @wrapper.retry is not none
+}
+
 // If two descriptions name the same program, the later one is used.
 pub fn identify(chain: [Reading], now: Duration, described: [Description]) -> List<Layer> {
   var layers = List<Layer>()
