@@ -89,13 +89,41 @@ fn Event.is_fatal_to(self, layer: Layer) -> Bool { layer.handling.reaction(@sign
 
 // Returns the events in the order in which they strike.
 pub fn build(layers: [Layer]) -> List<Event> {
+  claim every event in result { is_explained(event, layers) }
+
   var events = List<Event>()
   for depth, layer in layers {
+    invariant every event in events { is_explained(event, layers) }
+
     events += deadlines(layer, depth, leeway(layers, depth), passed_on(events, depth, layers))
     events += estimates(layer.usage, depth)
   }
 
   events.sorted_by(event => (event.at, not event.is_forced(), event.basis == :estimate))
+}
+
+// An estimate comes from its own process's limit and use alone, and a fixed deadline from a
+// wrapper.
+spec fn is_explained(event: Event, layers: [Layer]) -> Bool {
+  event.depth < layers.size and match event.basis {
+    :fixed => is_set_by(event, layers[event.depth])
+    :estimate => is_reached_by(event, layers[event.depth].usage)
+  }
+}
+
+// A wrapper that forwards warnings is left out, since an outer clock can start its countdown.
+spec fn is_set_by(event: Event, layer: Layer) -> Bool {
+  wrapper = layer.wrapper
+  wrapper.passes_on_warnings
+    or (wrapper.kill_at is some(kill_at) and event.at == kill_at - layer.age)
+    or (wrapper.timeout is some(timeout)
+      and (event.at == timeout - layer.age
+        or (wrapper.kill_after is some(grace) and event.at == timeout - layer.age + grace)))
+}
+
+spec fn is_reached_by(event: Event, usage: Usage) -> Bool {
+  limit = if event.signal == 9 { usage.limits.hard } else { usage.limits.soft }
+  limit is some(allowed) and usage.time_until(allowed) == event.at
 }
 
 // /proc gives the time of a process's fork, and a shell may have worked for a while before it
@@ -181,7 +209,9 @@ fn deadlines(layer: Layer, depth: Size, leeway: Length, forwarded: Event?) -> Li
 }
 
 fn estimates(usage: Usage, depth: Size) -> List<Event> {
-  claim every event in result { event.basis == :estimate and event.depth == depth }
+  claim every event in result {
+    event.basis == :estimate and event.depth == depth and is_reached_by(event, usage)
+  }
 
   var events = List<Event>()
   if usage.limits.hard is some(hard) and usage.time_until(hard) is some(at) {
