@@ -50,6 +50,8 @@ pub fn Policy.total_pause(self, count: Count) -> Length {
   var total: Length = 0s, pause = @first_pause()
   for done in 0..count {
     invariant pause.micros() == exact_pause(self, done)
+
+    // The total is exact until it reaches the longest Duration, and then stays there.
     invariant total.micros() == min(exact_total(self, done), 1 << 60)
 
     // The pauses soon stop growing, which keeps this quick for any count.
