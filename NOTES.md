@@ -5,6 +5,12 @@
   forced stop. So a plain `timeout 60` never makes a retry impossible, only doubtful.
 - **What is a retry's earliest start?** The running attempt could fail right now, and so could each
   later one. So it's now plus the pauses before that retry, and inner timeouts add nothing to it.
+- **Does an outer forced stop count if it can't reach the job?** A nested GNU `timeout` starts a new
+  process group, so the outer KILL ends the inner wrapper and leaves the job an orphan. It's counted
+  against the time left and the cleanup periods, and marked as missing the job. It doesn't make a
+  retry impossible unless it reaches the retry wrapper.
+- **Which attempt is running?** /proc doesn't say. The report assumes the first, which has the most
+  retries left and the shortest pauses, and says how many may be used up.
 
 ## Rules that must always hold
 1. A retry is called impossible only if its earliest start falls after an enclosing forced stop.
@@ -14,3 +20,26 @@
 5. I'm never told that I have more time than a forced stop on the timeline leaves me.
 6. Every cleanup period that an outer deadline would cut short is shown.
 7. The tool only looks: it never signals a process or changes a file.
+
+## Other rules
+- A wrapper's start is its fork, which may be long before a shell replaced itself with the wrapper.
+  So a retry is impossible only if it would also be too late on a clock begun when the wrapper's
+  child started, plus 10 ms. A gap of a second or more gets a note.
+- A retry that could start exactly at a forced stop isn't impossible.
+- A forced stop only makes a retry doubtful if it's overdue, if it's the retry wrapper's own, if its
+  wrapper is suspended, or if an earlier deadline ends that wrapper or its child and spares the
+  retry wrapper.
+- If PID is a retry wrapper, or under a `sleep` that isn't that wrapper's command, the first pause
+  isn't counted, since it may be nearly over.
+- The first five retries get a row each. Later ones are grouped by verdict, with the first's times.
+- A wrapper with a `delay` and no count, or with 0 `attempts`, retries without limit.
+- A report is incomplete if an ancestor is hidden, a wrapper's arguments don't fit its description,
+  or PID is itself a wrapper. A chain that ends at the edge of a PID namespace only gets a note.
+- A later description of a program replaces an earlier one, including the built-in one.
+- A script is matched by its own name under a shell, Python, Perl, Ruby, Node or PHP. Its subshells
+  aren't counted as more wrappers.
+- A process that used no processor time during the sample gets no estimate, unless it's already at
+  its limit. An ancestor's processor limit is on the timeline, but doesn't shorten the time left.
+- A signal that the job catches, ignores or blocks at the moment of reading is taken not to end it.
+- An inner forced stop cuts an outer cleanup period short only if it falls inside that period.
+- Times are rounded down. Arguments aren't printed, except one that couldn't be read.
