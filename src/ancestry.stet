@@ -2,7 +2,6 @@
 import io
 import tasks
 import unix
-import ./durations { Length }
 import ./proc_files { Pid, Stat }
 import ./processor { Rate, Usage }
 import ./signals { Handling }
@@ -25,13 +24,14 @@ pub data Ancestry {
   hidden_parent: Pid? = none,  // An ancestor above the chain that this user can't see.
 }
 
-pub type ReadError = not_running(Pid) | malformed(Pid, Text)
+pub type ReadError = not_running(Pid) | malformed(Pid, Text) | no_rate(Pid)
 
 ReadError is Shown {
   fn text(self) -> Text {
     match self {
       :not_running(pid) => "process {pid} isn't running, or is hidden from this user"
       :malformed(pid, file) => "/proc/{pid}/{file} isn't in the form that Linux writes"
+      :no_rate(pid) => "process {pid}'s rate of use couldn't be measured; try a longer --sample"
     }
   }
 }
@@ -48,7 +48,8 @@ pub fn read(job: Pid, sample: Duration) -> Ancestry {
   over = after.now - before.now
   for edit process in after.chain {
     earlier = before.chain.first_where(each => each.is_same_process(process)) else continue
-    used = Length.of(process.stat.used - earlier.stat.used) else panic("processor time never falls")
+    used = process.stat.used - earlier.stat.used
+    if used < 0s or over <= 0s { fail ReadError.no_rate(process.pid) }
     process.usage.rate = Rate { used, over }
   }
 

@@ -205,6 +205,20 @@ test "processor limits are estimated from the measured rate" with scenarios {
   })
 }
 
+test "a sample that gives no rate gets no report" with scenarios {
+  chain = limited_chain()
+  with_processes(chain, () => {
+    // First the clock stands still, as a coarse one may, and then the processor time falls.
+    unix.Process.read_clock.answer_next(uptime.micros() * 1000)
+    expect deadlines("30 --sample 1ms") == CommandResult {
+      exit_code: 2,
+      stderr: "deadlines: process 1's rate of use couldn't be measured; try a longer --sample\n",
+    }
+
+    expect sample_while([FakeProcess { ..chain[2], used: 1s }]).stderr.contains("process 30's rate")
+  })
+}
+
 test "a job whose ID is reused during the sample gets no report" with scenarios {
   chain = limited_chain()
   with_processes(chain, () => {
