@@ -1,17 +1,5 @@
 # Notes
 
-## Open questions
-- **Is TERM a forced stop?** It's taken to be a warning, since a job can catch it. Only KILL is a
-  forced stop. So a plain `timeout 60` never makes a retry impossible, only doubtful.
-- **What is a retry's earliest start?** The running attempt could fail right now, and so could each
-  later one. So it's now plus the pauses before that retry, and inner timeouts add nothing to it.
-- **Does an outer forced stop count if it can't reach the job?** A nested GNU `timeout` starts a new
-  process group, so the outer KILL ends the inner wrapper and leaves the job an orphan. It's counted
-  against the time left and the cleanup periods, and marked as missing the job. It doesn't make a
-  retry impossible unless it reaches the retry wrapper.
-- **Which attempt is running?** /proc doesn't say. The report assumes the first, which has the most
-  retries left and the shortest pauses, and says how many may be used up.
-
 ## Rules that must always hold
 1. A retry is called impossible only if its earliest start falls after an enclosing forced stop.
 2. Each wrapper's clock runs from its own start.
@@ -20,8 +8,18 @@
 5. I'm never told that I have more time than a forced stop on the timeline leaves me.
 6. Every cleanup period that an outer deadline would cut short is shown.
 7. The tool only looks: it never signals a process or changes a file.
+8. Under nested GNU timeouts, their KILL never comes sooner than the time that I'm told is left.
+9. A cleanup period that nested timeouts shorten is never reported as whole.
 
 ## Other rules
+- TERM is a warning, since a job can catch it. So a plain `timeout 60` never makes a retry
+  impossible, only doubtful.
+- A retry's earliest start is now plus the pauses before it. Inner timeouts add nothing to it.
+- An outer forced stop that can't reach the job, because a nested GNU `timeout` has started a new
+  process group, still counts against the time left and the cleanup periods, and is marked as
+  missing the job. It doesn't make a retry impossible unless it reaches the retry wrapper.
+- The running attempt is taken to be the first, which has the most retries left and the shortest
+  pauses. The report says how many may be used up.
 - A wrapper's start is its fork, which may be long before a shell replaced itself with the wrapper.
   So a retry is impossible only if it would also be too late on a clock begun when the wrapper's
   child started, plus 10 ms. A gap of a second or more gets a note.
