@@ -351,3 +351,119 @@ test "a wrapper that's given in place of the job is pointed out" with scenarios 
       .ends_with("(10) is itself a wrapper: give the ID of the process that it runs")
   })
 }
+
+const example_json = `[{"program": "retry", "options": {"-n": "attempts", "-d": "delay"}}]`
+
+// Runs the tool on a job inside these wrappers, which all started `age` ago. Each process has the
+// group and the handler for TERM that it really would, and the job catches TERM.
+fn with_nested(
+  wrappers: [Str],
+  check: fn(CommandResult),
+  age: Duration = 10s,
+  described: Str = example_json,
+) {
+  var chain = nested(wrappers.map(wrapper => (wrapper, age)) + [("job", age)]), group = 1
+  for edit process in chain {
+    if process.command.starts_with("timeout") and not process.command.contains("--foreground") {
+      group = process.pid
+    }
+
+    process.group = group
+    if not process.command.starts_with("retry") { process.caught = term_bit }
+  }
+
+  with_processes(chain, () => {
+    write_file("w.json", described)
+    check(deadlines("{10 * chain.size} -w w.json"))
+  })
+}
+
+test "a timeout that has passed on a warning sends KILL at its own deadline" with scenarios {
+  inner = each("timeout -k 80 60", "timeout -k 80 -s KILL 60")
+  with_nested(["timeout 40", inner], result => {
+    expect section(result, "Job").ends_with("left:  50s, until KILL from timeout (20)")
+    expect section(result, "Timeline") == """
+      When    Kind         Basis  What                            Effect
+      in 30s  warning      fixed  TERM from timeout (10)          misses the job
+      in 30s  warning      fixed  TERM passed on by timeout (20)  the job catches it
+      in 50s  forced stop  fixed  KILL from timeout (20)          ends the job
+      """
+    expect section(result, "Cleanup") == """
+      After                           Allowed  Outcome
+      TERM passed on by timeout (20)  1m 20s   cut to 20s by KILL from timeout (20)
+      """
+  })
+}
+
+test "a cleanup period that has begun is cut by the same KILL" with scenarios {
+  with_nested(["timeout 40", "timeout -k 80 60"], age: 45s, check: result => {
+    expect section(result, "Job").ends_with("left:  15s, until KILL from timeout (20)")
+    expect section(result, "Cleanup").ends_with("1m 20s   cut to 20s by KILL from timeout (20)")
+  })
+}
+
+test "equal timeouts leave no time to clean up" with scenarios {
+  with_nested(["timeout 50", each("timeout -k 80 50", "timeout -k 80 -s KILL 50")], result => {
+    expect section(result, "Job") == """
+      First to strike:   TERM from timeout (10), in 40s
+      Time really left:  40s, until KILL from timeout (20)
+      """
+    expect section(result, "Cleanup") == """
+      After                           Allowed  Outcome
+      TERM passed on by timeout (20)  1m 20s   lost entirely to KILL from timeout (20)
+      """
+  })
+}
+
+test "an early KILL cuts the outer cleanup period too" with scenarios {
+  with_nested(["timeout -k 100 40", "timeout --foreground -k 80 60"], result => {
+    expect section(result, "Job").ends_with("left:  50s, until KILL from timeout (20)")
+    expect section(result, "Cleanup") == """
+      After                           Allowed  Outcome
+      TERM from timeout (10)          1m 40s   cut to 20s by KILL from timeout (20)
+      TERM passed on by timeout (20)  1m 20s   cut to 20s by KILL from timeout (20)
+      """
+  })
+}
+
+test "a period is whole if the inner deadline isn't inside it" with scenarios {
+  (outer, inner, left) = each(
+    ("timeout 40", "timeout -k 20 100", "50s"),
+    ("timeout 40", "timeout -k 20 60", "50s"),
+    ("timeout 60", "timeout -k 80 40", "1m 50s"),
+    ("timeout 50.01", "timeout -k 80 50", "2m"),
+  )
+  with_nested([outer, inner], result => {
+    expect section(result, "Job").ends_with("left:  {left}, until KILL from timeout (20)")
+    expect section(result, "Cleanup").ends_with("not cut short")
+  })
+}
+
+test "nested timeouts with no -k have no forced stop" with scenarios {
+  with_nested(["timeout 40", "timeout 60"], result => { expect not result.stdout.contains("KILL") })
+}
+
+fn guard_json(signal: Str, more_fields: Str = "") -> Text {
+  defaults = "\{\"timeout\": \"60\", \"kill_after\": \"80\", \"signal\": \"{signal}\"}"
+  "[\{\"program\": \"guard\", \"defaults\": {defaults}, \"passes_on_warnings\": true{more_fields}}]"
+}
+
+test "a described wrapper that has passed on a warning keeps its own deadline" with scenarios {
+  with_nested(["timeout 40", "guard"], described: guard_json("TERM"), check: result => {
+    expect section(result, "Timeline") == """
+      When       Kind         Basis  What                          Effect
+      in 30s     warning      fixed  TERM from timeout (10)        the job catches it
+      in 30s     warning      fixed  TERM passed on by guard (20)  the job catches it
+      in 50s     warning      fixed  TERM from guard (20)          the job catches it
+      in 1m 50s  forced stop  fixed  KILL from guard (20)          ends the job
+      """
+    expect section(result, "Cleanup").ends_with("1m 20s   not cut short")
+  })
+}
+
+test "a described wrapper's own KILL cuts the period that a warning began" with scenarios {
+  with_nested(["timeout 40", "guard"], described: guard_json("KILL"), check: result => {
+    expect section(result, "Job").ends_with("left:  50s, until KILL from guard (20)")
+    expect section(result, "Cleanup").ends_with("1m 20s   cut to 20s by KILL from guard (20)")
+  })
+}

@@ -25,6 +25,11 @@ start timeout 4 timeout -k 2 100 ./job
 expect_true_time_left
 expect 'TERM passed on by timeout'
 
+echo "the inner deadline ends that countdown early"
+start timeout 3 timeout -k 8 4 ./job
+expect_true_time_left
+expect 'TERM passed on by timeout .* 8s +cut to [0-9.]+s by KILL from timeout'
+
 echo "a KILL that's said to miss the job does"
 start timeout -s KILL 5 timeout 60 ./job
 inspect
