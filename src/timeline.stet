@@ -170,6 +170,14 @@ fn deadlines(layer: Layer, depth: Size, leeway: Length, forwarded: Event?) -> Li
       }
   }
 
+  // Whatever comes first, its own deadline is on the timeline unless it has sent KILL by then.
+  claim if layer.wrapper.timeout is some(timeout) {
+    any event in result {
+      (event.at == timeout - layer.age and event.signal == layer.wrapper.signal)
+        or (event.at <= timeout - layer.age and event.signal == 9)
+    }
+  }
+
   claim if layer.wrapper.kill_at is some(kill_at) {
     any event in result { event.at == kill_at - layer.age and event.signal == 9 }
   }

@@ -1,0 +1,50 @@
+// These tests compare the report with what nested timeouts go on to do, as timeout_model has it.
+import ./timeout_model { Chain, Seconds, Timeout }
+
+// The report is made `wait` seconds after the job's start, or just as the first process ends.
+data Case { outer: Timeout, middle: Timeout?, inner: Timeout, wait: Seconds }
+
+data Trial { chain: Chain, now: Int, report: Report }
+
+fn Case.run(self, is_outer_first: Bool) -> Trial {
+  timeouts = [some(@outer), @middle, some(@inner)].filter_map(timeout => timeout)
+  chain = timeout_model.play(timeouts, is_outer_first)
+  now = min(@wait - 1, chain.first_end() else @wait)
+  Trial { chain, now, report: Report(chain.layers(now), none) }
+}
+
+fn Trial.time_left(self) -> Duration? { timeline.end_of_job(@report.events, @report.layers)?.at }
+
+test "the time left is just the time until nested timeouts end a process" (cases: List<Case>) {
+  for case in cases {
+    trial = case.run(true)
+    expect trial.time_left() == trial.chain.first_end().map(end => 1s * (end - trial.now))
+  }
+}
+
+test "nested timeouts never kill the job sooner than the time left" (
+  cases: List<Case>,
+  is_outer_first: Bool,
+) {
+  for case in cases {
+    trial = case.run(is_outer_first)
+    killed_at = trial.chain.job().ended_at else continue
+    expect trial.time_left() is some(left) and left <= 1s * (killed_at - trial.now)
+  }
+}
+
+test "a cleanup period that nested timeouts shorten is shown as cut" (cases: List<Case>) {
+  for case in cases {
+    trial = case.run(true)
+    killed_at = trial.chain.job().ended_at else continue
+    for depth, timeout in trial.chain.timeouts {
+      from = trial.chain.processes[depth].counting_from else continue
+      grace = timeout.kill_after else continue
+      if killed_at >= from + grace { continue }
+
+      expect cleanup.periods(trial.report.events).any(period => {
+        period.warning.depth == depth and trial.report.outcome(period) != "not cut short"
+      })
+    }
+  }
+}
