@@ -61,6 +61,17 @@ Retries are counted from now, so 1 is the next. Any attempt may fail at once, so
 start is just the pauses before it. It's *impossible* if that's after an enclosing forced stop, and
 *doubtful* if it's after something less sure, such as a warning or an estimate.
 
+## Nested timeouts
+GNU `timeout` passes on a warning from an outer wrapper, and starts its `-k` period then. If its own
+deadline comes before that period ends, it sends KILL at that deadline. So `timeout 40 timeout -k 80
+60 job` gets TERM at 40s and KILL at 60s, and its cleanup period of 1m 20s is cut to 20s.
+
+/proc can't always tell whether the outer warning or the inner deadline comes first. It gives start
+times to 10 ms, and a wrapper may have set its timer as late as its child's start. If it puts the
+two at the same moment, the warning is taken to come first, and the cleanup period is lost entirely.
+Where their order is unsure, the job may get more time than the report says, and the early KILL
+makes no retry impossible.
+
 ## Describing wrappers
 GNU `timeout` is [built in](src/built_in_wrappers.json), and limits from `ulimit -t` or `prlimit`
 need no description. Describe other wrappers in a JSON list. This one is for
@@ -87,7 +98,8 @@ need no description. Describe other wrappers in a JSON list. This one is for
 | `units` | What a bare number means for a role: `ms`, `s` (the default), `m`, `h` or `d`. |
 | `zero_disables` | True if 0 turns off a `timeout`, `kill_after`, `kill_at` or `max_delay`. |
 | `reach` | What it signals: `descendants` (the default), `own_group`, `child_group` or `child`. |
-| `passes_on_warnings` | True if it forwards HUP, INT, QUIT and TERM, and starts its `kill_after` then. |
+| `passes_on_warnings` | True if it forwards HUP, INT, QUIT and TERM, and starts its `kill_after` then. Its own deadline still sends its `signal`, if that's before the KILL. |
+| `acts_as_gnu_timeout` | True if it passes on warnings as under [Nested timeouts](#nested-timeouts), so that its own deadline then sends KILL. |
 
 | Role | Meaning |
 |-|-|

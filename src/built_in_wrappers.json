@@ -10,6 +10,6 @@
     "operands": ["timeout"],
     "zero_disables": true,
     "reach": "own_group",
-    "passes_on_warnings": true
+    "acts_as_gnu_timeout": true
   }
 ]

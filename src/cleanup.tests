@@ -16,7 +16,7 @@ fn cut_at(others: List<Event>, basis: Basis = :fixed) -> Duration? {
 
 test "a period needs a warning and a later forced stop from the same source" {
   expect periods([warn(10s, 1), warn(20s, 1), stop(40s, 1), stop(50s, 1)])
-    == [Period { warning: warn(10s, 1), stop: stop(40s, 1) }]
+    == [Period { warning: warn(10s, 1), end: 40s }]
   expect periods([warn(10s, 1), each(stop(40s, 0), stop(40s, 1, :estimate), stop(10s, 1))]) == []
 }
 

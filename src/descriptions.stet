@@ -32,6 +32,7 @@ pub data Description {
   zero_disables: Bool = false,
   reach: Reach = :descendants,
   passes_on_warnings: Bool = false,
+  acts_as_gnu_timeout: Bool = false,
 }
 
 Description is Json

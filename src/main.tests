@@ -467,3 +467,24 @@ test "a described wrapper's own KILL cuts the period that a warning began" with 
     expect section(result, "Cleanup").ends_with("1m 20s   cut to 20s by KILL from guard (20)")
   })
 }
+
+test "a wrapper can be described as acting as GNU timeout does" with scenarios {
+  described = guard_json("TERM", `, "acts_as_gnu_timeout": true`)
+  with_nested(["timeout 40", "guard"], described: described, check: result => {
+    expect section(result, "Job").ends_with("left:  50s, until KILL from guard (20)")
+    expect section(result, "Cleanup").ends_with("1m 20s   cut to 20s by KILL from guard (20)")
+  })
+}
+
+test "an early KILL makes no retry impossible unless it's sure to come" with scenarios {
+  (outermost, inner, is_sure) = each(
+    ("sh", "timeout -k 80 50", false),
+    ("sh", "timeout -k 80 50.01", false),
+    ("sh", "timeout -k 80 50.02", true),
+    ("sh", "timeout -k 80 -s KILL 50", true),
+    ("timeout -s KILL 45", "timeout -k 80 60", false),
+  )
+  with_nested([outermost, "timeout 50", inner, "retry -n 20 -d 20"], result => {
+    expect section(result, "Retries").contains("impossible") == is_sure
+  })
+}

@@ -139,7 +139,7 @@ fn span(length: Duration, from: [Event]) -> Text {
 fn Report.cleanup_periods(self) -> Text {
   rows = cleanup.periods(@events).map(period => row([
     @describe(period.warning),
-    span(period.stop.at - period.warning.at, [period.warning]),
+    span(period.end - period.warning.at, [period.warning]),
     @outcome(period),
   ]))
   table_section("Cleanup periods", ["After", "Allowed", "Outcome"], rows)
@@ -243,6 +243,7 @@ fn Report.notes(self) -> List<Text> {
 
     if @events.any(
       stop => stop.depth == depth
+        and stop.is_forced()
         and @reaches_job(stop)
         and stop.may_be_called_off(@job_depth(), @layers, @events)
     ) {

@@ -82,6 +82,7 @@ spec fn is_justified(
     events.has(stop)
       and stop.signal == 9
       and stop.basis == :fixed
+      and not stop.is_unsure
       and stop.depth < depth
       and retry_policy.exact_total(policy, run.first) - served > stop.at.micros()
   } else {
@@ -171,6 +172,7 @@ fn is_certain_stop(event: Event, depth: Size, layers: [Layer], events: [Event]) 
 
   event.is_forced()
     and event.basis == :fixed
+    and not event.is_unsure
     and event.depth < depth
     and event.reaches(depth, layers)
     and event.latest() >= 0s

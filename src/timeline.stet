@@ -15,6 +15,8 @@ pub data Event {
   basis: Basis,
   leeway: Length = 0s,         // How much later than `at` a fixed deadline could really be.
   is_passed_on: Bool = false,  // It's an outer wrapper's warning, which this one forwards.
+  cuts_off: Length = 0s,       // How much of its own wrapper's cleanup period this KILL takes away.
+  is_unsure: Bool = false,     // It rests on something that may not happen, or not in that order.
 }
 
 // A job can catch any other signal, so the others are warnings.
@@ -67,16 +69,16 @@ pub fn Event.victim(self, layers: [Layer]) -> Size? {
   none
 }
 
-// A forced stop may never be sent if an earlier deadline ends its wrapper, or ends that wrapper's
-// child, since a wrapper exits with its child. That only matters if `target` lives on.
+// A signal may never be sent if an earlier deadline ends its wrapper, or ends that wrapper's child,
+// since a wrapper exits with its child. That only matters if `target` lives on.
 pub fn Event.may_be_called_off(self, target: Size, layers: [Layer], events: [Event]) -> Bool {
   require target < layers.size
 
-  if not @is_forced() or @basis != :fixed or @depth >= target { return false }
+  if @basis != :fixed or @depth >= target { return false }
 
   earlier = events.filter(event => event.basis == :fixed and event.is_pending() and event.at < @at)
   earlier.any(event => event.ends(@depth, layers) or event.ends(@depth + 1, layers))
-    and not earlier.any(event => event.ends(target, layers))
+    and not earlier.any(event => not event.is_unsure and event.ends(target, layers))
 }
 
 fn Event.ends(self, target: Size, layers: [Layer]) -> Bool {
@@ -99,7 +101,10 @@ pub fn build(layers: [Layer]) -> List<Event> {
     events += estimates(layer.usage, depth)
   }
 
-  events.sorted_by(event => (event.at, not event.is_forced(), event.basis == :estimate))
+  // At a tie a forced stop comes first, unless it has to follow the warning that brought it on.
+  events.sorted_by(
+    event => (event.at, not event.is_forced() or event.cuts_off > 0s, event.basis == :estimate)
+  )
 }
 
 // An estimate comes from its own process's limit and use alone, and a fixed deadline from a
@@ -151,6 +156,7 @@ fn passed_on(outer_events: [Event], depth: Size, layers: [Layer]) -> Event? {
     depth,
     leeway: max(received.leeway, leeway(layers, depth)),
     is_passed_on: true,
+    is_unsure: received.is_unsure or received.may_be_called_off(depth, layers, outer_events),
   }
 }
 
@@ -159,7 +165,7 @@ fn deadlines(layer: Layer, depth: Size, leeway: Length, forwarded: Event?) -> Li
 
   // Each deadline is counted from the wrapper's own start, unless an outer warning comes first.
   claim if layer.wrapper.timeout is some(timeout)
-      and not (forwarded is some(warning) and warning.at < timeout - layer.age) {
+      and not (forwarded is some(warning) and warning.at <= timeout - layer.age) {
     any event in result {
       event.at == timeout - layer.age and event.signal == layer.wrapper.signal
     }
@@ -175,6 +181,18 @@ fn deadlines(layer: Layer, depth: Size, leeway: Length, forwarded: Event?) -> Li
     any event in result {
       (event.at == timeout - layer.age and event.signal == layer.wrapper.signal)
         or (event.at <= timeout - layer.age and event.signal == 9)
+    }
+  }
+
+  // After an outer warning, GNU timeout's KILL comes when the period ends or at its own deadline.
+  claim if layer.wrapper.acts_as_gnu_timeout
+      and layer.wrapper.timeout is some(timeout)
+      and layer.wrapper.kill_after is some(grace)
+      and forwarded is some(warning)
+      and warning.signal != 9
+      and warning.at <= timeout - layer.age {
+    any event in result {
+      event.signal == 9 and event.at == min(warning.at + grace, timeout - layer.age)
     }
   }
 
@@ -195,12 +213,13 @@ fn deadlines(layer: Layer, depth: Size, leeway: Length, forwarded: Event?) -> Li
   if own is some(event) { events.push(event) }
   if forwarded is some(event) { events.push(event) }
 
-  // The first warning starts the countdown to KILL, which takes the place of the wrapper's timer.
-  if wrapper.kill_after is some(grace)
-      and events.min_by(event => event.at) is some(first)
-      and not first.is_forced() {
-    if first.is_passed_on { events = [first] }
-    events.push(Event { ..first, at: first.at + grace, signal: signals.kill, is_passed_on: false })
+  // The first warning starts the countdown to KILL. At a tie, that's the one from outside.
+  if wrapper.kill_after is some(grace) {
+    if forwarded is some(warning) and own is some(deadline) and warning.at <= deadline.at {
+      events = [warning] + after_passing_on(warning, grace, deadline, wrapper.acts_as_gnu_timeout)
+    } else if events.first() is some(first) and not first.is_forced() {
+      events.push(first.countdown(grace))
+    }
   }
 
   if wrapper.kill_at is some(kill_at) {
@@ -214,6 +233,31 @@ fn deadlines(layer: Layer, depth: Size, leeway: Length, forwarded: Event?) -> Li
   }
 
   events
+}
+
+// Returns the KILL at the end of the countdown that this warning starts.
+fn Event.countdown(self, grace: Length) -> Event {
+  Event { ..self, at: @at + grace, signal: signals.kill, is_passed_on: false }
+}
+
+// Returns what a wrapper sends once it has passed on a warning, with its own timer still running.
+fn after_passing_on(
+  warning: Event,
+  grace: Length,
+  deadline: Event,
+  acts_as_gnu_timeout: Bool,
+) -> List<Event> {
+  stop = warning.countdown(grace)
+  if stop.at <= deadline.at { return [stop] }
+
+  early_stop = Event { ..deadline, signal: signals.kill, cuts_off: stop.at - deadline.at }
+  if not acts_as_gnu_timeout {
+    return [if deadline.is_forced() { early_stop } else { deadline }, stop]
+  }
+
+  // If the deadline really came first, it would only send the wrapper's usual signal.
+  may_come_first = warning.is_unsure or deadline.at <= warning.latest()
+  [Event { ..early_stop, is_unsure: may_come_first and not deadline.is_forced() }]
 }
 
 fn estimates(usage: Usage, depth: Size) -> List<Event> {

@@ -29,6 +29,7 @@ pub data Wrapper {
   kill_at: Length? = none,     // The time from the wrapper's start until KILL.
   reach: Reach = :descendants,
   passes_on_warnings: Bool = false,
+  acts_as_gnu_timeout: Bool = false,  // Once its countdown has begun, its own deadline sends KILL.
   retry: Policy? = none,
 }
 
@@ -92,7 +93,8 @@ pub fn read(description: Description, arguments: [Text]) -> Wrapper {
     kill_after: settings.deadline(:kill_after),
     kill_at: settings.deadline(:kill_at),
     reach: if settings.given.has(:child_only) { :child } else { description.reach },
-    passes_on_warnings: description.passes_on_warnings,
+    passes_on_warnings: description.passes_on_warnings or description.acts_as_gnu_timeout,
+    acts_as_gnu_timeout: description.acts_as_gnu_timeout,
     retry: settings.retry(),
   }
 }

@@ -5,7 +5,7 @@ fn split(line: Str) -> List<Text> { line.words().map(word => "{word}") }
 fn timeout(line: Str) -> Wrapper { read(descriptions.built_in()[0], split(line)) }
 
 test "GNU timeout's settings" {
-  gnu = Wrapper { reach: :own_group, passes_on_warnings: true }
+  gnu = Wrapper { reach: :own_group, passes_on_warnings: true, acts_as_gnu_timeout: true }
   expect timeout("-s INT -k 30 10m job")
     == Wrapper { ..gnu, timeout: 10m, signal: 2, kill_after: 30s }
   expect timeout("--foreground 1 job").reach == :child
