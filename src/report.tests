@@ -48,3 +48,19 @@ test "a cleanup period that nested timeouts shorten is shown as cut" (cases: Lis
     }
   }
 }
+
+fn Trial.retries(self) -> List<Run> {
+  retries.forecast(timeout_model.policy, @chain.retry_depth(), @report.layers, @report.events)
+}
+
+test "a retry is only called impossible if nested timeouts end its wrapper first" (
+  cases: List<Case>,
+  is_outer_first: Bool,
+) {
+  for case in cases {
+    trial = case.run(is_outer_first)
+    run = trial.retries().first_where(run => run.verdict is :impossible(_)) else continue
+    ended_at = trial.chain.processes[trial.chain.retry_depth()].ended_at
+    expect ended_at is some(end) and 1s * (end - trial.now) < run.earliest
+  }
+}

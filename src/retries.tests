@@ -68,6 +68,20 @@ test "a forced stop isn't certain if its wrapper is killed first" {
   expect verdicts([outer, layer(Wrapper { kill_at: 25s }), retrying()]) == "pddd"
 }
 
+test "a forced stop isn't certain if its wrapper may be killed at the same moment" {
+  outer = layer(Wrapper { kill_at: 25s, reach: :child })
+  inner = layer(Wrapper { kill_at: 25s })
+  expect verdicts([outer, inner, retrying()]) == "ppdd"
+  expect verdicts([inner, inner, retrying()]) == "ppXX"
+
+  // The inner wrapper may have set its timer as late as its child's start.
+  expect verdicts([
+    Layer { ..outer, age: 9s },
+    Layer { ..inner, age: 9s, wrapper: Wrapper { kill_at: 20s } },
+    retrying(),
+  ]) == "pddd"
+}
+
 test "a processor limit only casts doubt, and only if it's the retry wrapper's own" {
   usage = Usage { limits: Limits { hard: 25s }, rate: Rate { used: 1s, over: 1s } }
   expect verdicts([Layer { ..retrying(), usage }]) == "ppdd"
