@@ -25,9 +25,9 @@
   child started, plus 10 ms. A gap of a second or more gets a note.
 - A retry that could start exactly at a forced stop isn't impossible.
 - A forced stop only makes a retry doubtful if it's overdue, if it's the retry wrapper's own, if its
-  wrapper is suspended, or if an earlier deadline ends that wrapper or its child and spares the
-  retry wrapper. The same goes for a KILL that a passed-on warning brings, if that warning may be
-  called off in this way.
+  wrapper is suspended, or if a deadline that may come first ends that wrapper or its child and
+  spares the retry wrapper. A wrapper that doesn't retry ends with its child. A KILL that a
+  passed-on warning brings is doubtful too, if that warning may be called off in this way.
 - A timeout with `-s KILL` sends KILL at its deadline in either order, so an unsure order doesn't
   stop it from making a retry impossible.
 - If PID is a retry wrapper, or under a `sleep` that isn't that wrapper's command, the first pause

@@ -72,6 +72,8 @@ test "a forced stop isn't certain if its wrapper may be killed at the same momen
   outer = layer(Wrapper { kill_at: 25s, reach: :child })
   inner = layer(Wrapper { kill_at: 25s })
   expect verdicts([outer, inner, retrying()]) == "ppdd"
+  expect verdicts([inner, outer, layer(), retrying()]) == "ppdd"
+  expect verdicts([inner, inner, layer(), retrying()]) == "ppXX"
   expect verdicts([inner, inner, retrying()]) == "ppXX"
 
   // The inner wrapper may have set its timer as late as its child's start.
@@ -80,6 +82,16 @@ test "a forced stop isn't certain if its wrapper may be killed at the same momen
     Layer { ..inner, age: 9s, wrapper: Wrapper { kill_at: 20s } },
     retrying(),
   ]) == "pddd"
+}
+
+test "a forced stop isn't certain if the wrappers below it exit with their children" {
+  outer = layer(Wrapper { kill_at: 25s })
+  middle = layer(Wrapper { kill_at: 5s, reach: :child })
+  expect verdicts([outer, middle, layer(), retrying()]) == "dddd"
+  expect verdicts([outer, layer(), middle, layer(), retrying()]) == "ddXX"
+
+  // A stop that may be called off doesn't make up for another one.
+  expect verdicts([outer, middle, layer(Wrapper { kill_at: 35s }), retrying()]) == "dddd"
 }
 
 test "a processor limit only casts doubt, and only if it's the retry wrapper's own" {

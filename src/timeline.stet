@@ -69,16 +69,37 @@ pub fn Event.victim(self, layers: [Layer]) -> Size? {
   none
 }
 
-// A signal may never be sent if an earlier deadline ends its wrapper, or ends that wrapper's child,
-// since a wrapper exits with its child. That only matters if `target` lives on.
+// A signal may never be sent if its wrapper is ended first. That only matters if `target` lives on.
 pub fn Event.may_be_called_off(self, target: Size, layers: [Layer], events: [Event]) -> Bool {
   require target < layers.size
 
-  if @basis != :fixed or @depth >= target { return false }
+  @basis == :fixed and @may_lose_wrapper(target, layers, events) and not events.any(event => {
+    event.may_precede(self)
+      and not event.is_unsure
+      and event.ends(target, layers)
+      and not event.may_lose_wrapper(target, layers, events)
+  })
+}
 
-  earlier = events.filter(event => event.basis == :fixed and event.is_pending() and event.at < @at)
-  earlier.any(event => event.ends(@depth, layers) or event.ends(@depth + 1, layers))
-    and not earlier.any(event => not event.is_unsure and event.ends(target, layers))
+// An earlier deadline that spares `target` can end this event's wrapper, or that wrapper's child,
+// since a wrapper exits with its child. The child may be a wrapper that does so too.
+fn Event.may_lose_wrapper(self, target: Size, layers: [Layer], events: [Event]) -> Bool {
+  require target < layers.size
+
+  earlier = events.filter(event => event.may_precede(self) and not event.ends(target, layers))
+  for depth in @depth..target {
+    if earlier.any(event => event.ends(depth, layers)) { return true }
+    if depth > @depth and not layers[depth].exits_with_child() { break }
+  }
+
+  false
+}
+
+// Two wrappers' timers can go off in either order at a tie, but an inner wrapper can't pass on a
+// warning before it's sent.
+fn Event.may_precede(self, other: Event) -> Bool {
+  can_overtake = @depth < other.depth or (@depth > other.depth and not @is_passed_on)
+  @basis == :fixed and @is_pending() and @at < if can_overtake { other.latest() } else { other.at }
 }
 
 fn Event.ends(self, target: Size, layers: [Layer]) -> Bool {
