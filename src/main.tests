@@ -488,3 +488,33 @@ test "an early KILL makes no retry impossible unless it's sure to come" with sce
     expect section(result, "Retries").contains("impossible") == is_sure
   })
 }
+
+test "a retry's verdict names the warning that's passed on to its wrapper" with scenarios {
+  with_nested(["timeout 40", "timeout -k 80 60", "retry -n 5 -d 20"], result => {
+    expect section(result, "Retries") == """
+      Retry  Earliest start  If attempts time out  Verdict
+      1      in 20s          -                     possible
+      2      in 40s          -                     doubtful: after TERM passed on by timeout (20)
+      3      in 1m           -                     impossible: after KILL from timeout (20)
+      4      in 1m 20s       -                     impossible: after KILL from timeout (20)
+      """
+  })
+}
+
+test "so does a verdict at a tie, or on attempts that time out" with scenarios {
+  inner = each("timeout -k 80 40", "timeout 40")
+  with_nested(["timeout 40", inner, "retry -n 3 -d 20", "timeout 25"], result => {
+    expect section(result, "Retries") == """
+      Retry  Earliest start  If attempts time out  Verdict
+      1      in 20s          in 35s                possible, but after TERM passed on by timeout (20) if attempts time out
+      2      in 40s          in 1m 20s             doubtful: after TERM passed on by timeout (20)
+      """
+  })
+}
+
+test "a verdict still says when a warning misses the retry wrapper" with scenarios {
+  with_nested(["timeout 40", "sh", "timeout -k 80 60", "retry -n 3 -d 20"], result => {
+    expect section(result, "Retries")
+      .ends_with("doubtful: after TERM from timeout (10), which misses this wrapper")
+  })
+}
