@@ -64,3 +64,22 @@ test "a retry is only called impossible if nested timeouts end its wrapper first
     expect ended_at is some(end) and 1s * (end - trial.now) < run.earliest
   }
 }
+
+test "a verdict says that a warning misses the retry wrapper just when it does" (
+  cases: List<Case>,
+) {
+  for case in cases {
+    trial = case.run(true)
+    depth = trial.chain.retry_depth()
+    for run in trial.retries() {
+      :doubtful(event) = run.verdict else continue
+      if event.is_forced() { continue }
+
+      at = trial.now + event.at.seconds()
+      if trial.chain.first_end() is some(end) and end <= at { continue }
+
+      arrives = trial.chain.processes[depth].received.has((at, event.signal))
+      expect trial.report.verdict_text(run.verdict, depth).contains("misses") == not arrives
+    }
+  }
+}
