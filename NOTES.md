@@ -30,6 +30,8 @@
   passed-on warning brings is doubtful too, if that warning may be called off in this way.
 - A timeout with `-s KILL` sends KILL at its deadline in either order, so an unsure order doesn't
   stop it from making a retry impossible.
+- A doubtful retry's verdict names the first event before it. If that one misses the retry wrapper,
+  and a warning is passed on to that wrapper before the retry, it names the passed-on warning.
 - If PID is a retry wrapper, or under a `sleep` that isn't that wrapper's command, the first pause
   isn't counted, since it may be nearly over.
 - The first five retries get a row each. Later ones are grouped by verdict, with the first's times.

@@ -518,3 +518,13 @@ test "a verdict still says when a warning misses the retry wrapper" with scenari
       .ends_with("doubtful: after TERM from timeout (10), which misses this wrapper")
   })
 }
+
+test "a warning that misses doesn't hide a later one that's passed on" with scenarios {
+  with_nested(["timeout 20", "sh", "timeout 40", "timeout 60", "retry -n 3 -d 20"], result => {
+    expect section(result, "Retries") == """
+      Retry  Earliest start  If attempts time out  Verdict
+      1      in 20s          -                     doubtful: after TERM from timeout (10), which misses this wrapper
+      2      in 40s          -                     doubtful: after TERM passed on by timeout (40)
+      """
+  })
+}

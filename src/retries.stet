@@ -140,8 +140,9 @@ fn Schedule.if_timed_out(self, number: Count) -> Length? {
 }
 
 data Obstacles {
-  first: Event?,    // The first event of any kind that's aimed at the retry wrapper.
-  certain: Event?,  // The first that's sure to have stopped it.
+  first: Event?,      // The first event of any kind that's aimed at the retry wrapper.
+  passed_on: Event?,  // If that one misses it, the first warning that's passed on to it.
+  certain: Event?,    // The first that's sure to have stopped it.
 }
 
 fn Obstacles.find(depth: Size, layers: [Layer], events: [Event]) -> Obstacles {
@@ -157,8 +158,13 @@ fn Obstacles.find(depth: Size, layers: [Layer], events: [Event]) -> Obstacles {
     }
   }
 
+  first = events.filter(event => event.is_aimed_at(depth)).min_by(event => event.at)
+  misses = first is some(event) and not event.reaches(depth, layers)
   Obstacles {
-    first: events.filter(event => event.is_aimed_at(depth)).min_by(event => event.at),
+    first,
+    passed_on: events
+      .filter(event => misses and event.is_passed_on and event.reaches(depth, layers))
+      .min_by(event => event.at),
     certain: events
       .filter(event => is_certain_stop(event, depth, layers, events))
       .min_by(event => event.latest()),
@@ -183,11 +189,16 @@ fn Obstacles.judge(self, schedule: Schedule, number: Count) -> Verdict {
   earliest = schedule.earliest(number)
   if @certain is some(stop) and earliest > stop.latest() { return :impossible(stop) }
 
-  first = @first else return :possible
-  if earliest > first.at { return :doubtful(first) }
-  if schedule.if_timed_out(number) is some(start) and start > first.at {
-    return :late_if_timed_out(first)
+  if @before(earliest) is some(event) { return :doubtful(event) }
+  if schedule.if_timed_out(number) is some(start) and @before(start) is some(event) {
+    return :late_if_timed_out(event)
   }
 
   :possible
+}
+
+// Returns the event to name for a retry that starts at this time, if any comes before it.
+fn Obstacles.before(self, start: Length) -> Event? {
+  if @passed_on is some(event) and event.at < start { return event }
+  if @first is some(event) and event.at < start { event } else { none }
 }
