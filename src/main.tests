@@ -528,3 +528,11 @@ test "a warning that misses doesn't hide a later one that's passed on" with scen
       """
   })
 }
+
+test "a timeout also passes on the signal that it was told to send" with scenarios {
+  with_nested(["timeout -s WINCH 40", "timeout -s WINCH -k 80 60"], result => {
+    expect section(result, "Job").ends_with("left:  50s, until KILL from timeout (20)")
+    expect section(result, "Cleanup")
+      .ends_with("WINCH passed on by timeout (20)  1m 20s   cut to 20s by KILL from timeout (20)")
+  })
+}

@@ -11,12 +11,15 @@ pub type Seconds = Int where 1 <= it <= 8
 pub table Choice | number: Signal {
   term           | 15
   int            | 2
+  usr1           | 10
   kill           | 9
 }
 
 pub data Timeout { due: Seconds, kill_after: Seconds?, signal: Choice, is_foreground: Bool }
 
-fn Timeout.handled(self) -> List<Signal> { [1, 2, 3, 15] }
+fn Timeout.handled(self) -> List<Signal> {
+  if @signal == :usr1 { [1, 2, 3, 15, 10] } else { [1, 2, 3, 15] }
+}
 
 // Times are in seconds from the job's start.
 pub data Process {
