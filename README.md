@@ -62,9 +62,10 @@ start is just the pauses before it. It's *impossible* if that's after an enclosi
 *doubtful* if it's after something less sure, such as a warning or an estimate.
 
 ## Nested timeouts
-GNU `timeout` passes on a warning from an outer wrapper, and starts its `-k` period then. If its own
-deadline comes before that period ends, it sends KILL at that deadline. So `timeout 40 timeout -k 80
-60 job` gets TERM at 40s and KILL at 60s, and its cleanup period of 1m 20s is cut to 20s.
+GNU `timeout` passes on HUP, INT, QUIT, TERM or its own `-s` signal from an outer wrapper, and starts
+its `-k` period then. If its own deadline comes before that period ends, it sends KILL at that
+deadline. So `timeout 40 timeout -k 80 60 job` gets TERM at 40s and KILL at 60s, and its cleanup
+period of 1m 20s is cut to 20s.
 
 /proc can't always tell whether the outer warning or the inner deadline comes first. It gives start
 times to 10 ms, and a wrapper may have set its timer as late as its child's start. If it puts the

@@ -18,7 +18,15 @@ fn Trial.time_left(self) -> Duration? { timeline.end_of_job(@report.events, @rep
 test "the time left is just the time until nested timeouts end a process" (cases: List<Case>) {
   for case in cases {
     trial = case.run(true)
-    expect trial.time_left() == trial.chain.first_end().map(end => 1s * (end - trial.now))
+    first_end = trial.chain.first_end()
+    until_then = first_end.map(end => 1s * (end - trial.now))
+
+    // A USR1 that the job catches doesn't end its time, though it may end a timeout on the way.
+    if first_end is some(end) and trial.chain.job().received.has((end, 10)) {
+      expect (trial.time_left() else durations.forever) >= 1s * (end - trial.now)
+    } else {
+      expect trial.time_left() == until_then
+    }
   }
 }
 

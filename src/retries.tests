@@ -94,6 +94,17 @@ test "a forced stop isn't certain if the wrappers below it exit with their child
   expect verdicts([outer, middle, layer(Wrapper { kill_at: 35s }), retrying()]) == "dddd"
 }
 
+test "a forced stop isn't certain if an unsure KILL may be a signal that ends its wrapper" {
+  gnu = Wrapper { passes_on_warnings: true, acts_as_gnu_timeout: true, kill_after: 60s }
+  outer = layer(Wrapper { timeout: 15s, reach: :child })
+  handling = signals.Handling { caught: 1 << 14 }
+  stubborn = Layer { ..retrying(), handling: signals.Handling { caught: u64.max_value() } }
+  inner = Layer { ..layer(Wrapper { kill_at: 25s }), handling }
+  (signal, expected) = each((signals.term, "pdXX"), (10, "pddd"))
+  middle = Layer { ..layer(Wrapper { ..gnu, timeout: 15s, signal }), handling }
+  expect verdicts([outer, middle, inner, stubborn]) == expected
+}
+
 test "a processor limit only casts doubt, and only if it's the retry wrapper's own" {
   usage = Usage { limits: Limits { hard: 25s }, rate: Rate { used: 1s, over: 1s } }
   expect verdicts([Layer { ..retrying(), usage }]) == "ppdd"

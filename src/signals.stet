@@ -11,6 +11,9 @@ pub const xcpu: Signal = 24
 // HUP, INT, QUIT and TERM ask a process to stop.
 pub fn asks_to_stop(signal: Signal) -> Bool { signal is 1 | 2 | 3 | 15 }
 
+// Signal 0 is never delivered, and no process can catch KILL or STOP.
+pub fn can_be_caught(signal: Signal) -> Bool { signal is not 0 | 9 | 19 }
+
 // Reads a number, or a name in either case, with or without "SIG".
 pub fn parse(text: Str) -> Signal? {
   if text.parse_digits(10) is some(number) { return Signal.of(number) }

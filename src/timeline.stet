@@ -86,7 +86,13 @@ pub fn Event.may_be_called_off(self, target: Size, layers: [Layer], events: [Eve
 fn Event.may_lose_wrapper(self, target: Size, layers: [Layer], events: [Event]) -> Bool {
   require target < layers.size
 
-  earlier = events.filter(event => event.may_precede(self) and not event.ends(target, layers))
+  var earlier = events.filter(event => event.may_precede(self))
+
+  // In place of an unsure event, its wrapper may send its usual signal.
+  earlier += earlier
+    .filter(event => event.is_unsure)
+    .map(event => Event { ..event, signal: layers[event.depth].wrapper.signal })
+  earlier.retain(event => not event.ends(target, layers))
   for depth in @depth..target {
     if earlier.any(event => event.ends(depth, layers)) { return true }
     if depth > @depth and not layers[depth].exits_with_child() { break }
@@ -166,10 +172,9 @@ fn leeway(layers: [Layer], depth: Size) -> Length {
 
 // Returns the first warning from outside that the wrapper at `depth` forwards, if it does that.
 fn passed_on(outer_events: [Event], depth: Size, layers: [Layer]) -> Event? {
-  if not layers[depth].wrapper.passes_on_warnings { return none }
-
+  wrapper = layers[depth].wrapper
   received = try outer_events
-    .filter(event => signals.asks_to_stop(event.signal) and event.reaches(depth, layers))
+    .filter(event => wrapper.forwards(event.signal) and event.reaches(depth, layers))
     .filter(event => event.at >= -layers[depth].age)
     .min_by(event => event.at)
   Event {

@@ -33,6 +33,12 @@ pub data Wrapper {
   retry: Policy? = none,
 }
 
+// GNU timeout also catches the signal that it's to send, if that can be caught.
+pub fn Wrapper.forwards(self, signal: Signal) -> Bool {
+  (@passes_on_warnings and signals.asks_to_stop(signal))
+    or (@acts_as_gnu_timeout and signal == @signal and signals.can_be_caught(signal))
+}
+
 pub fn Layer.is_wrapper(self) -> Bool {
   [@wrapper.timeout, @wrapper.kill_after, @wrapper.kill_at].any(length => length is not none)
     or @wrapper.retry is not none
