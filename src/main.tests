@@ -536,3 +536,34 @@ test "a timeout also passes on the signal that it was told to send" with scenari
       .ends_with("WINCH passed on by timeout (20)  1m 20s   cut to 20s by KILL from timeout (20)")
   })
 }
+
+// Runs the tool on a job that has just started, under two timeouts of these ages.
+fn with_late_timers(outer: (Str, Duration), inner: (Str, Duration), check: fn(CommandResult)) {
+  var chain = nested([outer, inner, ("job", 0s)])
+  for index, group in [10, 20, 20] {
+    chain[index] = FakeProcess { ..chain[index], group, caught: term_bit }
+  }
+
+  with_processes(chain, () => check(deadlines("30")))
+}
+
+test "an inner timer that may have been set late may go off after the outer warning"
+    with scenarios {
+  with_late_timers(("timeout 60", 30s), ("timeout -k 80 40", 30s), result => {
+    expect section(result, "Job").ends_with("left:  30s, until KILL from timeout (20)")
+    expect section(result, "Cleanup").ends_with("1m 20s   cut to 20s by KILL from timeout (20)")
+  })
+}
+
+test "an outer timer that may have been set late may warn a younger timeout" with scenarios {
+  with_late_timers(("timeout 40", 100s), ("timeout -k 80 60", 0s), result => {
+    expect section(result, "Job").ends_with("left:  1m, until KILL from timeout (20)")
+  })
+}
+
+test "a period that's cut if a timer was set late isn't shown as whole" with scenarios {
+  with_late_timers(("timeout 40", 30s), ("timeout -k 40 60", 0s), result => {
+    expect section(result, "Cleanup")
+      .ends_with("40s      if a timer was set late, cut to 20s by KILL from timeout (20)")
+  })
+}

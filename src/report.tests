@@ -1,16 +1,21 @@
 // These tests compare the report with what nested timeouts go on to do, as timeout_model has it.
-import ./timeout_model { Chain, Seconds, Timeout }
+import ./timeout_model { Chain, Seconds, Setup, Timeout }
 
 // The report is made `wait` seconds after the job's start, or just as the first process ends.
 data Case { outer: Timeout, middle: Timeout?, inner: Timeout, wait: Seconds }
 
 data Trial { chain: Chain, now: Int, report: Report }
 
-fn Case.run(self, is_outer_first: Bool) -> Trial {
+fn Case.run(self, is_outer_first: Bool, setups: [Setup; 3] = [0, 0, 0]) -> Trial {
   timeouts = [some(@outer), @middle, some(@inner)].filter_map(timeout => timeout)
   chain = timeout_model.play(timeouts, is_outer_first)
   now = min(@wait - 1, chain.first_end() else @wait)
-  Trial { chain, now, report: Report(chain.layers(now), none) }
+  Trial { chain, now, report: Report(chain.layers(now, setups), none) }
+}
+
+// Returns each case with timers that were set at once, and with timers that were set late.
+fn with_and_without(cases: [Case], setups: [Setup; 3]) -> List<(Case, [Setup; 3])> {
+  cases.map(case => (case, [0, 0, 0])) + cases.map(case => (case, setups))
 }
 
 fn Trial.time_left(self) -> Duration? { timeline.end_of_job(@report.events, @report.layers)?.at }
@@ -33,17 +38,21 @@ test "the time left is just the time until nested timeouts end a process" (cases
 test "nested timeouts never kill the job sooner than the time left" (
   cases: List<Case>,
   is_outer_first: Bool,
+  setups: [Setup; 3],
 ) {
-  for case in cases {
-    trial = case.run(is_outer_first)
+  for (case, delays) in with_and_without(cases, setups) {
+    trial = case.run(is_outer_first, delays)
     killed_at = trial.chain.job().ended_at else continue
     expect trial.time_left() is some(left) and left <= 1s * (killed_at - trial.now)
   }
 }
 
-test "a cleanup period that nested timeouts shorten is shown as cut" (cases: List<Case>) {
-  for case in cases {
-    trial = case.run(true)
+test "a cleanup period that nested timeouts shorten is shown as cut" (
+  cases: List<Case>,
+  setups: [Setup; 3],
+) {
+  for (case, delays) in with_and_without(cases, setups) {
+    trial = case.run(true, delays)
     killed_at = trial.chain.job().ended_at else continue
     for depth, timeout in trial.chain.timeouts {
       from = trial.chain.processes[depth].counting_from else continue
@@ -64,9 +73,10 @@ fn Trial.retries(self) -> List<Run> {
 test "a retry is only called impossible if nested timeouts end its wrapper first" (
   cases: List<Case>,
   is_outer_first: Bool,
+  setups: [Setup; 3],
 ) {
-  for case in cases {
-    trial = case.run(is_outer_first)
+  for (case, delays) in with_and_without(cases, setups) {
+    trial = case.run(is_outer_first, delays)
     run = trial.retries().first_where(run => run.verdict is :impossible(_)) else continue
     ended_at = trial.chain.processes[trial.chain.retry_depth()].ended_at
     expect ended_at is some(end) and 1s * (end - trial.now) < run.earliest

@@ -8,6 +8,8 @@ import ./wrappers { Layer, Wrapper }
 // With so few values, deadlines often fall together.
 pub type Seconds = Int where 1 <= it <= 8
 
+pub type Setup = Int where 0 <= it <= 9
+
 pub table Choice | number: Signal {
   term           | 15
   int            | 2
@@ -93,8 +95,9 @@ pub fn Chain.job(self) -> read Process { @processes[@timeouts.size + 1] }
 
 pub const policy = Policy { retries: 20, delay: 1s }
 
-// Returns the chain as the tool would read it, `now` seconds after the job's start.
-pub fn Chain.layers(self, now: Int) -> List<Layer> {
+// Returns the chain as the tool would read it, `now` seconds after the job's start. `setups` has
+// how long each timeout was a shell for, before it made its child and set its timer.
+pub fn Chain.layers(self, now: Int, setups: [Setup]) -> List<Layer> {
   var layers = List<Layer>()
   for depth, process in @processes {
     var layer = Layer {
@@ -107,7 +110,9 @@ pub fn Chain.layers(self, now: Int) -> List<Layer> {
 
     if depth == @retry_depth() { layer.wrapper = Wrapper { retry: policy } }
     if @timeouts.get(depth) is some(timeout) {
-      layer.wrapper = timeout.read()
+      head_start = setups[depth + 1..@timeouts.size].sum()
+      layer.age += 1s * (setups[depth] + head_start)
+      layer.wrapper = timeout.read(timeout.due + head_start)
       layer.handling = Handling { caught: timeout.handled().sum(signal => u64(1) << (signal - 1)) }
     }
 
@@ -117,8 +122,8 @@ pub fn Chain.layers(self, now: Int) -> List<Layer> {
   layers
 }
 
-fn Timeout.read(self) -> Wrapper {
+fn Timeout.read(self, length: Int) -> Wrapper {
   foreground = if @is_foreground { "--foreground" } else { "" }
-  line = "{foreground} -k {@kill_after else 0} -s {@signal.name} {@due} job"
+  line = "{foreground} -k {@kill_after else 0} -s {@signal.name} {length} job"
   wrappers.read(descriptions.built_in()[0], line.words().map(word => "{word}"))
 }
