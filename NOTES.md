@@ -23,6 +23,10 @@
 - A wrapper's start is its fork, which may be long before a shell replaced itself with the wrapper.
   So a retry is impossible only if it would also be too late on a clock begun when the wrapper's
   child started, plus 10 ms. A gap of a second or more gets a note.
+- A GNU timeout is taken to pass on any warning that may have been sent since its start, by that
+  same allowance, and no sooner than its start.
+- A cleanup period that's whole by the start times, but cut if each GNU timeout with such a note set
+  its timer that late, is shown as cut "if a timer was set late".
 - A retry that could start exactly at a forced stop isn't impossible.
 - A forced stop only makes a retry doubtful if it's overdue, if it's the retry wrapper's own, if its
   wrapper is suspended, or if a deadline that may come first ends that wrapper or its child and

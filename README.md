@@ -70,8 +70,8 @@ period of 1m 20s is cut to 20s.
 /proc can't always tell whether the outer warning or the inner deadline comes first. It gives start
 times to 10 ms, and a wrapper may have set its timer as late as its child's start. If it puts the
 two at the same moment, the warning is taken to come first, and the cleanup period is lost entirely.
-Where their order is unsure, the job may get more time than the report says, and the early KILL
-makes no retry impossible.
+Wherever their order is unsure, the timeline has the early KILL at the soonest that it could come.
+The job may then get more time than the report says, and that KILL makes no retry impossible.
 
 ## Describing wrappers
 GNU `timeout` is [built in](src/built_in_wrappers.json), and limits from `ulimit -t` or `prlimit`

@@ -137,17 +137,44 @@ fn span(length: Duration, from: [Event]) -> Text {
 }
 
 fn Report.cleanup_periods(self) -> Text {
+  late = @with_late_timers()
   rows = cleanup.periods(@events).map(period => row([
     @describe(period.warning),
     span(period.end - period.warning.at, [period.warning]),
-    @outcome(period),
+    @outcome(period, late),
   ]))
   table_section("Cleanup periods", ["After", "Allowed", "Outcome"], rows)
 }
 
-fn Report.outcome(self, period: Period) -> Text {
+// Returns the report as it would be if each GNU timeout that's notably older than its child had set
+// its timer that late.
+fn Report.with_late_timers(self) -> Report {
+  var layers = @layers
+  for depth, edit layer in layers {
+    wait = timeline.wait_for_child(@layers, depth)
+    if layer.wrapper.acts_as_gnu_timeout and wait >= notable_wait { layer.age -= wait }
+  }
+
+  Report(layers, @hidden_parent)
+}
+
+fn Report.outcome(self, period: Period, late: Report) -> Text {
+  if @cuts(period) is some(text) { return text }
+
+  source = (period.warning.depth, period.warning.basis)
+  if cleanup.periods(late.events)
+          .first_where(each => (each.warning.depth, each.warning.basis) == source)
+        is some(moved)
+      and late.cuts(moved) is some(text) {
+    return "if a timer was set late, {text}"
+  }
+
+  "not cut short"
+}
+
+fn Report.cuts(self, period: Period) -> Text? {
   cuts = Basis.all.filter_map(basis => period.cut_by(@events, @job_depth(), basis))
-  if cuts.is_empty() { return "not cut short" }
+  if cuts.is_empty() { return none }
   cuts.sorted_by(cut => cut.at).map(cut => @cut_text(period, cut)).join("; or else ")
 }
 

@@ -54,14 +54,19 @@ test "a cleanup period that nested timeouts shorten is shown as cut" (
   for (case, delays) in with_and_without(cases, setups) {
     trial = case.run(true, delays)
     killed_at = trial.chain.job().ended_at else continue
+    late = trial.report.with_late_timers()
     for depth, timeout in trial.chain.timeouts {
       from = trial.chain.processes[depth].counting_from else continue
       grace = timeout.kill_after else continue
       if killed_at >= from + grace { continue }
 
-      expect cleanup.periods(trial.report.events).any(period => {
-        period.warning.depth == depth and trial.report.outcome(period) != "not cut short"
-      })
+      period = cleanup.periods(trial.report.events).first_where(each => each.warning.depth == depth)
+      if period is some(shown) {
+        expect trial.report.outcome(shown, late) != "not cut short"
+      } else {
+        // By /proc's start times, this timeout sends KILL before it's warned.
+        expect timeout.signal == :kill and delays != [0, 0, 0]
+      }
     }
   }
 }

@@ -105,6 +105,26 @@ test "a forced stop isn't certain if an unsure KILL may be a signal that ends it
   expect verdicts([outer, middle, inner, stubborn]) == expected
 }
 
+test "a countdown isn't certain if the warning that starts it may be later than it seems" {
+  gnu = Wrapper {
+    passes_on_warnings: true,
+    acts_as_gnu_timeout: true,
+    timeout: 25s,
+    kill_after: 5s,
+  }
+
+  inner = Layer { ..layer(gnu), handling: signals.Handling { caught: 1 << 14 } }
+  expect verdicts([layer(Wrapper { timeout: 15s }), inner, retrying()]) == "pdXX"
+  expect verdicts([layer(Wrapper { timeout: 25s }, 10s), inner, retrying()]) == "pddd"
+}
+
+test "a stop isn't certain because of another that may come later" {
+  outer = layer(Wrapper { kill_at: 45s }, 20s)
+  middle = layer(Wrapper { kill_at: 25s, reach: :child }, 20s)
+  late = layer(Wrapper { kill_at: 41s }, 20s)
+  expect verdicts([outer, middle, layer(age: 20s), late, retrying()]) == "dddd"
+}
+
 test "a processor limit only casts doubt, and only if it's the retry wrapper's own" {
   usage = Usage { limits: Limits { hard: 25s }, rate: Rate { used: 1s, over: 1s } }
   expect verdicts([Layer { ..retrying(), usage }]) == "ppdd"

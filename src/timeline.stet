@@ -75,6 +75,7 @@ pub fn Event.may_be_called_off(self, target: Size, layers: [Layer], events: [Eve
 
   @basis == :fixed and @may_lose_wrapper(target, layers, events) and not events.any(event => {
     event.may_precede(self)
+      and event.latest() <= @latest()
       and not event.is_unsure
       and event.ends(target, layers)
       and not event.may_lose_wrapper(target, layers, events)
@@ -173,23 +174,32 @@ fn leeway(layers: [Layer], depth: Size) -> Length {
 // Returns the first warning from outside that the wrapper at `depth` forwards, if it does that.
 fn passed_on(outer_events: [Event], depth: Size, layers: [Layer]) -> Event? {
   wrapper = layers[depth].wrapper
+  start = -layers[depth].age
+
+  // GNU timeout's KILL can come of any warning that may have been sent since its start.
   received = try outer_events
     .filter(event => wrapper.forwards(event.signal) and event.reaches(depth, layers))
-    .filter(event => event.at >= -layers[depth].age)
+    .filter(event => event.at >= start or (wrapper.acts_as_gnu_timeout and event.latest() > start))
     .min_by(event => event.at)
+
+  at = max(received.at, start)
+  may_be_too_soon = received.at < start + wait_for_child(layers, depth)
   Event {
     ..received,
+    at,
     depth,
-    leeway: max(received.leeway, leeway(layers, depth)),
+    leeway: max(received.latest() - at, leeway(layers, depth)),
     is_passed_on: true,
-    is_unsure: received.is_unsure or received.may_be_called_off(depth, layers, outer_events),
+    is_unsure: received.is_unsure
+      or may_be_too_soon
+      or received.may_be_called_off(depth, layers, outer_events),
   }
 }
 
 fn deadlines(layer: Layer, depth: Size, leeway: Length, forwarded: Event?) -> List<Event> {
   require if forwarded is some(warning) { warning.is_passed_on }
 
-  // Each deadline is counted from the wrapper's own start, unless an outer warning comes first.
+  // Each deadline is counted from the wrapper's own start, unless an outer warning may come first.
   claim if layer.wrapper.timeout is some(timeout)
       and not (forwarded is some(warning) and warning.at <= timeout - layer.age) {
     any event in result {
@@ -197,7 +207,11 @@ fn deadlines(layer: Layer, depth: Size, leeway: Length, forwarded: Event?) -> Li
     }
       and if layer.wrapper.signal != 9 and layer.wrapper.kill_after is some(grace) {
         any event in result {
-          event.at == timeout - layer.age + grace and event.signal == 9
+          event.signal == 9
+            and (event.at == timeout - layer.age + grace
+              or (layer.wrapper.acts_as_gnu_timeout
+                and forwarded is some(warning)
+                and event.at == warning.at < timeout - layer.age + min(leeway, grace)))
         }
       }
   }
@@ -244,7 +258,17 @@ fn deadlines(layer: Layer, depth: Size, leeway: Length, forwarded: Event?) -> Li
     if forwarded is some(warning) and own is some(deadline) and warning.at <= deadline.at {
       events = [warning] + after_passing_on(warning, grace, deadline, wrapper.acts_as_gnu_timeout)
     } else if events.first() is some(first) and not first.is_forced() {
-      events.push(first.countdown(grace))
+      var stop = first.countdown(grace)
+
+      // If GNU timeout set its timer late, the warning may come first after all, and KILL just
+      // after.
+      if wrapper.acts_as_gnu_timeout
+          and forwarded is some(warning)
+          and first.at < warning.at < min(first.latest(), stop.at) {
+        stop = Event { ..stop, at: warning.at, cuts_off: stop.at - warning.at, is_unsure: true }
+      }
+
+      events.push(stop)
     }
   }
 
@@ -273,17 +297,24 @@ fn after_passing_on(
   deadline: Event,
   acts_as_gnu_timeout: Bool,
 ) -> List<Event> {
+  // If the deadline really came first, it would only send the wrapper's usual signal.
+  is_unsure = acts_as_gnu_timeout
+    and not deadline.is_forced()
+    and (warning.is_unsure or deadline.at <= warning.latest())
   stop = warning.countdown(grace)
-  if stop.at <= deadline.at { return [stop] }
-
-  early_stop = Event { ..deadline, signal: signals.kill, cuts_off: stop.at - deadline.at }
-  if not acts_as_gnu_timeout {
-    return [if deadline.is_forced() { early_stop } else { deadline }, stop]
+  if stop.at <= deadline.at {
+    return [Event { ..stop, is_unsure: is_unsure or stop.is_unsure }]
   }
 
-  // If the deadline really came first, it would only send the wrapper's usual signal.
-  may_come_first = warning.is_unsure or deadline.at <= warning.latest()
-  [Event { ..early_stop, is_unsure: may_come_first and not deadline.is_forced() }]
+  early_stop = Event {
+    ..deadline,
+    signal: signals.kill,
+    cuts_off: stop.at - deadline.at,
+    is_unsure,
+  }
+
+  if acts_as_gnu_timeout { return [early_stop] }
+  [if deadline.is_forced() { early_stop } else { deadline }, stop]
 }
 
 fn estimates(usage: Usage, depth: Size) -> List<Event> {
