@@ -567,3 +567,23 @@ test "a period that's cut if a timer was set late isn't shown as whole" with sce
       .ends_with("40s      if a timer was set late, cut to 20s by KILL from timeout (20)")
   })
 }
+
+test "a report is incomplete if ALRM may bring on a timeout's KILL" with scenarios {
+  inner = each("timeout -k 80 60", "timeout -k 80 20", "timeout -s KILL 60")
+  with_nested(["timeout -s ALRM 40", inner], result => {
+    expect result.exit_code == 1
+    expect section(result, "Incomplete")
+      == "timeout (20) takes ALRM from timeout (10) for its own timer, and may send KILL sooner"
+  })
+}
+
+test "ALRM leaves a report complete if it brings on no KILL" with scenarios {
+  (middle, inner) = each(("sh", "timeout -k 80 60"), ("timeout 60", "sh"))
+  with_nested(["timeout -s ALRM 40", middle, inner], result => { expect result.exit_code == 0 })
+}
+
+test "ALRM can bring on the KILL of a timeout further in" with scenarios {
+  with_nested(["timeout -s ALRM 40", "timeout 100", "timeout -k 80 60"], result => {
+    expect result.exit_code == 1
+  })
+}
