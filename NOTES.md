@@ -41,7 +41,8 @@
 - The first five retries get a row each. Later ones are grouped by verdict, with the first's times.
 - A wrapper with a `delay` and no count, or with 0 `attempts`, retries without limit.
 - A report is incomplete if an ancestor is hidden, a wrapper's arguments don't fit its description,
-  or PID is itself a wrapper. A chain that ends at the edge of a PID namespace only gets a note.
+  PID is itself a wrapper, or an outer ALRM may bring on a KILL. A chain that ends at the edge of a
+  PID namespace only gets a note.
 - A later description of a program replaces an earlier one, including the built-in one.
 - A script is matched by its own name under a shell, Python, Perl, Ruby, Node or PHP. Its subshells
   aren't counted as more wrappers.

@@ -73,6 +73,9 @@ two at the same moment, the warning is taken to come first, and the cleanup peri
 Wherever their order is unsure, the timeline has the early KILL at the soonest that it could come.
 The job may then get more time than the report says, and that KILL makes no retry impossible.
 
+GNU `timeout` takes an outer ALRM for its own timer. The timeline doesn't follow that, so the report
+is marked incomplete if it could bring on a KILL.
+
 ## Describing wrappers
 GNU `timeout` is [built in](src/built_in_wrappers.json), and limits from `ulimit -t` or `prlimit`
 need no description. Describe other wrappers in a JSON list. This one is for

@@ -35,6 +35,11 @@ pub fn Report.gaps(self) -> List<Text> {
     if layer.unreadable is some(reason) { gaps.push("{label(layer)} is left out: {reason}") }
   }
 
+  for depth, layer in @layers {
+    alarm = timeline.stray_alarm(@events, depth, @layers) else continue
+    gaps.push("{label(layer)} takes {@describe(alarm)} for its own timer, and may send KILL sooner")
+  }
+
   if @job().is_wrapper() {
     gaps.push("{label(@job())} is itself a wrapper: give the ID of the process that it runs")
   }

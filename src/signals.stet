@@ -5,6 +5,7 @@ import unix { SignalKind }
 pub type Signal = Int where 0 <= it <= 64
 
 pub const kill: Signal = 9
+pub const alarm: Signal = 14
 pub const term: Signal = 15
 pub const xcpu: Signal = 24
 

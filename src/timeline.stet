@@ -196,6 +196,22 @@ fn passed_on(outer_events: [Event], depth: Size, layers: [Layer]) -> Event? {
   }
 }
 
+// GNU timeout takes ALRM for its own timer, so one from outside can bring on a KILL, from it or
+// from a wrapper inside it. The timeline doesn't follow that, since one ALRM can arrive once or
+// twice.
+pub fn stray_alarm(events: [Event], depth: Size, layers: [Layer]) -> Event? {
+  require depth < layers.size
+
+  if not layers[depth].wrapper.acts_as_gnu_timeout { return none }
+  if not events.any(event => event.is_forced() and event.basis == :fixed and event.depth >= depth) {
+    return none
+  }
+
+  events
+    .filter(event => event.signal == signals.alarm and event.latest() > -layers[depth].age)
+    .first_where(event => event.depth < depth and event.reaches(depth, layers))
+}
+
 fn deadlines(layer: Layer, depth: Size, leeway: Length, forwarded: Event?) -> List<Event> {
   require if forwarded is some(warning) { warning.is_passed_on }
 
