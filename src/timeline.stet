@@ -173,12 +173,17 @@ fn leeway(layers: [Layer], depth: Size) -> Length {
 
 // Returns the first warning from outside that the wrapper at `depth` forwards, if it does that.
 fn passed_on(outer_events: [Event], depth: Size, layers: [Layer]) -> Event? {
+  claim if result is some(warning) {
+    layers[depth].wrapper.passes_on_warnings and warning.depth == depth and warning.basis == :fixed
+  }
+
   wrapper = layers[depth].wrapper
   start = -layers[depth].age
 
   // GNU timeout's KILL can come of any warning that may have been sent since its start.
   received = try outer_events
-    .filter(event => wrapper.forwards(event.signal) and event.reaches(depth, layers))
+    .filter(event => event.basis == :fixed and event.reaches(depth, layers))
+    .filter(event => wrapper.forwards(event.signal))
     .filter(event => event.at >= start or (wrapper.acts_as_gnu_timeout and event.latest() > start))
     .min_by(event => event.at)
 
@@ -213,7 +218,16 @@ pub fn stray_alarm(events: [Event], depth: Size, layers: [Layer]) -> Event? {
 }
 
 fn deadlines(layer: Layer, depth: Size, leeway: Length, forwarded: Event?) -> List<Event> {
-  require if forwarded is some(warning) { warning.is_passed_on }
+  require if forwarded is some(warning) {
+    layer.wrapper.passes_on_warnings
+      and warning.is_passed_on
+      and warning.depth == depth
+      and warning.basis == :fixed
+  }
+
+  claim every event in result {
+    event.depth == depth and event.basis == :fixed and is_set_by(event, layer)
+  }
 
   // Each deadline is counted from the wrapper's own start, unless an outer warning may come first.
   claim if layer.wrapper.timeout is some(timeout)

@@ -35,8 +35,8 @@ pub data Wrapper {
 
 // GNU timeout also catches the signal that it's to send, if that can be caught.
 pub fn Wrapper.forwards(self, signal: Signal) -> Bool {
-  (@passes_on_warnings and signals.asks_to_stop(signal))
-    or (@acts_as_gnu_timeout and signal == @signal and signals.can_be_caught(signal))
+  is_own = @acts_as_gnu_timeout and signal == @signal and signals.can_be_caught(signal)
+  @passes_on_warnings and (signals.asks_to_stop(signal) or is_own)
 }
 
 pub fn Layer.is_wrapper(self) -> Bool {
