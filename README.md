@@ -124,17 +124,24 @@ one from a config file, an environment variable, a sibling watchdog, systemd or 
 ## What's proved, and what's tested
 These are proved, given the wrappers' settings and the processes' ages, limits and use:
 - A retry is called impossible only if the pauses before it end after a fixed forced stop from an
-  outer wrapper, and so never because of an estimate. That such retries are all found is only tested.
+  outer wrapper, and so never because of an estimate, or of a KILL that's marked unsure. Marking
+  those, and finding all such retries, are only tested.
 - A wrapper's deadlines are counted from its own start. For one that forwards warnings, as GNU
-  timeout does, it's only proved that it has those deadlines unless an outer warning comes first.
+  timeout does, it's only proved that it has those deadlines unless an outer warning may come first.
+- A wrapper keeps its own deadline unless it has sent KILL by then. If GNU timeout with `-k` passes
+  on a warning by its deadline, it has a KILL at that deadline or at the end of the `-k` period,
+  whichever is first. Finding that warning, and gathering the wrappers' deadlines into the timeline,
+  are only tested.
 - Each estimate comes from one process's own limit, use and rate, and another process's limit is
   never taken for the end of the job.
 - The time left is never more than a forced stop on the timeline allows, if that's from a wrapper or
   the job's own hard limit. Ending sooner at a warning is only tested.
 - If an outer wrapper's forced stop comes before a cleanup period's end, the period is found to be
-  cut. Listing the periods is only tested.
+  cut. A wrapper's period is also found to be cut by its own or an inner wrapper's forced stop
+  within it. Listing the periods, with their lengths, is only tested.
 
 Reading /proc, descriptions and command lines, measuring rates, following signals through process
-groups, and the report's wording are only tested. The tests use a made-up /proc, a plain model of
-retries, and real wrappers whose outcome is compared with the forecast. The limits in package.stet,
-which keep the tool to reading, are checked at build time and at run time.
+groups, and the report's wording are only tested. The tests use a made-up /proc, plain models of
+retries and of nested GNU timeouts, and real wrappers whose outcome is compared with the forecast.
+The limits in package.stet, which keep the tool to reading, are checked at build time and at run
+time.
