@@ -1,5 +1,10 @@
 # Notes
 
+## Open questions
+- **What if /proc puts the inner deadline before the outer warning, but its timer may have been set
+  late enough to reverse them?** The ticket only settles a tie. To keep rule 8, the warning is taken
+  to come first here too, and the early KILL is put at the warning. It may really come later.
+
 ## Rules that must always hold
 1. A retry is called impossible only if its earliest start falls after an enclosing forced stop.
 2. Each wrapper's clock runs from its own start.

@@ -71,7 +71,8 @@ period of 1m 20s is cut to 20s.
 times to 10 ms, and a wrapper may have set its timer as late as its child's start. If it puts the
 two at the same moment, the warning is taken to come first, and the cleanup period is lost entirely.
 Wherever their order is unsure, the timeline has the early KILL at the soonest that it could come.
-The job may then get more time than the report says, and that KILL makes no retry impossible.
+The job may then get more time than the report says, and that KILL makes no retry impossible. A
+cleanup period is only checked against a late timer if that may be a second or more late.
 
 GNU `timeout` takes an outer ALRM for its own timer. The timeline doesn't follow that, so the report
 is marked incomplete if it could bring on a KILL.

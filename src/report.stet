@@ -167,10 +167,9 @@ fn Report.outcome(self, period: Period, late: Report) -> Text {
   if @cuts(period) is some(text) { return text }
 
   source = (period.warning.depth, period.warning.basis)
-  if cleanup.periods(late.events)
-          .first_where(each => (each.warning.depth, each.warning.basis) == source)
-        is some(moved)
-      and late.cuts(moved) is some(text) {
+  moved = cleanup.periods(late.events)
+    .first_where(each => (each.warning.depth, each.warning.basis) == source)
+  if moved is some(found) and late.cuts(found) is some(text) {
     return "if a timer was set late, {text}"
   }
 

@@ -188,6 +188,8 @@ fn passed_on(outer_events: [Event], depth: Size, layers: [Layer]) -> Event? {
     .min_by(event => event.at)
 
   at = max(received.at, start)
+
+  // Until it made its child, this process may still have been a shell, with no timer to change.
   may_be_too_soon = received.at < start + wait_for_child(layers, depth)
   Event {
     ..received,
@@ -201,9 +203,8 @@ fn passed_on(outer_events: [Event], depth: Size, layers: [Layer]) -> Event? {
   }
 }
 
-// GNU timeout takes ALRM for its own timer, so one from outside can bring on a KILL, from it or
-// from a wrapper inside it. The timeline doesn't follow that, since one ALRM can arrive once or
-// twice.
+// GNU timeout takes an outer ALRM for its own timer, which can bring on a KILL from it or from a
+// wrapper inside it. The timeline doesn't follow that, since one ALRM can arrive once or twice.
 pub fn stray_alarm(events: [Event], depth: Size, layers: [Layer]) -> Event? {
   require depth < layers.size
 
@@ -290,8 +291,7 @@ fn deadlines(layer: Layer, depth: Size, leeway: Length, forwarded: Event?) -> Li
     } else if events.first() is some(first) and not first.is_forced() {
       var stop = first.countdown(grace)
 
-      // If GNU timeout set its timer late, the warning may come first after all, and KILL just
-      // after.
+      // If GNU timeout set its timer late, the warning may come first, with KILL just after it.
       if wrapper.acts_as_gnu_timeout
           and forwarded is some(warning)
           and first.at < warning.at < min(first.latest(), stop.at) {
