@@ -587,3 +587,44 @@ test "ALRM can bring on the KILL of a timeout further in" with scenarios {
     expect result.exit_code == 1
   })
 }
+
+const guard_in_seconds = `[{"program": "guard", "operands": ["timeout", "kill_after"]}]`
+
+const guard_in_minutes =
+  `[{"program": "guard", "operands": ["timeout", "kill_after"], "units": {"timeout": "m"}}]`
+
+fn guarded_retry() -> List<FakeProcess> {
+  nested([("guard 60 10 retry -n 3 -d 5 job", 0s), ("retry -n 3 -d 5 job", 0s), ("job", 0s)])
+}
+
+test "every file of descriptions is read, and a later one replaces an earlier one" with scenarios {
+  with_processes(guarded_retry(), () => {
+    write_file("a.json", guard_in_seconds)
+    write_file("b.json", example_json)
+    write_file("c.json", guard_in_minutes)
+    both = each("--wrappers a.json --wrappers b.json", "--wrappers b.json --wrappers a.json")
+    result = deadlines("{both} 30")
+    expect result.stderr == "" and result.exit_code == 0
+    expect section(result, "Timeline") == """
+      When       Kind         Basis  What                  Effect
+      in 1m      warning      fixed  TERM from guard (10)  ends the job
+      in 1m 10s  forced stop  fixed  KILL from guard (10)  ends the job
+      """
+    expect section(result, "Retries") == """
+      Retry  Earliest start  If attempts time out  Verdict
+      1      in 5s           -                     possible
+      2      in 10s          -                     possible
+      """
+    expect section(deadlines("{both} --wrappers c.json 30"), "Job")
+      .starts_with("First to strike:   TERM from guard (10), in 1h\n")
+  })
+}
+
+test "a missing file is named, wherever it comes" with scenarios {
+  with_processes([], () => {
+    write_file("a.json", guard_in_seconds)
+    (first, second) = each(("a.json", "nope.json"), ("nope.json", "a.json"))
+    expect run_command("--wrappers {first} --wrappers {second} 1")
+      == CommandResult { exit_code: 2, stderr: "deadlines: nope.json: no such file or folder\n" }
+  })
+}
