@@ -628,3 +628,51 @@ test "a missing file is named, wherever it comes" with scenarios {
       == CommandResult { exit_code: 2, stderr: "deadlines: nope.json: no such file or folder\n" }
   })
 }
+
+table Entry | json: Str {
+  seconds   | `{"program": "guard", "operands": ["timeout", "kill_after"]}`
+  hard      | `{"program": "guard", "operands": ["kill_at"]}`
+  retry     | `{"program": "retry", "options": {"-n": "attempts", "-d": "delay"}}`
+  once      | `{"program": "retry", "options": {"-n": "other", "-d": "timeout"}}`
+}
+
+fn as_json(entries: [Entry]) -> Text { "[{entries.map(entry => entry.json).join(", ")}]" }
+
+// Writes each list to a file of its own, and returns the options that name them.
+fn write_files(files: [List<Entry>]) -> Text {
+  var options = ""
+  for number, entries in files {
+    write_file("{number}.json", as_json(entries))
+    options.add("-w {number}.json ")
+  }
+
+  options
+}
+
+test "descriptions give the same report in one file or split over several" (
+  files: List<List<Entry>>,
+) with scenarios {
+  with_processes(guarded_retry(), () => {
+    write_file("all.json", as_json(files.flat_map(entries => entries)))
+    whole = deadlines("-w all.json 30")
+    expect whole.exit_code == 0
+    expect deadlines("{write_files(files)}30") == whole
+  })
+}
+
+test "a missing or bad file gets the same error among others as it does alone" (
+  files: List<List<Entry>>,
+  position: u8,
+) with scenarios {
+  with_processes([], () => {
+    write_file("cut.json", "[")
+    write_file("flag.json", `[{"program": "guard", "operands": ["flag"]}]`)
+    write_file("folder/w.json", "[]")
+    bad = each("nope.json", "cut.json", "flag.json", "folder")
+    alone = run_command("-w {bad} 1")
+    expect alone.exit_code == 2 and alone.stderr.starts_with("deadlines: {bad}: ")
+
+    at = Int(position) % (files.size + 1)
+    expect run_command("{write_files(files[..at])}-w {bad} {write_files(files[at..])}1") == alone
+  })
+}
