@@ -15,6 +15,8 @@
 7. The tool only looks: it never signals a process or changes a file.
 8. Under nested GNU timeouts, their KILL never comes sooner than the time that I'm told is left.
 9. A cleanup period that nested timeouts shorten is never reported as whole.
+10. Descriptions give the same report whether they're in one file or split, in order, over several.
+11. The tool reads just /proc and the files of descriptions that it's given.
 
 ## Other rules
 - TERM is a warning, since a job can catch it. So a plain `timeout 60` never makes a retry
@@ -48,7 +50,7 @@
 - A report is incomplete if an ancestor is hidden, a wrapper's arguments don't fit its description,
   PID is itself a wrapper, or an outer ALRM may bring on a KILL. A chain that ends at the edge of a
   PID namespace only gets a note.
-- A later description of a program replaces an earlier one, including the built-in one.
+- If several files of descriptions are missing or bad, the error names the first of them.
 - A script is matched by its own name under a shell, Python, Perl, Ruby, Node or PHP. Its subshells
   aren't counted as more wrappers.
 - A process that used no processor time during the sample gets no estimate, unless it's already at

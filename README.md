@@ -79,8 +79,9 @@ is marked incomplete if it could bring on a KILL.
 
 ## Describing wrappers
 GNU `timeout` is [built in](src/built_in_wrappers.json), and limits from `ulimit -t` or `prlimit`
-need no description. Describe other wrappers in a JSON list. This one is for
-`guard [-v] [--grace SECONDS] MINUTES COMMAND...`:
+need no description. Describe other wrappers in a JSON list, in as many files as you like. They're
+read in order, and a later description of a program replaces an earlier one, even the built-in one.
+This one is for `guard [-v] [--grace SECONDS] MINUTES COMMAND...`:
 
 ```json
 [
