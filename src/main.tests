@@ -354,15 +354,20 @@ test "a wrapper that's given in place of the job is pointed out" with scenarios 
 
 const example_json = `[{"program": "retry", "options": {"-n": "attempts", "-d": "delay"}}]`
 
-// Runs the tool on a job inside these wrappers, which all started `age` ago. Each process has the
-// group and the handler for TERM that it really would, and the job catches TERM.
+// Runs the tool on a job inside these wrappers, which all started `age` ago.
 fn with_nested(
   wrappers: [Str],
   check: fn(CommandResult),
   age: Duration = 10s,
   described: Str = example_json,
 ) {
-  var chain = nested(wrappers.map(wrapper => (wrapper, age)) + [("job", age)]), group = 1
+  with_ages(wrappers.map(wrapper => (wrapper, age)) + [("job", age)], check, described)
+}
+
+// Runs the tool on the last of these processes. Each has the group and the handler for TERM that it
+// really would, and the job catches TERM.
+fn with_ages(commands: [(Str, Duration)], check: fn(CommandResult), described: Str = example_json) {
+  var chain = nested(commands), group = 1
   for edit process in chain {
     if process.command.starts_with("timeout") and not process.command.contains("--foreground") {
       group = process.pid
@@ -674,5 +679,95 @@ test "a missing or bad file gets the same error among others as it does alone" (
 
     at = Int(position) % (files.size + 1)
     expect run_command("{write_files(files[..at])}-w {bad} {write_files(files[at..])}1") == alone
+  })
+}
+
+test "a timeout isn't charged for the setup before it" with scenarios {
+  with_ages([("timeout -k 5 10", 21s), ("job", 1s)], result => {
+    expect result.stdout == """
+      Job job (20)
+        First to strike:   TERM from timeout (10), in 9s
+        Time really left:  14s, until KILL from timeout (10)
+
+      Timeline
+        When    Kind         Basis  What                    Effect
+        in 9s   warning      fixed  TERM from timeout (10)  the job catches it
+        in 14s  forced stop  fixed  KILL from timeout (10)  ends the job
+
+      Cleanup periods
+        After                   Allowed  Outcome
+        TERM from timeout (10)  5s       not cut short
+
+      Processes, from the outermost to the job
+        PID  Program  Age  Read as
+        1    init     1d   -
+        10   timeout  21s  TERM at 10s, KILL 5s after a warning
+        20   job      1s   -
+
+      """
+  })
+}
+
+test "setup puts an inner deadline after the outer warning" with scenarios {
+  with_ages([("timeout 40", 12s), ("timeout -k 30 35", 12s), ("job", 2s)], result => {
+    expect section(result, "Job").ends_with("left:  33s, until KILL from timeout (20)")
+    expect section(result, "Timeline")
+      .contains("in 28s  warning      fixed  TERM passed on by timeout (20)")
+    expect section(result, "Cleanup").ends_with("30s      cut to 5s by KILL from timeout (20)")
+  })
+}
+
+test "setup leaves no doubt that an inner deadline comes first" with scenarios {
+  with_ages([("timeout 60", 12s), ("timeout -k 30 35", 12s), ("job", 2s)], result => {
+    expect section(result, "Job") == """
+      First to strike:   TERM from timeout (20), in 33s
+      Time really left:  1m 3s, until KILL from timeout (20)
+      """
+    expect section(result, "Timeline")
+      .contains("in 48s    warning      fixed  TERM from timeout (10)")
+    expect section(result, "Cleanup").ends_with("30s      not cut short")
+  })
+}
+
+test "a warning that was sent during the setup isn't passed on" with scenarios {
+  with_ages([("timeout 5", 12s), ("timeout -k 3 35", 12s), ("job", 2s)], result => {
+    expect section(result, "Job").ends_with("left:  36s, until KILL from timeout (20)")
+    expect section(result, "Timeline") == """
+      When    Kind         Basis  What                    Effect
+      7s ago  warning      fixed  TERM from timeout (10)  past
+      in 33s  warning      fixed  TERM from timeout (20)  the job catches it
+      in 36s  forced stop  fixed  KILL from timeout (20)  ends the job
+      """
+  })
+}
+
+test "retries aren't charged for the setup before a timeout" with scenarios {
+  with_ages([("timeout -s KILL 30", 25s), ("retry -n 5 -d 10", 5s), ("job", 5s)], result => {
+    expect section(result, "Job").ends_with("left:  25s, until KILL from timeout (10)")
+    expect section(result, "Retries") == """
+      Retry  Earliest start  If attempts time out  Verdict
+      1      in 10s          -                     possible
+      2      in 20s          -                     possible
+      3      in 30s          -                     impossible: after KILL from timeout (10)
+      4      in 40s          -                     impossible: after KILL from timeout (10)
+      """
+  })
+}
+
+fn guard_with(field: Str) -> Text { guard_in_seconds.replace("}", ", {field}}") }
+
+test "a described wrapper is counted from its fork" with scenarios {
+  described = guard_with(each(`"acts_as_gnu_timeout": false`, `"acts_as_gnu_timeout": true`))
+  with_ages([("guard 60 10", 25s), ("job", 5s)], described: described, check: result => {
+    expect section(result, "Job").ends_with("left:  45s, until KILL from guard (10)")
+    expect section(result, "Notes").starts_with("guard (10) is 20s older than its child.")
+  })
+}
+
+test "a description can say that a wrapper's clock starts with its child" with scenarios {
+  described = guard_with(`"clock_starts_with_child": true`)
+  with_ages([("guard 60 10", 25s), ("job", 5s)], described: described, check: result => {
+    expect section(result, "Job").ends_with("left:  1m 5s, until KILL from guard (10)")
+    expect section(result, "Notes") == ""
   })
 }

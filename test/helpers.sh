@@ -39,3 +39,14 @@ now() { cut -d ' ' -f 1 /proc/uptime; }
 
 inspect() { "$PROGRAM" -w "$examples/wrappers.json" "$@" "$job" > out || fail "exit code $?"; }
 expect() { grep -qE -- "$1" out || fail "expected a line like: $1"; }
+
+# Checks that the job ends within a second of when the report says that it will.
+expect_true_time_left() {
+  inspect
+  reported=$(now)
+  left=$(sed -n 's/^  Time really left:  \([0-9.]*\)s, .*/\1/p' out)
+  [ -n "$left" ] || fail "no time left was given"
+  wait_for "$job"
+  awk "BEGIN { miss = $(now) - $reported - $left; exit !(-1 < miss && miss < 1) }" ||
+    fail "the job ended at $(now), not $left s after $reported"
+}

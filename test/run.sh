@@ -3,17 +3,6 @@
 set -eu
 . "$(dirname "$0")/helpers.sh"
 
-# Checks that the job ends within a second of when the report says that it will.
-expect_true_time_left() {
-  inspect
-  reported=$(now)
-  left=$(sed -n 's/^  Time really left:  \([0-9.]*\)s, .*/\1/p' out)
-  [ -n "$left" ] || fail "no time left was given"
-  wait_for "$job"
-  awk "BEGIN { miss = $(now) - $reported - $left; exit !(-1 < miss && miss < 1) }" ||
-    fail "the job ended at $(now), not $left s after $reported"
-}
-
 echo "the outer clock has a head start, and cuts the inner cleanup short"
 start timeout -s KILL 8 sh -c 'sleep 2; timeout --foreground -k 30 3 ./job; :'
 expect_true_time_left
