@@ -1,28 +1,40 @@
 // These tests compare the report with what nested timeouts go on to do, as timeout_model has it.
-import ./timeout_model { Chain, Seconds, Setup, Timeout }
+import ./timeout_model { Chain, Seconds, Timeout }
 
 // The report is made `wait` seconds after the job's start, or just as the first process ends.
 data Case { outer: Timeout, middle: Timeout?, inner: Timeout, wait: Seconds }
 
 data Trial { chain: Chain, now: Int, report: Report }
 
-fn Case.run(self, is_outer_first: Bool, setups: [Setup; 3] = [0, 0, 0]) -> Trial {
-  timeouts = [some(@outer), @middle, some(@inner)].filter_map(timeout => timeout)
-  chain = timeout_model.play(timeouts, is_outer_first)
-  now = min(@wait - 1, chain.first_end() else @wait)
-  Trial { chain, now, report: Report(chain.layers(now, setups), none) }
+// How the timeouts in a case begin: at once, or after their setups. A late timer is in a wrapper
+// that the tool can only count from its fork.
+type Beginning = at_once | after_setup | late_timers
+
+fn Timeout.beginning(self, beginning: Beginning) -> Timeout {
+  match beginning {
+    :at_once => Timeout { ..self, setup: 0, is_described: false }
+    :after_setup => Timeout { ..self, is_described: false }
+    :late_timers => Timeout { ..self, is_described: true }
+  }
 }
 
-// Returns each case with timers that were set at once, and with timers that were set late.
-fn with_and_without(cases: [Case], setups: [Setup; 3]) -> List<(Case, [Setup; 3])> {
-  cases.map(case => (case, [0, 0, 0])) + cases.map(case => (case, setups))
+fn Case.run(self, beginning: Beginning, is_outer_first: Bool) -> Trial {
+  timeouts = [some(@outer), @middle, some(@inner)].filter_map(
+    drawn => drawn.map(timeout => timeout.beginning(beginning))
+  )
+  chain = timeout_model.play(timeouts, is_outer_first)
+  now = min(@wait - 1, chain.first_end() else @wait)
+  Trial { chain, now, report: Report(chain.layers(now), none) }
+}
+
+fn trials(cases: [Case], beginnings: [Beginning], is_outer_first: Bool = true) -> List<Trial> {
+  beginnings.flat_map(beginning => cases.map(case => case.run(beginning, is_outer_first)))
 }
 
 fn Trial.time_left(self) -> Duration? { timeline.end_of_job(@report.events, @report.layers)?.at }
 
 test "the time left is just the time until nested timeouts end a process" (cases: List<Case>) {
-  for case in cases {
-    trial = case.run(true)
+  for trial in trials(cases, [:at_once, :after_setup]) {
     first_end = trial.chain.first_end()
     until_then = first_end.map(end => 1s * (end - trial.now))
 
@@ -35,24 +47,29 @@ test "the time left is just the time until nested timeouts end a process" (cases
   }
 }
 
+test "setup moves no deadline, and adds no doubt" (cases: List<Case>) {
+  for case in cases {
+    prompt = case.run(:at_once, true).report
+    slow = case.run(:after_setup, true).report
+    expect slow.events == prompt.events
+    expect slow.cleanup_periods() == prompt.cleanup_periods()
+    expect slow.all_retries() == prompt.all_retries()
+    expect slow.notes() == prompt.notes()
+  }
+}
+
 test "nested timeouts never kill the job sooner than the time left" (
   cases: List<Case>,
   is_outer_first: Bool,
-  setups: [Setup; 3],
 ) {
-  for (case, delays) in with_and_without(cases, setups) {
-    trial = case.run(is_outer_first, delays)
+  for trial in trials(cases, Beginning.all, is_outer_first) {
     killed_at = trial.chain.job().ended_at else continue
     expect trial.time_left() is some(left) and left <= 1s * (killed_at - trial.now)
   }
 }
 
-test "a cleanup period that nested timeouts shorten is shown as cut" (
-  cases: List<Case>,
-  setups: [Setup; 3],
-) {
-  for (case, delays) in with_and_without(cases, setups) {
-    trial = case.run(true, delays)
+test "a cleanup period that nested timeouts shorten is shown as cut" (cases: List<Case>) {
+  for trial in trials(cases, Beginning.all) {
     killed_at = trial.chain.job().ended_at else continue
     late = trial.report.with_late_timers()
     for depth, timeout in trial.chain.timeouts {
@@ -65,7 +82,9 @@ test "a cleanup period that nested timeouts shorten is shown as cut" (
         expect trial.report.outcome(shown, late) != "not cut short"
       } else {
         // By /proc's start times, this timeout sends KILL before it's warned.
-        expect timeout.signal == :kill and delays != [0, 0, 0]
+        expect timeout.signal == :kill
+          and timeout.is_described
+          and trial.chain.processes[0].forked_at < 0
       }
     }
   }
@@ -78,10 +97,8 @@ fn Trial.retries(self) -> List<Run> {
 test "a retry is only called impossible if nested timeouts end its wrapper first" (
   cases: List<Case>,
   is_outer_first: Bool,
-  setups: [Setup; 3],
 ) {
-  for (case, delays) in with_and_without(cases, setups) {
-    trial = case.run(is_outer_first, delays)
+  for trial in trials(cases, Beginning.all, is_outer_first) {
     run = trial.retries().first_where(run => run.verdict is :impossible(_)) else continue
     ended_at = trial.chain.processes[trial.chain.retry_depth()].ended_at
     expect ended_at is some(end) and 1s * (end - trial.now) < run.earliest
@@ -91,8 +108,7 @@ test "a retry is only called impossible if nested timeouts end its wrapper first
 test "a verdict says that a warning misses the retry wrapper just when it does" (
   cases: List<Case>,
 ) {
-  for case in cases {
-    trial = case.run(true)
+  for trial in trials(cases, [:at_once]) {
     depth = trial.chain.retry_depth()
     for run in trial.retries() {
       :doubtful(event) = run.verdict else continue

@@ -1,14 +1,16 @@
 // A plain model of nested GNU timeouts, after coreutils 9.1, that plays their signals out second by
 // second. Inside them are a retry wrapper and a job, which catch all that they can.
-import ./descriptions
+import ./ancestry { Reading }
+import ./descriptions { Description }
+import ./proc_files { Stat }
 import ./retry_policy { Policy }
 import ./signals { Handling, Signal }
-import ./wrappers { Layer, Wrapper }
+import ./wrappers { Layer }
 
 // With so few values, deadlines often fall together.
 pub type Seconds = Int where 1 <= it <= 8
 
-pub type Setup = Int where 0 <= it <= 9
+type Setup = Int where 0 <= it <= 9
 
 pub table Choice | number: Signal {
   term           | 15
@@ -17,7 +19,14 @@ pub table Choice | number: Signal {
   kill           | 9
 }
 
-pub data Timeout { due: Seconds, kill_after: Seconds?, signal: Choice, is_foreground: Bool }
+pub data Timeout {
+  due: Seconds,  // The time from the job's start until its deadline.
+  kill_after: Seconds?,
+  signal: Choice,
+  is_foreground: Bool,
+  setup: Setup,        // How long it was a shell for, before it made its child and set its timer.
+  is_described: Bool,  // It has another name, whose description doesn't say when its clock starts.
+}
 
 fn Timeout.handled(self) -> List<Signal> {
   if @signal == :usr1 { [1, 2, 3, 15, 10] } else { [1, 2, 3, 15] }
@@ -26,6 +35,8 @@ fn Timeout.handled(self) -> List<Signal> {
 // Times are in seconds from the job's start.
 pub data Process {
   group: Size,
+  forked_at: Int = 0,
+  ready_at: Int = 0,       // When its setup ends.
   alarms: List<Int> = [],  // When its timers go off.
   ignored: List<Signal> = [],
   counting_from: Int? = none,  // When its -k period began.
@@ -40,7 +51,9 @@ pub fn play(timeouts: List<Timeout>, is_outer_first: Bool) -> Chain {
   var chain = Chain { timeouts, processes: [] }, group = 0
   for depth, timeout in timeouts {
     if not timeout.is_foreground { group = depth + 1 }
-    chain.processes.push(Process { group, alarms: [timeout.due] })
+    ready_at = -timeouts[depth + 1..].sum(inner => Int(inner.setup))
+    forked_at = ready_at - timeout.setup
+    chain.processes.push(Process { group, forked_at, ready_at, alarms: [timeout.due] })
   }
 
   chain.processes += [Process { group }, Process { group }]
@@ -95,35 +108,54 @@ pub fn Chain.job(self) -> read Process { @processes[@timeouts.size + 1] }
 
 pub const policy = Policy { retries: 20, delay: 1s }
 
-// Returns the chain as the tool would read it, `now` seconds after the job's start. `setups` has
-// how long each timeout was a shell for, before it made its child and set its timer.
-pub fn Chain.layers(self, now: Int, setups: [Setup]) -> List<Layer> {
-  var layers = List<Layer>()
+const described_json = `
+  [{"program": "retry", "operands": ["retries", "delay"]},
+   {"program": "guard", "options": {"-k": "kill_after", "-s": "signal", "-f": "child_only"},
+    "operands": ["timeout"], "zero_disables": true, "reach": "own_group", "acts_as_gnu_timeout": true}]
+  `
+
+const described: List<Description> = descriptions.built_in()
+  + (descriptions.parse(described_json) catch _ { panic("the model's descriptions are invalid") })
+
+// Returns the chain as the tool would read it, `now` seconds after the job's start.
+pub fn Chain.layers(self, now: Int) -> List<Layer> {
+  job_start = 1h
+  var readings = List<Reading>()
   for depth, process in @processes {
-    var layer = Layer {
-      pid: depth + 1,
-      program: "p",
-      age: 1s * now,
-      group: process.group,
-      handling: Handling { caught: u64.max_value() },
+    var command = if depth == @retry_depth() {
+      "retry {policy.retries} {policy.delay} job"
+    } else {
+      "job"
     }
 
-    if depth == @retry_depth() { layer.wrapper = Wrapper { retry: policy } }
+    var caught = u64.max_value()
     if @timeouts.get(depth) is some(timeout) {
-      head_start = setups[depth + 1..@timeouts.size].sum()
-      layer.age += 1s * (setups[depth] + head_start)
-      layer.wrapper = timeout.read(timeout.due + head_start)
-      layer.handling = Handling { caught: timeout.handled().sum(signal => u64(1) << (signal - 1)) }
+      command = timeout.command(process.alarms[0] - process.ready_at)
+      caught = timeout.handled().sum(signal => u64(1) << (signal - 1))
     }
 
-    layers.push(layer)
+    readings.push(Reading {
+      pid: depth + 2,
+      stat: Stat {
+        name: "p",
+        parent: depth + 1,
+        group: process.group,
+        started: job_start + 1s * process.forked_at,
+        used: 0s,
+        has_exited: false,
+        is_suspended: false,
+        is_fork: false,
+      },
+      arguments: command.words().map(word => "{word}"),
+      handling: Handling { caught },
+    })
   }
 
-  layers
+  wrappers.identify(readings, job_start + 1s * now, described)
 }
 
-fn Timeout.read(self, length: Int) -> Wrapper {
-  foreground = if @is_foreground { "--foreground" } else { "" }
-  line = "{foreground} -k {@kill_after else 0} -s {@signal.name} {length} job"
-  wrappers.read(descriptions.built_in()[0], line.words().map(word => "{word}"))
+fn Timeout.command(self, length: Int) -> Text {
+  program = if @is_described { "guard" } else { "timeout" }
+  foreground = if @is_foreground { "-f" } else { "" }
+  "{program} {foreground} -k {@kill_after else 0} -s {@signal.name} {length} job"
 }
