@@ -1,9 +1,12 @@
 # Notes
 
 ## Open questions
-- **What if /proc puts the inner deadline before the outer warning, but its timer may have been set
-  late enough to reverse them?** The ticket only settles a tie. To keep rule 8, the warning is taken
-  to come first here too, and the early KILL is put at the warning. It may really come later.
+- **What if PID is under a process that the shell left in the background before it became a
+  timeout?** In `helper & sleep 20; exec timeout 10 job`, the helper is the timeout's child too, but
+  isn't what it runs. Only ancestors are read, so if PID is the helper, the timeout is counted from
+  the helper's start, and its deadlines are shown too early. PID is taken to be inside its wrappers,
+  and so outside rule 12. The same goes for an orphan that a timeout adopted as a subreaper, which
+  /proc doesn't show.
 
 ## Rules that must always hold
 1. A retry is called impossible only if its earliest start falls after an enclosing forced stop.
@@ -17,6 +20,8 @@
 9. A cleanup period that nested timeouts shorten is never reported as whole.
 10. Descriptions give the same report whether they're in one file or split, in order, over several.
 11. The tool reads just /proc and the files of descriptions that it's given.
+12. What a shell did before it became a GNU timeout never changes that timeout's deadlines, unless
+    the timeout is the PID that I gave, or process 1 of its PID namespace.
 
 ## Other rules
 - TERM is a warning, since a job can catch it. So a plain `timeout 60` never makes a retry
@@ -27,13 +32,16 @@
   missing the job. It doesn't make a retry impossible unless it reaches the retry wrapper.
 - The running attempt is taken to be the first, which has the most retries left and the shortest
   pauses. The report says how many may be used up.
-- A wrapper's start is its fork, which may be long before a shell replaced itself with the wrapper.
-  So a retry is impossible only if it would also be too late on a clock begun when the wrapper's
-  child started, plus 10 ms. A gap of a second or more gets a note.
+- However a wrapper is counted, a retry is impossible only if it would also be too late on a clock
+  begun when the wrapper's child started, plus 10 ms.
 - A GNU timeout is taken to pass on any warning that may have been sent since its start, by that
   same allowance, and no sooner than its start.
-- A cleanup period that's whole by the start times, but cut if each GNU timeout with such a note set
-  its timer that late, is shown as cut "if a timer was set late".
+- If /proc puts an inner deadline before the outer warning, but the inner wrapper is counted from its
+  fork and may have set its timer late enough to reverse them, the early KILL is put at the warning.
+- A cleanup period is shown as cut "if a timer was set late" if it's whole by the start times, but
+  cut if each wrapper that acts as GNU timeout, and is noted as older than its child, set its timer
+  that late. The period may be another wrapper's.
+- An attempt's length, under "If attempts time out", includes the setup before its timeout.
 - A retry that could start exactly at a forced stop isn't impossible.
 - A forced stop only makes a retry doubtful if it's overdue, if it's the retry wrapper's own, if its
   wrapper is suspended, or if a deadline that may come first ends that wrapper or its child and

@@ -61,6 +61,24 @@ Retries are counted from now, so 1 is the next. Any attempt may fail at once, so
 start is just the pauses before it. It's *impossible* if that's after an enclosing forced stop, and
 *doubtful* if it's after something less sure, such as a warning or an estimate.
 
+## When a wrapper's clock starts
+GNU `timeout` sets its timer when it makes its child, so its *own start* is that child's start. The
+setup in `bash -c 'sleep 20; exec timeout 10 job'` isn't charged to it, and it doesn't pass on a
+warning that was sent before then. The Age column still gives the age of each process.
+
+A wrapper that you describe is counted from its fork, unless its description has
+`"clock_starts_with_child": true`. In two cases any wrapper is counted from its fork, even GNU
+`timeout`:
+- It's the PID that you gave.
+- It's process 1 of its PID namespace, where it may have adopted the process under it.
+
+A fork may be long before a shell replaced itself with the wrapper, so such a wrapper's deadlines
+may be later than they're shown, by as much as it's older than its child. A note says so if that's a
+second or more.
+
+The child is taken to be the next process on the way to PID. So give the process that the wrapper
+runs, or one under it, and not one that the shell left in the background before its `exec`.
+
 ## Nested timeouts
 GNU `timeout` passes on HUP, INT, QUIT, TERM or its own `-s` signal from an outer wrapper, and starts
 its `-k` period then. If its own deadline comes before that period ends, it sends KILL at that
@@ -68,11 +86,12 @@ deadline. So `timeout 40 timeout -k 80 60 job` gets TERM at 40s and KILL at 60s,
 period of 1m 20s is cut to 20s.
 
 /proc can't always tell whether the outer warning or the inner deadline comes first. It gives start
-times to 10 ms, and a wrapper may have set its timer as late as its child's start. If it puts the
-two at the same moment, the warning is taken to come first, and the cleanup period is lost entirely.
-Wherever their order is unsure, the timeline has the early KILL at the soonest that it could come.
-The job may then get more time than the report says, and that KILL makes no retry impossible. A
-cleanup period is only checked against a late timer if that may be a second or more late.
+times to 10 ms, and a wrapper that's counted from its fork may have set its timer as late as its
+child's start. If /proc puts the two at the same moment, the warning is taken to come first, and the
+cleanup period is lost entirely. Wherever their order is unsure, the timeline has the early KILL at
+the soonest that it could come. The job may then get more time than the report says, and that KILL
+makes no retry impossible. A cleanup period is only checked against a late timer if that may be a
+second or more late.
 
 GNU `timeout` takes an outer ALRM for its own timer. The timeline doesn't follow that, so the report
 is marked incomplete if it could bring on a KILL.
@@ -106,6 +125,7 @@ This one is for `guard [-v] [--grace SECONDS] MINUTES COMMAND...`:
 | `reach` | What it signals: `descendants` (the default), `own_group`, `child_group` or `child`. |
 | `passes_on_warnings` | True if it forwards HUP, INT, QUIT and TERM, and starts its `kill_after` then. Its own deadline still sends its `signal`, if that's before the KILL. |
 | `acts_as_gnu_timeout` | True if it passes on warnings as under [Nested timeouts](#nested-timeouts), so that its own deadline then sends KILL. |
+| `clock_starts_with_child` | True if it sets its timer when it makes its child, as under [When a wrapper's clock starts](#when-a-wrappers-clock-starts). `acts_as_gnu_timeout` doesn't imply this. |
 
 | Role | Meaning |
 |-|-|

@@ -13,6 +13,7 @@ pub data Reading {
   arguments: List<Text>,
   handling: Handling = Handling {},
   usage: Usage = Usage {},
+  is_init: Bool = false,  // It's process 1 of its PID namespace, and so adopts the orphans there.
 }
 
 // The outermost ancestor comes first, and the job last.
@@ -97,15 +98,17 @@ fn read_process(pid: Pid) -> Reading? {
   stat = try read_stat(pid)
   if stat.has_exited { return none }
 
+  status = try read_file(pid, "status")
   Reading {
     pid,
     stat,
     arguments: proc_files.parse_arguments(try read_file(pid, "cmdline")),
-    handling: try parse_file(pid, "status", proc_files.parse_handling),
+    handling: proc_files.parse_handling(status) else fail ReadError.malformed(pid, "status"),
     usage: Usage {
       limits: try parse_file(pid, "limits", proc_files.parse_limits),
       used: stat.used,
     },
+    is_init: (proc_files.parse_own_pid(status) else pid) == 1,
   }
 }
 

@@ -10,6 +10,7 @@
     "operands": ["timeout"],
     "zero_disables": true,
     "reach": "own_group",
-    "acts_as_gnu_timeout": true
+    "acts_as_gnu_timeout": true,
+    "clock_starts_with_child": true
   }
 ]

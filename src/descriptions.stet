@@ -33,6 +33,7 @@ pub data Description {
   reach: Reach = :descendants,
   passes_on_warnings: Bool = false,
   acts_as_gnu_timeout: Bool = false,
+  clock_starts_with_child: Bool = false,
 }
 
 Description is Json

@@ -13,6 +13,7 @@ data FakeProcess {
   caught: u64 = 0,
   used: Duration = 0s,
   limits: Text = "unlimited unlimited",
+  is_init: Bool = false,  // It's process 1 of a PID namespace inside the tool's.
 }
 
 const uptime = 24h
@@ -32,9 +33,10 @@ fn FakeProcess.install(self) {
   )
   write_file("/proc/{@pid}/limits", "Max cpu time {@limits} seconds\n")
   write_file("/proc/{@pid}/cmdline", @command.replace(" ", "\0") + "\0")
+  inner_pid = if @is_init { "\t1" } else { "" }
   write_file(
     "/proc/{@pid}/status",
-    "SigBlk:\t{0.hex(16)}\nSigIgn:\t{0.hex(16)}\nSigCgt:\t{@caught.hex(16)}\n",
+    "NSpid:\t{@pid}{inner_pid}\nSigBlk:\t{0.hex(16)}\nSigIgn:\t{0.hex(16)}\nSigCgt:\t{@caught.hex(16)}\n",
   )
 }
 
@@ -124,7 +126,7 @@ test "a process that can't be read gets no report" with scenarios {
 const term_bit: u64 = 1 << 14
 
 test "the timeline, and the time left for a job with and without a handler" with scenarios {
-  var chain = nested([("timeout -k 30 10m x", 9m), ("timeout -s KILL 5m x", 1m), ("report", 1m)])
+  var chain = nested([("timeout -k 30 2m x", 1m), ("timeout -s KILL 5m x", 1m), ("report", 1m)])
   chain[1] = FakeProcess { ..chain[1], group: 20, caught: term_bit }
   chain[2].group = 20
   with_processes(chain, () => {
@@ -175,7 +177,7 @@ fn sample_while(changed: [FakeProcess]) -> CommandResult {
 }
 
 fn limited_chain() -> List<FakeProcess> {
-  var chain = nested([("timeout -k 30 10m x", 5m), ("sh", 4m), ("report", 4m)])
+  var chain = nested([("timeout -k 30 10m x", 5m), ("sh", 5m), ("report", 4m)])
   chain[1].limits = "100 110"
   chain[2] = FakeProcess { ..chain[2], limits: "100 110", used: 79s }
   chain
@@ -239,7 +241,7 @@ test "a job that's orphaned during the sample has lost its wrappers" with scenar
 
 test "cleanup periods that are kept, cut short and lost" with scenarios {
   chain = nested([
-    ("timeout -s KILL 100 x", 40s),
+    ("timeout -s KILL 60 x", 0s),
     ("guard 58 2 x", 0s),
     ("guard 50 30 x", 0s),
     ("guard 70 30 x", 0s),
@@ -281,7 +283,7 @@ test "a signal that can't reach the job's process group is said to miss it" with
 
 test "doubts about a deadline are noted" with scenarios {
   var chain = nested([("timeout 10m x", 90s), ("report", 30s)])
-  chain[0] = FakeProcess { ..chain[0], state: "T", parent: 0 }
+  chain[0] = FakeProcess { ..chain[0], state: "T", parent: 0, is_init: true }
   with_processes(chain, () => {
     expect section(deadlines("20"), "Notes") == """
       timeout (10) is suspended, and sends nothing until it's resumed.
@@ -542,11 +544,12 @@ test "a timeout also passes on the signal that it was told to send" with scenari
   })
 }
 
-// Runs the tool on a job that has just started, under two timeouts of these ages.
+// Runs the tool on a job that has just started, under two timeouts of these ages. Each is process 1
+// of a PID namespace, and so is counted from its fork.
 fn with_late_timers(outer: (Str, Duration), inner: (Str, Duration), check: fn(CommandResult)) {
   var chain = nested([outer, inner, ("job", 0s)])
   for index, group in [10, 20, 20] {
-    chain[index] = FakeProcess { ..chain[index], group, caught: term_bit }
+    chain[index] = FakeProcess { ..chain[index], group, caught: term_bit, is_init: index < 2 }
   }
 
   with_processes(chain, () => check(deadlines("30")))
@@ -769,5 +772,63 @@ test "a description can say that a wrapper's clock starts with its child" with s
   with_ages([("guard 60 10", 25s), ("job", 5s)], described: described, check: result => {
     expect section(result, "Job").ends_with("left:  1m 5s, until KILL from guard (10)")
     expect section(result, "Notes") == ""
+  })
+}
+
+test "a timeout is counted from its fork if it's process 1, or the process that was given"
+    with scenarios {
+  timeout = FakeProcess { pid: 10, parent: 1, command: "timeout -s KILL 60 x", age: 25s }
+  job = FakeProcess { pid: 20, parent: 10, command: "job", age: 5s }
+  (chain, given, is_noted) = each(
+    ([FakeProcess { ..timeout, is_init: true }, job], 20, true),
+    ([FakeProcess { ..timeout, pid: 1, parent: 0 }, FakeProcess { ..job, parent: 1 }], 20, true),
+    ([timeout, job], 10, false),
+  )
+  with_processes(chain, () => {
+    result = deadlines("{given}")
+    expect section(result, "Job").contains("left:  35s, until KILL")
+    expect section(result, "Notes").contains("is 20s older than its child") == is_noted
+  })
+}
+
+test "the same goes for a described wrapper, and for a process 1 with no NSpid" with scenarios {
+  guard = FakeProcess { pid: 1, parent: 0, command: "guard 60 10", age: 25s }
+  with_processes([guard, FakeProcess { pid: 20, parent: 1, command: "job", age: 5s }], () => {
+    write_file(
+      "/proc/1/status",
+      (scenarios.read_file("/proc/1/status") else "").replace("NSpid", "Pid"),
+    )
+    write_file("w.json", guard_with(`"clock_starts_with_child": true`))
+    expect section(deadlines("20 -w w.json"), "Timeline").contains("in 45s  forced stop")
+  })
+}
+
+test "a suspended timeout is counted from its child, and makes no retry impossible" with scenarios {
+  var chain = nested([("timeout -s KILL 30", 25s), ("retry -n 5 -d 10", 5s), ("job", 5s)])
+  chain[0].state = "T"
+  with_processes(chain, () => {
+    write_file("w.json", example_json)
+    result = deadlines("30 -w w.json")
+    expect section(result, "Job").contains("left:  25s, until KILL")
+    expect section(result, "Retries").ends_with("doubtful: after KILL from timeout (10)")
+    expect section(result, "Notes")
+      == "timeout (10) is suspended, and sends nothing until it's resumed."
+  })
+}
+
+test "an attempt's setup is part of its length, and not of the pauses before it" with scenarios {
+  with_ages([("retry -n 3 -d 10", 25s), ("timeout 30", 25s), ("job", 5s)], result => {
+    expect not result.stdout.contains("used up")
+    expect section(result, "Retries") == """
+      Retry  Earliest start  If attempts time out  Verdict
+      1      in 10s          in 35s                possible
+      2      in 20s          in 1m 35s             possible
+      """
+  })
+}
+
+test "an ALRM that was sent during the setup leaves a report complete" with scenarios {
+  with_ages([("timeout -s ALRM 5", 12s), ("timeout -k 3 35", 12s), ("job", 2s)], result => {
+    expect result.exit_code == 0
   })
 }

@@ -44,6 +44,12 @@ test "status gives the signal masks" {
   expect parse_handling("Name:\tcat\n") is none
 }
 
+test "status gives a process's ID in its own namespace" {
+  expect parse_own_pid("Name:\tNSpid: 1\nNStgid:\t2096\nNSpid:\t2096\n") == 2096
+  expect parse_own_pid("NSpid:\t2096\t31\t1\nNSpgid:\t2096\t31\t0\n") == 1
+  expect parse_own_pid("Name:\tcat\n") is none
+}
+
 test "limits gives the processor limits" {
   expect parse_limits(
     "Limit  Soft Limit  Hard Limit  Units\nMax cpu time  60  unlimited  seconds \n"

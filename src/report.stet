@@ -151,8 +151,8 @@ fn Report.cleanup_periods(self) -> Text {
   table_section("Cleanup periods", ["After", "Allowed", "Outcome"], rows)
 }
 
-// Returns the report as it would be if each GNU timeout that's notably older than its child had set
-// its timer that late.
+// Returns the report as it would be if each wrapper that acts as GNU timeout does, and is counted
+// from a fork that's notably older than its child, had set its timer that late.
 fn Report.with_late_timers(self) -> Report {
   var layers = @layers
   for depth, edit layer in layers {

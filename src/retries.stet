@@ -115,7 +115,7 @@ fn attempt(depth: Size, layers: [Layer]) -> Attempt? {
   var ends = List<Duration>()
   for inner in layers[depth + 1..] {
     for length in [inner.wrapper.timeout, inner.wrapper.kill_at] {
-      if length is some(time) { ends.push(time - inner.age) }
+      if length is some(time) { ends.push(time - inner.clock()) }
     }
 
     // A timeout below another retry wrapper ends that one's attempt, and not ours.

@@ -148,10 +148,10 @@ spec fn is_explained(event: Event, layers: [Layer]) -> Bool {
 spec fn is_set_by(event: Event, layer: Layer) -> Bool {
   wrapper = layer.wrapper
   wrapper.passes_on_warnings
-    or (wrapper.kill_at is some(kill_at) and event.at == kill_at - layer.age)
+    or (wrapper.kill_at is some(kill_at) and event.at == kill_at - layer.clock())
     or (wrapper.timeout is some(timeout)
-      and (event.at == timeout - layer.age
-        or (wrapper.kill_after is some(grace) and event.at == timeout - layer.age + grace)))
+      and (event.at == timeout - layer.clock()
+        or (wrapper.kill_after is some(grace) and event.at == timeout - layer.clock() + grace)))
 }
 
 spec fn is_reached_by(event: Event, usage: Usage) -> Bool {
@@ -159,11 +159,11 @@ spec fn is_reached_by(event: Event, usage: Usage) -> Bool {
   limit is some(allowed) and usage.time_until(allowed) == event.at
 }
 
-// /proc gives the time of a process's fork, and a shell may have worked for a while before it
-// replaced itself with the wrapper. But the wrapper was running by the time that it made its child.
+// A clock that's counted from a process's fork may be early, since a shell may have worked for a
+// while before it replaced itself with the wrapper. But it was running once the child was made.
 pub fn wait_for_child(layers: [Layer], depth: Size) -> Length {
   child = layers.get(depth + 1) else return 0s
-  max(layers[depth].age - child.age, 0s)
+  max(layers[depth].clock() - child.age, 0s)
 }
 
 fn leeway(layers: [Layer], depth: Size) -> Length {
@@ -178,7 +178,7 @@ fn passed_on(outer_events: [Event], depth: Size, layers: [Layer]) -> Event? {
   }
 
   wrapper = layers[depth].wrapper
-  start = -layers[depth].age
+  start = -layers[depth].clock()
 
   // GNU timeout's KILL can come of any warning that may have been sent since its start.
   received = try outer_events
@@ -214,7 +214,7 @@ pub fn stray_alarm(events: [Event], depth: Size, layers: [Layer]) -> Event? {
   }
 
   events
-    .filter(event => event.signal == signals.alarm and event.latest() > -layers[depth].age)
+    .filter(event => event.signal == signals.alarm and event.latest() > -layers[depth].clock())
     .first_where(event => event.depth < depth and event.reaches(depth, layers))
 }
 
@@ -232,17 +232,17 @@ fn deadlines(layer: Layer, depth: Size, leeway: Length, forwarded: Event?) -> Li
 
   // Each deadline is counted from the wrapper's own start, unless an outer warning may come first.
   claim if layer.wrapper.timeout is some(timeout)
-      and not (forwarded is some(warning) and warning.at <= timeout - layer.age) {
+      and not (forwarded is some(warning) and warning.at <= timeout - layer.clock()) {
     any event in result {
-      event.at == timeout - layer.age and event.signal == layer.wrapper.signal
+      event.at == timeout - layer.clock() and event.signal == layer.wrapper.signal
     }
       and if layer.wrapper.signal != 9 and layer.wrapper.kill_after is some(grace) {
         any event in result {
           event.signal == 9
-            and (event.at == timeout - layer.age + grace
+            and (event.at == timeout - layer.clock() + grace
               or (layer.wrapper.acts_as_gnu_timeout
                 and forwarded is some(warning)
-                and event.at == warning.at < timeout - layer.age + min(leeway, grace)))
+                and event.at == warning.at < timeout - layer.clock() + min(leeway, grace)))
         }
       }
   }
@@ -250,8 +250,8 @@ fn deadlines(layer: Layer, depth: Size, leeway: Length, forwarded: Event?) -> Li
   // Whatever comes first, its own deadline is on the timeline unless it has sent KILL by then.
   claim if layer.wrapper.timeout is some(timeout) {
     any event in result {
-      (event.at == timeout - layer.age and event.signal == layer.wrapper.signal)
-        or (event.at <= timeout - layer.age and event.signal == 9)
+      (event.at == timeout - layer.clock() and event.signal == layer.wrapper.signal)
+        or (event.at <= timeout - layer.clock() and event.signal == 9)
     }
   }
 
@@ -261,19 +261,19 @@ fn deadlines(layer: Layer, depth: Size, leeway: Length, forwarded: Event?) -> Li
       and layer.wrapper.kill_after is some(grace)
       and forwarded is some(warning)
       and warning.signal != 9
-      and warning.at <= timeout - layer.age {
+      and warning.at <= timeout - layer.clock() {
     any event in result {
-      event.signal == 9 and event.at == min(warning.at + grace, timeout - layer.age)
+      event.signal == 9 and event.at == min(warning.at + grace, timeout - layer.clock())
     }
   }
 
   claim if layer.wrapper.kill_at is some(kill_at) {
-    any event in result { event.at == kill_at - layer.age and event.signal == 9 }
+    any event in result { event.at == kill_at - layer.clock() and event.signal == 9 }
   }
 
   wrapper = layer.wrapper
   own = wrapper.timeout.map(timeout => Event {
-    at: timeout - layer.age,
+    at: timeout - layer.clock(),
     depth,
     signal: wrapper.signal,
     basis: :fixed,
@@ -304,7 +304,7 @@ fn deadlines(layer: Layer, depth: Size, leeway: Length, forwarded: Event?) -> Li
 
   if wrapper.kill_at is some(kill_at) {
     events.push(Event {
-      at: kill_at - layer.age,
+      at: kill_at - layer.clock(),
       depth,
       signal: signals.kill,
       basis: :fixed,

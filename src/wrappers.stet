@@ -13,6 +13,7 @@ pub data Layer {
   pid: Pid,
   program: Text,
   age: Duration,
+  clock_from_child: Duration? = none,  // Its child's age, if its clock started with that child.
   group: Size = 0,
   is_suspended: Bool = false,
   may_be_pausing: Bool = false,  // If it retries, it may be between attempts.
@@ -38,6 +39,9 @@ pub fn Wrapper.forwards(self, signal: Signal) -> Bool {
   is_own = @acts_as_gnu_timeout and signal == @signal and signals.can_be_caught(signal)
   @passes_on_warnings and (signals.asks_to_stop(signal) or is_own)
 }
+
+// Returns the time since the wrapper's own start, from which its deadlines are counted.
+pub fn Layer.clock(self) -> Duration { @clock_from_child else @age }
 
 pub fn Layer.is_wrapper(self) -> Bool {
   [@wrapper.timeout, @wrapper.kill_after, @wrapper.kill_at].any(length => length is not none)
@@ -69,6 +73,11 @@ pub fn identify(chain: [Reading], now: Duration, described: [Description]) -> Li
       layer.wrapper = read(found, call.arguments) catch reason {
         layer.unreadable = reason
         Wrapper {}
+      }
+
+      // Process 1 may have adopted the process under it, whose start then says nothing of its own.
+      if found.clock_starts_with_child and not process.is_init {
+        layer.clock_from_child = chain.get(depth + 1).map(child => now - child.stat.started)
       }
     }
 
