@@ -123,6 +123,7 @@ test "a process that can't be read gets no report" with scenarios {
   })
 }
 
+const int_bit: u64 = 1 << 1
 const term_bit: u64 = 1 << 14
 
 test "the timeline, and the time left for a job with and without a handler" with scenarios {
@@ -366,8 +367,8 @@ fn with_nested(
   with_ages(wrappers.map(wrapper => (wrapper, age)) + [("job", age)], check, described)
 }
 
-// Runs the tool on the last of these processes. Each has the group and the handler for TERM that it
-// really would, and the job catches TERM.
+// Runs the tool on the last of these processes. Each has the group and the handlers for INT and
+// TERM that it really would, and the job catches both.
 fn with_ages(commands: [(Str, Duration)], check: fn(CommandResult), described: Str = example_json) {
   var chain = nested(commands), group = 1
   for edit process in chain {
@@ -376,7 +377,7 @@ fn with_ages(commands: [(Str, Duration)], check: fn(CommandResult), described: S
     }
 
     process.group = group
-    if not process.command.starts_with("retry") { process.caught = term_bit }
+    if not process.command.starts_with("retry") { process.caught = term_bit | int_bit }
   }
 
   with_processes(chain, () => {
@@ -830,5 +831,27 @@ test "an attempt's setup is part of its length, and not of the pauses before it"
 test "an ALRM that was sent during the setup leaves a report complete" with scenarios {
   with_ages([("timeout -s ALRM 5", 12s), ("timeout -k 3 35", 12s), ("job", 2s)], result => {
     expect result.exit_code == 0
+  })
+}
+
+test "a timeout isn't warned by one that has already sent that signal to its group" with scenarios {
+  commands = [("timeout 20", 12s), ("timeout 5", 12s), ("timeout -k 3 35", 12s), ("job", 2s)]
+  with_ages(commands, result => {
+    expect section(result, "Job").ends_with("left:  36s, until KILL from timeout (30)")
+  })
+}
+
+test "a timeout that was too late for one warning gets the next that's passed on" with scenarios {
+  (outermost, middle) =
+    each(("timeout -s INT 20", "timeout 100"), ("timeout 20", "timeout --foreground 100"))
+  commands = [
+    (outermost, 12s),
+    ("timeout --foreground 5", 12s),
+    (middle, 12s),
+    ("timeout -k 3 35", 12s),
+    ("job", 2s),
+  ]
+  with_ages(commands, result => {
+    expect section(result, "Job").ends_with("left:  11s, until KILL from timeout (40)")
   })
 }

@@ -7,10 +7,10 @@ fail() {
   exit 1
 }
 
-# The job writes its ID to the file "pid", catches TERM, and fails when the file "quit" appears.
+# The job writes its ID to the file "pid", catches INT and TERM, and fails once "quit" exists.
 cat > job <<'END'
 #!/bin/sh
-trap : TERM
+trap : INT TERM
 echo attempt >> attempts
 echo $$ > pid.new && mv pid.new pid
 until [ -e quit ] || [ ! -e job ]; do sleep 0.05; done
