@@ -2,39 +2,61 @@
 import ./timeout_model { Chain, Seconds, Timeout }
 
 // The report is made `wait` seconds after the job's start, or just as the first process ends.
-data Case { outer: Timeout, middle: Timeout?, inner: Timeout, wait: Seconds }
+data Case { outer: Timeout, middle: Timeout?, extra: Timeout?, inner: Timeout, wait: Seconds }
 
 data Trial { chain: Chain, now: Int, report: Report }
 
-// How the timeouts in a case begin: at once, or after their setups. A late timer is in a wrapper
-// that the tool can only count from its fork.
-type Beginning = at_once | after_setup | late_timers
+// How the timeouts in a case begin, and whether it has the extra one.
+table Beginning | has_extra: Bool = false {
+  at_once
+  after_setup
+  among_warnings        // Outer deadlines may fall during the setups.
+  four_deep     | true  // The same, with just the signals that every timeout catches.
+  late_timers           // The tool can only count them from their forks.
+  as_drawn      | true
+}
+
+// This leaves out `as_drawn`, where the timeline can miss that a timeout is ended before it sends a
+// warning, or that a wrapper which is counted from its fork was too late for one.
+const followed: List<Beginning> = [
+  :at_once,
+  :after_setup,
+  :among_warnings,
+  :four_deep,
+  :late_timers,
+]
 
 fn Timeout.beginning(self, beginning: Beginning) -> Timeout {
+  gnu = Timeout { ..self, is_described: false }
   match beginning {
-    :at_once => Timeout { ..self, setup: 0, is_described: false }
-    :after_setup => Timeout { ..self, is_described: false }
-    :late_timers => Timeout { ..self, is_described: true }
+    :at_once => Timeout { ..gnu, setup: 0 }
+    :after_setup => Timeout { ..gnu, is_early: false }
+    :among_warnings => gnu
+    :four_deep => Timeout { ..gnu, signal: if @signal is :int | :usr1 { :int } else { :term } }
+    :late_timers => Timeout { ..self, is_described: true, is_early: false }
+    :as_drawn => self
   }
 }
 
-fn Case.run(self, beginning: Beginning, is_outer_first: Bool) -> Trial {
-  timeouts = [some(@outer), @middle, some(@inner)].filter_map(
-    drawn => drawn.map(timeout => timeout.beginning(beginning))
-  )
-  chain = timeout_model.play(timeouts, is_outer_first)
+// Returns none if a process ends before the job is under way, so that there's nothing to ask about.
+fn Case.run(self, beginning: Beginning, is_outer_first: Bool) -> Trial? {
+  extra = if beginning.has_extra { @extra } else { none }
+  drawn = [some(@outer), @middle, extra, some(@inner)].filter_map(timeout => timeout)
+  chain = timeout_model.play(drawn.map(timeout => timeout.beginning(beginning)), is_outer_first)
+  if chain.first_end() is some(end) and end <= 0 { return none }
+
   now = min(@wait - 1, chain.first_end() else @wait)
   Trial { chain, now, report: Report(chain.layers(now), none) }
 }
 
 fn trials(cases: [Case], beginnings: [Beginning], is_outer_first: Bool = true) -> List<Trial> {
-  beginnings.flat_map(beginning => cases.map(case => case.run(beginning, is_outer_first)))
+  beginnings.flat_map(beginning => cases.filter_map(case => case.run(beginning, is_outer_first)))
 }
 
 fn Trial.time_left(self) -> Duration? { timeline.end_of_job(@report.events, @report.layers)?.at }
 
 test "the time left is just the time until nested timeouts end a process" (cases: List<Case>) {
-  for trial in trials(cases, [:at_once, :after_setup]) {
+  for trial in trials(cases, [:at_once, :after_setup, :four_deep]) {
     first_end = trial.chain.first_end()
     until_then = first_end.map(end => 1s * (end - trial.now))
 
@@ -49,8 +71,8 @@ test "the time left is just the time until nested timeouts end a process" (cases
 
 test "setup moves no deadline, and adds no doubt" (cases: List<Case>) {
   for case in cases {
-    prompt = case.run(:at_once, true).report
-    slow = case.run(:after_setup, true).report
+    [prompt, slow] = trials([case], [:at_once, :after_setup]).map(trial => trial.report)
+      else panic("the job didn't start")
     expect slow.events == prompt.events
     expect slow.cleanup_periods() == prompt.cleanup_periods()
     expect slow.all_retries() == prompt.all_retries()
@@ -69,7 +91,7 @@ test "nested timeouts never kill the job sooner than the time left" (
 }
 
 test "a cleanup period that nested timeouts shorten is shown as cut" (cases: List<Case>) {
-  for trial in trials(cases, Beginning.all) {
+  for trial in trials(cases, followed) {
     killed_at = trial.chain.job().ended_at else continue
     late = trial.report.with_late_timers()
     for depth, timeout in trial.chain.timeouts {
@@ -98,7 +120,7 @@ test "a retry is only called impossible if nested timeouts end its wrapper first
   cases: List<Case>,
   is_outer_first: Bool,
 ) {
-  for trial in trials(cases, Beginning.all, is_outer_first) {
+  for trial in trials(cases, followed, is_outer_first) {
     run = trial.retries().first_where(run => run.verdict is :impossible(_)) else continue
     ended_at = trial.chain.processes[trial.chain.retry_depth()].ended_at
     expect ended_at is some(end) and 1s * (end - trial.now) < run.earliest

@@ -20,7 +20,8 @@ pub table Choice | number: Signal {
 }
 
 pub data Timeout {
-  due: Seconds,  // The time from the job's start until its deadline.
+  due: Seconds,    // The time from the job's start until its deadline.
+  is_early: Bool,  // `due` counts from its own start instead, so it may fall in another's setup.
   kill_after: Seconds?,
   signal: Choice,
   is_foreground: Bool,
@@ -36,7 +37,7 @@ fn Timeout.handled(self) -> List<Signal> {
 pub data Process {
   group: Size,
   forked_at: Int = 0,
-  ready_at: Int = 0,       // When its setup ends.
+  ready_at: Int = 0,       // Until then it's a shell that catches all that it can, or isn't there.
   alarms: List<Int> = [],  // When its timers go off.
   ignored: List<Signal> = [],
   counting_from: Int? = none,  // When its -k period began.
@@ -52,12 +53,13 @@ pub fn play(timeouts: List<Timeout>, is_outer_first: Bool) -> Chain {
   for depth, timeout in timeouts {
     if not timeout.is_foreground { group = depth + 1 }
     ready_at = -timeouts[depth + 1..].sum(inner => Int(inner.setup))
+    due_at = if timeout.is_early { ready_at + timeout.due } else { timeout.due }
     forked_at = ready_at - timeout.setup
-    chain.processes.push(Process { group, forked_at, ready_at, alarms: [timeout.due] })
+    chain.processes.push(Process { group, forked_at, ready_at, alarms: [due_at] })
   }
 
   chain.processes += [Process { group }, Process { group }]
-  for now in 1..=16 {
+  for now in chain.processes[0].ready_at..=16 {
     for turn in 0..timeouts.size {
       depth = if is_outer_first { turn } else { timeouts.size - 1 - turn }
       if chain.processes[depth].alarms.has(now) {
@@ -93,6 +95,7 @@ fn Chain.deliver(edit self, depth: Size, signal: Signal, now: Int) {
 
   @processes[depth].received.push((now, signal))
   if signal == 9 { return @end(depth, now) }
+  if now < @processes[depth].ready_at { return }
   if depth >= @timeouts.size or @processes[depth].ignored.has(signal) { return }
   if @timeouts[depth].handled().has(signal) { @send(depth, signal, now) } else { @end(depth, now) }
 }
