@@ -855,3 +855,18 @@ test "a timeout that was too late for one warning gets the next that's passed on
     expect section(result, "Job").ends_with("left:  11s, until KILL from timeout (40)")
   })
 }
+
+test "a warning that may be sent late is followed, though another seems to come with it"
+    with scenarios {
+  commands = [
+    ("timeout 2", 5s),
+    ("guard 4 0", 5s),
+    ("timeout 100", 3s),
+    ("timeout -k 1 -s INT 2", 1s),
+    ("job", 0s),
+  ]
+  described = guard_with(`"acts_as_gnu_timeout": true, "zero_disables": true, "reach": "own_group"`)
+  with_ages(commands, described: described, check: result => {
+    expect section(result, "Job").ends_with("left:  1s, until KILL from timeout (40)")
+  })
+}

@@ -3,7 +3,7 @@ import ./durations { Length }
 import ./proc_files
 import ./processor { Usage }
 import ./signals { Signal }
-import ./wrappers { Layer }
+import ./wrappers { Layer, Wrapper }
 
 // A wrapper's deadline is fixed. The time at which a processor limit strikes is an estimate.
 pub type Basis = fixed | estimate
@@ -121,11 +121,15 @@ fn Event.is_fatal_to(self, layer: Layer) -> Bool { layer.handling.reaction(@sign
 pub fn build(layers: [Layer]) -> List<Event> {
   claim every event in result { is_explained(event, layers) }
 
-  var events = List<Event>()
+  var events = List<Event>(), warnings = List<Event>()
   for depth, layer in layers {
     invariant every event in events { is_explained(event, layers) }
 
-    events += deadlines(layer, depth, leeway(layers, depth), passed_on(events, depth, layers))
+    received = to_pass_on(warnings, depth, layers)
+    shown =
+      deadlines(layer, depth, leeway(layers, depth), passed_on(received, events, depth, layers))
+    warnings += warnings_sent(shown, received, depth, layers)
+    events += shown
     events += estimates(layer.usage, depth)
   }
 
@@ -171,36 +175,79 @@ fn leeway(layers: [Layer], depth: Size) -> Length {
   wait_for_child(layers, depth) + proc_files.tick  // Start times are rounded down to a tick.
 }
 
-// Returns the first warning from outside that the wrapper at `depth` forwards, if it does that.
-fn passed_on(outer_events: [Event], depth: Size, layers: [Layer]) -> Event? {
-  claim if result is some(warning) {
-    layers[depth].wrapper.passes_on_warnings and warning.depth == depth and warning.basis == :fixed
+// Returns the warnings from outside that the wrapper at `depth` forwards, if it does that.
+fn to_pass_on(warnings: [Event], depth: Size, layers: [Layer]) -> List<Event> {
+  require depth < layers.size
+
+  claim every warning in result {
+    layers[depth].wrapper.passes_on_warnings and warnings.has(warning)
   }
 
   wrapper = layers[depth].wrapper
   start = -layers[depth].clock()
 
   // GNU timeout's KILL can come of any warning that may have been sent since its start.
-  received = try outer_events
-    .filter(event => event.basis == :fixed and event.reaches(depth, layers))
-    .filter(event => wrapper.forwards(event.signal))
-    .filter(event => event.at >= start or (wrapper.acts_as_gnu_timeout and event.latest() > start))
-    .min_by(event => event.at)
+  warnings.filter(
+    event => wrapper.forwards(event.signal)
+      and event.reaches(depth, layers)
+      and (event.at >= start or (wrapper.acts_as_gnu_timeout and event.latest() > start))
+  )
+}
 
-  at = max(received.at, start)
-
-  // Until it made its child, this process may still have been a shell, with no timer to change.
-  may_be_too_soon = received.at < start + wait_for_child(layers, depth)
+// Returns this warning as the wrapper at `depth` sends it on.
+fn Event.forwarded_by(self, depth: Size, layers: [Layer]) -> Event {
+  at = max(@at, -layers[depth].clock())
   Event {
-    ..received,
+    ..self,
     at,
     depth,
-    leeway: max(received.latest() - at, leeway(layers, depth)),
+    basis: :fixed,
+    leeway: max(@latest() - at, leeway(layers, depth)),
     is_passed_on: true,
-    is_unsure: received.is_unsure
-      or may_be_too_soon
-      or received.may_be_called_off(depth, layers, outer_events),
   }
+}
+
+// Returns the first warning that the wrapper passes on, which is the one on the timeline.
+fn passed_on(received: [Event], outer_events: [Event], depth: Size, layers: [Layer]) -> Event? {
+  first = try received.min_by(event => event.at)
+
+  // Until it made its child, this process may still have been a shell, with no timer to change.
+  may_be_too_soon = first.at < wait_for_child(layers, depth) - layers[depth].clock()
+  Event {
+    ..first.forwarded_by(depth, layers),
+    is_unsure: first.is_unsure
+      or may_be_too_soon
+      or first.may_be_called_off(depth, layers, outer_events),
+  }
+}
+
+// Returns the warnings that go from the wrapper at `depth` to those inside it. One that started too
+// late for the first, or doesn't forward that signal, can get another that isn't on the timeline.
+fn warnings_sent(shown: [Event], received: [Event], depth: Size, layers: [Layer]) -> List<Event> {
+  others = received.map(event => Event { ..event.forwarded_by(depth, layers), is_unsure: true })
+  warnings = shown.filter(event => not event.is_forced()) + others
+  var sent = List<Event>()
+  for warning in warnings.sorted_by(event => event.at) {
+    if not sent.any(earlier => earlier.supersedes(warning, layers[depth].wrapper)) {
+      sent.push(warning)
+    }
+  }
+
+  sent
+}
+
+// Says whether a later warning from the same wrapper is never sent, or can be nobody's first.
+fn Event.supersedes(self, later: Event, wrapper: Wrapper) -> Bool {
+  // Once GNU timeout has sent a signal to its own group, it ignores that signal.
+  is_ignored = wrapper.acts_as_gnu_timeout
+    and wrapper.reach == :own_group
+    and later.is_passed_on
+    and not @is_unsure
+    and @latest() <= later.at
+
+  // Every wrapper has started by now, so none is too late for a warning that's still to come.
+  is_covered = @at >= 0s or (@at == later.at and @latest() >= later.latest())
+  @signal == later.signal and (is_ignored or is_covered)
 }
 
 // GNU timeout takes an outer ALRM for its own timer, which can bring on a KILL from it or from a
