@@ -870,3 +870,12 @@ test "a warning that may be sent late is followed, though another seems to come 
     expect section(result, "Job").ends_with("left:  1s, until KILL from timeout (40)")
   })
 }
+
+test "a warning that may have just missed a timeout makes no retry impossible" with scenarios {
+  (outer, is_sure) = each(("timeout 10", false), ("timeout 10.01", true))
+  commands = [(outer, 12s), ("timeout -k 5 35", 12s), ("retry -n 3 -d 10", 2s), ("job", 2s)]
+  with_ages(commands, result => {
+    expect section(result, "Job").ends_with("left:  3s, until KILL from timeout (20)")
+    expect section(result, "Retries").contains("impossible") == is_sure
+  })
+}
