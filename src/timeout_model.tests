@@ -45,11 +45,12 @@ pub data Process {
   received: List<(Int, Signal)> = [],
 }
 
-pub data Chain { timeouts: List<Timeout>, processes: List<Process> }
+pub data Chain { timeouts: List<Timeout>, processes: List<Process>, is_outer_first: Bool }
 
-// If two timers are due in the same second, either may go first.
+// If two timers are due in the same second, either may go first. A setup that ends in that second
+// may end before the signal or after it. `is_outer_first` picks the orders that bring on a KILL.
 pub fn play(timeouts: List<Timeout>, is_outer_first: Bool) -> Chain {
-  var chain = Chain { timeouts, processes: [] }, group = 0
+  var chain = Chain { timeouts, processes: [], is_outer_first }, group = 0
   for depth, timeout in timeouts {
     if not timeout.is_foreground { group = depth + 1 }
     ready_at = -timeouts[depth + 1..].sum(inner => Int(inner.setup))
@@ -95,7 +96,9 @@ fn Chain.deliver(edit self, depth: Size, signal: Signal, now: Int) {
 
   @processes[depth].received.push((now, signal))
   if signal == 9 { return @end(depth, now) }
-  if now < @processes[depth].ready_at { return }
+
+  ready_at = @processes[depth].ready_at
+  if now < ready_at or (now == ready_at and not @is_outer_first) { return }
   if depth >= @timeouts.size or @processes[depth].ignored.has(signal) { return }
   if @timeouts[depth].handled().has(signal) { @send(depth, signal, now) } else { @end(depth, now) }
 }
