@@ -35,7 +35,13 @@
 - However a wrapper is counted, a retry is impossible only if it would also be too late on a clock
   begun when the wrapper's child started, plus 10 ms.
 - A GNU timeout is taken to pass on any warning that may have been sent since its start, by that
-  same allowance, and no sooner than its start.
+  same allowance, and no sooner than its start. If the warning may have come before the wrapper made
+  its child, even in the same 10 ms, the KILL that it brings makes no retry impossible.
+- A wrapper that's too late for one warning, or doesn't forward that signal, passes on the next that
+  reaches it. The timeline shows only the first that each wrapper passes on, and a KILL that comes of
+  one that isn't shown makes no retry impossible.
+- A GNU timeout that has sent a signal to its own group ignores it afterward, so it starts no inner
+  timeout's countdown with that signal again.
 - If /proc puts an inner deadline before the outer warning, but the inner wrapper is counted from its
   fork and may have set its timer late enough to reverse them, the early KILL is put at the warning.
 - A cleanup period is shown as cut "if a timer was set late" if it's whole by the start times, but

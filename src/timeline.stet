@@ -212,11 +212,11 @@ fn passed_on(received: [Event], outer_events: [Event], depth: Size, layers: [Lay
   first = try received.min_by(event => event.at)
 
   // Until it made its child, this process may still have been a shell, with no timer to change.
-  may_be_too_soon = first.at < wait_for_child(layers, depth) - layers[depth].clock()
+  child_made_by = wait_for_child(layers, depth) - layers[depth].clock() + proc_files.tick
   Event {
     ..first.forwarded_by(depth, layers),
     is_unsure: first.is_unsure
-      or may_be_too_soon
+      or first.at < child_made_by
       or first.may_be_called_off(depth, layers, outer_events),
   }
 }
