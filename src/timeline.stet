@@ -179,8 +179,9 @@ fn leeway(layers: [Layer], depth: Size) -> Length {
 fn to_pass_on(warnings: [Event], depth: Size, layers: [Layer]) -> List<Event> {
   require depth < layers.size
 
+  // A warning that was surely sent before the wrapper's own start isn't passed on.
   claim every warning in result {
-    layers[depth].wrapper.passes_on_warnings and warnings.has(warning)
+    layers[depth].wrapper.passes_on_warnings and warning.latest() >= -layers[depth].clock()
   }
 
   wrapper = layers[depth].wrapper
@@ -209,6 +210,12 @@ fn Event.forwarded_by(self, depth: Size, layers: [Layer]) -> Event {
 
 // Returns the first warning that the wrapper passes on, which is the one on the timeline.
 fn passed_on(received: [Event], outer_events: [Event], depth: Size, layers: [Layer]) -> Event? {
+  require received.is_empty() or layers[depth].wrapper.passes_on_warnings
+
+  claim if result is some(warning) {
+    layers[depth].wrapper.passes_on_warnings and warning.depth == depth and warning.basis == :fixed
+  }
+
   first = try received.min_by(event => event.at)
 
   // Until it made its child, this process may still have been a shell, with no timer to change.

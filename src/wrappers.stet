@@ -52,8 +52,14 @@ pub fn Layer.exits_with_child(self) -> Bool { @is_wrapper() and @wrapper.retry i
 
 // If two descriptions name the same program, the later one is used.
 pub fn identify(chain: [Reading], now: Duration, described: [Description]) -> List<Layer> {
+  claim result.size == chain.size
+  claim every depth in 0..chain.size { is_timed_by(result[depth], depth, chain, now, described) }
+
   var layers = List<Layer>()
   for depth, process in chain {
+    invariant layers.size == depth
+    invariant every done in 0..depth { is_timed_by(layers[done], done, chain, now, described) }
+
     invocation = command_lines.invocation(process.arguments)
     program = invocation?.program else process.stat.name
     var layer = Layer {
@@ -85,6 +91,25 @@ pub fn identify(chain: [Reading], now: Duration, described: [Description]) -> Li
   }
 
   layers
+}
+
+// An age is always the process's own. A wrapper's clock is its child's age if its description says
+// so, unless it's the process that was given or process 1, and otherwise it's that same age.
+spec fn is_timed_by(
+  layer: Layer,
+  depth: Size,
+  chain: [Reading],
+  now: Duration,
+  described: [Description],
+) -> Bool {
+  description = described.last_where(each => each.program == layer.program)
+  is_from_child = description is some(found)
+    and found.clock_starts_with_child
+    and depth + 1 < chain.size
+    and not chain[depth].is_init
+  start = chain[if is_from_child { depth + 1 } else { depth }].stat.started
+  layer.age == now - chain[depth].stat.started
+    and if layer.is_wrapper() { layer.clock() == now - start }
 }
 
 // A script's subshell has the script's arguments and a later start, but no deadline of its own.
