@@ -3,7 +3,7 @@ import ./durations { Length }
 import ./proc_files
 import ./processor { Usage }
 import ./signals { Signal }
-import ./wrappers { Layer, Wrapper }
+import ./wrappers { Layer }
 
 // A wrapper's deadline is fixed. The time at which a processor limit strikes is an estimate.
 pub type Basis = fixed | estimate
@@ -235,16 +235,17 @@ fn warnings_sent(shown: [Event], received: [Event], depth: Size, layers: [Layer]
   warnings = shown.filter(event => not event.is_forced()) + others
   var sent = List<Event>()
   for warning in warnings.sorted_by(event => event.at) {
-    if not sent.any(earlier => earlier.supersedes(warning, layers[depth].wrapper)) {
-      sent.push(warning)
-    }
+    last = sent.last_where(earlier => earlier.signal == warning.signal)
+    if not (last is some(earlier) and earlier.supersedes(warning, layers)) { sent.push(warning) }
   }
 
   sent
 }
 
-// Says whether a later warning from the same wrapper is never sent, or can be nobody's first.
-fn Event.supersedes(self, later: Event, wrapper: Wrapper) -> Bool {
+// Says whether the same signal from the same wrapper is never sent later, or can be nobody's first.
+fn Event.supersedes(self, later: Event, layers: [Layer]) -> Bool {
+  wrapper = layers[@depth].wrapper
+
   // Once GNU timeout has sent a signal to its own group, it ignores that signal.
   is_ignored = wrapper.acts_as_gnu_timeout
     and wrapper.reach == :own_group
@@ -252,9 +253,9 @@ fn Event.supersedes(self, later: Event, wrapper: Wrapper) -> Bool {
     and not @is_unsure
     and @latest() <= later.at
 
-  // Every wrapper has started by now, so none is too late for a warning that's still to come.
-  is_covered = @at >= 0s or (@at == later.at and @latest() >= later.latest())
-  @signal == later.signal and (is_ignored or is_covered)
+  // No wrapper starts after the job, so none is too late for a warning that was sent since.
+  is_in_time = @at >= -layers[layers.size - 1].age
+  is_ignored or is_in_time or (@at == later.at and @latest() >= later.latest())
 }
 
 // GNU timeout takes an outer ALRM for its own timer, which can bring on a KILL from it or from a
