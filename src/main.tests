@@ -879,3 +879,17 @@ test "a warning that may have just missed a timeout makes no retry impossible" w
     expect section(result, "Retries").contains("impossible") == is_sure
   })
 }
+
+test "a timeout that may have just missed one TERM may pass on the next" with scenarios {
+  (first, left) = each(("timeout --foreground 2", "1s"), ("timeout --foreground 2.01", "2s"))
+  commands = [
+    ("timeout 4", 3s),
+    (first, 3s),
+    ("timeout 3", 3s),
+    ("timeout -s INT -k 1 1", 1s),
+    ("job", 0s),
+  ]
+  with_ages(commands, result => {
+    expect section(result, "Job").ends_with("left:  {left}, until KILL from timeout (40)")
+  })
+}

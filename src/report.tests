@@ -63,6 +63,9 @@ test "the time left is just the time until nested timeouts end a process" (cases
     // A USR1 that the job catches doesn't end its time, though it may end a timeout on the way.
     if first_end is some(end) and trial.chain.job().received.has((end, 10)) {
       expect (trial.time_left() else durations.forever) >= 1s * (end - trial.now)
+    } else if trial.chain.has_tie_in_setup() {
+      // If that warning just missed the timeout, it passes on a later one that it would ignore.
+      expect (trial.time_left() else durations.forever) <= (until_then else durations.forever)
     } else {
       expect trial.time_left() == until_then
     }

@@ -108,6 +108,11 @@ fn Chain.end(edit self, depth: Size, now: Int) {
   for edit process in @processes[..depth + 1] { process.ended_at = process.ended_at else now }
 }
 
+// Says whether a timeout got a signal just as it started, while one inside it was still to start.
+pub fn Chain.has_tie_in_setup(self) -> Bool {
+  @processes.any(each => each.ready_at < 0 and each.received.any(((at, _)) => at == each.ready_at))
+}
+
 pub fn Chain.first_end(self) -> Int? { @processes.filter_map(process => process.ended_at).min() }
 pub fn Chain.retry_depth(self) -> Size { @timeouts.size }
 pub fn Chain.job(self) -> read Process { @processes[@timeouts.size + 1] }
