@@ -7,6 +7,14 @@
   the helper's start, and its deadlines are shown too early. PID is taken to be inside its wrappers,
   and so outside rule 12. The same goes for an orphan that a timeout adopted as a subreaper, which
   /proc doesn't show.
+- **Should the timeline drop a warning that GNU timeout ignores?** In `timeout 60 timeout 40 job`,
+  the inner timeout ignores TERM once it has sent its own, but the row "TERM passed on" is still
+  shown, as the tickets leave it. It starts no inner countdown, but it can shorten the time left for
+  a job that doesn't catch it, and a retry's verdict can name it.
+- **Should the timeline show every warning that a wrapper passes on?** It shows the first. With four
+  timeouts and a signal that they don't all catch, or a wrapper that's counted from its fork and was
+  warned during its setup, the report can rely on a signal that's never sent. That can break rules 1
+  and 9, but no case is known where it breaks rule 8.
 
 ## Rules that must always hold
 1. A retry is called impossible only if its earliest start falls after an enclosing forced stop.

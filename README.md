@@ -93,6 +93,9 @@ the soonest that it could come. The job may then get more time than the report s
 makes no retry impossible. A cleanup period is only checked against a late timer if that may be a
 second or more late.
 
+The timeline shows just the first warning that each wrapper passes on. It can miss that a later one,
+such as USR1, ends a timeout further in, and so calls off that timeout's signals.
+
 GNU `timeout` takes an outer ALRM for its own timer. The timeline doesn't follow that, so the report
 is marked incomplete if it could bring on a KILL.
 
@@ -148,6 +151,9 @@ These are proved, given the wrappers' settings and the processes' ages, limits a
 - A retry is called impossible only if the pauses before it end after a fixed forced stop from an
   outer wrapper, and so never because of an estimate, or of a KILL that's marked unsure. Marking
   those, and finding all such retries, are only tested.
+- A wrapper's own start is its child's start if its description says so, outside the two cases under
+  [When a wrapper's clock starts](#when-a-wrappers-clock-starts), and otherwise its fork. Telling
+  which process is process 1 of a namespace is only tested, on a made-up /proc.
 - A wrapper's deadlines are counted from its own start. For one that forwards warnings, as GNU
   timeout does, it's only proved that it has those deadlines unless an outer warning may come first.
 - A wrapper keeps its own deadline unless it has sent KILL by then. If GNU timeout with `-k` passes
