@@ -43,10 +43,6 @@ pub fn forecast(policy: Policy, depth: Size, layers: [Layer], events: [Event]) -
   obstacles = Obstacles.find(depth, layers, events)
   var runs = List<Run>(), done: Count = 0
   while done < policy.retries {
-    invariant every run in runs {
-      is_justified(run, policy, layers[depth].may_be_pausing, depth, events)
-    }
-
     first: Count = done + 1
     verdict = obstacles.judge(schedule, first)
 

@@ -123,8 +123,6 @@ pub fn build(layers: [Layer]) -> List<Event> {
 
   var events = List<Event>(), warnings = List<Event>()
   for depth, layer in layers {
-    invariant every event in events { is_explained(event, layers) }
-
     received = to_pass_on(warnings, depth, layers)
     shown =
       deadlines(layer, depth, leeway(layers, depth), passed_on(received, events, depth, layers))

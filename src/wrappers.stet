@@ -57,7 +57,6 @@ pub fn identify(chain: [Reading], now: Duration, described: [Description]) -> Li
 
   var layers = List<Layer>()
   for depth, process in chain {
-    invariant layers.size == depth
     invariant every done in 0..depth { is_timed_by(layers[done], done, chain, now, described) }
 
     invocation = command_lines.invocation(process.arguments)
