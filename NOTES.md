@@ -11,10 +11,10 @@
   the inner timeout ignores TERM once it has sent its own, but the row "TERM passed on" is still
   shown, as the tickets leave it. It starts no inner countdown, but it can shorten the time left for
   a job that doesn't catch it, and a retry's verdict can name it.
-- **Should the timeline show every warning that a wrapper passes on?** It shows the first. With four
-  timeouts and a signal that they don't all catch, or a wrapper that's counted from its fork and was
-  warned during its setup, the report can rely on a signal that's never sent. That can break rules 1
-  and 9, but no case is known where it breaks rule 8.
+- **Should the report cover both outcomes of a warning that may never be sent or received?** It
+  follows one, with each wrapper's first warning. Under four timeouts, a USR1 or KILL may end one of
+  them before it warns the next. And a wrapper that's counted from its fork may have been a shell
+  when it was warned. Such chains can break rules 1 and 9. None is known that breaks rule 8.
 
 ## Rules that must always hold
 1. A retry is called impossible only if its earliest start falls after an enclosing forced stop.
@@ -46,12 +46,12 @@
   same allowance, and no sooner than its start. If the warning may have come before the wrapper made
   its child, even in the same 10 ms, the KILL that it brings makes no retry impossible.
 - A wrapper that's too late for one warning, or doesn't forward that signal, passes on the next that
-  reaches it. The timeline shows only the first that each wrapper passes on, and a KILL that comes of
-  one that isn't shown makes no retry impossible.
+  reaches it. The timeline shows only the first that each wrapper passes on, and a KILL that comes
+  of one that isn't shown makes no retry impossible.
 - A GNU timeout that has sent a signal to its own group ignores it afterward, so it starts no inner
   timeout's countdown with that signal again.
-- If /proc puts an inner deadline before the outer warning, but the inner wrapper is counted from its
-  fork and may have set its timer late enough to reverse them, the early KILL is put at the warning.
+- If /proc puts an inner deadline before the outer warning, but the inner wrapper is counted from
+  its fork and its timer may be late enough to reverse them, the early KILL is put at the warning.
 - A cleanup period is shown as cut "if a timer was set late" if it's whole by the start times, but
   cut if each wrapper that acts as GNU timeout, and is noted as older than its child, set its timer
   that late. The period may be another wrapper's.
