@@ -14,7 +14,7 @@
 - **Should the report cover both outcomes of a warning that may never be sent or received?** It
   follows one, with each wrapper's first warning. Under four timeouts, a USR1 or KILL may end one of
   them before it warns the next. And a wrapper that's counted from its fork may have been a shell
-  when it was warned. Such chains can break rules 1 and 9. None is known that breaks rule 8.
+  when it was warned. Such chains can break rule 9. None is known that breaks rule 8.
 
 ## Rules that must always hold
 1. A retry is called impossible only if its earliest start falls after an enclosing forced stop.
@@ -46,8 +46,8 @@
   same allowance, and no sooner than its start. If the warning may have come before the wrapper made
   its child, even in the same 10 ms, the KILL that it brings makes no retry impossible.
 - A wrapper that's too late for one warning, or doesn't forward that signal, passes on the next that
-  reaches it. The timeline shows only the first that each wrapper passes on, and a KILL that comes
-  of one that isn't shown makes no retry impossible.
+  reaches it. If that isn't the first that the wrapper above it passed on, the KILL that comes of it
+  makes no retry impossible.
 - A GNU timeout that has sent a signal to its own group ignores it afterward, so it starts no inner
   timeout's countdown with that signal again.
 - If /proc puts an inner deadline before the outer warning, but the inner wrapper is counted from

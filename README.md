@@ -93,8 +93,8 @@ the soonest that it could come. The job may then get more time than the report s
 makes no retry impossible. A cleanup period is only checked against a late timer if that may be a
 second or more late.
 
-The timeline shows just the first warning that each wrapper passes on. It can miss that a later
-one, such as USR1, ends a timeout further in, and so calls off that timeout's signals.
+The timeline shows the first warning that each wrapper passes on, and the next of each signal if that
+would end a process, such as a TERM for a job that only catches INT.
 
 GNU `timeout` takes an outer ALRM for its own timer. The timeline doesn't follow that, so the report
 is marked incomplete if it could bring on a KILL.

@@ -893,3 +893,15 @@ test "a timeout that may have just missed one TERM may pass on the next" with sc
     expect section(result, "Job").ends_with("left:  {left}, until KILL from timeout (40)")
   })
 }
+
+test "a second warning that's passed on is shown if it ends the job" with scenarios {
+  // The job has survived the first warning, which is another signal or came while it had a handler.
+  (first, caught) = each(("timeout -f -s INT 15", int_bit), ("timeout -f 5", 0))
+  var chain = nested([("timeout -f 20", 10s), (first, 10s), ("timeout -f 100", 10s), ("job", 10s)])
+  for edit process in chain[..3] { process.caught = int_bit | term_bit }
+  chain[3].caught = caught
+  with_processes(chain, () => {
+    expect section(deadlines("40"), "Job")
+      .ends_with("10s, until TERM passed on by timeout (30), which the job doesn't handle")
+  })
+}

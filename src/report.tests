@@ -16,8 +16,7 @@ table Beginning | has_extra: Bool = false {
   as_drawn      | true
 }
 
-// This leaves out `as_drawn`, where the timeline can miss that a timeout is ended before it sends a
-// warning, or that a wrapper which is counted from its fork was too late for one.
+// This leaves out `as_drawn`, where a cleanup period may not start at the warning that's shown.
 const followed: List<Beginning> = [
   :at_once,
   :after_setup,
@@ -27,26 +26,34 @@ const followed: List<Beginning> = [
 ]
 
 fn Timeout.beginning(self, beginning: Beginning) -> Timeout {
-  gnu = Timeout { ..self, is_described: false }
+  gnu = Timeout { ..self, is_described: false, misses_tie: false }
   match beginning {
     :at_once => Timeout { ..gnu, setup: 0 }
     :after_setup => Timeout { ..gnu, is_early: false }
     :among_warnings => gnu
     :four_deep => Timeout { ..gnu, signal: if @signal is :int | :usr1 { :int } else { :term } }
-    :late_timers => Timeout { ..self, is_described: true, is_early: false }
+    :late_timers => Timeout { ..self, is_described: true, is_early: false, misses_tie: false }
     :as_drawn => self
   }
 }
 
-// Returns none if a process ends before the job is under way, so that there's nothing to ask about.
 fn Case.run(self, beginning: Beginning, is_outer_first: Bool) -> Trial? {
   extra = if beginning.has_extra { @extra } else { none }
   drawn = [some(@outer), @middle, extra, some(@inner)].filter_map(timeout => timeout)
-  chain = timeout_model.play(drawn.map(timeout => timeout.beginning(beginning)), is_outer_first)
+  timeouts = drawn.map(timeout => timeout.beginning(beginning))
+  observe(timeout_model.play(timeouts, is_outer_first), @wait)
+}
+
+// Returns none if a process ends before the job is under way, so that there's nothing to ask about.
+fn observe(chain: Chain, wait: Seconds) -> Trial? {
   if chain.first_end() is some(end) and end <= 0 { return none }
 
-  now = min(@wait - 1, chain.first_end() else @wait)
+  now = min(wait - 1, chain.first_end() else wait)
   Trial { chain, now, report: Report(chain.layers(now), none) }
+}
+
+fn trial_of(timeouts: List<Timeout>, is_outer_first: Bool = true) -> Trial {
+  observe(timeout_model.play(timeouts, is_outer_first), 1) else panic("the job didn't start")
 }
 
 fn trials(cases: [Case], beginnings: [Beginning], is_outer_first: Bool = true) -> List<Trial> {
@@ -123,11 +130,37 @@ test "a retry is only called impossible if nested timeouts end its wrapper first
   cases: List<Case>,
   is_outer_first: Bool,
 ) {
-  for trial in trials(cases, followed, is_outer_first) {
+  for trial in trials(cases, Beginning.all, is_outer_first) {
     run = trial.retries().first_where(run => run.verdict is :impossible(_)) else continue
     ended_at = trial.chain.processes[trial.chain.retry_depth()].ended_at
     expect ended_at is some(end) and 1s * (end - trial.now) < run.earliest
   }
+}
+
+fn Trial.expect_retries_go_on(self) {
+  expect @chain.processes[@chain.retry_depth()].ended_at is none
+  expect not @report.all_retries().contains("impossible")
+}
+
+test "a second warning that's passed on can end a timeout before or just at its KILL" {
+  trial_of([
+    Timeout { due: 2 },
+    Timeout { due: each(5, 7), signal: :usr1 },
+    Timeout { due: 7, kill_after: each(none, some(6)), signal: :usr1 },
+    Timeout { due: 8, kill_after: 5, is_foreground: true },
+  ]).expect_retries_go_on()
+}
+
+test "a timeout that just missed a warning can start an inner countdown at its own deadline" {
+  trial_of(
+    timeouts: [
+      Timeout { due: 2, is_early: true },
+      Timeout { due: 6, kill_after: 1, setup: 2, misses_tie: true },
+      Timeout { due: 7, kill_after: 2, signal: :int, setup: 1 },
+      Timeout { due: 2, kill_after: 6 },
+    ],
+    is_outer_first: false,
+  ).expect_retries_go_on()
 }
 
 test "a verdict says that a warning misses the retry wrapper just when it does" (

@@ -102,10 +102,15 @@ fn Event.may_lose_wrapper(self, target: Size, layers: [Layer], events: [Event]) 
   false
 }
 
-// Two wrappers' timers can go off in either order at a tie, but an inner wrapper can't pass on a
-// warning before it's sent.
+// Two signals can come in either order at a tie. But a wrapper's own timers keep their order, and a
+// warning can't be passed on before it's sent.
 fn Event.may_precede(self, other: Event) -> Bool {
-  can_overtake = @depth < other.depth or (@depth > other.depth and not @is_passed_on)
+  can_overtake = if @is_passed_on {
+    @depth < other.depth or @signal != other.signal
+  } else {
+    @depth != other.depth or other.is_passed_on
+  }
+
   @basis == :fixed and @is_pending() and @at < if can_overtake { other.latest() } else { other.at }
 }
 
@@ -113,6 +118,17 @@ fn Event.ends(self, target: Size, layers: [Layer]) -> Bool {
   require target < layers.size
 
   @depth < target and @reaches(target, layers) and @is_fatal_to(layers[target])
+}
+
+// Says whether it ends a process whose depth is at least `from` and less than `to`.
+fn Event.ends_any(self, from: Size, to: Size, layers: [Layer]) -> Bool {
+  require to <= layers.size
+
+  for depth in from..to {
+    if @ends(depth, layers) { return true }
+  }
+
+  false
 }
 
 fn Event.is_fatal_to(self, layer: Layer) -> Bool { layer.handling.reaction(@signal) == :ends }
@@ -126,8 +142,9 @@ pub fn build(layers: [Layer]) -> List<Event> {
     received = to_pass_on(warnings, depth, layers)
     shown =
       deadlines(layer, depth, leeway(layers, depth), passed_on(received, events, depth, layers))
-    warnings += warnings_sent(shown, received, depth, layers)
-    events += shown
+    sent = warnings_sent(shown, received, depth, layers)
+    events += shown + later_fatal(shown, sent, layers)
+    warnings += sent
     events += estimates(layer.usage, depth)
   }
 
@@ -206,7 +223,7 @@ fn Event.forwarded_by(self, depth: Size, layers: [Layer]) -> Event {
   }
 }
 
-// Returns the first warning that the wrapper passes on, which is the one on the timeline.
+// Returns the first warning that the wrapper passes on, which is the one that starts its countdown.
 fn passed_on(received: [Event], outer_events: [Event], depth: Size, layers: [Layer]) -> Event? {
   require received.is_empty() or layers[depth].wrapper.passes_on_warnings
 
@@ -229,8 +246,15 @@ fn passed_on(received: [Event], outer_events: [Event], depth: Size, layers: [Lay
 // Returns the warnings that go from the wrapper at `depth` to those inside it. One that started too
 // late for the first, or doesn't forward that signal, can get another that isn't on the timeline.
 fn warnings_sent(shown: [Event], received: [Event], depth: Size, layers: [Layer]) -> List<Event> {
-  others = received.map(event => Event { ..event.forwarded_by(depth, layers), is_unsure: true })
-  warnings = shown.filter(event => not event.is_forced()) + others
+  var others = received.map(event => Event { ..event.forwarded_by(depth, layers), is_unsure: true })
+
+  // If an unsure KILL doesn't come, the wrapper's deadline sends its usual signal.
+  if shown.any(event => event.is_forced() and event.is_unsure)
+      and own_deadline(layers[depth], depth, leeway(layers, depth)) is some(deadline) {
+    others.push(Event { ..deadline, is_unsure: true })
+  }
+
+  warnings = (shown + others).filter(event => not event.is_forced())
   var sent = List<Event>()
   for warning in warnings.sorted_by(event => event.at) {
     last = sent.last_where(earlier => earlier.signal == warning.signal)
@@ -240,7 +264,25 @@ fn warnings_sent(shown: [Event], received: [Event], depth: Size, layers: [Layer]
   sent
 }
 
-// Says whether the same signal from the same wrapper is never sent later, or can be nobody's first.
+// Returns the other warnings that belong on the timeline. A wrapper may pass on several signals,
+// and the next of each matters if it would end a process.
+fn later_fatal(shown: [Event], sent: [Event], layers: [Layer]) -> List<Event> {
+  var next = List<Event>()
+  for warning in sent {
+    if warning.is_pending() and not next.any(each => each.signal == warning.signal) {
+      next.push(warning)
+    }
+  }
+
+  next.filter(
+    warning => warning.is_passed_on
+      and not shown.has(warning)
+      and warning.ends_any(warning.depth, layers.size, layers)
+  )
+}
+
+// Says whether the same signal from the same wrapper is never sent later, or can be nobody's first
+// or next.
 fn Event.supersedes(self, later: Event, layers: [Layer]) -> Bool {
   wrapper = layers[@depth].wrapper
 
@@ -253,7 +295,9 @@ fn Event.supersedes(self, later: Event, layers: [Layer]) -> Bool {
 
   // No wrapper starts after the job, so none is too late for a warning that was sent since.
   is_in_time = @at >= -layers[layers.size - 1].age
-  is_ignored or is_in_time or (@at == later.at and @latest() >= later.latest())
+  is_ignored
+    or (is_in_time and (@is_pending() or not later.is_pending()))
+    or (@at == later.at and @latest() >= later.latest())
 }
 
 // GNU timeout takes an outer ALRM for its own timer, which can bring on a KILL from it or from a
@@ -325,14 +369,7 @@ fn deadlines(layer: Layer, depth: Size, leeway: Length, forwarded: Event?) -> Li
   }
 
   wrapper = layer.wrapper
-  own = wrapper.timeout.map(timeout => Event {
-    at: timeout - layer.clock(),
-    depth,
-    signal: wrapper.signal,
-    basis: :fixed,
-    leeway,
-  })
-
+  own = own_deadline(layer, depth, leeway)
   var events = List<Event>()
   if own is some(event) { events.push(event) }
   if forwarded is some(event) { events.push(event) }
@@ -366,6 +403,11 @@ fn deadlines(layer: Layer, depth: Size, leeway: Length, forwarded: Event?) -> Li
   }
 
   events
+}
+
+fn own_deadline(layer: Layer, depth: Size, leeway: Length) -> Event? {
+  at = (try layer.wrapper.timeout) - layer.clock()
+  Event { at, depth, signal: layer.wrapper.signal, basis: :fixed, leeway }
 }
 
 // Returns the KILL at the end of the countdown that this warning starts.

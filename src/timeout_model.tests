@@ -20,13 +20,14 @@ pub table Choice | number: Signal {
 }
 
 pub data Timeout {
-  due: Seconds,    // The time from the job's start until its deadline.
-  is_early: Bool,  // `due` counts from its own start instead, so it may fall in another's setup.
-  kill_after: Seconds?,
-  signal: Choice,
-  is_foreground: Bool,
-  setup: Setup,        // How long it was a shell for, before it made its child and set its timer.
-  is_described: Bool,  // It has another name, whose description doesn't say when its clock starts.
+  due: Seconds,            // The time from the job's start until its deadline.
+  is_early: Bool = false,  // `due` counts from its own start, so it may fall in another's setup.
+  kill_after: Seconds? = none,
+  signal: Choice = :term,
+  is_foreground: Bool = false,
+  setup: Setup = 0,  // How long it was a shell for, before it made its child and set its timer.
+  is_described: Bool = false,  // It has another name, and is counted from its fork.
+  misses_tie: Bool = false,  // A signal in the second that its setup ends in is too soon for it.
 }
 
 fn Timeout.handled(self) -> List<Signal> {
@@ -45,12 +46,12 @@ pub data Process {
   received: List<(Int, Signal)> = [],
 }
 
-pub data Chain { timeouts: List<Timeout>, processes: List<Process>, is_outer_first: Bool }
+pub data Chain { timeouts: List<Timeout>, processes: List<Process> }
 
-// If two timers are due in the same second, either may go first. A setup that ends in that second
-// may end before the signal or after it. `is_outer_first` picks the orders that bring on a KILL.
+// If two timers are due in the same second, either may go first. `is_outer_first` picks the order
+// that brings on a KILL.
 pub fn play(timeouts: List<Timeout>, is_outer_first: Bool) -> Chain {
-  var chain = Chain { timeouts, processes: [], is_outer_first }, group = 0
+  var chain = Chain { timeouts, processes: [] }, group = 0
   for depth, timeout in timeouts {
     if not timeout.is_foreground { group = depth + 1 }
     ready_at = -timeouts[depth + 1..].sum(inner => Int(inner.setup))
@@ -97,10 +98,11 @@ fn Chain.deliver(edit self, depth: Size, signal: Signal, now: Int) {
   @processes[depth].received.push((now, signal))
   if signal == 9 { return @end(depth, now) }
 
+  timeout = @timeouts.get(depth) else return
   ready_at = @processes[depth].ready_at
-  if now < ready_at or (now == ready_at and not @is_outer_first) { return }
-  if depth >= @timeouts.size or @processes[depth].ignored.has(signal) { return }
-  if @timeouts[depth].handled().has(signal) { @send(depth, signal, now) } else { @end(depth, now) }
+  if now < ready_at or (now == ready_at and timeout.misses_tie) { return }
+  if @processes[depth].ignored.has(signal) { return }
+  if timeout.handled().has(signal) { @send(depth, signal, now) } else { @end(depth, now) }
 }
 
 // A timeout exits with its child.
