@@ -11,10 +11,10 @@
   the inner timeout ignores TERM once it has sent its own, but the row "TERM passed on" is still
   shown, as the tickets leave it. It starts no inner countdown, but it can shorten the time left for
   a job that doesn't catch it, and a retry's verdict can name it.
-- **Should the report cover both outcomes of a warning that may never be sent or received?** It
-  follows one, with each wrapper's first warning. Under four timeouts, a USR1 or KILL may end one of
-  them before it warns the next. And a wrapper that's counted from its fork may have been a shell
-  when it was warned. Such chains can break rule 9. None is known that breaks rule 8.
+- **Should the timeline drop the signals of a timeout that's sure to be ended first?** In
+  `timeout -s USR1 3 timeout -s INT 4 timeout 8 timeout -k 8 12 job`, the INT is never sent. The
+  timeline still follows it, since that gives the soonest KILL. The period that it would begin is
+  shown as cut "if a warning is missed", though here that's certain.
 
 ## Rules that must always hold
 1. A retry is called impossible only if its earliest start falls after an enclosing forced stop.
@@ -55,6 +55,8 @@
 - A cleanup period is shown as cut "if a timer was set late" if it's whole by the start times, but
   cut if each wrapper that acts as GNU timeout, and is noted as older than its child, set its timer
   that late. The period may be another wrapper's.
+- Under "if a warning is missed", a period may begin at any outer deadline whose signal its wrapper
+  forwards, whether or not that would reach it, or at its own deadline.
 - An attempt's length, under "If attempts time out", includes the setup before its timeout.
 - A retry that could start exactly at a forced stop isn't impossible.
 - A forced stop only makes a retry doubtful if it's overdue, if it's the retry wrapper's own, if its

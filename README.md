@@ -93,6 +93,10 @@ the soonest that it could come. The job may then get more time than the report s
 makes no retry impossible. A cleanup period is only checked against a late timer if that may be a
 second or more late.
 
+A timeout may also miss the warning that it's shown to pass on, as when a USR1 ends the sender first.
+Its cleanup period then begins later, and so does its KILL. A period that either could cut is shown
+with "if a warning is missed", and the worst that could become of it.
+
 The timeline shows the first warning that each wrapper passes on, and the next of each signal if that
 would end a process, such as a TERM for a job that only catches INT.
 

@@ -1,5 +1,8 @@
 // Cleanup periods, and the forced stops that would cut them short.
+import ./durations
+import ./signals
 import ./timeline { Basis, Event }
+import ./wrappers { Layer }
 
 // The time from the first warning of a wrapper or a processor limit to its own forced stop, as that
 // would be if nothing brought it forward.
@@ -51,4 +54,72 @@ pub fn Period.cut_by(self, events: [Event], job_depth: Size, basis: Basis) -> Ev
     // An inner stop that comes before the warning just ends an attempt before this one is needed.
     .filter(event => event.depth <= @warning.depth or event.at >= @warning.at)
     .min_by(event => event.at)
+}
+
+// A forced stop, and the period as it would be if that stop cut it.
+pub data Cut { period: Period, stop: Event }
+
+// The timeline takes an unsure warning to be passed on. If it's missed, that wrapper's period
+// begins later, and its KILL comes later. Returns the worst cut that either could bring about.
+pub fn Period.cut_if_missed(self, events: [Event], layers: [Layer]) -> Cut? {
+  require @warning.depth < layers.size
+
+  if @warning.basis != :fixed { return none }
+
+  depth = @warning.depth
+  layer = layers[depth]
+  var cuts = List<Cut>(), latest = self
+  if @warning.is_unsure and layer.wrapper.kill_after is not none {
+    latest = @starting_at(@last_warning(layers))
+    if layer.deadline() is some(deadline) {
+      sends_kill = layer.wrapper.signal == signals.kill
+      if (sends_kill or layer.wrapper.acts_as_gnu_timeout) and deadline < latest.end {
+        stop = Event { at: deadline, depth, signal: signals.kill, basis: :fixed }
+        cuts.push(Cut { period: latest, stop })
+      }
+
+      // If no warning comes from outside, its own deadline begins the period.
+      if not sends_kill { latest = @starting_at(deadline) }
+    }
+  }
+
+  for stop in events {
+    is_own = stop.depth == depth and stop.basis == :fixed
+    if stop.is_forced()
+        and not is_own
+        and stop.is_aimed_at(layers.size - 1)
+        and stop.at < latest.end
+        and (stop.depth < depth or latest_stop(stop, layers) >= @warning.at) {
+      cuts.push(Cut { period: latest, stop })
+    }
+  }
+
+  cuts.min_by(cut => cut.stop.at - cut.period.warning.at)
+}
+
+fn Period.starting_at(self, at: Duration) -> Period {
+  Period { warning: Event { ..@warning, at }, end: at + (@end - @warning.at) }
+}
+
+// Returns the last time at which a warning from outside could begin this period. However a warning
+// gets to a wrapper, it began as an outer one's deadline.
+fn Period.last_warning(self, layers: [Layer]) -> Duration {
+  layer = layers[@warning.depth]
+  var last = @warning.at
+  for outer in layers[..@warning.depth] {
+    at = outer.deadline() else continue
+    if layer.wrapper.forwards(outer.wrapper.signal) and at <= (layer.deadline() else at) {
+      last = max(last, at)
+    }
+  }
+
+  last
+}
+
+// An unsure KILL may wait for a countdown that its wrapper's own deadline begins.
+fn latest_stop(stop: Event, layers: [Layer]) -> Duration {
+  if not stop.is_unsure { return stop.at }
+
+  layer = layers[stop.depth]
+  (layer.deadline() else durations.forever) + (layer.wrapper.kill_after else 0s)
 }

@@ -905,3 +905,44 @@ test "a second warning that's passed on is shown if it ends the job" with scenar
       .ends_with("10s, until TERM passed on by timeout (30), which the job doesn't handle")
   })
 }
+
+test "a period isn't shown as whole if it's cut when its warning is never sent" with scenarios {
+  // USR1 ends the second timeout before it sends INT, so the last is first warned by the third.
+  (third, outcome) = each(
+    ("timeout 18", "if a warning is missed, at worst cut to 4s by KILL from timeout (40)"),
+    ("timeout 14", "not cut short"),
+    ("timeout 22.01", "not cut short"),
+  )
+  with_nested(["timeout -s USR1 13", "timeout -s INT 14", third, "timeout -k 8 22"], result => {
+    expect section(result, "Cleanup").ends_with("by timeout (40)  8s       {outcome}")
+  })
+}
+
+test "a period that may begin at its own deadline is checked against later stops" with scenarios {
+  (outermost, outcome) = each(
+    ("timeout -s KILL 33", "if a warning is missed, at worst cut to 3s by KILL from timeout (10)"),
+    ("timeout -s KILL 38", "not cut short"),
+  )
+  wrappers = [
+    outermost,
+    "timeout --foreground -s USR1 13",
+    "timeout --foreground 14",
+    "timeout --foreground -k 8 30",
+  ]
+  with_nested(wrappers, result => {
+    expect section(result, "Cleanup").ends_with("8s       {outcome}")
+  })
+}
+
+test "an unsure KILL from before a period may come within it" with scenarios {
+  (outermost, outcome) = each(
+    (
+      "timeout -k 50 100",
+      "if a warning is missed, at worst lost entirely to KILL from timeout (30)",
+    ),
+    ("timeout -k 50 131", "not cut short"),
+  )
+  with_nested([outermost, "timeout 50", "timeout -k 80 50"], result => {
+    expect section(result, "Cleanup").ends_with("50s      {outcome}")
+  })
+}

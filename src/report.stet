@@ -173,7 +173,17 @@ fn Report.outcome(self, period: Period, late: Report) -> Text {
     return "if a timer was set late, {text}"
   }
 
+  if @cut_if_missed(period) is some(text) { return "if a warning is missed, {text}" }
+  if moved is some(found) and late.cut_if_missed(found) is some(text) {
+    return "if a timer was set late and a warning is missed, {text}"
+  }
+
   "not cut short"
+}
+
+fn Report.cut_if_missed(self, period: Period) -> Text? {
+  cut = try period.cut_if_missed(@events, @layers)
+  "at worst {@cut_text(cut.period, cut.stop)}"
 }
 
 fn Report.cuts(self, period: Period) -> Text? {

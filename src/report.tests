@@ -16,15 +16,6 @@ table Beginning | has_extra: Bool = false {
   as_drawn      | true
 }
 
-// This leaves out `as_drawn`, where a cleanup period may not start at the warning that's shown.
-const followed: List<Beginning> = [
-  :at_once,
-  :after_setup,
-  :among_warnings,
-  :four_deep,
-  :late_timers,
-]
-
 fn Timeout.beginning(self, beginning: Beginning) -> Timeout {
   gnu = Timeout { ..self, is_described: false, misses_tie: false }
   match beginning {
@@ -100,8 +91,11 @@ test "nested timeouts never kill the job sooner than the time left" (
   }
 }
 
-test "a cleanup period that nested timeouts shorten is shown as cut" (cases: List<Case>) {
-  for trial in trials(cases, followed) {
+test "a cleanup period that nested timeouts shorten is shown as cut" (
+  cases: List<Case>,
+  is_outer_first: Bool,
+) {
+  for trial in trials(cases, Beginning.all, is_outer_first) {
     killed_at = trial.chain.job().ended_at else continue
     late = trial.report.with_late_timers()
     for depth, timeout in trial.chain.timeouts {

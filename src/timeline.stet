@@ -406,8 +406,7 @@ fn deadlines(layer: Layer, depth: Size, leeway: Length, forwarded: Event?) -> Li
 }
 
 fn own_deadline(layer: Layer, depth: Size, leeway: Length) -> Event? {
-  at = (try layer.wrapper.timeout) - layer.clock()
-  Event { at, depth, signal: layer.wrapper.signal, basis: :fixed, leeway }
+  Event { at: try layer.deadline(), depth, signal: layer.wrapper.signal, basis: :fixed, leeway }
 }
 
 // Returns the KILL at the end of the countdown that this warning starts.

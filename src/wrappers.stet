@@ -43,6 +43,9 @@ pub fn Wrapper.forwards(self, signal: Signal) -> Bool {
 // Returns the time since the wrapper's own start, from which its deadlines are counted.
 pub fn Layer.clock(self) -> Duration { @clock_from_child else @age }
 
+// Returns the time from now until its `timeout`, which is negative if that has passed.
+pub fn Layer.deadline(self) -> Duration? { (try @wrapper.timeout) - @clock() }
+
 pub fn Layer.is_wrapper(self) -> Bool {
   [@wrapper.timeout, @wrapper.kill_after, @wrapper.kill_at].any(length => length is not none)
     or @wrapper.retry is not none

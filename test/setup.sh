@@ -1,5 +1,6 @@
 #!/bin/sh
-# Checks forecasts against real timeouts that a shell becomes after some setup.
+# Checks forecasts against real timeouts that miss a warning, as when a shell becomes one after some
+# setup.
 set -eu
 . "$(dirname "$0")/helpers.sh"
 
@@ -18,3 +19,12 @@ expect_true_time_left
 echo "a timeout that has sent TERM to its group doesn't pass on another"
 start timeout 4 timeout 1 sh -c 'trap "" TERM; sleep 3; exec timeout -k 1 4 ./job'
 expect_true_time_left
+
+echo "a period isn't shown as whole when the timeout that was to begin it is ended first"
+start timeout -s USR1 3 timeout -s INT 4 timeout 8 timeout -k 8 12 ./job
+started=$(now)
+inspect
+expect ' 8s +if a warning is missed, at worst cut to [34][0-9.]*s by KILL from timeout'
+wait_for "$job"
+awk "BEGIN { lived = $(now) - $started; exit !(11 < lived && lived < 13) }" ||
+  fail "the job wasn't killed after 12s"
