@@ -55,17 +55,14 @@ fn Trial.time_left(self) -> Duration? { timeline.end_of_job(@report.events, @rep
 
 test "the time left is just the time until nested timeouts end a process" (cases: List<Case>) {
   for trial in trials(cases, [:at_once, :after_setup, :four_deep]) {
-    first_end = trial.chain.first_end()
-    until_then = first_end.map(end => 1s * (end - trial.now))
+    outcomes = trial.chain.with_any_ties()
+    first_end = outcomes.filter_map(chain => chain.first_end()).min()
 
     // A USR1 that the job catches doesn't end its time, though it may end a timeout on the way.
-    if first_end is some(end) and trial.chain.job().received.has((end, 10)) {
+    if first_end is some(end) and outcomes.any(chain => chain.job().received.has((end, 10))) {
       expect (trial.time_left() else durations.forever) >= 1s * (end - trial.now)
-    } else if trial.chain.has_tie_in_setup() {
-      // If that warning just missed the timeout, it passes on a later one that it would ignore.
-      expect (trial.time_left() else durations.forever) <= (until_then else durations.forever)
     } else {
-      expect trial.time_left() == until_then
+      expect trial.time_left() == first_end.map(end => 1s * (end - trial.now))
     }
   }
 }

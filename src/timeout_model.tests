@@ -110,9 +110,17 @@ fn Chain.end(edit self, depth: Size, now: Int) {
   for edit process in @processes[..depth + 1] { process.ended_at = process.ended_at else now }
 }
 
-// Says whether a timeout got a signal just as it started, while one inside it was still to start.
-pub fn Chain.has_tie_in_setup(self) -> Bool {
-  @processes.any(each => each.ready_at < 0 and each.received.any(((at, _)) => at == each.ready_at))
+// Returns each way that the ties with the ends of setups could go, which /proc can't tell apart.
+pub fn Chain.with_any_ties(self) -> List<Chain> {
+  if not @processes.any(each => each.received.any(((at, _)) => at == each.ready_at)) {
+    return [self]
+  }
+
+  List.filled_by(1 << @timeouts.size, missed => {
+    var timeouts = @timeouts
+    for depth, edit timeout in timeouts { timeout.misses_tie = ((missed >> depth) & 1) == 1 }
+    play(timeouts, is_outer_first: true)
+  })
 }
 
 pub fn Chain.first_end(self) -> Int? { @processes.filter_map(process => process.ended_at).min() }
