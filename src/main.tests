@@ -946,3 +946,18 @@ test "an unsure KILL from before a period may come within it" with scenarios {
     expect section(result, "Cleanup").ends_with("50s      {outcome}")
   })
 }
+
+test "a KILL isn't sure if a shell under its timeout may exit with its child" with scenarios {
+  // The inner KILL ends the second shell and leaves the retry wrapper, which outlives all the rest.
+  wrappers = [
+    "timeout -s KILL 30",
+    "sh",
+    "timeout --foreground -s KILL 15",
+    "sh",
+    "retry -n 4 -d 16",
+  ]
+  with_nested(wrappers, result => {
+    expect section(result, "Retries").ends_with("which misses this wrapper")
+    expect section(result, "Notes").starts_with("timeout (10) may never send its KILL")
+  })
+}

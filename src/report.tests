@@ -13,17 +13,23 @@ table Beginning | has_extra: Bool = false {
   among_warnings        // Outer deadlines may fall during the setups.
   four_deep     | true  // The same, with just the signals that every timeout catches.
   late_timers           // The tool can only count them from their forks.
+  no_shells     | true  // As drawn, but with only timeouts.
+  among_shells  | true  // As four_deep, with any shells that were drawn.
   as_drawn      | true
 }
 
 fn Timeout.beginning(self, beginning: Beginning) -> Timeout {
-  gnu = Timeout { ..self, is_described: false, misses_tie: false }
+  alone = Timeout { ..self, shell: none }
+  gnu = Timeout { ..alone, is_described: false, misses_tie: false }
+  handled = Timeout { ..gnu, signal: if @signal is :int | :usr1 { :int } else { :term } }
   match beginning {
     :at_once => Timeout { ..gnu, setup: 0 }
     :after_setup => Timeout { ..gnu, is_early: false }
     :among_warnings => gnu
-    :four_deep => Timeout { ..gnu, signal: if @signal is :int | :usr1 { :int } else { :term } }
-    :late_timers => Timeout { ..self, is_described: true, is_early: false, misses_tie: false }
+    :four_deep => handled
+    :late_timers => Timeout { ..gnu, is_described: true, is_early: false }
+    :no_shells => alone
+    :among_shells => Timeout { ..handled, shell: @shell }
     :as_drawn => self
   }
 }
@@ -54,7 +60,7 @@ fn trials(cases: [Case], beginnings: [Beginning], is_outer_first: Bool = true) -
 fn Trial.time_left(self) -> Duration? { timeline.end_of_job(@report.events, @report.layers)?.at }
 
 test "the time left is just the time until nested timeouts end a process" (cases: List<Case>) {
-  for trial in trials(cases, [:at_once, :after_setup, :four_deep]) {
+  for trial in trials(cases, [:at_once, :after_setup, :four_deep, :among_shells]) {
     outcomes = trial.chain.with_any_ties()
     first_end = outcomes.filter_map(chain => chain.first_end()).min()
 
@@ -95,10 +101,11 @@ test "a cleanup period that nested timeouts shorten is shown as cut" (
   for trial in trials(cases, Beginning.all, is_outer_first) {
     killed_at = trial.chain.job().ended_at else continue
     late = trial.report.with_late_timers()
-    for depth, timeout in trial.chain.timeouts {
-      from = trial.chain.processes[depth].counting_from else continue
+    for depth, process in trial.chain.processes {
+      timeout = process.timeout else continue
+      from = process.counting_from else continue
       grace = timeout.kill_after else continue
-      if killed_at >= from + grace { continue }
+      if not (from <= killed_at < from + grace) { continue }
 
       period = cleanup.periods(trial.report.events).first_where(each => each.warning.depth == depth)
       if period is some(shown) {

@@ -84,11 +84,12 @@ test "a forced stop isn't certain if its wrapper may be killed at the same momen
   ]) == "pddd"
 }
 
-test "a forced stop isn't certain if the wrappers below it exit with their children" {
+test "a forced stop isn't certain if the processes below it may exit with their children" {
   outer = layer(Wrapper { kill_at: 25s })
   middle = layer(Wrapper { kill_at: 5s, reach: :child })
   expect verdicts([outer, middle, layer(), retrying()]) == "dddd"
-  expect verdicts([outer, layer(), middle, layer(), retrying()]) == "ddXX"
+  expect verdicts([outer, layer(), middle, layer(), retrying()]) == "dddd"
+  expect verdicts([outer, layer(), middle, retrying()]) == "XXXX"
 
   // A stop that may be called off doesn't make up for another one.
   expect verdicts([outer, middle, layer(Wrapper { kill_at: 35s }), retrying()]) == "dddd"

@@ -82,8 +82,8 @@ pub fn Event.may_be_called_off(self, target: Size, layers: [Layer], events: [Eve
   })
 }
 
-// An earlier deadline that spares `target` can end this event's wrapper, or that wrapper's child,
-// since a wrapper exits with its child. The child may be a wrapper that does so too.
+// An earlier deadline that spares `target` can end this event's wrapper, or a process between the
+// two. Any process may exit with its child, even a retry wrapper, if that was its last attempt.
 fn Event.may_lose_wrapper(self, target: Size, layers: [Layer], events: [Event]) -> Bool {
   require target < layers.size
 
@@ -93,10 +93,14 @@ fn Event.may_lose_wrapper(self, target: Size, layers: [Layer], events: [Event]) 
   earlier += earlier
     .filter(event => event.is_unsure)
     .map(event => Event { ..event, signal: layers[event.depth].wrapper.signal })
-  earlier.retain(event => not event.ends(target, layers))
+  earlier.retain(event => event.depth < target and not event.ends(target, layers))
+
+  // There are few signals among many events, so a process that survives them all is soon passed.
+  var sent = List<Signal>()
+  for event in earlier { sent.push_unique(event.signal) }
   for depth in @depth..target {
-    if earlier.any(event => event.ends(depth, layers)) { return true }
-    if depth > @depth and not layers[depth].exits_with_child() { break }
+    is_at_risk = sent.any(signal => layers[depth].handling.reaction(signal) == :ends)
+    if is_at_risk and earlier.any(event => event.ends(depth, layers)) { return true }
   }
 
   false
@@ -120,11 +124,8 @@ fn Event.ends(self, target: Size, layers: [Layer]) -> Bool {
   @depth < target and @reaches(target, layers) and @is_fatal_to(layers[target])
 }
 
-// Says whether it ends a process whose depth is at least `from` and less than `to`.
-fn Event.ends_any(self, from: Size, to: Size, layers: [Layer]) -> Bool {
-  require to <= layers.size
-
-  for depth in from..to {
+fn Event.ends_any(self, layers: [Layer]) -> Bool {
+  for depth in @depth + 1..layers.size {
     if @ends(depth, layers) { return true }
   }
 
@@ -275,9 +276,7 @@ fn later_fatal(shown: [Event], sent: [Event], layers: [Layer]) -> List<Event> {
   }
 
   next.filter(
-    warning => warning.is_passed_on
-      and not shown.has(warning)
-      and warning.ends_any(warning.depth, layers.size, layers)
+    warning => warning.is_passed_on and not shown.has(warning) and warning.ends_any(layers)
   )
 }
 

@@ -1,5 +1,6 @@
 // A plain model of nested GNU timeouts, after coreutils 9.1, that plays their signals out second by
-// second. Inside them are a retry wrapper and a job, which catch all that they can.
+// second. Inside them are a retry wrapper and a job. These, and any shells between the timeouts,
+// catch all that they can.
 import ./ancestry { Reading }
 import ./descriptions { Description }
 import ./proc_files { Stat }
@@ -19,6 +20,11 @@ pub table Choice | number: Signal {
   kill           | 9
 }
 
+// A shell that runs the next wrapper as its child.
+pub data Shell {
+  outlives_child: Bool = false,  // It has more to do afterward.
+}
+
 pub data Timeout {
   due: Seconds,            // The time from the job's start until its deadline.
   is_early: Bool = false,  // `due` counts from its own start, so it may fall in another's setup.
@@ -28,6 +34,7 @@ pub data Timeout {
   setup: Setup = 0,  // How long it was a shell for, before it made its child and set its timer.
   is_described: Bool = false,  // It has another name, and is counted from its fork.
   misses_tie: Bool = false,  // A signal in the second that its setup ends in is too soon for it.
+  shell: Shell? = none,  // It's between this timeout and the next wrapper.
 }
 
 fn Timeout.handled(self) -> List<Signal> {
@@ -37,6 +44,8 @@ fn Timeout.handled(self) -> List<Signal> {
 // Times are in seconds from the job's start.
 pub data Process {
   group: Size,
+  timeout: Timeout? = none,
+  outlives_child: Bool = false,
   forked_at: Int = 0,
   ready_at: Int = 0,       // Until then it's a shell that catches all that it can, or isn't there.
   alarms: List<Int> = [],  // When its timers go off.
@@ -52,33 +61,40 @@ pub data Chain { timeouts: List<Timeout>, processes: List<Process> }
 // that brings on a KILL.
 pub fn play(timeouts: List<Timeout>, is_outer_first: Bool) -> Chain {
   var chain = Chain { timeouts, processes: [] }, group = 0
-  for depth, timeout in timeouts {
-    if not timeout.is_foreground { group = depth + 1 }
-    ready_at = -timeouts[depth + 1..].sum(inner => Int(inner.setup))
+  for index, timeout in timeouts {
+    if not timeout.is_foreground { group = index + 1 }
+    ready_at = -timeouts[index + 1..].sum(inner => Int(inner.setup))
     due_at = if timeout.is_early { ready_at + timeout.due } else { timeout.due }
     forked_at = ready_at - timeout.setup
-    chain.processes.push(Process { group, forked_at, ready_at, alarms: [due_at] })
+    chain.processes.push(Process { group, timeout, forked_at, ready_at, alarms: [due_at] })
+    if timeout.shell is some(shell) {
+      outlives_child = shell.outlives_child
+      chain.processes.push(Process { group, outlives_child, forked_at: ready_at, ready_at })
+    }
   }
 
-  chain.processes += [Process { group }, Process { group }]
+  chain.processes += [Process { group, outlives_child: true }, Process { group }]
+  count = chain.processes.size
   for now in chain.processes[0].ready_at..=16 {
-    for turn in 0..timeouts.size {
-      depth = if is_outer_first { turn } else { timeouts.size - 1 - turn }
-      if chain.processes[depth].alarms.has(now) {
-        is_counting = chain.processes[depth].counting_from is not none
-        chain.send(depth, if is_counting { 9 } else { timeouts[depth].signal.number }, now)
-      }
+    for turn in 0..count {
+      chain.tick(if is_outer_first { turn } else { count - 1 - turn }, now)
     }
   }
 
   chain
 }
 
+fn Chain.tick(edit self, depth: Size, now: Int) {
+  if @processes[depth].timeout is some(timeout) and @processes[depth].alarms.has(now) {
+    is_counting = @processes[depth].counting_from is not none
+    @send(depth, timeout, if is_counting { 9 } else { timeout.signal.number }, now)
+  }
+}
+
 // The first signal that a timeout sends starts a second timer, and the first one keeps running.
-fn Chain.send(edit self, depth: Size, signal: Signal, now: Int) {
+fn Chain.send(edit self, depth: Size, timeout: Timeout, signal: Signal, now: Int) {
   if @processes[depth].ended_at is not none { return }
 
-  timeout = @timeouts[depth]
   edit process = @processes[depth]
   if timeout.kill_after is some(grace) and process.counting_from is none and signal != 9 {
     process.counting_from = now
@@ -87,7 +103,7 @@ fn Chain.send(edit self, depth: Size, signal: Signal, now: Int) {
 
   if not timeout.is_foreground { process.ignored.push(signal) }
   for target in depth + 1..@processes.size {
-    is_in_group = not timeout.is_foreground and @processes[target].group == depth + 1
+    is_in_group = not timeout.is_foreground and @processes[target].group == @processes[depth].group
     if target == depth + 1 or is_in_group { @deliver(target, signal, now) }
   }
 }
@@ -98,16 +114,18 @@ fn Chain.deliver(edit self, depth: Size, signal: Signal, now: Int) {
   @processes[depth].received.push((now, signal))
   if signal == 9 { return @end(depth, now) }
 
-  timeout = @timeouts.get(depth) else return
+  timeout = @processes[depth].timeout else return
   ready_at = @processes[depth].ready_at
   if now < ready_at or (now == ready_at and timeout.misses_tie) { return }
   if @processes[depth].ignored.has(signal) { return }
-  if timeout.handled().has(signal) { @send(depth, signal, now) } else { @end(depth, now) }
+  if timeout.handled().has(signal) { @send(depth, timeout, signal, now) } else { @end(depth, now) }
 }
 
-// A timeout exits with its child.
 fn Chain.end(edit self, depth: Size, now: Int) {
-  for edit process in @processes[..depth + 1] { process.ended_at = process.ended_at else now }
+  if @processes[depth].ended_at is not none { return }
+
+  @processes[depth].ended_at = now
+  if depth > 0 and not @processes[depth - 1].outlives_child { @end(depth - 1, now) }
 }
 
 // Returns each way that the ties with the ends of setups could go, which /proc can't tell apart.
@@ -118,14 +136,14 @@ pub fn Chain.with_any_ties(self) -> List<Chain> {
 
   List.filled_by(1 << @timeouts.size, missed => {
     var timeouts = @timeouts
-    for depth, edit timeout in timeouts { timeout.misses_tie = ((missed >> depth) & 1) == 1 }
+    for index, edit timeout in timeouts { timeout.misses_tie = ((missed >> index) & 1) == 1 }
     play(timeouts, is_outer_first: true)
   })
 }
 
 pub fn Chain.first_end(self) -> Int? { @processes.filter_map(process => process.ended_at).min() }
-pub fn Chain.retry_depth(self) -> Size { @timeouts.size }
-pub fn Chain.job(self) -> read Process { @processes[@timeouts.size + 1] }
+pub fn Chain.retry_depth(self) -> Size { @processes.size - 2 }
+pub fn Chain.job(self) -> read Process { @processes[@processes.size - 1] }
 
 pub const policy = Policy { retries: 20, delay: 1s }
 
@@ -150,7 +168,7 @@ pub fn Chain.layers(self, now: Int) -> List<Layer> {
     }
 
     var caught = u64.max_value()
-    if @timeouts.get(depth) is some(timeout) {
+    if process.timeout is some(timeout) {
       command = timeout.command(process.alarms[0] - process.ready_at)
       caught = timeout.handled().sum(signal => u64(1) << (signal - 1))
     }

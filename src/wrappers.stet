@@ -51,8 +51,6 @@ pub fn Layer.is_wrapper(self) -> Bool {
     or @wrapper.retry is not none
 }
 
-pub fn Layer.exits_with_child(self) -> Bool { @is_wrapper() and @wrapper.retry is none }
-
 // If two descriptions name the same program, the later one is used.
 pub fn identify(chain: [Reading], now: Duration, described: [Description]) -> List<Layer> {
   claim result.size == chain.size
