@@ -1,21 +1,30 @@
 // These tests compare the report with what nested timeouts go on to do, as timeout_model has it.
-import ./timeout_model { Chain, Seconds, Timeout }
+import ./timeout_model { Chain, Plain, Script, Seconds, Shell, Timeout }
 
 // The report is made `wait` seconds after the job's start, or just as the first process ends.
-data Case { outer: Timeout, middle: Timeout?, extra: Timeout?, inner: Timeout, wait: Seconds }
+data Case {
+  outer: Timeout,
+  middle: Timeout?,
+  extra: Timeout?,
+  inner: Timeout,
+  retry: Plain,
+  job: Plain,
+  wait: Seconds,
+}
 
 data Trial { chain: Chain, now: Int, report: Report }
 
-// How the timeouts in a case begin, and whether it has the extra one.
-table Beginning | has_extra: Bool = false {
+// How much of a case is used. Without `has_traps`, all but the timeouts catch all that they can.
+table Beginning | has_extra: Bool = false | has_traps: Bool = false {
   at_once
   after_setup
-  among_warnings        // Outer deadlines may fall during the setups.
+  among_warnings  // Outer deadlines may fall during the setups.
   four_deep     | true  // The same, with just the signals that every timeout catches.
-  late_timers           // The tool can only count them from their forks.
-  no_shells     | true  // As drawn, but with only timeouts.
-  among_shells  | true  // As four_deep, with any shells that were drawn.
-  as_drawn      | true
+  late_timers  // The tool can only count them from their forks.
+  no_shells     | true  // The timeouts are as drawn.
+  among_shells  | true  // Shells may stay between those of `four_deep`.
+  with_traps    | true                    | true  // They're all GNU timeouts, and the rest is as drawn.
+  as_drawn      | true                    | true
 }
 
 fn Timeout.beginning(self, beginning: Beginning) -> Timeout {
@@ -29,7 +38,11 @@ fn Timeout.beginning(self, beginning: Beginning) -> Timeout {
     :four_deep => handled
     :late_timers => Timeout { ..gnu, is_described: true, is_early: false }
     :no_shells => alone
-    :among_shells => Timeout { ..handled, shell: @shell }
+    :among_shells => Timeout {
+      ..handled,
+      shell: @shell.map(shell => Shell { ..shell, plain: Plain {} }),
+    }
+    :with_traps => Timeout { ..gnu, shell: @shell }
     :as_drawn => self
   }
 }
@@ -38,7 +51,13 @@ fn Case.run(self, beginning: Beginning, is_outer_first: Bool) -> Trial? {
   extra = if beginning.has_extra { @extra } else { none }
   drawn = [some(@outer), @middle, extra, some(@inner)].filter_map(timeout => timeout)
   timeouts = drawn.map(timeout => timeout.beginning(beginning))
-  observe(timeout_model.play(timeouts, is_outer_first), @wait)
+  script = if beginning.has_traps {
+    Script { timeouts, retry: @retry, job: @job }
+  } else {
+    Script { timeouts }
+  }
+
+  observe(timeout_model.play(script, is_outer_first), @wait)
 }
 
 // Returns none if a process ends before the job is under way, so that there's nothing to ask about.
@@ -49,8 +68,13 @@ fn observe(chain: Chain, wait: Seconds) -> Trial? {
   Trial { chain, now, report: Report(chain.layers(now), none) }
 }
 
-fn trial_of(timeouts: List<Timeout>, is_outer_first: Bool = true) -> Trial {
-  observe(timeout_model.play(timeouts, is_outer_first), 1) else panic("the job didn't start")
+fn trial_of(
+  timeouts: List<Timeout>,
+  is_outer_first: Bool = true,
+  retry: Plain = Plain {},
+) -> Trial {
+  observe(timeout_model.play(Script { timeouts, retry }, is_outer_first), 1)
+    else panic("the job didn't start")
 }
 
 fn trials(cases: [Case], beginnings: [Beginning], is_outer_first: Bool = true) -> List<Trial> {
@@ -59,17 +83,28 @@ fn trials(cases: [Case], beginnings: [Beginning], is_outer_first: Bool = true) -
 
 fn Trial.time_left(self) -> Duration? { timeline.end_of_job(@report.events, @report.layers)?.at }
 
-test "the time left is just the time until nested timeouts end a process" (cases: List<Case>) {
-  for trial in trials(cases, [:at_once, :after_setup, :four_deep, :among_shells]) {
-    outcomes = trial.chain.with_any_ties()
-    first_end = outcomes.filter_map(chain => chain.first_end()).min()
+fn Trial.until(self, time: Int?) -> Duration {
+  time.map(at => 1s * (at - @now)) else durations.forever
+}
 
-    // A USR1 that the job catches doesn't end its time, though it may end a timeout on the way.
-    if first_end is some(end) and outcomes.any(chain => chain.job().received.has((end, 10))) {
-      expect (trial.time_left() else durations.forever) >= 1s * (end - trial.now)
-    } else {
-      expect trial.time_left() == first_end.map(end => 1s * (end - trial.now))
-    }
+// The timeline shows a warning as passed on though its timeout ignores it, as NOTES.md says.
+fn Trial.ends_at_dropped_warning(self, chain: Chain) -> Bool {
+  end = timeline.end_of_job(@report.events, @report.layers) else return false
+  end.is_passed_on and chain.processes[end.depth].dropped.has((@now + end.at.seconds(), end.signal))
+}
+
+// A warning that the job catches doesn't end its time, though it may end an ancestor on the way.
+// Otherwise the two bounds here are the same.
+test "the time left is just the time until nested timeouts end a process" (cases: List<Case>) {
+  for trial in trials(cases, [:at_once, :after_setup, :four_deep, :among_shells, :with_traps]) {
+    outcomes = trial.chain.with_any_ties()
+    left = trial.time_left() else durations.forever
+
+    // If an outcome's time was up before the report, it isn't the one that the tool saw.
+    ends = outcomes.filter_map(chain => chain.time_up).filter(end => end >= trial.now)
+    expect left <= trial.until(ends.min())
+    expect left >= trial.until(outcomes.filter_map(chain => chain.first_end()).min())
+      or outcomes.any(chain => trial.ends_at_dropped_warning(chain))
   }
 }
 
@@ -84,7 +119,7 @@ test "setup moves no deadline, and adds no doubt" (cases: List<Case>) {
   }
 }
 
-test "nested timeouts never kill the job sooner than the time left" (
+test "nested timeouts never end the job sooner than the time left" (
   cases: List<Case>,
   is_outer_first: Bool,
 ) {
@@ -99,7 +134,8 @@ test "a cleanup period that nested timeouts shorten is shown as cut" (
   is_outer_first: Bool,
 ) {
   for trial in trials(cases, Beginning.all, is_outer_first) {
-    killed_at = trial.chain.job().ended_at else continue
+    (killed_at, _) =
+      trial.chain.job().received.first_where(((_, signal)) => signal == 9) else continue
     late = trial.report.with_late_timers()
     for depth, process in trial.chain.processes {
       timeout = process.timeout else continue
@@ -159,6 +195,37 @@ test "a timeout that just missed a warning can start an inner countdown at its o
     ],
     is_outer_first: false,
   ).expect_retries_go_on()
+}
+
+const bare_shell = Shell { plain: Plain { traps: :nothing } }
+
+test "a warning that a timeout ignores isn't relied on to end the retry wrapper" {
+  timeouts: List<Timeout> = [
+    Timeout { due: 1, is_foreground: true },
+    Timeout { due: 2, is_early: true, kill_after: 8 },
+    Timeout { due: 6, signal: :int, is_foreground: true, setup: 3, shell: bare_shell },
+  ]
+  trial_of(timeouts, retry: Plain { traps: :int_only }).expect_retries_go_on()
+}
+
+test "nor is one whose timeout may be ended by the same signal from an inner one" {
+  timeouts: List<Timeout> = [
+    Timeout { due: 3, kill_after: 7 },
+    Timeout { due: 3, is_foreground: true },
+    Timeout { due: 6, is_foreground: true, shell: bare_shell },
+  ]
+  trial_of(timeouts, is_outer_first: false, retry: Plain { traps: :nothing }).expect_retries_go_on()
+}
+
+test "nor is one that may have been sent before the retry wrapper started" {
+  timeouts: List<Timeout> = [
+    Timeout { due: 3, is_early: true, kill_after: 4, is_foreground: true },
+    Timeout { due: 5, signal: :kill, setup: 2, is_described: true },
+    Timeout { due: 8, is_foreground: true, setup: 2 },
+  ]
+  trial = trial_of(timeouts, retry: Plain { traps: :nothing })
+  expect trial.chain.processes[trial.chain.retry_depth()].ended_at == 8
+  expect not trial.report.all_retries().contains("impossible")
 }
 
 test "a verdict says that a warning misses the retry wrapper just when it does" (

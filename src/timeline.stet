@@ -69,12 +69,14 @@ pub fn Event.victim(self, layers: [Layer]) -> Size? {
   none
 }
 
-// A signal may never be sent if its wrapper is ended first. That only matters if `target` lives on.
+// A signal may never be sent if its wrapper is ended first. That doesn't matter if another that's
+// sure to be still to come ends `target` by then.
 pub fn Event.may_be_called_off(self, target: Size, layers: [Layer], events: [Event]) -> Bool {
   require target < layers.size
 
   @basis == :fixed and @may_lose_wrapper(target, layers, events) and not events.any(event => {
     event.may_precede(self)
+      and event.at >= 0s
       and event.latest() <= @latest()
       and not event.is_unsure
       and event.ends(target, layers)
@@ -87,7 +89,14 @@ pub fn Event.may_be_called_off(self, target: Size, layers: [Layer], events: [Eve
 fn Event.may_lose_wrapper(self, target: Size, layers: [Layer], events: [Event]) -> Bool {
   require target < layers.size
 
-  var earlier = events.filter(event => event.may_precede(self))
+  // If an inner wrapper may send the same warning first, that's the one that may be passed on.
+  is_raced = events.any(
+    event => event.depth > @depth
+      and not event.is_passed_on
+      and event.signal == @signal
+      and event.may_precede(self)
+  )
+  var earlier = events.filter(event => event.may_precede(self, is_raced))
 
   // In place of an unsure event, its wrapper may send its usual signal.
   earlier += earlier
@@ -108,9 +117,9 @@ fn Event.may_lose_wrapper(self, target: Size, layers: [Layer], events: [Event]) 
 
 // Two signals can come in either order at a tie. But a wrapper's own timers keep their order, and a
 // warning can't be passed on before it's sent.
-fn Event.may_precede(self, other: Event) -> Bool {
+fn Event.may_precede(self, other: Event, is_raced: Bool = false) -> Bool {
   can_overtake = if @is_passed_on {
-    @depth < other.depth or @signal != other.signal
+    @depth < other.depth or @signal != other.signal or is_raced
   } else {
     @depth != other.depth or other.is_passed_on
   }
@@ -236,9 +245,15 @@ fn passed_on(received: [Event], outer_events: [Event], depth: Size, layers: [Lay
 
   // Until it made its child, this process may still have been a shell, with no timer to change.
   child_made_by = wait_for_child(layers, depth) - layers[depth].clock() + proc_files.tick
+  wrapper = layers[depth].wrapper
+  may_be_ignored = wrapper.ignores_after_sending()
+    and first.signal == wrapper.signal
+    and layers[depth].deadline() is some(deadline)
+    and deadline < first.at
   Event {
     ..first.forwarded_by(depth, layers),
     is_unsure: first.is_unsure
+      or may_be_ignored
       or first.at < child_made_by
       or first.may_be_called_off(depth, layers, outer_events),
   }
@@ -283,11 +298,7 @@ fn later_fatal(shown: [Event], sent: [Event], layers: [Layer]) -> List<Event> {
 // Says whether the same signal from the same wrapper is never sent later, or can be nobody's first
 // or next.
 fn Event.supersedes(self, later: Event, layers: [Layer]) -> Bool {
-  wrapper = layers[@depth].wrapper
-
-  // Once GNU timeout has sent a signal to its own group, it ignores that signal.
-  is_ignored = wrapper.acts_as_gnu_timeout
-    and wrapper.reach == :own_group
+  is_ignored = layers[@depth].wrapper.ignores_after_sending()
     and later.is_passed_on
     and not @is_unsure
     and @latest() <= later.at

@@ -1,6 +1,5 @@
 // A plain model of nested GNU timeouts, after coreutils 9.1, that plays their signals out second by
-// second. Inside them are a retry wrapper and a job. These, and any shells between the timeouts,
-// catch all that they can.
+// second. Shells may stay between them, and inside them are a retry wrapper and a job.
 import ./ancestry { Reading }
 import ./descriptions { Description }
 import ./proc_files { Stat }
@@ -20,8 +19,20 @@ pub table Choice | number: Signal {
   kill           | 9
 }
 
+// The signals that a process has handlers for.
+pub table Traps | mask: u64 {
+  everything    | 0xffff_ffff_ffff_ffff
+  int_only      | 0x2
+  term_only     | 0x4000
+  nothing       | 0
+}
+
+// A process that isn't a timeout.
+pub data Plain { traps: Traps = :everything }
+
 // A shell that runs the next wrapper as its child.
 pub data Shell {
+  plain: Plain = Plain {},
   outlives_child: Bool = false,  // It has more to do afterward.
 }
 
@@ -45,6 +56,7 @@ fn Timeout.handled(self) -> List<Signal> {
 pub data Process {
   group: Size,
   timeout: Timeout? = none,
+  plain: Plain = Plain {},
   outlives_child: Bool = false,
   forked_at: Int = 0,
   ready_at: Int = 0,       // Until then it's a shell that catches all that it can, or isn't there.
@@ -53,14 +65,22 @@ pub data Process {
   counting_from: Int? = none,  // When its -k period began.
   ended_at: Int? = none,
   received: List<(Int, Signal)> = [],
+  dropped: List<(Int, Signal)> = [],  // Those that it received and ignored.
 }
 
-pub data Chain { timeouts: List<Timeout>, processes: List<Process> }
+pub data Script { timeouts: List<Timeout>, retry: Plain = Plain {}, job: Plain = Plain {} }
+
+pub data Chain {
+  script: Script,
+  processes: List<Process> = [],
+  time_up: Int? = none,  // When a signal first ended the job, or missed it and ended an ancestor.
+}
 
 // If two timers are due in the same second, either may go first. `is_outer_first` picks the order
 // that brings on a KILL.
-pub fn play(timeouts: List<Timeout>, is_outer_first: Bool) -> Chain {
-  var chain = Chain { timeouts, processes: [] }, group = 0
+pub fn play(script: Script, is_outer_first: Bool) -> Chain {
+  timeouts = script.timeouts
+  var chain = Chain { script }, group = 0
   for index, timeout in timeouts {
     if not timeout.is_foreground { group = index + 1 }
     ready_at = -timeouts[index + 1..].sum(inner => Int(inner.setup))
@@ -68,12 +88,18 @@ pub fn play(timeouts: List<Timeout>, is_outer_first: Bool) -> Chain {
     forked_at = ready_at - timeout.setup
     chain.processes.push(Process { group, timeout, forked_at, ready_at, alarms: [due_at] })
     if timeout.shell is some(shell) {
-      outlives_child = shell.outlives_child
-      chain.processes.push(Process { group, outlives_child, forked_at: ready_at, ready_at })
+      chain.processes.push(Process {
+        group,
+        plain: shell.plain,
+        outlives_child: shell.outlives_child,
+        forked_at: ready_at,
+        ready_at,
+      })
     }
   }
 
-  chain.processes += [Process { group, outlives_child: true }, Process { group }]
+  chain.processes.push(Process { group, plain: script.retry, outlives_child: true })
+  chain.processes.push(Process { group, plain: script.job })
   count = chain.processes.size
   for now in chain.processes[0].ready_at..=16 {
     for turn in 0..count {
@@ -102,23 +128,39 @@ fn Chain.send(edit self, depth: Size, timeout: Timeout, signal: Signal, now: Int
   }
 
   if not timeout.is_foreground { process.ignored.push(signal) }
-  for target in depth + 1..@processes.size {
-    is_in_group = not timeout.is_foreground and @processes[target].group == @processes[depth].group
-    if target == depth + 1 or is_in_group { @deliver(target, signal, now) }
+  job = @processes.size - 1
+  is_in_group =
+    @processes.map(each => not timeout.is_foreground and each.group == @processes[depth].group)
+  for target in depth + 1..=job {
+    if target > depth + 1 and not is_in_group[target] { continue }
+    if not @deliver(target, signal, now) { continue }
+
+    @end(target, now)
+    if target == job or not is_in_group[job] { @time_up = @time_up else now }
   }
 }
 
-fn Chain.deliver(edit self, depth: Size, signal: Signal, now: Int) {
-  if @processes[depth].ended_at is not none { return }
+// Returns true if the signal ends the process.
+fn Chain.deliver(edit self, depth: Size, signal: Signal, now: Int) -> Bool {
+  if @processes[depth].ended_at is not none { return false }
 
   @processes[depth].received.push((now, signal))
-  if signal == 9 { return @end(depth, now) }
+  if signal == 9 { return true }
 
-  timeout = @processes[depth].timeout else return
-  ready_at = @processes[depth].ready_at
-  if now < ready_at or (now == ready_at and timeout.misses_tie) { return }
-  if @processes[depth].ignored.has(signal) { return }
-  if timeout.handled().has(signal) { @send(depth, timeout, signal, now) } else { @end(depth, now) }
+  process = @processes[depth]
+  if now < process.ready_at { return false }
+
+  timeout = process.timeout else return ((process.plain.traps.mask >> (signal - 1)) & 1) == 0
+  if now == process.ready_at and timeout.misses_tie { return false }
+  if process.ignored.has(signal) {
+    @processes[depth].dropped.push((now, signal))
+    return false
+  }
+
+  if not timeout.handled().has(signal) { return true }
+
+  @send(depth, timeout, signal, now)
+  false
 }
 
 fn Chain.end(edit self, depth: Size, now: Int) {
@@ -134,10 +176,10 @@ pub fn Chain.with_any_ties(self) -> List<Chain> {
     return [self]
   }
 
-  List.filled_by(1 << @timeouts.size, missed => {
-    var timeouts = @timeouts
-    for index, edit timeout in timeouts { timeout.misses_tie = ((missed >> index) & 1) == 1 }
-    play(timeouts, is_outer_first: true)
+  List.filled_by(1 << @script.timeouts.size, missed => {
+    var script = @script
+    for index, edit timeout in script.timeouts { timeout.misses_tie = ((missed >> index) & 1) == 1 }
+    play(script, is_outer_first: true)
   })
 }
 
@@ -167,7 +209,7 @@ pub fn Chain.layers(self, now: Int) -> List<Layer> {
       "job"
     }
 
-    var caught = u64.max_value()
+    var caught = process.plain.traps.mask
     if process.timeout is some(timeout) {
       command = timeout.command(process.alarms[0] - process.ready_at)
       caught = timeout.handled().sum(signal => u64(1) << (signal - 1))

@@ -40,6 +40,9 @@ pub fn Wrapper.forwards(self, signal: Signal) -> Bool {
   @passes_on_warnings and (signals.asks_to_stop(signal) or is_own)
 }
 
+// Once GNU timeout has sent a signal to its own group, it ignores that signal.
+pub fn Wrapper.ignores_after_sending(self) -> Bool { @acts_as_gnu_timeout and @reach == :own_group }
+
 // Returns the time since the wrapper's own start, from which its deadlines are counted.
 pub fn Layer.clock(self) -> Duration { @clock_from_child else @age }
 
