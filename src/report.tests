@@ -1,4 +1,5 @@
 // These tests compare the report with what nested timeouts go on to do, as timeout_model has it.
+import ./processor { Usage }
 import ./timeout_model { Chain, Plain, Script, Seconds, Shell, Timeout }
 
 // The report is made `wait` seconds after the job's start, or just as the first process ends.
@@ -14,17 +15,18 @@ data Case {
 
 data Trial { chain: Chain, now: Int, report: Report }
 
-// How much of a case is used. Without `has_traps`, all but the timeouts catch all that they can.
-table Beginning | has_extra: Bool = false | has_traps: Bool = false {
-  at_once
-  after_setup
-  among_warnings  // Outer deadlines may fall during the setups.
-  four_deep     | true  // The same, with just the signals that every timeout catches.
-  late_timers  // The tool can only count them from their forks.
-  no_shells     | true  // The timeouts are as drawn.
-  among_shells  | true  // Shells may stay between those of `four_deep`.
-  with_traps    | true                    | true  // They're all GNU timeouts, and the rest is as drawn.
-  as_drawn      | true                    | true
+// How much of a case is used. Before `with_traps`, all but the timeouts catch all that they can.
+table Beginning  | has_extra: Bool {
+  at_once        | false
+  after_setup    | false
+  among_warnings | false  // Outer deadlines may fall during the setups.
+  late_timers    | false  // The tool can only count them from their forks.
+  four_deep      | true   // As among_warnings, with just the signals that every timeout catches.
+  no_shells      | true   // The timeouts are as drawn.
+  among_shells   | true   // Shells may stay between those of four_deep.
+  with_traps     | true   // GNU timeouts, among processes that may not catch a warning.
+  with_limits    | true   // The same, with processor limits too.
+  as_drawn       | true
 }
 
 fn Timeout.beginning(self, beginning: Beginning) -> Timeout {
@@ -42,7 +44,7 @@ fn Timeout.beginning(self, beginning: Beginning) -> Timeout {
       ..handled,
       shell: @shell.map(shell => Shell { ..shell, plain: Plain {} }),
     }
-    :with_traps => Timeout { ..gnu, shell: @shell }
+    :with_traps | :with_limits => Timeout { ..gnu, shell: @shell }
     :as_drawn => self
   }
 }
@@ -51,10 +53,11 @@ fn Case.run(self, beginning: Beginning, is_outer_first: Bool) -> Trial? {
   extra = if beginning.has_extra { @extra } else { none }
   drawn = [some(@outer), @middle, extra, some(@inner)].filter_map(timeout => timeout)
   timeouts = drawn.map(timeout => timeout.beginning(beginning))
-  script = if beginning.has_traps {
-    Script { timeouts, retry: @retry, job: @job }
-  } else {
-    Script { timeouts }
+  whole = Script { timeouts, retry: @retry, job: @job }
+  script = match beginning {
+    :with_traps => whole.without_limits()
+    :with_limits | :as_drawn => whole
+    else => Script { timeouts }
   }
 
   observe(timeout_model.play(script, is_outer_first), @wait)
@@ -93,10 +96,13 @@ fn Trial.ends_at_dropped_warning(self, chain: Chain) -> Bool {
   end.is_passed_on and chain.processes[end.depth].dropped.has((@now + end.at.seconds(), end.signal))
 }
 
+// In the others, a timer may have been set later than the tool can tell.
+const exact = Beginning.all.filter(each => each is not :late_timers | :no_shells | :as_drawn)
+
 // A warning that the job catches doesn't end its time, though it may end an ancestor on the way.
 // Otherwise the two bounds here are the same.
 test "the time left is just the time until nested timeouts end a process" (cases: List<Case>) {
-  for trial in trials(cases, [:at_once, :after_setup, :four_deep, :among_shells, :with_traps]) {
+  for trial in trials(cases, exact) {
     outcomes = trial.chain.with_any_ties()
     left = trial.time_left() else durations.forever
 
@@ -152,6 +158,40 @@ test "a cleanup period that nested timeouts shorten is shown as cut" (
           and timeout.is_described
           and trial.chain.processes[0].forked_at < 0
       }
+    }
+  }
+}
+
+test "a processor limit's own period is shown as cut if a timeout kills the job first" (
+  cases: List<Case>,
+) {
+  for trial in trials(cases, [:with_limits, :as_drawn]) {
+    job = trial.chain.job()
+    limit = job.plain.limit else continue
+    grace = limit.hard_after else continue
+    if not job.received.any(((at, signal)) => signal == 9 and at < limit.due + grace) { continue }
+
+    row = trial.report.cleanup_periods()
+      .lines()
+      .first_where(line => line.starts_with("  XCPU at the processor limit of job"))
+    expect row is some(text) and text.contains(" about ") and text.contains("KILL from ")
+  }
+}
+
+test "estimates are marked, and don't change the time left by fixed deadlines" (cases: List<Case>) {
+  for trial in trials(cases, [:as_drawn]) {
+    report = trial.report
+    unlimited = timeline.build(report.layers.map(layer => Layer { ..layer, usage: Usage {} }))
+    fixed = report.events.filter(event => event.basis == :fixed)
+    expect timeline.end_of_job(fixed, report.layers)?.at
+      == timeline.end_of_job(unlimited, report.layers)?.at
+
+    for line in (report.summary() + report.timeline()).lines() {
+      expect line.contains("about ") == line.contains("processor limit")
+    }
+
+    for line in report.timeline().lines() {
+      expect line.contains(" estimate ") == line.contains("processor limit")
     }
   }
 }

@@ -126,10 +126,18 @@ test "a stop isn't certain because of another that may come later" {
   expect verdicts([outer, middle, layer(age: 20s), late, retrying()]) == "dddd"
 }
 
-test "a processor limit only casts doubt, and only if it's the retry wrapper's own" {
+test "a processor limit only casts doubt, and only on its own process" {
   usage = Usage { limits: Limits { hard: 25s }, rate: Rate { used: 1s, over: 1s } }
   expect verdicts([Layer { ..retrying(), usage }]) == "ppdd"
   expect verdicts([Layer { ..layer(), usage }, retrying(), Layer { ..layer(), usage }]) == "pppp"
+}
+
+test "a processor limit may end a wrapper or a process under it, and so call off its KILL" {
+  (hard, expected) = each((15s, "ppdd"), (25s, "ppdd"), (26s, "ppXX"))
+  usage = Usage { limits: Limits { hard }, rate: Rate { used: 1s, over: 1s } }
+  outer = layer(Wrapper { kill_at: 25s })
+  expect verdicts([outer, Layer { ..layer(), usage }, retrying()]) == expected
+  expect verdicts([Layer { ..outer, usage }, retrying()]) == expected
 }
 
 test "a pause that may be under way isn't counted" {

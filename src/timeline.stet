@@ -76,6 +76,7 @@ pub fn Event.may_be_called_off(self, target: Size, layers: [Layer], events: [Eve
 
   @basis == :fixed and @may_lose_wrapper(target, layers, events) and not events.any(event => {
     event.may_precede(self)
+      and event.basis == :fixed
       and event.at >= 0s
       and event.latest() <= @latest()
       and not event.is_unsure
@@ -84,7 +85,7 @@ pub fn Event.may_be_called_off(self, target: Size, layers: [Layer], events: [Eve
   })
 }
 
-// An earlier deadline that spares `target` can end this event's wrapper, or a process between the
+// An earlier event that spares `target` can end this event's wrapper, or a process between the
 // two. Any process may exit with its child, even a retry wrapper, if that was its last attempt.
 fn Event.may_lose_wrapper(self, target: Size, layers: [Layer], events: [Event]) -> Bool {
   require target < layers.size
@@ -121,16 +122,18 @@ fn Event.may_precede(self, other: Event, is_raced: Bool = false) -> Bool {
   can_overtake = if @is_passed_on {
     @depth < other.depth or @signal != other.signal or is_raced
   } else {
-    @depth != other.depth or other.is_passed_on
+    @depth != other.depth or other.is_passed_on or @basis == :estimate
   }
 
-  @basis == :fixed and @is_pending() and @at < if can_overtake { other.latest() } else { other.at }
+  @is_pending() and @at < if can_overtake { other.latest() } else { other.at }
 }
 
 fn Event.ends(self, target: Size, layers: [Layer]) -> Bool {
   require target < layers.size
 
-  @depth < target and @reaches(target, layers) and @is_fatal_to(layers[target])
+  (@depth < target or @basis == :estimate)
+    and @reaches(target, layers)
+    and @is_fatal_to(layers[target])
 }
 
 fn Event.ends_any(self, layers: [Layer]) -> Bool {

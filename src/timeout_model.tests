@@ -3,6 +3,7 @@
 import ./ancestry { Reading }
 import ./descriptions { Description }
 import ./proc_files { Stat }
+import ./processor { Limits, Rate, Usage }
 import ./retry_policy { Policy }
 import ./signals { Handling, Signal }
 import ./wrappers { Layer }
@@ -28,7 +29,18 @@ pub table Traps | mask: u64 {
 }
 
 // A process that isn't a timeout.
-pub data Plain { traps: Traps = :everything }
+pub data Plain { traps: Traps = :everything, limit: Limit? = none }
+
+pub table Pace | per_second: Duration {
+  half_a_core  | 500ms
+  one_core     | 1s
+  two_cores    | 2s
+}
+
+// A processor limit, for a process that works steadily from its fork and reaches it at `due`.
+pub data Limit { pace: Pace = :one_core, due: Seconds, hard_after: Seconds? = none }
+
+fn Limit.hard_due(self) -> Int { @due + (@hard_after else 0) }
 
 // A shell that runs the next wrapper as its child.
 pub data Shell {
@@ -69,6 +81,17 @@ pub data Process {
 }
 
 pub data Script { timeouts: List<Timeout>, retry: Plain = Plain {}, job: Plain = Plain {} }
+
+pub fn Script.without_limits(self) -> Script {
+  var script = self
+  script.retry.limit = none
+  script.job.limit = none
+  for edit timeout in script.timeouts {
+    if edit timeout.shell is some(shell) { shell.plain.limit = none }
+  }
+
+  script
+}
 
 pub data Chain {
   script: Script,
@@ -114,6 +137,13 @@ fn Chain.tick(edit self, depth: Size, now: Int) {
   if @processes[depth].timeout is some(timeout) and @processes[depth].alarms.has(now) {
     is_counting = @processes[depth].counting_from is not none
     @send(depth, timeout, if is_counting { 9 } else { timeout.signal.number }, now)
+  }
+
+  limit = @processes[depth].plain.limit else return
+  signal = if now == limit.hard_due() { 9 } else if now == limit.due { 24 } else { return }
+  if @deliver(depth, signal, now) {
+    @end(depth, now)
+    if depth == @processes.size - 1 { @time_up = @time_up else now }
   }
 }
 
@@ -205,6 +235,8 @@ pub fn Chain.layers(self, now: Int) -> List<Layer> {
   for depth, process in @processes {
     var command = if depth == @retry_depth() {
       "retry {policy.retries} {policy.delay} job"
+    } else if depth < @retry_depth() {
+      "sh"
     } else {
       "job"
     }
@@ -229,10 +261,24 @@ pub fn Chain.layers(self, now: Int) -> List<Layer> {
       },
       arguments: command.words().map(word => "{word}"),
       handling: Handling { caught },
+      usage: process.usage(now),
     })
   }
 
   wrappers.identify(readings, job_start + 1s * now, described)
+}
+
+fn Process.usage(self, now: Int) -> Usage {
+  limit = @plain.limit else return Usage {}
+  pace = limit.pace.per_second
+  Usage {
+    limits: Limits {
+      soft: pace * (limit.due - @forked_at),
+      hard: pace * (limit.hard_due() - @forked_at),
+    },
+    used: pace * (now - @forked_at),
+    rate: Rate { used: pace, over: 1s },
+  }
 }
 
 fn Timeout.command(self, length: Int) -> Text {
