@@ -152,6 +152,9 @@ pub fn build(layers: [Layer]) -> List<Event> {
 
   var events = List<Event>(), warnings = List<Event>()
   for depth, layer in layers {
+    invariant every event in events { is_explained(event, layers) }
+    invariant every warning in warnings { is_sent(warning, layers) and warning.depth < depth }
+
     received = to_pass_on(warnings, depth, layers)
     shown =
       deadlines(layer, depth, leeway(layers, depth), passed_on(received, events, depth, layers))
@@ -171,19 +174,92 @@ pub fn build(layers: [Layer]) -> List<Event> {
 // wrapper.
 spec fn is_explained(event: Event, layers: [Layer]) -> Bool {
   event.depth < layers.size and match event.basis {
-    :fixed => is_set_by(event, layers[event.depth])
+    :fixed => is_set_by(event, layers)
     :estimate => is_reached_by(event, layers[event.depth].usage)
   }
 }
 
-// A wrapper that forwards warnings is left out, since an outer clock can start its countdown.
-spec fn is_set_by(event: Event, layer: Layer) -> Bool {
+// A wrapper sends its own signal, passes on another's, or sends KILL for one of those or at
+// `kill_at`.
+spec fn is_set_by(event: Event, layers: [Layer]) -> Bool {
+  require event.depth < layers.size
+
+  layer = layers[event.depth]
+  if event.is_passed_on { return is_forwarded(event, layers) }
+
+  is_on_own_clock(event, layer)
+    or (event.signal == 9 and any warning: Event {
+      warning.depth == event.depth
+        and is_forwarded(warning, layers)
+        and brings_on(warning, event, layer)
+    })
+}
+
+spec fn is_on_own_clock(event: Event, layer: Layer) -> Bool {
   wrapper = layer.wrapper
-  wrapper.passes_on_warnings
-    or (wrapper.kill_at is some(kill_at) and event.at == kill_at - layer.clock())
-    or (wrapper.timeout is some(timeout)
-      and (event.at == timeout - layer.clock()
-        or (wrapper.kill_after is some(grace) and event.at == timeout - layer.clock() + grace)))
+  is_deadline(event, layer)
+    or (event.signal == 9
+      and wrapper.kill_at is some(kill_at)
+      and event.at == kill_at - layer.clock())
+    or (event.signal == 9
+      and wrapper.timeout is some(timeout)
+      and wrapper.kill_after is some(grace)
+      and event.at == timeout - layer.clock() + grace)
+}
+
+spec fn is_deadline(event: Event, layer: Layer) -> Bool {
+  layer.wrapper.timeout is some(timeout)
+    and event.at == timeout - layer.clock()
+    and event.signal == layer.wrapper.signal
+}
+
+// A warning that's passed on began as an outer wrapper's deadline. It comes at that time, or else
+// at the start of a wrapper on the way, if it may have been sent that late.
+spec fn is_forwarded(event: Event, layers: [Layer]) -> Bool {
+  event.depth < layers.size
+    and layers[event.depth].wrapper.forwards(event.signal)
+    and any origin in 0..event.depth { began_at(event, origin, layers) }
+}
+
+spec fn began_at(event: Event, origin: Int, layers: [Layer]) -> Bool {
+  require 0 <= origin <= event.depth < layers.size
+
+  outer = layers[origin]
+  outer.wrapper.signal == event.signal
+    and outer.wrapper.timeout is some(timeout)
+    and (event.at == timeout - outer.clock()
+      or (event.at > timeout - outer.clock()
+        and any late in origin + 1..event.depth + 1 { event.at == -layers[late].clock() }))
+}
+
+// After a warning, KILL comes at the end of the countdown. GNU timeout also sends it at a deadline
+// within the countdown, or with the warning if that may come just before a late timer.
+spec fn brings_on(warning: Event, kill: Event, layer: Layer) -> Bool {
+  layer.wrapper.kill_after is some(grace)
+    and (kill.at == warning.at + grace
+      or (layer.wrapper.acts_as_gnu_timeout
+        and layer.wrapper.timeout is some(timeout)
+        and ((kill.at == timeout - layer.clock() and warning.at <= kill.at < warning.at + grace)
+          or (kill.is_unsure and kill.at == warning.at > timeout - layer.clock()))))
+}
+
+// A warning that a wrapper may send, whether or not it's on the timeline.
+spec fn is_sent(warning: Event, layers: [Layer]) -> Bool {
+  warning.depth < layers.size
+    and warning.basis == :fixed
+    and warning.signal != 9
+    and if warning.is_passed_on {
+      is_forwarded(warning, layers)
+    } else {
+      is_deadline(warning, layers[warning.depth])
+    }
+}
+
+// What a wrapper can pass on.
+spec fn is_for(warning: Event, depth: Size, layers: [Layer]) -> Bool {
+  is_sent(warning, layers)
+    and warning.depth < depth < layers.size
+    and layers[depth].wrapper.forwards(warning.signal)
 }
 
 spec fn is_reached_by(event: Event, usage: Usage) -> Bool {
@@ -209,7 +285,9 @@ fn to_pass_on(warnings: [Event], depth: Size, layers: [Layer]) -> List<Event> {
 
   // A warning that was surely sent before the wrapper's own start isn't passed on.
   claim every warning in result {
-    layers[depth].wrapper.passes_on_warnings and warning.latest() >= -layers[depth].clock()
+    warnings.has(warning)
+      and layers[depth].wrapper.forwards(warning.signal)
+      and warning.latest() >= -layers[depth].clock()
   }
 
   wrapper = layers[depth].wrapper
@@ -225,6 +303,9 @@ fn to_pass_on(warnings: [Event], depth: Size, layers: [Layer]) -> List<Event> {
 
 // Returns this warning as the wrapper at `depth` sends it on.
 fn Event.forwarded_by(self, depth: Size, layers: [Layer]) -> Event {
+  claim if is_for(self, depth, layers) { is_sent(result, layers) }
+  claim result.depth == depth and result.is_passed_on and result.basis == :fixed
+
   at = max(@at, -layers[depth].clock())
   Event {
     ..self,
@@ -239,9 +320,13 @@ fn Event.forwarded_by(self, depth: Size, layers: [Layer]) -> Event {
 // Returns the first warning that the wrapper passes on, which is the one that starts its countdown.
 fn passed_on(received: [Event], outer_events: [Event], depth: Size, layers: [Layer]) -> Event? {
   require received.is_empty() or layers[depth].wrapper.passes_on_warnings
+  proved require every warning in received { is_for(warning, depth, layers) }
 
   claim if result is some(warning) {
-    layers[depth].wrapper.passes_on_warnings and warning.depth == depth and warning.basis == :fixed
+    layers[depth].wrapper.passes_on_warnings
+      and warning.depth == depth
+      and warning.is_passed_on
+      and is_sent(warning, layers)
   }
 
   first = try received.min_by(event => event.at)
@@ -265,6 +350,13 @@ fn passed_on(received: [Event], outer_events: [Event], depth: Size, layers: [Lay
 // Returns the warnings that go from the wrapper at `depth` to those inside it. One that started too
 // late for the first, or doesn't forward that signal, can get another that isn't on the timeline.
 fn warnings_sent(shown: [Event], received: [Event], depth: Size, layers: [Layer]) -> List<Event> {
+  proved require every warning in received { is_for(warning, depth, layers) }
+  proved require every event in shown {
+    event.depth == depth and (event.signal == 9 or is_sent(event, layers))
+  }
+
+  claim every warning in result { warning.depth == depth and is_sent(warning, layers) }
+
   var others = received.map(event => Event { ..event.forwarded_by(depth, layers), is_unsure: true })
 
   // If an unsure KILL doesn't come, the wrapper's deadline sends its usual signal.
@@ -286,6 +378,8 @@ fn warnings_sent(shown: [Event], received: [Event], depth: Size, layers: [Layer]
 // Returns the other warnings that belong on the timeline. A wrapper may pass on several signals,
 // and the next of each matters if it would end a process.
 fn later_fatal(shown: [Event], sent: [Event], layers: [Layer]) -> List<Event> {
+  claim every warning in result { sent.has(warning) }
+
   var next = List<Event>()
   for warning in sent {
     if warning.is_pending() and not next.any(each => each.signal == warning.signal) {
@@ -337,7 +431,14 @@ fn deadlines(layer: Layer, depth: Size, leeway: Length, forwarded: Event?) -> Li
   }
 
   claim every event in result {
-    event.depth == depth and event.basis == :fixed and is_set_by(event, layer)
+    event.depth == depth
+      and event.basis == :fixed
+      and if event.is_passed_on {
+        forwarded == event
+      } else {
+        is_on_own_clock(event, layer)
+          or (event.signal == 9 and forwarded is some(warning) and brings_on(warning, event, layer))
+      }
   }
 
   // Each deadline is counted from the wrapper's own start, unless an outer warning may come first.
