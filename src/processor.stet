@@ -22,6 +22,12 @@ pub fn Usage.time_until(self, limit: Length) -> Length? {
       and (limit - @used).micros() * rate.over.micros() < (time.micros() + 1) * rate.used.micros()
   }
 
+  // There's always an answer for a busy process, unless it's too long for a Duration.
+  claim if @rate is some(rate)
+      and (limit - @used).micros() * rate.over.micros() < (1 << 60) * rate.used.micros() {
+    result is not none
+  }
+
   if limit <= @used { return 0s }
 
   rate = try @rate

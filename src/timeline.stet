@@ -149,10 +149,17 @@ fn Event.is_fatal_to(self, layer: Layer) -> Bool { layer.handling.reaction(@sign
 // Returns the events in the order in which they strike.
 pub fn build(layers: [Layer]) -> List<Event> {
   claim every event in result { is_explained(event, layers) }
+  claim is_in_order(result)
+
+  // No wrapper's deadline is lost, nor a processor limit that will be reached.
+  claim every depth in 0..layers.size { has_deadlines(result, depth, layers[depth]) }
+  claim every depth in 0..layers.size { has_estimates(result, depth, layers[depth].usage) }
 
   var events = List<Event>(), warnings = List<Event>()
   for depth, layer in layers {
     invariant every event in events { is_explained(event, layers) }
+    invariant every done in 0..depth { has_deadlines(events, done, layers[done]) }
+    invariant every done in 0..depth { has_estimates(events, done, layers[done].usage) }
     invariant every warning in warnings { is_sent(warning, layers) and warning.depth < depth }
 
     received = to_pass_on(warnings, depth, layers)
@@ -168,6 +175,50 @@ pub fn build(layers: [Layer]) -> List<Event> {
   events.sorted_by(
     event => (event.at, not event.is_forced() or event.cuts_off > 0s, event.basis == :estimate)
   )
+}
+
+pub spec fn is_in_order(events: [Event]) -> Bool {
+  every later in 0..events.size {
+    every earlier in 0..later { events[earlier].at <= events[later].at }
+  }
+}
+
+// A wrapper's deadline is there unless it has sent KILL by then, and its KILL is never later than
+// its own clock says.
+spec fn has_deadlines(events: [Event], depth: Int, layer: Layer) -> Bool {
+  wrapper = layer.wrapper
+  (if wrapper.kill_at is some(kill_at) { has_kill_by(events, depth, kill_at - layer.clock()) })
+    and if wrapper.timeout is some(timeout) {
+      (has_kill_by(events, depth, timeout - layer.clock()) or any event in events {
+        event.depth == depth and event.basis == :fixed and is_deadline(event, layer)
+      })
+        and if wrapper.kill_after is some(grace) {
+          has_kill_by(events, depth, timeout - layer.clock() + grace)
+        }
+    }
+}
+
+spec fn has_kill_by(events: [Event], depth: Int, time: Duration) -> Bool {
+  any event in events {
+    event.depth == depth and event.basis == :fixed and event.signal == 9 and event.at <= time
+  }
+}
+
+spec fn has_estimates(events: [Event], depth: Int, usage: Usage) -> Bool {
+  (if usage.limits.hard is some(hard) and usage.time_until(hard) is some(at) {
+    has_estimate(events, depth, 9, at)
+  })
+    and if usage.limits.soft is some(soft)
+        and soft != usage.limits.hard
+        and usage.time_until(soft) is some(at) {
+          has_estimate(events, depth, 24, at)
+        }
+}
+
+spec fn has_estimate(events: [Event], depth: Int, signal: Int, at: Duration) -> Bool {
+  any event in events {
+    event.depth == depth and event.basis == :estimate and event.signal == signal and event.at == at
+  }
 }
 
 // An estimate comes from its own process's limit and use alone, and a fixed deadline from a
@@ -441,6 +492,8 @@ fn deadlines(layer: Layer, depth: Size, leeway: Length, forwarded: Event?) -> Li
       }
   }
 
+  claim has_deadlines(result, depth, layer)
+
   // Each deadline is counted from the wrapper's own start, unless an outer warning may come first.
   claim if layer.wrapper.timeout is some(timeout)
       and not (forwarded is some(warning) and warning.at <= timeout - layer.clock()) {
@@ -559,6 +612,8 @@ fn estimates(usage: Usage, depth: Size) -> List<Event> {
   claim every event in result {
     event.basis == :estimate and event.depth == depth and is_reached_by(event, usage)
   }
+
+  claim has_estimates(result, depth, usage)
 
   var events = List<Event>()
   if usage.limits.hard is some(hard) and usage.time_until(hard) is some(at) {
