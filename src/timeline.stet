@@ -40,6 +40,8 @@ pub fn Event.is_aimed_at(self, depth: Size) -> Bool {
 pub fn Event.reaches(self, target: Size, layers: [Layer]) -> Bool {
   require target < layers.size
 
+  claim result == is_in_reach(self, target, layers)
+
   if not @is_aimed_at(target) { return false }
   if target <= @depth + 1 { return true }
 
@@ -49,6 +51,20 @@ pub fn Event.reaches(self, target: Size, layers: [Layer]) -> Bool {
     :child_group => layers[target].group == layers[@depth + 1].group
     :child => false
   }
+}
+
+// A processor limit strikes its own process. A wrapper always signals its child.
+pub spec fn is_in_reach(event: Event, target: Size, layers: [Layer]) -> Bool {
+  require target < layers.size
+
+  if event.basis == :estimate or target <= event.depth { return target == event.depth }
+
+  reach = layers[event.depth].wrapper.reach
+  group = layers[target].group
+  target == event.depth + 1
+    or reach == :descendants
+    or (reach == :own_group and group == layers[event.depth].group)
+    or (reach == :child_group and group == layers[event.depth + 1].group)
 }
 
 // Returns the process whose end at this event would end the job's run. That's the job itself if the
@@ -155,11 +171,20 @@ pub fn build(layers: [Layer]) -> List<Event> {
   claim every depth in 0..layers.size { has_deadlines(result, depth, layers[depth]) }
   claim every depth in 0..layers.size { has_estimates(result, depth, layers[depth].usage) }
 
+  // Nor is a warning lost on its way in, or the KILL that it brings on.
+  claim every depth in 0..layers.size { answers_warnings(result, depth, layers) }
+
   var events = List<Event>(), warnings = List<Event>()
   for depth, layer in layers {
     invariant every event in events { is_explained(event, layers) }
     invariant every done in 0..depth { has_deadlines(events, done, layers[done]) }
     invariant every done in 0..depth { has_estimates(events, done, layers[done].usage) }
+    invariant every event in events { event.depth < depth }
+    invariant every done in 0..depth { answers_warnings(events, done, layers) }
+    invariant every event in events {
+      if event.basis == :fixed and event.signal != 9 { is_followed(event, warnings, layers) }
+    }
+
     invariant every warning in warnings { is_sent(warning, layers) and warning.depth < depth }
 
     received = to_pass_on(warnings, depth, layers)
@@ -196,6 +221,64 @@ spec fn has_deadlines(events: [Event], depth: Int, layer: Layer) -> Bool {
           has_kill_by(events, depth, timeout - layer.clock() + grace)
         }
     }
+}
+
+spec fn answers_warnings(events: [Event], depth: Size, layers: [Layer]) -> Bool {
+  require depth < layers.size
+
+  every warning in events {
+    if must_pass_on(warning, depth, layers) {
+      is_answered(warning.at, events, depth, layers[depth])
+    }
+  }
+}
+
+// This leaves out a warning that its own timeout may ignore, having sent one before the start of
+// the wrapper at `depth`. No wrapper really starts after the job.
+spec fn must_pass_on(warning: Event, depth: Size, layers: [Layer]) -> Bool {
+  require depth < layers.size
+
+  start = -layers[depth].clock()
+  warning.basis == :fixed
+    and warning.depth < depth
+    and layers[depth].wrapper.forwards(warning.signal)
+    and is_in_reach(warning, depth, layers)
+    and start <= warning.at
+    and start <= -layers[layers.size - 1].age
+    and not (warning.is_passed_on
+      and layers[warning.depth].deadline() is some(sent)
+      and sent < start)
+}
+
+// The wrapper has passed on a warning by this time, and its KILL comes by the end of the countdown,
+// or by its own deadline if it's GNU timeout.
+spec fn is_answered(time: Duration, events: [Event], depth: Int, layer: Layer) -> Bool {
+  (any event in events {
+    event.depth == depth and event.is_passed_on and event.at <= time
+  })
+    and if layer.wrapper.kill_after is some(grace) {
+      has_kill_by(events, depth, time + grace)
+        and if layer.wrapper.acts_as_gnu_timeout
+            and layer.wrapper.timeout is some(timeout)
+            and time <= timeout - layer.clock() {
+              has_kill_by(events, depth, timeout - layer.clock())
+            }
+    }
+}
+
+// The warnings that are followed inward have this one, or an earlier one that stands for it.
+spec fn is_followed(warning: Event, sent: [Event], layers: [Layer]) -> Bool {
+  any other in sent { stands_for(other, warning, layers) }
+}
+
+spec fn stands_for(other: Event, warning: Event, layers: [Layer]) -> Bool {
+  warning.depth < layers.size
+    and other.depth == warning.depth
+    and other.signal == warning.signal
+    and other.at <= warning.at
+    and (other.at == warning.at
+      or other.at >= -layers[layers.size - 1].age
+      or (warning.is_passed_on and other.at == layers[warning.depth].deadline()))
 }
 
 spec fn has_kill_by(events: [Event], depth: Int, time: Duration) -> Bool {
@@ -341,6 +424,15 @@ fn to_pass_on(warnings: [Event], depth: Size, layers: [Layer]) -> List<Event> {
       and warning.latest() >= -layers[depth].clock()
   }
 
+  // Every other that reaches it is, if that was sent since then and it forwards that signal.
+  claim every warning in warnings {
+    if layers[depth].wrapper.forwards(warning.signal)
+        and is_in_reach(warning, depth, layers)
+        and warning.at >= -layers[depth].clock() {
+      result.has(warning)
+    }
+  }
+
   wrapper = layers[depth].wrapper
   start = -layers[depth].clock()
 
@@ -380,6 +472,10 @@ fn passed_on(received: [Event], outer_events: [Event], depth: Size, layers: [Lay
       and is_sent(warning, layers)
   }
 
+  claim every warning in received {
+    result is some(first) and first.at <= max(warning.at, -layers[depth].clock())
+  }
+
   first = try received.min_by(event => event.at)
 
   // Until it made its child, this process may still have been a shell, with no timer to change.
@@ -406,7 +502,16 @@ fn warnings_sent(shown: [Event], received: [Event], depth: Size, layers: [Layer]
     event.depth == depth and (event.signal == 9 or is_sent(event, layers))
   }
 
+  proved require every one in shown {
+    every other in shown {
+      if one.is_passed_on and other.is_passed_on { one == other }
+    }
+  }
+
   claim every warning in result { warning.depth == depth and is_sent(warning, layers) }
+  claim every event in shown {
+    if event.signal != 9 { is_followed(event, result, layers) }
+  }
 
   var others = received.map(event => Event { ..event.forwarded_by(depth, layers), is_unsure: true })
 
@@ -417,13 +522,41 @@ fn warnings_sent(shown: [Event], received: [Event], depth: Size, layers: [Layer]
   }
 
   warnings = (shown + others).filter(event => not event.is_forced())
+  prove every warning in warnings { warning.depth == depth and is_sent(warning, layers) }
+  prove every warning in warnings { warning.is_unsure or shown.has(warning) }
+  prove every event in shown {
+    if event.signal != 9 { warnings.has(event) }
+  }
+
+  without_superseded(warnings, layers)
+}
+
+// The warnings are all from one wrapper, and are returned in order of time.
+fn without_superseded(warnings: [Event], layers: [Layer]) -> List<Event> {
+  claim every warning in result { warnings.has(warning) }
+  claim every warning in warnings { is_kept(warning, result, layers) }
+
+  sorted = warnings.sorted_by(event => event.at)
   var sent = List<Event>()
-  for warning in warnings.sorted_by(event => event.at) {
+  for index, warning in sorted {
+    invariant every each in sent { sorted[..index].has(each) }
+    invariant every done in sorted[..index] { is_kept(done, sent, layers) }
+
     last = sent.last_where(earlier => earlier.signal == warning.signal)
     if not (last is some(earlier) and earlier.supersedes(warning, layers)) { sent.push(warning) }
   }
 
   sent
+}
+
+spec fn is_kept(warning: Event, sent: [Event], layers: [Layer]) -> Bool {
+  any other in sent {
+    other.signal == warning.signal
+      and other.at <= warning.at
+      and (other.at == warning.at
+        or (layers.size > 0 and other.at >= -layers[layers.size - 1].age)
+        or (warning.is_passed_on and not other.is_unsure))
+  }
 }
 
 // Returns the other warnings that belong on the timeline. A wrapper may pass on several signals,
@@ -493,6 +626,9 @@ fn deadlines(layer: Layer, depth: Size, leeway: Length, forwarded: Event?) -> Li
   }
 
   claim has_deadlines(result, depth, layer)
+  claim if forwarded is some(warning) and warning.signal != 9 {
+    is_answered(warning.at, result, depth, layer)
+  }
 
   // Each deadline is counted from the wrapper's own start, unless an outer warning may come first.
   claim if layer.wrapper.timeout is some(timeout)
