@@ -43,8 +43,17 @@ pub data Handling { caught: u64 = 0, ignored: u64 = 0, blocked: u64 = 0 }
 
 pub type Reaction = ends | catches | ignores | blocks | pauses
 
+// As in signal(7), a process survives CHLD, CONT, STOP, TSTP, TTIN, TTOU, URG and WINCH by default.
+pub spec fn is_fatal(signal: Signal, handling: Handling) -> Bool {
+  if signal is 0 | 17..=23 | 28 { return false }
+
+  bit = u64(1) << (signal - 1)
+  signal == 9
+    or [handling.caught, handling.ignored, handling.blocked].all(mask => (mask & bit) == 0)
+}
+
 pub fn Handling.reaction(self, signal: Signal) -> Reaction {
-  claim if signal == kill { result == :ends }
+  claim (result == :ends) == is_fatal(signal, self)
 
   if signal == 0 { return :ignores }
   if signal == kill { return :ends }

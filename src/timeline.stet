@@ -67,6 +67,12 @@ pub spec fn is_in_reach(event: Event, target: Size, layers: [Layer]) -> Bool {
     or (reach == :child_group and group == layers[event.depth + 1].group)
 }
 
+pub spec fn is_lethal(event: Event, target: Size, layers: [Layer]) -> Bool {
+  require target < layers.size
+
+  is_in_reach(event, target, layers) and signals.is_fatal(event.signal, layers[target].handling)
+}
+
 // Returns the process whose end at this event would end the job's run. That's the job itself if the
 // signal reaches it. Otherwise it's one that the job runs under, and the job is left an orphan.
 pub fn Event.victim(self, layers: [Layer]) -> Size? {
@@ -791,6 +797,21 @@ pub fn end_of_job(events: [Event], layers: [Layer]) -> Event? {
     }
   }
 
+  // Nor does it run past a warning to come that the job doesn't handle.
+  claim every warning in events {
+    if warning.at >= 0s and is_lethal(warning, job_depth, layers) {
+      result is some(end) and end.at <= warning.at
+    }
+  }
+
+  // It only ends at a signal that ends the job, or that misses it and ends a process above it.
+  claim if result is some(end) {
+    (end.signal == 9 or end.latest() >= 0s)
+      and (is_lethal(end, job_depth, layers)
+        or (not is_in_reach(end, job_depth, layers)
+          and any depth in end.depth + 1..job_depth { is_lethal(end, depth, layers) }))
+  }
+
   // Another process's processor limit is never taken for the job's.
   claim if result is some(end) {
     events.has(end) and (end.basis == :fixed or end.depth == job_depth)
@@ -800,3 +821,22 @@ pub fn end_of_job(events: [Event], layers: [Layer]) -> Event? {
     .filter(event => event.is_pending() and event.victim(layers) is not none)
     .min_by(event => event.at)
 }
+
+// The claims above, put together: what the wrappers were told to do limits the time left.
+pub proof fn no_wrapper_is_overlooked(layers: [Layer], depth: Size) {
+  require depth < layers.size
+
+  spec layer = layers[depth]
+  spec wrapper = layer.wrapper
+  claim if build(layers) returns events {
+    if end_of_job(events, layers) returns end {
+      (if wrapper.kill_at is some(kill_at) { is_by(end, kill_at - layer.clock()) })
+        and if layer.deadline() is some(deadline) {
+          (if wrapper.signal == 9 { is_by(end, deadline) })
+            and if wrapper.kill_after is some(grace) { is_by(end, deadline + grace) }
+        }
+    }
+  }
+}
+
+spec fn is_by(end: Event?, time: Duration) -> Bool { end is some(event) and event.at <= time }
