@@ -8,10 +8,22 @@ import ./wrappers { Layer }
 // would be if nothing brought it forward.
 pub data Period { warning: Event, end: Duration }
 
-// The events have to be in order of time, as they are on the timeline.
 pub fn periods(events: [Event]) -> List<Period> {
+  proved require timeline.is_in_order(events)
+
+  claim every period in result { is_period(period, events) }
+
+  // Every wrapper or limit whose KILL was to come after its first warning has its period listed.
+  claim every first in events { is_listed(first, result, events) }
+
   var found = List<Period>(), seen = Set<(Size, Basis)>()
-  for first in events {
+  for index, first in events {
+    invariant every period in found { is_period(period, events) }
+    invariant every done in events[..index] { seen.has((done.depth, done.basis)) }
+    invariant every event in events {
+      if seen.has((event.depth, event.basis)) { is_listed(event, found, events) }
+    }
+
     source = (first.depth, first.basis)
     if seen.has(source) { continue }
     seen.add(source)
@@ -23,6 +35,44 @@ pub fn periods(events: [Event]) -> List<Period> {
   }
 
   found
+}
+
+// It runs from its source's first event to where that source's first KILL was to come.
+spec fn is_period(period: Period, events: [Event]) -> Bool {
+  events.has(period.warning)
+    and is_first(period.warning, events)
+    and period.end > period.warning.at
+    and any stop in events {
+      is_kill_of(stop, period.warning)
+        and period.end == stop.at + stop.cuts_off
+        and every other in events {
+          if is_kill_of(other, period.warning) { stop.at <= other.at }
+        }
+    }
+}
+
+spec fn is_listed(first: Event, periods: [Period], events: [Event]) -> Bool {
+  if is_first(first, events)
+      and (any stop in events { is_kill_of(stop, first) })
+      and every stop in events {
+        if is_kill_of(stop, first) { stop.at + stop.cuts_off > first.at }
+      } {
+    any period in periods { has_source_of(period.warning, first) }
+  }
+}
+
+spec fn is_first(first: Event, events: [Event]) -> Bool {
+  every event in events {
+    if has_source_of(event, first) { first.at <= event.at }
+  }
+}
+
+spec fn is_kill_of(stop: Event, first: Event) -> Bool {
+  stop.signal == 9 and has_source_of(stop, first)
+}
+
+spec fn has_source_of(event: Event, other: Event) -> Bool {
+  event.depth == other.depth and event.basis == other.basis
 }
 
 // Returns the first forced stop on this basis that cuts the period short. It's asked for each

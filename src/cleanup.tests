@@ -10,7 +10,7 @@ fn stop(at: Duration, depth: Size, basis: Basis = :fixed) -> Event {
 
 // Returns when the period from 10s to 40s of the wrapper at depth 1 is cut. The job is at depth 3.
 fn cut_at(others: List<Event>, basis: Basis = :fixed) -> Duration? {
-  events = [warn(10s, 1), stop(40s, 1)] + others
+  events = ([warn(10s, 1), stop(40s, 1)] + others).sorted_by(event => event.at)
   periods(events)[0].cut_by(events, 3, basis)?.at
 }
 

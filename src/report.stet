@@ -16,6 +16,7 @@ pub type Report {
   hidden_parent: Pid?,
   events: List<Event>,
 }
+  claim timeline.is_in_order(@events)
 
 pub fn Report.new(take layers: List<Layer>, hidden_parent: Pid?) -> Report {
   require not layers.is_empty()
