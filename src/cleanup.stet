@@ -173,3 +173,27 @@ fn latest_stop(stop: Event, layers: [Layer]) -> Duration {
   layer = layers[stop.depth]
   (layer.deadline() else durations.forever) + (layer.wrapper.kill_after else 0s)
 }
+
+// The timeline's claims and those above, put together: a wrapper that warns and then kills has its
+// period listed, at the length that it was given.
+pub proof fn no_period_is_overlooked(layers: [Layer], depth: Size) {
+  require depth < layers.size
+
+  spec wrapper = layers[depth].wrapper
+  claim if timeline.build(layers) returns events {
+    if periods(events) returns listed {
+      if layers[depth].deadline() is some(deadline)
+          and deadline < durations.forever
+          and wrapper.signal != 9
+          and wrapper.kill_at is none
+          and wrapper.kill_after is some(grace)
+          and grace > 0s {
+        any period in listed {
+          period.warning.depth == depth
+            and period.warning.basis == :fixed
+            and period.end == period.warning.at + grace
+        }
+      }
+    }
+  }
+}

@@ -3,7 +3,7 @@ import ./durations { Length }
 import ./proc_files
 import ./processor { Usage }
 import ./signals { Signal }
-import ./wrappers { Layer }
+import ./wrappers { Layer, Wrapper }
 
 // A wrapper's deadline is fixed. The time at which a processor limit strikes is an estimate.
 pub type Basis = fixed | estimate
@@ -180,11 +180,14 @@ pub fn build(layers: [Layer]) -> List<Event> {
   // Nor is a warning lost on its way in, or the KILL that it brings on.
   claim every depth in 0..layers.size { answers_warnings(result, depth, layers) }
 
+  claim every depth in 0..layers.size { keeps_period(result, depth, layers[depth].wrapper) }
+
   var events = List<Event>(), warnings = List<Event>()
   for depth, layer in layers {
     invariant every event in events { is_explained(event, layers) }
     invariant every done in 0..depth { has_deadlines(events, done, layers[done]) }
     invariant every done in 0..depth { has_estimates(events, done, layers[done].usage) }
+    invariant every done in 0..depth { keeps_period(events, done, layers[done].wrapper) }
     invariant every event in events { event.depth < depth }
     invariant every done in 0..depth { answers_warnings(events, done, layers) }
     invariant every event in events {
@@ -227,6 +230,27 @@ spec fn has_deadlines(events: [Event], depth: Int, layer: Layer) -> Bool {
           has_kill_by(events, depth, timeout - layer.clock() + grace)
         }
     }
+}
+
+// A wrapper's KILL, with what it cuts off, is its whole cleanup period after its first warning.
+pub spec fn keeps_period(events: [Event], depth: Int, wrapper: Wrapper) -> Bool {
+  if wrapper.timeout is not none
+      and wrapper.signal != 9
+      and wrapper.kill_at is none
+      and wrapper.kill_after is some(grace) {
+    any first in events {
+      first.depth == depth and first.basis == :fixed and begins_period(first, grace, events)
+    }
+  }
+}
+
+pub spec fn begins_period(first: Event, grace: Length, events: [Event]) -> Bool {
+  every event in events {
+    if event.depth == first.depth and event.basis == :fixed {
+      first.at <= event.at
+        and if event.signal == 9 { event.at + event.cuts_off == first.at + grace }
+    }
+  }
 }
 
 spec fn answers_warnings(events: [Event], depth: Size, layers: [Layer]) -> Bool {
@@ -388,6 +412,7 @@ spec fn is_sent(warning: Event, layers: [Layer]) -> Bool {
   warning.depth < layers.size
     and warning.basis == :fixed
     and warning.signal != 9
+    and warning.cuts_off == 0s
     and if warning.is_passed_on {
       is_forwarded(warning, layers)
     } else {
@@ -515,6 +540,13 @@ fn warnings_sent(shown: [Event], received: [Event], depth: Size, layers: [Layer]
   }
 
   claim every warning in result { warning.depth == depth and is_sent(warning, layers) }
+  claim every warning in result {
+    if warning.is_passed_on {
+      shown.has(warning)
+        or any outer in received { warning.at == max(outer.at, -layers[depth].clock()) }
+    }
+  }
+
   claim every event in shown {
     if event.signal != 9 { is_followed(event, result, layers) }
   }
@@ -568,7 +600,7 @@ spec fn is_kept(warning: Event, sent: [Event], layers: [Layer]) -> Bool {
 // Returns the other warnings that belong on the timeline. A wrapper may pass on several signals,
 // and the next of each matters if it would end a process.
 fn later_fatal(shown: [Event], sent: [Event], layers: [Layer]) -> List<Event> {
-  claim every warning in result { sent.has(warning) }
+  claim every warning in result { sent.has(warning) and warning.is_passed_on }
 
   var next = List<Event>()
   for warning in sent {
@@ -620,6 +652,9 @@ fn deadlines(layer: Layer, depth: Size, leeway: Length, forwarded: Event?) -> Li
       and warning.basis == :fixed
   }
 
+  proved require if forwarded is some(warning) { warning.signal != 9 and warning.cuts_off == 0s }
+
+  claim every event in result { event.signal == 9 or event.cuts_off == 0s }
   claim every event in result {
     event.depth == depth
       and event.basis == :fixed
@@ -632,9 +667,8 @@ fn deadlines(layer: Layer, depth: Size, leeway: Length, forwarded: Event?) -> Li
   }
 
   claim has_deadlines(result, depth, layer)
-  claim if forwarded is some(warning) and warning.signal != 9 {
-    is_answered(warning.at, result, depth, layer)
-  }
+  claim keeps_period(result, depth, layer.wrapper)
+  claim if forwarded is some(warning) { is_answered(warning.at, result, depth, layer) }
 
   // Each deadline is counted from the wrapper's own start, unless an outer warning may come first.
   claim if layer.wrapper.timeout is some(timeout)
