@@ -30,9 +30,11 @@ pub fn forecast(policy: Policy, depth: Size, layers: [Layer], events: [Event]) -
   require depth < layers.size
 
   // A retry is called impossible only if its earliest start is after an enclosing forced stop.
-  claim every run in result {
-    is_justified(run, policy, layers[depth].may_be_pausing, depth, events)
-  }
+  claim every run in result { is_justified(run, policy, depth, layers, events) }
+
+  // Each retry has a verdict, and none that's sure to be too late is missed.
+  claim counts_up_to(result, policy.retries)
+  claim every run in result { misses_no_stop(run, policy, depth, layers, events) }
 
   schedule = Schedule {
     policy,
@@ -43,6 +45,10 @@ pub fn forecast(policy: Policy, depth: Size, layers: [Layer], events: [Event]) -
   obstacles = Obstacles.find(depth, layers, events)
   var runs = List<Run>(), done: Count = 0
   while done < policy.retries {
+    invariant counts_up_to(runs, done)
+    invariant every run in runs { is_justified(run, policy, depth, layers, events) }
+    invariant every run in runs { misses_no_stop(run, policy, depth, layers, events) }
+
     first: Count = done + 1
     verdict = obstacles.judge(schedule, first)
 
@@ -69,20 +75,66 @@ pub fn forecast(policy: Policy, depth: Size, layers: [Layer], events: [Event]) -
 spec fn is_justified(
   run: Run,
   policy: Policy,
-  may_be_pausing: Bool,
   depth: Size,
+  layers: [Layer],
   events: [Event],
 ) -> Bool {
-  served = if may_be_pausing { retry_policy.exact_total(policy, 1) } else { 0 }
+  require depth < layers.size
+
   if run.verdict is :impossible(stop) {
     events.has(stop)
-      and stop.signal == 9
-      and stop.basis == :fixed
-      and not stop.is_unsure
-      and stop.depth < depth
-      and retry_policy.exact_total(policy, run.first) - served > stop.at.micros()
+      and encloses(stop, depth, layers)
+      and retry_policy.exact_total(policy, run.first) - served(policy, layers[depth])
+        > stop.latest().micros()
   } else {
     true
+  }
+}
+
+// By the same lemma, only the last of a run is named here. Times stop at the longest Duration.
+spec fn misses_no_stop(
+  run: Run,
+  policy: Policy,
+  depth: Size,
+  layers: [Layer],
+  events: [Event],
+) -> Bool {
+  require depth < layers.size
+
+  earliest =
+    min(retry_policy.exact_total(policy, run.last), 1 << 60) - served(policy, layers[depth])
+  run.verdict is :impossible(_) or every stop in events {
+    if is_unopposed(stop, depth, layers, events) { earliest <= stop.latest().micros() }
+  }
+}
+
+spec fn served(policy: Policy, layer: Layer) -> Int {
+  if layer.may_be_pausing { retry_policy.exact_total(policy, 1) } else { 0 }
+}
+
+// It's a fixed KILL from an outer wrapper, which reaches this one and isn't unsure or overdue.
+spec fn encloses(stop: Event, depth: Size, layers: [Layer]) -> Bool {
+  require depth < layers.size
+
+  stop.signal == 9
+    and stop.basis == :fixed
+    and not stop.is_unsure
+    and stop.depth < depth
+    and stop.latest() >= 0s
+    and timeline.is_in_reach(stop, depth, layers)
+}
+
+spec fn is_unopposed(stop: Event, depth: Size, layers: [Layer], events: [Event]) -> Bool {
+  require depth < layers.size
+
+  encloses(stop, depth, layers)
+    and every event in events { not timeline.is_threat(event, stop, depth, layers) }
+}
+
+// The runs go from retry 1 to this one, with no gap or overlap.
+spec fn counts_up_to(runs: [Run], last: Int) -> Bool {
+  (runs.last()?.last else 0) == last and every index, run in runs {
+    run.first <= run.last and run.first == if index == 0 { 1 } else { runs[index - 1].last + 1 }
   }
 }
 
@@ -95,6 +147,9 @@ pub fn most_used(policy: Policy, depth: Size, layers: [Layer]) -> Count {
 
 // Returns the last number that passes, given that `from` does, and that none does after one fails.
 fn last_where(from: Count, to: Count, passes: fn(Count) -> Bool) -> Count {
+  claim from <= result <= max(from, to)
+  claim result == from or passes(result)
+
   var low = from, high = to
   while low < high {
     middle = low + (high - low + 1) / 2
@@ -145,11 +200,13 @@ fn Obstacles.find(depth: Size, layers: [Layer], events: [Event]) -> Obstacles {
   require depth < layers.size
 
   claim if result.certain is some(stop) {
-    events.has(stop) and is_certain_stop(stop, depth, layers, events)
+    events.has(stop)
+      and is_certain_stop(stop, depth, layers, events)
+      and encloses(stop, depth, layers)
   }
 
   claim every stop in events {
-    if is_certain_stop(stop, depth, layers, events) {
+    if is_certain_stop(stop, depth, layers, events) or is_unopposed(stop, depth, layers, events) {
       result.certain is some(found) and found.latest() <= stop.latest()
     }
   }

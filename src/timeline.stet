@@ -96,6 +96,10 @@ pub fn Event.victim(self, layers: [Layer]) -> Size? {
 pub fn Event.may_be_called_off(self, target: Size, layers: [Layer], events: [Event]) -> Bool {
   require target < layers.size
 
+  claim if result {
+    any event in events { is_threat(event, self, target, layers) }
+  }
+
   @basis == :fixed and @may_lose_wrapper(target, layers, events) and not events.any(event => {
     event.may_precede(self)
       and event.basis == :fixed
@@ -107,10 +111,27 @@ pub fn Event.may_be_called_off(self, target: Size, layers: [Layer], events: [Eve
   })
 }
 
+// Only an event that may come before `stop` can call it off. It has to be unsure, or to spare
+// `target` and end the stop's wrapper or a process between the two.
+pub spec fn is_threat(event: Event, stop: Event, target: Size, layers: [Layer]) -> Bool {
+  require target < layers.size
+
+  event.at < stop.latest()
+    and event.depth < target
+    and (event.is_unsure
+      or (not is_lethal(event, target, layers) and any depth in stop.depth..target {
+        (event.depth < depth or event.basis == :estimate) and is_lethal(event, depth, layers)
+      }))
+}
+
 // An earlier event that spares `target` can end this event's wrapper, or a process between the
 // two. Any process may exit with its child, even a retry wrapper, if that was its last attempt.
 fn Event.may_lose_wrapper(self, target: Size, layers: [Layer], events: [Event]) -> Bool {
   require target < layers.size
+
+  claim if result {
+    any event in events { is_threat(event, self, target, layers) }
+  }
 
   // If an inner wrapper may send the same warning first, that's the one that may be passed on.
   is_raced = events.any(
@@ -121,11 +142,23 @@ fn Event.may_lose_wrapper(self, target: Size, layers: [Layer], events: [Event]) 
   )
   var earlier = events.filter(event => event.may_precede(self, is_raced))
 
+  prove every event in earlier { events.has(event) and event.at < @latest() }
+
   // In place of an unsure event, its wrapper may send its usual signal.
   earlier += earlier
     .filter(event => event.is_unsure)
     .map(event => Event { ..event, signal: layers[event.depth].wrapper.signal })
+  prove every event in earlier {
+    event.at < @latest()
+      and (events.has(event) or any other in events {
+        other.is_unsure and other.at == event.at and other.depth == event.depth
+      })
+  }
+
   earlier.retain(event => event.depth < target and not event.ends(target, layers))
+  prove every event in earlier {
+    event.depth < target and not is_lethal(event, target, layers)
+  }
 
   // There are few signals among many events, so a process that survives them all is soon passed.
   var sent = List<Signal>()
@@ -152,6 +185,8 @@ fn Event.may_precede(self, other: Event, is_raced: Bool = false) -> Bool {
 
 fn Event.ends(self, target: Size, layers: [Layer]) -> Bool {
   require target < layers.size
+
+  claim result == ((@depth < target or @basis == :estimate) and is_lethal(self, target, layers))
 
   (@depth < target or @basis == :estimate)
     and @reaches(target, layers)
