@@ -53,8 +53,9 @@
 - If /proc puts an inner deadline before the outer warning, but the inner wrapper is counted from
   its fork and its timer may be late enough to reverse them, the early KILL is put at the warning.
 - A cleanup period is shown as cut "if a timer was set late" if it's whole by the start times, but
-  cut if each wrapper that acts as GNU timeout, and is noted as older than its child, set its timer
-  that late. The period may be another wrapper's.
+  cut if some of the wrappers that act as GNU timeout, and are noted as older than their children,
+  set their timers that late. The period may be another wrapper's. The fourth such wrapper and any
+  inside it are taken to be all late or all on time.
 - Under "if a warning is missed", a period may begin at any outer deadline whose signal its wrapper
   forwards, whether or not that would reach it, or at its own deadline.
 - An attempt's length, under "If attempts time out", includes the setup before its timeout.

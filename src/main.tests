@@ -961,3 +961,14 @@ test "a KILL isn't sure if a shell under its timeout may exit with its child" wi
     expect section(result, "Notes").starts_with("timeout (10) may never send its KILL")
   })
 }
+
+test "a period isn't shown as whole if it's cut when just one of two timers is late"
+    with scenarios {
+  // The period ends 5s before the KILL if both timers are counted alike, and 15s after if they
+  // aren't.
+  with_late_timers(("timeout -s KILL 100", 40s), ("timeout -k 10 65", 20s), result => {
+    expect section(result, "Cleanup").ends_with(
+      "10s      if a timer was set late, lost entirely to KILL from timeout (10), though the job may outlive that as an orphan"
+    )
+  })
+}

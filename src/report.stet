@@ -15,14 +15,14 @@ pub type Report {
   layers: List<Layer>,  // The outermost comes first, and the job last.
   hidden_parent: Pid?,
   events: List<Event>,
+  periods: List<Period>,
 }
-  claim timeline.is_in_order(@events)
 
 pub fn Report.new(take layers: List<Layer>, hidden_parent: Pid?) -> Report {
   require not layers.is_empty()
 
   events = timeline.build(layers)
-  Report { layers, hidden_parent, events }
+  Report { layers, hidden_parent, periods: cleanup.periods(events), events }
 }
 
 fn Report.job_depth(self) -> Size { @layers.size - 1 }
@@ -144,7 +144,7 @@ fn span(length: Duration, from: [Event]) -> Text {
 
 fn Report.cleanup_periods(self) -> Text {
   late = @with_late_timers()
-  rows = cleanup.periods(@events).map(period => row([
+  rows = @periods.map(period => row([
     @describe(period.warning),
     span(period.end - period.warning.at, [period.warning]),
     @outcome(period, late),
@@ -152,34 +152,55 @@ fn Report.cleanup_periods(self) -> Text {
   table_section("Cleanup periods", ["After", "Allowed", "Outcome"], rows)
 }
 
-// Returns the report as it would be if each wrapper that acts as GNU timeout does, and is counted
-// from a fork that's notably older than its child, had set its timer that late.
-fn Report.with_late_timers(self) -> Report {
-  var layers = @layers
-  for depth, edit layer in layers {
+// Each mix of this many late timers gets a timeline. Any more are taken to go with the last.
+const timers_told_apart = 4
+
+// A wrapper that acts as GNU timeout does, and is counted from a fork that's notably older than its
+// child, may have set its timer that late. Returns the report as it would be if some of them had.
+fn Report.with_late_timers(self) -> List<Report> {
+  var waits = List<(Size, Length)>()
+  for depth, layer in @layers {
     wait = timeline.wait_for_child(@layers, depth)
-    if layer.wrapper.acts_as_gnu_timeout and wait >= notable_wait { layer.age -= wait }
+    if layer.wrapper.acts_as_gnu_timeout and wait >= notable_wait { waits.push((depth, wait)) }
   }
 
-  Report(layers, @hidden_parent)
+  var reports = List<Report>()
+  for mix in reverse 1..(1 << min(waits.size, timers_told_apart)) {
+    var layers = @layers
+    for index, (depth, wait) in waits {
+      if ((mix >> min(index, timers_told_apart - 1)) & 1) == 1 { layers[depth].age -= wait }
+    }
+
+    reports.push(Report(layers, @hidden_parent))
+  }
+
+  reports
 }
 
-fn Report.outcome(self, period: Period, late: Report) -> Text {
+fn Report.outcome(self, period: Period, late: [Report]) -> Text {
   if @cuts(period) is some(text) { return text }
 
-  source = (period.warning.depth, period.warning.basis)
-  moved = cleanup.periods(late.events)
-    .first_where(each => (each.warning.depth, each.warning.basis) == source)
-  if moved is some(found) and late.cuts(found) is some(text) {
-    return "if a timer was set late, {text}"
+  moved = late.map(report => report.period_like(period))
+  for index, report in late {
+    if moved[index] is some(found) and report.cuts(found) is some(text) {
+      return "if a timer was set late, {text}"
+    }
   }
 
   if @cut_if_missed(period) is some(text) { return "if a warning is missed, {text}" }
-  if moved is some(found) and late.cut_if_missed(found) is some(text) {
-    return "if a timer was set late and a warning is missed, {text}"
+  for index, report in late {
+    if moved[index] is some(found) and report.cut_if_missed(found) is some(text) {
+      return "if a timer was set late and a warning is missed, {text}"
+    }
   }
 
   "not cut short"
+}
+
+// Returns the period here that has the same source as one from another report.
+fn Report.period_like(self, other: Period) -> Period? {
+  source = (other.warning.depth, other.warning.basis)
+  @periods.first_where(each => (each.warning.depth, each.warning.basis) == source)
 }
 
 fn Report.cut_if_missed(self, period: Period) -> Text? {

@@ -31,7 +31,7 @@ table Beginning  | has_extra: Bool {
 
 fn Timeout.beginning(self, beginning: Beginning) -> Timeout {
   alone = Timeout { ..self, shell: none }
-  gnu = Timeout { ..alone, is_described: false, misses_tie: false }
+  gnu = Timeout { ..alone, is_described: false, is_timed_from_fork: false, misses_tie: false }
   handled = Timeout { ..gnu, signal: if @signal is :int | :usr1 { :int } else { :term } }
   match beginning {
     :at_once => Timeout { ..gnu, setup: 0 }
@@ -149,7 +149,7 @@ test "a cleanup period that nested timeouts shorten is shown as cut" (
       grace = timeout.kill_after else continue
       if not (from <= killed_at < from + grace) { continue }
 
-      period = cleanup.periods(trial.report.events).first_where(each => each.warning.depth == depth)
+      period = trial.report.periods.first_where(each => each.warning.depth == depth)
       if period is some(shown) {
         expect trial.report.outcome(shown, late) != "not cut short"
       } else {

@@ -57,6 +57,7 @@ pub data Timeout {
   setup: Setup = 0,  // How long it was a shell for, before it made its child and set its timer.
   is_described: Bool = false,  // It has another name, and is counted from its fork.
   misses_tie: Bool = false,  // A signal in the second that its setup ends in is too soon for it.
+  is_timed_from_fork: Bool = false,  // If it's described, it set its timer before its setup.
   shell: Shell? = none,  // It's between this timeout and the next wrapper.
 }
 
@@ -243,7 +244,9 @@ pub fn Chain.layers(self, now: Int) -> List<Layer> {
 
     var caught = process.plain.traps.mask
     if process.timeout is some(timeout) {
-      command = timeout.command(process.alarms[0] - process.ready_at)
+      is_early = timeout.is_described and timeout.is_timed_from_fork
+      set_at = if is_early { process.forked_at } else { process.ready_at }
+      command = timeout.command(process.alarms[0] - set_at)
       caught = timeout.handled().sum(signal => u64(1) << (signal - 1))
     }
 
