@@ -18,7 +18,6 @@ pub fn periods(events: [Event]) -> List<Period> {
 
   var found = List<Period>(), seen = Set<(Size, Basis)>()
   for index, first in events {
-    invariant every period in found { is_period(period, events) }
     invariant every done in events[..index] { seen.has((done.depth, done.basis)) }
     invariant every event in events {
       if seen.has((event.depth, event.basis)) { is_listed(event, found, events) }

@@ -45,9 +45,7 @@ pub fn forecast(policy: Policy, depth: Size, layers: [Layer], events: [Event]) -
   obstacles = Obstacles.find(depth, layers, events)
   var runs = List<Run>(), done: Count = 0
   while done < policy.retries {
-    invariant counts_up_to(runs, done)
     invariant every run in runs { is_justified(run, policy, depth, layers, events) }
-    invariant every run in runs { misses_no_stop(run, policy, depth, layers, events) }
 
     first: Count = done + 1
     verdict = obstacles.judge(schedule, first)

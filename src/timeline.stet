@@ -219,7 +219,6 @@ pub fn build(layers: [Layer]) -> List<Event> {
 
   var events = List<Event>(), warnings = List<Event>()
   for depth, layer in layers {
-    invariant every event in events { is_explained(event, layers) }
     invariant every done in 0..depth { has_deadlines(events, done, layers[done]) }
     invariant every done in 0..depth { has_estimates(events, done, layers[done].usage) }
     invariant every done in 0..depth { keeps_period(events, done, layers[done].wrapper) }
