@@ -1,0 +1,223 @@
+// The terms that the claims on `build` and its helpers use.
+part of timeline
+
+pub spec fn is_in_order(events: [Event]) -> Bool {
+  every later in 0..events.size {
+    every earlier in 0..later { events[earlier].at <= events[later].at }
+  }
+}
+
+// A wrapper's deadline is there unless it has sent KILL by then, and its KILL is never later than
+// its own clock says.
+spec fn has_deadlines(events: [Event], depth: Int, layer: Layer) -> Bool {
+  wrapper = layer.wrapper
+  (if wrapper.kill_at is some(kill_at) { has_kill_by(events, depth, kill_at - layer.clock()) })
+    and if wrapper.timeout is some(timeout) {
+      (has_kill_by(events, depth, timeout - layer.clock()) or any event in events {
+        event.depth == depth and event.basis == :fixed and is_deadline(event, layer)
+      })
+        and if wrapper.kill_after is some(grace) {
+          has_kill_by(events, depth, timeout - layer.clock() + grace)
+        }
+    }
+}
+
+// A wrapper's KILL, with what it cuts off, is its whole cleanup period after its first warning.
+pub spec fn keeps_period(events: [Event], depth: Int, wrapper: Wrapper) -> Bool {
+  if wrapper.timeout is not none
+      and wrapper.signal != 9
+      and wrapper.kill_at is none
+      and wrapper.kill_after is some(grace) {
+    any first in events {
+      first.depth == depth and first.basis == :fixed and begins_period(first, grace, events)
+    }
+  }
+}
+
+pub spec fn begins_period(first: Event, grace: Length, events: [Event]) -> Bool {
+  every event in events {
+    if event.depth == first.depth and event.basis == :fixed {
+      first.at <= event.at
+        and if event.signal == 9 { event.at + event.cuts_off == first.at + grace }
+    }
+  }
+}
+
+spec fn answers_warnings(events: [Event], depth: Size, layers: [Layer]) -> Bool {
+  require depth < layers.size
+
+  every warning in events {
+    if must_pass_on(warning, depth, layers) {
+      is_answered(warning.at, events, depth, layers[depth])
+    }
+  }
+}
+
+// This leaves out a warning that its own timeout may ignore, having sent one before the start of
+// the wrapper at `depth`. No wrapper really starts after the job.
+spec fn must_pass_on(warning: Event, depth: Size, layers: [Layer]) -> Bool {
+  require depth < layers.size
+
+  start = -layers[depth].clock()
+  warning.basis == :fixed
+    and warning.depth < depth
+    and layers[depth].wrapper.forwards(warning.signal)
+    and is_in_reach(warning, depth, layers)
+    and start <= warning.at
+    and start <= -layers[layers.size - 1].age
+    and not (warning.is_passed_on
+      and layers[warning.depth].deadline() is some(sent)
+      and sent < start)
+}
+
+// The wrapper has passed on a warning by this time, and its KILL comes by the end of the countdown,
+// or by its own deadline if it's GNU timeout.
+spec fn is_answered(time: Duration, events: [Event], depth: Int, layer: Layer) -> Bool {
+  (any event in events {
+    event.depth == depth and event.is_passed_on and event.at <= time
+  })
+    and if layer.wrapper.kill_after is some(grace) {
+      has_kill_by(events, depth, time + grace)
+        and if layer.wrapper.acts_as_gnu_timeout
+            and layer.wrapper.timeout is some(timeout)
+            and time <= timeout - layer.clock() {
+              has_kill_by(events, depth, timeout - layer.clock())
+            }
+    }
+}
+
+// The warnings that are followed inward have this one, or an earlier one that stands for it.
+spec fn is_followed(warning: Event, sent: [Event], layers: [Layer]) -> Bool {
+  any other in sent { stands_for(other, warning, layers) }
+}
+
+spec fn stands_for(other: Event, warning: Event, layers: [Layer]) -> Bool {
+  warning.depth < layers.size
+    and other.depth == warning.depth
+    and other.signal == warning.signal
+    and other.at <= warning.at
+    and (other.at == warning.at
+      or other.at >= -layers[layers.size - 1].age
+      or (warning.is_passed_on and other.at == layers[warning.depth].deadline()))
+}
+
+spec fn has_kill_by(events: [Event], depth: Int, time: Duration) -> Bool {
+  any event in events {
+    event.depth == depth and event.basis == :fixed and event.signal == 9 and event.at <= time
+  }
+}
+
+spec fn has_estimates(events: [Event], depth: Int, usage: Usage) -> Bool {
+  (if usage.limits.hard is some(hard) and usage.time_until(hard) is some(at) {
+    has_estimate(events, depth, 9, at)
+  })
+    and if usage.limits.soft is some(soft)
+        and soft != usage.limits.hard
+        and usage.time_until(soft) is some(at) {
+          has_estimate(events, depth, 24, at)
+        }
+}
+
+spec fn has_estimate(events: [Event], depth: Int, signal: Int, at: Duration) -> Bool {
+  any event in events {
+    event.depth == depth and event.basis == :estimate and event.signal == signal and event.at == at
+  }
+}
+
+// An estimate comes from its own process's limit and use alone, and a fixed deadline from a
+// wrapper.
+spec fn is_explained(event: Event, layers: [Layer]) -> Bool {
+  event.depth < layers.size and match event.basis {
+    :fixed => is_set_by(event, layers)
+    :estimate => is_reached_by(event, layers[event.depth].usage)
+  }
+}
+
+// A wrapper sends its own signal, passes on another's, or sends KILL for one of those or at
+// `kill_at`.
+spec fn is_set_by(event: Event, layers: [Layer]) -> Bool {
+  require event.depth < layers.size
+
+  layer = layers[event.depth]
+  if event.is_passed_on { return is_forwarded(event, layers) }
+
+  is_on_own_clock(event, layer)
+    or (event.signal == 9 and any warning: Event {
+      warning.depth == event.depth
+        and is_forwarded(warning, layers)
+        and brings_on(warning, event, layer)
+    })
+}
+
+spec fn is_on_own_clock(event: Event, layer: Layer) -> Bool {
+  wrapper = layer.wrapper
+  is_deadline(event, layer)
+    or (event.signal == 9
+      and wrapper.kill_at is some(kill_at)
+      and event.at == kill_at - layer.clock())
+    or (event.signal == 9
+      and wrapper.timeout is some(timeout)
+      and wrapper.kill_after is some(grace)
+      and event.at == timeout - layer.clock() + grace)
+}
+
+spec fn is_deadline(event: Event, layer: Layer) -> Bool {
+  layer.wrapper.timeout is some(timeout)
+    and event.at == timeout - layer.clock()
+    and event.signal == layer.wrapper.signal
+}
+
+// A warning that's passed on began as an outer wrapper's deadline. It comes at that time, or else
+// at the start of a wrapper on the way, if it may have been sent that late.
+spec fn is_forwarded(event: Event, layers: [Layer]) -> Bool {
+  event.depth < layers.size
+    and layers[event.depth].wrapper.forwards(event.signal)
+    and any origin in 0..event.depth { began_at(event, origin, layers) }
+}
+
+spec fn began_at(event: Event, origin: Int, layers: [Layer]) -> Bool {
+  require 0 <= origin <= event.depth < layers.size
+
+  outer = layers[origin]
+  outer.wrapper.signal == event.signal
+    and outer.wrapper.timeout is some(timeout)
+    and (event.at == timeout - outer.clock()
+      or (event.at > timeout - outer.clock()
+        and any late in origin + 1..event.depth + 1 { event.at == -layers[late].clock() }))
+}
+
+// After a warning, KILL comes at the end of the countdown. GNU timeout also sends it at a deadline
+// within the countdown, or with the warning if that may come just before a late timer.
+spec fn brings_on(warning: Event, kill: Event, layer: Layer) -> Bool {
+  layer.wrapper.kill_after is some(grace)
+    and (kill.at == warning.at + grace
+      or (layer.wrapper.acts_as_gnu_timeout
+        and layer.wrapper.timeout is some(timeout)
+        and ((kill.at == timeout - layer.clock() and warning.at <= kill.at < warning.at + grace)
+          or (kill.is_unsure and kill.at == warning.at > timeout - layer.clock()))))
+}
+
+// A warning that a wrapper may send, whether or not it's on the timeline.
+spec fn is_sent(warning: Event, layers: [Layer]) -> Bool {
+  warning.depth < layers.size
+    and warning.basis == :fixed
+    and warning.signal != 9
+    and warning.cuts_off == 0s
+    and if warning.is_passed_on {
+      is_forwarded(warning, layers)
+    } else {
+      is_deadline(warning, layers[warning.depth])
+    }
+}
+
+// What a wrapper can pass on.
+spec fn is_for(warning: Event, depth: Size, layers: [Layer]) -> Bool {
+  is_sent(warning, layers)
+    and warning.depth < depth < layers.size
+    and layers[depth].wrapper.forwards(warning.signal)
+}
+
+spec fn is_reached_by(event: Event, usage: Usage) -> Bool {
+  limit = if event.signal == 9 { usage.limits.hard } else { usage.limits.soft }
+  limit is some(allowed) and usage.time_until(allowed) == event.at
+}
