@@ -62,8 +62,8 @@
 - A retry that could start exactly at a forced stop isn't impossible.
 - A forced stop only makes a retry doubtful if it's overdue, if it's the retry wrapper's own, if its
   wrapper is suspended, or if a deadline or a processor limit that may come first ends that wrapper
-  or a process between them, and spares the retry wrapper. Any process may exit with its child. A KILL that a
-  passed-on warning brings is doubtful too, if that warning may be called off in this way.
+  or a process between them, and spares the retry wrapper. Any process may exit with its child. A
+  KILL that a passed-on warning brings is doubtful too, if that warning may be called off this way.
 - A timeout with `-s KILL` sends KILL at its deadline in either order, so an unsure order doesn't
   stop it from making a retry impossible.
 - A doubtful retry's verdict names the first event before it. If that one misses the retry wrapper,

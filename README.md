@@ -151,29 +151,59 @@ The tool can't see a deadline that isn't in an ancestor's arguments, description
 one from a config file, an environment variable, a sibling watchdog, systemd or a cgroup.
 
 ## What's proved, and what's tested
-These are proved, given the wrappers' settings and the processes' ages, limits and use:
-- A retry is called impossible only if the pauses before it end after a fixed forced stop from an
-  outer wrapper, and so never because of an estimate, or of a KILL that's marked unsure. Marking
-  those, and finding all such retries, are only tested.
+These are proved, given the wrappers' settings and the processes' ages, groups, handlers, limits and
+use. The proofs are about the timeline. That real wrappers then follow it is only tested.
+
+**The timeline**
+- It's in order of time. It has each wrapper's deadline, unless that wrapper has sent KILL by then,
+  and any KILL no later than the wrapper's own clock says. It has each processor limit that the
+  measured rate will reach.
+- Nothing else is on it but an outer wrapper's warning that's passed on, or a KILL that such a
+  warning brings on.
+- If a warning on it reaches a wrapper that has started and forwards that signal, the wrapper has
+  passed one on by then. Any KILL comes by the end of its countdown, or by its own deadline if it's
+  GNU timeout. This leaves out a warning passed on by a wrapper whose own deadline came before the
+  inner one started. That case, which signals are forwarded, and a wrapper's later warnings are only
+  tested.
 - A wrapper's own start is its child's start if its description says so, outside the two cases under
   [When a wrapper's clock starts](#when-a-wrappers-clock-starts), and otherwise its fork. Telling
   which process is process 1 of a namespace is only tested, on a made-up /proc.
-- A wrapper's deadlines are counted from its own start. For one that forwards warnings, as GNU
-  timeout does, it's only proved that it has those deadlines unless an outer warning may come first.
-- A wrapper keeps its own deadline unless it has sent KILL by then. If GNU timeout with `-k` passes
-  on a warning by its deadline, it has a KILL at that deadline or at the end of the `-k` period,
-  whichever is first. Finding that warning, and gathering the wrappers' deadlines into the timeline,
-  are only tested.
-- Each estimate comes from one process's own limit, use and rate, and another process's limit is
-  never taken for the end of the job.
-- The time left is never more than a forced stop on the timeline allows, if that's from a wrapper or
-  the job's own hard limit. Ending sooner at a warning is only tested.
-- If an outer wrapper's forced stop comes before a cleanup period's end, the period is found to be
-  cut. A wrapper's period is also found to be cut by its own or an inner wrapper's forced stop
-  within it. Listing the periods, with their lengths, is only tested.
+- Each estimate comes from one process's own limit, use and rate.
 
-Reading /proc, descriptions and command lines, measuring rates, following signals through process
-groups, and the report's wording are only tested. The tests use a made-up /proc, plain models of
-retries and of nested GNU timeouts, and real wrappers whose outcome is compared with the forecast.
-The limits in package.stet, which keep the tool to reading, are checked at build time and at run
-time.
+**The time left**
+- It's never more than a forced stop on the timeline allows, if that's from a wrapper or the job's
+  own hard limit, nor more than any wrapper's own settings give it until KILL.
+- It doesn't run past a coming warning on the timeline that reaches the job, unless the job handles
+  that signal or survives it by default.
+- It only ends at a signal that ends the job, or that misses the job and ends a process above it,
+  and never at another process's limit. That it ends at every such warning that misses the job is
+  only tested.
+
+**Cleanup periods**
+- Every wrapper or processor limit whose KILL on the timeline was to come after its first warning
+  has its period listed. For a wrapper with a `timeout`, a `kill_after` and no `kill_at`, whose own
+  signal isn't KILL, the period's length is that `kill_after`.
+- If an outer wrapper's forced stop comes before a period's end, the period is found to be cut. A
+  wrapper's period is also found to be cut by its own or an inner wrapper's forced stop within it.
+  Cuts by a processor limit, by a late timer or after a missed warning are only tested.
+
+**Retries**
+- Every retry that may be left gets one verdict.
+- A retry is called impossible only if the pauses before it end after a fixed forced stop from an
+  outer wrapper, which reaches the retry wrapper. So it's never because of an estimate, or of a KILL
+  that's marked unsure.
+- Every retry that's later than such a stop could come is called impossible, unless the stop is
+  overdue or may be called off. That takes an event from outside the retry wrapper that may come
+  first, and is unsure, or spares the retry wrapper and ends the stop's or a process between them.
+- Marking an event as unsure, working out how late it could be, and noticing every way that a stop
+  may be called off are only tested.
+
+Reading /proc, descriptions and command lines, measuring rates, and all of the report's wording,
+including its "about" for an estimate, are only tested. The tests use a made-up /proc, real wrappers
+whose outcome is compared with the forecast, and plain models of retries and of nested timeouts. The
+second model has up to four GNU timeouts with setups and late timers, shells between them, processes
+that a warning ends, and processor limits. It has no other kind of wrapper, no timeout inside the
+retry wrapper, and no ALRM, which have only examples.
+
+The limits in package.stet keep the tool to reading, and are checked at build time and at run time.
+Code that could signal a process doesn't build.
