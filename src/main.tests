@@ -14,9 +14,11 @@ data FakeProcess {
   used: Duration = 0s,
   limits: Text = "unlimited unlimited",
   is_init: Bool = false,  // It's process 1 of a PID namespace inside the tool's.
+  timer_count: Size = 0,
 }
 
 const uptime = 24h
+const timer_entry = "ID: 0\nsignal: 14/0000000000000000\nnotify: signal/pid.10\nClockID: 0\n"
 
 // Simulated file calls take time, so this pins the clock, to keep the reports exact.
 fn deadlines(arguments: Str) -> CommandResult {
@@ -33,6 +35,7 @@ fn FakeProcess.install(self) {
   )
   write_file("/proc/{@pid}/limits", "Max cpu time {@limits} seconds\n")
   write_file("/proc/{@pid}/cmdline", @command.replace(" ", "\0") + "\0")
+  write_file("/proc/{@pid}/timers", timer_entry.repeat(@timer_count))
   inner_pid = if @is_init { "\t1" } else { "" }
   write_file(
     "/proc/{@pid}/status",
@@ -970,5 +973,16 @@ test "a period isn't shown as whole if it's cut when just one of two timers is l
     expect section(result, "Cleanup").ends_with(
       "10s      if a timer was set late, lost entirely to KILL from timeout (10), though the job may outlive that as an orphan"
     )
+  })
+}
+
+test "a report is incomplete if something else has begun a timeout's countdown" with scenarios {
+  var chain = nested([(each("timeout -k 30 10m x", "timeout -k 30 0 x"), 1m), ("report", 1m)])
+  chain[0].timer_count = 2
+  with_processes(chain, () => {
+    result = deadlines("20")
+    expect result.exit_code == 1
+    expect section(result, "Incomplete")
+      == "timeout (10) has already been warned by something else, and may send KILL at any time in the next 30s"
   })
 }

@@ -1,6 +1,6 @@
 #!/bin/sh
 # Checks forecasts against real timeouts that miss a warning, as when a shell becomes one after some
-# setup.
+# setup, or that get one from elsewhere.
 set -eu
 . "$(dirname "$0")/helpers.sh"
 
@@ -28,3 +28,25 @@ expect ' 8s +if a warning is missed, at worst cut to [34][0-9.]*s by KILL from t
 wait_for "$job"
 awk "BEGIN { lived = $(now) - $started; exit !(11 < lived && lived < 13) }" ||
   fail "the job wasn't killed after 12s"
+
+expect_warned() {
+  code=0
+  "$PROGRAM" "$job" > out || code=$?
+  stop
+  [ "$code" = 1 ] || fail "exit code $code"
+  expect 'has already been warned'
+}
+
+if [ -e /proc/self/timers ]; then
+  echo "a countdown that an outer timeout began is pointed out, after that timeout has exited"
+  start timeout 2 sh -c 'timeout --foreground -k 60 100 ./job; :'
+  sleep 3
+  expect_warned
+
+  echo "so is one that a person began"
+  start timeout -k 60 100 ./job
+  inspect
+  kill "$(sed -n 's/^PPid:.//p' "/proc/$job/status")"
+  sleep 1
+  expect_warned
+fi
