@@ -14,6 +14,7 @@ pub data Reading {
   handling: Handling = Handling {},
   usage: Usage = Usage {},
   is_init: Bool = false,  // It's process 1 of its PID namespace, and so adopts the orphans there.
+  timer_count: Size = 0,  // Its POSIX timers, including any that have gone off.
 }
 
 // The outermost ancestor comes first, and the job last.

@@ -1,6 +1,6 @@
 // These tests compare the report with what nested timeouts go on to do, as timeout_model has it.
 import ./processor { Usage }
-import ./timeout_model { Chain, Plain, Script, Seconds, Shell, Timeout }
+import ./timeout_model { Chain, Plain, Script, Seconds, Shell, Stray, Timeout }
 
 // The report is made `wait` seconds after the job's start, or just as the first process ends.
 data Case {
@@ -132,6 +132,26 @@ test "nested timeouts never end the job sooner than the time left" (
   for trial in trials(cases, Beginning.all, is_outer_first) {
     killed_at = trial.chain.job().ended_at else continue
     expect trial.time_left() is some(left) and left <= 1s * (killed_at - trial.now)
+  }
+}
+
+test "a report is only incomplete if a warning came from outside, and is right otherwise" (
+  cases: List<Case>,
+) {
+  for undisturbed in trials(cases, Beginning.all) {
+    expect undisturbed.report.gaps().is_empty()
+
+    now = undisturbed.now
+    for depth in 0..undisturbed.chain.retry_depth() {
+      script = Script { ..undisturbed.chain.script, stray: Stray { at: now, depth } }
+      chain = timeout_model.play(script, is_outer_first: true)
+      killed_at = chain.job().ended_at else continue
+      if chain.first_end() is some(end) and end <= now { continue }
+
+      trial = Trial { chain, now, report: Report(chain.layers(now), none) }
+      expect not trial.report.gaps().is_empty()
+        or (trial.time_left() is some(left) and left <= 1s * (killed_at - now))
+    }
   }
 }
 

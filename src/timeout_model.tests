@@ -81,7 +81,15 @@ pub data Process {
   dropped: List<(Int, Signal)> = [],  // Those that it received and ignored.
 }
 
-pub data Script { timeouts: List<Timeout>, retry: Plain = Plain {}, job: Plain = Plain {} }
+// A TERM from outside the chain, which comes after everything else in its second.
+pub data Stray { at: Int, depth: Size }
+
+pub data Script {
+  timeouts: List<Timeout>,
+  retry: Plain = Plain {},
+  job: Plain = Plain {},
+  stray: Stray? = none,
+}
 
 pub fn Script.without_limits(self) -> Script {
   var script = self
@@ -128,6 +136,10 @@ pub fn play(script: Script, is_outer_first: Bool) -> Chain {
   for now in chain.processes[0].ready_at..=16 {
     for turn in 0..count {
       chain.tick(if is_outer_first { turn } else { count - 1 - turn }, now)
+    }
+
+    if script.stray is some(stray) and stray.at == now and chain.deliver(stray.depth, 15, now) {
+      chain.end(stray.depth, now)
     }
   }
 
@@ -242,12 +254,13 @@ pub fn Chain.layers(self, now: Int) -> List<Layer> {
       "job"
     }
 
-    var caught = process.plain.traps.mask
+    var caught = process.plain.traps.mask, timer_count: Size = 0
     if process.timeout is some(timeout) {
       is_early = timeout.is_described and timeout.is_timed_from_fork
       set_at = if is_early { process.forked_at } else { process.ready_at }
       command = timeout.command(process.alarms[0] - set_at)
       caught = timeout.handled().sum(signal => u64(1) << (signal - 1))
+      timer_count = if process.counting_from is some(from) and from <= now { 2 } else { 1 }
     }
 
     readings.push(Reading {
@@ -265,6 +278,7 @@ pub fn Chain.layers(self, now: Int) -> List<Layer> {
       arguments: command.words().map(word => "{word}"),
       handling: Handling { caught },
       usage: process.usage(now),
+      timer_count,
     })
   }
 
