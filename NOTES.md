@@ -73,8 +73,10 @@
 - The first five retries get a row each. Later ones are grouped by verdict, with the first's times.
 - A wrapper with a `delay` and no count, or with 0 `attempts`, retries without limit.
 - A report is incomplete if an ancestor is hidden, a wrapper's arguments don't fit its description,
-  PID is itself a wrapper, or an outer ALRM may bring on a KILL. A chain that ends at the edge of a
-  PID namespace only gets a note.
+  PID is itself a wrapper, an outer ALRM may bring on a KILL, or the timeline doesn't account for
+  a GNU timeout's countdown. A chain that ends at the edge of a PID namespace only gets a note.
+- A countdown is accounted for by a past warning that the timeout passed on, or by its own deadline
+  if that has surely come. Something else may have warned it sooner, which /proc doesn't show.
 - If several files of descriptions are missing or bad, the error names the first of them.
 - A script is matched by its own name under a shell, Python, Perl, Ruby, Node or PHP. Its subshells
   aren't counted as more wrappers.

@@ -103,6 +103,11 @@ would end a process, such as a TERM for a job that only catches INT.
 GNU `timeout` takes an outer ALRM for its own timer. The timeline doesn't follow that, so the report
 is marked incomplete if it could bring on a KILL.
 
+A warning can also come from a person, or from a wrapper that has since exited. /proc/PID/timers shows
+that a GNU `timeout` has begun its `-k` period, but not when, so the report is marked incomplete
+unless the timeline accounts for that. The tool can't see such a warning to any other wrapper, or on
+a kernel without that file.
+
 ## Describing wrappers
 GNU `timeout` is [built in](src/built_in_wrappers.json), and limits from `ulimit -t` or `prlimit`
 need no description. Describe other wrappers in a JSON list, in as many files as you like. They're

@@ -110,6 +110,8 @@ fn read_process(pid: Pid) -> Reading? {
       used: stat.used,
     },
     is_init: (proc_files.parse_own_pid(status) else pid) == 1,
+    // Some kernels are built without this file.
+    timer_count: read_file(pid, "timers").map(timers => proc_files.count_timers(timers)) else 0,
   }
 }
 

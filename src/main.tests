@@ -983,6 +983,13 @@ test "a report is incomplete if something else has begun a timeout's countdown" 
     result = deadlines("20")
     expect result.exit_code == 1
     expect section(result, "Incomplete")
-      == "timeout (10) has already been warned by something else, and may send KILL at any time in the next 30s"
+      == "timeout (10) began its countdown at an unknown time, and may send KILL at any time in the next 30s"
   })
+}
+
+test "a deadline that only seems past doesn't account for a countdown" with scenarios {
+  (is_init, exit_code) = each((true, 1), (false, 0))
+  var chain = nested([("timeout -k 30 10 x", 20s), ("report", if is_init { 5s } else { 20s })])
+  chain[0] = FakeProcess { ..chain[0], is_init, timer_count: 2 }
+  with_processes(chain, () => { expect deadlines("20").exit_code == exit_code })
 }

@@ -70,6 +70,10 @@ pub fn parse_own_pid(status: [u8]) -> Pid? {
   Pid.of(try (try (try line_after(status, "NSpid:")).words().last()).to_int())
 }
 
+pub fn count_timers(contents: [u8]) -> Size {
+  contents.split('\n').list().count(line => line.starts_with("ID:"))
+}
+
 pub fn parse_limits(contents: [u8]) -> Limits? {
   [soft, hard, _unit] = (try line_after(contents, "Max cpu time")).words().list() else return none
   Limits {

@@ -41,6 +41,13 @@ pub fn Report.gaps(self) -> List<Text> {
     gaps.push("{label(layer)} takes {@describe(alarm)} for its own timer, and may send KILL sooner")
   }
 
+  for depth, layer in @layers {
+    grace = timeline.stray_countdown(@events, depth, layer) else continue
+    gaps.push(
+      "{label(layer)} began its countdown at an unknown time, and may send KILL at any time in the next {show(grace)}"
+    )
+  }
+
   if @job().is_wrapper() {
     gaps.push("{label(@job())} is itself a wrapper: give the ID of the process that it runs")
   }

@@ -135,12 +135,16 @@ test "nested timeouts never end the job sooner than the time left" (
   }
 }
 
-test "a report is only incomplete if a warning came from outside, and is right otherwise" (
+test "a report is complete if no warning came from outside, and no timer may be late" (
+  cases: List<Case>,
+) {
+  for trial in trials(cases, exact) { expect trial.report.gaps().is_empty() }
+}
+
+test "after a warning from outside, a report is incomplete or gives no more time than there is" (
   cases: List<Case>,
 ) {
   for undisturbed in trials(cases, Beginning.all) {
-    expect undisturbed.report.gaps().is_empty()
-
     now = undisturbed.now
     for depth in 0..undisturbed.chain.retry_depth() {
       script = Script { ..undisturbed.chain.script, stray: Stray { at: now, depth } }

@@ -459,6 +459,18 @@ pub fn stray_alarm(events: [Event], depth: Size, layers: [Layer]) -> Event? {
     .first_where(event => event.depth < depth and event.reaches(depth, layers))
 }
 
+// GNU timeout makes a second timer when its countdown begins. A person may have begun it, or a
+// wrapper that has since exited. Returns its whole length, if the timeline doesn't account for it.
+pub fn stray_countdown(events: [Event], depth: Size, layer: Layer) -> Length? {
+  if not layer.wrapper.acts_as_gnu_timeout or layer.timer_count < 2 { return none }
+
+  // If its own timer was set late and is still running, that may yet send an early KILL.
+  is_accounted_for = events
+    .filter(event => event.depth == depth and event.basis == :fixed and event.at <= 0s)
+    .any(event => event.is_passed_on or event.latest() <= proc_files.tick)
+  if is_accounted_for { none } else { layer.wrapper.kill_after }
+}
+
 fn deadlines(layer: Layer, depth: Size, leeway: Length, forwarded: Event?) -> List<Event> {
   require if forwarded is some(warning) {
     layer.wrapper.passes_on_warnings

@@ -17,6 +17,7 @@ pub data Layer {
   group: Size = 0,
   is_suspended: Bool = false,
   may_be_pausing: Bool = false,  // If it retries, it may be between attempts.
+  timer_count: Size = 0,
   handling: Handling = Handling {},
   usage: Usage = Usage {},
   wrapper: Wrapper = Wrapper {},
@@ -72,6 +73,7 @@ pub fn identify(chain: [Reading], now: Duration, described: [Description]) -> Li
       group: process.stat.group,
       is_suspended: process.stat.is_suspended,
       may_be_pausing: may_be_pausing(process, chain[depth + 1..]),
+      timer_count: process.timer_count,
       handling: process.handling,
       usage: process.usage,
     }

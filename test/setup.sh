@@ -34,7 +34,7 @@ expect_warned() {
   "$PROGRAM" "$job" > out || code=$?
   stop
   [ "$code" = 1 ] || fail "exit code $code"
-  expect 'has already been warned'
+  expect 'began its countdown at an unknown time'
 }
 
 if [ -e /proc/self/timers ]; then
