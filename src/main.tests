@@ -15,6 +15,8 @@ data FakeProcess {
   limits: Text = "unlimited unlimited",
   is_init: Bool = false,  // It's process 1 of a PID namespace inside the tool's.
   timer_count: Size = 0,
+  blocked: u64 = 0,
+  thread_of: Int? = none,  // It's another thread of this process.
 }
 
 const uptime = 24h
@@ -37,10 +39,10 @@ fn FakeProcess.install(self) {
   write_file("/proc/{@pid}/cmdline", @command.replace(" ", "\0") + "\0")
   write_file("/proc/{@pid}/timers", timer_entry.repeat(@timer_count))
   inner_pid = if @is_init { "\t1" } else { "" }
-  write_file(
-    "/proc/{@pid}/status",
-    "NSpid:\t{@pid}{inner_pid}\nSigBlk:\t{0.hex(16)}\nSigIgn:\t{0.hex(16)}\nSigCgt:\t{@caught.hex(16)}\n",
-  )
+  process = @thread_of else @pid
+  status = "Tgid:\t{process}\nNSpid:\t{@pid}{inner_pid}\nSigBlk:\t{@blocked.hex(16)}\nSigIgn:\t{0.hex(16)}\nSigCgt:\t{@caught.hex(16)}\n"
+  write_file("/proc/{@pid}/status", status)
+  write_file("/proc/{process}/task/{@pid}/status", status)
 }
 
 fn with_processes(processes: [FakeProcess], scene: fn()) {
@@ -992,4 +994,22 @@ test "a deadline that only seems past doesn't account for a countdown" with scen
   var chain = nested([("timeout -k 30 10 x", 20s), ("report", if is_init { 5s } else { 20s })])
   chain[0] = FakeProcess { ..chain[0], is_init, timer_count: 2 }
   with_processes(chain, () => { expect deadlines("20").exit_code == exit_code })
+}
+
+test "a thread's ID doesn't restart a timeout's clock" with scenarios {
+  chain = nested([("timeout -s KILL 60 x", 50s), ("report", 50s)])
+  with_processes(chain + [FakeProcess { ..chain[1], pid: 21, thread_of: 20, age: 5s }], () => {
+    expect section(deadlines("21"), "Job report (20)")
+      .ends_with("left:  10s, until KILL from timeout (10)")
+  })
+}
+
+test "a signal that only the main thread blocks still ends the job" with scenarios {
+  var chain = nested([("timeout 60 x", 50s), ("report", 50s)])
+  chain.push(FakeProcess { ..chain[1], pid: 21, thread_of: 20 })
+  chain[1].blocked = term_bit
+  with_processes(chain, () => {
+    expect section(deadlines("20"), "Job")
+      .ends_with("left:  10s, until TERM from timeout (10), which the job doesn't handle")
+  })
 }
