@@ -1013,3 +1013,29 @@ test "a signal that only the main thread blocks still ends the job" with scenari
       .ends_with("left:  10s, until TERM from timeout (10), which the job doesn't handle")
   })
 }
+
+data FakeThread { age: u8, blocks_term: Bool }
+
+test "a process gets one report, whichever of its threads is named" (
+  first: FakeThread,
+  others: List<FakeThread>,
+  named: u8,
+) with scenarios {
+  chain = nested([("timeout -k 30 10m x", 5m), ("report", 5m)])
+  threads = [FakeThread { ..first, age: 255 }] + others
+  with_processes(chain, () => {
+    // The kernel gives a signal to any thread that doesn't block it.
+    is_blocked = threads.all(thread => thread.blocks_term)
+    job = FakeProcess { ..chain[1], age: 255s, blocked: if is_blocked { term_bit } else { 0 } }
+    job.install()
+    alone = deadlines("20")
+    expect alone.stdout.contains("the job blocks it") == is_blocked
+
+    for index, thread in threads {
+      blocked = if thread.blocks_term { term_bit } else { 0 }
+      FakeProcess { ..job, pid: 20 + index, thread_of: 20, age: 1s * thread.age, blocked }.install()
+    }
+
+    expect deadlines("{20 + Int(named) % threads.size}") == alone
+  })
+}
