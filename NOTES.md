@@ -83,5 +83,6 @@
 - A process that used no processor time during the sample gets no estimate, unless it's already at
   its limit. An ancestor's processor limit is on the timeline, but doesn't shorten the time left.
 - A signal that the job catches, ignores or blocks at the moment of reading is taken not to end it.
+  It's only blocked if every thread blocks it.
 - An inner forced stop cuts an outer cleanup period short only if it falls inside that period.
 - Times are rounded down. Arguments aren't printed, except one that couldn't be read.

@@ -6,8 +6,8 @@ retries that can never happen. It only reads /proc and the descriptions that you
 
     deadlines [--wrappers FILE]... [--sample TIME] PID
 
-PID is the working process, inside all of its wrappers. If any process in the chain has a processor
-limit, the tool measures the rate of use for `--sample`, which is 1s by default.
+PID is the working process, inside all of its wrappers, or any of its threads. If any process in the
+chain has a processor limit, the tool measures the rate of use for `--sample`, which is 1s by default.
 
 It exits with 0 after a report, 1 after a report that's marked incomplete, 2 if there's no report,
 and 3 if the output was lost.

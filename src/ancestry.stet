@@ -39,7 +39,9 @@ ReadError is Shown {
 }
 
 // If any process has a processor limit, this reads the chain twice, `sample` apart, for the rates.
-pub fn read(job: Pid, sample: Duration) -> Ancestry {
+pub fn read(given: Pid, sample: Duration) -> Ancestry {
+  // /proc also answers for a thread's ID, with that thread's own start.
+  job = parse_file(given, "status", proc_files.parse_process_id) else given
   before = snapshot(job)
   if not before.chain.any(process => process.usage.limits.is_limited()) { return before }
 
@@ -100,11 +102,12 @@ fn read_process(pid: Pid) -> Reading? {
   if stat.has_exited { return none }
 
   status = try read_file(pid, "status")
+  handling = proc_files.parse_handling(status) else fail ReadError.malformed(pid, "status")
   Reading {
     pid,
     stat,
     arguments: proc_files.parse_arguments(try read_file(pid, "cmdline")),
-    handling: proc_files.parse_handling(status) else fail ReadError.malformed(pid, "status"),
+    handling: Handling { ..handling, blocked: try blocked_by_all(pid, handling.blocked) },
     usage: Usage {
       limits: try parse_file(pid, "limits", proc_files.parse_limits),
       used: stat.used,
@@ -115,6 +118,21 @@ fn read_process(pid: Pid) -> Reading? {
   }
 }
 
+// Each thread has its own mask, and a signal goes to any thread that doesn't block it.
+fn blocked_by_all(pid: Pid, by_main_thread: u64) -> u64? {
+  if by_main_thread == 0 { return 0 }
+
+  var blocked = by_main_thread
+  for thread in try unless_gone("/proc/{pid}/task", path => io.list_names(path)) {
+    status = unless_gone("/proc/{pid}/task/{thread}/status", path => io.read(path)) else continue
+    handling =
+      proc_files.parse_handling(status) else fail ReadError.malformed(pid, "task/{thread}/status")
+    blocked &= handling.blocked
+  }
+
+  blocked
+}
+
 fn read_stat(pid: Pid) -> Stat? { parse_file(pid, "stat", proc_files.parse_stat) }
 
 fn parse_file<T: Owned>(pid: Pid, name: Str, parse: fn([u8]) -> T?) -> T? {
@@ -122,9 +140,13 @@ fn parse_file<T: Owned>(pid: Pid, name: Str, parse: fn([u8]) -> T?) -> T? {
 }
 
 fn read_file(pid: Pid, name: Str) -> List<u8>? {
-  io.read("/proc/{pid}/{name}") catch e {
+  unless_gone("/proc/{pid}/{name}", path => io.read(path))
+}
+
+fn unless_gone<T: Owned>(path: Path, look: fn(Path) -> T fails io.Error) -> T? {
+  look(path) catch e {
     // If the process exits between the open and the read, the error is ESRCH and not ENOENT.
-    if e.reason is :missing | :denied or not io.exists("/proc/{pid}/{name}") { return none }
+    if e.reason is :missing | :denied or not io.exists(path) { return none }
     fail e
   }
 }

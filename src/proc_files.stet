@@ -65,6 +65,11 @@ fn signal_mask(status: [u8], label: Str) -> u64? {
   (try codec.from_hex((try line_after(status, label)).trim())).be64(0)
 }
 
+// A thread's status gives the ID of the process that it's in.
+pub fn parse_process_id(status: [u8]) -> Pid? {
+  Pid.of(try (try line_after(status, "Tgid:")).trim().to_int())
+}
+
 // NSpid lists a process's ID in each PID namespace, ending with its own. Linux has it since 4.1.
 pub fn parse_own_pid(status: [u8]) -> Pid? {
   Pid.of(try (try (try line_after(status, "NSpid:")).words().last()).to_int())
