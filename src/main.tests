@@ -15,6 +15,7 @@ data FakeProcess {
   limits: Text = "unlimited unlimited",
   is_init: Bool = false,  // It's process 1 of a PID namespace inside the tool's.
   timer_count: Size = 0,
+  ignored: u64 = 0,
   blocked: u64 = 0,
   thread_of: Int? = none,  // It's another thread of this process.
 }
@@ -40,7 +41,7 @@ fn FakeProcess.install(self) {
   write_file("/proc/{@pid}/timers", timer_entry.repeat(@timer_count))
   inner_pid = if @is_init { "\t1" } else { "" }
   process = @thread_of else @pid
-  status = "Tgid:\t{process}\nNSpid:\t{@pid}{inner_pid}\nSigBlk:\t{@blocked.hex(16)}\nSigIgn:\t{0.hex(16)}\nSigCgt:\t{@caught.hex(16)}\n"
+  status = "Tgid:\t{process}\nNSpid:\t{@pid}{inner_pid}\nSigBlk:\t{@blocked.hex(16)}\nSigIgn:\t{@ignored.hex(16)}\nSigCgt:\t{@caught.hex(16)}\n"
   write_file("/proc/{@pid}/status", status)
   write_file("/proc/{process}/task/{@pid}/status", status)
 }
@@ -1037,5 +1038,15 @@ test "a process gets one report, whichever of its threads is named" (
     }
 
     expect deadlines("{20 + Int(named) % threads.size}") == alone
+  })
+}
+
+test "a warning that a timeout ignores doesn't end the job's time" with scenarios {
+  // The job has had the inner timeout's TERM, and has taken its handler off while it cleans up.
+  var chain = nested([("timeout 60 x", 45s), ("timeout -k 30 40 x", 45s), ("job", 45s)])
+  chain[1] = FakeProcess { ..chain[1], group: 20, ignored: term_bit }
+  chain[2].group = 20
+  with_processes(chain, () => {
+    expect section(deadlines("30"), "Job").ends_with("left:  25s, until KILL from timeout (20)")
   })
 }
