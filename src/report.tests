@@ -90,12 +90,6 @@ fn Trial.until(self, time: Int?) -> Duration {
   time.map(at => 1s * (at - @now)) else durations.forever
 }
 
-// The timeline shows a warning as passed on though its timeout ignores it, as NOTES.md says.
-fn Trial.ends_at_dropped_warning(self, chain: Chain) -> Bool {
-  end = timeline.end_of_job(@report.events, @report.layers) else return false
-  end.is_passed_on and chain.processes[end.depth].dropped.has((@now + end.at.seconds(), end.signal))
-}
-
 // In the others, a timer may have been set later than the tool can tell.
 const exact = Beginning.all.filter(each => each is not :late_timers | :no_shells | :as_drawn)
 
@@ -110,7 +104,19 @@ test "the time left is just the time until nested timeouts end a process" (cases
     ends = outcomes.filter_map(chain => chain.time_up).filter(end => end >= trial.now)
     expect left <= trial.until(ends.min())
     expect left >= trial.until(outcomes.filter_map(chain => chain.first_end()).min())
-      or outcomes.any(chain => trial.ends_at_dropped_warning(chain))
+  }
+}
+
+test "a timeout isn't shown to pass on a signal that it has already sent to its group" (
+  cases: List<Case>,
+) {
+  for trial in trials(cases, exact) {
+    for event in trial.report.events.filter(event => event.is_passed_on) {
+      process = trial.chain.processes[event.depth]
+      at = trial.now + event.at.seconds()
+      has_sent_it = process.timeout?.signal.number == event.signal and process.alarms[0] < at
+      expect not (has_sent_it and process.dropped.has((at, event.signal)))
+    }
   }
 }
 
