@@ -7,10 +7,6 @@
   the helper's start, and its deadlines are shown too early. PID is taken to be inside its wrappers,
   and so outside rule 12. The same goes for an orphan that a timeout adopted as a subreaper, which
   /proc doesn't show.
-- **Should the timeline drop a warning that GNU timeout ignores?** In `timeout 60 timeout 40 job`,
-  the inner timeout ignores TERM once it has sent its own, but the row "TERM passed on" is still
-  shown, as the tickets leave it. It starts no inner countdown, but it can shorten the time left for
-  a job that doesn't catch it, and a retry's verdict can name it.
 - **Should the timeline drop the signals of a timeout that's sure to be ended first?** In
   `timeout -s USR1 3 timeout -s INT 4 timeout 8 timeout -k 8 12 job`, the INT is never sent. The
   timeline still follows it, since that gives the soonest KILL. The period that it would begin is
@@ -49,7 +45,8 @@
   reaches it. If that isn't the first that the wrapper above it passed on, the KILL that comes of it
   makes no retry impossible.
 - A GNU timeout that has sent a signal to its own group ignores it afterward, so it starts no inner
-  timeout's countdown with that signal again.
+  timeout's countdown with that signal again. A warning that's sure to come after its own gets no row
+  as passed on.
 - If /proc puts an inner deadline before the outer warning, but the inner wrapper is counted from
   its fork and its timer may be late enough to reverse them, the early KILL is put at the warning.
 - A cleanup period is shown as cut "if a timer was set late" if it's whole by the start times, but

@@ -167,9 +167,9 @@ use. The proofs are about the timeline. That real wrappers then follow it is onl
   warning brings on.
 - If a warning on it reaches a wrapper that has started and forwards that signal, the wrapper has
   passed one on by then. Any KILL comes by the end of its countdown, or by its own deadline if it's
-  GNU timeout. This leaves out a warning passed on by a wrapper whose own deadline came before the
-  inner one started. That case, which signals are forwarded, and a wrapper's later warnings are only
-  tested.
+  GNU timeout. This leaves out a signal that a GNU timeout has already sent to its own group, and a
+  warning passed on by a wrapper whose own deadline came before the inner one started. Those cases,
+  which signals are forwarded, and a wrapper's later warnings are only tested.
 - A wrapper's own start is its child's start if its description says so, outside the two cases under
   [When a wrapper's clock starts](#when-a-wrappers-clock-starts), and otherwise its fork. Telling
   which process is process 1 of a namespace is only tested, on a made-up /proc.

@@ -270,11 +270,12 @@ fn to_pass_on(warnings: [Event], depth: Size, layers: [Layer]) -> List<Event> {
       and warning.latest() >= -layers[depth].clock()
   }
 
-  // Every other that reaches it is, if that was sent since then and it forwards that signal.
+  // Every other that reaches it is, if that was sent since then and it still forwards that signal.
   claim every warning in warnings {
     if layers[depth].wrapper.forwards(warning.signal)
         and is_in_reach(warning, depth, layers)
-        and warning.at >= -layers[depth].clock() {
+        and warning.at >= -layers[depth].clock()
+        and not is_after_own(warning, depth, layers) {
       result.has(warning)
     }
   }
@@ -286,8 +287,23 @@ fn to_pass_on(warnings: [Event], depth: Size, layers: [Layer]) -> List<Event> {
   warnings.filter(
     event => wrapper.forwards(event.signal)
       and event.reaches(depth, layers)
+      and not event.is_ignored_by(depth, layers)
       and (event.at >= start or (wrapper.acts_as_gnu_timeout and event.latest() > start))
   )
+}
+
+// Says whether the wrapper at `depth` is sure to have sent this signal itself by then, and so to
+// ignore it.
+fn Event.is_ignored_by(self, depth: Size, layers: [Layer]) -> Bool {
+  require depth < layers.size
+
+  claim if result { is_after_own(self, depth, layers) }
+
+  layer = layers[depth]
+  layer.wrapper.ignores_after_sending()
+    and @signal == layer.wrapper.signal
+    and layer.deadline() is some(deadline)
+    and deadline + leeway(layers, depth) < @at
 }
 
 // Returns this warning as the wrapper at `depth` sends it on.

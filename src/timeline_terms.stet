@@ -64,10 +64,23 @@ spec fn must_pass_on(warning: Event, depth: Size, layers: [Layer]) -> Bool {
     and layers[depth].wrapper.forwards(warning.signal)
     and is_in_reach(warning, depth, layers)
     and start <= warning.at
+    and not is_after_own(warning, depth, layers)
     and start <= -layers[layers.size - 1].age
     and not (warning.is_passed_on
       and layers[warning.depth].deadline() is some(sent)
       and sent < start)
+}
+
+// It comes after a GNU timeout has sent the same signal to its own group.
+spec fn is_after_own(warning: Event, depth: Size, layers: [Layer]) -> Bool {
+  require depth < layers.size
+
+  wrapper = layers[depth].wrapper
+  wrapper.acts_as_gnu_timeout
+    and wrapper.reach == :own_group
+    and warning.signal == wrapper.signal
+    and layers[depth].deadline() is some(deadline)
+    and deadline < warning.at
 }
 
 // The wrapper has passed on a warning by this time, and its KILL comes by the end of the countdown,
