@@ -1050,3 +1050,24 @@ test "a warning that a timeout ignores doesn't end the job's time" with scenario
     expect section(deadlines("30"), "Job").ends_with("left:  25s, until KILL from timeout (20)")
   })
 }
+
+test "a cleanup period is cut by another warning that ends the job" with scenarios {
+  // Like a Python program, the job only catches INT.
+  var chain = nested([("timeout -f 40 x", 0s), ("timeout -f -s INT -k 80 20 x", 0s), ("job", 0s)])
+  chain[1].caught = int_bit | term_bit
+  chain[2].caught = int_bit
+  with_processes(chain, () => {
+    expect section(deadlines("30"), "Cleanup")
+      .ends_with("1m 20s   cut to 20s by TERM passed on by timeout (20)")
+  })
+}
+
+test "so is a processor limit's period" with scenarios {
+  var chain = limited_chain()
+  chain[0].command = "timeout 350 x"
+  chain[2].caught = 1 << 23  // XCPU
+  with_processes(chain, () => {
+    expect section(sample_while([FakeProcess { ..chain[2], used: 80s }]), "Cleanup")
+      .ends_with("(30)  about 20s  cut to about 10s by TERM from timeout (10)")
+  })
+}
