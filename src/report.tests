@@ -170,14 +170,18 @@ test "a cleanup period that nested timeouts shorten is shown as cut" (
   is_outer_first: Bool,
 ) {
   for trial in trials(cases, Beginning.all, is_outer_first) {
-    (killed_at, _) =
-      trial.chain.job().received.first_where(((_, signal)) => signal == 9) else continue
+    job = trial.chain.job()
+    (ended_at, ended_by) =
+      job.received.first_where(((_, signal)) => not job.plain.survives(signal)) else continue
     late = trial.report.with_late_timers()
     for depth, process in trial.chain.processes {
       timeout = process.timeout else continue
       from = process.counting_from else continue
       grace = timeout.kill_after else continue
-      if not (from <= killed_at < from + grace) { continue }
+      if not (from <= ended_at < from + grace) { continue }
+
+      // A job that doesn't handle the period's own warning has no cleanup to cut.
+      if ended_by != 9 and not job.plain.survives(process.begun_with) { continue }
 
       period = trial.report.periods.first_where(each => each.warning.depth == depth)
       if period is some(shown) {
@@ -192,19 +196,22 @@ test "a cleanup period that nested timeouts shorten is shown as cut" (
   }
 }
 
-test "a processor limit's own period is shown as cut if a timeout kills the job first" (
+test "a processor limit's own period is shown as cut if a timeout ends the job first" (
   cases: List<Case>,
 ) {
   for trial in trials(cases, [:with_limits, :as_drawn]) {
     job = trial.chain.job()
     limit = job.plain.limit else continue
     grace = limit.hard_after else continue
-    if not job.received.any(((at, signal)) => signal == 9 and at < limit.due + grace) { continue }
+    (ended_at, ended_by) =
+      job.received.first_where(((_, signal)) => not job.plain.survives(signal)) else continue
+    if ended_by == signals.xcpu or ended_at >= limit.due + grace { continue }
 
     row = trial.report.cleanup_periods()
       .lines()
       .first_where(line => line.starts_with("  XCPU at the processor limit of job"))
-    expect row is some(text) and text.contains(" about ") and text.contains("KILL from ")
+    expect row is some(text) and text.contains(" about ") and not text.contains("not cut short")
+    expect ended_by != 9 or (row is some(cut) and cut.contains("KILL from "))
   }
 }
 

@@ -25,11 +25,16 @@ pub table Traps | mask: u64 {
   everything    | 0xffff_ffff_ffff_ffff
   int_only      | 0x2
   term_only     | 0x4000
+  xcpu_only     | 0x80_0000
   nothing       | 0
 }
 
 // A process that isn't a timeout.
 pub data Plain { traps: Traps = :everything, limit: Limit? = none }
+
+pub fn Plain.survives(self, signal: Signal) -> Bool {
+  signal != 9 and ((@traps.mask >> (signal - 1)) & 1) == 1
+}
 
 pub table Pace | per_second: Duration {
   half_a_core  | 500ms
@@ -76,6 +81,7 @@ pub data Process {
   alarms: List<Int> = [],  // When its timers go off.
   ignored: List<Signal> = [],
   counting_from: Int? = none,  // When its -k period began.
+  begun_with: Signal = 0,      // The signal that it sent then.
   ended_at: Int? = none,
   received: List<(Int, Signal)> = [],
   dropped: List<(Int, Signal)> = [],  // Those that it received and ignored.
@@ -167,6 +173,7 @@ fn Chain.send(edit self, depth: Size, timeout: Timeout, signal: Signal, now: Int
   edit process = @processes[depth]
   if timeout.kill_after is some(grace) and process.counting_from is none and signal != 9 {
     process.counting_from = now
+    process.begun_with = signal
     process.alarms.push(now + grace)
   }
 
@@ -193,7 +200,7 @@ fn Chain.deliver(edit self, depth: Size, signal: Signal, now: Int) -> Bool {
   process = @processes[depth]
   if now < process.ready_at { return false }
 
-  timeout = process.timeout else return ((process.plain.traps.mask >> (signal - 1)) & 1) == 0
+  timeout = process.timeout else return not process.plain.survives(signal)
   if now == process.ready_at and timeout.misses_tie { return false }
   if process.ignored.has(signal) {
     @processes[depth].dropped.push((now, signal))
