@@ -81,5 +81,8 @@
   its limit. An ancestor's processor limit is on the timeline, but doesn't shorten the time left.
 - A signal that the job catches, ignores or blocks at the moment of reading is taken not to end it.
   It's only blocked if every thread blocks it.
-- An inner forced stop cuts an outer cleanup period short only if it falls inside that period.
+- An inner wrapper's signal cuts an outer cleanup period short only if it falls inside that period.
+- A warning cuts a period if it reaches the job and the job doesn't handle it. The signal that's to
+  begin the period doesn't count if the job handles none that could begin it, since it then has no
+  cleanup. A forced stop that would also cut the period is shown after "or else".
 - Times are rounded down. Arguments aren't printed, except one that couldn't be read.

@@ -55,7 +55,8 @@ Retries by retry (16460), counted from now
 ```
 
 KILL is a *forced stop*, and any other signal is a *warning*. The time really left runs to the first
-forced stop, or to an earlier warning that the job has no handler for.
+forced stop, or to an earlier warning that the job has no handler for. Either can cut a cleanup
+period short.
 
 Retries are counted from now, so 1 is the next. Any attempt may fail at once, so a retry's earliest
 start is just the pauses before it. It's *impossible* if that's after an enclosing forced stop, and
@@ -190,7 +191,10 @@ use. The proofs are about the timeline. That real wrappers then follow it is onl
   signal isn't KILL, the period's length is that `kill_after`.
 - If an outer wrapper's forced stop comes before a period's end, the period is found to be cut. A
   wrapper's period is also found to be cut by its own or an inner wrapper's forced stop within it.
-  Cuts by a processor limit, by a late timer or after a missed warning are only tested.
+- A period is also found to be cut by a wrapper's coming warning within it, if that reaches the job,
+  the job doesn't handle it, and it isn't the signal that begins the period. This leaves out the
+  period of an ancestor's processor limit.
+- Other cuts are only tested, such as by a late timer or after a missed warning.
 
 **Retries**
 - Every retry that may be left gets one verdict.

@@ -1,6 +1,6 @@
-// Cleanup periods, and the forced stops that would cut them short.
+// Cleanup periods, and the signals that would cut them short.
 import ./durations
-import ./signals
+import ./signals { Signal }
 import ./timeline { Basis, Event }
 import ./wrappers { Layer }
 
@@ -74,10 +74,12 @@ spec fn has_source_of(event: Event, other: Event) -> Bool {
   event.depth == other.depth and event.basis == other.basis
 }
 
-// Returns the first forced stop on this basis that cuts the period short. It's asked for each
-// basis, so that an estimate can't hide a fixed deadline.
-pub fn Period.cut_by(self, events: [Event], job_depth: Size, basis: Basis) -> Event? {
-  require @warning.depth <= job_depth
+// Returns the first event on this basis that cuts the period short. It's asked for each basis, so
+// that an estimate can't hide a fixed deadline.
+pub fn Period.cut_by(self, events: [Event], layers: [Layer], basis: Basis) -> Event? {
+  require @warning.depth < layers.size
+
+  spec job_depth = layers.size - 1
 
   // No wrapper's forced stop within the period goes unreported, nor an outer one before it.
   claim every stop in events {
@@ -91,21 +93,66 @@ pub fn Period.cut_by(self, events: [Event], job_depth: Size, basis: Basis) -> Ev
     }
   }
 
+  // Nor does another signal that's to come within the period, and that the job doesn't handle.
+  claim every other in events {
+    if other.basis == basis
+        and other.depth < job_depth
+        and other.signal != @warning.signal
+        and (@warning.basis == :fixed or @warning.depth == job_depth)
+        and timeline.is_lethal(other, job_depth, layers)
+        and max(@warning.at, 0s) <= other.at < @end {
+      result is some(cut) and cut.at <= other.at
+    }
+  }
+
   claim if result is some(cut) {
-    events.has(cut) and cut.signal == 9 and cut.basis == basis and cut.at < @end
+    events.has(cut)
+      and cut.basis == basis
+      and cut.at < @end
+      and (cut.signal == 9
+        or timeline.is_lethal(cut, job_depth, layers)
+        or (@warning.basis == :estimate and timeline.is_lethal(cut, @warning.depth, layers)))
   }
 
   // A wrapper's warning is for the job, and a processor limit's is for the process that has it.
-  warned = if @warning.basis == :fixed { job_depth } else { @warning.depth }
+  warned = if @warning.basis == :fixed { layers.size - 1 } else { @warning.depth }
+  excused = @excused_signal(layers)
   events
-    .filter(event => event.is_forced() and event.basis == basis and event.is_aimed_at(warned))
+    .filter(event => event.basis == basis and ends_cleanup(event, warned, excused, layers))
     .filter(event => event.at < @end)
     // An inner stop that comes before the warning just ends an attempt before this one is needed.
     .filter(event => event.depth <= @warning.depth or event.at >= @warning.at)
     .min_by(event => event.at)
 }
 
-// A forced stop, and the period as it would be if that stop cut it.
+// A warning ends the cleanup of a process that doesn't handle it.
+fn ends_cleanup(event: Event, warned: Size, excused: Signal?, layers: [Layer]) -> Bool {
+  require warned < layers.size
+
+  if event.is_forced() { return event.is_aimed_at(warned) }
+  event.signal != excused and event.is_pending() and event.ends(warned, layers)
+}
+
+// If the job handles none of the signals that could begin this period, it has no cleanup for the
+// first of them to cut. Returns that one.
+fn Period.excused_signal(self, layers: [Layer]) -> Signal? {
+  require @warning.depth < layers.size
+
+  claim result is none or result == @warning.signal
+
+  wrapper = layers[@warning.depth].wrapper
+  job = layers[layers.size - 1]
+  has_cleanup = @warning.basis == :fixed and layers[..@warning.depth + 1].any(layer => {
+    signal = layer.wrapper.signal
+    layer.wrapper.timeout is not none
+      and (signal == wrapper.signal or wrapper.forwards(signal))
+      and job.handling.reaction(signal) != :ends
+  })
+
+  if has_cleanup or not @warning.is_pending() { none } else { @warning.signal }
+}
+
+// An event, and the period as it would be if that event cut it.
 pub data Cut { period: Period, stop: Event }
 
 // The timeline takes an unsure warning to be passed on. If it's missed, that wrapper's period
@@ -132,11 +179,11 @@ pub fn Period.cut_if_missed(self, events: [Event], layers: [Layer]) -> Cut? {
     }
   }
 
+  excused = @excused_signal(layers)
   for stop in events {
-    is_own = stop.depth == depth and stop.basis == :fixed
-    if stop.is_forced()
-        and not is_own
-        and stop.is_aimed_at(layers.size - 1)
+    is_own_kill = stop.is_forced() and stop.depth == depth and stop.basis == :fixed
+    if ends_cleanup(stop, layers.size - 1, excused, layers)
+        and not is_own_kill
         and stop.at < latest.end
         and (stop.depth < depth or latest_stop(stop, layers) >= @warning.at) {
       cuts.push(Cut { period: latest, stop })

@@ -8,10 +8,13 @@ fn stop(at: Duration, depth: Size, basis: Basis = :fixed) -> Event {
   Event { at, depth, signal: signals.kill, basis }
 }
 
-// Returns when the period from 10s to 40s of the wrapper at depth 1 is cut. The job is at depth 3.
+fn idle_layers() -> List<Layer> { List.filled(4, Layer { pid: 2, program: "p", age: 0s }) }
+
+// Returns when the period from 10s to 40s of the wrapper at depth 1 is cut. The job is at depth 3,
+// and handles no signal.
 fn cut_at(others: List<Event>, basis: Basis = :fixed) -> Duration? {
   events = ([warn(10s, 1), stop(40s, 1)] + others).sorted_by(event => event.at)
-  periods(events)[0].cut_by(events, 3, basis)?.at
+  periods(events)[0].cut_by(events, idle_layers(), basis)?.at
 }
 
 test "a period needs a warning and a later forced stop from the same source" {
@@ -35,4 +38,14 @@ test "only the job's own processor limit cuts a wrapper's period, and only as an
   expect cut_at([stop(20s, 3, :estimate)], :estimate) == 20s
   expect cut_at([stop(20s, 3, :estimate)], :fixed) is none
   expect cut_at([stop(20s, each(0, 1, 2), :estimate)], :estimate) is none
+}
+
+test "a warning that the job doesn't handle cuts a period, unless it's the one that's to begin it" {
+  expect cut_at([Event { ..warn(20s, each(0, 2)), signal: 2 }]) == 20s
+  expect cut_at([Event { ..warn(20s, 3, :estimate), signal: signals.xcpu }], :estimate) == 20s
+  expect cut_at([Event { ..warn(each(-1s, 40s), 0), signal: 2 }]) is none
+
+  // The job has taken its handler off since the period began.
+  begun = Period { warning: warn(-5s, 1), end: 40s }
+  expect begun.cut_by([warn(-5s, 1), warn(20s, 0)], idle_layers(), :fixed)?.at == 20s
 }

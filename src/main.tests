@@ -1053,12 +1053,15 @@ test "a warning that a timeout ignores doesn't end the job's time" with scenario
 
 test "a cleanup period is cut by another warning that ends the job" with scenarios {
   // Like a Python program, the job only catches INT.
-  var chain = nested([("timeout -f 40 x", 0s), ("timeout -f -s INT -k 80 20 x", 0s), ("job", 0s)])
+  (inner, outcome) = each(
+    ("timeout -f -s INT -k 80 20 x", "1m 20s   cut to 20s by"),
+    ("timeout -f -s INT -k 5 60 x", "5s       lost entirely to"),
+  )
+  var chain = nested([("timeout -f 40 x", 0s), (inner, 0s), ("job", 0s)])
   chain[1].caught = int_bit | term_bit
   chain[2].caught = int_bit
   with_processes(chain, () => {
-    expect section(deadlines("30"), "Cleanup")
-      .ends_with("1m 20s   cut to 20s by TERM passed on by timeout (20)")
+    expect section(deadlines("30"), "Cleanup").ends_with("{outcome} TERM passed on by timeout (20)")
   })
 }
 

@@ -216,7 +216,14 @@ fn Report.cut_if_missed(self, period: Period) -> Text? {
 }
 
 fn Report.cuts(self, period: Period) -> Text? {
-  cuts = Basis.all.filter_map(basis => period.cut_by(@events, @job_depth(), basis))
+  // The job may yet set a handler, so a warning never hides the forced stop behind it.
+  stops = @events.filter(event => event.is_forced())
+  var cuts = List<Event>()
+  for basis in Basis.all {
+    if period.cut_by(@events, @layers, basis) is some(cut) { cuts.push(cut) }
+    if period.cut_by(stops, @layers, basis) is some(cut) { cuts.push_unique(cut) }
+  }
+
   if cuts.is_empty() { return none }
   cuts.sorted_by(cut => cut.at).map(cut => @cut_text(period, cut)).join("; or else ")
 }

@@ -171,8 +171,7 @@ test "a cleanup period that nested timeouts shorten is shown as cut" (
 ) {
   for trial in trials(cases, Beginning.all, is_outer_first) {
     job = trial.chain.job()
-    (ended_at, ended_by) =
-      job.received.first_where(((_, signal)) => not job.plain.survives(signal)) else continue
+    (ended_at, ended_by) = trial.chain.end_of_job() else continue
     late = trial.report.with_late_timers()
     for depth, process in trial.chain.processes {
       timeout = process.timeout else continue
@@ -196,6 +195,17 @@ test "a cleanup period that nested timeouts shorten is shown as cut" (
   }
 }
 
+test "a period is lost if a warning that the job handles comes along with one that it doesn't" {
+  timeouts: List<Timeout> = [
+    Timeout { due: 1, signal: :int },
+    Timeout { due: 1 },
+    Timeout { due: 2, kill_after: 1, signal: :int },
+  ]
+  chain = timeout_model.play(Script { timeouts, job: Plain { traps: :int_only } }, true)
+  expect chain.end_of_job() == (1, signals.term)
+  expect Report(chain.layers(0), none).cleanup_periods().contains("lost entirely to TERM")
+}
+
 test "a processor limit's own period is shown as cut if a timeout ends the job first" (
   cases: List<Case>,
 ) {
@@ -203,8 +213,7 @@ test "a processor limit's own period is shown as cut if a timeout ends the job f
     job = trial.chain.job()
     limit = job.plain.limit else continue
     grace = limit.hard_after else continue
-    (ended_at, ended_by) =
-      job.received.first_where(((_, signal)) => not job.plain.survives(signal)) else continue
+    (ended_at, ended_by) = trial.chain.end_of_job() else continue
     if ended_by == signals.xcpu or ended_at >= limit.due + grace { continue }
 
     row = trial.report.cleanup_periods()

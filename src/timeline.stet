@@ -185,7 +185,7 @@ fn Event.may_precede(self, other: Event, is_raced: Bool = false) -> Bool {
   @is_pending() and @at < if can_overtake { other.latest() } else { other.at }
 }
 
-fn Event.ends(self, target: Size, layers: [Layer]) -> Bool {
+pub fn Event.ends(self, target: Size, layers: [Layer]) -> Bool {
   require target < layers.size
 
   claim result == ((@depth < target or @basis == :estimate) and is_lethal(self, target, layers))

@@ -237,6 +237,12 @@ pub fn Chain.first_end(self) -> Int? { @processes.filter_map(process => process.
 pub fn Chain.retry_depth(self) -> Size { @processes.size - 2 }
 pub fn Chain.job(self) -> read Process { @processes[@processes.size - 1] }
 
+// Returns when the job ended, and by which signal.
+pub fn Chain.end_of_job(self) -> (Int, Signal)? {
+  job = @job()
+  job.received.first_where(((at, signal)) => at == job.ended_at and not job.plain.survives(signal))
+}
+
 pub const policy = Policy { retries: 20, delay: 1s }
 
 const described_json = `
