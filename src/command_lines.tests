@@ -60,3 +60,17 @@ test "any command line is read or refused" (words: List<Text>, has_dashes: Bool)
   _ = invocation(["bash"] + arguments)
   _ = settings(descriptions.built_in()[0], arguments) catch _ { return }
 }
+
+test "an interpreter's options don't hide its script" {
+  line = each(
+    "/bin/sh - ./guard 5 job",
+    "/bin/bash +e ./guard 5 job",
+    "perl -I/opt/site ./guard 5 job",
+    "node --require fs ./guard 5 job",
+  )
+  expect invocation(split(line)) == Invocation { program: "guard", arguments: ["5", "job"] }
+}
+
+test "code on the command line isn't taken for a script's name, and so printed" {
+  expect invocation(["sh", "-ce", "job --password=secret; :"])?.program == "sh"
+}
