@@ -74,3 +74,73 @@ test "an interpreter's options don't hide its script" {
 test "code on the command line isn't taken for a script's name, and so printed" {
   expect invocation(["sh", "-ce", "job --password=secret; :"])?.program == "sh"
 }
+
+// From an interpreter's manual. In each field, a | separates the choices.
+data Manual {
+  program: Text,
+  options: Text,          // Those that may come before a script.
+  endings: Text = "|--",  // What may come between them and the script.
+  code: Text,             // What gives code in a script's place.
+}
+
+const manuals: List<Manual> = [
+  Manual {
+    program: "/bin/dash",
+    options: "-e|-eu|+x|-o errexit|+o noglob|-eo nounset|-oe nounset",
+    endings: "|-|--",
+    code: "-c|-ec|-ce|-cx|-s",
+  },
+  Manual {
+    program: "bash",
+    options: "--rcfile rc|--init-file rc|--norc|-O extglob|+O extglob|-euo pipefail|+e",
+    endings: "|-|--",
+    code: "-c|-lc|-cl|-co pipefail",
+  },
+  Manual {
+    program: "python3.11",
+    options: "-u|-IB|-W ignore|-Werror::X|-Xtracemalloc|-uX dev|--check-hash-based-pycs never",
+    endings: "|--|-m",
+    code: "-c|-uc|-cpass|-",
+  },
+  Manual {
+    program: "perl",
+    options: "-w|-Tw|-I lib|-I/opt/site|-Mautodie|-mstrict|-i.safe|-l|-CE",
+    code: "-e|-E|-le|-ne|-eprint|-",
+  },
+  Manual {
+    program: "ruby",
+    options: "-w|-I lib|-Isite|-r json|-rlogger|-C dir|-W:no-performance|--disable gems",
+    code: "-e|-ne|-eputs|-",
+  },
+  Manual {
+    program: "node",
+    options: "--no-warnings|-r fs|--require fs|--import m|--require=fs|--env-file env",
+    code: "-e|-p|-pe|--eval|--print|--eval=1|-",
+  },
+  Manual {
+    program: "php8.2",
+    options: "-n|-c ini|-d a=1|-ddisplay_errors=stderr|--define a=1",
+    endings: "|-f",
+    code: "-r|-nr|--run",
+  },
+]
+
+fn pick(choices: Str, number: u8) -> List<Text> {
+  listed = choices.split('|').list()
+  split(listed[Int(number) % listed.size])
+}
+
+test "a script is found after any of its interpreter's options, and code is never taken for one" (
+  options: List<u8>,
+  ending: u8,
+  arguments: List<Text>,
+) {
+  for manual in manuals {
+    start = split(manual.program) + options.flat_map(number => pick(manual.options, number))
+    rest = split("guard") + arguments
+    expect invocation(start + pick(manual.endings, ending) + rest)
+      == Invocation { program: "guard", arguments }
+    expect invocation(start + pick(manual.code, ending) + rest)?.program
+      == file_name(manual.program)
+  }
+}
