@@ -76,7 +76,8 @@
   if that has surely come. Something else may have warned it sooner, which /proc doesn't show.
 - If several files of descriptions are missing or bad, the error names the first of them.
 - A script is matched by its own name under a shell, Python, Perl, Ruby, Node or PHP. Its subshells
-  aren't counted as more wrappers.
+  aren't counted as more wrappers. An interpreter's long option is taken to have no value in the next
+  word, unless it's one of the usual ones that src/command_lines.stet lists.
 - A process that used no processor time during the sample gets no estimate, unless it's already at
   its limit. An ancestor's processor limit is on the timeline, but doesn't shorten the time left.
 - A signal that the job catches, ignores or blocks at the moment of reading is taken not to end it.

@@ -3,47 +3,85 @@ import ./descriptions { Description, Role }
 
 pub data Invocation { program: Text, arguments: List<Text> }
 
-// A script shows in /proc as its interpreter, with the script's path among the arguments.
-table Interpreter | code_letters: Str | value_letters: Str {
-  sh              | "cs"              | "o"
-  ash             | "cs"              | "o"
-  dash            | "cs"              | "o"
-  ksh             | "cs"              | "o"
-  zsh             | "cs"              | "o"
-  bash            | "cs"              | "oO"
-  python          | "c"               | "WX"
-  perl            | "eE"              | "I"
-  ruby            | "e"               | "Ir"
-  node            | "ep"              | "r"
-  php             | "r"               | "cd"
+// A script shows in /proc as its interpreter, with the script's path among the arguments. An
+// option's letter may bring code, a value in this word or the next, or a value in this word alone.
+table Interpreter | is_shell: Bool | code_letters: Str | value_letters: Str | joined_letters: Str {
+  sh              | true           | "cs"              | "o"                | ""
+  ash             | true           | "cs"              | "o"                | ""
+  dash            | true           | "cs"              | "o"                | ""
+  ksh             | true           | "cs"              | "o"                | ""
+  zsh             | true           | "cs"              | "o"                | ""
+  bash            | true           | "cs"              | "oO"               | ""
+  python          | false          | "c"               | "WX"               | ""
+  perl            | false          | "eE"              | "I"                | "CDFMimx:"
+  ruby            | false          | "e"               | "CEIr"             | "FKix:"
+  node            | false          | "ep"              | "Cr"               | ""
+  php             | false          | "r"               | "cd"               | ""
 }
+
+// No two interpreters give one of these names different meanings.
+const long_code_options: List<Text> = ["--eval", "--print", "--run"]
+
+const long_value_options: List<Text> = [
+  "--check-hash-based-pycs", "--conditions", "--define", "--disable", "--enable", "--encoding",
+  "--env-file", "--experimental-loader", "--import", "--init-file", "--loader", "--php-ini",
+  "--rcfile", "--require",
+]
 
 // Returns the script that the process runs, or else its own program.
 pub fn invocation(words: [Text]) -> Invocation? {
   first = try words.first()
-  at = script_position(file_name(first), words) else 0
+  interpreted(file_name(first), words) else starting_at(words, 0)
+}
+
+fn starting_at(words: [Text], at: Int) -> Invocation {
+  require 0 <= at < words.size
+
   Invocation { program: file_name(words[at]), arguments: words[at + 1..] }
 }
 
 fn file_name(path: Str) -> Str { path.cut_last('/').1 else path }
 
-fn script_position(program: Str, words: [Text]) -> Int? {
+fn interpreted(program: Str, words: [Text]) -> Invocation? {
   interpreter = try Interpreter.from_name(program.trim_chars(version_characters))
   var at = 1
   while words.get(at) is some(word) {
-    if not word.starts_with("-") { return at }
-
-    // An option that ends in such a letter, as `-euo` does, is followed by code or by a value.
-    if not word.starts_with("--") {
-      letter = word[word.size - 1]
-      if word == "-" or interpreter.code_letters.bytes.has(letter) { return none }
-      if interpreter.value_letters.bytes.has(letter) { at += 1 }
+    is_option = word.starts_with("-") or (interpreter.is_shell and word.starts_with("+"))
+    if not is_option { return starting_at(words, at) }
+    if interpreter == :python and word.starts_with("-m") and word != "-m" {
+      return Invocation { program: word[2..], arguments: words[at + 1..] }
     }
 
-    at += 1
+    at += 1 + (try interpreter.values_after(word))
   }
 
   none
+}
+
+// Returns how many of the next words belong to this option, or none if it means there's no script.
+fn Interpreter.values_after(self, option: Str) -> Size? {
+  // Outside a shell, this reads the code from standard input.
+  if option == "-" and not @is_shell { return none }
+  if option.starts_with("--") {
+    if long_code_options.has(option.cut('=').0) { return none }
+    return if long_value_options.has(option) { 1 } else { 0 }
+  }
+
+  letters = option.bytes[1..]
+  if @is_shell {
+    if letters.any(letter => @code_letters.has(letter)) { return none }
+    return letters.count(letter => @value_letters.has(letter))
+  }
+
+  for index, letter in letters {
+    if @code_letters.has(letter) { return none }
+    if @joined_letters.has(letter) { break }
+    if @value_letters.has(letter) {
+      return if index == letters.size - 1 { 1 } else { 0 }
+    }
+  }
+
+  0
 }
 
 const version_characters = ascii_set("0123456789.")

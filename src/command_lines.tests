@@ -67,6 +67,7 @@ test "an interpreter's options don't hide its script" {
     "/bin/bash +e ./guard 5 job",
     "perl -I/opt/site ./guard 5 job",
     "node --require fs ./guard 5 job",
+    "python3 -mguard 5 job",
   )
   expect invocation(split(line)) == Invocation { program: "guard", arguments: ["5", "job"] }
 }
