@@ -14,6 +14,7 @@ data FakeProcess {
   used: Duration = 0s,
   limits: Text = "unlimited unlimited",
   is_init: Bool = false,  // It's process 1 of a PID namespace inside the tool's.
+  name: Text? = none,     // The kernel's name for it, if that isn't its command's first word.
   timer_count: Size = 0,
   ignored: u64 = 0,
   blocked: u64 = 0,
@@ -30,7 +31,7 @@ fn deadlines(arguments: Str) -> CommandResult {
 }
 
 fn FakeProcess.install(self) {
-  name = @command.cut(' ').0
+  name = @name else @command.cut(' ').0
   started = (uptime - @age) / 10ms
   write_file(
     "/proc/{@pid}/stat",
@@ -1072,5 +1073,30 @@ test "so is a processor limit's period" with scenarios {
   with_processes(chain, () => {
     expect section(sample_while([FakeProcess { ..chain[2], used: 80s }]), "Cleanup")
       .ends_with("(30)  about 20s  cut to about 10s by TERM from timeout (10)")
+  })
+}
+
+test "a wrapper is found behind any program that its #! line names" with scenarios {
+  // The first is how GNU timeout runs where coreutils is built as one program.
+  (command, name) = each(
+    ("/usr/bin/coreutils --coreutils-prog-shebang=timeout /usr/bin/timeout -k 10 60 x", "timeout"),
+    ("/usr/bin/awk -f ./guard 60 10 x", "guard"),
+  )
+  var chain = nested([(command, 0s), ("job", 0s)])
+  chain[0].name = name
+  with_processes(chain, () => {
+    write_file("w.json", guard_in_seconds)
+    expect section(deadlines("20 -w w.json"), "Timeline").contains("in 1m 10s  forced stop")
+  })
+}
+
+test "a report is incomplete if a wrapper has been given another title" with scenarios {
+  var chain = nested([("nightly -s KILL 60 x", 0s), ("job", 0s)])
+  chain[0].name = "timeout"
+  with_processes(chain, () => {
+    result = deadlines("20")
+    expect result.exit_code == 1
+    expect section(result, "Incomplete")
+      == "timeout (10) is left out: its command line has been given another name"
   })
 }
