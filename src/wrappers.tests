@@ -77,3 +77,24 @@ test "a wrapper may be pausing if it has no child in the chain, or a sleep that 
   expect may_be_pausing(wrapper, [reading("sleep 30", false)])
   expect not may_be_pausing(wrapper, [reading(each("sleep 99", "report"), false)])
 }
+
+// The kernel names a process after the file that it was asked to run, cut to 15 bytes.
+test "a described program is read or refused, whatever its command line looks like" (
+  words: List<Text>,
+  launcher: Text,
+  option: Text?,
+  is_long: Bool,
+) {
+  program = if is_long { "guard-for-the-nightly-report" } else { "guard" }
+  described = [Description { program, operands: [:kill_at] }]
+  var process = reading(program.first_bytes(15), false)
+
+  process.arguments = ["/bin/{launcher}x"] + words
+  retitled = identify([process], 1s, described)[0]
+  expect retitled.is_wrapper() or retitled.unreadable is not none
+
+  // A #! line puts its program, and at most one option, before the script's path.
+  line = [some("/bin/{launcher}x"), option.map(text => "-{text}")].filter_map(word => word)
+  process.arguments = line + split("/opt/{program} 5 job")
+  expect identify([process], 1s, described)[0].wrapper.kill_at == 5s
+}
