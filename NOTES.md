@@ -75,9 +75,12 @@
 - A countdown is accounted for by a past warning that the timeout passed on, or by its own deadline
   if that has surely come. Something else may have warned it sooner, which /proc doesn't show.
 - If several files of descriptions are missing or bad, the error names the first of them.
-- A script is matched by its own name under a shell, Python, Perl, Ruby, Node or PHP. Its subshells
-  aren't counted as more wrappers. An interpreter's long option is taken to have no value in the next
-  word, unless it's one of the usual ones that src/command_lines.stet lists.
+- A script is matched by its own name under a shell, Python, Perl, Ruby, Node or PHP, or under any
+  program that its `#!` line names without `env`. Its subshells aren't counted as more wrappers. An
+  interpreter's long option is taken to have no value in the next word, unless it's one of the usual
+  ones that src/command_lines.stet lists.
+- A wrapper whose command line has been given another name, as by `exec -a`, is unreadable. It isn't
+  seen at all if the kernel's name for it has changed too, or the new name has the same first 15 bytes.
 - A process that used no processor time during the sample gets no estimate, unless it's already at
   its limit. An ancestor's processor limit is on the timeline, but doesn't shorten the time left.
 - A signal that the job catches, ignores or blocks at the moment of reading is taken not to end it.

@@ -28,11 +28,24 @@ const long_value_options: List<Text> = [
   "--rcfile", "--require",
 ]
 
-// Returns the script that the process runs, or else its own program.
-pub fn invocation(words: [Text]) -> Invocation? {
+// Returns the script that the process runs, or else its own program. `name` is the kernel's name
+// for the process.
+pub fn invocation(words: [Text], name: Str = "") -> Invocation? {
   first = try words.first()
+
+  // A #! line puts its program, and at most one option, before the path of the script.
+  if not name.is_empty() and not is_named(first, name) {
+    for at in 1..min(words.size, 3) {
+      is_path = words[at].has('/') and not words[at].starts_with("-")
+      if is_path and is_named(words[at], name) { return starting_at(words, at) }
+    }
+  }
+
   interpreted(file_name(first), words) else starting_at(words, 0)
 }
+
+// The kernel names a process after the file that it was asked to run, cut to 15 bytes.
+pub fn is_named(path: Str, name: Str) -> Bool { file_name(path).first_bytes(15) == name }
 
 fn starting_at(words: [Text], at: Int) -> Invocation {
   require 0 <= at < words.size
@@ -87,7 +100,7 @@ fn Interpreter.values_after(self, option: Str) -> Size? {
 const version_characters = ascii_set("0123456789.")
 
 // Why a wrapper's settings aren't known. Guessing could put a deadline in the wrong place.
-pub type Unreadable = unknown_option(Text) | no_value(Role) | bad_value(Role, Text)
+pub type Unreadable = unknown_option(Text) | no_value(Role) | bad_value(Role, Text) | retitled
 
 Unreadable is Shown {
   fn text(self) -> Text {
@@ -95,6 +108,7 @@ Unreadable is Shown {
       :unknown_option(name) => "its option {name} isn't described"
       :no_value(role) => "its {role.name} is missing"
       :bad_value(role, value) => "its {role.name} can't be \"{value}\""
+      :retitled => "its command line has been given another name"
     }
   }
 }

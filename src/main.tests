@@ -1081,6 +1081,7 @@ test "a wrapper is found behind any program that its #! line names" with scenari
   (command, name) = each(
     ("/usr/bin/coreutils --coreutils-prog-shebang=timeout /usr/bin/timeout -k 10 60 x", "timeout"),
     ("/usr/bin/awk -f ./guard 60 10 x", "guard"),
+    ("/usr/bin/perl -I/opt/guard /opt/guard/bin/guard 60 10 x", "guard"),
   )
   var chain = nested([(command, 0s), ("job", 0s)])
   chain[0].name = name

@@ -1,6 +1,6 @@
 // Matches each process in the chain with its description, and reads what it has been told to do.
 import ./ancestry { Reading }
-import ./command_lines { Unreadable }
+import ./command_lines { Unreadable, is_named }
 import ./descriptions { Description, Reach, Role }
 import ./durations { Length }
 import ./proc_files { Pid }
@@ -64,7 +64,7 @@ pub fn identify(chain: [Reading], now: Duration, described: [Description]) -> Li
   for depth, process in chain {
     invariant every done in 0..depth { is_timed_by(layers[done], done, chain, now, described) }
 
-    invocation = command_lines.invocation(process.arguments)
+    invocation = command_lines.invocation(process.arguments, process.stat.name)
     program = invocation?.program else process.stat.name
     var layer = Layer {
       pid: process.pid,
@@ -90,6 +90,9 @@ pub fn identify(chain: [Reading], now: Duration, described: [Description]) -> Li
       if found.clock_starts_with_child and not process.is_init {
         layer.clock_from_child = chain.get(depth + 1).map(child => now - child.stat.started)
       }
+    } else if retitled_from(process, program, described) is some(name) {
+      layer.program = name
+      layer.unreadable = :retitled
     }
 
     layers.push(layer)
@@ -115,6 +118,15 @@ spec fn is_timed_by(
   start = chain[if is_from_child { depth + 1 } else { depth }].stat.started
   layer.age == now - chain[depth].stat.started
     and if layer.is_wrapper() { layer.clock() == now - start }
+}
+
+// Returns the described program that the kernel names the process after, if its command line
+// doesn't. A fork may just have inherited that name.
+fn retitled_from(process: Reading, program: Str, described: [Description]) -> Text? {
+  name = process.stat.name
+  first = try process.arguments.first()
+  if process.stat.is_fork or is_named(first, name) or is_named(program, name) { return none }
+  described.last_where(each => is_named(each.program, name))?.program
 }
 
 // A script's subshell has the script's arguments and a later start, but no deadline of its own.

@@ -78,7 +78,6 @@ test "a wrapper may be pausing if it has no child in the chain, or a sleep that 
   expect not may_be_pausing(wrapper, [reading(each("sleep 99", "report"), false)])
 }
 
-// The kernel names a process after the file that it was asked to run, cut to 15 bytes.
 test "a described program is read or refused, whatever its command line looks like" (
   words: List<Text>,
   launcher: Text,
@@ -89,6 +88,9 @@ test "a described program is read or refused, whatever its command line looks li
   described = [Description { program, operands: [:kill_at] }]
   var process = reading(program.first_bytes(15), false)
 
+  // With those 15 bytes, it could be another program or script whose name begins the same way.
+  if ([launcher] + words).any(word => word.contains("guard-for-the-n")) { return }
+
   process.arguments = ["/bin/{launcher}x"] + words
   retitled = identify([process], 1s, described)[0]
   expect retitled.is_wrapper() or retitled.unreadable is not none
@@ -97,4 +99,17 @@ test "a described program is read or refused, whatever its command line looks li
   line = [some("/bin/{launcher}x"), option.map(text => "-{text}")].filter_map(word => word)
   process.arguments = line + split("/opt/{program} 5 job")
   expect identify([process], 1s, described)[0].wrapper.kill_at == 5s
+}
+
+test "a program isn't taken for a wrapper that it runs, or whose name begins the same way" {
+  described = descriptions.built_in() + [Description { program: "nightly-report-guard" }]
+  (line, name, program) = each(
+    ("timeout 5 /usr/bin/timeout 9 job", "timeout", "timeout"),
+    ("sudo /usr/bin/timeout 9 job", "sudo", "sudo"),
+    ("sh ./nightly-report-job", "nightly-report-", "nightly-report-job"),
+  )
+  var process = reading(line, false)
+  process.stat.name = name
+  layer = identify([process], 1s, described)[0]
+  expect layer.program == program and layer.unreadable is none and layer.wrapper.timeout != 9s
 }
