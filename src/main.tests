@@ -1101,3 +1101,11 @@ test "a report is incomplete if a wrapper has been given another title" with sce
       == "timeout (10) is left out: its command line has been given another name"
   })
 }
+
+test "a KILL that a timeout stops itself from sending makes no retry impossible" with scenarios {
+  (options, is_sure) = each(("-s ALRM", false), ("-s STOP", false), ("--foreground -s ALRM", true))
+  with_nested(["timeout {options} -k 5 20", "retry -n 3 -d 20"], result => {
+    expect section(result, "Retries").contains("impossible") == is_sure
+    expect section(result, "Notes").contains("timeout (10) may never send its KILL") == not is_sure
+  })
+}
