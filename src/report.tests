@@ -26,6 +26,7 @@ table Beginning  | has_extra: Bool {
   among_shells   | true   // Shells may stay between those of four_deep.
   with_traps     | true   // GNU timeouts, among processes that may not catch a warning.
   with_limits    | true   // The same, with processor limits too.
+  with_alarm     | true   // As with_traps, but the innermost timeout sends ALRM.
   as_drawn       | true
 }
 
@@ -44,7 +45,7 @@ fn Timeout.beginning(self, beginning: Beginning) -> Timeout {
       ..handled,
       shell: @shell.map(shell => Shell { ..shell, plain: Plain {} }),
     }
-    :with_traps | :with_limits => Timeout { ..gnu, shell: @shell }
+    :with_traps | :with_limits | :with_alarm => Timeout { ..gnu, shell: @shell }
     :as_drawn => self
   }
 }
@@ -56,6 +57,7 @@ fn Case.run(self, beginning: Beginning, is_outer_first: Bool) -> Trial? {
   whole = Script { timeouts, retry: @retry, job: @job }
   script = match beginning {
     :with_traps => whole.without_limits()
+    :with_alarm => Script { ..whole.without_limits(), last_sends_alarm: true }
     :with_limits | :as_drawn => whole
     else => Script { timeouts }
   }
@@ -90,8 +92,9 @@ fn Trial.until(self, time: Int?) -> Duration {
   time.map(at => 1s * (at - @now)) else durations.forever
 }
 
-// In the others, a timer may have been set later than the tool can tell.
-const exact = Beginning.all.filter(each => each is not :late_timers | :no_shells | :as_drawn)
+// In the others, a timer may have been set later than the tool can tell, or may never go off.
+const exact =
+  Beginning.all.filter(each => each is not :late_timers | :no_shells | :with_alarm | :as_drawn)
 
 // A warning that the job catches doesn't end its time, though it may end an ancestor on the way.
 // Otherwise the two bounds here are the same.
@@ -114,7 +117,7 @@ test "a timeout isn't shown to pass on a signal that it has already sent to its 
     for event in trial.report.events.filter(event => event.is_passed_on) {
       process = trial.chain.processes[event.depth]
       at = trial.now + event.at.seconds()
-      has_sent_it = process.timeout?.signal.number == event.signal and process.alarms[0] < at
+      has_sent_it = process.signal == event.signal and process.alarms[0] < at
       expect not (has_sent_it and process.dropped.has((at, event.signal)))
     }
   }

@@ -66,14 +66,11 @@ pub data Timeout {
   shell: Shell? = none,  // It's between this timeout and the next wrapper.
 }
 
-fn Timeout.handled(self) -> List<Signal> {
-  if @signal == :usr1 { [1, 2, 3, 15, 10] } else { [1, 2, 3, 15] }
-}
-
 // Times are in seconds from the job's start.
 pub data Process {
   group: Size,
   timeout: Timeout? = none,
+  signal: Signal = 0,  // What it sends at its deadline.
   plain: Plain = Plain {},
   outlives_child: Bool = false,
   forked_at: Int = 0,
@@ -87,6 +84,11 @@ pub data Process {
   dropped: List<(Int, Signal)> = [],  // Those that it received and ignored.
 }
 
+// The signals that it catches, if it's a timeout.
+fn Process.handled(self) -> List<Signal> {
+  if @signal == 10 { [1, 2, 3, 15, 10] } else { [1, 2, 3, 15] }
+}
+
 // A TERM from outside the chain, which comes after everything else in its second.
 pub data Stray { at: Int, depth: Size }
 
@@ -95,6 +97,7 @@ pub data Script {
   retry: Plain = Plain {},
   job: Plain = Plain {},
   stray: Stray? = none,
+  last_sends_alarm: Bool = false,  // The innermost timeout has -s ALRM, in place of its signal.
 }
 
 pub fn Script.without_limits(self) -> Script {
@@ -124,7 +127,9 @@ pub fn play(script: Script, is_outer_first: Bool) -> Chain {
     ready_at = -timeouts[index + 1..].sum(inner => Int(inner.setup))
     due_at = if timeout.is_early { ready_at + timeout.due } else { timeout.due }
     forked_at = ready_at - timeout.setup
-    chain.processes.push(Process { group, timeout, forked_at, ready_at, alarms: [due_at] })
+    sends_alarm = script.last_sends_alarm and index == timeouts.size - 1
+    signal = if sends_alarm { signals.alarm } else { timeout.signal.number }
+    chain.processes.push(Process { group, timeout, signal, forked_at, ready_at, alarms: [due_at] })
     if timeout.shell is some(shell) {
       chain.processes.push(Process {
         group,
@@ -153,9 +158,11 @@ pub fn play(script: Script, is_outer_first: Bool) -> Chain {
 }
 
 fn Chain.tick(edit self, depth: Size, now: Int) {
-  if @processes[depth].timeout is some(timeout) and @processes[depth].alarms.has(now) {
+  // A timer goes off by ALRM, like any other signal.
+  is_due = @processes[depth].alarms.has(now) and not @processes[depth].ignored.has(signals.alarm)
+  if @processes[depth].timeout is some(timeout) and is_due {
     is_counting = @processes[depth].counting_from is not none
-    @send(depth, timeout, if is_counting { 9 } else { timeout.signal.number }, now)
+    @send(depth, timeout, if is_counting { 9 } else { @processes[depth].signal }, now)
   }
 
   limit = @processes[depth].plain.limit else return
@@ -207,7 +214,7 @@ fn Chain.deliver(edit self, depth: Size, signal: Signal, now: Int) -> Bool {
     return false
   }
 
-  if not timeout.handled().has(signal) { return true }
+  if not process.handled().has(signal) { return true }
 
   @send(depth, timeout, signal, now)
   false
@@ -271,8 +278,8 @@ pub fn Chain.layers(self, now: Int) -> List<Layer> {
     if process.timeout is some(timeout) {
       is_early = timeout.is_described and timeout.is_timed_from_fork
       set_at = if is_early { process.forked_at } else { process.ready_at }
-      command = timeout.command(process.alarms[0] - set_at)
-      caught = timeout.handled().sum(signal => u64(1) << (signal - 1))
+      command = timeout.command(process.signal, process.alarms[0] - set_at)
+      caught = process.handled().sum(signal => u64(1) << (signal - 1))
       timer_count = if process.counting_from is some(from) and from <= now { 2 } else { 1 }
     }
 
@@ -311,8 +318,8 @@ fn Process.usage(self, now: Int) -> Usage {
   }
 }
 
-fn Timeout.command(self, length: Int) -> Text {
+fn Timeout.command(self, signal: Signal, length: Int) -> Text {
   program = if @is_described { "guard" } else { "timeout" }
   foreground = if @is_foreground { "-f" } else { "" }
-  "{program} {foreground} -k {@kill_after else 0} -s {@signal.name} {length} job"
+  "{program} {foreground} -k {@kill_after else 0} -s {signal} {length} job"
 }
