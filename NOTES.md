@@ -61,6 +61,8 @@
   wrapper is suspended, or if a deadline or a processor limit that may come first ends that wrapper
   or a process between them, and spares the retry wrapper. Any process may exit with its child. A
   KILL that a passed-on warning brings is doubtful too, if that warning may be called off this way.
+- Without `--foreground`, a timeout with `-s ALRM` or `-s STOP` halts its own countdown. Its KILL stays
+  on the timeline with a note, and makes no retry impossible unless an outer warning brings it on.
 - A timeout with `-s KILL` sends KILL at its deadline in either order, so an unsure order doesn't
   stop it from making a retry impossible.
 - A doubtful retry's verdict names the first event before it. If that one misses the retry wrapper,

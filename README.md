@@ -212,7 +212,7 @@ including its "about" for an estimate, are only tested. The tests use a made-up 
 whose outcome is compared with the forecast, and plain models of retries and of nested timeouts. The
 second model has up to four GNU timeouts with setups and late timers, shells between them, processes
 that a warning ends, and processor limits. It has no other kind of wrapper, no timeout inside the
-retry wrapper, and no ALRM, which have only examples.
+retry wrapper, and no ALRM that reaches a timeout, which have only examples.
 
 The limits in package.stet keep the tool to reading, and are checked at build time and at run time.
 Code that could signal a process doesn't build.

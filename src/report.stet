@@ -329,6 +329,11 @@ fn Report.notes(self) -> List<Text> {
       )
     }
 
+    if layer.wrapper.halts_own_countdown() {
+      signal = signals.name(layer.wrapper.signal)
+      notes.push("{label(layer)} may never send its KILL: its own {signal} halts its countdown.")
+    }
+
     wait = timeline.wait_for_child(@layers, depth)
     if wait >= notable_wait {
       notes.push(

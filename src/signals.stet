@@ -7,6 +7,7 @@ pub type Signal = Int where 0 <= it <= 64
 pub const kill: Signal = 9
 pub const alarm: Signal = 14
 pub const term: Signal = 15
+pub const stop: Signal = 19
 pub const xcpu: Signal = 24
 
 // HUP, INT, QUIT and TERM ask a process to stop.

@@ -566,6 +566,7 @@ fn deadlines(layer: Layer, depth: Size, leeway: Length, forwarded: Event?) -> Li
       events = [warning] + after_passing_on(warning, grace, deadline, wrapper.acts_as_gnu_timeout)
     } else if events.first() is some(first) and not first.is_forced() {
       var stop = first.countdown(grace)
+      if wrapper.halts_own_countdown() { stop.is_unsure = true }
 
       // If GNU timeout set its timer late, the warning may come first, with KILL just after it.
       if wrapper.acts_as_gnu_timeout

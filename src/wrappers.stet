@@ -44,6 +44,14 @@ pub fn Wrapper.forwards(self, signal: Signal) -> Bool {
 // Once GNU timeout has sent a signal to its own group, it ignores that signal.
 pub fn Wrapper.ignores_after_sending(self) -> Bool { @acts_as_gnu_timeout and @reach == :own_group }
 
+// If that signal is ALRM, it no longer hears its own timer. If it's STOP, it stops itself.
+pub fn Wrapper.halts_own_countdown(self) -> Bool {
+  @ignores_after_sending()
+    and (@signal == signals.alarm or @signal == signals.stop)
+    and @timeout is not none
+    and @kill_after is not none
+}
+
 // Returns the time since the wrapper's own start, from which its deadlines are counted.
 pub fn Layer.clock(self) -> Duration { @clock_from_child else @age }
 
