@@ -15,6 +15,7 @@ data FakeProcess {
   limits: Text = "unlimited unlimited",
   is_init: Bool = false,  // It's process 1 of a PID namespace inside the tool's.
   name: Text? = none,     // The kernel's name for it, if that isn't its command's first word.
+  is_fork: Bool = false,
   timer_count: Size = 0,
   ignored: u64 = 0,
   blocked: u64 = 0,
@@ -33,9 +34,10 @@ fn deadlines(arguments: Str) -> CommandResult {
 fn FakeProcess.install(self) {
   name = @name else @command.cut(' ').0
   started = (uptime - @age) / 10ms
+  flags = if @is_fork { 0x40 } else { 0 }
   write_file(
     "/proc/{@pid}/stat",
-    "{@pid} ({name}) {@state} {@parent} {@group} 1 0 -1 0 0 0 0 0 {@used / 10ms} 0 9000 0 20 0 1 0 {started} 0\n",
+    "{@pid} ({name}) {@state} {@parent} {@group} 1 0 -1 {flags} 0 0 0 0 {@used / 10ms} 0 9000 0 20 0 1 0 {started} 0\n",
   )
   write_file("/proc/{@pid}/limits", "Max cpu time {@limits} seconds\n")
   write_file("/proc/{@pid}/cmdline", @command.replace(" ", "\0") + "\0")
@@ -1107,5 +1109,22 @@ test "a KILL that a timeout stops itself from sending makes no retry impossible"
   with_nested(["timeout {options} -k 5 20", "retry -n 3 -d 20"], result => {
     expect section(result, "Retries").contains("impossible") == is_sure
     expect section(result, "Notes").contains("timeout (10) may never send its KILL") == not is_sure
+  })
+}
+
+test "a retry wrapper may be pausing in a subshell" with scenarios {
+  var chain = nested([
+    ("timeout -s KILL 60 x", 50s),
+    ("retry 3 20 job", 50s),
+    ("retry 3 20 job", 50s),
+    ("sleep 20", 19s),
+  ])
+  chain[2].is_fork = true
+  with_processes(chain, () => {
+    write_file("w.json", retry_json)
+    result = deadlines("40 -w w.json")
+    expect section(result, "Retries")
+      .contains("1      in 0s           -                     possible")
+    expect result.stdout.contains("up to 1 of its 2 may be used up")
   })
 }
