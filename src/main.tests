@@ -1128,3 +1128,25 @@ test "a retry wrapper may be pausing in a subshell" with scenarios {
     expect result.stdout.contains("up to 1 of its 2 may be used up")
   })
 }
+
+test "a retry wrapper's subshells don't change what's said of its retries" (subshell_ages: List<u8>)
+    with scenarios {
+  below: List<(Str, Duration)> =
+    each([("sleep 20", 9s)], [("job", 9s)], [("timeout 30 job", 9s), ("job", 9s)])
+  chain = nested([("timeout -s KILL 400 x", 5m), ("retry 20 20 job", 5m)] + below)
+  with_processes(chain, () => {
+    write_file("w.json", retry_json)
+    arguments = "{10 * chain.size} -w w.json"
+    direct = deadlines(arguments).stdout
+    retries = direct.split_text("\n\n").first_where(part => part.starts_with("Retries"))
+    var parent = 20
+    for index, age in subshell_ages.sorted().reversed() {
+      pid = 100 + index
+      FakeProcess { ..chain[1], pid, parent, age: 9s + 1s * age, is_fork: true }.install()
+      parent = pid
+    }
+
+    FakeProcess { ..chain[2], parent }.install()
+    expect retries is some(text) and deadlines(arguments).stdout.contains(text)
+  })
+}
