@@ -67,8 +67,8 @@
   stop it from making a retry impossible.
 - A doubtful retry's verdict names the first event before it. If that one misses the retry wrapper,
   and a warning is passed on to that wrapper before the retry, it names the passed-on warning.
-- If PID is a retry wrapper, or under a `sleep` that isn't that wrapper's command, the first pause
-  isn't counted, since it may be nearly over.
+- If PID is a retry wrapper or its subshell, or under a `sleep` that isn't that wrapper's command,
+  the first pause isn't counted, since it may be nearly over.
 - The first five retries get a row each. Later ones are grouped by verdict, with the first's times.
 - A wrapper with a `delay` and no count, or with 0 `attempts`, retries without limit.
 - A report is incomplete if an ancestor is hidden, a wrapper's arguments don't fit its description,

@@ -1019,10 +1019,11 @@ test "a signal that only the main thread blocks still ends the job" with scenari
 }
 
 data FakeThread { age: u8, blocks_term: Bool }
+type FakeThreads = List<FakeThread> where it.size <= 20
 
 test "a process gets one report, whichever of its threads is named" (
   first: FakeThread,
-  others: List<FakeThread>,
+  others: FakeThreads,
   named: u8,
 ) with scenarios {
   chain = nested([("timeout -k 30 10m x", 5m), ("report", 5m)])
@@ -1129,7 +1130,9 @@ test "a retry wrapper may be pausing in a subshell" with scenarios {
   })
 }
 
-test "a retry wrapper's subshells don't change what's said of its retries" (subshell_ages: List<u8>)
+type Ages = List<u8> where it.size <= 20
+
+test "a retry wrapper's subshells don't change what's said of its retries" (subshell_ages: Ages)
     with scenarios {
   below: List<(Str, Duration)> =
     each([("sleep 20", 9s)], [("job", 9s)], [("timeout 30 job", 9s), ("job", 9s)])

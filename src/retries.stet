@@ -138,9 +138,14 @@ spec fn counts_up_to(runs: [Run], last: Int) -> Bool {
 
 // Returns the most retries that the wrapper has had time for, before its running attempt.
 pub fn most_used(policy: Policy, depth: Size, layers: [Layer]) -> Count {
-  time = layers[depth].age - (layers.get(depth + 1)?.age else 0s)
+  time = layers[depth].age - attempt_age(depth, layers)
   if time <= 0s { return 0 }
   last_where(0, policy.retries, count => policy.total_pause(count) <= time + proc_files.tick)
+}
+
+// A subshell may run the wrapper's whole loop, so the attempt is the first process below those.
+fn attempt_age(depth: Size, layers: [Layer]) -> Duration {
+  layers[depth + 1..].first_where(layer => not layer.is_subshell)?.age else 0s
 }
 
 // Returns the last number that passes, given that `from` does, and that none does after one fails.
@@ -172,7 +177,7 @@ fn attempt(depth: Size, layers: [Layer]) -> Attempt? {
   }
 
   end = try ends.min()
-  Attempt { left: max(end, 0s), length: max(end + layers[depth + 1].age, 0s) }
+  Attempt { left: max(end, 0s), length: max(end + attempt_age(depth, layers), 0s) }
 }
 
 data Schedule { policy: Policy, may_be_pausing: Bool, attempt: Attempt? }

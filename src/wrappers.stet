@@ -15,6 +15,7 @@ pub data Layer {
   age: Duration,
   clock_from_child: Duration? = none,  // Its child's age, if its clock started with that child.
   group: Size = 0,
+  is_subshell: Bool = false,
   is_suspended: Bool = false,
   may_be_pausing: Bool = false,  // If it retries, it may be between attempts.
   timer_count: Size = 0,
@@ -74,19 +75,20 @@ pub fn identify(chain: [Reading], now: Duration, described: [Description]) -> Li
 
     invocation = command_lines.invocation(process.arguments, process.stat.name)
     program = invocation?.program else process.stat.name
+    is_subshell = depth > 0 and is_copy_of(process, chain[depth - 1])
     var layer = Layer {
       pid: process.pid,
       program,
       age: now - process.stat.started,
       group: process.stat.group,
+      is_subshell,
       is_suspended: process.stat.is_suspended,
-      may_be_pausing: may_be_pausing(process, chain[depth + 1..]),
+      may_be_pausing: not is_subshell and may_be_pausing(process, chain[depth + 1..]),
       timer_count: process.timer_count,
       handling: process.handling,
       usage: process.usage,
     }
 
-    is_subshell = depth > 0 and is_copy_of(process, chain[depth - 1])
     description = described.last_where(each => each.program == program)
     if not is_subshell and invocation is some(call) and description is some(found) {
       layer.wrapper = read(found, call.arguments) catch reason {
@@ -144,7 +146,7 @@ fn is_copy_of(process: Reading, parent: Reading) -> Bool {
 
 // The user may have named the retry wrapper itself, or the `sleep` that it runs between attempts.
 fn may_be_pausing(process: Reading, below: [Reading]) -> Bool {
-  child = below.first() else return true
+  child = below.first_where(each => not is_copy_of(each, process)) else return true
   child.stat.name == "sleep"
     and process.arguments.last_items(child.arguments.size) != child.arguments
 }
