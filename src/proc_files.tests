@@ -31,6 +31,12 @@ test "a zombie has exited, unless it still has threads" {
   expect parse_stat(stat_line("cat", "Z", threads: 3))?.has_exited == false
 }
 
+test "a process that's being reaped has exited" {
+  // This line is from a real one, which has no group left.
+  line = "2478 (race) X 0 -1 -1 0 -1 4194380 19 0 0 0 0 0 0 0 20 0 0 0 51489 0 0 0 0 0 0 0 0 0 0 0 0 0 0 0 17 0 0 0 0 0 0 0 0 0 0 0 0 0 0\n"
+  expect parse_stat(line)?.has_exited == true
+}
+
 expect parse_stat(each("", "1 (cat", "1 (cat) S 0")) is none
 
 expect parse_arguments("") == []
