@@ -1153,3 +1153,21 @@ test "a retry wrapper's subshells don't change what's said of its retries" (subs
     expect retries is some(text) and deadlines(arguments).stdout.contains(text)
   })
 }
+
+test "a process that's reaped as any of its files is read is taken to have exited" with scenarios {
+  (file, contents) = each(
+    ("stat", "20 (job) X 0 -1 -1 0 -1 4194380 19 0 0 0 0 0 0 0 20 0 0 0 51489 0\n"),
+    ("status", "Tgid:\t0\nSigBlk:\t{0.hex(16)}\nSigIgn:\t{0.hex(16)}\nSigCgt:\t{0.hex(16)}\n"),
+    ("limits", ""),
+  )
+  with_processes(nested([("sh", 1s), ("job", 1s)]), () => {
+    write_file("/proc/20/{file}", contents)
+
+    // Its limits are read after that, when it's no less gone.
+    if file == "status" { write_file("/proc/20/limits", "") }
+    expect run_command("20") == CommandResult {
+      exit_code: 2,
+      stderr: "deadlines: process 20 isn't running, or is hidden from this user\n",
+    }
+  })
+}
