@@ -41,7 +41,8 @@ ReadError is Shown {
 // If any process has a processor limit, this reads the chain twice, `sample` apart, for the rates.
 pub fn read(given: Pid, sample: Duration) -> Ancestry {
   // /proc also answers for a thread's ID, with that thread's own start.
-  job = parse_file(given, "status", proc_files.parse_process_id) else given
+  status = read_file(given, "status") else []
+  job = proc_files.parse_process_id(status) else given
   before = snapshot(job)
   if not before.chain.any(process => process.usage.limits.is_limited()) { return before }
 
@@ -136,7 +137,11 @@ fn blocked_by_all(pid: Pid, by_main_thread: u64) -> u64? {
 fn read_stat(pid: Pid) -> Stat? { parse_file(pid, "stat", proc_files.parse_stat) }
 
 fn parse_file<T: Owned>(pid: Pid, name: Str, parse: fn([u8]) -> T?) -> T? {
-  parse(try read_file(pid, name)) else fail ReadError.malformed(pid, name)
+  contents = try read_file(pid, name)
+
+  // Linux writes no limits for a process that's being reaped.
+  if contents.is_empty() { return none }
+  parse(contents) else fail ReadError.malformed(pid, name)
 }
 
 fn read_file(pid: Pid, name: Str) -> List<u8>? {

@@ -33,7 +33,7 @@ pub fn parse_stat(contents: [u8]) -> Stat? {
   Stat {
     name: name.utf8_lossy(),
     parent: Pid.of(try number(fields, 4)),
-    group: try number(fields, 5),
+    group: if threads == 0 { 0 } else { try number(fields, 5) },  // It's -1 once there are none.
     started: tick * (try number(fields, 22)),
     used: tick * ((try number(fields, 14)) + (try number(fields, 15))),
     // A process whose main thread has ended shows as a zombie while its other threads work on.
@@ -65,7 +65,7 @@ fn signal_mask(status: [u8], label: Str) -> u64? {
   (try codec.from_hex((try line_after(status, label)).trim())).be64(0)
 }
 
-// A thread's status gives the ID of the process that it's in.
+// A thread's status gives the ID of the process that it's in, unless that's being reaped.
 pub fn parse_process_id(status: [u8]) -> Pid? {
   Pid.of(try (try line_after(status, "Tgid:")).trim().to_int())
 }
