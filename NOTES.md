@@ -1,12 +1,33 @@
 # Notes
 
 ## Open questions
+- **Should a process that catches a warning be taken to survive it?** It is, and /proc can't say
+  what a handler does. But Node, and a bash script with an EXIT trap, catch TERM only to exit. So
+  `timeout 60 node job.js` is told that nothing would end it, and it ends at 60s. And if such a
+  script is between `timeout -k` and a retry wrapper that outlives TERM, the KILL is never sent,
+  though retries are called impossible because of it. The alternative is to add "or sooner, if it
+  exits at TERM" to the time left, and to call those retries doubtful.
+- **Is it enough to mark a report incomplete when a countdown began at an unknown time?** The time
+  left still follows the timeline, so rule 8 holds only for a complete report. The alternative is to
+  give the time left as none. For a wrapper that isn't GNU timeout, such a countdown can't be seen
+  at all, and the report gives too much time with no warning.
+- **Should a job be taken to survive a warning with no handler that /proc shows?** One that's
+  waiting in `sigwait` does, and by pid_namespaces(7) so does process 1 of a namespace. Both are
+  taken to be ended, so the time left is too short. The alternative is to treat process 1 as
+  ignoring it, and to read /proc/PID/wchan for `sigwait`.
+- **Should a wrapper's own `kill_at` be shown as cutting its `kill_after`?** With a timeout of 5, a
+  `kill_after` of 30 and a `kill_at` of 8, the period reads "3s, not cut short", since the spec only
+  asks about outer deadlines. The alternative is "30s, cut to 3s".
+- **Should every mix of late timers be tried?** With five wrappers that may be late, a period that's
+  cut only if the fifth is late and the fourth isn't reads "not cut short". Each wrapper more would
+  double the work. The alternative is to mark such a report incomplete.
 - **What if PID is under a process that the shell left in the background before it became a
   timeout?** In `helper & sleep 20; exec timeout 10 job`, the helper is the timeout's child too, but
   isn't what it runs. Only ancestors are read, so if PID is the helper, the timeout is counted from
-  the helper's start, and its deadlines are shown too early. PID is taken to be inside its wrappers,
-  and so outside rule 12. The same goes for an orphan that a timeout adopted as a subreaper, which
-  /proc doesn't show.
+  the helper's start. Its deadlines are shown too early, and a retry may wrongly be called
+  impossible. PID is taken to be inside its wrappers, and so outside rule 12. The same goes for an
+  orphan that a timeout adopted as a subreaper, which /proc doesn't show. The alternative is to read
+  the timeout's other children too, and count from the youngest.
 - **Should the timeline drop the signals of a timeout that's sure to be ended first?** In
   `timeout -s USR1 3 timeout -s INT 4 timeout 8 timeout -k 8 12 job`, the INT is never sent. The
   timeline still follows it, since that gives the soonest KILL. The period that it would begin is
@@ -45,8 +66,8 @@
   reaches it. If that isn't the first that the wrapper above it passed on, the KILL that comes of it
   makes no retry impossible.
 - A GNU timeout that has sent a signal to its own group ignores it afterward, so it starts no inner
-  timeout's countdown with that signal again. A warning that's sure to come after its own gets no row
-  as passed on.
+  timeout's countdown with that signal again. A warning that's sure to come after its own gets no
+  row as passed on.
 - If /proc puts an inner deadline before the outer warning, but the inner wrapper is counted from
   its fork and its timer may be late enough to reverse them, the early KILL is put at the warning.
 - A cleanup period is shown as cut "if a timer was set late" if it's whole by the start times, but
@@ -61,8 +82,9 @@
   wrapper is suspended, or if a deadline or a processor limit that may come first ends that wrapper
   or a process between them, and spares the retry wrapper. Any process may exit with its child. A
   KILL that a passed-on warning brings is doubtful too, if that warning may be called off this way.
-- Without `--foreground`, a timeout with `-s ALRM` or `-s STOP` halts its own countdown. Its KILL stays
-  on the timeline with a note, and makes no retry impossible unless an outer warning brings it on.
+- Without `--foreground`, a timeout with `-s ALRM` or `-s STOP` halts its own countdown. Its KILL
+  stays on the timeline with a note, and makes no retry impossible unless an outer warning brings it
+  on.
 - A timeout with `-s KILL` sends KILL at its deadline in either order, so an unsure order doesn't
   stop it from making a retry impossible.
 - A doubtful retry's verdict names the first event before it. If that one misses the retry wrapper,
@@ -82,7 +104,8 @@
   interpreter's long option is taken to have no value in the next word, unless it's one of the usual
   ones that src/command_lines.stet lists.
 - A wrapper whose command line has been given another name, as by `exec -a`, is unreadable. It isn't
-  seen at all if the kernel's name for it has changed too, or the new name has the same first 15 bytes.
+  seen at all if the kernel's name for it has changed too, or the new name has the same first 15
+  bytes.
 - A process that used no processor time during the sample gets no estimate, unless it's already at
   its limit. An ancestor's processor limit is on the timeline, but doesn't shorten the time left.
 - A signal that the job catches, ignores or blocks at the moment of reading is taken not to end it.

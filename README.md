@@ -7,7 +7,8 @@ retries that can never happen. It only reads /proc and the descriptions that you
     deadlines [--wrappers FILE]... [--sample TIME] PID
 
 PID is the working process, inside all of its wrappers, or any of its threads. If any process in the
-chain has a processor limit, the tool measures the rate of use for `--sample`, which is 1s by default.
+chain has a processor limit, the tool measures the rate of use for `--sample`, which is 1s by
+default.
 
 It exits with 0 after a report, 1 after a report that's marked incomplete, 2 if there's no report,
 and 3 if the output was lost.
@@ -94,20 +95,20 @@ the soonest that it could come. The job may then get more time than the report s
 makes no retry impossible. A cleanup period is only checked against a late timer if that may be a
 second or more late.
 
-A timeout may also miss the warning that it's shown to pass on, as when a USR1 ends the sender first.
-Its cleanup period then begins later, and so does its KILL. A period that either could cut is shown
-with "if a warning is missed", and the worst that could become of it.
+A timeout may also miss the warning that it's shown to pass on, as when a USR1 ends the sender
+first. Its cleanup period then begins later, and so does its KILL. A period that either could cut is
+shown with "if a warning is missed", and the worst that could become of it.
 
-The timeline shows the first warning that each wrapper passes on, and the next of each signal if that
-would end a process, such as a TERM for a job that only catches INT.
+The timeline shows the first warning that each wrapper passes on, and the next of each signal if
+that would end a process, such as a TERM for a job that only catches INT.
 
 GNU `timeout` takes an outer ALRM for its own timer. The timeline doesn't follow that, so the report
 is marked incomplete if it could bring on a KILL.
 
-A warning can also come from a person, or from a wrapper that has since exited. /proc/PID/timers shows
-that a GNU `timeout` has begun its `-k` period, but not when, so the report is marked incomplete
-unless the timeline accounts for that. The tool can't see such a warning to any other wrapper, or on
-a kernel without that file.
+A warning can also come from a person, or from a wrapper that has since exited. /proc/PID/timers
+shows that a GNU `timeout` has begun its `-k` period, but not when, so the report is marked
+incomplete unless the timeline accounts for that. The tool can't see such a warning to any other
+wrapper, or on a kernel without that file.
 
 ## Describing wrappers
 GNU `timeout` is [built in](src/built_in_wrappers.json), and limits from `ulimit -t` or `prlimit`
@@ -207,12 +208,13 @@ use. The proofs are about the timeline. That real wrappers then follow it is onl
 - Marking an event as unsure, working out how late it could be, and noticing every way that a stop
   may be called off are only tested.
 
-Reading /proc, descriptions and command lines, measuring rates, and all of the report's wording,
-including its "about" for an estimate, are only tested. The tests use a made-up /proc, real wrappers
-whose outcome is compared with the forecast, and plain models of retries and of nested timeouts. The
-second model has up to four GNU timeouts with setups and late timers, shells between them, processes
-that a warning ends, and processor limits. It has no other kind of wrapper, no timeout inside the
-retry wrapper, and no ALRM that reaches a timeout, which have only examples.
+Reading /proc, descriptions and command lines, recognizing a wrapper, measuring rates, marking a
+report incomplete, and all of its wording, including "about" for an estimate, are only tested. The
+tests use a made-up /proc, real wrappers whose outcome is compared with the forecast, and plain
+models of retries and of nested timeouts. The second model has up to four GNU timeouts with setups
+and late timers, shells between them, processes that a warning ends, processor limits, and a TERM
+from outside. It has no other kind of wrapper, no timeout inside the retry wrapper, and no ALRM that
+reaches a timeout, which have only examples.
 
 The limits in package.stet keep the tool to reading, and are checked at build time and at run time.
 Code that could signal a process doesn't build.
