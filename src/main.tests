@@ -376,9 +376,13 @@ fn with_nested(
   with_ages(wrappers.map(wrapper => (wrapper, age)) + [("job", age)], check, described)
 }
 
-// Runs the tool on the last of these processes. Each has the group and the handlers for INT and
-// TERM that it really would, and the job catches both.
+// Runs the tool on the last of these processes, as `grouped` makes them.
 fn with_ages(commands: [(Str, Duration)], check: fn(CommandResult), described: Str = example_json) {
+  with_chain(grouped(commands), check, described)
+}
+
+// Each process has the group that it really would, and all but `retry` catch INT and TERM.
+fn grouped(commands: [(Str, Duration)]) -> List<FakeProcess> {
   var chain = nested(commands), group = 1
   for edit process in chain {
     if process.command.starts_with("timeout") and not process.command.contains("--foreground") {
@@ -389,6 +393,10 @@ fn with_ages(commands: [(Str, Duration)], check: fn(CommandResult), described: S
     if not process.command.starts_with("retry") { process.caught = term_bit | int_bit }
   }
 
+  chain
+}
+
+fn with_chain(chain: [FakeProcess], check: fn(CommandResult), described: Str = example_json) {
   with_processes(chain, () => {
     write_file("w.json", described)
     check(deadlines("{10 * chain.size} -w w.json"))
@@ -1169,5 +1177,123 @@ test "a process that's reaped as any of its files is read is taken to have exite
       exit_code: 2,
       stderr: "deadlines: process 20 isn't running, or is hidden from this user\n",
     }
+  })
+}
+
+fn started_together(commands: [Str], age: Duration = 10s) -> List<FakeProcess> {
+  grouped(commands.map(command => (command, age)))
+}
+
+type Response = catches | blocks | ignores | no_handler
+
+// It makes this arrangement for one signal, and none for the others.
+fn FakeProcess.respond(edit self, response: Response, bit: u64 = term_bit) {
+  @caught = if response == :catches { bit } else { 0 }
+  @blocked = if response == :blocks { bit } else { 0 }
+  @ignored = if response == :ignores { bit } else { 0 }
+}
+
+// Returns the summary's lines after "First to strike".
+fn times_left(result: CommandResult) -> Text { section(result, "Job").lines()[1..].join("\n") }
+
+test "a job may exit at a warning that it catches or blocks" with scenarios {
+  var chain = started_together(["timeout 60", "job"])
+  chain[1].respond(each(:catches, :blocks))
+  with_chain(chain, result => {
+    expect times_left(result) == """
+      Time really left:  no limit, if the job outlives its warnings
+      Or as little as:   50s, if the job exits at TERM from timeout (10)
+      """
+  })
+}
+
+test "a warning that the job ignores or has no handler for adds no line" with scenarios {
+  (response, left) = each(
+    (Response.ignores, "nothing was found that would end the job"),
+    (Response.no_handler, "50s, until TERM from timeout (10), which the job doesn't handle"),
+  )
+  var chain = started_together(["timeout 60", "job"])
+  chain[1].respond(response)
+  with_chain(chain, result => { expect times_left(result) == "Time really left:  {left}" })
+}
+
+test "a job may exit at a warning that's passed on" with scenarios {
+  with_nested(["timeout 40", "timeout -k 80 60"], result => {
+    expect times_left(result) == """
+      Time really left:  50s, until KILL from timeout (20)
+      Or as little as:   30s, if the job exits at TERM passed on by timeout (20)
+      """
+  })
+}
+
+test "a warning that's past, or comes with the KILL, adds no line" with scenarios {
+  (outer, inner, age, left) = each(
+    ("timeout 40", "timeout -k 80 60", 45s, "15s"),
+    ("timeout 50", "timeout -k 80 50", 10s, "40s"),
+  )
+  with_nested([outer, inner], age: age, check: result => {
+    expect times_left(result) == "Time really left:  {left}, until KILL from timeout (20)"
+  })
+}
+
+test "a job may exit at a second warning that's passed on, though that has no row" with scenarios {
+  with_nested(["timeout -s INT 5", "timeout 30", "timeout 100"], result => {
+    expect times_left(result).ends_with("20s, if the job exits at TERM passed on by timeout (30)")
+    expect not section(result, "Timeline").contains("TERM passed on")
+  })
+}
+
+test "a job may exit at a warning that's overdue, unless its time is up anyway" with scenarios {
+  var chain = started_together(["timeout -k 30 60", "job"], age: 70s)
+  chain[0].state = "T"
+  with_chain(chain, result => {
+    expect times_left(result) == """
+      Time really left:  20s, until KILL from timeout (10)
+      Or as little as:   none, if the job exits at TERM from timeout (10), which is overdue
+      """
+
+    FakeProcess { ..chain[0], command: "timeout -k 5 60" }.install()
+    expect times_left(deadlines("20"))
+      == "Time really left:  none, since KILL from timeout (10) is overdue"
+  })
+}
+
+const xcpu_bit: u64 = 1 << 23
+
+// Runs the tool on a job under this timeout, which has used 10s and is using a whole core.
+fn with_busy_job(timeout: Str, limits: Str, caught: u64, check: fn(CommandResult)) {
+  var chain = started_together(["sh", timeout, "job"])
+  chain[2] = FakeProcess { ..chain[2], limits, caught, used: 8s }
+  with_processes(chain, () => check(sample_while([FakeProcess { ..chain[2], used: 10s }])))
+}
+
+test "an estimated warning doesn't hide the fixed one that the job may exit at" with scenarios {
+  with_busy_job("timeout -k 30 60", "20 100", term_bit | xcpu_bit, result => {
+    expect times_left(result) == """
+      Time really left:  1m 20s, until KILL from timeout (20)
+      Or as little as:   about 10s, if the job exits at XCPU at the processor limit of job (30)
+      Or as little as:   50s, if the job exits at TERM from timeout (20)
+      """
+  })
+}
+
+test "a warning that comes after an estimated end only shortens the fixed time" with scenarios {
+  with_busy_job("timeout 60", "20 20", term_bit, result => {
+    expect times_left(result) == """
+      Time really left:  about 10s, until KILL at the processor limit of job (30)
+      By fixed deadline: no limit, if the job outlives its warnings
+      Or as little as:   50s, if the job exits at TERM from timeout (20)
+      """
+  })
+}
+
+test "a warning that shortens both times is given once" with scenarios {
+  // In the second case, XCPU is estimated to come with it.
+  with_busy_job("timeout 60", each("100 100", "60 100"), term_bit | xcpu_bit, result => {
+    expect times_left(result) == """
+      Time really left:  about 1m 30s, until KILL at the processor limit of job (30)
+      Or as little as:   50s, if the job exits at TERM from timeout (20)
+      By fixed deadline: no limit, if the job outlives its warnings
+      """
   })
 }
