@@ -1,5 +1,6 @@
 // These tests compare the report with what nested timeouts go on to do, as timeout_model has it.
 import ./processor { Usage }
+import ./signals { Signal }
 import ./timeout_model { Chain, Plain, Script, Seconds, Shell, Stray, Timeout }
 
 // The report is made `wait` seconds after the job's start, or just as the first process ends.
@@ -141,6 +142,50 @@ test "nested timeouts never end the job sooner than the time left" (
   for trial in trials(cases, Beginning.all, is_outer_first) {
     killed_at = trial.chain.job().ended_at else continue
     expect trial.time_left() is some(left) and left <= 1s * (killed_at - trial.now)
+  }
+}
+
+// Returns the times that the summary gives, each with whether it's an estimate.
+fn Trial.times_given(self) -> List<(Duration, Bool)> {
+  @report.summary().lines()[2..].filter_map(line => {
+    figure = (try line.cut(':').1).trim().cut(',').0
+    length = if figure.starts_with("none") { "0s" } else { figure.trim_prefix("about ") }
+    (try durations.parse(length.replace(" ", ""), :s), figure.starts_with("about "))
+  })
+}
+
+// Returns the signals from `now` on that the job doesn't ignore. Any of them could be its last.
+fn heard_by_job(chain: Chain, now: Int) -> List<(Int, Signal)> {
+  job = chain.job()
+  job.received.filter(
+    ((at, signal)) => at >= now
+      and not (job.plain.response == :ignores and job.plain.survives(signal))
+  )
+}
+
+test "whichever coming signal the job ends at, the summary gave a time no later" (
+  cases: List<Case>,
+  is_outer_first: Bool,
+) {
+  for trial in trials(cases, Beginning.all, is_outer_first) {
+    given = trial.times_given()
+    for (at, signal) in heard_by_job(trial.chain, trial.now) {
+      may_be_estimate = signal == signals.xcpu or signal == signals.kill
+      expect given.any(
+        ((time, is_estimate)) => time <= trial.until(at) and (may_be_estimate or not is_estimate)
+      )
+    }
+  }
+}
+
+test "the summary gives no time before a process ends or the job hears a signal" (
+  cases: List<Case>,
+) {
+  for trial in trials(cases, exact) {
+    outcomes = trial.chain.with_any_ties()
+    ends = outcomes.filter_map(chain => chain.first_end())
+    heard = outcomes.flat_map(chain => heard_by_job(chain, trial.now).map(each => each.0))
+    for (time, _) in trial.times_given() { expect time >= trial.until((ends + heard).min()) }
   }
 }
 

@@ -20,7 +20,7 @@ pub table Choice | number: Signal {
   kill           | 9
 }
 
-// The signals that a process has handlers for.
+// The signals that a process has made arrangements for.
 pub table Traps | mask: u64 {
   everything    | 0xffff_ffff_ffff_ffff
   int_only      | 0x2
@@ -29,8 +29,19 @@ pub table Traps | mask: u64 {
   nothing       | 0
 }
 
+// What it does about those signals.
+pub type Response = catches | blocks | ignores
+
 // A process that isn't a timeout.
-pub data Plain { traps: Traps = :everything, limit: Limit? = none }
+pub data Plain { traps: Traps = :everything, response: Response = :catches, limit: Limit? = none }
+
+fn Plain.handling(self) -> Handling {
+  match @response {
+    :catches => Handling { caught: @traps.mask }
+    :blocks => Handling { blocked: @traps.mask }
+    :ignores => Handling { ignored: @traps.mask }
+  }
+}
 
 pub fn Plain.survives(self, signal: Signal) -> Bool {
   signal != 9 and ((@traps.mask >> (signal - 1)) & 1) == 1
@@ -274,12 +285,12 @@ pub fn Chain.layers(self, now: Int) -> List<Layer> {
       "job"
     }
 
-    var caught = process.plain.traps.mask, timer_count: Size = 0
+    var handling = process.plain.handling(), timer_count: Size = 0
     if process.timeout is some(timeout) {
       is_early = timeout.is_described and timeout.is_timed_from_fork
       set_at = if is_early { process.forked_at } else { process.ready_at }
       command = timeout.command(process.signal, process.alarms[0] - set_at)
-      caught = process.handled().sum(signal => u64(1) << (signal - 1))
+      handling = Handling { caught: process.handled().sum(signal => u64(1) << (signal - 1)) }
       timer_count = if process.counting_from is some(from) and from <= now { 2 } else { 1 }
     }
 
@@ -296,7 +307,7 @@ pub fn Chain.layers(self, now: Int) -> List<Layer> {
         is_fork: false,
       },
       arguments: command.words().map(word => "{word}"),
-      handling: Handling { caught },
+      handling,
       usage: process.usage(now),
       timer_count,
     })
