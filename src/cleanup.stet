@@ -226,8 +226,8 @@ pub proof fn no_period_is_overlooked(layers: [Layer], depth: Size) {
   require depth < layers.size
 
   spec wrapper = layers[depth].wrapper
-  claim if timeline.build(layers) returns events {
-    if periods(events) returns listed {
+  claim if timeline.build(layers) returns built {
+    if periods(built.events) returns listed {
       if layers[depth].deadline() is some(deadline)
           and deadline < durations.forever
           and wrapper.signal != 9

@@ -8,21 +8,22 @@ import ./processor { Rate }
 import ./retries { Run, Verdict }
 import ./retry_policy { Policy }
 import ./signals { Reaction }
-import ./timeline { Basis, Event }
+import ./timeline { Basis, Event, Timeline }
 import ./wrappers { Layer }
 
 pub type Report {
   layers: List<Layer>,  // The outermost comes first, and the job last.
   hidden_parent: Pid?,
   events: List<Event>,
+  unlisted: List<Event>,
   periods: List<Period>,
 }
 
 pub fn Report.new(take layers: List<Layer>, hidden_parent: Pid?) -> Report {
   require not layers.is_empty()
 
-  events = timeline.build(layers)
-  Report { layers, hidden_parent, periods: cleanup.periods(events), events }
+  Timeline { events, unlisted } = timeline.build(layers)
+  Report { layers, hidden_parent, periods: cleanup.periods(events), events, unlisted }
 }
 
 fn Report.job_depth(self) -> Size { @layers.size - 1 }

@@ -275,7 +275,8 @@ test "a processor limit's own period is shown as cut if a timeout ends the job f
 test "estimates are marked, and don't change the time left by fixed deadlines" (cases: List<Case>) {
   for trial in trials(cases, [:as_drawn]) {
     report = trial.report
-    unlimited = timeline.build(report.layers.map(layer => Layer { ..layer, usage: Usage {} }))
+    unlimited =
+      timeline.build(report.layers.map(layer => Layer { ..layer, usage: Usage {} })).events
     fixed = report.events.filter(event => event.basis == :fixed)
     expect timeline.end_of_job(fixed, report.layers)?.at
       == timeline.end_of_job(unlimited, report.layers)?.at

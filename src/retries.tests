@@ -13,7 +13,7 @@ fn retrying(policy: Policy = Policy { retries: 4, delay: 10s }) -> Layer {
 fn runs_of(layers: [Layer]) -> List<Run> {
   depth = layers.find_where(each => each.wrapper.retry is not none) else panic("no retry wrapper")
   policy = layers[depth].wrapper.retry else panic("no policy")
-  forecast(policy, depth, layers, timeline.build(layers))
+  forecast(policy, depth, layers, timeline.build(layers).events)
 }
 
 fn letter(verdict: Verdict) -> Text {

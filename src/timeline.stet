@@ -205,21 +205,26 @@ fn Event.ends_any(self, layers: [Layer]) -> Bool {
 
 fn Event.is_fatal_to(self, layer: Layer) -> Bool { layer.handling.reaction(@signal) == :ends }
 
-// Returns the events in the order in which they strike.
-pub fn build(layers: [Layer]) -> List<Event> {
-  claim every event in result { is_explained(event, layers) }
-  claim is_in_order(result)
+pub data Timeline {
+  events: List<Event>,    // They're in the order in which they strike.
+  unlisted: List<Event>,  // Other warnings that may be sent, such as a second that's passed on.
+}
+
+pub fn build(layers: [Layer]) -> Timeline {
+  spec listed = result.events
+  claim every event in listed { is_explained(event, layers) }
+  claim is_in_order(listed)
 
   // No wrapper's deadline is lost, nor a processor limit that will be reached.
-  claim every depth in 0..layers.size { has_deadlines(result, depth, layers[depth]) }
-  claim every depth in 0..layers.size { has_estimates(result, depth, layers[depth].usage) }
+  claim every depth in 0..layers.size { has_deadlines(listed, depth, layers[depth]) }
+  claim every depth in 0..layers.size { has_estimates(listed, depth, layers[depth].usage) }
 
   // Nor is a warning lost on its way in, or the KILL that it brings on.
-  claim every depth in 0..layers.size { answers_warnings(result, depth, layers) }
+  claim every depth in 0..layers.size { answers_warnings(listed, depth, layers) }
 
-  claim every depth in 0..layers.size { keeps_period(result, depth, layers[depth].wrapper) }
+  claim every depth in 0..layers.size { keeps_period(listed, depth, layers[depth].wrapper) }
 
-  var events = List<Event>(), warnings = List<Event>()
+  var events = List<Event>(), warnings = List<Event>(), unlisted = List<Event>()
   for depth, layer in layers {
     invariant every done in 0..depth { has_deadlines(events, done, layers[done]) }
     invariant every done in 0..depth { has_estimates(events, done, layers[done].usage) }
@@ -236,15 +241,18 @@ pub fn build(layers: [Layer]) -> List<Event> {
     shown =
       deadlines(layer, depth, leeway(layers, depth), passed_on(received, events, depth, layers))
     sent = warnings_sent(shown, received, depth, layers)
-    events += shown + later_fatal(shown, sent, layers)
+    rows = shown + later_fatal(shown, sent, layers)
+    events += rows
+    unlisted += sent.filter(warning => not rows.has(warning))
     warnings += sent
     events += estimates(layer.usage, depth)
   }
 
   // At a tie a forced stop comes first, unless it has to follow the warning that brought it on.
-  events.sorted_by(
+  in_order = events.sorted_by(
     event => (event.at, not event.is_forced() or event.cuts_off > 0s, event.basis == :estimate)
   )
+  Timeline { events: in_order, unlisted }
 }
 
 // A clock that's counted from a process's fork may be early, since a shell may have worked for a
@@ -706,8 +714,8 @@ pub proof fn no_wrapper_is_overlooked(layers: [Layer], depth: Size) {
 
   spec layer = layers[depth]
   spec wrapper = layer.wrapper
-  claim if build(layers) returns events {
-    if end_of_job(events, layers) returns end {
+  claim if build(layers) returns built {
+    if end_of_job(built.events, layers) returns end {
       (if wrapper.kill_at is some(kill_at) { is_by(end, kill_at - layer.clock()) })
         and if layer.deadline() is some(deadline) {
           (if wrapper.signal == 9 { is_by(end, deadline) })
