@@ -1,12 +1,9 @@
 # Notes
 
 ## Open questions
-- **Should a process that catches a warning be taken to survive it?** It is, and /proc can't say
-  what a handler does. But Node, and a bash script with an EXIT trap, catch TERM only to exit. So
-  `timeout 60 node job.js` is told that nothing would end it, and it ends at 60s. And if such a
-  script is between `timeout -k` and a retry wrapper that outlives TERM, the KILL is never sent,
-  though retries are called impossible because of it. The alternative is to add "or sooner, if it
-  exits at TERM" to the time left, and to call those retries doubtful.
+- **Should a process above the job that catches a warning be taken to survive it?** It is. If a bash
+  script with an EXIT trap is between `timeout -k` and a retry wrapper that outlives TERM, the KILL
+  is never sent, though retries are called impossible because of it.
 - **Is it enough to mark a report incomplete when a countdown began at an unknown time?** The time
   left still follows the timeline, so rule 8 holds only for a complete report. The alternative is to
   give the time left as none. For a wrapper that isn't GNU timeout, such a countdown can't be seen
@@ -47,6 +44,8 @@
 11. The tool reads just /proc and the files of descriptions that it's given.
 12. What a shell did before it became a GNU timeout never changes that timeout's deadlines, unless
     the timeout is the PID that I gave, or process 1 of its PID namespace.
+13. If the job ends at a coming fixed warning on the timeline, whether or not it catches it, the
+    summary gave a time no later than that.
 
 ## Other rules
 - TERM is a warning, since a job can catch it. So a plain `timeout 60` never makes a retry
@@ -108,8 +107,11 @@
   bytes.
 - A process that used no processor time during the sample gets no estimate, unless it's already at
   its limit. An ancestor's processor limit is on the timeline, but doesn't shorten the time left.
-- A signal that the job catches, ignores or blocks at the moment of reading is taken not to end it.
-  It's only blocked if every thread blocks it.
+- A signal that the job catches, ignores or blocks at the moment of reading doesn't end the time
+  really left, or cut a cleanup period. It's only blocked if every thread blocks it.
+- "Or as little as" follows the time that it shortens, and is given once if it shortens both. It may
+  name a second warning that's passed on, which has no row on the timeline. At a tie it names a fixed
+  warning and not an estimate. For a warning that's overdue, it reads "none".
 - An inner wrapper's signal cuts an outer cleanup period short only if it falls inside that period.
 - A warning cuts a period if it reaches the job and the job doesn't handle it. The signal that's to
   begin the period doesn't count if the job handles none that could begin it, since it then has no

@@ -30,6 +30,7 @@ The report begins like this, and goes on to list the limits and how each ancesto
 Job sh (16462)
   First to strike:   TERM from timeout (16461), in 47.9s
   Time really left:  1m 7.9s, until KILL from timeout (16458)
+  Or as little as:   47.9s, if the job exits at TERM from timeout (16461)
 
 Timeline
   When               Kind         Basis     What                                       Effect
@@ -62,6 +63,15 @@ period short.
 Retries are counted from now, so 1 is the next. Any attempt may fail at once, so a retry's earliest
 start is just the pauses before it. It's *impossible* if that's after an enclosing forced stop, and
 *doubtful* if it's after something less sure, such as a warning or an estimate.
+
+## Warnings that are caught
+The tool can't tell what a handler does. Node, and a bash script with an EXIT trap, catch TERM only
+to exit.
+
+So "Or as little as" gives the first coming warning that reaches the job and that the job catches or
+blocks, if that's strictly before the time really left ends. If that time has no end, it reads "no
+limit, if the job outlives its warnings". The same goes for the fixed deadlines alone, which may add
+a second such line.
 
 ## When a wrapper's clock starts
 GNU `timeout` sets its timer when it makes its child, so its *own start* is that child's start. The
@@ -185,6 +195,10 @@ use. The proofs are about the timeline. That real wrappers then follow it is onl
 - It only ends at a signal that ends the job, or that misses the job and ends a process above it,
   and never at another process's limit. That it ends at every such warning that misses the job is
   only tested.
+- If a coming warning on the timeline reaches the job, and the job catches or blocks it, the time
+  really left or "Or as little as" is no later. That line only names such a warning, from before the
+  time really left ends. Finding the warnings that have no row, and printing the lines for the fixed
+  deadlines alone, are only tested.
 
 **Cleanup periods**
 - Every wrapper or processor limit whose KILL on the timeline was to come after its first warning

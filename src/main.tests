@@ -74,6 +74,11 @@ fn section(result: CommandResult, title: Str) -> Text {
   found.lines()[1..].map(line => line.trim()).join("\n")
 }
 
+// Returns the summary's lines after "First to strike".
+fn times_left(result: CommandResult) -> Text { section(result, "Job").lines()[1..].join("\n") }
+
+fn really_left(result: CommandResult) -> Text { section(result, "Job").lines()[1] }
+
 test "each ancestor is read by its description" with scenarios {
   chain =
     nested([("timeout -k 30 10m x", 90s), ("/bin/sh ./guard --hard 80 x", 5s), ("report", 5s)])
@@ -147,7 +152,7 @@ test "the timeline, and the time left for a job with and without a handler" with
 
     FakeProcess { ..chain[2], caught: term_bit }.install()
     result = deadlines("30")
-    expect section(result, "Job").ends_with(
+    expect really_left(result).ends_with(
       "left:  1m 30s, until KILL from timeout (10), which ends timeout (20) but misses the job"
     )
     expect section(result, "Timeline") == """
@@ -406,7 +411,7 @@ fn with_chain(chain: [FakeProcess], check: fn(CommandResult), described: Str = e
 test "a timeout that has passed on a warning sends KILL at its own deadline" with scenarios {
   inner = each("timeout -k 80 60", "timeout -k 80 -s KILL 60")
   with_nested(["timeout 40", inner], result => {
-    expect section(result, "Job").ends_with("left:  50s, until KILL from timeout (20)")
+    expect really_left(result).ends_with("left:  50s, until KILL from timeout (20)")
     expect section(result, "Timeline") == """
       When    Kind         Basis  What                            Effect
       in 30s  warning      fixed  TERM from timeout (10)          misses the job
@@ -442,7 +447,7 @@ test "equal timeouts leave no time to clean up" with scenarios {
 
 test "an early KILL cuts the outer cleanup period too" with scenarios {
   with_nested(["timeout -k 100 40", "timeout --foreground -k 80 60"], result => {
-    expect section(result, "Job").ends_with("left:  50s, until KILL from timeout (20)")
+    expect really_left(result).ends_with("left:  50s, until KILL from timeout (20)")
     expect section(result, "Cleanup") == """
       After                           Allowed  Outcome
       TERM from timeout (10)          1m 40s   cut to 20s by KILL from timeout (20)
@@ -459,7 +464,7 @@ test "a period is whole if the inner deadline isn't inside it" with scenarios {
     ("timeout 50.01", "timeout -k 80 50", "2m"),
   )
   with_nested([outer, inner], result => {
-    expect section(result, "Job").ends_with("left:  {left}, until KILL from timeout (20)")
+    expect really_left(result).ends_with("left:  {left}, until KILL from timeout (20)")
     expect section(result, "Cleanup").ends_with("not cut short")
   })
 }
@@ -488,7 +493,7 @@ test "a described wrapper that has passed on a warning keeps its own deadline" w
 
 test "a described wrapper's own KILL cuts the period that a warning began" with scenarios {
   with_nested(["timeout 40", "guard"], described: guard_json("KILL"), check: result => {
-    expect section(result, "Job").ends_with("left:  50s, until KILL from guard (20)")
+    expect really_left(result).ends_with("left:  50s, until KILL from guard (20)")
     expect section(result, "Cleanup").ends_with("1m 20s   cut to 20s by KILL from guard (20)")
   })
 }
@@ -496,7 +501,7 @@ test "a described wrapper's own KILL cuts the period that a warning began" with 
 test "a wrapper can be described as acting as GNU timeout does" with scenarios {
   described = guard_json("TERM", `, "acts_as_gnu_timeout": true`)
   with_nested(["timeout 40", "guard"], described: described, check: result => {
-    expect section(result, "Job").ends_with("left:  50s, until KILL from guard (20)")
+    expect really_left(result).ends_with("left:  50s, until KILL from guard (20)")
     expect section(result, "Cleanup").ends_with("1m 20s   cut to 20s by KILL from guard (20)")
   })
 }
@@ -576,14 +581,14 @@ fn with_late_timers(outer: (Str, Duration), inner: (Str, Duration), check: fn(Co
 test "an inner timer that may have been set late may go off after the outer warning"
     with scenarios {
   with_late_timers(("timeout 60", 30s), ("timeout -k 80 40", 30s), result => {
-    expect section(result, "Job").ends_with("left:  30s, until KILL from timeout (20)")
+    expect really_left(result).ends_with("left:  30s, until KILL from timeout (20)")
     expect section(result, "Cleanup").ends_with("1m 20s   cut to 20s by KILL from timeout (20)")
   })
 }
 
 test "an outer timer that may have been set late may warn a younger timeout" with scenarios {
   with_late_timers(("timeout 40", 100s), ("timeout -k 80 60", 0s), result => {
-    expect section(result, "Job").ends_with("left:  1m, until KILL from timeout (20)")
+    expect really_left(result).ends_with("left:  1m, until KILL from timeout (20)")
   })
 }
 
@@ -709,6 +714,7 @@ test "a timeout isn't charged for the setup before it" with scenarios {
       Job job (20)
         First to strike:   TERM from timeout (10), in 9s
         Time really left:  14s, until KILL from timeout (10)
+        Or as little as:   9s, if the job exits at TERM from timeout (10)
 
       Timeline
         When    Kind         Basis  What                    Effect
@@ -731,7 +737,7 @@ test "a timeout isn't charged for the setup before it" with scenarios {
 
 test "setup puts an inner deadline after the outer warning" with scenarios {
   with_ages([("timeout 40", 12s), ("timeout -k 30 35", 12s), ("job", 2s)], result => {
-    expect section(result, "Job").ends_with("left:  33s, until KILL from timeout (20)")
+    expect really_left(result).ends_with("left:  33s, until KILL from timeout (20)")
     expect section(result, "Timeline")
       .contains("in 28s  warning      fixed  TERM passed on by timeout (20)")
     expect section(result, "Cleanup").ends_with("30s      cut to 5s by KILL from timeout (20)")
@@ -743,6 +749,7 @@ test "setup leaves no doubt that an inner deadline comes first" with scenarios {
     expect section(result, "Job") == """
       First to strike:   TERM from timeout (20), in 33s
       Time really left:  1m 3s, until KILL from timeout (20)
+      Or as little as:   33s, if the job exits at TERM from timeout (20)
       """
     expect section(result, "Timeline")
       .contains("in 48s    warning      fixed  TERM from timeout (10)")
@@ -752,7 +759,7 @@ test "setup leaves no doubt that an inner deadline comes first" with scenarios {
 
 test "a warning that was sent during the setup isn't passed on" with scenarios {
   with_ages([("timeout 5", 12s), ("timeout -k 3 35", 12s), ("job", 2s)], result => {
-    expect section(result, "Job").ends_with("left:  36s, until KILL from timeout (20)")
+    expect really_left(result).ends_with("left:  36s, until KILL from timeout (20)")
     expect section(result, "Timeline") == """
       When    Kind         Basis  What                    Effect
       7s ago  warning      fixed  TERM from timeout (10)  past
@@ -780,7 +787,7 @@ fn guard_with(field: Str) -> Text { guard_in_seconds.replace("}", ", {field}}") 
 test "a described wrapper is counted from its fork" with scenarios {
   described = guard_with(each(`"acts_as_gnu_timeout": false`, `"acts_as_gnu_timeout": true`))
   with_ages([("guard 60 10", 25s), ("job", 5s)], described: described, check: result => {
-    expect section(result, "Job").ends_with("left:  45s, until KILL from guard (10)")
+    expect really_left(result).ends_with("left:  45s, until KILL from guard (10)")
     expect section(result, "Notes").starts_with("guard (10) is 20s older than its child.")
   })
 }
@@ -788,7 +795,7 @@ test "a described wrapper is counted from its fork" with scenarios {
 test "a description can say that a wrapper's clock starts with its child" with scenarios {
   described = guard_with(`"clock_starts_with_child": true`)
   with_ages([("guard 60 10", 25s), ("job", 5s)], described: described, check: result => {
-    expect section(result, "Job").ends_with("left:  1m 5s, until KILL from guard (10)")
+    expect really_left(result).ends_with("left:  1m 5s, until KILL from guard (10)")
     expect section(result, "Notes") == ""
   })
 }
@@ -854,7 +861,7 @@ test "an ALRM that was sent during the setup leaves a report complete" with scen
 test "a timeout isn't warned by one that has already sent that signal to its group" with scenarios {
   commands = [("timeout 20", 12s), ("timeout 5", 12s), ("timeout -k 3 35", 12s), ("job", 2s)]
   with_ages(commands, result => {
-    expect section(result, "Job").ends_with("left:  36s, until KILL from timeout (30)")
+    expect really_left(result).ends_with("left:  36s, until KILL from timeout (30)")
   })
 }
 
@@ -869,7 +876,7 @@ test "a timeout that was too late for one warning gets the next that's passed on
     ("job", 2s),
   ]
   with_ages(commands, result => {
-    expect section(result, "Job").ends_with("left:  11s, until KILL from timeout (40)")
+    expect really_left(result).ends_with("left:  11s, until KILL from timeout (40)")
   })
 }
 
@@ -884,7 +891,7 @@ test "a warning that may be sent late is followed, though another seems to come 
   ]
   described = guard_with(`"acts_as_gnu_timeout": true, "zero_disables": true, "reach": "own_group"`)
   with_ages(commands, described: described, check: result => {
-    expect section(result, "Job").ends_with("left:  1s, until KILL from timeout (40)")
+    expect really_left(result).ends_with("left:  1s, until KILL from timeout (40)")
   })
 }
 
@@ -907,7 +914,7 @@ test "a timeout that may have just missed one TERM may pass on the next" with sc
     ("job", 0s),
   ]
   with_ages(commands, result => {
-    expect section(result, "Job").ends_with("left:  {left}, until KILL from timeout (40)")
+    expect really_left(result).ends_with("left:  {left}, until KILL from timeout (40)")
   })
 }
 
@@ -918,7 +925,7 @@ test "a second warning that's passed on is shown if it ends the job" with scenar
   for edit process in chain[..3] { process.caught = int_bit | term_bit }
   chain[3].caught = caught
   with_processes(chain, () => {
-    expect section(deadlines("40"), "Job")
+    expect really_left(deadlines("40"))
       .ends_with("10s, until TERM passed on by timeout (30), which the job doesn't handle")
   })
 }
@@ -1193,9 +1200,6 @@ fn FakeProcess.respond(edit self, response: Response, bit: u64 = term_bit) {
   @ignored = if response == :ignores { bit } else { 0 }
 }
 
-// Returns the summary's lines after "First to strike".
-fn times_left(result: CommandResult) -> Text { section(result, "Job").lines()[1..].join("\n") }
-
 test "a job may exit at a warning that it catches or blocks" with scenarios {
   var chain = started_together(["timeout 60", "job"])
   chain[1].respond(each(:catches, :blocks))
@@ -1240,6 +1244,22 @@ test "a job may exit at a second warning that's passed on, though that has no ro
   with_nested(["timeout -s INT 5", "timeout 30", "timeout 100"], result => {
     expect times_left(result).ends_with("20s, if the job exits at TERM passed on by timeout (30)")
     expect not section(result, "Timeline").contains("TERM passed on")
+  })
+}
+
+test "but not at one that a timeout on the way has come to ignore" with scenarios {
+  // The third timeout has passed on a TERM and an INT, and so ignores the second INT.
+  commands = [
+    "timeout -s INT 20",
+    "timeout --foreground 5",
+    "timeout 100",
+    "timeout --foreground 90",
+    "job",
+  ]
+  var chain = started_together(["timeout -s INT 8"] + commands)
+  chain[3] = FakeProcess { ..chain[3], caught: 0, ignored: term_bit | int_bit }
+  with_chain(chain, result => {
+    expect times_left(result).ends_with("1m 20s, if the job exits at TERM from timeout (50)")
   })
 }
 

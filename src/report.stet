@@ -8,7 +8,7 @@ import ./processor { Rate }
 import ./retries { Run, Verdict }
 import ./retry_policy { Policy }
 import ./signals { Reaction }
-import ./timeline { Basis, Event, Timeline }
+import ./timeline { Basis, Event, TimeLeft, Timeline }
 import ./wrappers { Layer }
 
 pub type Report {
@@ -77,21 +77,37 @@ fn Report.summary(self) -> Text {
     "nothing"
   }
 
-  end = timeline.end_of_job(@events, @layers)
-  var lines: List<Text> = ["First to strike:   {first}", "Time really left:  {@time_until(end)}"]
-
-  // An estimate may not come true, so it never hides the fixed deadline behind it.
-  if end?.basis == :estimate {
-    fixed = @events.filter(event => event.basis == :fixed)
-    fixed_end = timeline.end_of_job(fixed, @layers)
-    lines.push("By fixed deadline: {@time_until(fixed_end)}")
-  }
-
-  list_section("Job {label(@job())}", lines)
+  list_section("Job {label(@job())}", ["First to strike:   {first}"] + @times_left())
 }
 
-fn Report.time_until(self, last: Event?) -> Text {
-  end = last else return "nothing was found that would end the job"
+fn Report.times_left(self) -> List<Text> {
+  left = timeline.time_left(@events, @unlisted, @layers)
+  var lines: List<Text> = ["Time really left:  {@time_until(left)}"]
+  if left.early_exit is some(warning) { lines.push(@early_exit_line(warning)) }
+
+  // An estimate may not come true, so it never hides the fixed deadline behind it.
+  fixed = timeline.time_left(@events.filter(event => event.basis == :fixed), @unlisted, @layers)
+  if left.end?.basis == :estimate { lines.push("By fixed deadline: {@time_until(fixed)}") }
+  if fixed.early_exit is some(warning) { lines.push_unique(@early_exit_line(warning)) }
+
+  lines
+}
+
+fn Report.early_exit_line(self, warning: Event) -> Text {
+  condition = "if the job exits at {@describe(warning)}"
+  if warning.at < 0s {
+    return "Or as little as:   none, {condition}, which is overdue"
+  }
+
+  "Or as little as:   {distance(warning)}, {condition}"
+}
+
+fn Report.time_until(self, left: TimeLeft) -> Text {
+  end = left.end else {
+    if left.early_exit is not none { return "no limit, if the job outlives its warnings" }
+    return "nothing was found that would end the job"
+  }
+
   if end.at < 0s { return "none, since {@describe(end)} is overdue" }
 
   until = "{distance(end)}, until {@describe(end)}"

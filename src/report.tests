@@ -185,7 +185,13 @@ test "the summary gives no time before a process ends or the job hears a signal"
     outcomes = trial.chain.with_any_ties()
     ends = outcomes.filter_map(chain => chain.first_end())
     heard = outcomes.flat_map(chain => heard_by_job(chain, trial.now).map(each => each.0))
-    for (time, _) in trial.times_given() { expect time >= trial.until((ends + heard).min()) }
+
+    // The model only sends the first XCPU, where Linux goes on sending them to a job past its
+    // limit.
+    is_past_limit = trial.chain.job().plain.limit is some(limit) and limit.due < trial.now
+    for (time, is_estimate) in trial.times_given() {
+      expect time >= trial.until((ends + heard).min()) or (is_estimate and is_past_limit)
+    }
   }
 }
 

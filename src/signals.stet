@@ -71,6 +71,21 @@ pub fn Handling.reaction(self, signal: Signal) -> Reaction {
   }
 }
 
+// The process has a handler for the signal or holds it back, and doesn't ignore it.
+pub spec fn is_heeded(signal: Signal, handling: Handling) -> Bool {
+  if signal is 0 | 9 { return false }
+
+  bit = u64(1) << (signal - 1)
+  (handling.ignored & bit) == 0 and ((handling.caught & bit) != 0 or (handling.blocked & bit) != 0)
+}
+
+// /proc can't say what a handler does, or whether a signal will stay blocked.
+pub fn Handling.may_exit_at(self, signal: Signal) -> Bool {
+  claim result == is_heeded(signal, self)
+
+  @reaction(signal) is :catches | :blocks
+}
+
 expect Handling {}.reaction(each(term, 2, 24, 64)) == :ends
 expect Handling {}.reaction(each(0, 28)) == :ignores
 expect Handling {}.reaction(19) == :pauses

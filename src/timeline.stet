@@ -243,7 +243,9 @@ pub fn build(layers: [Layer]) -> Timeline {
     sent = warnings_sent(shown, received, depth, layers)
     rows = shown + later_fatal(shown, sent, layers)
     events += rows
-    unlisted += sent.filter(warning => not rows.has(warning))
+    unlisted += sent.filter(
+      warning => not rows.has(warning) and not warning.is_dropped(events, unlisted, layers)
+    )
     warnings += sent
     events += estimates(layer.usage, depth)
   }
@@ -451,6 +453,17 @@ fn later_fatal(shown: [Event], sent: [Event], layers: [Layer]) -> List<Event> {
   next.filter(
     warning => warning.is_passed_on and not shown.has(warning) and warning.ends_any(layers)
   )
+}
+
+// Says whether /proc shows that this coming warning won't be passed on, since its wrapper now
+// ignores the signal, or so does one that it would come through.
+fn Event.is_dropped(self, events: [Event], unlisted: [Event], layers: [Layer]) -> Bool {
+  if not @is_passed_on or @at < 0s { return false }
+
+  is_coming = (events + unlisted)
+    .filter(outer => outer.depth < @depth and outer.signal == @signal)
+    .any(outer => outer.is_pending() and outer.reaches(@depth, layers))
+  not is_coming or layers[@depth].handling.reaction(@signal) == :ignores
 }
 
 // Says whether the same signal from the same wrapper is never sent later, or can be nobody's first
@@ -706,6 +719,47 @@ pub fn end_of_job(events: [Event], layers: [Layer]) -> Event? {
   events
     .filter(event => event.is_pending() and event.victim(layers) is not none)
     .min_by(event => event.at)
+}
+
+pub data TimeLeft {
+  end: Event?,
+  early_exit: Event?,  // The first warning before that end which the job may exit at.
+}
+
+pub fn time_left(events: [Event], unlisted: [Event], layers: [Layer]) -> TimeLeft {
+  require not layers.is_empty()
+  require every event in events { event.depth < layers.size }
+
+  spec job_depth = layers.size - 1
+  spec job = layers[job_depth]
+
+  // Whichever coming signal the job ends at, one of the two times is no later.
+  claim every event in events {
+    if event.at >= 0s
+        and is_in_reach(event, job_depth, layers)
+        and (signals.is_fatal(event.signal, job.handling)
+          or signals.is_heeded(event.signal, job.handling)) {
+      is_by(result.end, event.at) or is_by(result.early_exit, event.at)
+    }
+  }
+
+  // The shorter time is only given for a coming warning that the job catches or blocks.
+  claim if result.early_exit is some(warning) {
+    (events.has(warning) or unlisted.has(warning))
+      and warning.latest() >= 0s
+      and is_in_reach(warning, job_depth, layers)
+      and signals.is_heeded(warning.signal, job.handling)
+      and not is_by(result.end, max(warning.at, 0s))
+  }
+
+  end = end_of_job(events, layers)
+  last = layers.size - 1
+  early_exit = (events + unlisted)
+    .filter(event => event.is_pending() and event.reaches(last, layers))
+    .filter(event => layers[last].handling.may_exit_at(event.signal))
+    .filter(event => not (end is some(stop) and stop.at <= max(event.at, 0s)))
+    .min_by(event => (event.at, event.basis == :estimate))
+  TimeLeft { end, early_exit }
 }
 
 // The claims above, put together: what the wrappers were told to do limits the time left.

@@ -87,7 +87,7 @@ pub data Process {
   forked_at: Int = 0,
   ready_at: Int = 0,       // Until then it's a shell that catches all that it can, or isn't there.
   alarms: List<Int> = [],  // When its timers go off.
-  ignored: List<Signal> = [],
+  ignored_since: Map<Signal, Int> = Map(),
   counting_from: Int? = none,  // When its -k period began.
   begun_with: Signal = 0,      // The signal that it sent then.
   ended_at: Int? = none,
@@ -170,7 +170,8 @@ pub fn play(script: Script, is_outer_first: Bool) -> Chain {
 
 fn Chain.tick(edit self, depth: Size, now: Int) {
   // A timer goes off by ALRM, like any other signal.
-  is_due = @processes[depth].alarms.has(now) and not @processes[depth].ignored.has(signals.alarm)
+  is_due =
+    @processes[depth].alarms.has(now) and not @processes[depth].ignored_since.has(signals.alarm)
   if @processes[depth].timeout is some(timeout) and is_due {
     is_counting = @processes[depth].counting_from is not none
     @send(depth, timeout, if is_counting { 9 } else { @processes[depth].signal }, now)
@@ -195,7 +196,7 @@ fn Chain.send(edit self, depth: Size, timeout: Timeout, signal: Signal, now: Int
     process.alarms.push(now + grace)
   }
 
-  if not timeout.is_foreground { process.ignored.push(signal) }
+  if not timeout.is_foreground { _ = process.ignored_since.get_or_insert(signal, now) }
   job = @processes.size - 1
   is_in_group =
     @processes.map(each => not timeout.is_foreground and each.group == @processes[depth].group)
@@ -220,7 +221,7 @@ fn Chain.deliver(edit self, depth: Size, signal: Signal, now: Int) -> Bool {
 
   timeout = process.timeout else return not process.plain.survives(signal)
   if now == process.ready_at and timeout.misses_tie { return false }
-  if process.ignored.has(signal) {
+  if process.ignored_since.has(signal) {
     @processes[depth].dropped.push((now, signal))
     return false
   }
@@ -290,7 +291,13 @@ pub fn Chain.layers(self, now: Int) -> List<Layer> {
       is_early = timeout.is_described and timeout.is_timed_from_fork
       set_at = if is_early { process.forked_at } else { process.ready_at }
       command = timeout.command(process.signal, process.alarms[0] - set_at)
-      handling = Handling { caught: process.handled().sum(signal => u64(1) << (signal - 1)) }
+      ignored =
+        process.ignored_since.filter_map((signal, since) => if since < now { signal } else { none })
+      handling = Handling {
+        caught: mask(process.handled()) & ~mask(ignored),
+        ignored: mask(ignored),
+      }
+
       timer_count = if process.counting_from is some(from) and from <= now { 2 } else { 1 }
     }
 
@@ -315,6 +322,8 @@ pub fn Chain.layers(self, now: Int) -> List<Layer> {
 
   wrappers.identify(readings, job_start + 1s * now, described)
 }
+
+fn mask(members: [Signal]) -> u64 { members.sum(signal => u64(1) << (signal - 1)) }
 
 fn Process.usage(self, now: Int) -> Usage {
   limit = @plain.limit else return Usage {}

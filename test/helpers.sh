@@ -40,11 +40,13 @@ now() { cut -d ' ' -f 1 /proc/uptime; }
 inspect() { "$PROGRAM" -w "$examples/wrappers.json" "$@" "$job" > out || fail "exit code $?"; }
 expect() { grep -qE -- "$1" out || fail "expected a line like: $1"; }
 
-# Checks that the job ends within a second of when the report says that it will.
-expect_true_time_left() {
+expect_true_time_left() { expect_end_as_given_by 'Time really left'; }
+
+# Checks that the job ends within a second of when this line of the summary says that it will.
+expect_end_as_given_by() {
   inspect
   reported=$(now)
-  left=$(sed -n 's/^  Time really left:  \([0-9.]*\)s, .*/\1/p' out)
+  left=$(sed -n "s/^  $1: *\([0-9.]*\)s, .*/\1/p" out)
   [ -n "$left" ] || fail "no time left was given"
   wait_for "$job"
   awk "BEGIN { miss = $(now) - $reported - $left; exit !(-1 < miss && miss < 1) }" ||

@@ -1,0 +1,16 @@
+#!/bin/sh
+# Checks forecasts against real processes that catch a warning only to exit.
+set -eu
+. "$(dirname "$0")/helpers.sh"
+
+cat > tidy <<'END'
+#!/usr/bin/env bash
+trap 'touch tidied' EXIT
+"$@"
+END
+chmod +x tidy
+
+echo "a job with an EXIT trap ends at the warning"
+start timeout 4 ./tidy sh -c 'echo $PPID > pid; exec sleep 60'
+expect_end_as_given_by 'Or as little as'
+expect 'Time really left: +no limit, if the job outlives its warnings'
