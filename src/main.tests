@@ -1317,3 +1317,97 @@ test "a warning that shortens both times is given once" with scenarios {
       """
   })
 }
+
+// The ticket's chain, in which `tidy` catches TERM, and `retry` and the job ignore it.
+fn tidy_chain(age: Duration = 10s) -> List<FakeProcess> {
+  var chain = started_together(["timeout -k 20 40", "tidy", "retry -n 5 -d 26", "job"], age)
+  chain[1].respond(:catches)
+  for edit process in chain[2..] { process.respond(:ignores) }
+  chain
+}
+
+// Returns the first word of each retry's verdict.
+fn verdicts(result: CommandResult) -> Text {
+  rows = section(result, "Retries").lines()[1..]
+  rows
+    .filter_map(
+      row => ["impossible", "doubtful", "possible"]
+        .first_where(word => row.contains(word))
+        .map(word => "{word}")
+    )
+    .join(" ")
+}
+
+const never_sent = "timeout (10) may never send its KILL: an earlier deadline ends it or its child, and the job lives on."
+
+test "a KILL isn't sure if a process under its timeout may exit at the warning" with scenarios {
+  var chain = tidy_chain()
+  chain[1].respond(each(:catches, :blocks))
+  with_chain(chain, result => {
+    expect verdicts(result) == "possible doubtful doubtful doubtful"
+    expect times_left(result) == "Time really left:  50s, until KILL from timeout (10)"
+    expect section(result, "Notes") == never_sent
+  })
+}
+
+test "nor is it if that process has already had the warning" with scenarios {
+  // A retry wrapper that's still there has outlived the warning, with or without a handler now.
+  var chain = tidy_chain(age: 45s)
+  chain[2].respond(each(:ignores, :no_handler))
+  with_chain(chain, result => {
+    expect verdicts(result) == "doubtful doubtful doubtful doubtful"
+    expect section(result, "Notes") == never_sent
+  })
+}
+
+test "but it is if that process started after the warning" with scenarios {
+  var chain = tidy_chain(age: 45s)
+  chain.insert(1, FakeProcess { ..chain[2], pid: 15, parent: 10, command: "sh" })
+  chain[2].parent = 15
+  for edit process in chain[2..] { process.age = 4s }
+  with_processes(chain, () => {
+    write_file("w.json", example_json)
+    expect verdicts(deadlines("40 -w w.json")) == "impossible impossible impossible impossible"
+  })
+}
+
+type Change =
+  | retry_has_no_handler
+  | tidy_ignores
+  | tidy_is_left_out
+  | timeout_for_tidy
+  | forwarder_for_tidy
+
+test "retries are still impossible if their wrapper is sure to be ended" with scenarios {
+  var chain = tidy_chain()
+  match each(Change.all) {
+    :retry_has_no_handler => chain[2].respond(:no_handler)
+    :tidy_ignores => chain[1].respond(:ignores)
+    :tidy_is_left_out => chain[2].parent = 10
+    :timeout_for_tidy => chain[1].command = "timeout --foreground 1000"
+    :forwarder_for_tidy => chain[1].command = "guard"
+  }
+
+  described = example_json.replace("[", `[{"program": "guard", "passes_on_warnings": true}, `)
+  with_chain(chain, described: described, check: result => {
+    expect verdicts(result) == "possible impossible impossible impossible"
+  })
+}
+
+test "the note is given if the retry wrapper may live on, though the job won't" with scenarios {
+  var chain = tidy_chain()
+  chain[3].respond(:no_handler)
+  with_chain(chain, result => {
+    expect verdicts(result) == "possible doubtful doubtful doubtful"
+    expect section(result, "Notes") == never_sent
+  })
+}
+
+test "a process may exit at a second warning that's passed on, though that has no row"
+    with scenarios {
+  timeouts = ["timeout -s INT 20", "timeout 30", "timeout -k 40 100"]
+  var chain = started_together(timeouts + ["tidy", "retry -n 2 -d 60", "job"], each(10s, 35s))
+  for edit process in chain[3..] { process.respond(:ignores, int_bit | term_bit) }
+  chain[3] = FakeProcess { ..chain[3], caught: term_bit, ignored: int_bit }
+  with_chain(chain, result => { expect verdicts(result) == "doubtful" })
+}

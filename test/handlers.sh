@@ -14,3 +14,13 @@ echo "a job with an EXIT trap ends at the warning"
 start timeout 4 ./tidy sh -c 'echo $PPID > pid; exec sleep 60'
 expect_end_as_given_by 'Or as little as'
 expect 'Time really left: +no limit, if the job outlives its warnings'
+
+echo "retries that outlive such a script aren't called impossible"
+start timeout -k 2 4 ./tidy env --ignore-signal=TERM "$examples/retry" -n 5 -d 3 ./job
+wrapper=$(sed -n 's/^PPid:.//p' "/proc/$job/status")
+inspect
+stop
+wait_for "$wrapper"
+[ "$(wc -l < attempts)" -eq 5 ] || fail "there were $(wc -l < attempts) attempts"
+expect '^  4 +in 12s .* doubtful'
+expect 'may never send its KILL'
