@@ -22,12 +22,13 @@ table Beginning  | has_extra: Bool {
   after_setup    | false
   among_warnings | false  // Outer deadlines may fall during the setups.
   late_timers    | false  // The tool can only count them from their forks.
-  four_deep      | true   // As among_warnings, with just the signals that every timeout catches.
-  no_shells      | true   // The timeouts are as drawn.
-  among_shells   | true   // Shells may stay between those of four_deep.
-  with_traps     | true   // GNU timeouts, among processes that may not catch a warning.
-  with_limits    | true   // The same, with processor limits too.
-  with_alarm     | true   // As with_traps, but the innermost timeout sends ALRM.
+  four_deep      | true  // As among_warnings, with just the signals that every timeout catches.
+  no_shells      | true  // The timeouts are as drawn.
+  among_shells   | true  // Shells may stay between those of four_deep.
+  with_traps     | true  // GNU timeouts, among processes that may not catch a warning.
+  with_limits    | true  // The same, with processor limits too.
+  with_alarm     | true  // As with_traps, but the innermost timeout sends ALRM.
+  with_exits     | true  // As among_shells, but they may exit at a warning, as they may when drawn.
   as_drawn       | true
 }
 
@@ -35,6 +36,7 @@ fn Timeout.beginning(self, beginning: Beginning) -> Timeout {
   alone = Timeout { ..self, shell: none }
   gnu = Timeout { ..alone, is_described: false, is_timed_from_fork: false, misses_tie: false }
   handled = Timeout { ..gnu, signal: if @signal is :int | :usr1 { :int } else { :term } }
+  staying = @shell.map(shell => Shell { ..shell, exits_after: none })
   match beginning {
     :at_once => Timeout { ..gnu, setup: 0 }
     :after_setup => Timeout { ..gnu, is_early: false }
@@ -44,9 +46,13 @@ fn Timeout.beginning(self, beginning: Beginning) -> Timeout {
     :no_shells => alone
     :among_shells => Timeout {
       ..handled,
+      shell: staying.map(shell => Shell { ..shell, plain: Plain {} }),
+    }
+    :with_traps | :with_limits | :with_alarm => Timeout { ..gnu, shell: staying }
+    :with_exits => Timeout {
+      ..handled,
       shell: @shell.map(shell => Shell { ..shell, plain: Plain {} }),
     }
-    :with_traps | :with_limits | :with_alarm => Timeout { ..gnu, shell: @shell }
     :as_drawn => self
   }
 }
@@ -94,8 +100,9 @@ fn Trial.until(self, time: Int?) -> Duration {
 }
 
 // In the others, a timer may have been set later than the tool can tell, or may never go off.
-const exact =
-  Beginning.all.filter(each => each is not :late_timers | :no_shells | :with_alarm | :as_drawn)
+const exact = Beginning.all.filter(
+  each => each is not :late_timers | :no_shells | :with_alarm | :with_exits | :as_drawn
+)
 
 // A warning that the job catches doesn't end its time, though it may end an ancestor on the way.
 // Otherwise the two bounds here are the same.
@@ -309,6 +316,20 @@ test "a retry is only called impossible if nested timeouts end its wrapper first
     run = trial.retries().first_where(run => run.verdict is :impossible(_)) else continue
     ended_at = trial.chain.processes[trial.chain.retry_depth()].ended_at
     expect ended_at is some(end) and 1s * (end - trial.now) < run.earliest
+  }
+}
+
+test "a KILL that's called off has its note" (cases: List<Case>, is_outer_first: Bool) {
+  for trial in trials(cases, [:with_exits], is_outer_first) {
+    depth = trial.chain.retry_depth()
+    if trial.chain.processes[depth].ended_at is not none { continue }
+
+    for stop in trial.report.events {
+      if stop.is_forced() and not stop.is_unsure and stop.reaches(depth, trial.report.layers) {
+        note = "{label(trial.report.layers[stop.depth])} may never send its KILL"
+        expect trial.report.notes().any(each => each.starts_with(note))
+      }
+    }
   }
 }
 

@@ -12,6 +12,7 @@ import ./wrappers { Layer }
 pub type Seconds = Int where 1 <= it <= 8
 
 type Setup = Int where 0 <= it <= 9
+type Delay = Int where 0 <= it <= 4
 
 pub table Choice | number: Signal {
   term           | 15
@@ -62,6 +63,7 @@ fn Limit.hard_due(self) -> Int { @due + (@hard_after else 0) }
 pub data Shell {
   plain: Plain = Plain {},
   outlives_child: Bool = false,  // It has more to do afterward.
+  exits_after: Delay? = none,  // It exits this long after a signal that it catches or blocks.
 }
 
 pub data Timeout {
@@ -84,6 +86,8 @@ pub data Process {
   signal: Signal = 0,  // What it sends at its deadline.
   plain: Plain = Plain {},
   outlives_child: Bool = false,
+  exits_after: Delay? = none,
+  exits_at: Int? = none,
   forked_at: Int = 0,
   ready_at: Int = 0,       // Until then it's a shell that catches all that it can, or isn't there.
   alarms: List<Int> = [],  // When its timers go off.
@@ -146,6 +150,7 @@ pub fn play(script: Script, is_outer_first: Bool) -> Chain {
         group,
         plain: shell.plain,
         outlives_child: shell.outlives_child,
+        exits_after: shell.exits_after,
         forked_at: ready_at,
         ready_at,
       })
@@ -169,6 +174,8 @@ pub fn play(script: Script, is_outer_first: Bool) -> Chain {
 }
 
 fn Chain.tick(edit self, depth: Size, now: Int) {
+  if @processes[depth].exits_at == now { @end(depth, now) }
+
   // A timer goes off by ALRM, like any other signal.
   is_due =
     @processes[depth].alarms.has(now) and not @processes[depth].ignored_since.has(signals.alarm)
@@ -219,7 +226,16 @@ fn Chain.deliver(edit self, depth: Size, signal: Signal, now: Int) -> Bool {
   process = @processes[depth]
   if now < process.ready_at { return false }
 
-  timeout = process.timeout else return not process.plain.survives(signal)
+  timeout = process.timeout else {
+    if not process.plain.survives(signal) { return true }
+    if process.plain.response != :ignores and process.exits_after is some(delay) {
+      if delay == 0 { @end(depth, now) }
+      @processes[depth].exits_at = process.exits_at else (now + delay)
+    }
+
+    return false
+  }
+
   if now == process.ready_at and timeout.misses_tie { return false }
   if process.ignored_since.has(signal) {
     @processes[depth].dropped.push((now, signal))
