@@ -1,9 +1,10 @@
 # Notes
 
 ## Open questions
-- **Should a process above the job that catches a warning be taken to survive it?** It is. If a bash
-  script with an EXIT trap is between `timeout -k` and a retry wrapper that outlives TERM, the KILL
-  is never sent, though retries are called impossible because of it.
+- **Should the note that a KILL may never be sent be given whenever it makes retries doubtful?** It's
+  given if the job may outlive that KILL, or if an exit at a warning may let a retry wrapper do so.
+  If a process between them is simply ended, and the job won't live on, the retries are doubtful
+  with no note, as they were before. The alternative is to give the note there too.
 - **Is it enough to mark a report incomplete when a countdown began at an unknown time?** The time
   left still follows the timeline, so rule 8 holds only for a complete report. The alternative is to
   give the time left as none. For a wrapper that isn't GNU timeout, such a countdown can't be seen
@@ -46,6 +47,8 @@
     the timeout is the PID that I gave, or process 1 of its PID namespace.
 13. If the job ends at a coming fixed warning on the timeline, whether or not it catches it, the
     summary gave a time no later than that.
+14. A retry is never called impossible because of a KILL that a process's exit at a warning may call
+    off.
 
 ## Other rules
 - TERM is a warning, since a job can catch it. So a plain `timeout 60` never makes a retry
@@ -81,6 +84,10 @@
   wrapper is suspended, or if a deadline or a processor limit that may come first ends that wrapper
   or a process between them, and spares the retry wrapper. Any process may exit with its child. A
   KILL that a passed-on warning brings is doubtful too, if that warning may be called off this way.
+- A process may exit at its own XCPU, or at a warning that has no row on the timeline. It hasn't had
+  a warning that was surely sent before its start. A wrapper that's unreadable isn't trusted to stay.
+- A retry wrapper that's still there after a warning isn't sure to be ended by it, whatever its
+  handlers are now.
 - Without `--foreground`, a timeout with `-s ALRM` or `-s STOP` halts its own countdown. Its KILL
   stays on the timeline with a note, and makes no retry impossible unless an outer warning brings it
   on.

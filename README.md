@@ -73,6 +73,15 @@ blocks, if that's strictly before the time really left ends. If that time has no
 limit, if the job outlives its warnings". The same goes for the fixed deadlines alone, which may add
 a second such line.
 
+A process above the job may also exit at a warning that it catches or blocks, at once or later, even
+one that it has already had. Only GNU `timeout`, and a wrapper that's described as passing on
+warnings, are trusted to stay. A wrapper may exit with its child, and then never sends its KILL. So
+the retries after that KILL are only doubtful, and a note says that it may never be sent. They're
+still impossible if the retry wrapper is sure to be ended anyway.
+
+The tool goes by the handlers that are set when it looks. It can't tell that a process is on its way
+out if that has since removed its handler, or begun to ignore the signal.
+
 ## When a wrapper's clock starts
 GNU `timeout` sets its timer when it makes its child, so its *own start* is that child's start. The
 setup in `bash -c 'sleep 20; exec timeout 10 job'` isn't charged to it, and it doesn't pass on a
@@ -216,9 +225,14 @@ use. The proofs are about the timeline. That real wrappers then follow it is onl
 - A retry is called impossible only if the pauses before it end after a fixed forced stop from an
   outer wrapper, which reaches the retry wrapper. So it's never because of an estimate, or of a KILL
   that's marked unsure.
+- Nor is it called impossible if the stop's wrapper, or a process between that and the retry wrapper,
+  may exit at an earlier warning that spares the retry wrapper. The exception is when another signal
+  that no such exit can call off ends the retry wrapper by then. Finding the warnings that have no
+  row is only tested.
 - Every retry that's later than such a stop could come is called impossible, unless the stop is
   overdue or may be called off. That takes an event from outside the retry wrapper that may come
-  first, and is unsure, or spares the retry wrapper and ends the stop's or a process between them.
+  first, and is unsure, or spares the retry wrapper and ends the stop's or a process between them,
+  or is a warning that one of those may exit at.
 - Marking an event as unsure, working out how late it could be, and noticing every way that a stop
   may be called off are only tested.
 
@@ -226,8 +240,8 @@ Reading /proc, descriptions and command lines, recognizing a wrapper, measuring 
 report incomplete, and all of its wording, including "about" for an estimate, are only tested. The
 tests use a made-up /proc, real wrappers whose outcome is compared with the forecast, and plain
 models of retries and of nested timeouts. The second model has up to four GNU timeouts with setups
-and late timers, shells between them, processes that a warning ends, processor limits, and a TERM
-from outside. It has no other kind of wrapper, no timeout inside the retry wrapper, and no ALRM that
+and late timers, shells between them, processes that a warning ends or that exit at one, processor
+limits, and a TERM from outside. It has no other kind of wrapper, no timeout inside the retry wrapper, and no ALRM that
 reaches a timeout, which have only examples.
 
 The limits in package.stet keep the tool to reading, and are checked at build time and at run time.

@@ -278,7 +278,7 @@ fn Report.retries_of(self, policy: Policy, depth: Size) -> Text {
     title.add(" (up to {used} of its {policy.retries} may be used up already)")
   }
 
-  rows = retries.forecast(policy, depth, @layers, @events).map(run => row([
+  rows = retries.forecast(policy, depth, @layers, @events, @unlisted).map(run => row([
     numbers(run),
     "in {show(run.earliest)}",
     run.if_timed_out.map(start => "in {show(start)}") else "-",
@@ -335,12 +335,7 @@ fn Report.notes(self) -> List<Text> {
       notes.push("{label(layer)} is suspended, and sends nothing until it's resumed.")
     }
 
-    if @events.any(
-      stop => stop.depth == depth
-        and stop.is_forced()
-        and @reaches_job(stop)
-        and stop.may_be_called_off(@job_depth(), @layers, @events)
-    ) {
+    if @events.any(stop => stop.depth == depth and stop.is_forced() and @may_be_outlived(stop)) {
       notes.push(
         "{label(layer)} may never send its KILL: an earlier deadline ends it or its child, and the job lives on."
       )
@@ -367,6 +362,24 @@ fn Report.notes(self) -> List<Text> {
   }
 
   notes
+}
+
+// The job may outlive a KILL that's called off. So may a retry wrapper, which runs the job again.
+fn Report.may_be_outlived(self, stop: Event) -> Bool {
+  if @reaches_job(stop) and stop.may_be_called_off(@job_depth(), @layers, @events, @unlisted) {
+    return true
+  }
+
+  for depth, layer in @layers {
+    if layer.wrapper.retry is not none
+        and stop.reaches(depth, @layers)
+        and stop.may_lose_to_exit(depth, @layers, @events, @unlisted)
+        and stop.may_be_called_off(depth, @layers, @events, @unlisted) {
+      return true
+    }
+  }
+
+  false
 }
 
 // Other arguments aren't shown, since they may hold secrets.

@@ -305,7 +305,13 @@ test "estimates are marked, and don't change the time left by fixed deadlines" (
 }
 
 fn Trial.retries(self) -> List<Run> {
-  retries.forecast(timeout_model.policy, @chain.retry_depth(), @report.layers, @report.events)
+  retries.forecast(
+    timeout_model.policy,
+    @chain.retry_depth(),
+    @report.layers,
+    @report.events,
+    @report.unlisted,
+  )
 }
 
 test "a retry is only called impossible if nested timeouts end its wrapper first" (
@@ -319,13 +325,18 @@ test "a retry is only called impossible if nested timeouts end its wrapper first
   }
 }
 
-test "a KILL that's called off has its note" (cases: List<Case>, is_outer_first: Bool) {
-  for trial in trials(cases, [:with_exits], is_outer_first) {
+test "a KILL that an exit calls off has its note" (cases: List<Case>, is_outer_first: Bool) {
+  for case in cases {
+    [staying, trial] = trials([case], [:among_shells, :with_exits], is_outer_first) else continue
     depth = trial.chain.retry_depth()
+    killed_at = staying.chain.processes[depth].ended_at else continue
     if trial.chain.processes[depth].ended_at is not none { continue }
 
-    for stop in trial.report.events {
-      if stop.is_forced() and not stop.is_unsure and stop.reaches(depth, trial.report.layers) {
+    for stop in trial.report.events.filter(event => event.is_forced() and not event.is_unsure) {
+      sender_ended_at = staying.chain.processes[stop.depth].ended_at
+      if sender_ended_at is some(end) and end < killed_at { continue }
+
+      if stop.at == trial.until(killed_at) and stop.reaches(depth, trial.report.layers) {
         note = "{label(trial.report.layers[stop.depth])} may never send its KILL"
         expect trial.report.notes().any(each => each.starts_with(note))
       }

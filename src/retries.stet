@@ -26,15 +26,22 @@ pub data Run {
 const listed_singly = 5
 
 // Returns the verdicts on all the retries that the wrapper at `depth` could have left.
-pub fn forecast(policy: Policy, depth: Size, layers: [Layer], events: [Event]) -> List<Run> {
+pub fn forecast(
+  policy: Policy,
+  depth: Size,
+  layers: [Layer],
+  events: [Event],
+  unlisted: [Event],
+) -> List<Run> {
   require depth < layers.size
 
-  // A retry is called impossible only if its earliest start is after an enclosing forced stop.
-  claim every run in result { is_justified(run, policy, depth, layers, events) }
+  // A retry is called impossible only if its earliest start is after an enclosing forced stop, and
+  // never because of one that a process's exit at a warning may call off.
+  claim every run in result { is_justified(run, policy, depth, layers, events, unlisted) }
 
   // Each retry has a verdict, and none that's sure to be too late is missed.
   claim counts_up_to(result, policy.retries)
-  claim every run in result { misses_no_stop(run, policy, depth, layers, events) }
+  claim every run in result { misses_no_stop(run, policy, depth, layers, events, unlisted) }
 
   schedule = Schedule {
     policy,
@@ -42,10 +49,10 @@ pub fn forecast(policy: Policy, depth: Size, layers: [Layer], events: [Event]) -
     attempt: attempt(depth, layers),
   }
 
-  obstacles = Obstacles.find(depth, layers, events)
+  obstacles = Obstacles.find(depth, layers, events, unlisted)
   var runs = List<Run>(), done: Count = 0
   while done < policy.retries {
-    invariant every run in runs { is_justified(run, policy, depth, layers, events) }
+    invariant every run in runs { is_justified(run, policy, depth, layers, events, unlisted) }
 
     first: Count = done + 1
     verdict = obstacles.judge(schedule, first)
@@ -76,12 +83,14 @@ spec fn is_justified(
   depth: Size,
   layers: [Layer],
   events: [Event],
+  unlisted: [Event],
 ) -> Bool {
   require depth < layers.size
 
   if run.verdict is :impossible(stop) {
     events.has(stop)
       and encloses(stop, depth, layers)
+      and timeline.is_inescapable(stop, depth, layers, events, unlisted)
       and retry_policy.exact_total(policy, run.first) - served(policy, layers[depth])
         > stop.latest().micros()
   } else {
@@ -96,13 +105,14 @@ spec fn misses_no_stop(
   depth: Size,
   layers: [Layer],
   events: [Event],
+  unlisted: [Event],
 ) -> Bool {
   require depth < layers.size
 
   earliest =
     min(retry_policy.exact_total(policy, run.last), 1 << 60) - served(policy, layers[depth])
   run.verdict is :impossible(_) or every stop in events {
-    if is_unopposed(stop, depth, layers, events) { earliest <= stop.latest().micros() }
+    if is_unopposed(stop, depth, layers, events, unlisted) { earliest <= stop.latest().micros() }
   }
 }
 
@@ -122,10 +132,17 @@ spec fn encloses(stop: Event, depth: Size, layers: [Layer]) -> Bool {
     and timeline.is_in_reach(stop, depth, layers)
 }
 
-spec fn is_unopposed(stop: Event, depth: Size, layers: [Layer], events: [Event]) -> Bool {
+spec fn is_unopposed(
+  stop: Event,
+  depth: Size,
+  layers: [Layer],
+  events: [Event],
+  unlisted: [Event],
+) -> Bool {
   require depth < layers.size
 
   encloses(stop, depth, layers)
+    and not timeline.may_be_escaped(stop, stop.latest(), depth, layers, events + unlisted)
     and every event in events { not timeline.is_threat(event, stop, depth, layers) }
 }
 
@@ -199,17 +216,19 @@ data Obstacles {
   certain: Event?,    // The first that's sure to have stopped it.
 }
 
-fn Obstacles.find(depth: Size, layers: [Layer], events: [Event]) -> Obstacles {
+fn Obstacles.find(depth: Size, layers: [Layer], events: [Event], unlisted: [Event]) -> Obstacles {
   require depth < layers.size
 
   claim if result.certain is some(stop) {
     events.has(stop)
-      and is_certain_stop(stop, depth, layers, events)
+      and is_certain_stop(stop, depth, layers, events, unlisted)
       and encloses(stop, depth, layers)
+      and timeline.is_inescapable(stop, depth, layers, events, unlisted)
   }
 
   claim every stop in events {
-    if is_certain_stop(stop, depth, layers, events) or is_unopposed(stop, depth, layers, events) {
+    if is_certain_stop(stop, depth, layers, events, unlisted)
+        or is_unopposed(stop, depth, layers, events, unlisted) {
       result.certain is some(found) and found.latest() <= stop.latest()
     }
   }
@@ -222,14 +241,20 @@ fn Obstacles.find(depth: Size, layers: [Layer], events: [Event]) -> Obstacles {
       .filter(event => misses and event.is_passed_on and event.reaches(depth, layers))
       .min_by(event => event.at),
     certain: events
-      .filter(event => is_certain_stop(event, depth, layers, events))
+      .filter(event => is_certain_stop(event, depth, layers, events, unlisted))
       .min_by(event => event.latest()),
   }
 }
 
 // A wrapper's own timeout doesn't enclose it, and may well apply to each attempt. A stop whose
 // latest time has passed has shown that it can't be relied on.
-fn is_certain_stop(event: Event, depth: Size, layers: [Layer], events: [Event]) -> Bool {
+fn is_certain_stop(
+  event: Event,
+  depth: Size,
+  layers: [Layer],
+  events: [Event],
+  unlisted: [Event],
+) -> Bool {
   require depth < layers.size
 
   event.is_forced()
@@ -238,7 +263,7 @@ fn is_certain_stop(event: Event, depth: Size, layers: [Layer], events: [Event]) 
     and event.depth < depth
     and event.reaches(depth, layers)
     and event.latest() >= 0s
-    and not event.may_be_called_off(depth, layers, events)
+    and not event.may_be_called_off(depth, layers, events, unlisted)
 }
 
 fn Obstacles.judge(self, schedule: Schedule, number: Count) -> Verdict {

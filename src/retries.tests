@@ -13,7 +13,8 @@ fn retrying(policy: Policy = Policy { retries: 4, delay: 10s }) -> Layer {
 fn runs_of(layers: [Layer]) -> List<Run> {
   depth = layers.find_where(each => each.wrapper.retry is not none) else panic("no retry wrapper")
   policy = layers[depth].wrapper.retry else panic("no policy")
-  forecast(policy, depth, layers, timeline.build(layers).events)
+  built = timeline.build(layers)
+  forecast(policy, depth, layers, built.events, built.unlisted)
 }
 
 fn letter(verdict: Verdict) -> Text {
@@ -53,6 +54,8 @@ test "a stop that isn't certain only makes a retry doubtful" {
   expect verdicts([Layer { ..outer, age: 30s }, Layer { ..retrying(), age: 30s }]) == "dddd"
 }
 
+const ignoring_term = signals.Handling { ignored: 1 << 14 }
+
 test "a wrapper that outlives the warning can outlive the wrapper that was to kill it" {
   outer = layer(Wrapper { timeout: 15s, kill_after: 20s })
   handling = signals.Handling { caught: 1 << 14 }
@@ -60,7 +63,8 @@ test "a wrapper that outlives the warning can outlive the wrapper that was to ki
   expect verdicts([outer, layer(), stubborn]) == "pddd"
   expect verdicts([outer, layer(), retrying()]) == "pddX"
   expect verdicts([outer, stubborn]) == "pddX"
-  expect verdicts([outer, Layer { ..layer(), handling }, stubborn]) == "pddX"
+  expect verdicts([outer, Layer { ..layer(), handling }, stubborn]) == "pddd"
+  expect verdicts([outer, Layer { ..layer(), handling: ignoring_term }, stubborn]) == "pddX"
 }
 
 test "a forced stop isn't certain if its wrapper is killed first" {
@@ -100,7 +104,7 @@ test "a forced stop isn't certain if an unsure KILL may be a signal that ends it
   outer = layer(Wrapper { timeout: 15s, reach: :child })
   handling = signals.Handling { caught: 1 << 14 }
   stubborn = Layer { ..retrying(), handling: signals.Handling { caught: u64.max_value() } }
-  inner = Layer { ..layer(Wrapper { kill_at: 25s }), handling }
+  inner = Layer { ..layer(Wrapper { kill_at: 25s }), handling: ignoring_term }
   (signal, expected) = each((signals.term, "pdXX"), (10, "pddd"))
   middle = Layer { ..layer(Wrapper { ..gnu, timeout: 15s, signal }), handling }
   expect verdicts([outer, middle, inner, stubborn]) == expected
@@ -138,6 +142,29 @@ test "a processor limit may end a wrapper or a process under it, and so call off
   outer = layer(Wrapper { kill_at: 25s })
   expect verdicts([outer, Layer { ..layer(), usage }, retrying()]) == expected
   expect verdicts([Layer { ..outer, usage }, retrying()]) == expected
+}
+
+test "a wrapper may exit at an outer warning or its own XCPU, but not at what it sends" {
+  stubborn = Layer { ..retrying(), handling: ignoring_term }
+  catcher = Layer {
+    ..layer(Wrapper { timeout: 15s, kill_after: 10s }),
+    handling: signals.Handling { caught: u64.max_value() },
+  }
+
+  usage = Usage { limits: Limits { soft: 15s }, rate: Rate { used: 1s, over: 1s } }
+  expect verdicts([catcher, stubborn]) == "pdXX"
+  expect verdicts([layer(Wrapper { timeout: 15s }), catcher, stubborn]) == "pddd"
+  expect verdicts([layer(Wrapper { timeout: 26s }), catcher, stubborn]) == "pdXX"
+  expect verdicts([Layer { ..catcher, usage }, stubborn]) == "pddd"
+}
+
+test "an exit doesn't matter if a later warning is sure to end the retry wrapper" {
+  outer = layer(Wrapper { timeout: 5s, kill_after: 20s })
+  inner = Layer { ..layer(Wrapper { timeout: 15s, signal: 10 }), handling: ignoring_term }
+  tidy = Layer { ..layer(), handling: signals.Handling { caught: 1 << 14 } }
+  stubborn = Layer { ..retrying(), handling: ignoring_term }
+  expect verdicts([outer, tidy, inner, stubborn]) == "ddXX"
+  expect verdicts([outer, inner, tidy, stubborn]) == "dddd"
 }
 
 test "a pause that may be under way isn't counted" {

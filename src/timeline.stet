@@ -93,24 +93,91 @@ pub fn Event.victim(self, layers: [Layer]) -> Size? {
   none
 }
 
-// A signal may never be sent if its wrapper is ended first. That doesn't matter if another that's
+// A signal may never be sent if its wrapper is gone first. That doesn't matter if another that's
 // sure to be still to come ends `target` by then.
-pub fn Event.may_be_called_off(self, target: Size, layers: [Layer], events: [Event]) -> Bool {
+pub fn Event.may_be_called_off(
+  self,
+  target: Size,
+  layers: [Layer],
+  events: [Event],
+  unlisted: [Event],
+) -> Bool {
   require target < layers.size
 
   claim if result {
-    any event in events { is_threat(event, self, target, layers) }
+    (any event in events { is_threat(event, self, target, layers) })
+      or may_be_escaped(self, @latest(), target, layers, events + unlisted)
   }
 
-  @basis == :fixed and @may_lose_wrapper(target, layers, events) and not events.any(event => {
-    event.may_precede(self)
-      and event.basis == :fixed
-      and event.at >= 0s
-      and event.latest() <= @latest()
-      and not event.is_unsure
-      and event.ends(target, layers)
-      and not event.may_lose_wrapper(target, layers, events)
-  })
+  claim if not result and @basis == :fixed and @latest() >= 0s {
+    is_inescapable(self, target, layers, events, unlisted)
+  }
+
+  @basis == :fixed
+    and (@may_lose_to_exit(target, layers, events, unlisted)
+      or @may_lose_wrapper(target, layers, events))
+    and not events.any(event => {
+      event.may_precede(self)
+        and event.basis == :fixed
+        and event.at >= 0s
+        and event.latest() <= @latest()
+        and not event.is_unsure
+        and event.ends(target, layers)
+        and not event.may_lose_to_exit(target, layers, events, unlisted)
+        and not event.may_lose_wrapper(target, layers, events)
+    })
+}
+
+// No exit at an earlier warning can call off this stop, or else none can call off another signal
+// that ends `target` by then.
+pub spec fn is_inescapable(
+  stop: Event,
+  target: Size,
+  layers: [Layer],
+  events: [Event],
+  unlisted: [Event],
+) -> Bool {
+  require target < layers.size
+
+  not may_be_escaped(stop, stop.at, target, layers, events + unlisted) or any other in events {
+    other.basis == :fixed
+      and not other.is_unsure
+      and other.at >= 0s
+      and other.latest() <= stop.latest()
+      and is_lethal(other, target, layers)
+      and not may_be_escaped(other, other.at, target, layers, events + unlisted)
+  }
+}
+
+// The stop's wrapper, or a process between it and `target`, catches or blocks a warning from before
+// `time`, and isn't trusted to stay. `target` has outlived that warning, or may do so.
+pub spec fn may_be_escaped(
+  stop: Event,
+  time: Duration,
+  target: Size,
+  layers: [Layer],
+  warnings: [Event],
+) -> Bool {
+  require target < layers.size
+
+  any warning in warnings {
+    warning.at < time
+      and warning.depth < target
+      and (warning.latest() < 0s
+        or warning.at <= -layers[target].age
+        or not is_lethal(warning, target, layers))
+      and any depth in stop.depth..target { is_heeded_by(warning, depth, layers) }
+  }
+}
+
+spec fn is_heeded_by(warning: Event, depth: Size, layers: [Layer]) -> Bool {
+  require depth < layers.size
+
+  (warning.depth < depth or warning.basis == :estimate)
+    and is_in_reach(warning, depth, layers)
+    and warning.latest() >= -layers[depth].age
+    and signals.is_heeded(warning.signal, layers[depth].handling)
+    and not layers[depth].wrapper.passes_on_warnings
 }
 
 // Only an event that may come before `stop` can call it off. It has to be unsure, or to spare
@@ -135,13 +202,7 @@ fn Event.may_lose_wrapper(self, target: Size, layers: [Layer], events: [Event]) 
     any event in events { is_threat(event, self, target, layers) }
   }
 
-  // If an inner wrapper may send the same warning first, that's the one that may be passed on.
-  is_raced = events.any(
-    event => event.depth > @depth
-      and not event.is_passed_on
-      and event.signal == @signal
-      and event.may_precede(self)
-  )
+  is_raced = @is_raced(events)
   var earlier = events.filter(event => event.may_precede(self, is_raced))
 
   prove every event in earlier { events.has(event) and event.at < @latest() }
@@ -171,6 +232,94 @@ fn Event.may_lose_wrapper(self, target: Size, layers: [Layer], events: [Event]) 
   }
 
   false
+}
+
+// A process may exit at a warning, at once or later, which does as much as its being ended by it.
+pub fn Event.may_lose_to_exit(
+  self,
+  target: Size,
+  layers: [Layer],
+  events: [Event],
+  unlisted: [Event],
+) -> Bool {
+  require target < layers.size
+
+  claim if result {
+    may_be_escaped(self, @latest(), target, layers, events + unlisted)
+  }
+
+  claim if not result and @latest() >= 0s {
+    not may_be_escaped(self, @at, target, layers, events + unlisted)
+  }
+
+  // Every process in the chain is still here, so no exit has called off what's past.
+  if @latest() < 0s { return false }
+
+  is_raced = @is_raced(events)
+  earlier = (events + unlisted).filter(
+    warning => warning.depth < target
+      and (not warning.is_pending() or warning.may_precede(self, is_raced))
+      and not warning.is_yet_to_end(target, layers)
+  )
+
+  may_any_exit(earlier, @depth, target, layers)
+}
+
+fn may_any_exit(warnings: [Event], from: Size, to: Size, layers: [Layer]) -> Bool {
+  require to <= layers.size
+
+  claim result == any warning in warnings {
+    any depth in from..to { is_heeded_by(warning, depth, layers) }
+  }
+
+  // There are few signals among many warnings, so a process that heeds none of them is soon passed.
+  var sent = List<Signal>()
+  for index, warning in warnings {
+    invariant every done in warnings[..index] { sent.has(done.signal) }
+
+    sent.push_unique(warning.signal)
+  }
+
+  for depth in from..to {
+    invariant every done in from..depth {
+      every warning in warnings { not is_heeded_by(warning, done, layers) }
+    }
+
+    is_at_risk = sent.any(signal => layers[depth].may_exit_at(signal))
+    if is_at_risk and warnings.any(warning => warning.may_prompt_exit(depth, layers)) {
+      return true
+    }
+  }
+
+  false
+}
+
+// A warning that's past has spared `target`, and so may one from before its start.
+fn Event.is_yet_to_end(self, target: Size, layers: [Layer]) -> Bool {
+  require target < layers.size
+
+  @latest() >= 0s and @at > -layers[target].age and @ends(target, layers)
+}
+
+fn Event.may_prompt_exit(self, depth: Size, layers: [Layer]) -> Bool {
+  require depth < layers.size
+
+  claim result == is_heeded_by(self, depth, layers)
+
+  (@depth < depth or @basis == :estimate)
+    and @reaches(depth, layers)
+    and @latest() >= -layers[depth].age
+    and layers[depth].may_exit_at(@signal)
+}
+
+// If an inner wrapper may send the same warning first, that's the one that may be passed on.
+fn Event.is_raced(self, events: [Event]) -> Bool {
+  events.any(
+    event => event.depth > @depth
+      and not event.is_passed_on
+      and event.signal == @signal
+      and event.may_precede(self)
+  )
 }
 
 // Two signals can come in either order at a tie. But a wrapper's own timers keep their order, and a
@@ -238,8 +387,12 @@ pub fn build(layers: [Layer]) -> Timeline {
     invariant every warning in warnings { is_sent(warning, layers) and warning.depth < depth }
 
     received = to_pass_on(warnings, depth, layers)
-    shown =
-      deadlines(layer, depth, leeway(layers, depth), passed_on(received, events, depth, layers))
+    shown = deadlines(
+      layer,
+      depth,
+      leeway(layers, depth),
+      passed_on(received, events, unlisted, depth, layers),
+    )
     sent = warnings_sent(shown, received, depth, layers)
     rows = shown + later_fatal(shown, sent, layers)
     events += rows
@@ -333,7 +486,13 @@ fn Event.forwarded_by(self, depth: Size, layers: [Layer]) -> Event {
 }
 
 // Returns the first warning that the wrapper passes on, which is the one that starts its countdown.
-fn passed_on(received: [Event], outer_events: [Event], depth: Size, layers: [Layer]) -> Event? {
+fn passed_on(
+  received: [Event],
+  outer_events: [Event],
+  unlisted: [Event],
+  depth: Size,
+  layers: [Layer],
+) -> Event? {
   require received.is_empty() or layers[depth].wrapper.passes_on_warnings
   proved require every warning in received { is_for(warning, depth, layers) }
 
@@ -362,7 +521,7 @@ fn passed_on(received: [Event], outer_events: [Event], depth: Size, layers: [Lay
     is_unsure: first.is_unsure
       or may_be_ignored
       or first.at < child_made_by
-      or first.may_be_called_off(depth, layers, outer_events),
+      or first.may_be_called_off(depth, layers, outer_events, unlisted),
   }
 }
 

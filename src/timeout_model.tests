@@ -63,7 +63,7 @@ fn Limit.hard_due(self) -> Int { @due + (@hard_after else 0) }
 pub data Shell {
   plain: Plain = Plain {},
   outlives_child: Bool = false,  // It has more to do afterward.
-  exits_after: Delay? = none,  // It exits this long after a signal that it catches or blocks.
+  exits_after: Delay? = none,    // It exits this long after a signal that it catches or blocks.
 }
 
 pub data Timeout {

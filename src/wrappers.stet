@@ -59,6 +59,11 @@ pub fn Layer.clock(self) -> Duration { @clock_from_child else @age }
 // Returns the time from now until its `timeout`, which is negative if that has passed.
 pub fn Layer.deadline(self) -> Duration? { (try @wrapper.timeout) - @clock() }
 
+// Of the processes above the job, only a wrapper that passes on warnings is trusted to stay.
+pub fn Layer.may_exit_at(self, signal: Signal) -> Bool {
+  not @wrapper.passes_on_warnings and @handling.may_exit_at(signal)
+}
+
 pub fn Layer.is_wrapper(self) -> Bool {
   [@wrapper.timeout, @wrapper.kill_after, @wrapper.kill_at].any(length => length is not none)
     or @wrapper.retry is not none
