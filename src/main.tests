@@ -1411,3 +1411,69 @@ test "a process may exit at a second warning that's passed on, though that has n
   chain[3] = FakeProcess { ..chain[3], caught: term_bit, ignored: int_bit }
   with_chain(chain, result => { expect verdicts(result) == "doubtful" })
 }
+
+// Something outside the chain has warned the timeout, and `retry` and the job ignore TERM.
+fn warned_chain() -> List<FakeProcess> {
+  var chain = started_together(["timeout -k 30 100", "retry -n 3 -d 70", "job"])
+  chain[0].timer_count = 2
+  for edit process in chain[1..] { process.respond(:ignores) }
+  chain
+}
+
+test "a countdown from an unknown time promises no time and no retry" with scenarios {
+  var chain = warned_chain()
+  chain[2].respond(each(:ignores, :catches))
+  with_chain(chain, result => {
+    expect result.exit_code == 1
+    expect section(result, "Job") == """
+      First to strike:   TERM from timeout (10), in 1m 30s
+      Time really left:  none for certain, since KILL from timeout (10) may come at any time in the next 30s
+      """
+    expect section(result, "Retries") == """
+      Retry  Earliest start  If attempts time out  Verdict
+      1      in 1m 10s       -                     doubtful: KILL from timeout (10) may come at any time in the next 30s
+      2      in 2m 20s       -                     impossible: after KILL from timeout (10)
+      """
+  })
+}
+
+test "nor does it leave a time by fixed deadlines" with scenarios {
+  var chain = limited_chain()
+  chain[0].timer_count = 2
+  with_processes(chain, () => {
+    expect times_left(sample_while([FakeProcess { ..chain[2], used: 80s }]))
+      == "Time really left:  none for certain, since KILL from timeout (10) may come at any time in the next 30s"
+  })
+}
+
+test "the shortest countdown is named, and the outermost at a tie" with scenarios {
+  (inner, named) = each(
+    ("timeout -k 29 200", "(20) may come at any time in the next 29s"),
+    ("timeout -k 30 200", "(10) may come at any time in the next 30s"),
+    ("timeout -k 31 200", "(10) may come at any time in the next 30s"),
+  )
+  var chain = started_together(["timeout -k 30 100", inner, "retry -n 2 -d 0", "job"])
+  for edit process in chain[..2] { process.timer_count = 2 }
+  with_chain(chain, result => {
+    expect times_left(result).ends_with(named)
+    expect section(result, "Retries").ends_with("doubtful: KILL from timeout {named}")
+  })
+}
+
+test "a countdown only casts doubt on the retries inside its timeout" with scenarios {
+  var chain = started_together(["timeout -k 30 100", "retry -n 3 -d 50", "timeout -k 3 80", "job"])
+  chain[2].timer_count = 2
+  with_chain(chain, result => {
+    expect section(result, "Retries").contains("possible, but after TERM from timeout (10)")
+
+    // A retry that was already doubtful keeps its verdict.
+    FakeProcess { ..chain[0], timer_count: 2 }.install()
+    both = deadlines("40 -w w.json")
+    expect times_left(both).ends_with("timeout (30) may come at any time in the next 3s")
+    expect section(both, "Retries") == """
+      Retry  Earliest start  If attempts time out  Verdict
+      1      in 50s          in 2m                 doubtful: KILL from timeout (10) may come at any time in the next 30s
+      2      in 1m 40s       in 4m 10s             doubtful: after TERM from timeout (10)
+      """
+  })
+}

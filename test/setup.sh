@@ -35,6 +35,7 @@ expect_warned() {
   stop
   [ "$code" = 1 ] || fail "exit code $code"
   expect 'began its countdown at an unknown time'
+  expect 'Time really left: +none for certain, since KILL from timeout .* in the next 1m$'
 }
 
 if [ -e /proc/self/timers ]; then
