@@ -208,20 +208,47 @@ test "a report is complete if no warning came from outside, and no timer may be 
   for trial in trials(cases, exact) { expect trial.report.gaps().is_empty() }
 }
 
-test "after a warning from outside, a report is incomplete or gives no more time than there is" (
-  cases: List<Case>,
-) {
+// Returns the trials as they would be if any one process above the retry wrapper had just had a
+// TERM from outside, and none had ended.
+fn disturbed(cases: [Case]) -> List<Trial> {
+  var found = List<Trial>()
   for undisturbed in trials(cases, Beginning.all) {
     now = undisturbed.now
     for depth in 0..undisturbed.chain.retry_depth() {
       script = Script { ..undisturbed.chain.script, stray: Stray { at: now, depth } }
       chain = timeout_model.play(script, is_outer_first: true)
-      killed_at = chain.job().ended_at else continue
       if chain.first_end() is some(end) and end <= now { continue }
 
-      trial = Trial { chain, now, report: Report(chain.layers(now), none) }
-      expect not trial.report.gaps().is_empty()
-        or (trial.time_left() is some(left) and left <= 1s * (killed_at - now))
+      found.push(Trial { chain, now, report: Report(chain.layers(now), none) })
+    }
+  }
+
+  found
+}
+
+test "after a warning from outside, the summary gives no more time than there is" (
+  cases: List<Case>,
+) {
+  for trial in disturbed(cases) {
+    killed_at = trial.chain.job().ended_at else continue
+    left = trial.until(killed_at)
+    if trial.report.gaps().is_empty() {
+      expect trial.time_left() is some(time) and time <= left
+    } else {
+      expect trial.times_given() == [(0s, false)]
+    }
+  }
+}
+
+test "after a warning from outside, no retry that comes too late is called possible" (
+  cases: List<Case>,
+) {
+  for trial in disturbed(cases) {
+    ended_at = trial.chain.processes[trial.chain.retry_depth()].ended_at else continue
+    for run in trial.retries() {
+      if run.verdict is :possible | :late_if_timed_out(_) {
+        expect timeout_model.policy.total_pause(run.last) <= trial.until(ended_at)
+      }
     }
   }
 }
