@@ -5,10 +5,10 @@
   given if the job may outlive that KILL, or if an exit at a warning may let a retry wrapper do so.
   If a process between them is simply ended, and the job won't live on, the retries are doubtful
   with no note, as they were before. The alternative is to give the note there too.
-- **Is it enough to mark a report incomplete when a countdown began at an unknown time?** The time
-  left still follows the timeline, so rule 8 holds only for a complete report. The alternative is to
-  give the time left as none. For a wrapper that isn't GNU timeout, such a countdown can't be seen
-  at all, and the report gives too much time with no warning.
+- **Should a retry outside a timeout be doubted because of that timeout's countdown?** In
+  `retry timeout -k 3 100 job`, a countdown from an unknown time only ends the attempt, so the
+  retries are still called possible. Rule 15 is read as being about those inside it. The alternative
+  is to call them all doubtful.
 - **Should a job be taken to survive a warning with no handler that /proc shows?** One that's
   waiting in `sigwait` does, and by pid_namespaces(7) so does process 1 of a namespace. Both are
   taken to be ended, so the time left is too short. The alternative is to treat process 1 as
@@ -49,6 +49,8 @@
     summary gave a time no later than that.
 14. A retry is never called impossible because of a KILL that a process's exit at a warning may call
     off.
+15. While a GNU timeout is seen counting down from an unknown time, I'm promised no time, and no
+    retry inside it.
 
 ## Other rules
 - TERM is a warning, since a job can catch it. So a plain `timeout 60` never makes a retry
@@ -104,6 +106,9 @@
   a GNU timeout's countdown. A chain that ends at the edge of a PID namespace only gets a note.
 - A countdown is accounted for by a past warning that the timeout passed on, or by its own deadline
   if that has surely come. Something else may have warned it sooner, which /proc doesn't show.
+- Under a countdown that isn't accounted for, "First to strike" still follows the timeline. A retry
+  that was already doubtful keeps its verdict. Any other that was possible, even if only when attempts
+  fail early, names the shortest countdown among the timeouts that it's inside, whatever their reach.
 - If several files of descriptions are missing or bad, the error names the first of them.
 - A script is matched by its own name under a shell, Python, Perl, Ruby, Node or PHP, or under any
   program that its `#!` line names without `env`. Its subshells aren't counted as more wrappers. An

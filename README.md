@@ -126,8 +126,11 @@ is marked incomplete if it could bring on a KILL.
 
 A warning can also come from a person, or from a wrapper that has since exited. /proc/PID/timers
 shows that a GNU `timeout` has begun its `-k` period, but not when, so the report is marked
-incomplete unless the timeline accounts for that. The tool can't see such a warning to any other
-wrapper, or on a kernel without that file.
+incomplete unless the timeline accounts for that. The time really left is then "none for certain",
+and names the shortest such countdown, or the outermost at a tie. No other line of the summary gives
+a time left. A retry inside that timeout that would have been possible is doubtful, and none becomes
+impossible. The tool can't see such a warning to any other wrapper, or on a kernel without that
+file, and may then give too much time without saying so.
 
 ## Describing wrappers
 GNU `timeout` is [built in](src/built_in_wrappers.json), and limits from `ulimit -t` or `prlimit`
@@ -233,6 +236,8 @@ use. The proofs are about the timeline. That real wrappers then follow it is onl
   overdue or may be called off. That takes an event from outside the retry wrapper that may come
   first, and is unsure, or spares the retry wrapper and ends the stop's or a process between them,
   or is a warning that one of those may exit at.
+- No retry is called possible inside a timeout that's found to be counting down from an unknown time.
+  Finding that, and what the summary then says, are only tested.
 - Marking an event as unsure, working out how late it could be, and noticing every way that a stop
   may be called off are only tested.
 

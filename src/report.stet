@@ -8,7 +8,7 @@ import ./processor { Rate }
 import ./retries { Run, Verdict }
 import ./retry_policy { Policy }
 import ./signals { Reaction }
-import ./timeline { Basis, Event, TimeLeft, Timeline }
+import ./timeline { Basis, Countdown, Event, TimeLeft, Timeline }
 import ./wrappers { Layer }
 
 pub type Report {
@@ -81,6 +81,10 @@ fn Report.summary(self) -> Text {
 }
 
 fn Report.times_left(self) -> List<Text> {
+  if timeline.shortest_countdown(@events, @layers) is some(countdown) {
+    return ["Time really left:  none for certain, since {@countdown_text(countdown)}"]
+  }
+
   left = timeline.time_left(@events, @unlisted, @layers)
   var lines: List<Text> = ["Time really left:  {@time_until(left)}"]
   if left.early_exit is some(warning) { lines.push(@early_exit_line(warning)) }
@@ -91,6 +95,11 @@ fn Report.times_left(self) -> List<Text> {
   if fixed.early_exit is some(warning) { lines.push_unique(@early_exit_line(warning)) }
 
   lines
+}
+
+fn Report.countdown_text(self, countdown: Countdown) -> Text {
+  source = label(@layers[countdown.depth])
+  "KILL from {source} may come at any time in the next {show(countdown.length)}"
 }
 
 fn Report.early_exit_line(self, warning: Event) -> Text {
@@ -299,6 +308,7 @@ fn Report.verdict_text(self, verdict: Verdict, depth: Size) -> Text {
     :doubtful(event) if not event.reaches(depth, @layers) =>
       "doubtful: after {@describe(event)}, which misses this wrapper"
     :doubtful(event) => "doubtful: after {@describe(event)}"
+    :at_risk(countdown) => "doubtful: {@countdown_text(countdown)}"
     :impossible(stop) => "impossible: after {@describe(stop)}"
   }
 }

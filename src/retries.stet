@@ -3,14 +3,15 @@
 import ./durations { Length }
 import ./proc_files
 import ./retry_policy { Count, Policy }
-import ./timeline { Event }
+import ./timeline { Countdown, Event }
 import ./wrappers { Layer }
 
-// Each case holds the event that the retry would come after.
+// Each case holds what the retry would come after, or may.
 pub type Verdict =
   | possible
   | late_if_timed_out(Event)  // It's only in time if an attempt fails before its own timeout.
   | doubtful(Event)           // It's after an event that isn't sure to stop the wrapper.
+  | at_risk(Countdown)        // It would be possible, but for a KILL that may come at any time.
   | impossible(Event)
 
 // Retries in a row that have the same verdict. The times are those of the first of them.
@@ -43,6 +44,9 @@ pub fn forecast(
   claim counts_up_to(result, policy.retries)
   claim every run in result { misses_no_stop(run, policy, depth, layers, events, unlisted) }
 
+  // None is called possible inside a timeout that's counting down from an unknown time.
+  claim every run in result { heeds_countdowns(run.verdict, depth, layers, events) }
+
   schedule = Schedule {
     policy,
     may_be_pausing: layers[depth].may_be_pausing,
@@ -53,6 +57,7 @@ pub fn forecast(
   var runs = List<Run>(), done: Count = 0
   while done < policy.retries {
     invariant every run in runs { is_justified(run, policy, depth, layers, events, unlisted) }
+    invariant every run in runs { heeds_countdowns(run.verdict, depth, layers, events) }
 
     first: Count = done + 1
     verdict = obstacles.judge(schedule, first)
@@ -113,6 +118,16 @@ spec fn misses_no_stop(
     min(retry_policy.exact_total(policy, run.last), 1 << 60) - served(policy, layers[depth])
   run.verdict is :impossible(_) or every stop in events {
     if is_unopposed(stop, depth, layers, events, unlisted) { earliest <= stop.latest().micros() }
+  }
+}
+
+spec fn heeds_countdowns(verdict: Verdict, depth: Size, layers: [Layer], events: [Event]) -> Bool {
+  require depth < layers.size
+
+  if verdict is :possible | :late_if_timed_out(_) {
+    every outer in 0..depth + 1 {
+      timeline.stray_countdown(events, outer, layers[outer]) is none
+    }
   }
 }
 
@@ -214,6 +229,7 @@ data Obstacles {
   first: Event?,      // The first event of any kind that's aimed at the retry wrapper.
   passed_on: Event?,  // If that one misses it, the first warning that's passed on to it.
   certain: Event?,    // The first that's sure to have stopped it.
+  countdown: Countdown?,
 }
 
 fn Obstacles.find(depth: Size, layers: [Layer], events: [Event], unlisted: [Event]) -> Obstacles {
@@ -233,6 +249,8 @@ fn Obstacles.find(depth: Size, layers: [Layer], events: [Event], unlisted: [Even
     }
   }
 
+  claim if result.countdown is none { heeds_countdowns(:possible, depth, layers, events) }
+
   first = events.filter(event => event.is_aimed_at(depth)).min_by(event => event.at)
   misses = first is some(event) and not event.reaches(depth, layers)
   Obstacles {
@@ -243,6 +261,7 @@ fn Obstacles.find(depth: Size, layers: [Layer], events: [Event], unlisted: [Even
     certain: events
       .filter(event => is_certain_stop(event, depth, layers, events, unlisted))
       .min_by(event => event.latest()),
+    countdown: timeline.shortest_countdown(events, layers[..depth + 1]),
   }
 }
 
@@ -271,6 +290,7 @@ fn Obstacles.judge(self, schedule: Schedule, number: Count) -> Verdict {
   if @certain is some(stop) and earliest > stop.latest() { return :impossible(stop) }
 
   if @before(earliest) is some(event) { return :doubtful(event) }
+  if @countdown is some(countdown) { return :at_risk(countdown) }
   if schedule.if_timed_out(number) is some(start) and @before(start) is some(event) {
     return :late_if_timed_out(event)
   }

@@ -21,7 +21,7 @@ fn letter(verdict: Verdict) -> Text {
   match verdict {
     :possible => "p"
     :late_if_timed_out(_) => "l"
-    :doubtful(_) => "d"
+    :doubtful(_) | :at_risk(_) => "d"
     :impossible(_) => "X"
   }
 }

@@ -667,6 +667,34 @@ pub fn stray_countdown(events: [Event], depth: Size, layer: Layer) -> Length? {
   if is_accounted_for { none } else { layer.wrapper.kill_after }
 }
 
+// The wrapper at `depth` may send KILL at any time within this length from now.
+pub data Countdown { depth: Size, length: Length }
+
+// Returns the shortest of these wrappers' stray countdowns, and the outermost at a tie.
+pub fn shortest_countdown(events: [Event], layers: [Layer]) -> Countdown? {
+  claim every depth in 0..layers.size {
+    if stray_countdown(events, depth, layers[depth]) is some(length) {
+      result is some(shortest)
+        and (shortest.length < length or (shortest.length == length and shortest.depth <= depth))
+    }
+  }
+
+  claim if result is some(shortest) {
+    shortest.depth < layers.size
+      and stray_countdown(events, shortest.depth, layers[shortest.depth]) == shortest.length
+  }
+
+  var shortest: Countdown? = none
+  for depth, layer in layers {
+    length = stray_countdown(events, depth, layer) else continue
+    if not (shortest is some(outer) and outer.length <= length) {
+      shortest = Countdown { depth, length }
+    }
+  }
+
+  shortest
+}
+
 fn deadlines(layer: Layer, depth: Size, leeway: Length, forwarded: Event?) -> List<Event> {
   require if forwarded is some(warning) {
     layer.wrapper.passes_on_warnings
