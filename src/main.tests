@@ -1477,3 +1477,23 @@ test "a countdown only casts doubt on the retries inside its timeout" with scena
       """
   })
 }
+
+test "a process may exit at the warning that began a countdown at an unknown time" with scenarios {
+  // A timeout shows which signal it has sent to its group, since it then ignores that one.
+  (sent, verdict) = each((0, "doubtful"), (int_bit, "doubtful"), (term_bit, "impossible"))
+  commands = ["timeout -k 30 100", "tidy", "retry -n 2 -d 140", "job"]
+  var chain = started_together(commands)
+  chain[0] = FakeProcess { ..chain[0], timer_count: 2, ignored: sent }
+  chain[1] = FakeProcess { ..chain[1], caught: int_bit, ignored: term_bit }
+  for edit process in chain[2..] { process.respond(:ignores, int_bit | term_bit) }
+  with_chain(chain, result => { expect verdicts(result) == verdict })
+}
+
+test "the KILL of such a countdown may call off another" with scenarios {
+  // It ends the inner timeout, and misses that one's group.
+  var chain =
+    started_together(["timeout -k 30 100", "timeout -s KILL 60", "retry -n 2 -d 70", "job"])
+  chain[0].timer_count = 2
+  chain[2].respond(:ignores)
+  with_chain(chain, result => { expect verdicts(result) == "doubtful" })
+}
