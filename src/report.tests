@@ -346,10 +346,24 @@ test "a retry is only called impossible if nested timeouts end its wrapper first
   is_outer_first: Bool,
 ) {
   for trial in trials(cases, Beginning.all, is_outer_first) {
-    run = trial.retries().first_where(run => run.verdict is :impossible(_)) else continue
-    ended_at = trial.chain.processes[trial.chain.retry_depth()].ended_at
-    expect ended_at is some(end) and 1s * (end - trial.now) < run.earliest
+    trial.expect_no_impossible_retry_is_made()
   }
+}
+
+test "the same holds after a warning from outside that shows as a countdown" (cases: List<Case>) {
+  for trial in disturbed(cases) {
+    depth = trial.chain.script.stray?.depth else panic("nothing disturbed it")
+    if timeline.stray_countdown(trial.report.events, depth, trial.report.layers[depth])
+        is not none {
+      trial.expect_no_impossible_retry_is_made()
+    }
+  }
+}
+
+fn Trial.expect_no_impossible_retry_is_made(self) {
+  run = @retries().first_where(run => run.verdict is :impossible(_)) else return
+  ended_at = @chain.processes[@chain.retry_depth()].ended_at
+  expect ended_at is some(end) and 1s * (end - @now) < run.earliest
 }
 
 test "a KILL that an exit calls off has its note" (cases: List<Case>, is_outer_first: Bool) {
