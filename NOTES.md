@@ -109,6 +109,9 @@
 - Under a countdown that isn't accounted for, "First to strike" still follows the timeline. A retry
   that was already doubtful keeps its verdict. Any other that was possible, even if only when attempts
   fail early, names the shortest countdown among the timeouts that it's inside, whatever their reach.
+- That countdown's KILL may call off a KILL on the timeline, and so may an exit at the warning that
+  began it. A retry that would have been impossible is then doubtful. The warning is taken to be any
+  signal that the timeout forwards, unless it shows which by now ignoring it.
 - If several files of descriptions are missing or bad, the error names the first of them.
 - A script is matched by its own name under a shell, Python, Perl, Ruby, Node or PHP, or under any
   program that its `#!` line names without `env`. Its subshells aren't counted as more wrappers. An

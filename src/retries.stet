@@ -158,7 +158,10 @@ spec fn is_unopposed(
 
   encloses(stop, depth, layers)
     and not timeline.may_be_escaped(stop, stop.latest(), depth, layers, events + unlisted)
-    and every event in events { not timeline.is_threat(event, stop, depth, layers) }
+    and (every event in events { not timeline.is_threat(event, stop, depth, layers) })
+    and every event in unlisted {
+      if event.signal == 9 { not timeline.is_threat(event, stop, depth, layers) }
+    }
 }
 
 // The runs go from retry 1 to this one, with no gap or overlap.

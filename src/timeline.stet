@@ -106,6 +106,7 @@ pub fn Event.may_be_called_off(
 
   claim if result {
     (any event in events { is_threat(event, self, target, layers) })
+      or (any event in unlisted { event.signal == 9 and is_threat(event, self, target, layers) })
       or may_be_escaped(self, @latest(), target, layers, events + unlisted)
   }
 
@@ -113,9 +114,10 @@ pub fn Event.may_be_called_off(
     is_inescapable(self, target, layers, events, unlisted)
   }
 
+  with_strays = events + unlisted.filter(event => event.is_forced())
   @basis == :fixed
     and (@may_lose_to_exit(target, layers, events, unlisted)
-      or @may_lose_wrapper(target, layers, events))
+      or @may_lose_wrapper(target, layers, with_strays))
     and not events.any(event => {
       event.may_precede(self)
         and event.basis == :fixed
@@ -124,7 +126,7 @@ pub fn Event.may_be_called_off(
         and not event.is_unsure
         and event.ends(target, layers)
         and not event.may_lose_to_exit(target, layers, events, unlisted)
-        and not event.may_lose_wrapper(target, layers, events)
+        and not event.may_lose_wrapper(target, layers, with_strays)
     })
 }
 
@@ -356,7 +358,7 @@ fn Event.is_fatal_to(self, layer: Layer) -> Bool { layer.handling.reaction(@sign
 
 pub data Timeline {
   events: List<Event>,    // They're in the order in which they strike.
-  unlisted: List<Event>,  // Other warnings that may be sent, such as a second that's passed on.
+  unlisted: List<Event>,  // Later warnings that are passed on, and a stray countdown's signals.
 }
 
 pub fn build(layers: [Layer]) -> Timeline {
@@ -374,6 +376,7 @@ pub fn build(layers: [Layer]) -> Timeline {
   claim every depth in 0..layers.size { keeps_period(listed, depth, layers[depth].wrapper) }
 
   var events = List<Event>(), warnings = List<Event>(), unlisted = List<Event>()
+  var strays = List<Event>()
   for depth, layer in layers {
     invariant every done in 0..depth { has_deadlines(events, done, layers[done]) }
     invariant every done in 0..depth { has_estimates(events, done, layers[done].usage) }
@@ -400,6 +403,15 @@ pub fn build(layers: [Layer]) -> Timeline {
       warning => not rows.has(warning) and not warning.is_dropped(events, unlisted, layers)
     )
     warnings += sent
+
+    countdown = stray_countdown(rows, depth, layer)
+    sent_astray = stray_warnings(countdown is not none, strays, depth, layers)
+    strays += sent_astray
+    unlisted += sent_astray
+    if countdown is some(length) {
+      unlisted.push(Event { at: 0s, depth, signal: signals.kill, basis: :fixed, leeway: length })
+    }
+
     events += estimates(layer.usage, depth)
   }
 
@@ -665,6 +677,34 @@ pub fn stray_countdown(events: [Event], depth: Size, layer: Layer) -> Length? {
     .filter(event => event.depth == depth and event.basis == :fixed and event.at <= 0s)
     .any(event => event.is_passed_on or event.latest() <= proc_files.tick)
   if is_accounted_for { none } else { layer.wrapper.kill_after }
+}
+
+// A stray countdown began with a warning, at any time since its wrapper's start. Returns each that
+// the wrapper at `depth` may have passed on, as its own countdown began or an outer one did.
+fn stray_warnings(is_counting: Bool, outer: [Event], depth: Size, layers: [Layer]) -> List<Event> {
+  layer = layers[depth]
+  var candidates = List
+    .filled_by(64, index => Signal(index + 1))
+    .filter(
+      signal => layer.wrapper.forwards(signal)
+        and (is_counting
+          or outer.any(event => event.signal == signal and event.reaches(depth, layers)))
+    )
+
+  // A timeout that has sent one to its group shows which.
+  ignored = candidates.filter(signal => layer.handling.reaction(signal) == :ignores)
+  if layer.wrapper.ignores_after_sending() and not ignored.is_empty() { candidates = ignored }
+
+  since = max(layer.clock(), 0s)
+  candidates.map(signal => Event {
+    at: -since,
+    depth,
+    signal,
+    basis: :fixed,
+    leeway: since,
+    is_passed_on: true,
+    is_unsure: true,
+  })
 }
 
 // The wrapper at `depth` may send KILL at any time within this length from now.
