@@ -9,27 +9,6 @@
   `retry timeout -k 3 100 job`, a countdown from an unknown time only ends the attempt, so the
   retries are still called possible. Rule 15 is read as being about those inside it. The alternative
   is to call them all doubtful.
-- **Should a job be taken to survive a warning with no handler that /proc shows?** One that's
-  waiting in `sigwait` does, and by pid_namespaces(7) so does process 1 of a namespace. Both are
-  taken to be ended, so the time left is too short. The alternative is to treat process 1 as
-  ignoring it, and to read /proc/PID/wchan for `sigwait`.
-- **Should a wrapper's own `kill_at` be shown as cutting its `kill_after`?** With a timeout of 5, a
-  `kill_after` of 30 and a `kill_at` of 8, the period reads "3s, not cut short", since the spec only
-  asks about outer deadlines. The alternative is "30s, cut to 3s".
-- **Should every mix of late timers be tried?** With five wrappers that may be late, a period that's
-  cut only if the fifth is late and the fourth isn't reads "not cut short". Each wrapper more would
-  double the work. The alternative is to mark such a report incomplete.
-- **What if PID is under a process that the shell left in the background before it became a
-  timeout?** In `helper & sleep 20; exec timeout 10 job`, the helper is the timeout's child too, but
-  isn't what it runs. Only ancestors are read, so if PID is the helper, the timeout is counted from
-  the helper's start. Its deadlines are shown too early, and a retry may wrongly be called
-  impossible. PID is taken to be inside its wrappers, and so outside rule 12. The same goes for an
-  orphan that a timeout adopted as a subreaper, which /proc doesn't show. The alternative is to read
-  the timeout's other children too, and count from the youngest.
-- **Should the timeline drop the signals of a timeout that's sure to be ended first?** In
-  `timeout -s USR1 3 timeout -s INT 4 timeout 8 timeout -k 8 12 job`, the INT is never sent. The
-  timeline still follows it, since that gives the soonest KILL. The period that it would begin is
-  shown as cut "if a warning is missed", though here that's certain.
 
 ## Rules that must always hold
 1. A retry is called impossible only if its earliest start falls after an enclosing forced stop.
@@ -77,7 +56,7 @@
 - A cleanup period is shown as cut "if a timer was set late" if it's whole by the start times, but
   cut if some of the wrappers that act as GNU timeout, and are noted as older than their children,
   set their timers that late. The period may be another wrapper's. The fourth such wrapper and any
-  inside it are taken to be all late or all on time.
+  inside it are taken to be all late or all on time, and the report is still complete.
 - Under "if a warning is missed", a period may begin at any outer deadline whose signal its wrapper
   forwards, whether or not that would reach it, or at its own deadline.
 - An attempt's length, under "If attempts time out", includes the setup before its timeout.
@@ -131,4 +110,11 @@
 - A warning cuts a period if it reaches the job and the job doesn't handle it. The signal that's to
   begin the period doesn't count if the job handles none that could begin it, since it then has no
   cleanup. A forced stop that would also cut the period is shown after "or else".
+- A warning that /proc shows no arrangement for is taken to have its default effect, even on a
+  process that's waiting in `sigwait` or is process 1 of a namespace.
+- A wrapper's own `kill_at` sets the length of its cleanup period, and doesn't count as cutting it.
+- PID is taken to be inside all of its wrappers, so a wrapper's other children aren't read. A helper
+  that was left in the background, or an orphan that was adopted, is outside rule 12.
+- The timeline keeps the signals of a timeout that's sure to be ended first, since they give the
+  soonest KILL.
 - Times are rounded down. Arguments aren't printed, except one that couldn't be read.

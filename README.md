@@ -176,8 +176,23 @@ This one is for `guard [-v] [--grace SECONDS] MINUTES COMMAND...`:
 
 A time may be written as `90`, `1.5m`, `1h30m` or `inf`.
 
-The tool can't see a deadline that isn't in an ancestor's arguments, description or limits, such as
-one from a config file, an environment variable, a sibling watchdog, systemd or a cgroup.
+## Limits
+- The tool can't see a deadline that isn't in an ancestor's arguments, description or limits, such as
+  one from a config file, an environment variable, a sibling watchdog, systemd or a cgroup.
+- It [can't tell what a handler does](#warnings-that-are-caught), so it can't say which of the times
+  in the summary will come true.
+- A job that's waiting in `sigwait`, or is process 1 of a namespace, survives a warning with no
+  handler. It's taken to be ended, so the time left is too short.
+- A wrapper's own `kill_at` isn't shown as cutting its `kill_after`. With a `timeout` of 5, a
+  `kill_after` of 30 and a `kill_at` of 8, the period reads "3s, not cut short".
+- If five or more wrappers may have set their timers late, not every mix is tried. A period that's
+  only cut if the fifth is late and the fourth isn't reads "not cut short".
+- In `helper & sleep 20; exec timeout 10 job`, the helper is the timeout's child too. If you give it
+  as PID, the timeout is counted from the helper's start. Its deadlines are then shown too early, and
+  a retry may wrongly be called impossible. The same goes for an orphan that a timeout has adopted.
+- The timeline may have a signal that's never sent, such as the INT in
+  `timeout -s USR1 3 timeout -s INT 4 timeout 8 timeout -k 8 12 job`. The period that it would begin
+  is shown as cut "if a warning is missed", though there that's certain.
 
 ## What's proved, and what's tested
 These are proved, given the wrappers' settings and the processes' ages, groups, handlers, limits and
@@ -235,7 +250,8 @@ use. The proofs are about the timeline. That real wrappers then follow it is onl
 - Every retry that's later than such a stop could come is called impossible, unless the stop is
   overdue or may be called off. That takes an event from outside the retry wrapper that may come
   first, and is unsure, or spares the retry wrapper and ends the stop's or a process between them,
-  or is a warning that one of those may exit at.
+  or is a warning that one of those may exit at. The KILL of a countdown from an unknown time counts
+  as such an event.
 - No retry is called possible inside a timeout that's found to be counting down from an unknown time.
   Finding that, and what the summary then says, are only tested.
 - Marking an event as unsure, working out how late it could be, and noticing every way that a stop
