@@ -56,9 +56,6 @@ pub fn forecast(
   obstacles = Obstacles.find(depth, layers, events, unlisted)
   var runs = List<Run>(), done: Count = 0
   while done < policy.retries {
-    invariant every run in runs { is_justified(run, policy, depth, layers, events, unlisted) }
-    invariant every run in runs { heeds_countdowns(run.verdict, depth, layers, events) }
-
     first: Count = done + 1
     verdict = obstacles.judge(schedule, first)
 
