@@ -4,7 +4,8 @@
 - **Should the note that a KILL may never be sent be given whenever it makes retries doubtful?** It's
   given if the job may outlive that KILL, or if an exit at a warning may let a retry wrapper do so.
   If a process between them is simply ended, and the job won't live on, the retries are doubtful
-  with no note, as they were before. The alternative is to give the note there too.
+  with no note. Nor is there one if it's only the outer warning that would bring the KILL on that
+  may be called off. The alternative is to give the note in those cases too.
 - **Should a retry outside a timeout be doubted because of that timeout's countdown?** In
   `retry timeout -k 3 100 job`, a countdown from an unknown time only ends the attempt, so the
   retries are still called possible. Rule 15 is read as being about those inside it. The alternative
@@ -86,8 +87,9 @@
 - A countdown is accounted for by a past warning that the timeout passed on, or by its own deadline
   if that has surely come. Something else may have warned it sooner, which /proc doesn't show.
 - Under a countdown that isn't accounted for, "First to strike" still follows the timeline. A retry
-  that was already doubtful keeps its verdict. Any other that was possible, even if only when attempts
-  fail early, names the shortest countdown among the timeouts that it's inside, whatever their reach.
+  that was already doubtful keeps its verdict. Any other that was possible, even if only when
+  attempts fail early, names the shortest countdown among the timeouts that it's inside, whatever
+  their reach.
 - That countdown's KILL may call off a KILL on the timeline, and so may an exit at the warning that
   began it. A retry that would have been impossible is then doubtful. The warning is taken to be any
   signal that the timeout forwards, unless it shows which by now ignoring it.

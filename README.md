@@ -262,8 +262,8 @@ report incomplete, and all of its wording, including "about" for an estimate, ar
 tests use a made-up /proc, real wrappers whose outcome is compared with the forecast, and plain
 models of retries and of nested timeouts. The second model has up to four GNU timeouts with setups
 and late timers, shells between them, processes that a warning ends or that exit at one, processor
-limits, and a TERM from outside. It has no other kind of wrapper, no timeout inside the retry wrapper, and no ALRM that
-reaches a timeout, which have only examples.
+limits, and a TERM from outside. It has no other kind of wrapper, no timeout inside the retry
+wrapper, and no ALRM that reaches a timeout, which have only examples.
 
 The limits in package.stet keep the tool to reading, and are checked at build time and at run time.
 Code that could signal a process doesn't build.
