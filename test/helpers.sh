@@ -19,7 +19,8 @@ END
 chmod +x job
 trap 'touch quit' EXIT
 
-# Starts a command outside any wrappers that this script runs under, and waits for its job.
+# Starts a command in a session of its own, and waits for its job. The test runner adopts it, so a
+# timeout around the whole run is in the report too. Only expect limits that the command sets.
 start() {
   rm -f pid quit attempts
   setsid -f "$@" > log 2>&1
