@@ -1,15 +1,10 @@
 # Notes
 
 ## Open questions
-- **Should the note that a KILL may never be sent be given whenever it makes retries doubtful?** It's
-  given if the job may outlive that KILL, or if an exit at a warning may let a retry wrapper do so.
-  If a process between them is simply ended, and the job won't live on, the retries are doubtful
-  with no note. Nor is there one if it's only the outer warning that would bring the KILL on that
-  may be called off. The alternative is to give the note in those cases too.
-- **Should a retry outside a timeout be doubted because of that timeout's countdown?** In
-  `retry timeout -k 3 100 job`, a countdown from an unknown time only ends the attempt, so the
-  retries are still called possible. Rule 15 is read as being about those inside it. The alternative
-  is to call them all doubtful.
+- **Which period does a raised deadline keep clear of, if a wrapper in between would begin it early?**
+  It's the one that the inner wrapper's own deadline begins. So in
+  `timeout -s KILL 115 timeout 100 timeout -k 30 1000 job` the KILL isn't raised, and the period that
+  the TERM begins at 100s is shown as still cut. The alternative is to keep clear of that one too.
 
 ## Rules that must always hold
 1. A retry is called impossible only if its earliest start falls after an enclosing forced stop.
@@ -31,6 +26,11 @@
     off.
 15. While a GNU timeout is seen counting down from an unknown time, I'm promised no time, and no
     retry inside it.
+16. If I rerun with the new values, and it goes as this run has, no limit that the tool read sends a
+    signal before the work is done.
+17. I'm never told "yes" or "probably" when the summary gives less time than I need, or promises
+    none.
+18. Every cleanup period that the new values would leave cut short is shown.
 
 ## Other rules
 - TERM is a warning, since a job can catch it. So a plain `timeout 60` never makes a retry
@@ -66,6 +66,10 @@
   wrapper is suspended, or if a deadline or a processor limit that may come first ends that wrapper
   or a process between them, and spares the retry wrapper. Any process may exit with its child. A
   KILL that a passed-on warning brings is doubtful too, if that warning may be called off this way.
+- The note that a KILL may never be sent is given if the job may outlive that KILL, or if an exit at
+  a warning may let a retry wrapper do so. There's none if a process between them is simply ended
+  and the job won't live on, or if only the outer warning that would bring the KILL on may be called
+  off. The retries are still doubtful.
 - A process may exit at its own XCPU, or at a warning that has no row on the timeline. It hasn't had
   a warning that was surely sent before its start. A wrapper that's unreadable isn't trusted to stay.
 - A retry wrapper that's still there after a warning isn't sure to be ended by it, whatever its
@@ -90,6 +94,7 @@
   that was already doubtful keeps its verdict. Any other that was possible, even if only when
   attempts fail early, names the shortest countdown among the timeouts that it's inside, whatever
   their reach.
+- A retry outside that timeout isn't doubted because of its countdown, which only ends the attempt.
 - That countdown's KILL may call off a KILL on the timeline, and so may an exit at the warning that
   began it. A retry that would have been impossible is then doubtful. The warning is taken to be any
   signal that the timeout forwards, unless it shows which by now ignoring it.
@@ -119,4 +124,17 @@
   that was left in the background, or an orphan that was adopted, is outside rule 12.
 - The timeline keeps the signals of a timeout that's sure to be ended first, since they give the
   soonest KILL.
+- The need is compared with exact times, and is then shown rounded down like them. So a need of
+  50.25s fits in 50.27s, and both read "50.2s".
+- A deadline that can stay needn't be a whole number of seconds. Present values are shown exactly.
+- The period that an outer deadline keeps clear of runs from the inner wrapper's `timeout` to its
+  first KILL. A wrapper has none if it has no `timeout`, or if its first signal is KILL.
+- If `kill_at` comes before `timeout`, it's the deadline. Both rows of a wrapper give the same
+  reason, and a processor limit's rows say "for the work".
+- For rule 16, a processor limit that's already passed is raised even for a need of 0, and an idle
+  process's limit has to be more than it has used.
+- A new value of about 36,000 years or more is given as "no limit".
+- The rerun has had no warning, even from outside, so no countdown has begun in it. Its other
+  processes have the handlers that they have now. A period that's only cut "if a timer was set late"
+  or "if a warning is missed" counts as still cut.
 - Times are rounded down. Arguments aren't printed, except one that couldn't be read.
