@@ -12,9 +12,11 @@ data Options {
   pid: Pid,                  // the working process, inside all of its wrappers
   wrappers: List<cli.File>,  // a JSON file that describes wrappers
   sample: Sample = 1s,       // how long to measure processor use for
+  need: Need?,               // how much longer the running attempt needs
 }
 
 type Sample = Duration where it > 0s, "has to be more than zero"
+type Need = Duration where it >= 0s, "can't be less than zero"
 
 Options is cli.Cli { pid as "PID", wrappers as "-w --wrappers FILE" }
 
@@ -35,6 +37,10 @@ fn main() -> u8 {
   found = ancestry.read(options.pid, options.sample) catch e { return report_error(2, "{e}") }
   layers = wrappers.identify(found.chain, found.now, described)
   findings = Report(layers, found.hidden_parent)
-  io.write_stdout(findings.render()) catch e { return report_error(3, "output was lost: {e}") }
-  if findings.gaps().is_empty() { 0 } else { 1 }
+  io.write_stdout(findings.render(options.need)) catch e {
+    return report_error(3, "output was lost: {e}")
+  }
+
+  if not findings.gaps().is_empty() { return 1 }
+  if options.need is some(need) and not findings.answer(need).fits() { 4 } else { 0 }
 }

@@ -179,10 +179,10 @@ test "a job with no limits, and one whose forced stop is overdue" with scenarios
 }
 
 // Runs the tool on process 30, and changes some processes halfway through its sample of 2s.
-fn sample_while(changed: [FakeProcess]) -> CommandResult {
+fn sample_while(changed: [FakeProcess], options: Str = "") -> CommandResult {
   unix.Process.read_clock.answer_next((uptime - 2s).micros() * 1000)
   (result, _) = tasks.all(
-    () => deadlines("30 --sample 2s"),
+    () => deadlines("30 --sample 2s {options}"),
     () => {
       _ = tasks.sleep(1s)
       for process in changed { process.install() }
@@ -1496,4 +1496,116 @@ test "the KILL of such a countdown may call off another" with scenarios {
   chain[0].timer_count = 2
   chain[2].respond(:ignores)
   with_chain(chain, result => { expect verdicts(result) == "doubtful" })
+}
+
+// Runs the tool with this need on the last of these processes.
+fn with_need(
+  chain: [FakeProcess],
+  need: Str,
+  check: fn(CommandResult),
+  described: Str = example_json,
+) {
+  with_processes(chain, () => {
+    write_file("w.json", described)
+    check(deadlines("{10 * chain.size} -w w.json --need {need}"))
+  })
+}
+
+// Returns the summary's last line, and the exit code.
+fn answer(result: CommandResult) -> (Text, Int) {
+  (section(result, "Job").lines().last() else "", Int(result.exit_code))
+}
+
+fn one_timeout(response: Response = :no_handler) -> List<FakeProcess> {
+  var chain = started_together(["timeout 60", "job"])
+  chain[1].respond(response)
+  chain
+}
+
+test "the work fits if it ends by the first signal" with scenarios {
+  (need, shown) = each(("50s", "50s"), ("0", "0s"))
+  with_need(one_timeout(), need, result => { expect answer(result) == ("Need {shown}:  yes", 0) })
+}
+
+test "it doesn't fit after a signal that ends the job, and is doubtful after any other"
+    with scenarios {
+  response = each(Response.all)
+  word = if response == :no_handler { "no" } else { "doubtful" }
+  with_need(one_timeout(response), "50.2s", result => {
+    expect answer(result) == ("Need 50.2s:  {word}, because of TERM from timeout (10)", 4)
+  })
+}
+
+test "a need that isn't a length of time gets no report" with scenarios {
+  with_processes(one_timeout(), () => {
+    result = run_command("20 --need={each("inf", "soon", "-1s", "5", "")}")
+    expect result.exit_code == 2 and result.stdout == ""
+    expect result.stderr.starts_with("deadlines: --need")
+  })
+}
+
+fn retried_timeouts() -> List<FakeProcess> {
+  started_together(["timeout -k 10 60", "retry -n 5 -d 20", "timeout --foreground -k 30 50", "job"])
+}
+
+test "no names the end of the time left, and doubtful the first signal" with scenarios {
+  (need, text) = each(
+    ("5m", "no, because of KILL from timeout (10)"),
+    ("45s", "doubtful, because of TERM from timeout (30)"),
+  )
+  with_need(retried_timeouts(), need, result => {
+    expect answer(result) == ("Need {need}:  {text}", 4)
+  })
+}
+
+test "a warning that's past or a KILL that's overdue is before any need's end" with scenarios {
+  (age, text) = each((61s, "doubtful, because of TERM"), (71s, "no, because of KILL"))
+  with_need(started_together(["timeout -k 10 60", "job"], age), "0", result => {
+    expect answer(result) == ("Need 0s:  {text} from timeout (10)", 4)
+  })
+}
+
+// Runs the tool on a job with no handler under this timeout, which has used 5s at half a core.
+fn with_half_a_core(timeout: Str, limits: Str, need: Str, check: fn(CommandResult)) {
+  var chain = started_together(["sh", timeout, "job"])
+  chain[2] = FakeProcess { ..chain[2], limits, caught: 0, used: 4s }
+  with_processes(chain, () => {
+    check(sample_while([FakeProcess { ..chain[2], used: 5s }], "--need {need}"))
+  })
+}
+
+test "an estimate gives neither yes nor no, and doesn't hide a fixed deadline" with scenarios {
+  (need, expected) = each(
+    ("20s", ("Need 20s:  probably, at the measured rate", 0)),
+    ("100s", ("Need 1m 40s:  doubtful, because of XCPU at the processor limit of job (30)", 4)),
+    ("1h", ("Need 1h:  no, because of TERM from timeout (20)", 4)),
+  )
+  with_half_a_core("timeout 1h", "20 30", need, result => { expect answer(result) == expected })
+}
+
+test "an idle ancestor's processor limit is enough to make it probable" with scenarios {
+  var chain = started_together(["sh", "timeout 60", "job"])
+  chain[0].limits = "20 30"
+  with_processes(chain, () => {
+    expect answer(sample_while([], "--need 5s")) == ("Need 5s:  probably, at the measured rate", 0)
+  })
+}
+
+// Someone has sent the timeout TERM, which the job ignores.
+fn warned_timeout() -> List<FakeProcess> {
+  var chain = started_together(["timeout -k 30 100", "job"])
+  chain[0] = FakeProcess { ..chain[0], timer_count: 2, caught: int_bit, ignored: term_bit }
+  chain[1].respond(:ignores)
+  chain
+}
+
+test "an incomplete report says no or doubtful, and keeps its exit code" with scenarios {
+  (need, text) = each(
+    ("5s", "doubtful, since the report is incomplete"),
+    ("1m40s", "doubtful, since the report is incomplete"),
+    ("3m", "no, because of KILL from timeout (10)"),
+  )
+  with_need(warned_timeout(), need, result => {
+    expect answer(result).0.ends_with(":  {text}") and result.exit_code == 1
+  })
 }

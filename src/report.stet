@@ -3,6 +3,7 @@ import printf
 import unicode
 import ./cleanup { Period }
 import ./durations { Length, show }
+import ./fit { Answer }
 import ./proc_files { Pid }
 import ./processor { Rate }
 import ./retries { Run, Verdict }
@@ -56,10 +57,14 @@ pub fn Report.gaps(self) -> List<Text> {
   gaps
 }
 
-pub fn Report.render(self) -> Text {
+pub fn Report.answer(self, need: Length) -> Answer {
+  fit.answer(need, @events, @layers, is_complete: @gaps().is_empty())
+}
+
+pub fn Report.render(self, need: Length?) -> Text {
   sections = [
     list_section("Incomplete: there may be less time than this shows", @gaps()),
-    @summary(),
+    @summary(need),
     @timeline(),
     @cleanup_periods(),
     @all_retries(),
@@ -70,14 +75,29 @@ pub fn Report.render(self) -> Text {
   sections.filter(section => not section.is_empty()).join("\n")
 }
 
-fn Report.summary(self) -> Text {
+fn Report.summary(self, need: Length? = none) -> Text {
   first = if timeline.first_to_strike(@events) is some(event) {
     "{@describe(event)}, {when(event)}"
   } else {
     "nothing"
   }
 
-  list_section("Job {label(@job())}", ["First to strike:   {first}"] + @times_left())
+  var lines = ["First to strike:   {first}"] + @times_left()
+  if need is some(length) {
+    lines.push("Need {show(length)}:  {@answer_text(@answer(length))}")
+  }
+
+  list_section("Job {label(@job())}", lines)
+}
+
+fn Report.answer_text(self, answer: Answer) -> Text {
+  match answer {
+    :no(end) => "no, because of {@describe(end)}"
+    :incomplete => "doubtful, since the report is incomplete"
+    :doubtful(first) => "doubtful, because of {@describe(first)}"
+    :probably => "probably, at the measured rate"
+    :yes => "yes"
+  }
 }
 
 fn Report.times_left(self) -> List<Text> {

@@ -459,3 +459,36 @@ test "a verdict says that a warning misses the retry wrapper just when it does" 
     }
   }
 }
+
+// The model's deadlines fall on whole seconds, and these needs fall on and between them.
+type HalfSeconds = Int where 0 <= it <= 20
+
+test "the work only fits if the summary gives that long, and the job hears nothing sooner" (
+  cases: List<Case>,
+  halves: HalfSeconds,
+) {
+  need: Length = 500ms * halves
+  for trial in trials(cases, Beginning.all) + disturbed(cases) {
+    if not trial.report.answer(need).fits() { continue }
+
+    expect not trial.report.summary().contains(" none")
+    expect trial.times_given().all(((time, _)) => time >= need)
+    if trial.chain.script.stray is none {
+      expect trial.chain.job().received.all(((at, _)) => trial.until(at) >= need)
+    }
+  }
+}
+
+test "the work fits if no timer or processor limit is due before it's done" (
+  cases: List<Case>,
+  halves: HalfSeconds,
+) {
+  need: Length = 500ms * halves
+  for trial in trials(cases, exact) {
+    due = trial.chain.processes.flat_map(process => process.alarms)
+      + trial.chain.processes.filter_map(
+        process => process.plain.limit.map(limit => Int(limit.due))
+      )
+    if trial.until(due.min()) >= need { expect trial.report.answer(need).fits() }
+  }
+}
