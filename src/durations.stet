@@ -64,6 +64,14 @@ pub fn show(length: Duration) -> Text {
   parts.join(" ")
 }
 
+// Shows a length exactly, as a wrapper would take it.
+pub fn in_seconds(length: Length) -> Text {
+  micros = length.micros()
+  "{"{micros / 1_000_000}.{(micros % 1_000_000).zero_pad(6)}".without_trailing_zeros()}s"
+}
+
+expect [0s, 1us, 0.5s, 1h].map(length => in_seconds(length)) == ["0s", "0.000001s", "0.5s", "3600s"]
+
 expect show(0s) == "0s"
 expect show(20ms) == "20ms"
 expect show(-1.99s) == "1.9s"

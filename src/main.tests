@@ -1609,3 +1609,121 @@ test "an incomplete report says no or doubtful, and keeps its exit code" with sc
     expect answer(result).0.ends_with(":  {text}") and result.exit_code == 1
   })
 }
+
+// Returns the lines under "For a rerun", without any headings, and with | between the columns.
+fn to_raise(result: CommandResult) -> List<Text> {
+  section(result, "For a rerun")
+    .lines()
+    .filter(line => not line.starts_with("Process "))
+    .map(
+      line => line.split_text("  ").map(cell => cell.trim()).filter(cell => cell != "").join("|")
+    )
+}
+
+test "a deadline is raised to the first whole second that leaves room for the work" with scenarios {
+  (need, line) = each(
+    ("50s", "nothing to raise"),
+    ("0", "nothing to raise"),
+    ("50.2s", "timeout (10)|timeout|60s|61s|for the work"),
+  )
+  with_need(one_timeout(each(Response.all)), need, result => { expect to_raise(result) == [line] })
+}
+
+test "the need adds a line to the summary and a section after it, and changes nothing else"
+    with scenarios {
+  with_need(retried_timeouts(), "5m", result => {
+    added = """
+        Need 5m:  no, because of KILL from timeout (10)
+
+      For a rerun
+        Process       Setting  Present  New   Why
+        timeout (10)  timeout  60s      341s  for cleanup
+        timeout (30)  timeout  50s      310s  for the work
+
+      Timeline
+      """
+    expect result.stdout == deadlines("40 -w w.json").stdout.replace("\nTimeline", added)
+  })
+}
+
+test "an outer deadline that leaves room for the work may fall in a raised period" with scenarios {
+  with_need(retried_timeouts(), "45s", result => {
+    expect to_raise(result)
+      == ["timeout (10)|timeout|60s|86s|for cleanup", "timeout (30)|timeout|50s|55s|for the work"]
+  })
+}
+
+test "a deadline has to be a period's length before its start, or after its end" with scenarios {
+  (inner, line) = each(
+    ("timeout -k 80 60", "timeout (10)|timeout|40s|141s|for cleanup"),
+    ("timeout -k 80 119.99", "timeout (10)|timeout|40s|200s|for cleanup"),
+    ("timeout -k 80 120", "nothing to raise"),
+  )
+  with_need(started_together(["timeout 40", inner, "job"]), "20s", result => {
+    expect answer(result) == ("Need 20s:  yes", 0)
+    expect to_raise(result) == [line]
+  })
+}
+
+test "each new value is on its wrapper's own clock" with scenarios {
+  var chain = grouped([("timeout 100", 25s), ("timeout 30", 25s), ("job", 5s)])
+  chain[2].respond(:no_handler)
+  with_need(chain, "2m", result => {
+    expect answer(result) == ("Need 2m:  no, because of TERM from timeout (20)", 4)
+    expect to_raise(result) == [
+      "timeout (10)|timeout|100s|145s|for the work",
+      "timeout (20)|timeout|30s|125s|for the work",
+    ]
+  })
+}
+
+fn with_guard(defaults: Str, need: Str, check: fn(CommandResult)) {
+  described = "[\{\"program\": \"guard\", \"defaults\": \{{defaults}}}]"
+  with_need(started_together(["timeout 70", "guard", "job"]), need, check, described)
+}
+
+test "a wrapper's timeout and kill_at move together" with scenarios {
+  with_guard(`"timeout": "40", "kill_at": "55"`, "50s", result => {
+    expect answer(result) == ("Need 50s:  no, because of KILL from guard (20)", 4)
+    expect to_raise(result) == [
+      "timeout (10)|timeout|70s|76s|for cleanup",
+      "guard (20)|timeout|40s|60s|for the work",
+      "guard (20)|kill_at|55s|75s|for the work",
+    ]
+  })
+}
+
+test "a kill_at that comes first is the deadline, and has no period" with scenarios {
+  (defaults, first_row) = each(
+    (`"kill_at": "55"`, ""),
+    (`"kill_at": "55", "timeout": "58.5"`, "guard (20)|timeout|58.5s|64s|for the work\n"),
+  )
+  with_guard(defaults, "50s", result => {
+    expect to_raise(result).join("\n") == "{first_row}guard (20)|kill_at|55s|60s|for the work"
+  })
+}
+
+test "a wrapper without a deadline gets none, and a value that can stay isn't rounded"
+    with scenarios {
+  with_need(started_together(["timeout 60.5", "timeout -k 5 0", "job"]), "50.5s", result => {
+    expect to_raise(result) == ["nothing to raise"]
+  })
+}
+
+test "a value that's too long to hold becomes no limit" with scenarios {
+  with_need(
+    started_together(["timeout 60", "timeout -k 1e12 1e12", "job"]),
+    "300000000h",
+    result => {
+      expect to_raise(result)[0] == "timeout (10)|timeout|60s|no limit|for cleanup"
+    },
+  )
+}
+
+test "in an incomplete report, more may need raising" with scenarios {
+  (need, line) =
+    each(("5s", "nothing to raise"), ("3m", "timeout (10)|timeout|100s|190s|for the work"))
+  with_need(warned_timeout(), need, result => {
+    expect to_raise(result) == [line, "The report is incomplete, so more may need raising."]
+  })
+}

@@ -6,6 +6,7 @@ import ./durations { Length, show }
 import ./fit { Answer }
 import ./proc_files { Pid }
 import ./processor { Rate }
+import ./rerun { Raise }
 import ./retries { Run, Verdict }
 import ./retry_policy { Policy }
 import ./signals { Reaction }
@@ -65,6 +66,7 @@ pub fn Report.render(self, need: Length?) -> Text {
   sections = [
     list_section("Incomplete: there may be less time than this shows", @gaps()),
     @summary(need),
+    need.map(length => @for_a_rerun(length)) else "",
     @timeline(),
     @cleanup_periods(),
     @all_retries(),
@@ -142,6 +144,32 @@ fn Report.time_until(self, left: TimeLeft) -> Text {
   until = "{distance(end)}, until {@describe(end)}"
   if not @reaches_job(end) { return "{until}, which {@effect(end)}" }
   if end.is_forced() { until } else { "{until}, which the job doesn't handle" }
+}
+
+fn Report.for_a_rerun(self, need: Length) -> Text {
+  settled = rerun.settle(@layers, need)
+  var rows = List<List<Text>>()
+  for depth, layer in @layers {
+    rows += rerun.raises(layer, settled[depth], need).map(raise => raise_row(layer, raise))
+  }
+
+  var lines = table_lines(["Process", "Setting", "Present", "New", "Why"], rows)
+  if rows.is_empty() { lines.push("nothing to raise") }
+  if not @gaps().is_empty() {
+    lines.push("The report is incomplete, so more may need raising.")
+  }
+
+  list_section("For a rerun", lines)
+}
+
+fn raise_row(layer: Layer, raise: Raise) -> List<Text> {
+  [
+    label(layer),
+    raise.setting.label,
+    durations.in_seconds(raise.present),
+    raise.raised.map(length => durations.in_seconds(length)) else "no limit",
+    if raise.is_for_cleanup { "for cleanup" } else { "for the work" },
+  ]
 }
 
 fn Report.timeline(self) -> Text {
@@ -460,8 +488,12 @@ fn row(take cells: List<Text>) -> List<Text> { cells }
 // A process chooses its own name and arguments, so both kinds of section replace control
 // characters.
 fn table_section(title: Str, headings: List<Text>, rows: [List<Text>]) -> Text {
-  if rows.is_empty() { return "" }
-  list_section(title, unicode.format_table([headings] + rows, []).lines().map(line => "{line}"))
+  list_section(title, table_lines(headings, rows))
+}
+
+fn table_lines(headings: List<Text>, rows: [List<Text>]) -> List<Text> {
+  if rows.is_empty() { return [] }
+  unicode.format_table([headings] + rows, []).lines().map(line => "{line}")
 }
 
 fn list_section(title: Str, lines: [Text]) -> Text {

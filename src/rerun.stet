@@ -1,0 +1,108 @@
+// The limits that a rerun would need, if it went as this run has and then finished the work.
+import ./durations { Length, forever }
+import ./signals
+import ./wrappers { Layer, Wrapper }
+
+// Returns the chain as it would be at this point of the rerun.
+pub fn settle(layers: [Layer], need: Length) -> List<Layer> {
+  var settled = copy layers, inner = List<Span>()
+  for depth in reverse 0..layers.size {
+    settled[depth].wrapper = raised_wrapper(layers[depth], need, inner)
+    if own_period(settled[depth]) is some(period) { inner.push(period) }
+  }
+
+  settled
+}
+
+// A cleanup period, in times from now.
+data Span { start: Duration, end: Duration }
+
+// Returns the period that the wrapper's own deadline begins.
+fn own_period(layer: Layer) -> Span? {
+  wrapper = layer.wrapper
+  if wrapper.signal == signals.kill { return none }
+
+  start = try layer.deadline()
+  end = try earlier(
+    wrapper.kill_after.map(grace => start + grace),
+    wrapper.kill_at.map(kill_at => kill_at - layer.clock()),
+  )
+  if end > start { Span { start, end } } else { none }
+}
+
+// A warning from outside begins the period early, and the period then has to be over by its own
+// wrapper's deadline.
+fn Span.last_safe_warning(self) -> Duration { @start - (@end - @start) }
+
+fn raised_wrapper(layer: Layer, need: Length, inner: [Span]) -> Wrapper {
+  wrapper = layer.wrapper
+  first = first_signal(wrapper) else return wrapper
+  raised = clear_of(inner, at_least(first, layer.clock() + need), layer.clock())
+  Wrapper {
+    ..wrapper,
+    timeout: moved(wrapper.timeout, first, raised),
+    kill_at: moved(wrapper.kill_at, first, raised),
+  }
+}
+
+fn first_signal(wrapper: Wrapper) -> Length? { earlier(wrapper.timeout, wrapper.kill_at) }
+
+// Returns `least` if that's clear of these periods, and otherwise the next whole second that is.
+// Both are on a clock that now reads `clock`.
+fn clear_of(periods: [Span], least: Length, clock: Duration) -> Length {
+  // In this order, moving past one period can't land in another that has been dealt with.
+  var value = least
+  for period in periods.sorted_by(period => period.last_safe_warning()) {
+    if value - clock > period.last_safe_warning() {
+      value = at_least(value, clock + period.end + 1us)
+    }
+  }
+
+  value
+}
+
+// A value that can stay isn't rounded.
+fn at_least(value: Length, least: Duration) -> Length {
+  if value >= least { value } else { Length(least.round_up(1s)) }
+}
+
+// Moves a value by as much as `first` has been raised. One that's too long becomes no limit at all.
+fn moved(value: Length?, first: Length, raised: Length) -> Length? {
+  present = try value
+  later = at_least(present, present + (raised - first))
+  if later == forever { none } else { later }
+}
+
+fn earlier<T: Ordered + Plain>(one: T?, other: T?) -> T? {
+  if one is some(a) and other is some(b) { min(a, b) } else { one else other }
+}
+
+pub table Setting | label: Str {
+  timeout         | "timeout"
+  kill_at         | "kill_at"
+}
+
+fn Setting.value_in(self, layer: Layer) -> Length? {
+  match self {
+    :timeout => layer.wrapper.timeout
+    :kill_at => layer.wrapper.kill_at
+  }
+}
+
+pub data Raise {
+  setting: Setting,
+  present: Length,
+  raised: Length?,  // This is none if the limit has to go.
+  is_for_cleanup: Bool,
+}
+
+// Returns what `settle` has changed in one process.
+pub fn raises(layer: Layer, settled: Layer, need: Length) -> List<Raise> {
+  for_work = raised_wrapper(layer, need, [])
+  Setting.all.filter_map(setting => {
+    present = try setting.value_in(layer)
+    raised = setting.value_in(settled)
+    if raised == present { return none }
+    Raise { setting, present, raised, is_for_cleanup: settled.wrapper != for_work }
+  })
+}
