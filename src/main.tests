@@ -1727,3 +1727,36 @@ test "in an incomplete report, more may need raising" with scenarios {
     expect to_raise(result) == [line, "The report is incomplete, so more may need raising."]
   })
 }
+
+test "a processor limit is raised to what the process will have used" with scenarios {
+  (limits, need, soft, hard) = each(
+    ("20 30", "100s", "20s|about 55s", "30s|about 65s"),
+    ("20 30", "30.01s", "20s|about 21s", "30s|about 31s"),
+    ("20 20", "100s", "20s|about 55s", "20s|about 55s"),
+    ("3 30", "0", "3s|about 5s", "30s|about 32s"),
+  )
+  with_half_a_core("timeout 1h", limits, need, result => {
+    expect to_raise(result)
+      == ["job (30)|soft limit|{soft}|for the work", "job (30)|hard limit|{hard}|for the work"]
+  })
+}
+
+test "a processor limit that lasts can stay, however long it is" with scenarios {
+  limits = each("20 30", "20 unlimited", "9223372036854775807 9223372036854775807")
+  with_half_a_core("timeout 1h", limits, each("20s", "30s"), result => {
+    expect to_raise(result) == ["nothing to raise"]
+  })
+}
+
+test "each process's limit is raised by its own use and rate, outermost first" with scenarios {
+  var chain = started_together(["sh", "timeout 60", "job"])
+  for edit process in chain { process.limits = "20 unlimited" }
+  chain[0].used = 20s
+  with_processes(chain, () => {
+    expect to_raise(sample_while([FakeProcess { ..chain[2], used: 4s }], "--need 1m")) == [
+      "sh (10)|soft limit|20s|about 21s|for the work",
+      "timeout (20)|timeout|60s|70s|for the work",
+      "job (30)|soft limit|20s|about 124s|for the work",
+    ]
+  })
+}

@@ -35,6 +35,26 @@ pub fn Usage.time_until(self, limit: Length) -> Length? {
   Length.of(try Duration.checked_from_micros(micros))
 }
 
+// Returns the least limit that lasts for `time` more, or none if that's too long for a Duration.
+pub fn Usage.allowance_for(self, time: Length) -> Length? {
+  // An idle process has already reached a limit that's just what it has used.
+  var more = 1
+  if @rate is some(rate) and rate.used > 0s {
+    more = try time.micros().mul_div(rate.used.micros(), rate.over.micros(), :ceiling)
+  }
+
+  Length.of(try Duration.checked_from_micros(try @used.micros().checked_add(more)))
+}
+
+test "a time is converted to an allowance by the same rate" {
+  usage = Usage { used: 40s, rate: Rate { used: 1s, over: 3s } }
+  expect usage.allowance_for(0s) == 40s
+  expect usage.allowance_for(1s) == 40.333334s
+  expect Usage { ..usage, rate: none }.allowance_for(1h) == 40s + 1us
+  expect Usage { ..usage, rate: Rate { used: 4s, over: 1s } }.allowance_for(durations.forever)
+    is none
+}
+
 test "an allowance is converted by the measured rate" {
   usage = Usage { used: 40s, rate: Rate { used: 250ms, over: 1s } }
   expect usage.time_until(100s) == 4m

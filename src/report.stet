@@ -163,11 +163,12 @@ fn Report.for_a_rerun(self, need: Length) -> Text {
 }
 
 fn raise_row(layer: Layer, raise: Raise) -> List<Text> {
+  about = if raise.setting.is_estimate { "about " } else { "" }
   [
     label(layer),
     raise.setting.label,
     durations.in_seconds(raise.present),
-    raise.raised.map(length => durations.in_seconds(length)) else "no limit",
+    raise.raised.map(length => about + durations.in_seconds(length)) else "no limit",
     if raise.is_for_cleanup { "for cleanup" } else { "for the work" },
   ]
 }

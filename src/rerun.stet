@@ -1,5 +1,6 @@
 // The limits that a rerun would need, if it went as this run has and then finished the work.
 import ./durations { Length, forever }
+import ./processor { Limits, Usage }
 import ./signals
 import ./wrappers { Layer, Wrapper }
 
@@ -8,6 +9,7 @@ pub fn settle(layers: [Layer], need: Length) -> List<Layer> {
   var settled = copy layers, inner = List<Span>()
   for depth in reverse 0..layers.size {
     settled[depth].wrapper = raised_wrapper(layers[depth], need, inner)
+    settled[depth].usage.limits = raised_limits(layers[depth].usage, need)
     if own_period(settled[depth]) is some(period) { inner.push(period) }
   }
 
@@ -61,6 +63,16 @@ fn clear_of(periods: [Span], least: Length, clock: Duration) -> Length {
   value
 }
 
+fn raised_limits(usage: Usage, need: Length) -> Limits {
+  limits = usage.limits
+  first = earlier(limits.soft, limits.hard) else return limits
+  allowance = usage.allowance_for(need) else return Limits {}
+  if first >= allowance { return limits }
+
+  raised = at_least(first, allowance)
+  Limits { soft: moved(limits.soft, first, raised), hard: moved(limits.hard, first, raised) }
+}
+
 // A value that can stay isn't rounded.
 fn at_least(value: Length, least: Duration) -> Length {
   if value >= least { value } else { Length(least.round_up(1s)) }
@@ -77,15 +89,19 @@ fn earlier<T: Ordered + Plain>(one: T?, other: T?) -> T? {
   if one is some(a) and other is some(b) { min(a, b) } else { one else other }
 }
 
-pub table Setting | label: Str {
-  timeout         | "timeout"
-  kill_at         | "kill_at"
+pub table Setting | label: Str   | is_estimate: Bool {
+  timeout         | "timeout"    | false
+  kill_at         | "kill_at"    | false
+  soft            | "soft limit" | true
+  hard            | "hard limit" | true
 }
 
 fn Setting.value_in(self, layer: Layer) -> Length? {
   match self {
     :timeout => layer.wrapper.timeout
     :kill_at => layer.wrapper.kill_at
+    :soft => layer.usage.limits.soft
+    :hard => layer.usage.limits.hard
   }
 }
 
@@ -103,6 +119,8 @@ pub fn raises(layer: Layer, settled: Layer, need: Length) -> List<Raise> {
     present = try setting.value_in(layer)
     raised = setting.value_in(settled)
     if raised == present { return none }
-    Raise { setting, present, raised, is_for_cleanup: settled.wrapper != for_work }
+
+    is_for_cleanup = not setting.is_estimate and settled.wrapper != for_work
+    Raise { setting, present, raised, is_for_cleanup }
   })
 }
