@@ -1614,7 +1614,7 @@ test "an incomplete report says no or doubtful, and keeps its exit code" with sc
 fn to_raise(result: CommandResult) -> List<Text> {
   section(result, "For a rerun")
     .lines()
-    .filter(line => not line.starts_with("Process "))
+    .filter(line => not line.ends_with(" Why") and not line.ends_with(" Outcome"))
     .map(
       line => line.split_text("  ").map(cell => cell.trim()).filter(cell => cell != "").join("|")
     )
@@ -1758,5 +1758,55 @@ test "each process's limit is raised by its own use and rate, outermost first" w
       "timeout (20)|timeout|60s|70s|for the work",
       "job (30)|soft limit|20s|about 124s|for the work",
     ]
+  })
+}
+
+test "a period that the new values would still cut is shown" with scenarios {
+  chain = started_together(["timeout -k 5 60", "timeout --foreground -k 30 1000", "job"])
+  with_need(chain, "100s", result => {
+    expect answer(result) == ("Need 1m 40s:  no, because of KILL from timeout (10)", 4)
+    expect section(result, "For a rerun") == """
+      Process       Setting  Present  New   Why
+      timeout (10)  timeout  60s      110s  for the work
+      Cleanup still cut after         Allowed  Outcome
+      TERM passed on by timeout (20)  30s      cut to 5s by KILL from timeout (10)
+      """
+  })
+}
+
+test "so is one that a wrapper in between begins early, with nothing to raise" with scenarios {
+  commands = [
+    "timeout -s KILL 115",
+    "timeout --foreground 100",
+    "timeout --foreground -k 30 1000",
+    "job",
+  ]
+  with_need(started_together(commands), "5s", result => {
+    expect to_raise(result) == [
+      "nothing to raise",
+      "TERM passed on by timeout (30)|30s|cut to 15s by KILL from timeout (10)",
+    ]
+  })
+}
+
+test "an estimate moves no deadline, so a processor limit's period may be lost" with scenarios {
+  with_half_a_core("timeout -s KILL 100", "20 30", "100s", result => {
+    expect to_raise(result) == [
+      "timeout (20)|timeout|100s|110s|for the work",
+      "job (30)|soft limit|20s|about 55s|for the work",
+      "job (30)|hard limit|30s|about 65s|for the work",
+      "XCPU at the processor limit of job (30)|about 20s|probably lost entirely to KILL from timeout (20)",
+    ]
+  })
+}
+
+test "a countdown that has begun in this run hasn't begun in the rerun" with scenarios {
+  var chain = started_together(["timeout -k 30 8", "timeout -k 30 1000", "job"])
+  for edit process in chain[..2] {
+    process = FakeProcess { ..process, timer_count: 2, caught: int_bit, ignored: term_bit }
+  }
+
+  with_need(chain, "20s", result => {
+    expect to_raise(result) == ["timeout (10)|timeout|8s|30s|for the work"]
   })
 }

@@ -159,6 +159,8 @@ fn Report.for_a_rerun(self, need: Length) -> Text {
     lines.push("The report is incomplete, so more may need raising.")
   }
 
+  still_cut = Report(settled, @hidden_parent).period_rows().filter(cells => not cells.has(whole))
+  lines += table_lines(["Cleanup still cut after", "Allowed", "Outcome"], still_cut)
   list_section("For a rerun", lines)
 }
 
@@ -225,13 +227,18 @@ fn span(length: Duration, from: [Event]) -> Text {
 }
 
 fn Report.cleanup_periods(self) -> Text {
+  table_section("Cleanup periods", ["After", "Allowed", "Outcome"], @period_rows())
+}
+
+const whole = "not cut short"
+
+fn Report.period_rows(self) -> List<List<Text>> {
   late = @with_late_timers()
-  rows = @periods.map(period => row([
+  @periods.map(period => row([
     @describe(period.warning),
     span(period.end - period.warning.at, [period.warning]),
     @outcome(period, late),
   ]))
-  table_section("Cleanup periods", ["After", "Allowed", "Outcome"], rows)
 }
 
 // Each mix of this many late timers gets a timeline. Any more are taken to go with the last.
@@ -276,7 +283,7 @@ fn Report.outcome(self, period: Period, late: [Report]) -> Text {
     }
   }
 
-  "not cut short"
+  whole
 }
 
 // Returns the period here that has the same source as one from another report.

@@ -6,7 +6,7 @@ import ./wrappers { Layer, Wrapper }
 
 // Returns the chain as it would be at this point of the rerun.
 pub fn settle(layers: [Layer], need: Length) -> List<Layer> {
-  var settled = copy layers, inner = List<Span>()
+  var settled = layers.map(unwarned), inner = List<Span>()
   for depth in reverse 0..layers.size {
     settled[depth].wrapper = raised_wrapper(layers[depth], need, inner)
     settled[depth].usage.limits = raised_limits(layers[depth].usage, need)
@@ -14,6 +14,19 @@ pub fn settle(layers: [Layer], need: Length) -> List<Layer> {
   }
 
   settled
+}
+
+// No warning has come yet in the rerun. So GNU timeout hasn't begun a countdown, or come to ignore
+// a signal by sending it.
+fn unwarned(layer: Layer) -> Layer {
+  var handling = layer.handling
+  if layer.wrapper.ignores_after_sending() {
+    for signal in 1..=64 {
+      if layer.wrapper.forwards(signal) { handling.set_handler(signal) }
+    }
+  }
+
+  Layer { ..layer, handling, timer_count: min(layer.timer_count, 1) }
 }
 
 // A cleanup period, in times from now.

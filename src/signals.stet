@@ -86,6 +86,14 @@ pub fn Handling.may_exit_at(self, signal: Signal) -> Bool {
   @reaction(signal) is :catches | :blocks
 }
 
+pub fn Handling.set_handler(edit self, signal: Signal) {
+  require signal > 0
+
+  bit = u64(1) << (signal - 1)
+  @caught |= bit
+  @ignored &= ~bit
+}
+
 expect Handling {}.reaction(each(term, 2, 24, 64)) == :ends
 expect Handling {}.reaction(each(0, 28)) == :ignores
 expect Handling {}.reaction(19) == :pauses
