@@ -131,10 +131,12 @@
   first KILL. A wrapper has none if it has no `timeout`, or if its first signal is KILL.
 - If `kill_at` comes before `timeout`, it's the deadline. Both rows of a wrapper give the same
   reason, and a processor limit's rows say "for the work".
-- For rule 16, a processor limit that's already passed is raised even for a need of 0, and an idle
-  process's limit has to be more than it has used.
+- For rule 16, a processor limit that's already passed is raised even for a need of 0, though its
+  estimate of 0s leaves the answer "probably". An idle process's limit has to be more than it has
+  used.
 - A new value of about 36,000 years or more is given as "no limit".
 - The rerun has had no warning, even from outside, so no countdown has begun in it. Its other
   processes have the handlers that they have now. A period that's only cut "if a timer was set late"
-  or "if a warning is missed" counts as still cut.
+  or "if a warning is missed" counts as still cut. For rule 18, so does one that only exists if a
+  timer was set late, though a report in the rerun wouldn't list it.
 - Times are rounded down. Arguments aren't printed, except one that couldn't be read.

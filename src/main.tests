@@ -1810,3 +1810,17 @@ test "a countdown that has begun in this run hasn't begun in the rerun" with sce
     expect to_raise(result) == ["timeout (10)|timeout|8s|30s|for the work"]
   })
 }
+
+test "a period that only exists if a timer was set late is shown if it would be cut"
+    with scenarios {
+  // By its fork, the inner timeout sends KILL before the outer one warns it.
+  var chain = grouped([("timeout -k 5 40", 30s), ("timeout -f -s KILL -k 10 35", 30s), ("job", 0s)])
+  chain[1].is_init = true
+  for edit process in chain { process.group = 10 }
+  with_need(chain, "5s", result => {
+    expect to_raise(result) == [
+      "nothing to raise",
+      "TERM passed on by timeout (20)|10s|if a timer was set late, cut to 5s by KILL from timeout (10)",
+    ]
+  })
+}

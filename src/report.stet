@@ -159,7 +159,7 @@ fn Report.for_a_rerun(self, need: Length) -> Text {
     lines.push("The report is incomplete, so more may need raising.")
   }
 
-  still_cut = Report(settled, @hidden_parent).period_rows().filter(cells => not cells.has(whole))
+  still_cut = Report(settled, @hidden_parent).cut_period_rows()
   lines += table_lines(["Cleanup still cut after", "Allowed", "Outcome"], still_cut)
   list_section("For a rerun", lines)
 }
@@ -227,18 +227,40 @@ fn span(length: Duration, from: [Event]) -> Text {
 }
 
 fn Report.cleanup_periods(self) -> Text {
-  table_section("Cleanup periods", ["After", "Allowed", "Outcome"], @period_rows())
+  late = @with_late_timers()
+  rows = @periods.map(period => @period_row(period, @outcome(period, late)))
+  table_section("Cleanup periods", ["After", "Allowed", "Outcome"], rows)
 }
 
 const whole = "not cut short"
 
-fn Report.period_rows(self) -> List<List<Text>> {
+fn Report.cut_period_rows(self) -> List<List<Text>> {
   late = @with_late_timers()
-  @periods.map(period => row([
-    @describe(period.warning),
-    span(period.end - period.warning.at, [period.warning]),
-    @outcome(period, late),
-  ]))
+  var rows = List<List<Text>>()
+  for period in @periods {
+    outcome = @outcome(period, late)
+    if outcome != whole { rows.push(@period_row(period, outcome)) }
+  }
+
+  // A wrapper that seems to send KILL before it's warned may have a period if its timer is late.
+  var added = Set<Size>()
+  for report in late {
+    for period in report.periods {
+      if @period_like(period) is not none or added.has(period.warning.depth) { continue }
+
+      outcome = report.outcome(period, [])
+      if outcome != whole {
+        added.add(period.warning.depth)
+        rows.push(report.period_row(period, "if a timer was set late, {outcome}"))
+      }
+    }
+  }
+
+  rows
+}
+
+fn Report.period_row(self, period: Period, outcome: Str) -> List<Text> {
+  [@describe(period.warning), span(period.end - period.warning.at, [period.warning]), outcome]
 }
 
 // Each mix of this many late timers gets a timeline. Any more are taken to go with the last.

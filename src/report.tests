@@ -1,7 +1,7 @@
 // These tests compare the report with what nested timeouts go on to do, as timeout_model has it.
 import ./processor { Usage }
 import ./signals { Signal }
-import ./timeout_model { Chain, Plain, Script, Seconds, Shell, Stray, Timeout }
+import ./timeout_model { Chain, Plain, Raised, Script, Seconds, Shell, Stray, Timeout }
 
 // The report is made `wait` seconds after the job's start, or just as the first process ends.
 data Case {
@@ -253,23 +253,32 @@ test "after a warning from outside, no retry that comes too late is called possi
   }
 }
 
+// Returns each timeout whose cleanup period the job's end falls in, with its depth.
+fn shortened_periods(chain: Chain) -> List<(Size, Timeout)> {
+  (ended_at, ended_by) = chain.end_of_job() else return []
+  var found = List<(Size, Timeout)>()
+  for depth, process in chain.processes {
+    timeout = process.timeout else continue
+    from = process.counting_from else continue
+    grace = timeout.kill_after else continue
+    if not (from <= ended_at < from + grace) { continue }
+
+    // A job that doesn't handle the period's own warning has no cleanup to cut.
+    if ended_by != 9 and not chain.job().plain.survives(process.begun_with) { continue }
+
+    found.push((depth, timeout))
+  }
+
+  found
+}
+
 test "a cleanup period that nested timeouts shorten is shown as cut" (
   cases: List<Case>,
   is_outer_first: Bool,
 ) {
   for trial in trials(cases, Beginning.all, is_outer_first) {
-    job = trial.chain.job()
-    (ended_at, ended_by) = trial.chain.end_of_job() else continue
     late = trial.report.with_late_timers()
-    for depth, process in trial.chain.processes {
-      timeout = process.timeout else continue
-      from = process.counting_from else continue
-      grace = timeout.kill_after else continue
-      if not (from <= ended_at < from + grace) { continue }
-
-      // A job that doesn't handle the period's own warning has no cleanup to cut.
-      if ended_by != 9 and not job.plain.survives(process.begun_with) { continue }
-
+    for (depth, timeout) in shortened_periods(trial.chain) {
       period = trial.report.periods.first_where(each => each.warning.depth == depth)
       if period is some(shown) {
         expect trial.report.outcome(shown, late) != "not cut short"
@@ -474,7 +483,10 @@ test "the work only fits if the summary gives that long, and the job hears nothi
     expect not trial.report.summary().contains(" none")
     expect trial.times_given().all(((time, _)) => time >= need)
     if trial.chain.script.stray is none {
-      expect trial.chain.job().received.all(((at, _)) => trial.until(at) >= need)
+      for (at, signal) in trial.chain.job().received {
+        // A processor limit that's been passed is on the timeline at 0s.
+        expect trial.until(at) >= need or (need == 0s and signal == signals.xcpu)
+      }
     }
   }
 }
@@ -490,5 +502,90 @@ test "the work fits if no timer or processor limit is due before it's done" (
         process => process.plain.limit.map(limit => Int(limit.due))
       )
     if trial.until(due.min()) >= need { expect trial.report.answer(need).fits() }
+  }
+}
+
+// Plays the trial again, undisturbed, with the new values as the report prints them.
+fn Trial.rerun(self, need: Length, is_outer_first: Bool) -> Chain {
+  var script = Script { ..@chain.script, stray: none }
+  for line in @report.for_a_rerun(need).lines() {
+    cells = line.split_text("  ").map(cell => cell.trim()).filter(cell => cell != "")
+    [process, setting, present, new, _] = cells else continue
+    depth = @report.layers.find_where(layer => label(layer) == process) else continue
+    added = (durations.parse(new.trim_prefix("about "), :s) else panic("it isn't a time"))
+      - (durations.parse(present, :s) else panic("it isn't a time"))
+    expect added > 0s
+
+    edit raised = script.raised.get_or_insert(depth, Raised {})
+    match setting {
+      "timeout" => raised.timeout = added
+      "soft limit" => raised.soft = added
+      "hard limit" => raised.hard = added
+      else => panic("the model has no such setting")
+    }
+  }
+
+  timeout_model.play(script, is_outer_first)
+}
+
+test "with the new values, no process gets a signal before the work is done" (
+  cases: List<Case>,
+  halves: HalfSeconds,
+  is_outer_first: Bool,
+) {
+  need: Length = 500ms * halves
+  for trial in trials(cases, Beginning.all) + disturbed(cases.first_items(2)) {
+    again = trial.rerun(need, is_outer_first)
+    for process in again.processes {
+      expect process.received.all(((at, _)) => trial.until(at) >= need)
+    }
+
+    expect Report(again.layers(trial.now), none).events.all(event => event.at >= need)
+  }
+}
+
+// Returns the rows of the section's table of cleanup periods, without the spaces that line them up.
+fn cut_rows(section: Str) -> List<Text> {
+  (_, some(rows)) = section.cut_text(" Outcome\n") else return []
+  rows.lines()
+    .filter(row => not row.ends_with("not cut short"))
+    .map(row => row.words().list().join(" "))
+}
+
+fn is_row_of(row: Str, layer: Layer) -> Bool { row.cut(')').0.ends_with("({layer.pid}") }
+
+test "each period that's cut in the rerun is shown, as a report in the rerun would show it" (
+  cases: List<Case>,
+  halves: HalfSeconds,
+  is_outer_first: Bool,
+) {
+  need: Length = 500ms * halves
+  for trial in trials(cases, Beginning.all) + disturbed(cases.first_items(2)) {
+    again = trial.rerun(need, is_outer_first)
+    shown = cut_rows(trial.report.for_a_rerun(need))
+
+    // With no need, a deadline may be at this very moment. The report is made just before it.
+    var layers = again.layers(trial.now)
+    if need == 0s {
+      for edit layer in layers { layer.timer_count = min(layer.timer_count, 1) }
+    }
+
+    report = Report(layers, none)
+    listed = cut_rows(report.cleanup_periods())
+    expect shown.first_items(listed.size) == listed
+
+    // Any other is one that that report doesn't list at all.
+    for row in shown[listed.size..] {
+      expect row.contains("if a timer was set late")
+      expect not report.periods.any(period => is_row_of(row, report.layers[period.warning.depth]))
+    }
+
+    // The model would put a limit that's reached between two seconds inside a later period.
+    has_limit = again.job().plain.limit is not none
+    if has_limit and halves % 2 == 1 { continue }
+
+    for (depth, _) in shortened_periods(again) {
+      expect shown.any(row => is_row_of(row, report.layers[depth]))
+    }
   }
 }

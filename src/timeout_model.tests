@@ -54,6 +54,9 @@ pub table Pace | per_second: Duration {
   two_cores    | 2s
 }
 
+// A limit that's reached between two seconds strikes at the later one.
+fn Pace.seconds_to_use(self, time: Duration) -> Int { time.ms().ceil_div(@per_second.ms()) }
+
 // A processor limit, for a process that works steadily from its fork and reaches it at `due`.
 pub data Limit { pace: Pace = :one_core, due: Seconds, hard_after: Seconds? = none }
 
@@ -85,6 +88,7 @@ pub data Process {
   timeout: Timeout? = none,
   signal: Signal = 0,  // What it sends at its deadline.
   plain: Plain = Plain {},
+  raised: Raised = Raised {},
   outlives_child: Bool = false,
   exits_after: Delay? = none,
   exits_at: Int? = none,
@@ -112,8 +116,12 @@ pub data Script {
   retry: Plain = Plain {},
   job: Plain = Plain {},
   stray: Stray? = none,
-  last_sends_alarm: Bool = false,  // The innermost timeout has -s ALRM, in place of its signal.
+  last_sends_alarm: Bool = false,     // The innermost timeout has -s ALRM, in place of its signal.
+  raised: Map<Size, Raised> = Map(),  // In a rerun, what each depth has been given.
 }
+
+// How much is added to a process's settings.
+pub data Raised { timeout: Duration = 0s, soft: Duration = 0s, hard: Duration = 0s }
 
 pub fn Script.without_limits(self) -> Script {
   var script = self
@@ -159,8 +167,14 @@ pub fn play(script: Script, is_outer_first: Bool) -> Chain {
 
   chain.processes.push(Process { group, plain: script.retry, outlives_child: true })
   chain.processes.push(Process { group, plain: script.job })
+  for depth, raised in script.raised {
+    chain.processes[depth].raised = raised
+    for edit alarm in chain.processes[depth].alarms { alarm += raised.timeout.seconds() }
+  }
+
   count = chain.processes.size
-  for now in chain.processes[0].ready_at..=16 {
+  last_due = chain.processes.flat_map(process => process.alarms).max() else 0
+  for now in chain.processes[0].ready_at..=max(last_due + 8, 16) {
     for turn in 0..count {
       chain.tick(if is_outer_first { turn } else { count - 1 - turn }, now)
     }
@@ -185,7 +199,9 @@ fn Chain.tick(edit self, depth: Size, now: Int) {
   }
 
   limit = @processes[depth].plain.limit else return
-  signal = if now == limit.hard_due() { 9 } else if now == limit.due { 24 } else { return }
+  soft_due = limit.due + limit.pace.seconds_to_use(@processes[depth].raised.soft)
+  hard_due = limit.hard_due() + limit.pace.seconds_to_use(@processes[depth].raised.hard)
+  signal = if now == hard_due { 9 } else if now == soft_due { 24 } else { return }
   if @deliver(depth, signal, now) {
     @end(depth, now)
     if depth == @processes.size - 1 { @time_up = @time_up else now }
@@ -346,8 +362,8 @@ fn Process.usage(self, now: Int) -> Usage {
   pace = limit.pace.per_second
   Usage {
     limits: Limits {
-      soft: pace * (limit.due - @forked_at),
-      hard: pace * (limit.hard_due() - @forked_at),
+      soft: pace * (limit.due - @forked_at) + @raised.soft,
+      hard: pace * (limit.hard_due() - @forked_at) + @raised.hard,
     },
     used: pace * (now - @forked_at),
     rate: Rate { used: pace, over: 1s },
