@@ -15,6 +15,23 @@ pub fn Answer.fits(self) -> Bool { self is :probably | :yes }
 pub fn answer(need: Length, events: [Event], layers: [Layer], is_complete: Bool) -> Answer {
   require every event in events { event.depth < layers.size }
 
+  // Work is never said to fit if the report is incomplete, or if any signal comes before it's done.
+  // Otherwise it always is.
+  claim result.fits() == (is_complete and every event in events { event.at >= need })
+
+  // It's only plain "yes" if no process has a processor limit.
+  claim if result == :yes {
+    every layer in layers {
+      layer.usage.limits.soft is none and layer.usage.limits.hard is none
+    }
+  }
+
+  // "No" never rests on an estimate, and is given for any wrapper's KILL that comes too soon.
+  claim if result is :no(end) { events.has(end) and end.basis == :fixed and end.at < need }
+  claim every stop in events {
+    if stop.basis == :fixed and stop.signal == 9 and stop.at < need { result is :no(_) }
+  }
+
   fixed = events.filter(event => event.basis == :fixed)
   if timeline.end_of_job(fixed, layers) is some(end) and end.at < need { return :no(end) }
   if not is_complete { return :incomplete }

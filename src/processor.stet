@@ -37,6 +37,22 @@ pub fn Usage.time_until(self, limit: Length) -> Length? {
 
 // Returns the least limit that lasts for `time` more, or none if that's too long for a Duration.
 pub fn Usage.allowance_for(self, time: Length) -> Length? {
+  // By the estimate, no limit from there on is reached any sooner.
+  claim if result is some(least) {
+    every limit: Length {
+      if limit >= least and @time_until(limit) is some(reached) { reached >= time }
+    }
+  }
+
+  // Any lower one has been passed already, or is reached sooner.
+  claim if result is some(least) {
+    every limit: Length {
+      if limit < least {
+        limit <= @used or (@time_until(limit) is some(reached) and reached < time)
+      }
+    }
+  }
+
   // An idle process has already reached a limit that's just what it has used.
   var more = 1
   if @rate is some(rate) and rate.used > 0s {

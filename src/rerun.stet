@@ -1,19 +1,46 @@
 // The limits that a rerun would need, if it went as this run has and then finished the work.
+part rerun_terms
+
 import ./durations { Length, forever }
 import ./processor { Limits, Usage }
 import ./signals
+import ./timeline
 import ./wrappers { Layer, Wrapper }
 
 // Returns the chain as it would be at this point of the rerun.
 pub fn settle(layers: [Layer], need: Length) -> List<Layer> {
+  claim result.size == layers.size
+  claim every depth in 0..layers.size { is_raised_from(result[depth], layers[depth]) }
+  claim every layer in result { leaves_room(layer, need) }
+
+  // Each deadline is clear of the period of every wrapper inside it, as raised.
+  claim every depth in 0..layers.size { keeps_clear(result, depth) }
+
   var settled = layers.map(unwarned), inner = List<Span>()
   for depth in reverse 0..layers.size {
+    invariant settled.size == layers.size
+    invariant every each in 0..layers.size { is_raised_from(settled[each], layers[each]) }
+    invariant every done in depth..layers.size { leaves_room(settled[done], need) }
+    invariant every done in depth..layers.size { keeps_clear(settled, done) }
+    invariant every done in depth..layers.size {
+      if own_period(settled[done]) is some(period) { inner.has(period) }
+    }
+
     settled[depth].wrapper = raised_wrapper(layers[depth], need, inner)
     settled[depth].usage.limits = raised_limits(layers[depth].usage, need)
     if own_period(settled[depth]) is some(period) { inner.push(period) }
   }
 
   settled
+}
+
+// With the new values, nothing on the timeline comes before the work is done.
+pub proof fn no_signal_comes_too_soon(layers: [Layer], need: Length) {
+  claim if settle(layers, need) returns settled {
+    if timeline.build(settled) returns built {
+      every event in built.events { event.at >= need }
+    }
+  }
 }
 
 // No warning has come yet in the rerun. So GNU timeout hasn't begun a countdown, or come to ignore
@@ -50,6 +77,11 @@ fn own_period(layer: Layer) -> Span? {
 fn Span.last_safe_warning(self) -> Duration { @start - (@end - @start) }
 
 fn raised_wrapper(layer: Layer, need: Length, inner: [Span]) -> Wrapper {
+  claim is_late_enough(result, layer.clock(), need)
+  claim if first_signal(result) is some(first) {
+    every period in inner { is_clear(first, layer.clock(), period) }
+  }
+
   wrapper = layer.wrapper
   first = first_signal(wrapper) else return wrapper
   raised = clear_of(inner, at_least(first, layer.clock() + need), layer.clock())
@@ -65,6 +97,9 @@ fn first_signal(wrapper: Wrapper) -> Length? { earlier(wrapper.timeout, wrapper.
 // Returns `least` if that's clear of these periods, and otherwise the next whole second that is.
 // Both are on a clock that now reads `clock`.
 fn clear_of(periods: [Span], least: Length, clock: Duration) -> Length {
+  claim result == least or (result > least and result == result.round_up(1s))
+  claim result == forever or every period in periods { is_clear(result, clock, period) }
+
   // In this order, moving past one period can't land in another that has been dealt with.
   var value = least
   for period in periods.sorted_by(period => period.last_safe_warning()) {
@@ -77,6 +112,8 @@ fn clear_of(periods: [Span], least: Length, clock: Duration) -> Length {
 }
 
 fn raised_limits(usage: Usage, need: Length) -> Limits {
+  claim lasts(result, usage, need)
+
   limits = usage.limits
   first = earlier(limits.soft, limits.hard) else return limits
   allowance = usage.allowance_for(need) else return Limits {}
@@ -127,6 +164,19 @@ pub data Raise {
 
 // Returns what `settle` has changed in one process.
 pub fn raises(layer: Layer, settled: Layer, need: Length) -> List<Raise> {
+  // Every value that has changed gets a row, and no other does.
+  claim every setting: Setting {
+    if setting.value_in(layer) is some(present) and setting.value_in(settled) != present {
+      any raise in result { raise.setting == setting }
+    }
+  }
+
+  claim every raise in result {
+    raise.setting.value_in(layer) == raise.present
+      and raise.setting.value_in(settled) == raise.raised
+      and raise.raised != raise.present
+  }
+
   for_work = raised_wrapper(layer, need, [])
   Setting.all.filter_map(setting => {
     present = try setting.value_in(layer)
