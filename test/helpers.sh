@@ -41,6 +41,15 @@ now() { cut -d ' ' -f 1 /proc/uptime; }
 inspect() { "$PROGRAM" -w "$examples/wrappers.json" "$@" "$job" > out || fail "exit code $?"; }
 expect() { grep -qE -- "$1" out || fail "expected a line like: $1"; }
 
+# Runs the program with the other arguments, and checks that it exits with the first.
+ask() {
+  wanted=$1
+  shift
+  code=0
+  "$PROGRAM" -w "$examples/wrappers.json" "$@" "$job" > out || code=$?
+  [ "$code" = "$wanted" ] || fail "exit code $code"
+}
+
 expect_true_time_left() { expect_end_as_given_by 'Time really left'; }
 
 # Checks that the job ends within a second of when this line of the summary says that it will.

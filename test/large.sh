@@ -9,6 +9,9 @@ for level in $(seq 300); do
   set -- timeout --foreground -k 9 "$((200 + level))" "$examples/retry" -n 2 -d 0 "$@"
 done
 start timeout -s KILL 100 "$@"
+ask 4 --need 5m
+expect 'Need 5m:  no, because of KILL from timeout'
+[ "$(grep -c ' for cleanup$' out)" -ge 299 ] || fail "expected 299 deadlines raised for cleanup"
 inspect
 kill -s KILL -- "-$(cut -d ' ' -f 5 "/proc/$job/stat")"
 [ "$(grep -c '^Retries by' out)" = 300 ] || fail "expected 300 retry wrappers"
