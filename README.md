@@ -4,14 +4,15 @@
 which will strike first, the time really left, the cleanup periods that would be cut short, and the
 retries that can never happen. It only reads /proc and the descriptions that you give it.
 
-    deadlines [--wrappers FILE]... [--sample TIME] PID
+    deadlines [--wrappers FILE]... [--sample TIME] [--need TIME] PID
 
 PID is the working process, inside all of its wrappers, or any of its threads. If any process in the
 chain has a processor limit, the tool measures the rate of use for `--sample`, which is 1s by
 default.
 
 It exits with 0 after a report, 1 after a report that's marked incomplete, 2 if there's no report,
-and 3 if the output was lost.
+and 3 if the output was lost. With [`--need`](#will-the-work-fit), a complete report exits with 4 if
+the answer is no or doubtful.
 
 ## Try it
 Build it with `stet build`, which writes tmp/main. Then:
@@ -63,6 +64,51 @@ period short.
 Retries are counted from now, so 1 is the next. Any attempt may fail at once, so a retry's earliest
 start is just the pauses before it. It's *impossible* if that's after an enclosing forced stop, and
 *doubtful* if it's after something less sure, such as a warning or an estimate.
+
+## Will the work fit?
+`--need TIME` says how much longer, by the clock, the running attempt needs. It's written like
+`--sample`, as in `90s` or `1h30m`, and may be 0. With `--need 5m`, the summary above goes on:
+
+```text
+  Need 5m:  no, because of KILL from timeout (16458)
+
+For a rerun
+  Process          Setting     Present  New         Why
+  timeout (16458)  timeout     60s      334s        for cleanup
+  timeout (16461)  timeout     50s      303s        for the work
+  sh (16462)       soft limit  100s     about 302s  for the work
+  sh (16462)       hard limit  120s     about 322s  for the work
+  Cleanup still cut after    Allowed  Outcome
+  TERM from timeout (16461)  30s      cut to about 19.6s by KILL at the processor limit of sh (16462)
+```
+
+The answer is the first of these that applies. A signal exactly at the need's end isn't before it.
+
+| Answer | When |
+|-|-|
+| no | The time really left, by fixed deadlines alone, ends before the need does. |
+| doubtful, since the report is incomplete | The report is marked incomplete. |
+| doubtful | Anything on the timeline, past or coming, is before the need ends, even a warning that the job ignores. |
+| probably, at the measured rate | A process in the chain has a processor limit. |
+| yes | None of those applies. |
+
+"For a rerun" is for a rerun that goes as this run has, with the same setups and earlier attempts.
+**The values make room for this attempt, and not for later ones.** They're in whole seconds, whatever
+unit the wrapper takes. Nothing is lowered, and a value that can stay gets no row.
+
+Wrappers are settled from the job outward. A wrapper's deadline, which is its first signal, is raised
+to the least value on its own clock that meets both of these:
+- *For the work:* it isn't before the need ends.
+- *For cleanup:* it's clear of the cleanup period that each inner wrapper's own deadline begins, as
+  raised. That means after the period's end, or at least the period's length before its start.
+
+A `kill_after` stays, and a `timeout` and a `kill_at` move together. A soft processor limit that
+would be reached is raised to what its process will have used by then, and the hard limit moves by
+as much. An estimate never moves a wrapper's deadline. If several processes inherit one limit, set
+it to the largest of their new values.
+
+The section ends with each cleanup period that would still be cut short or lost. If the report is
+incomplete, it says that more may need raising.
 
 ## Warnings that are caught
 The tool can't tell what a handler does. Node, and a bash script with an EXIT trap, catch TERM only
@@ -193,6 +239,8 @@ A time may be written as `90`, `1.5m`, `1h30m` or `inf`.
 - The timeline may have a signal that's never sent, such as the INT in
   `timeout -s USR1 3 timeout -s INT 4 timeout 8 timeout -k 8 12 job`. The period that it would begin
   is shown as cut "if a warning is missed", though there that's certain.
+- Linux adds a second to a soft processor limit each time it sends XCPU. For a process that has had
+  one, the present value is then more than you set, and the row may be missing if it's now idle.
 
 ## What's proved, and what's tested
 These are proved, given the wrappers' settings and the processes' ages, groups, handlers, limits and
@@ -257,13 +305,28 @@ use. The proofs are about the timeline. That real wrappers then follow it is onl
 - Marking an event as unsure, working out how late it could be, and noticing every way that a stop
   may be called off are only tested.
 
+**The need**
+- The answer is "yes" or "probably" just when the report is complete and nothing on the timeline is
+  before the need ends. It's never "yes" if a process has a processor limit. That the summary then
+  gives no shorter time for a warning that has no row is only tested.
+- "No" names a fixed deadline from before the need ends, and is given if any wrapper's KILL on the
+  timeline is that soon. That it's also given for a warning that ends the job is only tested.
+- With the new values, nothing on the rerun's timeline is before the need ends, at the measured
+  rates.
+- No value is lowered, no wrapper gains a deadline, and every `kill_after` stays. Just the values
+  that change get a row.
+- Each new deadline is clear of the periods that were found for the wrappers inside it, as raised.
+- Finding those periods, that the values are the least that will do, the reason on each row, and
+  listing the periods that would still be cut are only tested.
+
 Reading /proc, descriptions and command lines, recognizing a wrapper, measuring rates, marking a
 report incomplete, and all of its wording, including "about" for an estimate, are only tested. The
 tests use a made-up /proc, real wrappers whose outcome is compared with the forecast, and plain
 models of retries and of nested timeouts. The second model has up to four GNU timeouts with setups
 and late timers, shells between them, processes that a warning ends or that exit at one, processor
 limits, and a TERM from outside. It has no other kind of wrapper, no timeout inside the retry
-wrapper, and no ALRM that reaches a timeout, which have only examples.
+wrapper, and no ALRM that reaches a timeout, which have only examples. It's also played again with
+the new values that the report prints, and a third model finds wrappers' new values by counting up.
 
 The limits in package.stet keep the tool to reading, and are checked at build time and at run time.
 Code that could signal a process doesn't build.
