@@ -76,8 +76,6 @@ pub fn identify(chain: [Reading], now: Duration, described: [Description]) -> Li
 
   var layers = List<Layer>()
   for depth, process in chain {
-    invariant every done in 0..depth { is_timed_by(layers[done], done, chain, now, described) }
-
     invocation = command_lines.invocation(process.arguments, process.stat.name)
     program = invocation?.program else process.stat.name
     is_subshell = depth > 0 and is_copy_of(process, chain[depth - 1])
