@@ -39,9 +39,9 @@ stop
   fail "expected a period that's still cut"
 
 echo "a busy job's processor limits are raised"
-start prlimit --cpu=20:30 sh -c 'echo $$ > pid; until [ -e quit ]; do :; done'
-ask 4 --sample 500ms --need 10m
+start prlimit --cpu=5:30 sh -c 'echo $$ > pid; until [ -e quit ]; do :; done'
+ask 4 --sample 500ms --need 1m
 stop
-expect "Need 10m:  doubtful, because of XCPU at the processor limit of sh \($job\)"
-expect "sh \($job\) +soft limit +20s +about [0-9]+s"
+expect "Need 1m:  doubtful, because of XCPU at the processor limit of sh \($job\)"
+expect "sh \($job\) +soft limit +5s +about [0-9]+s"
 expect "sh \($job\) +hard limit +30s +about [0-9]+s"
