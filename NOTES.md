@@ -1,10 +1,11 @@
 # Notes
 
 ## Open questions
-- **Which period does a raised deadline keep clear of, if a wrapper in between would begin it early?**
-  It's the one that the inner wrapper's own deadline begins. So in
-  `timeout -s KILL 115 timeout 100 timeout -k 30 1000 job` the KILL isn't raised, and the period that
-  the TERM begins at 100s is shown as still cut. The alternative is to keep clear of that one too.
+- **Which time does `--brief` give, if the job catches or blocks a warning?** The shorter one, from
+  "Or as little as". So `timeout -k 30 60 job` gives the time until TERM if the job catches it, and
+  until KILL only if the job ignores it. That keeps rule 13: a bash script with an EXIT trap catches
+  TERM only to exit, and under a plain `timeout 60` it would otherwise be told `inf`. The cost is that
+  a job that works on after TERM stops early. The alternative is to give "Time really left".
 
 ## Rules that must always hold
 1. A retry is called impossible only if its earliest start falls after an enclosing forced stop.
@@ -31,6 +32,12 @@
 17. I'm never told "yes" or "probably" when the summary gives less time than I need, or promises
     none.
 18. Every cleanup period that the new values would leave cut short is shown.
+19. Whenever there would be a report, `--brief` prints exactly one line, and its first word is a whole
+    number or `inf`.
+20. The exit status is the same with `--brief` as without it.
+
+With `--brief`, the line stands for the summary, so the rules about estimates and the time left hold
+for it too. Rules 6 and 18 are about the report, which it replaces.
 
 ## Other rules
 - TERM is a warning, since a job can catch it. So a plain `timeout 60` never makes a retry
@@ -129,6 +136,9 @@
 - A deadline that can stay needn't be a whole number of seconds. Present values are shown exactly.
 - The period that an outer deadline keeps clear of runs from the inner wrapper's `timeout` to its
   first KILL. A wrapper has none if it has no `timeout`, or if its first signal is KILL.
+- That's so even if a wrapper in between would begin the period early. In
+  `timeout -s KILL 115 timeout 100 timeout -k 30 1000 job` the KILL isn't raised, and the period that
+  the TERM begins at 100s is shown as still cut.
 - If `kill_at` comes before `timeout`, it's the deadline. Both rows of a wrapper give the same
   reason, and a processor limit's rows say "for the work".
 - For rule 16, a processor limit that's already passed is raised even for a need of 0, though its
@@ -139,4 +149,9 @@
   processes have the handlers that they have now. A period that's only cut "if a timer was set late"
   or "if a warning is missed" counts as still cut. For rule 18, so does one that only exists if a
   timer was set late, though a report in the rerun wouldn't list it.
+- `--brief` gives the least time in the summary. For rule 15, that's 0 under a countdown from an
+  unknown time, until that timeout's KILL. For rule 4, a time that's an estimate has `[estimate]`
+  after the process, and before any `[incomplete]`.
+- `--brief` rounds its line down, but still compares a need with exact times. So with 49.5s left,
+  `--need 49.2s` prints 49 and exits with 0.
 - Times are rounded down. Arguments aren't printed, except one that couldn't be read.
