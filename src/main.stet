@@ -13,6 +13,7 @@ data Options {
   wrappers: List<cli.File>,  // a JSON file that describes wrappers
   sample: Sample = 1s,       // how long to measure processor use for
   need: Need?,               // how much longer the running attempt needs
+  brief: Bool,               // print one line, which begins with the seconds left
 }
 
 type Sample = Duration where it > 0s, "has to be more than zero"
@@ -37,9 +38,8 @@ fn main() -> u8 {
   found = ancestry.read(options.pid, options.sample) catch e { return report_error(2, "{e}") }
   layers = wrappers.identify(found.chain, found.now, described)
   findings = Report(layers, found.hidden_parent)
-  io.write_stdout(findings.render(options.need)) catch e {
-    return report_error(3, "output was lost: {e}")
-  }
+  output = if options.brief { findings.brief() } else { findings.render(options.need) }
+  io.write_stdout(output) catch e { return report_error(3, "output was lost: {e}") }
 
   if not findings.gaps().is_empty() { return 1 }
   if options.need is some(need) and not findings.answer(need).fits() { 4 } else { 0 }

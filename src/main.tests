@@ -1824,3 +1824,127 @@ test "a period that only exists if a timer was set late is shown if it would be 
     ]
   })
 }
+
+// Returns these wrappers, around a job that has made this arrangement for TERM.
+fn around_job(
+  wrappers: [Str],
+  response: Response = :no_handler,
+  age: Duration = 10.5s,
+) -> List<FakeProcess> {
+  var chain = started_together(wrappers + ["job"], age)
+  chain[wrappers.size].respond(response)
+  chain
+}
+
+// Runs the tool with --brief on the last of these processes.
+fn expect_brief(chain: [FakeProcess], line: Str, exit_code: u8 = 0, options: Str = "") {
+  with_processes(chain, () => {
+    write_file("w.json", `[{"program": "guard", "operands": ["timeout"]}]`)
+    expect deadlines("{10 * chain.size} -w w.json --brief {options}")
+      == CommandResult { exit_code, stdout: "{line}\n" }
+  })
+}
+
+test "--brief gives the whole seconds left, and what ends them" with scenarios {
+  (age, left) = each((10.5s, 49), (10s, 50), (10.01s, 49), (59.5s, 0), (60s, 0))
+  expect_brief(around_job(["timeout 60"], age: age), "{left} until TERM from timeout (10)")
+}
+
+test "--brief leaves the answer to a need to the exit code" with scenarios {
+  (need, exit_code) = each(("20s", u8(0)), ("49.2s", u8(0)), ("5m", u8(4)))
+  line = "49 until TERM from timeout (10)"
+  expect_brief(around_job(["timeout 60"]), line, exit_code, "--need {need}")
+}
+
+test "--brief looks past a warning that the job ignores" with scenarios {
+  expect_brief(around_job(["timeout -k 30 60"], :ignores), "79 until KILL from timeout (10)")
+}
+
+test "--brief has no units, however long is left" with scenarios {
+  expect_brief(around_job(["timeout 3h", "timeout 2h"]), "7189 until TERM from timeout (20)")
+}
+
+test "--brief gives inf if nothing would end the job" with scenarios {
+  expect_brief(
+    each(around_job([]), around_job(["timeout 60"], :ignores), around_job(["timeout 0"])),
+    "inf",
+  )
+}
+
+test "--brief gives 0 if the time is already up" with scenarios {
+  var chain = around_job(["timeout -s KILL 5"])
+  chain[0].state = "T"
+  expect_brief(chain, "0 until KILL from timeout (10)")
+}
+
+test "--brief marks a report that's incomplete" with scenarios {
+  (chain, left) = each(
+    (around_job(["timeout 60", "guard soon"]), "49 until TERM from timeout (10)"),
+    (around_job(["guard soon"]), "inf"),
+  )
+  expect_brief(chain, "{left} [incomplete]", exit_code: 1, options: each("", "--need 5m"))
+}
+
+test "--brief prints nothing where there's no report" with scenarios {
+  with_processes([], () => {
+    arguments = each("7", "1 -w nope.json", "1 --need soon", "1 --sample 0", "0")
+    result = run_command("--brief {arguments}")
+    expect result.exit_code == 2 and result.stdout == ""
+    expect result == run_command(arguments)
+  })
+}
+
+test "--brief takes no value" with scenarios {
+  with_processes([], () => {
+    result = run_command(each("1 --brief=yes", "1 --brief 1"))
+    expect result.exit_code == 2 and result.stdout == ""
+  })
+}
+
+test "--brief ends at a warning that the job may exit at" with scenarios {
+  chain = around_job([each("timeout 60", "timeout -k 30 60")], each(:catches, :blocks))
+  expect_brief(chain, "49 until TERM from timeout (10)")
+}
+
+test "--brief gives 0 if that warning is overdue, and the KILL's time once it's sent"
+    with scenarios {
+  (state, line) =
+    each(("T", "0 until TERM from timeout (10)"), ("S", "19 until KILL from timeout (10)"))
+  var chain = around_job(["timeout -k 30 60"], :catches, age: 70.5s)
+  chain[0].state = state
+  expect_brief(chain, line)
+}
+
+test "--brief promises no time under a countdown from an unknown time" with scenarios {
+  expect_brief(warned_timeout(), "0 until KILL from timeout (10) [incomplete]", exit_code: 1)
+}
+
+test "--brief names a signal as the report does, without its effect" with scenarios {
+  (outer, line) = each(
+    ("timeout 60", "49 until TERM passed on by timeout (20)"),
+    ("timeout -s KILL 60", "49 until KILL from timeout (10)"),
+  )
+  expect_brief(around_job([outer, "timeout 100"]), line)
+}
+
+test "--brief marks an estimate, and only an estimate" with scenarios {
+  (wrapper, line) = each(
+    ("timeout 1h", "30 until XCPU at the processor limit of job (30) [estimate]"),
+    ("timeout 20", "9 until TERM from timeout (20)"),
+    ("timeout soon", "30 until XCPU at the processor limit of job (30) [estimate] [incomplete]"),
+  )
+  var chain = around_job(["sh", wrapper])
+  chain[2] = FakeProcess { ..chain[2], limits: "20 30", caught: each(0, xcpu_bit), used: 4s }
+  with_processes(chain, () => {
+    expect sample_while([FakeProcess { ..chain[2], used: 5s }], "--brief").stdout == "{line}\n"
+  })
+}
+
+test "a process's name can't give --brief a second line" with scenarios {
+  var chain = around_job(["sh", "sh"])
+  chain[2] = FakeProcess { ..chain[2], command: "a\n9\rb", limits: "20 20", used: 4s }
+  with_processes(chain, () => {
+    expect sample_while([FakeProcess { ..chain[2], used: 5s }], "--brief").stdout
+      == "30 until KILL at the processor limit of a\u{fffd}9\u{fffd}b (30) [estimate]\n"
+  })
+}

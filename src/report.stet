@@ -77,6 +77,18 @@ pub fn Report.render(self, need: Length?) -> Text {
   sections.filter(section => not section.is_empty()).join("\n")
 }
 
+// The one line of `--brief`. Scripts read its first word, and the rest is for a log.
+pub fn Report.brief(self) -> Text {
+  var line = "inf"
+  if timeline.soonest_end(@events, @unlisted, @layers) is some(end) {
+    line = "{end.seconds_left()} until {@describe(end)}"
+    if end.basis == :estimate { line.add(" [estimate]") }
+  }
+
+  if not @gaps().is_empty() { line.add(" [incomplete]") }
+  "{printf.replace_control_chars(line)}\n"
+}
+
 fn Report.summary(self, need: Length? = none) -> Text {
   first = if timeline.first_to_strike(@events) is some(event) {
     "{@describe(event)}, {when(event)}"

@@ -26,6 +26,9 @@ pub fn Event.is_forced(self) -> Bool { @signal == signals.kill }
 
 pub fn Event.latest(self) -> Duration { @at + @leeway }
 
+// Returns the whole seconds until it, or 0 if it's overdue.
+pub fn Event.seconds_left(self) -> Int { max(@at, 0s).seconds() }
+
 // A forced stop whose time has passed is overdue, since the job is still here.
 pub fn Event.is_pending(self) -> Bool { @latest() >= 0s or @is_forced() }
 
@@ -408,9 +411,7 @@ pub fn build(layers: [Layer]) -> Timeline {
     sent_astray = stray_warnings(countdown is not none, strays, depth, layers)
     strays += sent_astray
     unlisted += sent_astray
-    if countdown is some(length) {
-      unlisted.push(Event { at: 0s, depth, signal: signals.kill, basis: :fixed, leeway: length })
-    }
+    if countdown is some(length) { unlisted.push(Countdown { depth, length }.kill()) }
 
     events += estimates(layer.usage, depth)
   }
@@ -710,6 +711,10 @@ fn stray_warnings(is_counting: Bool, outer: [Event], depth: Size, layers: [Layer
 // The wrapper at `depth` may send KILL at any time within this length from now.
 pub data Countdown { depth: Size, length: Length }
 
+fn Countdown.kill(self) -> Event {
+  Event { at: 0s, depth: @depth, signal: signals.kill, basis: :fixed, leeway: @length }
+}
+
 // Returns the shortest of these wrappers' stray countdowns, and the outermost at a tie.
 pub fn shortest_countdown(events: [Event], layers: [Layer]) -> Countdown? {
   claim every depth in 0..layers.size {
@@ -987,6 +992,17 @@ pub fn time_left(events: [Event], unlisted: [Event], layers: [Layer]) -> TimeLef
     .filter(event => not (end is some(stop) and stop.at <= max(event.at, 0s)))
     .min_by(event => (event.at, event.basis == :estimate))
   TimeLeft { end, early_exit }
+}
+
+// Returns the first signal that the job may end at, for a reader who gets just one time.
+pub fn soonest_end(events: [Event], unlisted: [Event], layers: [Layer]) -> Event? {
+  require not layers.is_empty()
+  require every event in events { event.depth < layers.size }
+
+  if shortest_countdown(events, layers) is some(countdown) { return countdown.kill() }
+
+  left = time_left(events, unlisted, layers)
+  left.early_exit else left.end
 }
 
 // The claims above, put together: what the wrappers were told to do limits the time left.
