@@ -1948,3 +1948,44 @@ test "a process's name can't give --brief a second line" with scenarios {
       == "30 until KILL at the processor limit of a\u{fffd}9\u{fffd}b (30) [estimate]\n"
   })
 }
+
+table Command | text: Str {
+  plain       | "timeout 60"
+  graceful    | "timeout -k 30 20"
+  forced      | "timeout --foreground -s KILL 40"
+  alarm       | "timeout -s ALRM 30"
+  endless     | "timeout -k inf 1e11"
+  unreadable  | "timeout --new\nline 60"
+  retry       | "retry -n 3 -d 20"
+  shell       | "sh"
+}
+
+data Ancestor { command: Command, is_suspended: Bool, is_counting: Bool }
+
+test "--brief prints one line for any report, and keeps its exit code" (
+  ancestors: List<Ancestor>,
+  response: Response,
+  half_seconds: u8,
+  need: u8?,
+) with scenarios {
+  var chain = around_job(ancestors.map(each => each.command.text), response, 500ms * half_seconds)
+  for depth, ancestor in ancestors {
+    if ancestor.is_suspended { chain[depth].state = "T" }
+    if ancestor.is_counting { chain[depth].timer_count = 2 }
+  }
+
+  with_processes(chain, () => {
+    write_file("w.json", example_json)
+    job = "{10 * chain.size} -w w.json"
+    options = need.map(seconds => "--need {seconds}s") else ""
+    full = deadlines("{job} {options}")
+    brief = deadlines("--brief {job} {options}")
+    expect brief.exit_code == full.exit_code and brief.stderr == ""
+    expect brief.stdout == deadlines("{job} --brief").stdout
+
+    (line, rest) = brief.stdout.cut('\n')
+    word = line.cut(' ').0
+    expect rest == "" and (word == "inf" or word.parse_digits(10) is not none)
+    expect line.ends_with(" [incomplete]") == full.stdout.starts_with("Incomplete")
+  })
+}

@@ -589,3 +589,39 @@ test "each period that's cut in the rerun is shown, as a report in the rerun wou
     }
   }
 }
+
+// Returns the time that a script would read from --brief.
+fn Trial.brief_time(self) -> Duration {
+  word = @report.brief().words().get(0) else panic("the line is blank")
+  if word == "inf" { return durations.forever }
+  1s * (word.parse_digits(10) else panic("it isn't a whole number"))
+}
+
+test "--brief gives the least time in the summary, and says if that's an estimate" (
+  cases: List<Case>,
+) {
+  for trial in trials(cases, Beginning.all) + disturbed(cases) {
+    given = trial.times_given()
+    least = given.map(each => each.0).min() else durations.forever
+    expect trial.brief_time() == least
+
+    line = trial.report.brief()
+    expect least == durations.forever or given.has((least, line.contains("[estimate]")))
+    expect line.contains("[estimate]") == line.contains("processor limit")
+  }
+}
+
+test "the job neither ends nor hears a signal within the time that --brief gives" (
+  cases: List<Case>,
+  is_outer_first: Bool,
+) {
+  for trial in trials(cases, Beginning.all, is_outer_first) {
+    time = trial.brief_time()
+    expect time <= trial.until(trial.chain.job().ended_at)
+    for (at, _) in heard_by_job(trial.chain, trial.now) { expect time <= trial.until(at) }
+  }
+
+  for trial in disturbed(cases) {
+    expect trial.brief_time() <= trial.until(trial.chain.job().ended_at)
+  }
+}
