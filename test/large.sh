@@ -12,6 +12,8 @@ start timeout -s KILL 100 "$@"
 ask 4 --need 5m
 expect 'Need 5m:  no, because of KILL from timeout'
 [ "$(grep -c ' for cleanup$' out)" -ge 299 ] || fail "expected 299 deadlines raised for cleanup"
+ask 4 --need 5m --brief
+expect '^[0-9]+ until KILL from timeout \([0-9]+\)$'
 inspect
 kill -s KILL -- "-$(cut -d ' ' -f 5 "/proc/$job/stat")"
 [ "$(grep -c '^Retries by' out)" = 300 ] || fail "expected 300 retry wrappers"
