@@ -79,6 +79,10 @@ pub fn Report.render(self, need: Length?) -> Text {
 
 // The one line of `--brief`. Scripts read its first word, and the rest is for a log.
 pub fn Report.brief(self) -> Text {
+  // It's one line, whatever the processes are called.
+  claim result.size > 0
+  claim every at in 0..result.size { (result[at] == '\n') == (at == result.size - 1) }
+
   var line = "inf"
   if timeline.soonest_end(@events, @unlisted, @layers) is some(end) {
     line = "{end.seconds_left()} until {@describe(end)}"

@@ -27,7 +27,11 @@ pub fn Event.is_forced(self) -> Bool { @signal == signals.kill }
 pub fn Event.latest(self) -> Duration { @at + @leeway }
 
 // Returns the whole seconds until it, or 0 if it's overdue.
-pub fn Event.seconds_left(self) -> Int { max(@at, 0s).seconds() }
+pub fn Event.seconds_left(self) -> Int {
+  claim if @at < 0s { result == 0 } else { 0 <= @at.micros() - result * 1_000_000 < 1_000_000 }
+
+  max(@at, 0s).seconds()
+}
 
 // A forced stop whose time has passed is overdue, since the job is still here.
 pub fn Event.is_pending(self) -> Bool { @latest() >= 0s or @is_forced() }
@@ -998,6 +1002,36 @@ pub fn time_left(events: [Event], unlisted: [Event], layers: [Layer]) -> TimeLef
 pub fn soonest_end(events: [Event], unlisted: [Event], layers: [Layer]) -> Event? {
   require not layers.is_empty()
   require every event in events { event.depth < layers.size }
+
+  spec job_depth = layers.size - 1
+  spec job = layers[job_depth]
+
+  // It's no later than a wrapper's forced stop, or the job's own hard limit.
+  claim every stop in events {
+    if stop.signal == 9 and (stop.basis == :fixed or stop.depth == job_depth) {
+      is_by(result, max(stop.at, 0s))
+    }
+  }
+
+  // Nor than any coming signal that the job could end at, whether or not it catches it.
+  claim every event in events {
+    if event.at >= 0s
+        and is_in_reach(event, job_depth, layers)
+        and (signals.is_fatal(event.signal, job.handling)
+          or signals.is_heeded(event.signal, job.handling)) {
+      is_by(result, event.at)
+    }
+  }
+
+  // A countdown from an unknown time leaves no time. Otherwise the end is one that may still come.
+  spec is_counting = any depth in 0..layers.size {
+    stray_countdown(events, depth, layers[depth]) is not none
+  }
+
+  claim if is_counting { is_by(result, 0s) }
+  claim if not is_counting and result is some(end) {
+    (events.has(end) or unlisted.has(end)) and (end.signal == 9 or end.latest() >= 0s)
+  }
 
   if shortest_countdown(events, layers) is some(countdown) { return countdown.kill() }
 
