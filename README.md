@@ -4,7 +4,7 @@
 which will strike first, the time really left, the cleanup periods that would be cut short, and the
 retries that can never happen. It only reads /proc and the descriptions that you give it.
 
-    deadlines [--wrappers FILE]... [--sample TIME] [--need TIME] PID
+    deadlines [--wrappers FILE]... [--sample TIME] [--need TIME] [--brief] PID
 
 PID is the working process, inside all of its wrappers, or any of its threads. If any process in the
 chain has a processor limit, the tool measures the rate of use for `--sample`, which is 1s by
@@ -109,6 +109,37 @@ it to the largest of their new values.
 
 The section ends with each cleanup period that would still be cut short or lost. If the report is
 incomplete, it says that more may need raising.
+
+## One line for a script
+`--brief` prints one line in place of the report:
+
+```text
+49 until TERM from timeout (812)
+```
+
+The first word is the time left in whole seconds, rounded down. It's `0` if the time is already up,
+and `inf` if nothing was found that would end the job. The rest is for people. It has `[estimate]` if
+the time comes from a processor limit, and ends with `[incomplete]` if the report would be marked so.
+
+The time is the least that the summary would give. So it ends at a
+[warning that the job catches or blocks](#warnings-that-are-caught), since the job may exit there,
+and it's `0` where the summary says "none for certain".
+
+The exit status and the errors are the same as without `--brief`. `--need` doesn't change the line,
+and answers by the exit status alone.
+
+This script stops before a batch that wouldn't fit, if each takes up to five minutes. It also stops
+if there's no report, or an incomplete one.
+
+```sh
+for batch in batches/*; do
+  line=$(deadlines --brief $$) || break
+  echo "time left: $line" >&2
+  left=${line%% *}
+  [ "$left" = inf ] || [ "$left" -ge 300 ] || break
+  run_batch "$batch"
+done
+```
 
 ## Warnings that are caught
 The tool can't tell what a handler does. Node, and a bash script with an EXIT trap, catch TERM only
@@ -239,6 +270,8 @@ A time may be written as `90`, `1.5m`, `1h30m` or `inf`.
 - The timeline may have a signal that's never sent, such as the INT in
   `timeout -s USR1 3 timeout -s INT 4 timeout 8 timeout -k 8 12 job`. The period that it would begin
   is shown as cut "if a warning is missed", though there that's certain.
+- A job that waits for the tool's answer is idle during the sample, so its own processor limit gets
+  no estimate until it's reached. `--brief` then leaves that limit out, and may say `inf`.
 - Linux adds a second to a soft processor limit each time it sends XCPU. For a process that has had
   one, the present value is then more than you set, and the row may be missing if it's now idle.
 
@@ -318,6 +351,15 @@ use. The proofs are about the timeline. That real wrappers then follow it is onl
 - Each new deadline is clear of the periods that were found for the wrappers inside it, as raised.
 - Finding those periods, that the values are the least that will do, the reason on each row, and
   listing the periods that would still be cut are only tested.
+
+**The brief line**
+- It's exactly one line, whatever the processes are called.
+- The time that it's made from is no later than a forced stop on the timeline from a wrapper or the
+  job's own hard limit, unless that's overdue and the time is 0. Nor is it later than a coming warning
+  there that reaches the job, and that ends it or that it catches or blocks. It's 0 under a timeout
+  that's found to be counting down from an unknown time. It's rounded down to whole seconds.
+- That this time is printed as the first word, that it's no shorter than the summary's least, and
+  that the exit status stays the same are only tested.
 
 Reading /proc, descriptions and command lines, recognizing a wrapper, measuring rates, marking a
 report incomplete, and all of its wording, including "about" for an estimate, are only tested. The
