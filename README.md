@@ -276,42 +276,53 @@ A time may be written as `90`, `1.5m`, `1h30m` or `inf`.
   one, the present value is then more than you set, and the row may be missing if it's now idle.
 
 ## What's proved, and what's tested
-These are proved, given the wrappers' settings and the processes' ages, groups, handlers, limits and
-use. The proofs are about the timeline. That real wrappers then follow it is only tested.
+The proofs are about the timeline that the tool builds from what it has read: the wrappers' settings,
+and the processes' ages, groups, handlers, limits and use. That real wrappers follow the timeline is
+only tested, and they don't always. Besides the cases under [Limits](#limits), a job can end sooner
+than a complete report says if:
+- A wrapper sends its warning late. Once a warning's time has passed, the job is taken to have
+  survived it.
+- A process above the job answers a warning by signaling the job, and isn't described as passing
+  that warning on. A shell's trap may do so, and GNU `timeout` does at an outer ALRM.
+- The job seemed idle during the sample, so that its processor limit isn't on the timeline.
+
+Each rule below is proved, except where it says "only tested".
 
 **The timeline**
-- It's in order of time. It has each wrapper's deadline, unless that wrapper has sent KILL by then,
-  and any KILL no later than the wrapper's own clock says. It has each processor limit that the
-  measured rate will reach.
+- It's in order of time.
+- It has each wrapper's deadline, unless that wrapper has sent KILL by then. A wrapper's KILL is
+  never later than its settings say.
+- It has each processor limit that the measured rate will reach.
 - Nothing else is on it but an outer wrapper's warning that's passed on, or a KILL that such a
   warning brings on.
-- If a warning on it reaches a wrapper that has started and forwards that signal, the wrapper has
-  passed one on by then. Any KILL comes by the end of its countdown, or by its own deadline if it's
-  GNU timeout. This leaves out a signal that a GNU timeout has already sent to its own group, and a
-  warning passed on by a wrapper whose own deadline came before the inner one started. Those cases,
-  which signals are forwarded, and a wrapper's later warnings are only tested.
+- When a warning reaches a running wrapper that forwards that signal, the wrapper passes it on,
+  unless it has passed one on already. If the wrapper has a `kill_after`, its KILL comes no later
+  than that long afterward. GNU timeout's also comes no later than its own deadline, if that's still
+  to come.
+- Which signals a wrapper forwards, and any warnings that it passes on after its first, are only
+  tested. So are two rare cases: a signal that a GNU timeout has already sent to its own group, and a
+  warning that comes through a wrapper whose deadline passed before the inner wrapper started.
 - A wrapper's own start is its child's start if its description says so, outside the two cases under
   [When a wrapper's clock starts](#when-a-wrappers-clock-starts), and otherwise its fork. Telling
   which process is process 1 of a namespace is only tested, on a made-up /proc.
 - Each estimate comes from one process's own limit, use and rate.
 
 **The time left**
-- It's never more than a forced stop on the timeline allows, if that's from a wrapper or the job's
-  own hard limit, nor more than any wrapper's own settings give it until KILL.
+- It never runs past a wrapper's KILL, whether by the timeline or by that wrapper's own settings. Nor
+  does it run past the job's own hard limit, if that's on the timeline.
 - It doesn't run past a coming warning on the timeline that reaches the job, unless the job handles
   that signal or survives it by default.
 - It only ends at a signal that ends the job, or that misses the job and ends a process above it,
   and never at another process's limit. That it ends at every such warning that misses the job is
   only tested.
 - If a coming warning on the timeline reaches the job, and the job catches or blocks it, the time
-  really left or "Or as little as" is no later. That line only names such a warning, from before the
-  time really left ends. Finding the warnings that have no row, and printing the lines for the fixed
-  deadlines alone, are only tested.
+  really left or "Or as little as" is no later. "Or as little as" only names such a warning, from
+  before the time really left ends. Printing the lines for the fixed deadlines alone is only tested.
 
 **Cleanup periods**
-- Every wrapper or processor limit whose KILL on the timeline was to come after its first warning
-  has its period listed. For a wrapper with a `timeout`, a `kill_after` and no `kill_at`, whose own
-  signal isn't KILL, the period's length is that `kill_after`.
+- Every wrapper or processor limit that warns and later kills, by the timeline, has its period
+  listed. If a wrapper has a `timeout` that sends a warning, a `kill_after` and no `kill_at`, the
+  period's length is that `kill_after`.
 - If an outer wrapper's forced stop comes before a period's end, the period is found to be cut. A
   wrapper's period is also found to be cut by its own or an inner wrapper's forced stop within it.
 - A period is also found to be cut by a wrapper's coming warning within it, if that reaches the job,
@@ -323,16 +334,18 @@ use. The proofs are about the timeline. That real wrappers then follow it is onl
 - Every retry that may be left gets one verdict.
 - A retry is called impossible only if the pauses before it end after a fixed forced stop from an
   outer wrapper, which reaches the retry wrapper. So it's never because of an estimate, or of a KILL
-  that's marked unsure.
-- Nor is it called impossible if the stop's wrapper, or a process between that and the retry wrapper,
-  may exit at an earlier warning that spares the retry wrapper. The exception is when another signal
-  that no such exit can call off ends the retry wrapper by then. Finding the warnings that have no
-  row is only tested.
-- Every retry that's later than such a stop could come is called impossible, unless the stop is
-  overdue or may be called off. That takes an event from outside the retry wrapper that may come
-  first, and is unsure, or spares the retry wrapper and ends the stop's or a process between them,
-  or is a warning that one of those may exit at. The KILL of a countdown from an unknown time counts
-  as such an event.
+  that's marked unsure. **Each pause is taken to run in full.** If a warning ends the wrapper's
+  `sleep` but not the wrapper, a retry that was called impossible can still happen.
+- A retry isn't called impossible if an exit at an earlier warning could call off that stop and
+  leave the retry wrapper running. That means an exit by the stop's wrapper, or by a process between
+  the two. It can still be impossible if another signal is sure to end the retry wrapper by then.
+- A retry whose pauses surely end after such a stop is always called impossible, unless the stop is
+  overdue or may be called off. Only these can call it off, and only if they may come first and are
+  from outside the retry wrapper:
+  - A signal that's marked unsure.
+  - A signal that spares the retry wrapper, and may end the stop's wrapper or a process between the
+    two. That includes a warning that one of those may exit at, and the KILL of a countdown from an
+    unknown time.
 - No retry is called possible inside a timeout that's found to be counting down from an unknown time.
   Finding that, and what the summary then says, are only tested.
 - Marking an event as unsure, working out how late it could be, and noticing every way that a stop
@@ -354,16 +367,21 @@ use. The proofs are about the timeline. That real wrappers then follow it is onl
 
 **The brief line**
 - It's exactly one line, whatever the processes are called.
-- The time that it's made from is no later than a forced stop on the timeline from a wrapper or the
-  job's own hard limit, unless that's overdue and the time is 0. Nor is it later than a coming warning
-  there that reaches the job, and that ends it or that it catches or blocks. It's 0 under a timeout
-  that's found to be counting down from an unknown time. It's rounded down to whole seconds.
-- That this time is printed as the first word, that it's no shorter than the summary's least, and
-  that the exit status stays the same are only tested.
+- Its time never runs past a wrapper's KILL on the timeline, or the job's own hard limit there. It's
+  0 if one of those is overdue, or if a timeout is found to be counting down from an unknown time.
+- Nor does it run past a coming warning on the timeline that reaches the job, if that would end the
+  job, or if the job catches or blocks it.
+- It's rounded down to whole seconds.
+- That this time is printed as the first word, and that it's no shorter than the summary's least,
+  are only tested.
 
-Reading /proc, descriptions and command lines, recognizing a wrapper, measuring rates, marking a
-report incomplete, and all of its wording, including "about" for an estimate, are only tested. The
-tests use a made-up /proc, real wrappers whose outcome is compared with the forecast, and plain
+**Also only tested**
+- Reading /proc, descriptions and command lines, recognizing a wrapper, and measuring rates.
+- Finding the warnings that are passed on but get no row on the timeline.
+- Marking a report incomplete, and the exit status, with or without `--need` and `--brief`.
+- All of the report's wording, including "about" for an estimate.
+
+The tests use a made-up /proc, real wrappers whose outcome is compared with the forecast, and plain
 models of retries and of nested timeouts. The second model has up to four GNU timeouts with setups
 and late timers, shells between them, processes that a warning ends or that exit at one, processor
 limits, and a TERM from outside. It has no other kind of wrapper, no timeout inside the retry
