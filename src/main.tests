@@ -1989,3 +1989,57 @@ test "--brief prints one line for any report, and keeps its exit code" (
     expect line.ends_with(" [incomplete]") == full.stdout.starts_with("Incomplete")
   })
 }
+
+// The job is 80s old at the end of the sample, under a shell with the same limit and 40s used.
+fn waiting_chain(used: Duration = 40s) -> List<FakeProcess> {
+  var chain = nested([("sh", 80s), ("sh", 80s), ("job", 80s)])
+  chain[1] = FakeProcess { ..chain[1], limits: "100 100", used: 40s }
+  chain[2] = FakeProcess { ..chain[2], limits: "100 100", used }
+  chain
+}
+
+test "a job that's idle during the sample goes by its average, and an idle ancestor doesn't"
+    with scenarios {
+  with_processes(waiting_chain(), () => {
+    result = sample_while([])
+    expect times_left(result) == """
+      Time really left:  about 2m, until KILL at the processor limit of job (30)
+      By fixed deadline: nothing was found that would end the job
+      """
+    expect section(result, "Processor limits") == """
+      Process   Used  Soft    Hard    Rate
+      sh (20)   40s   1m 40s  1m 40s  idle for 2s, so no estimate
+      job (30)  40s   1m 40s  1m 40s  50.0% of a core, on average since its start
+      """
+    expect sample_while([], "--brief").stdout
+      == "120 until KILL at the processor limit of job (30) [estimate]\n"
+  })
+}
+
+test "the average also answers a need, and gives the limit for a rerun" with scenarios {
+  with_processes(waiting_chain(), () => {
+    expect answer(sample_while([], "--need 1m")) == ("Need 1m:  probably, at the measured rate", 0)
+
+    result = sample_while([], "--need 5m")
+    expect answer(result)
+      == ("Need 5m:  doubtful, because of KILL at the processor limit of job (30)", 4)
+    expect to_raise(result) == [
+      "job (30)|soft limit|100s|about 190s|for the work",
+      "job (30)|hard limit|100s|about 190s|for the work",
+    ]
+  })
+}
+
+test "a job that has never used any time gets no estimate" with scenarios {
+  with_processes(waiting_chain(used: 0s), () => {
+    expect sample_while([], "--brief").stdout == "inf\n"
+  })
+}
+
+test "a job that's busy during the sample goes by that, and not by its average" with scenarios {
+  chain = waiting_chain(used: 38s)
+  with_processes(chain, () => {
+    expect really_left(sample_while([FakeProcess { ..chain[2], used: 40s }]))
+      == "Time really left:  about 1m, until KILL at the processor limit of job (30)"
+  })
+}

@@ -29,3 +29,17 @@ chmod +x batches
 timeout -k 60 15 ./batches > out || fail "exit code $?"
 [ "$(grep -cE '^time left: [0-9]+ until TERM from timeout' out)" = 3 ] ||
   fail "expected it to stop before the third batch"
+
+echo "a busy script that asks about itself hears of its processor limit"
+cat > busy <<'END'
+#!/usr/bin/env bash
+ulimit -t 3
+until [ "$(cut -d ' ' -f 14 /proc/$$/stat)" -ge 50 ]; do
+  for ((turn = 0; turn < 20000; turn++)); do :; done
+done
+"$PROGRAM" --sample 200ms --need 1h $$
+exit $?
+END
+chmod +x busy
+./busy > out && fail "an hour's work was said to fit"
+expect 'in about .* KILL at the processor limit of busy'
