@@ -2,6 +2,7 @@
 import tasks
 import unix
 import server/scenarios { CommandResult, run_command, write_file }
+import ./durations
 
 data FakeProcess {
   pid: Int,
@@ -2041,5 +2042,36 @@ test "a job that's busy during the sample goes by that, and not by its average" 
   with_processes(chain, () => {
     expect really_left(sample_while([FakeProcess { ..chain[2], used: 40s }]))
       == "Time really left:  about 1m, until KILL at the processor limit of job (30)"
+  })
+}
+
+test "a job that has used processor time is given a time by its hard limit, whatever the sample" (
+  hard: u64,
+  ticks_before: u16,
+  ticks_in_sample: u8?,
+  earlier_seconds: u16,
+) with scenarios {
+  age = 2s + 1s * earlier_seconds
+  in_sample = 10ms * (ticks_in_sample else 0)
+  used = 10ms * ticks_before + in_sample
+  var chain = nested([("sh", age), ("sh", age), ("job", age)])
+  chain[2] = FakeProcess { ..chain[2], limits: "{hard} {hard}", used: used - in_sample }
+  with_processes(chain, () => {
+    word = sample_while([FakeProcess { ..chain[2], used }], "--brief").stdout.trim().cut(' ').0
+    if used == 0s {
+      expect word == if hard == 0 { "0" } else { "inf" }
+      return
+    }
+
+    // It has the rest of its allowance, at its pace. No time is given beyond the longest Duration.
+    pace = if in_sample > 0s {
+      in_sample.float_seconds() / 2.0
+    } else {
+      used.float_seconds() / age.float_seconds()
+    }
+
+    longest = durations.forever.float_seconds()
+    left = min(max(min(F64(hard), longest) - used.float_seconds(), 0.0) / pace, longest)
+    expect word.to_int() is some(given) and (F64(given) - left).abs() <= 1.0 + left * 1e-9
   })
 }
