@@ -1,11 +1,7 @@
 # Notes
 
 ## Open questions
-- **Which time does `--brief` give, if the job catches or blocks a warning?** The shorter one, from
-  "Or as little as". So `timeout -k 30 60 job` gives the time until TERM if the job catches it, and
-  until KILL only if the job ignores it. That keeps rule 13: a bash script with an EXIT trap catches
-  TERM only to exit, and under a plain `timeout 60` it would otherwise be told `inf`. The cost is that
-  a job that works on after TERM stops early. The alternative is to give "Time really left".
+None.
 
 ## Rules that must always hold
 1. A retry is called impossible only if its earliest start falls after an enclosing forced stop.
@@ -35,6 +31,7 @@
 19. Whenever there would be a report, `--brief` prints exactly one line, and its first word is a whole
     number or `inf`.
 20. The exit status is the same with `--brief` as without it.
+21. A job that has used processor time, and has a hard processor limit, is never told `inf`.
 
 With `--brief`, the line stands for the summary, so the rules about estimates and the time left hold
 for it too. Rules 6 and 18 are about the report, which it replaces.
@@ -113,8 +110,9 @@ for it too. Rules 6 and 18 are about the report, which it replaces.
 - A wrapper whose command line has been given another name, as by `exec -a`, is unreadable. It isn't
   seen at all if the kernel's name for it has changed too, or the new name has the same first 15
   bytes.
-- A process that used no processor time during the sample gets no estimate, unless it's already at
-  its limit. An ancestor's processor limit is on the timeline, but doesn't shorten the time left.
+- A process that's already at its processor limit gets an estimate of 0s, even if it's idle. An
+  ancestor's processor limit is on the timeline, but doesn't shorten the time left.
+- For rule 21, an estimate of more than about 36,000 years is given as that long.
 - A signal that the job catches, ignores or blocks at the moment of reading doesn't end the time
   really left, or cut a cleanup period. It's only blocked if every thread blocks it.
 - "Or as little as" follows the time that it shortens, and is given once if it shortens both. It may
@@ -149,9 +147,10 @@ for it too. Rules 6 and 18 are about the report, which it replaces.
   processes have the handlers that they have now. A period that's only cut "if a timer was set late"
   or "if a warning is missed" counts as still cut. For rule 18, so does one that only exists if a
   timer was set late, though a report in the rerun wouldn't list it.
-- `--brief` gives the least time in the summary. For rule 15, that's 0 under a countdown from an
-  unknown time, until that timeout's KILL. For rule 4, a time that's an estimate has `[estimate]`
-  after the process, and before any `[incomplete]`.
+- `--brief` gives the least time in the summary. So `timeout -k 30 60 job` gives the time until TERM
+  if the job catches or blocks it, and until KILL if the job ignores it. For rule 15, it's 0 under a
+  countdown from an unknown time, until that timeout's KILL. For rule 4, a time that's an estimate
+  has `[estimate]` after the process, and before any `[incomplete]`.
 - `--brief` rounds its line down, but still compares a need with exact times. So with 49.5s left,
   `--need 49.2s` prints 49 and exits with 0.
 - Times are rounded down. Arguments aren't printed, except one that couldn't be read.

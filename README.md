@@ -8,7 +8,9 @@ retries that can never happen. It only reads /proc and the descriptions that you
 
 PID is the working process, inside all of its wrappers, or any of its threads. If any process in the
 chain has a processor limit, the tool measures the rate of use for `--sample`, which is 1s by
-default.
+default. If the job uses no processor time then, as when it's waiting for the answer, its rate is its
+average so far: the time that it has used, divided by its age. The report says so beside the rate. A
+job that has never used any time gets no estimate, and nor does an idle ancestor.
 
 It exits with 0 after a report, 1 after a report that's marked incomplete, 2 if there's no report,
 and 3 if the output was lost. With [`--need`](#will-the-work-fit), a complete report exits with 4 if
@@ -270,8 +272,9 @@ A time may be written as `90`, `1.5m`, `1h30m` or `inf`.
 - The timeline may have a signal that's never sent, such as the INT in
   `timeout -s USR1 3 timeout -s INT 4 timeout 8 timeout -k 8 12 job`. The period that it would begin
   is shown as cut "if a warning is missed", though there that's certain.
-- A job that waits for the tool's answer is idle during the sample, so its own processor limit gets
-  no estimate until it's reached. `--brief` then leaves that limit out, and may say `inf`.
+- A job may work faster than its average, as after a long wait, or than a sample in which it used
+  just a little. Its estimate is then too long. /proc counts use in steps of 10 ms, so a job that
+  has used less may seem to have used none.
 - Linux adds a second to a soft processor limit each time it sends XCPU. For a process that has had
   one, the present value is then more than you set, and the row may be missing if it's now idle.
 
@@ -284,7 +287,7 @@ than a complete report says if:
   survived it.
 - A process above the job answers a warning by signaling the job, and isn't described as passing
   that warning on. A shell's trap may do so, and GNU `timeout` does at an outer ALRM.
-- The job seemed idle during the sample, so that its processor limit isn't on the timeline.
+- The job goes on to use the processor faster than the rate that it was given.
 
 Each rule below is proved, except where it says "only tested".
 

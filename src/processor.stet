@@ -8,31 +8,37 @@ pub data Limits { soft: Length? = none, hard: Length? = none }
 pub fn Limits.is_limited(self) -> Bool { @soft is not none or @hard is not none }
 
 // The process used this much processor time over this much real time. Threads can make it more.
-pub data Rate { used: Length, over: Duration } where over > 0s
+pub data Rate {
+  used: Length,
+  over: Duration,
+  is_average: Bool = false,  // It's over the process's whole life, and not over the sample.
+} where over > 0s
 
 pub data Usage { limits: Limits = Limits {}, used: Length = 0s, rate: Rate? = none }
 
-// Returns none if the limit would never be reached, as by an idle process.
+// Returns none if the limit would never be reached, as by an idle process. Times stop at the
+// longest Duration.
 pub fn Usage.time_until(self, limit: Length) -> Length? {
   // At the measured rate, the answer is the last microsecond that's within the allowance.
   claim if limit <= @used { result == 0s }
   claim if limit > @used and result is some(time) {
     @rate is some(rate)
       and time.micros() * rate.used.micros() <= (limit - @used).micros() * rate.over.micros()
-      and (limit - @used).micros() * rate.over.micros() < (time.micros() + 1) * rate.used.micros()
+      and (time == durations.forever
+        or (limit - @used).micros() * rate.over.micros() < (time.micros() + 1) * rate.used.micros())
   }
 
-  // There's always an answer for a busy process, unless it's too long for a Duration.
-  claim if @rate is some(rate)
-      and (limit - @used).micros() * rate.over.micros() < (1 << 60) * rate.used.micros() {
-    result is not none
-  }
+  // There's an answer just if the process is busy, or at its limit already.
+  claim (result is not none) == (limit <= @used or (@rate is some(rate) and rate.used > 0s))
 
   if limit <= @used { return 0s }
 
   rate = try @rate
-  micros = try (limit - @used).micros().mul_div(rate.over.micros(), rate.used.micros(), :floor)
-  Length.of(try Duration.checked_from_micros(micros))
+  if rate.used == 0s { return none }
+
+  micros = (limit - @used).micros().mul_div(rate.over.micros(), rate.used.micros(), :floor)
+    else return durations.forever
+  Length(1us * micros)
 }
 
 // Returns the least limit that lasts for `time` more, or none if that's too long for a Duration.
@@ -75,7 +81,7 @@ test "an allowance is converted by the measured rate" {
   usage = Usage { used: 40s, rate: Rate { used: 250ms, over: 1s } }
   expect usage.time_until(100s) == 4m
   expect usage.time_until(each(30s, 40s)) == 0s
-  expect usage.time_until(durations.forever) is none
+  expect usage.time_until(durations.forever) == durations.forever
   expect Usage { ..usage, rate: Rate { used: 4s, over: 1s } }.time_until(100s) == 15s
   expect Usage { ..usage, rate: Rate { used: 0s, over: 1s } }.time_until(100s) is none
 }

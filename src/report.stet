@@ -424,7 +424,9 @@ fn rate_text(measured: Rate?) -> Text {
   rate = measured else return "not measured"
   if rate.used == 0s { return "idle for {show(rate.over)}, so no estimate" }
   percent = 100.0 * rate.used.float_seconds() / rate.over.float_seconds()
-  "{percent.to_fixed(1)}% of a core over {show(rate.over)}"
+  share = "{percent.to_fixed(1)}% of a core"
+  if rate.is_average { return "{share}, on average since its start" }
+  "{share} over {show(rate.over)}"
 }
 
 // A wrapper usually takes some milliseconds to start its child, which isn't worth a note.
