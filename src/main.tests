@@ -2075,3 +2075,103 @@ test "a job that has used processor time is given a time by its hard limit, what
     expect word.to_int() is some(given) and (F64(given) - left).abs() <= 1.0 + left * 1e-9
   })
 }
+
+const quit_bit: u64 = 1 << 2
+
+// Returns each retry's earliest start and verdict.
+fn retry_rows(result: CommandResult) -> List<Text> {
+  section(result, "Retries").lines()[1..].map(line => {
+    cells = line.split_text("  ").map(cell => cell.trim()).filter(cell => cell != "")
+    "{cells[1]}|{cells[3]}"
+  })
+}
+
+// Returns these wrappers, the last of which retries and has made this arrangement for one signal.
+fn retrying_under(wrappers: [Str], response: Response, bit: u64 = term_bit) -> List<FakeProcess> {
+  var chain = around_job(wrappers, age: 10s)
+  chain[wrappers.size - 1].respond(response, bit)
+  chain
+}
+
+test "a warning may end the pause of a retry wrapper that outlives it" with scenarios {
+  (signal, response, bit) = each(
+    ("TERM", Response.catches, term_bit),
+    ("TERM", Response.blocks, term_bit),
+    ("QUIT", Response.ignores, quit_bit),
+  )
+  wrappers: List<Text> = ["timeout -s {signal} -k 20 40", "bash retry -n 5 -d 26"]
+  with_chain(retrying_under(wrappers.map(text => text[..]), response, bit), result => {
+    expect retry_rows(result) == [
+      "in 26s|possible",
+      "in 30s|doubtful: after {signal} from timeout (10)",
+      "in 56s|impossible: after KILL from timeout (10)",
+      "in 1m 22s|impossible: after KILL from timeout (10)",
+    ]
+  })
+}
+
+test "a TERM that the retry wrapper ignores or has no handler for ends no pause" with scenarios {
+  chain = retrying_under(["timeout -k 20 40", "retry -n 5 -d 26"], each(:ignores, :no_handler))
+  with_chain(chain, result => {
+    expect retry_rows(result) == [
+      "in 26s|possible",
+      "in 52s|impossible: after KILL from timeout (10)",
+      "in 1m 18s|impossible: after KILL from timeout (10)",
+      "in 1m 44s|impossible: after KILL from timeout (10)",
+    ]
+  })
+}
+
+test "each warning that reaches the retry wrapper may end one pause" with scenarios {
+  wrappers = ["timeout -k 30 40", "timeout --foreground 20", "retry -n 5 -d 40"]
+  with_chain(retrying_under(wrappers, :catches), result => {
+    expect retry_rows(result) == [
+      "in 10s|doubtful: after TERM from timeout (20)",
+      "in 30s|doubtful: after TERM from timeout (20)",
+      "in 30s|doubtful: after TERM from timeout (20)",
+      "in 1m 10s|impossible: after KILL from timeout (10)",
+    ]
+  })
+}
+
+test "so may one that's passed on, and has no row on the timeline" with scenarios {
+  // The last timeout passes on a TERM in 10s, and two more in 30s.
+  wrappers = [
+    "timeout -k 30 40",
+    "timeout --foreground 20",
+    "timeout --foreground 0",
+    "retry -n 6 -d 40",
+  ]
+  with_chain(retrying_under(wrappers, :catches), result => {
+    expect retry_rows(result).map(row => row.cut('|').0)
+      == ["in 10s", "in 30s", "in 30s", "in 30s", "in 1m 10s"]
+    expect verdicts(result) == "doubtful doubtful doubtful doubtful impossible"
+  })
+}
+
+test "a warning that may be sent late may end a later pause" with scenarios {
+  // By its fork the guard warns in 24s, but by its child's start in 29s, after the first pause.
+  var chain = nested([("guard 34 15", 10s), ("retry -n 4 -d 26", 5s), ("job", 5s)])
+  chain[1].respond(:catches)
+  described = guard_in_seconds.replace("}]", "}, ") + example_json[1..]
+  with_chain(chain, described: described, check: result => {
+    expect retry_rows(result) == [
+      "in 24s|doubtful: after TERM from guard (10)",
+      "in 26s|doubtful: after TERM from guard (10)",
+      "in 52s|impossible: after KILL from guard (10)",
+    ]
+  })
+}
+
+test "a pause that a warning ends doesn't change the starts if attempts time out" with scenarios {
+  var chain = around_job(["timeout -k 20 40", "retry -n 4 -d 26", "timeout 12"], age: 10s)
+  chain[1].respond(:catches)
+  with_chain(chain, result => {
+    expect section(result, "Retries") == """
+      Retry  Earliest start  If attempts time out  Verdict
+      1      in 26s          in 28s                possible
+      2      in 30s          in 1m 6s              doubtful: after TERM from timeout (10)
+      3      in 56s          in 1m 44s             impossible: after KILL from timeout (10)
+      """
+  })
+}
