@@ -340,9 +340,9 @@ test "estimates are marked, and don't change the time left by fixed deadlines" (
   }
 }
 
-fn Trial.retries(self) -> List<Run> {
+fn Trial.retries(self, delay: Seconds = 1) -> List<Run> {
   retries.forecast(
-    timeout_model.policy,
+    Policy { ..timeout_model.policy, delay: 1s * delay },
     @chain.retry_depth(),
     @report.layers,
     @report.events,
@@ -370,9 +370,34 @@ test "the same holds after a warning from outside that shows as a countdown" (ca
 }
 
 fn Trial.expect_no_impossible_retry_is_made(self) {
-  run = @retries().first_where(run => run.verdict is :impossible(_)) else return
   ended_at = @chain.processes[@chain.retry_depth()].ended_at
-  expect ended_at is some(end) and 1s * (end - @now) < run.earliest
+  for delay in [Seconds(1), 5] {
+    starts = @chain.retry_starts(@now, delay)
+    for run in @retries(delay) {
+      expect run.earliest <= @until(starts[run.first - 1])
+      if run.verdict is :impossible(_) {
+        expect ended_at is some(end) and 1s * (end - @now) < run.earliest
+      }
+    }
+  }
+}
+
+test "the earliest starts count no warning that the retry wrapper doesn't get" (
+  cases: List<Case>,
+  delay: Seconds,
+) {
+  for trial in trials(cases, [:at_once]) {
+    // The report allows for either order at a tie, and for warnings from timeouts that have ended.
+    timeouts = trial.chain.processes.filter(process => process.timeout is not none)
+    if Set.of(timeouts.map(process => process.alarms[0])).size < timeouts.size { continue }
+    if trial.report.events.any(event => event.is_unsure) { continue }
+
+    starts = trial.chain.retry_starts(trial.now, delay)
+    for run in trial.retries(delay) {
+      if run.earliest >= trial.until(trial.chain.first_end()) { break }
+      expect run.earliest == trial.until(starts[run.first - 1])
+    }
+  }
 }
 
 test "a KILL that an exit calls off has its note" (cases: List<Case>, is_outer_first: Bool) {

@@ -229,3 +229,67 @@ test "the verdicts match a run of the wrappers" (
     layer(Wrapper { timeout: 1s * inner, signal: signals.kill }),
   ]) == expected
 }
+
+// A wrapper warns at `due` by its fork, but may have set its timer as late as its child's start.
+data Warner { due: Seconds, setup: Small?, timer_delay: Seconds }
+type Warners = List<Warner> where it.size <= 4
+
+fn Warner.sent_at(self) -> Int { @due + @timer_delay % ((@setup else 0) + 1) }
+
+// Returns these wrappers, around one that retries and catches TERM.
+fn warned_by(warners: [Warner], policy: Policy, is_pausing: Bool) -> List<Layer> {
+  handling = signals.Handling { caught: 1 << 14 }
+  var layers: List<Layer> = [Layer { ..retrying(policy), handling, may_be_pausing: is_pausing }]
+  for warner in warners {
+    age = layers[0].age + 1s * (warner.setup else 0)
+    layers.insert(0, layer(Wrapper { timeout: age + 1s * warner.due }, age))
+  }
+
+  layers
+}
+
+// Returns when each retry starts, and whether a warning has ended a pause by then.
+fn play(pauses: [Int], attempts: [Small?], warnings: [Int]) -> List<(Int, Bool)> {
+  var coming = warnings.sorted(), starts = List<(Int, Bool)>(), time = 0, is_warned = false
+  for index, pause in pauses {
+    if attempts.get(index) is some(some(length)) { time += length }
+    coming.retain(at => at >= time)
+    time += pause
+    if coming.first() is some(at) and at < time {
+      time = coming.remove(0)
+      is_warned = true
+    }
+
+    starts.push((time, is_warned))
+  }
+
+  starts
+}
+
+test "no retry starts before its earliest start, whichever pauses the warnings end" (
+  warners: Warners,
+  attempts: List<Small?>,
+  delay: Small,
+  doubles: Bool,
+  is_pausing: Bool,
+) {
+  policy = Policy { retries: 12, delay: 1s * delay, backoff: if doubles { 2000 } else { 1000 } }
+  var pauses = List.filled_by(12, index => if doubles { delay << index } else { Int(delay) })
+  if is_pausing { pauses[0] = 0 }
+
+  starts = play(pauses, attempts, warners.map(warner => warner.sent_at()))
+  for run in runs_of(warned_by(warners, policy, is_pausing)) {
+    expect run.earliest <= 1s * starts[run.first - 1].0
+  }
+
+  // It's just that soon if every warning is on time, and every attempt fails at once.
+  prompt = warners.map(warner => Warner { ..warner, setup: none })
+  soonest = play(pauses, [], prompt.map(warner => warner.sent_at()))
+  for run in runs_of(warned_by(prompt, policy, is_pausing)) {
+    expect run.earliest == 1s * soonest[run.first - 1].0
+    for (start, is_warned) in soonest[run.first - 1..run.last] {
+      is_after = is_warned or prompt.any(warner => warner.due < start)
+      expect letter(run.verdict) == if is_after { "d" } else { "p" }
+    }
+  }
+}

@@ -296,6 +296,27 @@ pub fn Chain.end_of_job(self) -> (Int, Signal)? {
 
 pub const policy = Policy { retries: 20, delay: 1s }
 
+// Returns when each retry would start, if every attempt from `now` on failed at once and nothing
+// ended the retry wrapper. Each warning that it catches or blocks ends the pause that it's in.
+pub fn Chain.retry_starts(self, now: Int, delay: Int) -> List<Int> {
+  retry = @processes[@retry_depth()]
+
+  // A TERM from outside came before the report.
+  from = if @script.stray is none { now } else { now + 1 }
+  var heard = retry.received
+    .filter(((at, signal)) => at >= from and signal != signals.xcpu and retry.plain.survives(signal))
+    .filter(_ => retry.plain.response != :ignores)
+    .map(each => each.0)
+  var starts = List<Int>(), time = now
+  for _ in 0..policy.retries {
+    time += delay
+    if heard.first() is some(at) and at < time { time = heard.remove(0) }
+    starts.push(time)
+  }
+
+  starts
+}
+
 const described_json = `
   [{"program": "retry", "operands": ["retries", "delay"]},
    {"program": "guard", "options": {"-k": "kill_after", "-s": "signal", "-f": "child_only"},
