@@ -32,6 +32,7 @@ None.
     number or `inf`.
 20. The exit status is the same with `--brief` as without it.
 21. A job that has used processor time, and has a hard processor limit, is never told `inf`.
+22. No retry is called impossible that could start after a coming warning has ended a pause.
 
 With `--brief`, the line stands for the summary, so the rules about estimates and the time left hold
 for it too. Rules 6 and 18 are about the report, which it replaces.
@@ -39,12 +40,17 @@ for it too. Rules 6 and 18 are about the report, which it replaces.
 ## Other rules
 - TERM is a warning, since a job can catch it. So a plain `timeout 60` never makes a retry
   impossible, only doubtful.
-- A retry's earliest start is now plus the pauses before it. Inner timeouts add nothing to it.
+- Inner timeouts add nothing to a retry's earliest start.
+- A warning that comes just as a pause ends is taken to end the next. One that's overdue, or whose
+  timer may have been set late, is taken to end whichever pause it could that helps that retry most.
+- A warning counts each time that it's passed on to the retry wrapper, even with no row on the
+  timeline. If the order of an outer warning and an inner deadline is unsure, both count. A retry
+  wrapper's own signal ends none of its pauses.
 - An outer forced stop that can't reach the job, because a nested GNU `timeout` has started a new
   process group, still counts against the time left and the cleanup periods, and is marked as
   missing the job. It doesn't make a retry impossible unless it reaches the retry wrapper.
 - The running attempt is taken to be the first, which has the most retries left and the shortest
-  pauses. The report says how many may be used up.
+  pauses. The report says how many may be used up, if the pauses so far ran in full.
 - However a wrapper is counted, a retry is impossible only if it would also be too late on a clock
   begun when the wrapper's child started, plus 10 ms.
 - A GNU timeout is taken to pass on any warning that may have been sent since its start, by that

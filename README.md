@@ -64,8 +64,9 @@ forced stop, or to an earlier warning that the job has no handler for. Either ca
 period short.
 
 Retries are counted from now, so 1 is the next. Any attempt may fail at once, so a retry's earliest
-start is just the pauses before it. It's *impossible* if that's after an enclosing forced stop, and
-*doubtful* if it's after something less sure, such as a warning or an estimate.
+start is just the pauses before it, though [a warning may end one](#warnings-that-end-a-pause). It's
+*impossible* if that's after an enclosing forced stop, and *doubtful* if it's after something less
+sure, such as a warning or an estimate.
 
 ## Will the work fit?
 `--need TIME` says how much longer, by the clock, the running attempt needs. It's written like
@@ -160,6 +161,16 @@ still impossible if the retry wrapper is sure to be ended anyway.
 
 The tool goes by the handlers that are set when it looks. It can't tell that a process is on its way
 out if that has since removed its handler, or begun to ignore the signal.
+
+## Warnings that end a pause
+A warning can end a retry script's `sleep` and not the script. So each coming warning from an outer
+wrapper may end one pause, if it reaches the retry wrapper, and that catches or blocks it. So may a
+QUIT that it ignores, since bash ignores that only for itself.
+
+For the earliest starts, the warning ends the pause that's under way, or just beginning, if every
+attempt fails at once. Other pauses run in full. With pauses of 26s and a TERM in 30s, the starts are
+26s, 30s, 56s and so on. The next retry counts as after that warning, so it's doubtful at best. "If
+attempts time out" takes every pause to run in full.
 
 ## When a wrapper's clock starts
 GNU `timeout` sets its timer when it makes its child, so its *own start* is that child's start. The
@@ -260,6 +271,9 @@ A time may be written as `90`, `1.5m`, `1h30m` or `inf`.
   one from a config file, an environment variable, a sibling watchdog, systemd or a cgroup.
 - It [can't tell what a handler does](#warnings-that-are-caught), so it can't say which of the times
   in the summary will come true.
+- Anything else that ends a pause can bring on a retry that was called impossible. A person's signal
+  may, or an XCPU, or an inner wrapper's signal to its whole group, or a warning that the retry
+  wrapper ignores and its `sleep` doesn't, other than QUIT.
 - A job that's waiting in `sigwait`, or is process 1 of a namespace, survives a warning with no
   handler. It's taken to be ended, so the time left is too short.
 - A wrapper's own `kill_at` isn't shown as cutting its `kill_after`. With a `timeout` of 5, a

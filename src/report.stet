@@ -10,7 +10,7 @@ import ./rerun { Raise }
 import ./retries { Run, Verdict }
 import ./retry_policy { Policy }
 import ./signals { Reaction }
-import ./timeline { Basis, Countdown, Event, TimeLeft, Timeline }
+import ./timeline { Basis, Countdown, Event, TimeLeft, Timeline, Volley }
 import ./wrappers { Layer }
 
 pub type Report {
@@ -365,23 +365,26 @@ fn Report.cut_text(self, period: Period, cut: Event) -> Text {
 }
 
 fn Report.all_retries(self) -> Text {
+  if @layers.all(layer => layer.wrapper.retry is none) { return "" }
+
+  volleys = timeline.volleys(@events, @layers)
   var sections = List<Text>()
   for depth, layer in @layers {
     policy = layer.wrapper.retry else continue
-    if policy.retries > 0 { sections.push(@retries_of(policy, depth)) }
+    if policy.retries > 0 { sections.push(@retries_of(policy, depth, volleys)) }
   }
 
   sections.join("\n")
 }
 
-fn Report.retries_of(self, policy: Policy, depth: Size) -> Text {
+fn Report.retries_of(self, policy: Policy, depth: Size, volleys: [Volley]) -> Text {
   var title = "Retries by {label(@layers[depth])}, counted from now"
   used = retries.most_used(policy, depth, @layers)
   if used > 0 and policy.retries != retry_policy.unlimited {
     title.add(" (up to {used} of its {policy.retries} may be used up already)")
   }
 
-  rows = retries.forecast(policy, depth, @layers, @events, @unlisted).map(run => row([
+  rows = retries.forecast(policy, depth, @layers, @events, @unlisted, volleys).map(run => row([
     numbers(run),
     "in {show(run.earliest)}",
     run.if_timed_out.map(start => "in {show(start)}") else "-",

@@ -347,6 +347,7 @@ fn Trial.retries(self, delay: Seconds = 1) -> List<Run> {
     @report.layers,
     @report.events,
     @report.unlisted,
+    timeline.volleys(@report.events, @report.layers),
   )
 }
 

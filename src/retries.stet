@@ -2,8 +2,9 @@
 // the next, since /proc doesn't say how many there have been.
 import ./durations { Length }
 import ./proc_files
-import ./retry_policy { Count, Policy }
-import ./timeline { Countdown, Event }
+import ./retry_policy { Count, Policy, last_where }
+import ./starts { Interruption, Starts }
+import ./timeline { Countdown, Event, Volley }
 import ./wrappers { Layer }
 
 // Each case holds what the retry would come after, or may.
@@ -33,6 +34,7 @@ pub fn forecast(
   layers: [Layer],
   events: [Event],
   unlisted: [Event],
+  volleys: [Volley],
 ) -> List<Run> {
   require depth < layers.size
 
@@ -48,8 +50,7 @@ pub fn forecast(
   claim every run in result { heeds_countdowns(run.verdict, depth, layers, events) }
 
   schedule = Schedule {
-    policy,
-    may_be_pausing: layers[depth].may_be_pausing,
+    starts: Starts(policy, layers[depth].may_be_pausing, interruptions(volleys, depth, layers)),
     attempt: attempt(depth, layers),
   }
 
@@ -69,7 +70,7 @@ pub fn forecast(
     runs.push(Run {
       first,
       last: done,
-      earliest: schedule.earliest(first),
+      earliest: schedule.starts.earliest(first),
       if_timed_out: schedule.if_timed_out(first),
       verdict,
     })
@@ -172,26 +173,12 @@ spec fn counts_up_to(runs: [Run], last: Int) -> Bool {
 pub fn most_used(policy: Policy, depth: Size, layers: [Layer]) -> Count {
   time = layers[depth].age - attempt_age(depth, layers)
   if time <= 0s { return 0 }
-  last_where(0, policy.retries, count => policy.total_pause(count) <= time + proc_files.tick)
+  policy.pauses_within(time + proc_files.tick)
 }
 
 // A subshell may run the wrapper's whole loop, so the attempt is the first process below those.
 fn attempt_age(depth: Size, layers: [Layer]) -> Duration {
   layers[depth + 1..].first_where(layer => not layer.is_subshell)?.age else 0s
-}
-
-// Returns the last number that passes, given that `from` does, and that none does after one fails.
-fn last_where(from: Count, to: Count, passes: fn(Count) -> Bool) -> Count {
-  claim from <= result <= max(from, to)
-  claim result == from or passes(result)
-
-  var low = from, high = to
-  while low < high {
-    middle = low + (high - low + 1) / 2
-    if passes(middle) { low = middle } else { high = middle - 1 }
-  }
-
-  low
 }
 
 // The first timeout inside a retry wrapper: when it comes, and how long it gives a fresh attempt.
@@ -212,17 +199,24 @@ fn attempt(depth: Size, layers: [Layer]) -> Attempt? {
   Attempt { left: max(end, 0s), length: max(end + attempt_age(depth, layers), 0s) }
 }
 
-data Schedule { policy: Policy, may_be_pausing: Bool, attempt: Attempt? }
+// Returns the coming warnings that may each end one of the wrapper's pauses.
+fn interruptions(volleys: [Volley], depth: Size, layers: [Layer]) -> List<Interruption> {
+  require depth < layers.size
 
-// Any attempt can fail at once, including the one that's running, so only the pauses are certain.
-fn Schedule.earliest(self, number: Count) -> Length {
-  served = if @may_be_pausing { @policy.total_pause(1) } else { 0s }
-  max(@policy.total_pause(number) - served, 0s)
+  timeline.received(volleys, depth, layers).filter_map(volley => {
+    warning = volley.warning
+    if not layers[depth].handling.may_wake_at(warning.signal) { return none }
+
+    latest = try Length.of(warning.latest())
+    Interruption { at: max(warning.at, 0s), latest, count: volley.count }
+  })
 }
+
+data Schedule { starts: Starts, attempt: Attempt? }
 
 fn Schedule.if_timed_out(self, number: Count) -> Length? {
   each = try @attempt
-  @earliest(number) + each.left + each.length * max(number - 1, 0)
+  @starts.unhurried(number) + each.left + each.length * max(number - 1, 0)
 }
 
 data Obstacles {
@@ -286,10 +280,15 @@ fn is_certain_stop(
 }
 
 fn Obstacles.judge(self, schedule: Schedule, number: Count) -> Verdict {
-  earliest = schedule.earliest(number)
+  earliest = schedule.starts.earliest(number)
   if @certain is some(stop) and earliest > stop.latest() { return :impossible(stop) }
 
-  if @before(earliest) is some(event) { return :doubtful(event) }
+  // A retry that starts as a warning ends its pause is after that warning.
+  is_hurried = earliest < schedule.starts.unhurried(number)
+  if @before(if is_hurried { earliest + 1us } else { earliest }) is some(event) {
+    return :doubtful(event)
+  }
+
   if @countdown is some(countdown) { return :at_risk(countdown) }
   if schedule.if_timed_out(number) is some(start) and @before(start) is some(event) {
     return :late_if_timed_out(event)

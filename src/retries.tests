@@ -14,7 +14,14 @@ fn runs_of(layers: [Layer]) -> List<Run> {
   depth = layers.find_where(each => each.wrapper.retry is not none) else panic("no retry wrapper")
   policy = layers[depth].wrapper.retry else panic("no policy")
   built = timeline.build(layers)
-  forecast(policy, depth, layers, built.events, built.unlisted)
+  forecast(
+    policy,
+    depth,
+    layers,
+    built.events,
+    built.unlisted,
+    timeline.volleys(built.events, layers),
+  )
 }
 
 fn letter(verdict: Verdict) -> Text {
@@ -59,12 +66,12 @@ const ignoring_term = signals.Handling { ignored: 1 << 14 }
 test "a wrapper that outlives the warning can outlive the wrapper that was to kill it" {
   outer = layer(Wrapper { timeout: 15s, kill_after: 20s })
   handling = signals.Handling { caught: 1 << 14 }
-  stubborn = Layer { ..retrying(), handling }
-  expect verdicts([outer, layer(), stubborn]) == "pddd"
+  stubborn = Layer { ..retrying(Policy { retries: 5, delay: 10s }), handling }
+  expect verdicts([outer, layer(), stubborn]) == "pdddd"
   expect verdicts([outer, layer(), retrying()]) == "pddX"
-  expect verdicts([outer, stubborn]) == "pddX"
-  expect verdicts([outer, Layer { ..layer(), handling }, stubborn]) == "pddd"
-  expect verdicts([outer, Layer { ..layer(), handling: ignoring_term }, stubborn]) == "pddX"
+  expect verdicts([outer, stubborn]) == "pdddX"
+  expect verdicts([outer, Layer { ..layer(), handling }, stubborn]) == "pdddd"
+  expect verdicts([outer, Layer { ..layer(), handling: ignoring_term }, stubborn]) == "pdddX"
 }
 
 test "a forced stop isn't certain if its wrapper is killed first" {
@@ -103,7 +110,7 @@ test "a forced stop isn't certain if an unsure KILL may be a signal that ends it
   gnu = Wrapper { passes_on_warnings: true, acts_as_gnu_timeout: true, kill_after: 60s }
   outer = layer(Wrapper { timeout: 15s, reach: :child })
   handling = signals.Handling { caught: 1 << 14 }
-  stubborn = Layer { ..retrying(), handling: signals.Handling { caught: u64.max_value() } }
+  stubborn = Layer { ..retrying(), handling: signals.Handling { ignored: u64.max_value() } }
   inner = Layer { ..layer(Wrapper { kill_at: 25s }), handling: ignoring_term }
   (signal, expected) = each((signals.term, "pdXX"), (10, "pddd"))
   middle = Layer { ..layer(Wrapper { ..gnu, timeout: 15s, signal }), handling }

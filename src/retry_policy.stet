@@ -68,6 +68,25 @@ pub fn Policy.total_pause(self, count: Count) -> Length {
   total
 }
 
+// Returns how many of the pauses fit in this time.
+pub fn Policy.pauses_within(self, time: Duration) -> Count {
+  last_where(0, @retries, count => @total_pause(count) <= time)
+}
+
+// Returns the last number that passes, given that `from` does, and that none does after one fails.
+pub fn last_where(from: Count, to: Count, passes: fn(Count) -> Bool) -> Count {
+  claim from <= result <= max(from, to)
+  claim result == from or passes(result)
+
+  var low = from, high = to
+  while low < high {
+    middle = low + (high - low + 1) / 2
+    if passes(middle) { low = middle } else { high = middle - 1 }
+  }
+
+  low
+}
+
 // The pause after `earlier` other pauses, in microseconds.
 spec fn exact_pause(policy: Policy, earlier: Int) -> Int {
   claim result >= 0

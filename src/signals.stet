@@ -4,6 +4,7 @@ import unix { SignalKind }
 // 0 is allowed, as it is by kill(2), and sends nothing.
 pub type Signal = Int where 0 <= it <= 64
 
+pub const quit: Signal = 3
 pub const kill: Signal = 9
 pub const alarm: Signal = 14
 pub const term: Signal = 15
@@ -84,6 +85,12 @@ pub fn Handling.may_exit_at(self, signal: Signal) -> Bool {
   claim result == is_heeded(signal, self)
 
   @reaction(signal) is :catches | :blocks
+}
+
+// A process that outlives a warning may have its pause ended by it. Bash ignores QUIT only for
+// itself, so that one ends its `sleep`.
+pub fn Handling.may_wake_at(self, signal: Signal) -> Bool {
+  @may_exit_at(signal) or (signal == quit and @reaction(signal) == :ignores)
 }
 
 pub fn Handling.set_handler(edit self, signal: Signal) {

@@ -1,9 +1,10 @@
 // The one timeline of warnings and forced stops, and the time that it leaves the job.
-part timeline_terms
+part timeline_terms, volleys
 
 import ./durations { Length }
 import ./proc_files
 import ./processor { Usage }
+import ./retry_policy { Count }
 import ./signals { Signal }
 import ./wrappers { Layer, Wrapper }
 

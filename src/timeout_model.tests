@@ -304,7 +304,9 @@ pub fn Chain.retry_starts(self, now: Int, delay: Int) -> List<Int> {
   // A TERM from outside came before the report.
   from = if @script.stray is none { now } else { now + 1 }
   var heard = retry.received
-    .filter(((at, signal)) => at >= from and signal != signals.xcpu and retry.plain.survives(signal))
+    .filter(
+      ((at, signal)) => at >= from and signal != signals.xcpu and retry.plain.survives(signal)
+    )
     .filter(_ => retry.plain.response != :ignores)
     .map(each => each.0)
   var starts = List<Int>(), time = now
