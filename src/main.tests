@@ -2175,3 +2175,50 @@ test "a pause that a warning ends doesn't change the starts if attempts time out
       """
   })
 }
+
+// Makes the process at `depth` a subshell of the one above it.
+fn make_subshell(edit chain: List<FakeProcess>, depth: Size, response: Response) {
+  chain[depth].is_fork = true
+  chain[depth].respond(response)
+}
+
+const again_json = `[{"program": "again", "defaults": {"attempts": "2", "delay": "60"}}]`
+
+// The top process of `again` has no handler, and its subshell has made this arrangement for TERM.
+fn piped_retry(timeout: Str, response: Response) -> List<FakeProcess> {
+  var chain = around_job([timeout, "again", "again"], age: 10s)
+  chain[1].respond(:no_handler)
+  make_subshell(edit chain, 2, response)
+  chain
+}
+
+test "a retry isn't impossible if a subshell may live on to make it" with scenarios {
+  (timeout, signal, note) =
+    each(("timeout -k 10 30", "TERM", never_sent), ("timeout --foreground -s KILL 40", "KILL", ""))
+  with_chain(piped_retry(timeout, :ignores), described: again_json, check: result => {
+    expect result.stdout.count("Retries by") == 1 and result.stdout.contains("by again (20)")
+    expect retry_rows(result) == ["in 1m|doubtful: after {signal} from timeout (10)"]
+    expect section(result, "Notes") == note
+  })
+}
+
+test "but it is if the subshell is sure to be ended too" with scenarios {
+  (timeout, response) =
+    each(("timeout -s KILL 40", Response.ignores), ("timeout -k 10 30", Response.no_handler))
+  with_chain(piped_retry(timeout, response), described: again_json, check: result => {
+    expect retry_rows(result) == ["in 1m|impossible: after KILL from timeout (10)"]
+  })
+}
+
+test "a script's own KILL doesn't end the subshell that may be sending it" with scenarios {
+  described = again_json.replace(`"delay"`, `"kill_at": "35", "delay"`)
+  with_chain(piped_retry("timeout -k 10 30", :ignores), described: described, check: result => {
+    expect verdicts(result) == "doubtful"
+  })
+}
+
+test "a warning may end a pause in a subshell" with scenarios {
+  with_chain(piped_retry("timeout -k 10 30", :catches), described: again_json, check: result => {
+    expect retry_rows(result) == ["in 20s|doubtful: after TERM from timeout (10)"]
+  })
+}

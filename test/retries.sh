@@ -25,3 +25,14 @@ start timeout -s QUIT -k 2 4 bash "$examples/retry" -n 3 -d 20 ./job
 expect_attempts 2
 expect '^  1 +in [0-9.]+s .* doubtful: after QUIT from timeout'
 expect '^  2 +in 2[0-9.]+s .* impossible'
+
+echo "a subshell that ignores TERM outlives the timeout, and retries"
+cat > retry <<'END'
+#!/bin/sh
+main() { trap '' TERM; shift 4; "$@" || { sleep 6; "$@"; }; }
+main "$@" | cat
+END
+start timeout -k 1 4 ./retry -n 2 -d 6 ./job
+expect_attempts 2
+expect '^  1 +in 6s .* doubtful'
+expect 'may never send its KILL'
