@@ -2222,3 +2222,68 @@ test "a warning may end a pause in a subshell" with scenarios {
     expect retry_rows(result) == ["in 20s|doubtful: after TERM from timeout (10)"]
   })
 }
+
+// A script with this reach, whose subshell catches TERM and starts the last of these commands.
+fn with_piped_guard(
+  reach: Str,
+  signal: Str,
+  below: [Str],
+  check: fn(List<FakeProcess>),
+  age: Duration = 10.5s,
+) {
+  var chain = around_job(["guard 30", "guard 30"] + below, age: age)
+  chain[0].respond(:no_handler)
+  make_subshell(edit chain, 1, :catches)
+  if reach == "child_group" {
+    for edit process in chain[2..] { process.group = 30 }
+  }
+
+  guard = "\{\"program\": \"guard\", \"operands\": [\"timeout\"], \"reach\": \"{reach}\", \"defaults\": \{\"signal\": \"{signal}\"}}"
+  with_processes(chain, () => {
+    write_file("w.json", example_json.replace("[", "[{guard}, "))
+    check(chain)
+  })
+}
+
+test "a watchdog may signal the job from a subshell" with scenarios {
+  with_piped_guard(each("child", "child_group"), "TERM", [], _ => {
+    expect deadlines("30 -w w.json --brief")
+      == CommandResult { exit_code: 0, stdout: "19 until TERM from guard (10)\n" }
+    expect deadlines("30 -w w.json --need 1m").exit_code == 4
+    expect section(deadlines("30 -w w.json"), "Timeline").lines()[1..]
+      == ["in 19.5s  warning  fixed  TERM from guard (10)  ends the job"]
+  })
+}
+
+test "or it may end that subshell, if the job would survive the signal" with scenarios {
+  with_piped_guard("child", "TERM", [], chain => {
+    FakeProcess { ..chain[1], caught: 0 }.install()
+    FakeProcess { ..chain[2], ignored: term_bit }.install()
+    expect really_left(deadlines("30 -w w.json"))
+      .ends_with("19.5s, until TERM from guard (10), which ends guard (20) but misses the job")
+  })
+}
+
+test "a KILL that only a subshell could send makes no retry impossible" with scenarios {
+  (reach, verdict) = each(("child", "doubtful"), ("descendants", "impossible"))
+  with_piped_guard(reach, "KILL", ["retry -n 2 -d 60"], _ => {
+    expect verdicts(deadlines("40 -w w.json")) == verdict
+  })
+}
+
+test "nor does one whose subshell is suspended, or may have set its timer late" with scenarios {
+  with_piped_guard("descendants", "KILL", ["retry -n 2 -d 25"], chain => {
+    expect verdicts(deadlines("40 -w w.json")) == "impossible"
+
+    if each(true, false) {
+      FakeProcess { ..chain[1], state: "T" }.install()
+    } else {
+      for process in chain[2..] { FakeProcess { ..process, age: 1s }.install() }
+    }
+
+    result = deadlines("40 -w w.json")
+    expect verdicts(result) == "doubtful"
+    expect really_left(result).contains("19.5s, until KILL from guard (10)")
+    expect section(result, "Notes").starts_with("guard (10) is ")
+  })
+}

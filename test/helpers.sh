@@ -53,10 +53,13 @@ ask() {
 expect_true_time_left() { expect_end_as_given_by 'Time really left'; }
 
 # Checks that the job ends within a second of when this line of the summary says that it will.
+# Any other arguments are for the program.
 expect_end_as_given_by() {
-  inspect
+  line=$1
+  shift
+  inspect "$@"
   reported=$(now)
-  left=$(sed -n "s/^  $1: *\([0-9.]*\)s, .*/\1/p" out)
+  left=$(sed -n "s/^  $line: *\([0-9.]*\)s, .*/\1/p" out)
   [ -n "$left" ] || fail "no time left was given"
   wait_for "$job"
   awk "BEGIN { miss = $(now) - $reported - $left; exit !(-1 < miss && miss < 1) }" ||
