@@ -172,6 +172,12 @@ attempt fails at once. Other pauses run in full. With pauses of 26s and a TERM i
 26s, 30s, 56s and so on. The next retry counts as after that warning, so it's doubtful at best. "If
 attempts time out" takes every pause to run in full.
 
+## Scripts with subshells
+/proc can't say which of a script's processes does its work, as in `main "$@" | tee log`. It may be
+the top process, or any subshell on the way to the job, and its `reach` is measured from there. The
+time left is the least that any of those would give. The script is still one wrapper, with the clock
+and the PID of its top process.
+
 ## When a wrapper's clock starts
 GNU `timeout` sets its timer when it makes its child, so its *own start* is that child's start. The
 setup in `bash -c 'sleep 20; exec timeout 10 job'` isn't charged to it, and it doesn't pass on a

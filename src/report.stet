@@ -158,7 +158,7 @@ fn Report.time_until(self, left: TimeLeft) -> Text {
   if end.at < 0s { return "none, since {@describe(end)} is overdue" }
 
   until = "{distance(end)}, until {@describe(end)}"
-  if not @reaches_job(end) { return "{until}, which {@effect(end)}" }
+  if end.victim(@layers) != @job_depth() { return "{until}, which {@effect(end)}" }
   if end.is_forced() { until } else { "{until}, which the job doesn't handle" }
 }
 
@@ -215,10 +215,12 @@ fn Report.effect(self, event: Event) -> Text {
   if not event.is_pending() { return "past" }
   if event.at < 0s { return "overdue" }
   if not event.is_aimed_at(@job_depth()) { return "strikes only that process" }
-  if @reaches_job(event) { return reaction_text(@job().handling.reaction(event.signal)) }
+  if event.victim(@layers) is some(victim) and victim != @job_depth() {
+    return "ends {label(@layers[victim])} but misses the job"
+  }
 
-  victim = event.victim(@layers) else return "misses the job"
-  "ends {label(@layers[victim])} but misses the job"
+  if not @reaches_job(event) { return "misses the job" }
+  reaction_text(@job().handling.reaction(event.signal))
 }
 
 fn Report.reaches_job(self, event: Event) -> Bool { event.reaches(@job_depth(), @layers) }
@@ -350,7 +352,12 @@ fn Report.cuts(self, period: Period) -> Text? {
 
 fn Report.cut_text(self, period: Period, cut: Event) -> Text {
   kept = cut.at - period.warning.at
-  caveat = if @reaches_job(cut) { "" } else { ", though the job may outlive that as an orphan" }
+  caveat = if cut.surely_reaches(@job_depth(), @layers) {
+    ""
+  } else {
+    ", though the job may outlive that as an orphan"
+  }
+
   if kept > 0s {
     return "cut to {span(kept, [period.warning, cut])} by {@describe(cut)}{caveat}"
   }
@@ -440,7 +447,7 @@ fn Report.notes(self) -> List<Text> {
   for depth, layer in @layers {
     if not @events.any(event => event.depth == depth and event.basis == :fixed) { continue }
 
-    if layer.is_suspended {
+    if wrappers.is_suspended(depth, @layers) {
       notes.push("{label(layer)} is suspended, and sends nothing until it's resumed.")
     }
 

@@ -274,7 +274,7 @@ fn is_certain_stop(
     and event.basis == :fixed
     and not event.is_unsure
     and event.depth < depth
-    and event.reaches(depth, layers)
+    and event.surely_reaches(depth, layers)
     and event.latest() >= 0s
     and not event.may_be_called_off(depth, layers, events, unlisted)
 }

@@ -6,7 +6,7 @@ import ./proc_files
 import ./processor { Usage }
 import ./retry_policy { Count }
 import ./signals { Signal }
-import ./wrappers { Layer, Wrapper }
+import ./wrappers { Layer, Wrapper, any_worker, past_workers }
 
 // A wrapper's deadline is fixed. The time at which a processor limit strikes is an estimate.
 pub type Basis = fixed | estimate
@@ -46,7 +46,8 @@ pub fn Event.is_aimed_at(self, depth: Size) -> Bool {
 }
 
 // A signal can miss what it's aimed at. GNU timeout signals only its own process group, for
-// example, and a second timeout inside it starts a new one.
+// example, and a second timeout inside it starts a new one. This is true if it would reach `target`
+// from any of its wrapper's workers.
 pub fn Event.reaches(self, target: Size, layers: [Layer]) -> Bool {
   require target < layers.size
 
@@ -55,10 +56,30 @@ pub fn Event.reaches(self, target: Size, layers: [Layer]) -> Bool {
   if not @is_aimed_at(target) { return false }
   if target <= @depth + 1 { return true }
 
-  match layers[@depth].wrapper.reach {
+  any_worker(@depth, layers, sender => sender < target and @reaches_from(sender, target, layers))
+}
+
+// It reaches `target` whichever of the workers above that sends it.
+pub fn Event.surely_reaches(self, target: Size, layers: [Layer]) -> Bool {
+  require target < layers.size
+
+  if not @is_aimed_at(target) { return false }
+  if target <= @depth + 1 { return true }
+
+  not any_worker(
+    @depth,
+    layers,
+    sender => sender < target and not @reaches_from(sender, target, layers),
+  )
+}
+
+fn Event.reaches_from(self, sender: Size, target: Size, layers: [Layer]) -> Bool {
+  require @depth <= sender < target < layers.size
+
+  target == sender + 1 or match layers[@depth].wrapper.reach {
     :descendants => true
-    :own_group => layers[target].group == layers[@depth].group
-    :child_group => layers[target].group == layers[@depth + 1].group
+    :own_group => layers[target].group == layers[sender].group
+    :child_group => layers[target].group == layers[sender + 1].group
     :child => false
   }
 }
@@ -90,12 +111,14 @@ pub fn Event.victim(self, layers: [Layer]) -> Size? {
 
   job = layers.size - 1
   if not @is_aimed_at(job) { return none }
-  if @reaches(job, layers) {
-    return if @is_fatal_to(layers[job]) { job } else { none }
-  }
+  if @reaches(job, layers) and @is_fatal_to(layers[job]) { return job }
 
-  for depth in @depth + 1..job {
-    if @ends(depth, layers) { return depth }
+  for sender in @depth..min(past_workers(@depth, layers), job) {
+    if @reaches_from(sender, job, layers) { continue }
+
+    for depth in sender + 1..job {
+      if @reaches_from(sender, depth, layers) and @is_fatal_to(layers[depth]) { return depth }
+    }
   }
 
   none
@@ -132,7 +155,7 @@ pub fn Event.may_be_called_off(
         and event.at >= 0s
         and event.latest() <= @latest()
         and not event.is_unsure
-        and event.ends(target, layers)
+        and event.surely_ends(target, layers)
         and not event.may_lose_to_exit(target, layers, events, unlisted)
         and not event.may_lose_wrapper(target, layers, with_strays)
     })
@@ -228,7 +251,7 @@ fn Event.may_lose_wrapper(self, target: Size, layers: [Layer], events: [Event]) 
       })
   }
 
-  earlier.retain(event => event.depth < target and not event.ends(target, layers))
+  earlier.retain(event => event.depth < target and not event.surely_ends(target, layers))
   prove every event in earlier {
     event.depth < target and not is_lethal(event, target, layers)
   }
@@ -295,7 +318,8 @@ fn may_any_exit(warnings: [Event], from: Size, to: Size, layers: [Layer]) -> Boo
       every warning in warnings { not is_heeded_by(warning, done, layers) }
     }
 
-    is_at_risk = sent.any(signal => layers[depth].may_exit_at(signal))
+    is_at_risk = not wrappers.is_trusted(depth, layers)
+      and sent.any(signal => layers[depth].handling.may_exit_at(signal))
     if is_at_risk and warnings.any(warning => warning.may_prompt_exit(depth, layers)) {
       return true
     }
@@ -308,7 +332,7 @@ fn may_any_exit(warnings: [Event], from: Size, to: Size, layers: [Layer]) -> Boo
 fn Event.is_yet_to_end(self, target: Size, layers: [Layer]) -> Bool {
   require target < layers.size
 
-  @latest() >= 0s and @at > -layers[target].age and @ends(target, layers)
+  @latest() >= 0s and @at > -layers[target].age and @surely_ends(target, layers)
 }
 
 fn Event.may_prompt_exit(self, depth: Size, layers: [Layer]) -> Bool {
@@ -319,7 +343,8 @@ fn Event.may_prompt_exit(self, depth: Size, layers: [Layer]) -> Bool {
   (@depth < depth or @basis == :estimate)
     and @reaches(depth, layers)
     and @latest() >= -layers[depth].age
-    and layers[depth].may_exit_at(@signal)
+    and layers[depth].handling.may_exit_at(@signal)
+    and not wrappers.is_trusted(depth, layers)
 }
 
 // If an inner wrapper may send the same warning first, that's the one that may be passed on.
@@ -352,6 +377,12 @@ pub fn Event.ends(self, target: Size, layers: [Layer]) -> Bool {
   (@depth < target or @basis == :estimate)
     and @reaches(target, layers)
     and @is_fatal_to(layers[target])
+}
+
+fn Event.surely_ends(self, target: Size, layers: [Layer]) -> Bool {
+  require target < layers.size
+
+  @ends(target, layers) and @surely_reaches(target, layers)
 }
 
 fn Event.ends_any(self, layers: [Layer]) -> Bool {
@@ -429,14 +460,15 @@ pub fn build(layers: [Layer]) -> Timeline {
 }
 
 // A clock that's counted from a process's fork may be early, since a shell may have worked for a
-// while before it replaced itself with the wrapper. But it was running once the child was made.
+// while before it replaced itself with the wrapper. But it was running once the child was made,
+// which is the first process under its workers.
 pub fn wait_for_child(layers: [Layer], depth: Size) -> Length {
-  child = layers.get(depth + 1) else return 0s
-  max(layers[depth].clock() - child.age, 0s)
+  child = min(past_workers(depth, layers), layers.size - 1)
+  max(layers[depth].clock() - layers[child].age, 0s)
 }
 
 fn leeway(layers: [Layer], depth: Size) -> Length {
-  if layers[depth].is_suspended { return durations.forever }
+  if wrappers.is_suspended(depth, layers) { return durations.forever }
   wait_for_child(layers, depth) + proc_files.tick  // Start times are rounded down to a tick.
 }
 
@@ -539,7 +571,12 @@ fn passed_on(
     is_unsure: first.is_unsure
       or may_be_ignored
       or first.at < child_made_by
-      or first.may_be_called_off(depth, layers, outer_events, unlisted),
+      or any_worker(
+        depth,
+        layers,
+        worker => not first.surely_reaches(worker, layers)
+          or first.may_be_called_off(worker, layers, outer_events, unlisted),
+      ),
   }
 }
 
@@ -640,7 +677,11 @@ fn Event.is_dropped(self, events: [Event], unlisted: [Event], layers: [Layer]) -
   is_coming = (events + unlisted)
     .filter(outer => outer.depth < @depth and outer.signal == @signal)
     .any(outer => outer.is_pending() and outer.reaches(@depth, layers))
-  not is_coming or layers[@depth].handling.reaction(@signal) == :ignores
+  not is_coming or is_ignored_now(@signal, @depth, layers)
+}
+
+fn is_ignored_now(signal: Signal, depth: Size, layers: [Layer]) -> Bool {
+  not any_worker(depth, layers, worker => layers[worker].handling.reaction(signal) != :ignores)
 }
 
 // Says whether the same signal from the same wrapper is never sent later, or can be nobody's first

@@ -56,7 +56,7 @@ fn Event.may_be_passed_on(self, rows: [Event], depth: Size, layers: [Layer]) -> 
     and passed.any(row => not row.is_unsure and row.latest() <= @at)
   not has_sent_it
     and not @is_ignored_by(depth, layers)
-    and layer.handling.reaction(@signal) != :ignores
+    and not is_ignored_now(@signal, depth, layers)
 }
 
 // A deadline that has no row still sends its warning, unless its wrapper is sure to KILL by then.

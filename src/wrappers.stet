@@ -59,14 +59,47 @@ pub fn Layer.clock(self) -> Duration { @clock_from_child else @age }
 // Returns the time from now until its `timeout`, which is negative if that has passed.
 pub fn Layer.deadline(self) -> Duration? { (try @wrapper.timeout) - @clock() }
 
-// Of the processes above the job, only a wrapper that passes on warnings is trusted to stay.
-pub fn Layer.may_exit_at(self, signal: Signal) -> Bool {
-  not @wrapper.passes_on_warnings and @handling.may_exit_at(signal)
-}
-
 pub fn Layer.is_wrapper(self) -> Bool {
   [@wrapper.timeout, @wrapper.kill_after, @wrapper.kill_at].any(length => length is not none)
     or @wrapper.retry is not none
+}
+
+// /proc can't say which of a script's processes does its work. Its workers are its top process, at
+// `depth`, and the subshells under that. Returns the depth that's just past them.
+pub fn past_workers(depth: Size, layers: [Layer]) -> Size {
+  require depth < layers.size
+
+  claim depth < result <= layers.size
+  claim every inner in depth + 1..result { layers[inner].is_subshell }
+  claim result == layers.size or not layers[result].is_subshell
+
+  var past = depth + 1
+  while past < layers.size and layers[past].is_subshell { past += 1 }
+  past
+}
+
+// Says whether this is true of any of the wrapper's workers, by their depths.
+pub fn any_worker(depth: Size, layers: [Layer], is_true_of: fn(Size) -> Bool) -> Bool {
+  require depth < layers.size
+
+  for worker in depth..past_workers(depth, layers) {
+    if is_true_of(worker) { return true }
+  }
+
+  false
+}
+
+pub fn is_suspended(depth: Size, layers: [Layer]) -> Bool {
+  require depth < layers.size
+
+  any_worker(depth, layers, worker => layers[worker].is_suspended)
+}
+
+// Of the processes above the job, only one that's sure to pass on warnings is trusted to stay.
+pub fn is_trusted(depth: Size, layers: [Layer]) -> Bool {
+  require depth < layers.size
+
+  layers[depth].wrapper.passes_on_warnings and layers.get(depth + 1)?.is_subshell != true
 }
 
 // If two descriptions name the same program, the later one is used.
