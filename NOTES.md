@@ -32,7 +32,8 @@ None.
     number or `inf`.
 20. The exit status is the same with `--brief` as without it.
 21. A job that has used processor time, and has a hard processor limit, is never told `inf`.
-22. No retry is called impossible that could start after a coming warning has ended a pause.
+22. No retry is called impossible that could start after a coming warning has ended a pause, or in a
+    script's subshell.
 
 With `--brief`, the line stands for the summary, so the rules about estimates and the time left hold
 for it too. Rules 6 and 18 are about the report, which it replaces.
@@ -77,9 +78,9 @@ for it too. Rules 6 and 18 are about the report, which it replaces.
   or a process between them, and spares the retry wrapper. Any process may exit with its child. A
   KILL that a passed-on warning brings is doubtful too, if that warning may be called off this way.
 - The note that a KILL may never be sent is given if the job may outlive that KILL, or if an exit at
-  a warning may let a retry wrapper do so. There's none if a process between them is simply ended
-  and the job won't live on, or if only the outer warning that would bring the KILL on may be called
-  off. The retries are still doubtful.
+  a warning may let a retry wrapper do so, or if that wrapper's subshell may. Otherwise there's none
+  if a process between them is simply ended and the job won't live on, or if only the outer warning
+  that would bring the KILL on may be called off. The retries are still doubtful.
 - A process may exit at its own XCPU, or at a warning that has no row on the timeline. It hasn't had
   a warning that was surely sent before its start. A wrapper that's unreadable isn't trusted to stay.
 - A retry wrapper that's still there after a warning isn't sure to be ended by it, whatever its
@@ -109,6 +110,9 @@ for it too. Rules 6 and 18 are about the report, which it replaces.
   began it. A retry that would have been impossible is then doubtful. The warning is taken to be any
   signal that the timeout forwards, unless it shows which by now ignoring it.
 - If several files of descriptions are missing or bad, the error names the first of them.
+- A retry that any of a script's processes would make doubtful is doubtful, and a signal only "misses
+  this wrapper" if it misses them all. If they're sure to be stopped at different times, a retry is
+  impossible after the last. The job counts as one of them, if it's a subshell of the script.
 - A script counts as suspended if any of its subshells on the way to the job is. Where its timer may
   have been set as late as its child's start, that child is the first process under those subshells.
 - A script that passes on warnings is taken to pass each on from any of its processes, even one that

@@ -175,8 +175,9 @@ attempts time out" takes every pause to run in full.
 ## Scripts with subshells
 /proc can't say which of a script's processes does its work, as in `main "$@" | tee log`. It may be
 the top process, or any subshell on the way to the job, and its `reach` is measured from there. The
-time left is the least that any of those would give. The script is still one wrapper, with the clock
-and the PID of its top process.
+time left and the earliest starts are the least that any of those would give, and a retry is
+impossible only if it would be with each of them. The script is still one wrapper, with the clock and
+the PID of its top process.
 
 ## When a wrapper's clock starts
 GNU `timeout` sets its timer when it makes its child, so its *own start* is that child's start. The

@@ -409,7 +409,7 @@ fn Report.verdict_text(self, verdict: Verdict, depth: Size) -> Text {
   match verdict {
     :possible => "possible"
     :late_if_timed_out(event) => "possible, but after {@describe(event)} if attempts time out"
-    :doubtful(event) if not event.reaches(depth, @layers) =>
+    :doubtful(event) if not event.reaches_any_worker(depth, @layers) =>
       "doubtful: after {@describe(event)}, which misses this wrapper"
     :doubtful(event) => "doubtful: after {@describe(event)}"
     :at_risk(countdown) => "doubtful: {@countdown_text(countdown)}"
@@ -487,11 +487,16 @@ fn Report.may_be_outlived(self, stop: Event) -> Bool {
   }
 
   for depth, layer in @layers {
-    if layer.wrapper.retry is not none
-        and stop.reaches(depth, @layers)
-        and stop.may_lose_to_exit(depth, @layers, @events, @unlisted)
-        and stop.may_be_called_off(depth, @layers, @events, @unlisted) {
-      return true
+    if layer.wrapper.retry is none { continue }
+
+    for worker in depth..wrappers.past_workers(depth, @layers) {
+      // A subshell may also outlive its script's top process, which the timeout then exits with.
+      if stop.reaches(worker, @layers)
+          and (stop.may_lose_to_exit(worker, @layers, @events, @unlisted)
+            or (stop.depth < depth < worker))
+          and stop.may_be_called_off(worker, @layers, @events, @unlisted) {
+        return true
+      }
     }
   }
 

@@ -5,7 +5,7 @@ import ./proc_files
 import ./retry_policy { Count, Policy, last_where }
 import ./starts { Interruption, Starts }
 import ./timeline { Countdown, Event, Volley }
-import ./wrappers { Layer }
+import ./wrappers { Layer, any_worker, past_workers }
 
 // Each case holds what the retry would come after, or may.
 pub type Verdict =
@@ -49,11 +49,7 @@ pub fn forecast(
   // None is called possible inside a timeout that's counting down from an unknown time.
   claim every run in result { heeds_countdowns(run.verdict, depth, layers, events) }
 
-  schedule = Schedule {
-    starts: Starts(policy, layers[depth].may_be_pausing, interruptions(volleys, depth, layers)),
-    attempt: attempt(depth, layers),
-  }
-
+  schedule = Schedule.find(policy, depth, layers, volleys)
   obstacles = Obstacles.find(depth, layers, events, unlisted)
   var runs = List<Run>(), done: Count = 0
   while done < policy.retries {
@@ -70,7 +66,7 @@ pub fn forecast(
     runs.push(Run {
       first,
       last: done,
-      earliest: schedule.starts.earliest(first),
+      earliest: schedule.earliest(first),
       if_timed_out: schedule.if_timed_out(first),
       verdict,
     })
@@ -199,30 +195,61 @@ fn attempt(depth: Size, layers: [Layer]) -> Attempt? {
   Attempt { left: max(end, 0s), length: max(end + attempt_age(depth, layers), 0s) }
 }
 
-// Returns the coming warnings that may each end one of the wrapper's pauses.
-fn interruptions(volleys: [Volley], depth: Size, layers: [Layer]) -> List<Interruption> {
-  require depth < layers.size
+// Returns the coming warnings that may each end one pause, if this worker is the one that retries.
+fn interruptions(
+  volleys: [Volley],
+  depth: Size,
+  worker: Size,
+  layers: [Layer],
+) -> List<Interruption> {
+  require worker < layers.size
 
-  timeline.received(volleys, depth, layers).filter_map(volley => {
+  timeline.received(volleys, depth, worker, layers).filter_map(volley => {
     warning = volley.warning
-    if not layers[depth].handling.may_wake_at(warning.signal) { return none }
+    if not layers[worker].handling.may_wake_at(warning.signal) { return none }
 
     latest = try Length.of(warning.latest())
     Interruption { at: max(warning.at, 0s), latest, count: volley.count }
   })
 }
 
-data Schedule { starts: Starts, attempt: Attempt? }
+data Schedule {
+  unhurried: Starts,        // Every pause runs in full.
+  by_worker: List<Starts>,  // The warnings that reach that worker end some.
+  attempt: Attempt?,
+}
+
+fn Schedule.find(policy: Policy, depth: Size, layers: [Layer], volleys: [Volley]) -> Schedule {
+  require depth < layers.size
+
+  may_be_pausing = layers[depth].may_be_pausing
+  var by_worker = List<Starts>()
+  for worker in depth..past_workers(depth, layers) {
+    by_worker.push(Starts(policy, may_be_pausing, interruptions(volleys, depth, worker, layers)))
+  }
+
+  Schedule {
+    unhurried: Starts(policy, may_be_pausing, []),
+    by_worker,
+    attempt: attempt(depth, layers),
+  }
+}
+
+fn Schedule.earliest(self, number: Count) -> Length {
+  var earliest = @unhurried.earliest(number)
+  for starts in @by_worker { earliest = min(earliest, starts.earliest(number)) }
+  earliest
+}
 
 fn Schedule.if_timed_out(self, number: Count) -> Length? {
   each = try @attempt
-  @starts.unhurried(number) + each.left + each.length * max(number - 1, 0)
+  @unhurried.earliest(number) + each.left + each.length * max(number - 1, 0)
 }
 
 data Obstacles {
   first: Event?,      // The first event of any kind that's aimed at the retry wrapper.
   passed_on: Event?,  // If that one misses it, the first warning that's passed on to it.
-  certain: Event?,    // The first that's sure to have stopped it.
+  certain: Event?,    // The first by which each of its workers is sure to be stopped.
   countdown: Countdown?,
 }
 
@@ -231,13 +258,13 @@ fn Obstacles.find(depth: Size, layers: [Layer], events: [Event], unlisted: [Even
 
   claim if result.certain is some(stop) {
     events.has(stop)
-      and is_certain_stop(stop, depth, layers, events, unlisted)
+      and is_certain_stop(stop, depth, depth, layers, events, unlisted)
       and encloses(stop, depth, layers)
       and timeline.is_inescapable(stop, depth, layers, events, unlisted)
   }
 
   claim every stop in events {
-    if is_certain_stop(stop, depth, layers, events, unlisted)
+    if is_certain_stop(stop, depth, depth, layers, events, unlisted)
         or is_unopposed(stop, depth, layers, events, unlisted) {
       result.certain is some(found) and found.latest() <= stop.latest()
     }
@@ -245,18 +272,33 @@ fn Obstacles.find(depth: Size, layers: [Layer], events: [Event], unlisted: [Even
 
   claim if result.countdown is none { heeds_countdowns(:possible, depth, layers, events) }
 
-  first = events.filter(event => event.is_aimed_at(depth)).min_by(event => event.at)
-  misses = first is some(event) and not event.reaches(depth, layers)
+  first = events
+    .filter(event => any_worker(depth, layers, worker => event.is_aimed_at(worker)))
+    .min_by(event => event.at)
+  misses = first is some(event) and not event.reaches_any_worker(depth, layers)
   Obstacles {
     first,
     passed_on: events
-      .filter(event => misses and event.is_passed_on and event.reaches(depth, layers))
+      .filter(event => misses and event.is_passed_on and event.reaches_any_worker(depth, layers))
       .min_by(event => event.at),
-    certain: events
-      .filter(event => is_certain_stop(event, depth, layers, events, unlisted))
-      .min_by(event => event.latest()),
+    certain: certain_stop(depth, layers, events, unlisted),
     countdown: timeline.shortest_countdown(events, layers[..depth + 1]),
   }
+}
+
+// Each worker needs a stop that's sure to end it. Returns the last of those.
+fn certain_stop(depth: Size, layers: [Layer], events: [Event], unlisted: [Event]) -> Event? {
+  require depth < layers.size
+
+  var last: Event? = none
+  for worker in depth..past_workers(depth, layers) {
+    stop = try events
+      .filter(event => is_certain_stop(event, depth, worker, layers, events, unlisted))
+      .min_by(event => event.latest())
+    if not (last is some(other) and other.latest() >= stop.latest()) { last = stop }
+  }
+
+  last
 }
 
 // A wrapper's own timeout doesn't enclose it, and may well apply to each attempt. A stop whose
@@ -264,27 +306,28 @@ fn Obstacles.find(depth: Size, layers: [Layer], events: [Event], unlisted: [Even
 fn is_certain_stop(
   event: Event,
   depth: Size,
+  worker: Size,
   layers: [Layer],
   events: [Event],
   unlisted: [Event],
 ) -> Bool {
-  require depth < layers.size
+  require worker < layers.size
 
   event.is_forced()
     and event.basis == :fixed
     and not event.is_unsure
     and event.depth < depth
-    and event.surely_reaches(depth, layers)
+    and event.surely_reaches(worker, layers)
     and event.latest() >= 0s
-    and not event.may_be_called_off(depth, layers, events, unlisted)
+    and not event.may_be_called_off(worker, layers, events, unlisted)
 }
 
 fn Obstacles.judge(self, schedule: Schedule, number: Count) -> Verdict {
-  earliest = schedule.starts.earliest(number)
+  earliest = schedule.earliest(number)
   if @certain is some(stop) and earliest > stop.latest() { return :impossible(stop) }
 
   // A retry that starts as a warning ends its pause is after that warning.
-  is_hurried = earliest < schedule.starts.unhurried(number)
+  is_hurried = earliest < schedule.unhurried.earliest(number)
   if @before(if is_hurried { earliest + 1us } else { earliest }) is some(event) {
     return :doubtful(event)
   }

@@ -32,7 +32,7 @@ pub fn Starts.new(policy: Policy, may_be_pausing: Bool, interruptions: [Interrup
 }
 
 // Returns the earliest start if every pause runs in full.
-pub fn Starts.unhurried(self, number: Count) -> Length {
+fn Starts.unhurried(self, number: Count) -> Length {
   max(@policy.total_pause(number) - @served, 0s)
 }
 

@@ -73,6 +73,10 @@ pub fn Event.surely_reaches(self, target: Size, layers: [Layer]) -> Bool {
   )
 }
 
+pub fn Event.reaches_any_worker(self, depth: Size, layers: [Layer]) -> Bool {
+  any_worker(depth, layers, worker => @reaches(worker, layers))
+}
+
 fn Event.reaches_from(self, sender: Size, target: Size, layers: [Layer]) -> Bool {
   require @depth <= sender < target < layers.size
 
@@ -125,7 +129,7 @@ pub fn Event.victim(self, layers: [Layer]) -> Size? {
 }
 
 // A signal may never be sent if its wrapper is gone first. That doesn't matter if another that's
-// sure to be still to come ends `target` by then.
+// sure to be still to come ends `target` by then, and isn't one that `target` may be sending.
 pub fn Event.may_be_called_off(
   self,
   target: Size,
@@ -156,6 +160,7 @@ pub fn Event.may_be_called_off(
         and event.latest() <= @latest()
         and not event.is_unsure
         and event.surely_ends(target, layers)
+        and past_workers(event.depth, layers) <= target
         and not event.may_lose_to_exit(target, layers, events, unlisted)
         and not event.may_lose_wrapper(target, layers, with_strays)
     })

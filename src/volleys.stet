@@ -11,7 +11,7 @@ pub fn volleys(events: [Event], layers: [Layer]) -> List<Volley> {
   for depth, layer in layers {
     rows = events.filter(event => event.depth == depth and event.basis == :fixed)
     if layer.wrapper.passes_on_warnings {
-      sent += received(sent, depth, layers)
+      sent += received(sent, depth, depth, layers)
         .filter(volley => volley.warning.may_be_passed_on(rows, depth, layers))
         .map(volley => Volley {
           warning: volley.warning.forwarded_by(depth, layers),
@@ -25,14 +25,15 @@ pub fn volleys(events: [Event], layers: [Layer]) -> List<Volley> {
   sent
 }
 
-// Returns those from outside that reach `target`, with one volley for each signal and time.
-pub fn received(sent: [Volley], target: Size, layers: [Layer]) -> List<Volley> {
-  require target < layers.size
+// Returns those from outside the wrapper at `depth` that reach this worker of it, with one volley
+// for each signal and time.
+pub fn received(sent: [Volley], depth: Size, worker: Size, layers: [Layer]) -> List<Volley> {
+  require worker < layers.size
 
   var merged = Map<(Signal, Duration), Volley>()
   for volley in sent {
     warning = volley.warning
-    if warning.depth >= target or not warning.reaches(target, layers) { continue }
+    if warning.depth >= depth or not warning.reaches(worker, layers) { continue }
 
     edit same = merged.get_or_insert((warning.signal, warning.at), Volley { warning, count: 0 })
     same.count = min(same.count + volley.count, retry_policy.unlimited)
