@@ -2287,3 +2287,87 @@ test "nor does one whose subshell is suspended, or may have set its timer late" 
     expect section(result, "Notes").starts_with("guard (10) is ")
   })
 }
+
+const late_guards = `
+  [{"program": "guard", "operands": ["timeout"]},
+   {"program": "graceful", "operands": ["timeout"], "defaults": {"kill_after": "30"}},
+   {"program": "narrow", "operands": ["timeout"], "reach": "child"},
+   {"program": "gnu", "operands": ["timeout"], "acts_as_gnu_timeout": true},
+   {"program": "retry", "options": {"-n": "attempts", "-d": "delay"}}]
+  `
+
+// Gives `check` the arguments that ask about the last of these processes.
+fn with_late_guards(chain: [FakeProcess], check: fn(Str)) {
+  with_processes(chain, () => {
+    write_file("w.json", late_guards)
+    check("{10 * chain.size} -w w.json")
+  })
+}
+
+test "a watchdog's warning is overdue if its time has gone by and it would end the job"
+    with scenarios {
+  with_late_guards(around_job(["guard 20"], age: 30s), job => {
+    result = deadlines("{job} --need 1s")
+    expect section(result, "Job") == """
+      First to strike:   TERM from guard (10), 10s ago
+      Time really left:  none, since TERM from guard (10) is overdue
+      Need 1s:  no, because of TERM from guard (10)
+      """
+    expect section(result, "Timeline").ends_with("TERM from guard (10)  overdue")
+    expect result.exit_code == 4
+    expect deadlines("{job} --brief")
+      == CommandResult { exit_code: 0, stdout: "0 until TERM from guard (10)\n" }
+  })
+}
+
+test "so is one that a timeout would pass on to the job" with scenarios {
+  chain = around_job(["narrow 20", "timeout 100"], age: 30s)
+  with_late_guards(chain, job => {
+    expect deadlines("{job} --brief").stdout == "0 until TERM passed on by timeout (20)\n"
+
+    // Once the timeout has passed it on, it ignores TERM.
+    FakeProcess { ..chain[1], caught: int_bit, ignored: term_bit }.install()
+    expect deadlines("{job} --brief").stdout == "70 until TERM from timeout (20)\n"
+  })
+}
+
+test "the KILL after an overdue warning makes no retry impossible" with scenarios {
+  (response, verdict) = each((Response.no_handler, "doubtful"), (Response.ignores, "impossible"))
+  chain = around_job(["graceful 20", "retry -n 2 -d 60"], response, age: 30s)
+  with_late_guards(chain, job => { expect verdicts(deadlines(job)) == verdict })
+}
+
+test "nor does one that an exit may call off, in case the warning has been sent after all"
+    with scenarios {
+  wrappers = ["timeout -s KILL 50", "guard 20", "tidy", "retry -n 2 -d 60"]
+  with_late_guards(around_job(wrappers, age: 30s), job => {
+    expect verdicts(deadlines(job)) == "doubtful"
+  })
+}
+
+test "a warning is past if the job would survive it or began after it, or if it's GNU timeout's"
+    with scenarios {
+  var younger = around_job(["guard 20", "sh"], age: 30s)
+  younger[2].age = 5s
+  chain = each(
+    around_job(["guard 20"], :ignores, age: 30s),
+    around_job(["guard 20"], :catches, age: 30s),
+    around_job(["narrow 20", "retry -n 1"], age: 30s),
+    younger,
+    around_job(["timeout 20"], age: 30s),
+    around_job(["gnu 20"], age: 30s),
+  )
+  with_late_guards(chain, job => {
+    expect section(deadlines(job), "Timeline").ends_with(" (10)  past")
+    expect deadlines("{job} --brief").stdout == "inf\n"
+  })
+}
+
+test "a watchdog that made its child after its time had gone by may have set its timer then"
+    with scenarios {
+  var chain = around_job(["guard 20"], age: 30s)
+  chain[1].age = 5s
+  with_late_guards(chain, job => {
+    expect deadlines("{job} --brief").stdout == "0 until TERM from guard (10)\n"
+  })
+}

@@ -23,3 +23,17 @@ sed -i 's/"$@" &/setsid &/; s/kill $!/kill -- -$!/' guard
 describe child_group
 start ./guard 4 sh -c "$plain_job"
 expect_end_as_given_by 'Time really left' -w w.json
+
+echo "a watchdog that only checks now and then leaves no time once it's late"
+cat > guard <<'END'
+#!/usr/bin/env bash
+limit=$1; shift
+"$@" &
+while kill -0 $! 2> /dev/null; do sleep 6; [ $SECONDS -lt "$limit" ] || kill $!; done
+END
+describe descendants
+start ./guard 1 sh -c "$plain_job"
+sleep 2
+inspect -w w.json --brief
+expect '^0 until TERM from guard'
+wait_for "$job"
