@@ -1,11 +1,11 @@
-// These tests compare the report on scripts that have subshells with the reports that there would
-// be if /proc could say which process of each script does its work.
+// These tests draw chains of described scripts, with any reach, handlers and subshells. They go by
+// the chains that there would be if /proc could say which process of each script does its work.
 import ./descriptions { Reach }
 import ./durations { Length }
 import ./report { Report }
 import ./retries { Run }
 import ./retry_policy { Policy }
-import ./signals { Handling }
+import ./signals { Handling, Signal }
 import ./timeline
 import ./timeout_model { Choice, Response, Seconds, Traps }
 import ./wrappers { Layer, Wrapper }
@@ -136,6 +136,75 @@ test "a retry starts as soon as any would start it, and is only impossible if it
     // It stays impossible if it is with each, where one wrapper's KILL settles that.
     if case.guards is [guard] and others.all(other => is_impossible(other)) {
       expect is_impossible(run)
+    }
+  }
+}
+
+// Says whether this signal would end the job if the wrapper at `sender` sent it now.
+fn would_end_job(sender: Size, signal: Signal, chain: [Layer], passes: fn(Layer) -> Bool) -> Bool {
+  for target in sender + 1..chain.size {
+    is_reached = target == sender + 1 or match chain[sender].wrapper.reach {
+      :descendants => true
+      :own_group => chain[target].group == chain[sender].group
+      :child_group => chain[target].group == chain[sender + 1].group
+      :child => false
+    }
+
+    if not is_reached { continue }
+
+    reaction = chain[target].handling.reaction(signal)
+    if target == chain.size - 1 { return reaction == :ends }
+    if chain[target].wrapper.forwards(signal)
+        and reaction != :ignores
+        and passes(chain[target])
+        and would_end_job(target, signal, chain, passes) {
+      return true
+    }
+  }
+
+  false
+}
+
+// Returns the wrappers whose warnings should have come since the job began, and would have ended
+// it.
+fn late_wrappers(chain: [Layer], passes: fn(Layer) -> Bool) -> List<Size> {
+  List.filled_by(chain.size, depth => Size(depth)).filter(depth => {
+    wrapper = chain[depth].wrapper
+    chain[depth].deadline() is some(at)
+      and -chain[chain.size - 1].age <= at < 0s
+      and wrapper.signal != 9
+      and not wrapper.acts_as_gnu_timeout
+      and would_end_job(depth, wrapper.signal, chain, passes)
+  })
+}
+
+test "there's no time left while a warning that would end the job is overdue, and only then" (
+  case: Case,
+  age: Seconds,
+  job_delay: Seconds?,
+) {
+  var layers = case.layers()
+  for edit layer in layers { layer.age = 1s * age + 0.5s }
+  layers[layers.size - 1].age -= 1s * min(job_delay else 0, age)
+
+  // A drawn timeout may not show a signal as ignored that it has already sent to its group.
+  choices = each_choice(layers)
+  surely = choices.flat_map(
+    chain => late_wrappers(chain, layer => not layer.wrapper.ignores_after_sending())
+  )
+  if not surely.is_empty() {
+    expect Report(layers, none).brief().starts_with("0 until ")
+    expect not Report(layers, none).answer(0s).fits()
+  }
+
+  if choices is [_] {
+    events = timeline.build(layers).events
+    if late_wrappers(layers, _ => true).is_empty() {
+      expect events.all(event => event.is_forced() or event.at >= 0s or not event.is_pending())
+    }
+
+    for run in runs_of(layers) {
+      if run.verdict is :impossible(stop) { expect not surely.has(stop.depth) }
     }
   }
 }
