@@ -1,7 +1,11 @@
 # Notes
 
 ## Open questions
-None.
+- **Is a watchdog's warning past, if it made its own child only after its time had gone by?** Take
+  `guard 20 job` at 30s, where the job began at 25s. The ticket asks for `inf`, "as before". That's
+  what it gets if a shell that began with the guard stands between them. If the job is the guard's
+  own child, though, it got 0 before, and it still does. /proc can't tell that from
+  `sleep 25; exec guard 20 job`, whose TERM is still to come, so `inf` would break rule 13.
 
 ## Rules that must always hold
 1. A retry is called impossible only if its earliest start falls after an enclosing forced stop.
@@ -34,6 +38,7 @@ None.
 21. A job that has used processor time, and has a hard processor limit, is never told `inf`.
 22. No retry is called impossible that could start after a coming warning has ended a pause, or in a
     script's subshell.
+23. While a warning that would end the job is overdue, `--brief` says 0.
 
 With `--brief`, the line stands for the summary, so the rules about estimates and the time left hold
 for it too. Rules 6 and 18 are about the report, which it replaces.
@@ -128,6 +133,9 @@ for it too. Rules 6 and 18 are about the report, which it replaces.
 - A process that's already at its processor limit gets an estimate of 0s, even if it's idle. An
   ancestor's processor limit is on the timeline, but doesn't shorten the time left.
 - For rule 21, an estimate of more than about 36,000 years is given as that long.
+- For rule 23, a warning would end the job if it reaches it, or if wrappers that don't now ignore it
+  would pass it on to it. One that would only end a process above the job is past. A KILL that an
+  overdue warning would bring on from an inner wrapper makes no retry impossible either.
 - A signal that the job catches, ignores or blocks at the moment of reading doesn't end the time
   really left, or cut a cleanup period. It's only blocked if every thread blocks it.
 - "Or as little as" follows the time that it shortens, and is given once if it shortens both. It may

@@ -172,6 +172,14 @@ attempt fails at once. Other pauses run in full. With pauses of 26s and a TERM i
 26s, 30s, 56s and so on. The next retry counts as after that warning, so it's doubtful at best. "If
 attempts time out" takes every pause to run in full.
 
+## Warnings that are overdue
+A watchdog that only checks the time now and then sends its warning late. So a described wrapper's
+own warning is *overdue*, and not past, if its time has gone by, the job had begun by then, and it
+would end the job as the handlers are now. The time really left is then none, and `--brief` says 0.
+The KILL that the wrapper's `kill_after` would bring makes no retry impossible.
+
+GNU `timeout`, and a wrapper that's described as acting as it, are trusted to have been on time.
+
 ## Scripts with subshells
 /proc can't say which of a script's processes does its work, as in `main "$@" | tee log`. It may be
 the top process, or any subshell on the way to the job, and its `reach` is measured from there. The
@@ -278,6 +286,11 @@ A time may be written as `90`, `1.5m`, `1h30m` or `inf`.
   one from a config file, an environment variable, a sibling watchdog, systemd or a cgroup.
 - It [can't tell what a handler does](#warnings-that-are-caught), so it can't say which of the times
   in the summary will come true.
+- A late warning is still taken to be past if the job would survive it or began after its time, if
+  it would only end a process above the job, or if it's GNU `timeout`'s. The job may then be told
+  `inf`, and the KILL after it may come too late to stop a retry that was called impossible.
+- A job that has had a described wrapper's warning, and has since removed its handler, is told that
+  the warning is overdue.
 - Anything else that ends a pause can bring on a retry that was called impossible. A person's signal
   may, or an XCPU, or an inner wrapper's signal to its whole group, or a warning that the retry
   wrapper ignores and its `sleep` doesn't, other than QUIT.
@@ -304,8 +317,7 @@ The proofs are about the timeline that the tool builds from what it has read: th
 and the processes' ages, groups, handlers, limits and use. That real wrappers follow the timeline is
 only tested, and they don't always. Besides the cases under [Limits](#limits), a job can end sooner
 than a complete report says if:
-- A wrapper sends its warning late. Once a warning's time has passed, the job is taken to have
-  survived it.
+- A wrapper sends its warning late, and that isn't found to be overdue.
 - A process above the job answers a warning by signaling the job, and isn't described as passing
   that warning on. A shell's trap may do so, and GNU `timeout` does at an outer ALRM.
 - The job goes on to use the processor faster than the rate that it was given.

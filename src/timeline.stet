@@ -20,12 +20,15 @@ pub data Event {
   is_passed_on: Bool = false,  // It's an outer wrapper's warning, which this one forwards.
   cuts_off: Length = 0s,       // How much of its own wrapper's cleanup period this KILL takes away.
   is_unsure: Bool = false,     // It rests on something that may not happen, or not in that order.
+  is_late: Bool = false,       // It rests on a wrapper that's overdue, and may act at any time.
 }
 
 // A job can catch any other signal, so the others are warnings.
 pub fn Event.is_forced(self) -> Bool { @signal == signals.kill }
 
-pub fn Event.latest(self) -> Duration { @at + @leeway }
+pub fn Event.latest(self) -> Duration {
+  if @is_late { durations.forever } else { @at + @leeway }
+}
 
 // Returns the whole seconds until it, or 0 if it's overdue.
 pub fn Event.seconds_left(self) -> Int {
@@ -333,11 +336,12 @@ fn may_any_exit(warnings: [Event], from: Size, to: Size, layers: [Layer]) -> Boo
   false
 }
 
-// A warning that's past has spared `target`, and so may one from before its start.
+// A warning that's past has spared `target`, and so may one that seems late, or is from before its
+// start.
 fn Event.is_yet_to_end(self, target: Size, layers: [Layer]) -> Bool {
   require target < layers.size
 
-  @latest() >= 0s and @at > -layers[target].age and @surely_ends(target, layers)
+  @latest() >= 0s and not @is_late and @at > -layers[target].age and @surely_ends(target, layers)
 }
 
 fn Event.may_prompt_exit(self, depth: Size, layers: [Layer]) -> Bool {
@@ -438,6 +442,7 @@ pub fn build(layers: [Layer]) -> Timeline {
       layer,
       depth,
       leeway(layers, depth),
+      is_late(depth, layers),
       passed_on(received, events, unlisted, depth, layers),
     )
     sent = warnings_sent(shown, received, depth, layers)
@@ -475,6 +480,37 @@ pub fn wait_for_child(layers: [Layer], depth: Size) -> Length {
 fn leeway(layers: [Layer], depth: Size) -> Length {
   if wrappers.is_suspended(depth, layers) { return durations.forever }
   wait_for_child(layers, depth) + proc_files.tick  // Start times are rounded down to a tick.
+}
+
+// A described wrapper may only check the time now and then. If its warning would have ended the
+// job, then it hasn't been sent yet. GNU timeout's timer is trusted.
+fn is_late(depth: Size, layers: [Layer]) -> Bool {
+  require depth < layers.size
+
+  warning = own_deadline(layers[depth], depth, 0s) else return false
+  not layers[depth].wrapper.acts_as_gnu_timeout
+    and not warning.is_forced()
+    and -layers[layers.size - 1].age <= warning.at < 0s
+    and warning.would_end_job(layers)
+}
+
+// It would, as the handlers are now, by itself or when it's passed on.
+fn Event.would_end_job(self, layers: [Layer]) -> Bool {
+  require @depth < layers.size
+
+  job = layers.size - 1
+  if not @is_fatal_to(layers[job]) { return false }
+
+  var sent: List<Event> = [self]
+  for depth in @depth + 1..job {
+    if layers[depth].wrapper.forwards(@signal)
+        and not is_ignored_now(@signal, depth, layers)
+        and sent.any(warning => warning.reaches(depth, layers)) {
+      sent.push(Event { ..self, depth })
+    }
+  }
+
+  sent.any(warning => warning.ends(job, layers))
 }
 
 // Returns the warnings from outside that the wrapper at `depth` forwards, if it does that.
@@ -791,7 +827,14 @@ pub fn shortest_countdown(events: [Event], layers: [Layer]) -> Countdown? {
   shortest
 }
 
-fn deadlines(layer: Layer, depth: Size, leeway: Length, forwarded: Event?) -> List<Event> {
+fn deadlines(
+  layer: Layer,
+  depth: Size,
+  leeway: Length,
+  is_overdue: Bool,
+  forwarded: Event?,
+) -> List<Event> {
+  require not (is_overdue and layer.wrapper.acts_as_gnu_timeout)
   require if forwarded is some(warning) {
     layer.wrapper.passes_on_warnings
       and warning.is_passed_on
@@ -859,7 +902,7 @@ fn deadlines(layer: Layer, depth: Size, leeway: Length, forwarded: Event?) -> Li
   }
 
   wrapper = layer.wrapper
-  own = own_deadline(layer, depth, leeway)
+  own = own_deadline(layer, depth, leeway).map(event => Event { ..event, is_late: is_overdue })
   var events = List<Event>()
   if own is some(event) { events.push(event) }
   if forwarded is some(event) { events.push(event) }
@@ -916,7 +959,7 @@ fn after_passing_on(
   is_unsure = acts_as_gnu_timeout
     and not deadline.is_forced()
     and (warning.is_unsure or deadline.at <= warning.latest())
-  stop = warning.countdown(grace)
+  stop = Event { ..warning.countdown(grace), is_late: warning.is_late or deadline.is_late }
   if stop.at <= deadline.at {
     return [Event { ..stop, is_unsure: is_unsure or stop.is_unsure }]
   }

@@ -100,10 +100,11 @@ test "a wrapper doesn't forward a warning from before its own start" {
 
 test "a deadline has leeway if its wrapper's child started late, or the wrapper is suspended" {
   wrapper = layer(100s, Wrapper { timeout: 60s })
-  expect build([wrapper, layer(100s)]).events[0].latest() == -39.99s
-  expect not build([wrapper, layer(100s)]).events[0].is_pending()
+  job = Layer { ..layer(100s), handling: Handling { ignored: 1 << 14 } }
+  expect build([wrapper, job]).events[0].latest() == -39.99s
+  expect not build([wrapper, job]).events[0].is_pending()
 
   late = build([wrapper, layer(10s)]).events[0]
   expect late.at == -40s and late.latest() == 50.01s and late.is_pending()
-  expect build([Layer { ..wrapper, is_suspended: true }, layer(100s)]).events[0].is_pending()
+  expect build([Layer { ..wrapper, is_suspended: true }, job]).events[0].is_pending()
 }
