@@ -3,9 +3,10 @@
 import ./durations { Length }
 import ./proc_files
 import ./retry_policy { Count, Policy, last_where }
+import ./signals
 import ./starts { Interruption, Starts }
 import ./timeline { Countdown, Event, Volley }
-import ./wrappers { Layer, any_worker, past_workers }
+import ./wrappers { Layer, any_worker, is_worker, past_workers }
 
 // Each case holds what the retry would come after, or may.
 pub type Verdict =
@@ -42,9 +43,18 @@ pub fn forecast(
   // never because of one that a process's exit at a warning may call off.
   claim every run in result { is_justified(run, policy, depth, layers, events, unlisted) }
 
+  // That start is no later than any worker's, of which starts.no_retry_starts_sooner holds.
+  claim every run in result {
+    every worker in depth..past_workers(depth, layers) {
+      run.earliest <= starts_by(worker, policy, depth, layers, volleys).earliest(run.first)
+    }
+  }
+
   // Each retry has a verdict, and none that's sure to be too late is missed.
   claim counts_up_to(result, policy.retries)
-  claim every run in result { misses_no_stop(run, policy, depth, layers, events, unlisted) }
+  claim every run in result {
+    misses_no_stop(run, policy, depth, layers, events, unlisted, volleys)
+  }
 
   // None is called possible inside a timeout that's counting down from an unknown time.
   claim every run in result { heeds_countdowns(run.verdict, depth, layers, events) }
@@ -75,7 +85,7 @@ pub fn forecast(
   runs
 }
 
-// Only the first of a run is named here, since retry_policy.totals_never_fall covers the others.
+// Only the first of a run is named here, since no later retry can start before it has.
 spec fn is_justified(
   run: Run,
   policy: Policy,
@@ -88,8 +98,8 @@ spec fn is_justified(
 
   if run.verdict is :impossible(stop) {
     events.has(stop)
-      and encloses(stop, depth, layers)
-      and timeline.is_inescapable(stop, depth, layers, events, unlisted)
+      and stops_workers(stop, depth, layers.size, layers, events, unlisted)
+      and run.earliest > stop.latest()
       and retry_policy.exact_total(policy, run.first) - served(policy, layers[depth])
         > stop.latest().micros()
   } else {
@@ -97,7 +107,34 @@ spec fn is_justified(
   }
 }
 
-// By the same lemma, only the last of a run is named here. Times stop at the longest Duration.
+// It encloses one of the wrapper's workers above `past`, and each of those is enclosed by a stop
+// that comes no later.
+spec fn stops_workers(
+  last: Event,
+  depth: Size,
+  past: Size,
+  layers: [Layer],
+  events: [Event],
+  unlisted: [Event],
+) -> Bool {
+  require past <= layers.size
+
+  (any worker in depth..past {
+    is_worker(worker, depth, layers) and encloses(last, depth, worker, layers)
+  })
+    and every worker in depth..past {
+      if is_worker(worker, depth, layers) {
+        any stop in events {
+          stop.latest() <= last.latest()
+            and encloses(stop, depth, worker, layers)
+            and timeline.is_inescapable(stop, worker, layers, events, unlisted)
+        }
+      }
+    }
+}
+
+// By retry_policy.totals_never_fall, the last of a run stands for them all if no pause can be ended
+// early. Times stop at the longest Duration.
 spec fn misses_no_stop(
   run: Run,
   policy: Policy,
@@ -105,14 +142,56 @@ spec fn misses_no_stop(
   layers: [Layer],
   events: [Event],
   unlisted: [Event],
+  volleys: [Volley],
 ) -> Bool {
   require depth < layers.size
 
-  earliest =
-    min(retry_policy.exact_total(policy, run.last), 1 << 60) - served(policy, layers[depth])
+  in_full = min(retry_policy.exact_total(policy, run.last), 1 << 60) - served(policy, layers[depth])
   run.verdict is :impossible(_) or every stop in events {
-    if is_unopposed(stop, depth, layers, events, unlisted) { earliest <= stop.latest().micros() }
+    if is_stopped_by(stop.latest(), depth, layers, events, unlisted) {
+      run.earliest <= stop.latest()
+        and if is_undisturbed(depth, layers, volleys) { in_full <= stop.latest().micros() }
+    }
   }
+}
+
+// Each of the wrapper's workers has a stop by this time, which nothing can call off.
+spec fn is_stopped_by(
+  time: Duration,
+  depth: Size,
+  layers: [Layer],
+  events: [Event],
+  unlisted: [Event],
+) -> Bool {
+  every worker in depth..layers.size {
+    if is_worker(worker, depth, layers) {
+      any stop in events {
+        stop.latest() <= time and is_unopposed(stop, depth, worker, layers, events, unlisted)
+      }
+    }
+  }
+}
+
+spec fn is_undisturbed(depth: Size, layers: [Layer], volleys: [Volley]) -> Bool {
+  every worker in depth..layers.size {
+    every volley in volleys {
+      not (is_worker(worker, depth, layers)
+        and may_end_pause(volley.warning, depth, worker, layers))
+    }
+  }
+}
+
+// It's still to come from outside and reaches the worker, which heeds it, or ignores it as bash
+// does QUIT.
+spec fn may_end_pause(warning: Event, depth: Size, worker: Size, layers: [Layer]) -> Bool {
+  require worker < layers.size
+
+  handling = layers[worker].handling
+  warning.depth < depth
+    and warning.latest() >= 0s
+    and timeline.is_in_reach(warning, worker, layers)
+    and (signals.is_heeded(warning.signal, handling)
+      or (warning.signal == 3 and not signals.is_fatal(3, handling)))
 }
 
 spec fn heeds_countdowns(verdict: Verdict, depth: Size, layers: [Layer], events: [Event]) -> Bool {
@@ -129,32 +208,34 @@ spec fn served(policy: Policy, layer: Layer) -> Int {
   if layer.may_be_pausing { retry_policy.exact_total(policy, 1) } else { 0 }
 }
 
-// It's a fixed KILL from an outer wrapper, which reaches this one and isn't unsure or overdue.
-spec fn encloses(stop: Event, depth: Size, layers: [Layer]) -> Bool {
-  require depth < layers.size
+// It's a fixed KILL from outside the wrapper at `depth`, which is sure to reach this worker of it,
+// and isn't unsure or overdue.
+spec fn encloses(stop: Event, depth: Size, worker: Size, layers: [Layer]) -> Bool {
+  require worker < layers.size
 
   stop.signal == 9
     and stop.basis == :fixed
     and not stop.is_unsure
     and stop.depth < depth
     and stop.latest() >= 0s
-    and timeline.is_in_reach(stop, depth, layers)
+    and timeline.is_in_sure_reach(stop, worker, layers)
 }
 
 spec fn is_unopposed(
   stop: Event,
   depth: Size,
+  worker: Size,
   layers: [Layer],
   events: [Event],
   unlisted: [Event],
 ) -> Bool {
-  require depth < layers.size
+  require worker < layers.size
 
-  encloses(stop, depth, layers)
-    and not timeline.may_be_escaped(stop, stop.latest(), depth, layers, events + unlisted)
-    and (every event in events { not timeline.is_threat(event, stop, depth, layers) })
+  encloses(stop, depth, worker, layers)
+    and not timeline.may_be_escaped(stop, stop.latest(), worker, layers, events + unlisted)
+    and (every event in events { not timeline.is_threat(event, stop, worker, layers) })
     and every event in unlisted {
-      if event.signal == 9 { not timeline.is_threat(event, stop, depth, layers) }
+      if event.signal == 9 { not timeline.is_threat(event, stop, worker, layers) }
     }
 }
 
@@ -204,6 +285,10 @@ fn interruptions(
 ) -> List<Interruption> {
   require worker < layers.size
 
+  claim if not result.is_empty() {
+    any volley in volleys { may_end_pause(volley.warning, depth, worker, layers) }
+  }
+
   timeline.received(volleys, depth, worker, layers).filter_map(volley => {
     warning = volley.warning
     if not layers[worker].handling.may_wake_at(warning.signal) { return none }
@@ -211,6 +296,18 @@ fn interruptions(
     latest = try Length.of(warning.latest())
     Interruption { at: max(warning.at, 0s), latest, count: volley.count }
   })
+}
+
+fn starts_by(
+  worker: Size,
+  policy: Policy,
+  depth: Size,
+  layers: [Layer],
+  volleys: [Volley],
+) -> Starts {
+  require depth <= worker < layers.size
+
+  Starts(policy, layers[depth].may_be_pausing, interruptions(volleys, depth, worker, layers))
 }
 
 data Schedule {
@@ -222,20 +319,36 @@ data Schedule {
 fn Schedule.find(policy: Policy, depth: Size, layers: [Layer], volleys: [Volley]) -> Schedule {
   require depth < layers.size
 
-  may_be_pausing = layers[depth].may_be_pausing
+  claim result.unhurried.policy == policy and result.unhurried.shortcuts.is_empty()
+  claim result.unhurried.served.micros() == served(policy, layers[depth])
+  claim every starts in result.by_worker {
+    starts.policy == policy
+      and starts.served == result.unhurried.served
+      and if is_undisturbed(depth, layers, volleys) { starts.shortcuts.is_empty() }
+  }
+
+  claim every worker in depth..past_workers(depth, layers) {
+    result.by_worker.has(starts_by(worker, policy, depth, layers, volleys))
+  }
+
   var by_worker = List<Starts>()
   for worker in depth..past_workers(depth, layers) {
-    by_worker.push(Starts(policy, may_be_pausing, interruptions(volleys, depth, worker, layers)))
+    by_worker.push(starts_by(worker, policy, depth, layers, volleys))
   }
 
   Schedule {
-    unhurried: Starts(policy, may_be_pausing, []),
+    unhurried: Starts(policy, layers[depth].may_be_pausing, []),
     by_worker,
     attempt: attempt(depth, layers),
   }
 }
 
 fn Schedule.earliest(self, number: Count) -> Length {
+  claim result <= @unhurried.earliest(number)
+  claim every starts in @by_worker { result <= starts.earliest(number) }
+  claim result == @unhurried.earliest(number)
+    or any starts in @by_worker { result == starts.earliest(number) }
+
   var earliest = @unhurried.earliest(number)
   for starts in @by_worker { earliest = min(earliest, starts.earliest(number)) }
   earliest
@@ -255,20 +368,6 @@ data Obstacles {
 
 fn Obstacles.find(depth: Size, layers: [Layer], events: [Event], unlisted: [Event]) -> Obstacles {
   require depth < layers.size
-
-  claim if result.certain is some(stop) {
-    events.has(stop)
-      and is_certain_stop(stop, depth, depth, layers, events, unlisted)
-      and encloses(stop, depth, layers)
-      and timeline.is_inescapable(stop, depth, layers, events, unlisted)
-  }
-
-  claim every stop in events {
-    if is_certain_stop(stop, depth, depth, layers, events, unlisted)
-        or is_unopposed(stop, depth, layers, events, unlisted) {
-      result.certain is some(found) and found.latest() <= stop.latest()
-    }
-  }
 
   claim if result.countdown is none { heeds_countdowns(:possible, depth, layers, events) }
 
@@ -290,8 +389,29 @@ fn Obstacles.find(depth: Size, layers: [Layer], events: [Event], unlisted: [Even
 fn certain_stop(depth: Size, layers: [Layer], events: [Event], unlisted: [Event]) -> Event? {
   require depth < layers.size
 
+  claim if result is some(stop) {
+    events.has(stop) and stops_workers(stop, depth, layers.size, layers, events, unlisted)
+  }
+
+  claim every stop in events {
+    if is_stopped_by(stop.latest(), depth, layers, events, unlisted) {
+      result is some(found) and found.latest() <= stop.latest()
+    }
+  }
+
   var last: Event? = none
   for worker in depth..past_workers(depth, layers) {
+    invariant (last is none) == (worker == depth)
+    invariant if last is some(found) {
+      events.has(found) and stops_workers(found, depth, worker, layers, events, unlisted)
+    }
+
+    invariant every bound in events {
+      if is_stopped_by(bound.latest(), depth, layers, events, unlisted) and last is some(found) {
+        found.latest() <= bound.latest()
+      }
+    }
+
     stop = try events
       .filter(event => is_certain_stop(event, depth, worker, layers, events, unlisted))
       .min_by(event => event.latest())
@@ -312,6 +432,13 @@ fn is_certain_stop(
   unlisted: [Event],
 ) -> Bool {
   require worker < layers.size
+
+  claim if result {
+    encloses(event, depth, worker, layers)
+      and timeline.is_inescapable(event, worker, layers, events, unlisted)
+  }
+
+  claim if is_unopposed(event, depth, worker, layers, events, unlisted) { result }
 
   event.is_forced()
     and event.basis == :fixed

@@ -70,6 +70,13 @@ pub fn Policy.total_pause(self, count: Count) -> Length {
 
 // Returns how many of the pauses fit in this time.
 pub fn Policy.pauses_within(self, time: Duration) -> Count {
+  claim result <= @retries
+  claim every count in result + 1..@retries + 1 {
+    min(exact_total(self, count), 1 << 60) > time.micros()
+  } by {
+    totals_never_fall(self, result + 1, count)
+  }
+
   last_where(0, @retries, count => @total_pause(count) <= time)
 }
 
@@ -77,6 +84,7 @@ pub fn Policy.pauses_within(self, time: Duration) -> Count {
 pub fn last_where(from: Count, to: Count, passes: fn(Count) -> Bool) -> Count {
   claim from <= result <= max(from, to)
   claim result == from or passes(result)
+  claim result >= to or not passes(result + 1)
 
   var low = from, high = to
   while low < high {
@@ -88,7 +96,7 @@ pub fn last_where(from: Count, to: Count, passes: fn(Count) -> Bool) -> Count {
 }
 
 // The pause after `earlier` other pauses, in microseconds.
-spec fn exact_pause(policy: Policy, earlier: Int) -> Int {
+pub spec fn exact_pause(policy: Policy, earlier: Int) -> Int {
   claim result >= 0
 
   uncapped = if earlier <= 0 {
@@ -115,6 +123,13 @@ pub proof fn totals_never_fall(policy: Policy, fewer: Int, more: Int) {
   claim exact_total(policy, fewer) <= exact_total(policy, more)
 
   if more > fewer { totals_never_fall(policy, fewer, more - 1) }
+}
+
+pub proof fn pauses_never_shrink(policy: Policy, earlier: Int, later: Int) {
+  require 0 <= earlier <= later
+  claim exact_pause(policy, earlier) <= exact_pause(policy, later)
+
+  if later > earlier { pauses_never_shrink(policy, earlier, later - 1) }
 }
 
 proof fn steady_pauses(policy: Policy, from: Int, to: Int) {

@@ -6,7 +6,7 @@ import ./proc_files
 import ./processor { Usage }
 import ./retry_policy { Count }
 import ./signals { Signal }
-import ./wrappers { Layer, Wrapper, any_worker, past_workers }
+import ./wrappers { Layer, Wrapper, any_worker, is_worker, past_workers }
 
 // A wrapper's deadline is fixed. The time at which a processor limit strikes is an estimate.
 pub type Basis = fixed | estimate
@@ -66,6 +66,8 @@ pub fn Event.reaches(self, target: Size, layers: [Layer]) -> Bool {
 pub fn Event.surely_reaches(self, target: Size, layers: [Layer]) -> Bool {
   require target < layers.size
 
+  claim result == is_in_sure_reach(self, target, layers)
+
   if not @is_aimed_at(target) { return false }
   if target <= @depth + 1 { return true }
 
@@ -97,18 +99,43 @@ pub spec fn is_in_reach(event: Event, target: Size, layers: [Layer]) -> Bool {
 
   if event.basis == :estimate or target <= event.depth { return target == event.depth }
 
-  reach = layers[event.depth].wrapper.reach
+  any sender in event.depth..target {
+    is_worker(sender, event.depth, layers) and is_signaled(target, sender, event.depth, layers)
+  }
+}
+
+pub spec fn is_in_sure_reach(event: Event, target: Size, layers: [Layer]) -> Bool {
+  require target < layers.size
+
+  if event.basis == :estimate or target <= event.depth { return target == event.depth }
+
+  every sender in event.depth..target {
+    if is_worker(sender, event.depth, layers) { is_signaled(target, sender, event.depth, layers) }
+  }
+}
+
+// The wrapper at `depth` signals `target`, if `sender` is the process that does its work.
+spec fn is_signaled(target: Size, sender: Size, depth: Size, layers: [Layer]) -> Bool {
+  require depth <= sender < target < layers.size
+
+  reach = layers[depth].wrapper.reach
   group = layers[target].group
-  target == event.depth + 1
+  target == sender + 1
     or reach == :descendants
-    or (reach == :own_group and group == layers[event.depth].group)
-    or (reach == :child_group and group == layers[event.depth + 1].group)
+    or (reach == :own_group and group == layers[sender].group)
+    or (reach == :child_group and group == layers[sender + 1].group)
 }
 
 pub spec fn is_lethal(event: Event, target: Size, layers: [Layer]) -> Bool {
   require target < layers.size
 
   is_in_reach(event, target, layers) and signals.is_fatal(event.signal, layers[target].handling)
+}
+
+spec fn is_surely_lethal(event: Event, target: Size, layers: [Layer]) -> Bool {
+  require target < layers.size
+
+  is_in_sure_reach(event, target, layers) and is_lethal(event, target, layers)
 }
 
 // Returns the process whose end at this event would end the job's run. That's the job itself if the
@@ -185,7 +212,8 @@ pub spec fn is_inescapable(
       and not other.is_unsure
       and other.at >= 0s
       and other.latest() <= stop.latest()
-      and is_lethal(other, target, layers)
+      and is_surely_lethal(other, target, layers)
+      and not is_worker(target, other.depth, layers)
       and not may_be_escaped(other, other.at, target, layers, events + unlisted)
   }
 }
@@ -205,8 +233,9 @@ pub spec fn may_be_escaped(
     warning.at < time
       and warning.depth < target
       and (warning.latest() < 0s
+        or warning.is_late
         or warning.at <= -layers[target].age
-        or not is_lethal(warning, target, layers))
+        or not is_surely_lethal(warning, target, layers))
       and any depth in stop.depth..target { is_heeded_by(warning, depth, layers) }
   }
 }
@@ -218,7 +247,7 @@ spec fn is_heeded_by(warning: Event, depth: Size, layers: [Layer]) -> Bool {
     and is_in_reach(warning, depth, layers)
     and warning.latest() >= -layers[depth].age
     and signals.is_heeded(warning.signal, layers[depth].handling)
-    and not layers[depth].wrapper.passes_on_warnings
+    and (not layers[depth].wrapper.passes_on_warnings or is_worker(depth + 1, depth, layers))
 }
 
 // Only an event that may come before `stop` can call it off. It has to be unsure, or to spare
@@ -229,7 +258,7 @@ pub spec fn is_threat(event: Event, stop: Event, target: Size, layers: [Layer]) 
   event.at < stop.latest()
     and event.depth < target
     and (event.is_unsure
-      or (not is_lethal(event, target, layers) and any depth in stop.depth..target {
+      or (not is_surely_lethal(event, target, layers) and any depth in stop.depth..target {
         (event.depth < depth or event.basis == :estimate) and is_lethal(event, depth, layers)
       }))
 }
@@ -261,7 +290,7 @@ fn Event.may_lose_wrapper(self, target: Size, layers: [Layer], events: [Event]) 
 
   earlier.retain(event => event.depth < target and not event.surely_ends(target, layers))
   prove every event in earlier {
-    event.depth < target and not is_lethal(event, target, layers)
+    event.depth < target and not is_surely_lethal(event, target, layers)
   }
 
   // There are few signals among many events, so a process that survives them all is soon passed.
@@ -1033,7 +1062,7 @@ pub fn end_of_job(events: [Event], layers: [Layer]) -> Event? {
   claim if result is some(end) {
     (end.signal == 9 or end.latest() >= 0s)
       and (is_lethal(end, job_depth, layers)
-        or (not is_in_reach(end, job_depth, layers)
+        or (not is_in_sure_reach(end, job_depth, layers)
           and any depth in end.depth + 1..job_depth { is_lethal(end, depth, layers) }))
   }
 

@@ -30,6 +30,12 @@ pub fn volleys(events: [Event], layers: [Layer]) -> List<Volley> {
 pub fn received(sent: [Volley], depth: Size, worker: Size, layers: [Layer]) -> List<Volley> {
   require worker < layers.size
 
+  claim every volley in result {
+    volley.warning.depth < depth
+      and is_in_reach(volley.warning, worker, layers)
+      and any other in sent { other.warning == volley.warning }
+  }
+
   var merged = Map<(Signal, Duration), Volley>()
   for volley in sent {
     warning = volley.warning

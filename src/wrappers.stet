@@ -65,13 +65,18 @@ pub fn Layer.is_wrapper(self) -> Bool {
 }
 
 // /proc can't say which of a script's processes does its work. Its workers are its top process, at
-// `depth`, and the subshells under that. Returns the depth that's just past them.
+// `depth`, and the subshells under that.
+pub spec fn is_worker(worker: Int, depth: Size, layers: [Layer]) -> Bool {
+  depth <= worker < layers.size
+    and every inner in depth + 1..worker + 1 { layers[inner].is_subshell }
+}
+
+// Returns the depth that's just past the workers.
 pub fn past_workers(depth: Size, layers: [Layer]) -> Size {
   require depth < layers.size
 
   claim depth < result <= layers.size
-  claim every inner in depth + 1..result { layers[inner].is_subshell }
-  claim result == layers.size or not layers[result].is_subshell
+  claim every worker in depth..layers.size { is_worker(worker, depth, layers) == (worker < result) }
 
   var past = depth + 1
   while past < layers.size and layers[past].is_subshell { past += 1 }
@@ -81,6 +86,9 @@ pub fn past_workers(depth: Size, layers: [Layer]) -> Size {
 // Says whether this is true of any of the wrapper's workers, by their depths.
 pub fn any_worker(depth: Size, layers: [Layer], is_true_of: fn(Size) -> Bool) -> Bool {
   require depth < layers.size
+
+  claim result
+    == any worker in depth..layers.size { is_worker(worker, depth, layers) and is_true_of(worker) }
 
   for worker in depth..past_workers(depth, layers) {
     if is_true_of(worker) { return true }
