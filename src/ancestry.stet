@@ -40,6 +40,13 @@ ReadError is Shown {
 
 // If any process has a processor limit, this reads the chain twice, `sample` apart, for the rates.
 pub fn read(given: Pid, sample: Duration) -> Ancestry {
+  // A job that has used any time and has a hard limit gets a rate, however idle it is now.
+  claim if succeeds
+      and result.job().usage.limits.hard is not none
+      and result.job().usage.used > 0s {
+    result.job().usage.is_running_out()
+  }
+
   // /proc also answers for a thread's ID, with that thread's own start.
   status = read_file(given, "status") else []
   job = proc_files.parse_process_id(status) else given

@@ -16,6 +16,10 @@ pub data Rate {
 
 pub data Usage { limits: Limits = Limits {}, used: Length = 0s, rate: Rate? = none }
 
+pub spec fn Usage.is_running_out(self) -> Bool {
+  @limits.hard is not none and @rate is some(rate) and rate.used > 0s
+}
+
 // Returns none if the limit would never be reached, as by an idle process. Times stop at the
 // longest Duration.
 pub fn Usage.time_until(self, limit: Length) -> Length? {

@@ -452,12 +452,21 @@ pub fn build(layers: [Layer]) -> Timeline {
 
   claim every depth in 0..layers.size { keeps_period(listed, depth, layers[depth].wrapper) }
 
+  // A warning that's overdue isn't taken to be past.
+  claim every depth in 0..layers.size {
+    if is_overdue(depth, layers) { awaits_deadline(listed, depth, layers[depth]) }
+  }
+
   var events = List<Event>(), warnings = List<Event>(), unlisted = List<Event>()
   var strays = List<Event>()
   for depth, layer in layers {
     invariant every done in 0..depth { has_deadlines(events, done, layers[done]) }
     invariant every done in 0..depth { has_estimates(events, done, layers[done].usage) }
     invariant every done in 0..depth { keeps_period(events, done, layers[done].wrapper) }
+    invariant every done in 0..depth {
+      if is_overdue(done, layers) { awaits_deadline(events, done, layers[done]) }
+    }
+
     invariant every event in events { event.depth < depth }
     invariant every done in 0..depth { answers_warnings(events, done, layers) }
     invariant every event in events {
@@ -471,7 +480,7 @@ pub fn build(layers: [Layer]) -> Timeline {
       layer,
       depth,
       leeway(layers, depth),
-      is_late(depth, layers),
+      is_running_late(depth, layers),
       passed_on(received, events, unlisted, depth, layers),
     )
     sent = warnings_sent(shown, received, depth, layers)
@@ -513,8 +522,11 @@ fn leeway(layers: [Layer], depth: Size) -> Length {
 
 // A described wrapper may only check the time now and then. If its warning would have ended the
 // job, then it hasn't been sent yet. GNU timeout's timer is trusted.
-fn is_late(depth: Size, layers: [Layer]) -> Bool {
+fn is_running_late(depth: Size, layers: [Layer]) -> Bool {
   require depth < layers.size
+
+  claim if is_overdue(depth, layers) { result }
+  claim if result { not layers[depth].wrapper.acts_as_gnu_timeout }
 
   warning = own_deadline(layers[depth], depth, 0s) else return false
   not layers[depth].wrapper.acts_as_gnu_timeout
@@ -527,11 +539,15 @@ fn is_late(depth: Size, layers: [Layer]) -> Bool {
 fn Event.would_end_job(self, layers: [Layer]) -> Bool {
   require @depth < layers.size
 
+  claim if @depth < layers.size - 1 and is_lethal(self, layers.size - 1, layers) { result }
+
   job = layers.size - 1
   if not @is_fatal_to(layers[job]) { return false }
 
   var sent: List<Event> = [self]
   for depth in @depth + 1..job {
+    invariant sent.has(self)
+
     if layers[depth].wrapper.forwards(@signal)
         and not is_ignored_now(@signal, depth, layers)
         and sent.any(warning => warning.reaches(depth, layers)) {
@@ -860,10 +876,10 @@ fn deadlines(
   layer: Layer,
   depth: Size,
   leeway: Length,
-  is_overdue: Bool,
+  is_late: Bool,
   forwarded: Event?,
 ) -> List<Event> {
-  require not (is_overdue and layer.wrapper.acts_as_gnu_timeout)
+  require not (is_late and layer.wrapper.acts_as_gnu_timeout)
   require if forwarded is some(warning) {
     layer.wrapper.passes_on_warnings
       and warning.is_passed_on
@@ -887,6 +903,18 @@ fn deadlines(
 
   claim has_deadlines(result, depth, layer)
   claim keeps_period(result, depth, layer.wrapper)
+  claim if is_late and layer.wrapper.timeout is not none { awaits_deadline(result, depth, layer) }
+
+  // No KILL that a late wrapper counts down to is sure to come by any time.
+  claim every stop in result {
+    if is_late
+        and stop.signal == 9
+        and layer.wrapper.timeout is not none
+        and layer.wrapper.kill_at is none {
+      stop.latest() == durations.forever
+    }
+  }
+
   claim if forwarded is some(warning) { is_answered(warning.at, result, depth, layer) }
 
   // Each deadline is counted from the wrapper's own start, unless an outer warning may come first.
@@ -931,7 +959,7 @@ fn deadlines(
   }
 
   wrapper = layer.wrapper
-  own = own_deadline(layer, depth, leeway).map(event => Event { ..event, is_late: is_overdue })
+  own = own_deadline(layer, depth, leeway).map(event => Event { ..event, is_late })
   var events = List<Event>()
   if own is some(event) { events.push(event) }
   if forwarded is some(event) { events.push(event) }
@@ -1051,9 +1079,9 @@ pub fn end_of_job(events: [Event], layers: [Layer]) -> Event? {
     }
   }
 
-  // Nor does it run past a warning to come that the job doesn't handle.
+  // Nor does it run past a warning that the job doesn't handle, and that's to come or overdue.
   claim every warning in events {
-    if warning.at >= 0s and is_lethal(warning, job_depth, layers) {
+    if warning.latest() >= 0s and is_lethal(warning, job_depth, layers) {
       result is some(end) and end.at <= warning.at
     }
   }
@@ -1142,6 +1170,13 @@ pub fn soonest_end(events: [Event], unlisted: [Event], layers: [Layer]) -> Event
     }
   }
 
+  // A warning that would end the job counts even if it's overdue.
+  claim every warning in events {
+    if warning.latest() >= 0s and is_lethal(warning, job_depth, layers) {
+      is_by(result, max(warning.at, 0s))
+    }
+  }
+
   // A countdown from an unknown time leaves no time. Otherwise the end is one that may still come.
   spec is_counting = any depth in 0..layers.size {
     stray_countdown(events, depth, layers[depth]) is not none
@@ -1172,6 +1207,26 @@ pub proof fn no_wrapper_is_overlooked(layers: [Layer], depth: Size) {
             and if wrapper.kill_after is some(grace) { is_by(end, deadline + grace) }
         }
     }
+  }
+}
+
+// While a described wrapper's warning would end the job and is overdue, no time is left.
+pub proof fn no_time_while_overdue(layers: [Layer], depth: Size) {
+  require depth < layers.size, is_overdue(depth, layers)
+
+  claim if build(layers) returns built {
+    if soonest_end(built.events, built.unlisted, layers) returns soonest {
+      soonest is some(end) and end.seconds_left() == 0
+    }
+  }
+}
+
+// A job that has a hard limit is always given a time, if it has a rate that isn't zero.
+pub proof fn no_hard_limit_is_overlooked(layers: [Layer]) {
+  require layers.last() is some(job) and job.usage.is_running_out()
+
+  claim if build(layers) returns built {
+    if soonest_end(built.events, built.unlisted, layers) returns soonest { soonest is not none }
   }
 }
 

@@ -22,6 +22,30 @@ spec fn has_deadlines(events: [Event], depth: Int, layer: Layer) -> Bool {
     }
 }
 
+// A described wrapper's warning should have come since the job began, and would have ended it.
+spec fn is_overdue(depth: Size, layers: [Layer]) -> Bool {
+  require depth < layers.size
+
+  job = layers.size - 1
+  wrapper = layers[depth].wrapper
+  depth < job
+    and not wrapper.acts_as_gnu_timeout
+    and wrapper.signal != 9
+    and layers[depth].deadline() is some(at)
+    and -layers[job].age <= at < 0s
+    and is_lethal(Event { at, depth, signal: wrapper.signal, basis: :fixed }, job, layers)
+}
+
+// The wrapper's warning is still to come, unless it should have sent KILL by then.
+spec fn awaits_deadline(events: [Event], depth: Int, layer: Layer) -> Bool {
+  any event in events {
+    event.depth == depth
+      and event.basis == :fixed
+      and ((event.is_late and is_deadline(event, layer))
+        or (event.signal == 9 and layer.deadline() is some(at) and event.at <= at))
+  }
+}
+
 // A wrapper's KILL, with what it cuts off, is its whole cleanup period after its first warning.
 pub spec fn keeps_period(events: [Event], depth: Int, wrapper: Wrapper) -> Bool {
   if wrapper.timeout is not none

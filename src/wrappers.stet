@@ -113,6 +113,7 @@ pub fn is_trusted(depth: Size, layers: [Layer]) -> Bool {
 // If two descriptions name the same program, the later one is used.
 pub fn identify(chain: [Reading], now: Duration, described: [Description]) -> List<Layer> {
   claim result.size == chain.size
+  claim every depth in 0..chain.size { result[depth].usage == chain[depth].usage }
   claim every depth in 0..chain.size { is_timed_by(result[depth], depth, chain, now, described) }
 
   var layers = List<Layer>()
