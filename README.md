@@ -291,6 +291,10 @@ A time may be written as `90`, `1.5m`, `1h30m` or `inf`.
   `inf`, and the KILL after it may come too late to stop a retry that was called impossible.
 - A job that has had a described wrapper's warning, and has since removed its handler, is told that
   the warning is overdue.
+- Where a script has subshells, the report may mix what different ones would do, as when it passes on
+  a warning. It may then give less time, an earlier start or more doubt than any one of them would.
+- A subshell's signal to its own group isn't seen to hit the processes above it, such as its script's
+  top process.
 - Anything else that ends a pause can bring on a retry that was called impossible. A person's signal
   may, or an XCPU, or an inner wrapper's signal to its whole group, or a warning that the retry
   wrapper ignores and its `sleep` doesn't, other than QUIT.
@@ -342,13 +346,16 @@ Each rule below is proved, except where it says "only tested".
   [When a wrapper's clock starts](#when-a-wrappers-clock-starts), and otherwise its fork. Telling
   which process is process 1 of a namespace is only tested, on a made-up /proc.
 - Each estimate comes from one process's own limit, use and rate.
+- Here and below, a signal *reaches* a process if it would from a script's top process or from any of
+  its subshells. It's *sure to* if it would from each. Telling which processes are subshells is only
+  tested.
 
 **The time left**
 - It never runs past a wrapper's KILL, whether by the timeline or by that wrapper's own settings. Nor
   does it run past the job's own hard limit, if that's on the timeline.
-- It doesn't run past a coming warning on the timeline that reaches the job, unless the job handles
-  that signal or survives it by default.
-- It only ends at a signal that ends the job, or that misses the job and ends a process above it,
+- It doesn't run past a coming or overdue warning on the timeline that reaches the job, unless the
+  job handles that signal or survives it by default.
+- It only ends at a signal that ends the job, or that may miss the job and end a process above it,
   and never at another process's limit. That it ends at every such warning that misses the job is
   only tested.
 - If a coming warning on the timeline reaches the job, and the job catches or blocks it, the time
@@ -368,24 +375,29 @@ Each rule below is proved, except where it says "only tested".
 
 **Retries**
 - Every retry that may be left gets one verdict.
-- A retry is called impossible only if the pauses before it end after a fixed forced stop from an
-  outer wrapper, which reaches the retry wrapper. So it's never because of an estimate, or of a KILL
-  that's marked unsure. **Each pause is taken to run in full.** If a warning ends the wrapper's
-  `sleep` but not the wrapper, a retry that was called impossible can still happen.
-- A retry isn't called impossible if an exit at an earlier warning could call off that stop and
-  leave the retry wrapper running. That means an exit by the stop's wrapper, or by a process between
-  the two. It can still be impossible if another signal is sure to end the retry wrapper by then.
-- A retry whose pauses surely end after such a stop is always called impossible, unless the stop is
-  overdue or may be called off. Only these can call it off, and only if they may come first and are
-  from outside the retry wrapper:
+- No retry starts before its earliest start, if each of the warnings that were found ends at most one
+  pause, and other pauses run in full. That holds however long the attempts take, and whenever those
+  warnings may come. Finding and counting them is only tested. So are that the start is no sooner
+  than they allow, and that the retry after one is doubtful.
+- A retry is called impossible only if its earliest start is after a fixed forced stop from an outer
+  wrapper, which is sure to reach the retry wrapper. Each of a script's subshells needs such a stop
+  too. So it's never because of an estimate, or of a KILL that's marked unsure.
+- A retry isn't called impossible if an exit at an earlier warning could call off one of those stops
+  and leave its process running. That means an exit by the stop's wrapper, or by a process between
+  the two. It can still be impossible if another signal is sure to end that process by then.
+- If no warning can end a pause, a retry whose pauses surely end after such stops is always called
+  impossible, unless one of them is overdue, rests on an overdue warning, or may be called off. If a
+  warning can, the same goes for the earliest start on each row. Only these can call a stop off, and
+  only if they may come first and are from above the process that it's to end:
   - A signal that's marked unsure.
-  - A signal that spares the retry wrapper, and may end the stop's wrapper or a process between the
+  - A signal that may spare that process, and may end the stop's wrapper or a process between the
     two. That includes a warning that one of those may exit at, and the KILL of a countdown from an
     unknown time.
 - No retry is called possible inside a timeout that's found to be counting down from an unknown time.
   Finding that, and what the summary then says, are only tested.
 - Marking an event as unsure, working out how late it could be, and noticing every way that a stop
-  may be called off are only tested.
+  may be called off are only tested. So is that the KILL after an overdue warning makes no retry
+  impossible.
 
 **The need**
 - The answer is "yes" or "probably" just when the report is complete and nothing on the timeline is
@@ -407,6 +419,10 @@ Each rule below is proved, except where it says "only tested".
   0 if one of those is overdue, or if a timeout is found to be counting down from an unknown time.
 - Nor does it run past a coming warning on the timeline that reaches the job, if that would end the
   job, or if the job catches or blocks it.
+- It's 0 while a described wrapper's warning is overdue, if that reaches the job itself. That it's
+  also 0 for one that would be passed on to the job is only tested.
+- There's always a time, and not `inf`, for a job that has used processor time and has a hard limit.
+  That an idle job's rate is its average is only tested.
 - It's rounded down to whole seconds.
 - That this time is printed as the first word, and that it's no shorter than the summary's least,
   are only tested.
@@ -423,6 +439,8 @@ and late timers, shells between them, processes that a warning ends or that exit
 limits, and a TERM from outside. It has no other kind of wrapper, no timeout inside the retry
 wrapper, and no ALRM that reaches a timeout, which have only examples. It's also played again with
 the new values that the report prints, and a third model finds wrappers' new values by counting up.
+Both of the first two let warnings end pauses. Drawn chains of scripts are compared with the report
+that each choice of their processes would get, and their overdue warnings are followed to the job.
 
 The limits in package.stet keep the tool to reading, and are checked at build time and at run time.
 Code that could signal a process doesn't build.

@@ -300,3 +300,16 @@ test "no retry starts before its earliest start, whichever pauses the warnings e
     }
   }
 }
+
+test "warnings that double at each of many wrappers may end every pause" {
+  outer = layer(Wrapper { timeout: 15s, kill_after: 20s })
+  forwarders = List.filled(70, layer(Wrapper { passes_on_warnings: true }))
+  stubborn = Layer {
+    ..retrying(Policy { delay: 10s }),
+    handling: signals.Handling { caught: 1 << 14 },
+  }
+
+  runs = runs_of([outer] + forwarders + [stubborn])
+  expect runs.map(run => letter(run.verdict)).join("") == "pddddd"
+  expect runs[1..].all(run => run.earliest == 15s)
+}

@@ -41,3 +41,20 @@ for reader in 1 2 3; do
 done
 for reader in $readers; do wait "$reader"; done
 stop
+
+echo "300 timeouts each warn a retry script that's 300 subshells deep"
+cat > retry <<'END'
+#!/bin/sh
+nest() { trap : TERM; depth=$((depth + 1)); if [ $depth -gt 300 ]; then ./job; else (nest; :); fi; }
+depth=0
+nest
+END
+chmod +x retry
+set -- ./retry -n 1000 -d 20
+for level in $(seq 300); do set -- timeout --foreground "$((100 + level))" "$@"; done
+start timeout -s KILL 500 "$@"
+inspect
+stop
+[ "$(grep -c '^Retries by' out)" = 1 ] || fail "expected one retry wrapper"
+expect '^  [0-9]+ to 999 .* doubtful: after TERM'
+expect 'may never send its KILL'
