@@ -121,7 +121,7 @@ for it too. Rules 6 and 18 are about the report, which it replaces.
 - A script counts as suspended if any of its subshells on the way to the job is. Where its timer may
   have been set as late as its child's start, that child is the first process under those subshells.
 - A script that passes on warnings is taken to pass each on from any of its processes, even one that
-  the warning misses. If it has a subshell, none of them is trusted to stay.
+  the warning misses.
 - A script is matched by its own name under a shell, Python, Perl, Ruby, Node or PHP, or under any
   program that its `#!` line names without `env`. Its subshells aren't counted as more wrappers. An
   interpreter's long option is taken to have no value in the next word, unless it's one of the usual

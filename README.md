@@ -155,9 +155,10 @@ a second such line.
 
 A process above the job may also exit at a warning that it catches or blocks, at once or later, even
 one that it has already had. Only GNU `timeout`, and a wrapper that's described as passing on
-warnings, are trusted to stay. A wrapper may exit with its child, and then never sends its KILL. So
-the retries after that KILL are only doubtful, and a note says that it may never be sent. They're
-still impossible if the retry wrapper is sure to be ended anyway.
+warnings and has no subshell on the way to the job, are trusted to stay. A wrapper may exit with its
+child, and then never sends its KILL. So the retries after that KILL are only doubtful, and a note
+says that it may never be sent. They're still impossible if the retry wrapper is sure to be ended
+anyway.
 
 The tool goes by the handlers that are set when it looks. It can't tell that a process is on its way
 out if that has since removed its handler, or begun to ignore the signal.
@@ -380,8 +381,8 @@ Each rule below is proved, except where it says "only tested".
   warnings may come. Finding and counting them is only tested. So are that the start is no sooner
   than they allow, and that the retry after one is doubtful.
 - A retry is called impossible only if its earliest start is after a fixed forced stop from an outer
-  wrapper, which is sure to reach the retry wrapper. Each of a script's subshells needs such a stop
-  too. So it's never because of an estimate, or of a KILL that's marked unsure.
+  wrapper, which is sure to reach the retry wrapper. Each of its subshells on the way to the job
+  needs such a stop too. So it's never because of an estimate, or of a KILL that's marked unsure.
 - A retry isn't called impossible if an exit at an earlier warning could call off one of those stops
   and leave its process running. That means an exit by the stop's wrapper, or by a process between
   the two. It can still be impossible if another signal is sure to end that process by then.

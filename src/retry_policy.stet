@@ -73,8 +73,6 @@ pub fn Policy.pauses_within(self, time: Duration) -> Count {
   claim result <= @retries
   claim every count in result + 1..@retries + 1 {
     min(exact_total(self, count), 1 << 60) > time.micros()
-  } by {
-    totals_never_fall(self, result + 1, count)
   }
 
   last_where(0, @retries, count => @total_pause(count) <= time)

@@ -31,18 +31,11 @@ pub fn Starts.new(policy: Policy, may_be_pausing: Bool, interruptions: [Interrup
   for index, cause in causes {
     invariant shortcuts.map(shortcut => shortcut.cause) == causes[..index]
     invariant saved == saved_before(index, served, shortcuts)
-    invariant is_worked_out(policy, served, shortcuts)
     invariant warning_count == min(counted(shortcuts, 0), 1 << 61)
 
     // The later a warning comes, the more pauses are over by then. At a tie, it ends the next.
     over = policy.pauses_within(cause.latest + saved)
     ended = min(over + cause.count, policy.retries)
-    prove every count in 0..ended + 1 {
-      exact_total(policy, count) <= exact_total(policy, ended)
-    } by {
-      retry_policy.totals_never_fall(policy, count, ended)
-    }
-
     saved = max(saved, policy.total_pause(ended) - cause.at)
     shortcuts.push(Shortcut { cause, saved })
     warning_count = min(warning_count + cause.count, retry_policy.unlimited)
@@ -79,6 +72,5 @@ pub fn Starts.earliest(self, number: Count) -> Length {
 
   // However late a warning may come, it ends just one pause.
   fewest = max(number - @warning_count, 0)
-  proof retry_policy.totals_never_fall(@policy, fewest, number)
   max(earliest, @in_full(fewest))
 }

@@ -11,15 +11,13 @@ pub proof fn no_retry_starts_sooner(starts: Starts, pauses: [Pause], number: Cou
 
   claim starts.earliest(number).micros() <= pauses[number - 1].ends_at
 
-  stays_behind(starts, pauses, 0, number)
-  has_shortcut(starts, pauses, starts.shortcuts.size, number)
-  uses_few(starts, pauses, 0, number)
+  // One of the shortcuts gives a start that's soon enough, unless no pause was ended.
   uses_few(starts, pauses, starts.shortcuts.size, number)
-  retry_policy.totals_never_fall(
-    starts.policy,
-    max(number - starts.warning_count, 0),
-    number - ended_from(pauses, 0, number),
-  )
+  has_shortcut(starts, pauses, starts.shortcuts.size, number)
+
+  // So does leaving out one pause for each warning.
+  stays_behind(starts, pauses, 0, number)
+  uses_few(starts, pauses, 0, number)
 }
 
 // Each pause runs in full, or is ended by a warning at a time that it may come. No warning ends
@@ -144,6 +142,7 @@ proof fn uses_never_fall(pauses: [Pause], index: Int, fewer: Int, more: Int) {
   if more > fewer { uses_never_fall(pauses, index, fewer, more - 1) }
 }
 
+// No more pauses are ended than there are warnings.
 proof fn uses_few(starts: Starts, pauses: [Pause], index: Int, number: Int) {
   require could_happen(pauses, starts)
   require 0 <= index <= starts.shortcuts.size, 0 <= number <= pauses.size

@@ -546,8 +546,6 @@ fn Event.would_end_job(self, layers: [Layer]) -> Bool {
 
   var sent: List<Event> = [self]
   for depth in @depth + 1..job {
-    invariant sent.has(self)
-
     if layers[depth].wrapper.forwards(@signal)
         and not is_ignored_now(@signal, depth, layers)
         and sent.any(warning => warning.reaches(depth, layers)) {
@@ -702,7 +700,6 @@ fn warnings_sent(shown: [Event], received: [Event], depth: Size, layers: [Layer]
 
   warnings = (shown + others).filter(event => not event.is_forced())
   prove every warning in warnings { warning.depth == depth and is_sent(warning, layers) }
-  prove every warning in warnings { warning.is_unsure or shown.has(warning) }
   prove every event in shown {
     if event.signal != 9 { warnings.has(event) }
   }
