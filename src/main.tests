@@ -2371,3 +2371,17 @@ test "a watchdog that made its child after its time had gone by may have set its
     expect deadlines("{job} --brief").stdout == "0 until TERM from guard (10)\n"
   })
 }
+
+test "a timeout that already ignores a warning isn't relied on to pass it on" with scenarios {
+  // Someone warned the second timeout before the third had started, so the third hasn't had a TERM.
+  var chain = grouped([
+    ("timeout -k 10 20", 10s),
+    ("timeout -k 25 100", 10s),
+    ("timeout --foreground -k 5 50", 10s),
+    ("retry -n 2 -d 30", 5s),
+    ("job", 5s),
+  ])
+  chain[1] = FakeProcess { ..chain[1], timer_count: 2, caught: int_bit, ignored: term_bit }
+  chain[3].respond(:ignores)
+  with_chain(chain, result => { expect verdicts(result) == "doubtful" })
+}
