@@ -68,6 +68,8 @@ for it too. Rules 6 and 18 are about the report, which it replaces.
 - A GNU timeout that has sent a signal to its own group ignores it afterward, so it starts no inner
   timeout's countdown with that signal again. A warning that's sure to come after its own gets no
   row as passed on.
+- If a wrapper now ignores a coming warning that it's shown to pass on, the KILLs that would come of
+  that make no retry impossible.
 - If /proc puts an inner deadline before the outer warning, but the inner wrapper is counted from
   its fork and its timer may be late enough to reverse them, the early KILL is put at the warning.
 - A cleanup period is shown as cut "if a timer was set late" if it's whole by the start times, but

@@ -654,6 +654,7 @@ fn passed_on(
     ..first.forwarded_by(depth, layers),
     is_unsure: first.is_unsure
       or may_be_ignored
+      or (first.at >= 0s and is_ignored_now(first.signal, depth, layers))
       or first.at < child_made_by
       or any_worker(
         depth,

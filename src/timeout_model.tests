@@ -296,13 +296,17 @@ pub fn Chain.end_of_job(self) -> (Int, Signal)? {
 
 pub const policy = Policy { retries: 20, delay: 1s }
 
+// Returns the first second that's still to come at a report. A TERM from outside came before it.
+fn Chain.first_to_come(self, now: Int) -> Int {
+  if @script.stray is none { now } else { now + 1 }
+}
+
 // Returns when each retry would start, if every attempt from `now` on failed at once and nothing
 // ended the retry wrapper. Each warning that it catches or blocks ends the pause that it's in.
 pub fn Chain.retry_starts(self, now: Int, delay: Int) -> List<Int> {
   retry = @processes[@retry_depth()]
 
-  // A TERM from outside came before the report.
-  from = if @script.stray is none { now } else { now + 1 }
+  from = @first_to_come(now)
   var heard = retry.received
     .filter(
       ((at, signal)) => at >= from and signal != signals.xcpu and retry.plain.survives(signal)
@@ -346,8 +350,12 @@ pub fn Chain.layers(self, now: Int) -> List<Layer> {
       is_early = timeout.is_described and timeout.is_timed_from_fork
       set_at = if is_early { process.forked_at } else { process.ready_at }
       command = timeout.command(process.signal, process.alarms[0] - set_at)
-      ignored =
-        process.ignored_since.filter_map((signal, since) => if since < now { signal } else { none })
+      ignored = process.ignored_since.filter_map((signal, since) => if since < @first_to_come(now) {
+        signal
+      } else {
+        none
+      })
+
       handling = Handling {
         caught: mask(process.handled()) & ~mask(ignored),
         ignored: mask(ignored),
