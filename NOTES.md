@@ -1,11 +1,7 @@
 # Notes
 
 ## Open questions
-- **Is a watchdog's warning past, if it made its own child only after its time had gone by?** Take
-  `guard 20 job` at 30s, where the job began at 25s. The ticket asks for `inf`, "as before". That's
-  what it gets if a shell that began with the guard stands between them. If the job is the guard's
-  own child, though, it got 0 before, and it still does. /proc can't tell that from
-  `sleep 25; exec guard 20 job`, whose TERM is still to come, so `inf` would break rule 13.
+There are none.
 
 ## Rules that must always hold
 1. A retry is called impossible only if its earliest start falls after an enclosing forced stop.
@@ -137,6 +133,8 @@ for it too. Rules 6 and 18 are about the report, which it replaces.
 - For rule 23, a warning would end the job if it reaches it, or if wrappers that don't now ignore it
   would pass it on to it. One that would only end a process above the job is past. A KILL that an
   overdue warning would bring on from an inner wrapper makes no retry impossible either.
+- A watchdog that made its own child after its time had gone by gives 0, since it may have set its
+  timer then. If a shell that began with it stands between them, its warning is past.
 - A signal that the job catches, ignores or blocks at the moment of reading doesn't end the time
   really left, or cut a cleanup period. It's only blocked if every thread blocks it.
 - "Or as little as" follows the time that it shortens, and is given once if it shortens both. It may
