@@ -2385,3 +2385,83 @@ test "a timeout that already ignores a warning isn't relied on to pass it on" wi
   chain[3].respond(:ignores)
   with_chain(chain, result => { expect verdicts(result) == "doubtful" })
 }
+
+test "a STOP only pauses the job, but it makes a need doubtful" with scenarios {
+  with_need(around_job(["timeout -s STOP 60"], age: 10s), "5m", result => {
+    expect section(result, "Timeline").lines()[1..]
+      == ["in 50s  warning  fixed  STOP from timeout (10)  pauses the job"]
+    expect really_left(result) == "Time really left:  nothing was found that would end the job"
+    expect answer(result) == ("Need 5m:  doubtful, because of STOP from timeout (10)", 4)
+    expect to_raise(result) == ["timeout (10)|timeout|60s|310s|for the work"]
+    expect deadlines("20 --brief").stdout == "inf\n"
+  })
+}
+
+test "retries without a limit are grouped by verdict after the first five" with scenarios {
+  with_chain(around_job(["timeout -s KILL 100", "retry -n 0 -d 12"], age: 10s), result => {
+    expect section(result, "Processes").contains("unlimited retries with a pause of 12s")
+    expect section(result, "Retries") == """
+      Retry        Earliest start  If attempts time out  Verdict
+      1            in 12s          -                     possible
+      2            in 24s          -                     possible
+      3            in 36s          -                     possible
+      4            in 48s          -                     possible
+      5            in 1m           -                     possible
+      6 to 7       in 1m 12s       -                     possible
+      8 and later  in 1m 36s       -                     impossible: after KILL from timeout (10)
+      """
+  })
+}
+
+test "a warning that cuts a period doesn't hide the forced stop behind it" with scenarios {
+  wrappers = ["timeout --foreground -k 30 40", "timeout --foreground -s INT -k 80 20"]
+  var chain = around_job(wrappers, age: 10s)
+  chain[2].respond(:catches, int_bit)
+  with_chain(chain, result => {
+    expect section(result, "Cleanup") == """
+      After                   Allowed  Outcome
+      INT from timeout (20)   1m 20s   cut to 20s by TERM passed on by timeout (20); or else cut to 50s by KILL from timeout (10), though the job may outlive that as an orphan
+      TERM from timeout (10)  30s      not cut short
+      """
+  })
+}
+
+test "an ancestor's processor limit may strike first, but doesn't shorten the time left"
+    with scenarios {
+  var chain = around_job(["sh", "timeout 300"], age: 10s)
+  chain[0] = FakeProcess { ..chain[0], limits: "50 60", used: 8s }
+  with_processes(chain, () => {
+    busy = [FakeProcess { ..chain[0], used: 10s }]
+    result = sample_while(busy)
+    expect section(result, "Job") == """
+      First to strike:   XCPU at the processor limit of sh (10), in about 40s
+      Time really left:  4m 50s, until TERM from timeout (20), which the job doesn't handle
+      """
+    expect section(result, "Timeline") == """
+      When          Kind         Basis     What                                    Effect
+      in about 40s  warning      estimate  XCPU at the processor limit of sh (10)  strikes only that process
+      in about 50s  forced stop  estimate  KILL at the processor limit of sh (10)  strikes only that process
+      in 4m 50s     warning      fixed     TERM from timeout (20)                  ends the job
+      """
+
+    chain[0].install()
+    expect sample_while(busy, "--brief").stdout == "290 until TERM from timeout (20)\n"
+  })
+}
+
+test "a wrapper with a value that can't be read is left out, and the value is shown"
+    with scenarios {
+  with_late_guards(around_job(["guard soon"], age: 10s), job => {
+    result = deadlines(job)
+    expect result.exit_code == 1
+    expect section(result, "Incomplete") == `guard (10) is left out: its timeout can't be "soon"`
+    expect section(result, "Processes").lines().has("10   guard    10s  unreadable")
+  })
+}
+
+test "--brief names a real-time signal" with scenarios {
+  expect_brief(
+    around_job(["timeout -s RTMIN+2 60"], age: 10s),
+    "50 until RTMIN+2 from timeout (10)",
+  )
+}
