@@ -1,84 +1,15 @@
 // These tests run the real main on a simulated machine, with a made-up /proc.
-import tasks
 import unix
 import server/scenarios { CommandResult, run_command, write_file }
 import ./durations
-
-data FakeProcess {
-  pid: Int,
-  parent: Int,
-  command: Text,
-  age: Duration = 0s,
-  state: Text = "S",
-  group: Int = 1,
-  caught: u64 = 0,
-  used: Duration = 0s,
-  limits: Text = "unlimited unlimited",
-  is_init: Bool = false,  // It's process 1 of a PID namespace inside the tool's.
-  name: Text? = none,     // The kernel's name for it, if that isn't its command's first word.
-  is_fork: Bool = false,
-  timer_count: Size = 0,
-  ignored: u64 = 0,
-  blocked: u64 = 0,
-  thread_of: Int? = none,  // It's another thread of this process.
+import ./command_tests/fake_proc {
+  FakeProcess, Response, around_job, grouped, int_bit, nested, quit_bit, started_together, term_bit,
+  uptime, xcpu_bit,
 }
-
-const uptime = 24h
-const timer_entry = "ID: 0\nsignal: 14/0000000000000000\nnotify: signal/pid.10\nClockID: 0\n"
-
-// Simulated file calls take time, so this pins the clock, to keep the reports exact.
-fn deadlines(arguments: Str) -> CommandResult {
-  unix.Process.read_clock.answer_next(uptime.micros() * 1000)
-  run_command(arguments)
+import ./command_tests/output {
+  answer, really_left, retry_rows, section, times_left, to_raise, verdicts,
 }
-
-fn FakeProcess.install(self) {
-  name = @name else @command.cut(' ').0
-  started = (uptime - @age) / 10ms
-  flags = if @is_fork { 0x40 } else { 0 }
-  write_file(
-    "/proc/{@pid}/stat",
-    "{@pid} ({name}) {@state} {@parent} {@group} 1 0 -1 {flags} 0 0 0 0 {@used / 10ms} 0 9000 0 20 0 1 0 {started} 0\n",
-  )
-  write_file("/proc/{@pid}/limits", "Max cpu time {@limits} seconds\n")
-  write_file("/proc/{@pid}/cmdline", @command.replace(" ", "\0") + "\0")
-  write_file("/proc/{@pid}/timers", timer_entry.repeat(@timer_count))
-  inner_pid = if @is_init { "\t1" } else { "" }
-  process = @thread_of else @pid
-  status = "Tgid:\t{process}\nNSpid:\t{@pid}{inner_pid}\nSigBlk:\t{@blocked.hex(16)}\nSigIgn:\t{@ignored.hex(16)}\nSigCgt:\t{@caught.hex(16)}\n"
-  write_file("/proc/{@pid}/status", status)
-  write_file("/proc/{process}/task/{@pid}/status", status)
-}
-
-fn with_processes(processes: [FakeProcess], scene: fn()) {
-  scenarios.run(main, autostart: false, () => {
-    FakeProcess { pid: 1, parent: 0, command: "init", age: 24h }.install()
-    for process in processes { process.install() }
-    scene()
-  })
-}
-
-// Returns processes 10, 20, 30 and so on, each the child of the one before.
-fn nested(commands: [(Str, Duration)]) -> List<FakeProcess> {
-  var processes = List<FakeProcess>()
-  for index, (command, age) in commands {
-    processes.push(FakeProcess { pid: 10 * (index + 1), parent: max(10 * index, 1), command, age })
-  }
-
-  processes
-}
-
-// Returns the section of a report whose title begins with `title`, without that line.
-fn section(result: CommandResult, title: Str) -> Text {
-  found =
-    result.stdout.split_text("\n\n").first_where(part => part.starts_with(title)) else return ""
-  found.lines()[1..].map(line => line.trim()).join("\n")
-}
-
-// Returns the summary's lines after "First to strike".
-fn times_left(result: CommandResult) -> Text { section(result, "Job").lines()[1..].join("\n") }
-
-fn really_left(result: CommandResult) -> Text { section(result, "Job").lines()[1] }
+import ./command_tests/runner { deadlines, sample_while, with_processes }
 
 test "each ancestor is read by its description" with scenarios {
   chain =
@@ -138,9 +69,6 @@ test "a process that can't be read gets no report" with scenarios {
   })
 }
 
-const int_bit: u64 = 1 << 1
-const term_bit: u64 = 1 << 14
-
 test "the timeline, and the time left for a job with and without a handler" with scenarios {
   var chain = nested([("timeout -k 30 2m x", 1m), ("timeout -s KILL 5m x", 1m), ("report", 1m)])
   chain[1] = FakeProcess { ..chain[1], group: 20, caught: term_bit }
@@ -177,19 +105,6 @@ test "a job with no limits, and one whose forced stop is overdue" with scenarios
       Time really left:  none, since KILL from timeout (10) is overdue
       """
   })
-}
-
-// Runs the tool on process 30, and changes some processes halfway through its sample of 2s.
-fn sample_while(changed: [FakeProcess], options: Str = "") -> CommandResult {
-  unix.Process.read_clock.answer_next((uptime - 2s).micros() * 1000)
-  (result, _) = tasks.all(
-    () => deadlines("30 --sample 2s {options}"),
-    () => {
-      _ = tasks.sleep(1s)
-      for process in changed { process.install() }
-    },
-  )
-  result
 }
 
 fn limited_chain() -> List<FakeProcess> {
@@ -385,21 +300,6 @@ fn with_nested(
 // Runs the tool on the last of these processes, as `grouped` makes them.
 fn with_ages(commands: [(Str, Duration)], check: fn(CommandResult), described: Str = example_json) {
   with_chain(grouped(commands), check, described)
-}
-
-// Each process has the group that it really would, and all but `retry` catch INT and TERM.
-fn grouped(commands: [(Str, Duration)]) -> List<FakeProcess> {
-  var chain = nested(commands), group = 1
-  for edit process in chain {
-    if process.command.starts_with("timeout") and not process.command.contains("--foreground") {
-      group = process.pid
-    }
-
-    process.group = group
-    if not process.command.starts_with("retry") { process.caught = term_bit | int_bit }
-  }
-
-  chain
 }
 
 fn with_chain(chain: [FakeProcess], check: fn(CommandResult), described: Str = example_json) {
@@ -1188,19 +1088,6 @@ test "a process that's reaped as any of its files is read is taken to have exite
   })
 }
 
-fn started_together(commands: [Str], age: Duration = 10s) -> List<FakeProcess> {
-  grouped(commands.map(command => (command, age)))
-}
-
-type Response = catches | blocks | ignores | no_handler
-
-// It makes this arrangement for one signal, and none for the others.
-fn FakeProcess.respond(edit self, response: Response, bit: u64 = term_bit) {
-  @caught = if response == :catches { bit } else { 0 }
-  @blocked = if response == :blocks { bit } else { 0 }
-  @ignored = if response == :ignores { bit } else { 0 }
-}
-
 test "a job may exit at a warning that it catches or blocks" with scenarios {
   var chain = started_together(["timeout 60", "job"])
   chain[1].respond(each(:catches, :blocks))
@@ -1279,8 +1166,6 @@ test "a job may exit at a warning that's overdue, unless its time is up anyway" 
   })
 }
 
-const xcpu_bit: u64 = 1 << 23
-
 // Runs the tool on a job under this timeout, which has used 10s and is using a whole core.
 fn with_busy_job(timeout: Str, limits: Str, caught: u64, check: fn(CommandResult)) {
   var chain = started_together(["sh", timeout, "job"])
@@ -1325,18 +1210,6 @@ fn tidy_chain(age: Duration = 10s) -> List<FakeProcess> {
   chain[1].respond(:catches)
   for edit process in chain[2..] { process.respond(:ignores) }
   chain
-}
-
-// Returns the first word of each retry's verdict.
-fn verdicts(result: CommandResult) -> Text {
-  rows = section(result, "Retries").lines()[1..]
-  rows
-    .filter_map(
-      row => ["impossible", "doubtful", "possible"]
-        .first_where(word => row.contains(word))
-        .map(word => "{word}")
-    )
-    .join(" ")
 }
 
 const never_sent = "timeout (10) may never send its KILL: an earlier deadline ends it or its child, and the job lives on."
@@ -1512,11 +1385,6 @@ fn with_need(
   })
 }
 
-// Returns the summary's last line, and the exit code.
-fn answer(result: CommandResult) -> (Text, Int) {
-  (section(result, "Job").lines().last() else "", Int(result.exit_code))
-}
-
 fn one_timeout(response: Response = :no_handler) -> List<FakeProcess> {
   var chain = started_together(["timeout 60", "job"])
   chain[1].respond(response)
@@ -1609,16 +1477,6 @@ test "an incomplete report says no or doubtful, and keeps its exit code" with sc
   with_need(warned_timeout(), need, result => {
     expect answer(result).0.ends_with(":  {text}") and result.exit_code == 1
   })
-}
-
-// Returns the lines under "For a rerun", without any headings, and with | between the columns.
-fn to_raise(result: CommandResult) -> List<Text> {
-  section(result, "For a rerun")
-    .lines()
-    .filter(line => not line.ends_with(" Why") and not line.ends_with(" Outcome"))
-    .map(
-      line => line.split_text("  ").map(cell => cell.trim()).filter(cell => cell != "").join("|")
-    )
 }
 
 test "a deadline is raised to the first whole second that leaves room for the work" with scenarios {
@@ -1824,17 +1682,6 @@ test "a period that only exists if a timer was set late is shown if it would be 
       "TERM passed on by timeout (20)|10s|if a timer was set late, cut to 5s by KILL from timeout (10)",
     ]
   })
-}
-
-// Returns these wrappers, around a job that has made this arrangement for TERM.
-fn around_job(
-  wrappers: [Str],
-  response: Response = :no_handler,
-  age: Duration = 10.5s,
-) -> List<FakeProcess> {
-  var chain = started_together(wrappers + ["job"], age)
-  chain[wrappers.size].respond(response)
-  chain
 }
 
 // Runs the tool with --brief on the last of these processes.
@@ -2073,16 +1920,6 @@ test "a job that has used processor time is given a time by its hard limit, what
     longest = durations.forever.float_seconds()
     left = min(max(min(F64(hard), longest) - used.float_seconds(), 0.0) / pace, longest)
     expect word.to_int() is some(given) and (F64(given) - left).abs() <= 1.0 + left * 1e-9
-  })
-}
-
-const quit_bit: u64 = 1 << 2
-
-// Returns each retry's earliest start and verdict.
-fn retry_rows(result: CommandResult) -> List<Text> {
-  section(result, "Retries").lines()[1..].map(line => {
-    cells = line.split_text("  ").map(cell => cell.trim()).filter(cell => cell != "")
-    "{cells[1]}|{cells[3]}"
   })
 }
 

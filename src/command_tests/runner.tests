@@ -1,0 +1,33 @@
+// Runs the real main on a simulated machine, with a made-up /proc.
+import tasks
+import unix
+import server/scenarios { CommandResult, run_command }
+import ../main
+import ./fake_proc { FakeProcess, uptime }
+
+pub fn with_processes(processes: [FakeProcess], scene: fn()) {
+  scenarios.run(main.main, autostart: false, () => {
+    FakeProcess { pid: 1, parent: 0, command: "init", age: 24h }.install()
+    for process in processes { process.install() }
+    scene()
+  })
+}
+
+// Simulated file calls take time, so this pins the clock, to keep the reports exact.
+pub fn deadlines(arguments: Str) -> CommandResult {
+  unix.Process.read_clock.answer_next(uptime.micros() * 1000)
+  run_command(arguments)
+}
+
+// Runs the tool on process 30, and changes some processes halfway through its sample of 2s.
+pub fn sample_while(changed: [FakeProcess], options: Str = "") -> CommandResult {
+  unix.Process.read_clock.answer_next((uptime - 2s).micros() * 1000)
+  (result, _) = tasks.all(
+    () => deadlines("30 --sample 2s {options}"),
+    () => {
+      _ = tasks.sleep(1s)
+      for process in changed { process.install() }
+    },
+  )
+  result
+}
