@@ -3,7 +3,7 @@ import unix
 import server/scenarios { CommandResult, run_command, write_file }
 import ./durations
 import ./command_tests/fake_proc {
-  FakeProcess, Response, around_job, grouped, int_bit, nested, quit_bit, started_together, term_bit,
+  FakeProcess, Response, all_aged, catching_chain, int_bit, no_handler_chain, quit_bit, term_bit,
   uptime, xcpu_bit,
 }
 import ./command_tests/output {
@@ -12,8 +12,11 @@ import ./command_tests/output {
 import ./command_tests/runner { deadlines, sample_while, with_processes }
 
 test "each ancestor is read by its description" with scenarios {
-  chain =
-    nested([("timeout -k 30 10m x", 90s), ("/bin/sh ./guard --hard 80 x", 5s), ("report", 5s)])
+  chain = no_handler_chain([
+    ("timeout -k 30 10m x", 90s),
+    ("/bin/sh ./guard --hard 80 x", 5s),
+    ("report", 5s),
+  ])
   with_processes(chain, () => {
     write_file("w.json", `[{"program": "guard", "options": {"--hard": "kill_at"}}]`)
     result = deadlines("30 -w w.json")
@@ -29,7 +32,7 @@ test "each ancestor is read by its description" with scenarios {
 }
 
 test "a report that may be missing a deadline says so" with scenarios {
-  chain = nested([("hidden", 9s), ("timeout --new\u{1b} 60 x", 5s), ("report", 5s)])
+  chain = no_handler_chain([("hidden", 9s), ("timeout --new\u{1b} 60 x", 5s), ("report", 5s)])
   with_processes(chain[1..], () => {
     result = deadlines("30")
     expect result.exit_code == 1
@@ -70,7 +73,8 @@ test "a process that can't be read gets no report" with scenarios {
 }
 
 test "the timeline, and the time left for a job with and without a handler" with scenarios {
-  var chain = nested([("timeout -k 30 2m x", 1m), ("timeout -s KILL 5m x", 1m), ("report", 1m)])
+  var chain =
+    no_handler_chain([("timeout -k 30 2m x", 1m), ("timeout -s KILL 5m x", 1m), ("report", 1m)])
   chain[1] = FakeProcess { ..chain[1], group: 20, caught: term_bit }
   chain[2].group = 20
   with_processes(chain, () => {
@@ -95,7 +99,7 @@ test "the timeline, and the time left for a job with and without a handler" with
 }
 
 test "a job with no limits, and one whose forced stop is overdue" with scenarios {
-  with_processes(nested([("timeout -k 5 10 x", 20s), ("report", 20s)]), () => {
+  with_processes(no_handler_chain([("timeout -k 5 10 x", 20s), ("report", 20s)]), () => {
     expect section(deadlines("1"), "Job") == """
       First to strike:   nothing
       Time really left:  nothing was found that would end the job
@@ -108,7 +112,7 @@ test "a job with no limits, and one whose forced stop is overdue" with scenarios
 }
 
 fn limited_chain() -> List<FakeProcess> {
-  var chain = nested([("timeout -k 30 10m x", 5m), ("sh", 5m), ("report", 4m)])
+  var chain = no_handler_chain([("timeout -k 30 10m x", 5m), ("sh", 5m), ("report", 4m)])
   chain[1].limits = "100 110"
   chain[2] = FakeProcess { ..chain[2], limits: "100 110", used: 79s }
   chain
@@ -171,7 +175,7 @@ test "a job that's orphaned during the sample has lost its wrappers" with scenar
 }
 
 test "cleanup periods that are kept, cut short and lost" with scenarios {
-  chain = nested([
+  chain = no_handler_chain([
     ("timeout -s KILL 60 x", 0s),
     ("guard 58 2 x", 0s),
     ("guard 50 30 x", 0s),
@@ -199,8 +203,12 @@ test "a cleanup period that rests on an estimate is marked as one" with scenario
 }
 
 test "a signal that can't reach the job's process group is said to miss it" with scenarios {
-  var chain =
-    nested([("timeout -k 5 10 x", 0s), ("sh", 0s), ("timeout -k 60 12 x", 0s), ("report", 0s)])
+  var chain = no_handler_chain([
+    ("timeout -k 5 10 x", 0s),
+    ("sh", 0s),
+    ("timeout -k 60 12 x", 0s),
+    ("report", 0s),
+  ])
   for index, group in [10, 10, 30, 30] { chain[index].group = group }
   with_processes(chain, () => {
     result = deadlines("40")
@@ -213,7 +221,7 @@ test "a signal that can't reach the job's process group is said to miss it" with
 }
 
 test "doubts about a deadline are noted" with scenarios {
-  var chain = nested([("timeout 10m x", 90s), ("report", 30s)])
+  var chain = no_handler_chain([("timeout 10m x", 90s), ("report", 30s)])
   chain[0] = FakeProcess { ..chain[0], state: "T", parent: 0, is_init: true }
   with_processes(chain, () => {
     expect section(deadlines("20"), "Notes") == """
@@ -228,7 +236,7 @@ const retry_json = `[{"program": "retry", "operands": ["attempts", "delay"], "op
 
 // Runs the tool on the last of these processes, with a description of `retry ATTEMPTS DELAY`.
 fn with_retries(commands: [(Str, Duration)], check: fn(CommandResult)) {
-  chain = nested(commands)
+  chain = no_handler_chain(commands)
   with_processes(chain, () => {
     write_file("w.json", retry_json)
     check(deadlines("{10 * chain.size} -w w.json"))
@@ -267,7 +275,7 @@ test "each kind of verdict on a retry" with scenarios {
 
 test "a forced stop that may never be sent is noted, and a name can't control the terminal"
     with scenarios {
-  var chain = nested([("timeout -k 5 10 x", 0s), ("sh", 0s), ("re\u{1b}port", 0s)])
+  var chain = no_handler_chain([("timeout -k 5 10 x", 0s), ("sh", 0s), ("re\u{1b}port", 0s)])
   chain[2].caught = term_bit
   with_processes(chain, () => {
     result = deadlines("30")
@@ -297,9 +305,9 @@ fn with_nested(
   with_ages(wrappers.map(wrapper => (wrapper, age)) + [("job", age)], check, described)
 }
 
-// Runs the tool on the last of these processes, as `grouped` makes them.
+// Runs the tool on the last of these processes, as `catching_chain` makes them.
 fn with_ages(commands: [(Str, Duration)], check: fn(CommandResult), described: Str = example_json) {
-  with_chain(grouped(commands), check, described)
+  with_chain(catching_chain(commands), check, described)
 }
 
 fn with_chain(chain: [FakeProcess], check: fn(CommandResult), described: Str = example_json) {
@@ -471,7 +479,7 @@ test "a timeout also passes on the signal that it was told to send" with scenari
 // Runs the tool on a job that has just started, under two timeouts of these ages. Each is process 1
 // of a PID namespace, and so is counted from its fork.
 fn with_late_timers(outer: (Str, Duration), inner: (Str, Duration), check: fn(CommandResult)) {
-  var chain = nested([outer, inner, ("job", 0s)])
+  var chain = no_handler_chain([outer, inner, ("job", 0s)])
   for index, group in [10, 20, 20] {
     chain[index] = FakeProcess { ..chain[index], group, caught: term_bit, is_init: index < 2 }
   }
@@ -526,7 +534,11 @@ const guard_in_minutes =
   `[{"program": "guard", "operands": ["timeout", "kill_after"], "units": {"timeout": "m"}}]`
 
 fn guarded_retry() -> List<FakeProcess> {
-  nested([("guard 60 10 retry -n 3 -d 5 job", 0s), ("retry -n 3 -d 5 job", 0s), ("job", 0s)])
+  no_handler_chain([
+    ("guard 60 10 retry -n 3 -d 5 job", 0s),
+    ("retry -n 3 -d 5 job", 0s),
+    ("job", 0s),
+  ])
 }
 
 test "every file of descriptions is read, and a later one replaces an earlier one" with scenarios {
@@ -730,7 +742,7 @@ test "the same goes for a described wrapper, and for a process 1 with no NSpid" 
 }
 
 test "a suspended timeout is counted from its child, and makes no retry impossible" with scenarios {
-  var chain = nested([("timeout -s KILL 30", 25s), ("retry -n 5 -d 10", 5s), ("job", 5s)])
+  var chain = no_handler_chain([("timeout -s KILL 30", 25s), ("retry -n 5 -d 10", 5s), ("job", 5s)])
   chain[0].state = "T"
   with_processes(chain, () => {
     write_file("w.json", example_json)
@@ -822,7 +834,8 @@ test "a timeout that may have just missed one TERM may pass on the next" with sc
 test "a second warning that's passed on is shown if it ends the job" with scenarios {
   // The job has survived the first warning, which is another signal or came while it had a handler.
   (first, caught) = each(("timeout -f -s INT 15", int_bit), ("timeout -f 5", 0))
-  var chain = nested([("timeout -f 20", 10s), (first, 10s), ("timeout -f 100", 10s), ("job", 10s)])
+  var chain =
+    no_handler_chain([("timeout -f 20", 10s), (first, 10s), ("timeout -f 100", 10s), ("job", 10s)])
   for edit process in chain[..3] { process.caught = int_bit | term_bit }
   chain[3].caught = caught
   with_processes(chain, () => {
@@ -899,7 +912,8 @@ test "a period isn't shown as whole if it's cut when just one of two timers is l
 }
 
 test "a report is incomplete if something else has begun a timeout's countdown" with scenarios {
-  var chain = nested([(each("timeout -k 30 10m x", "timeout -k 30 0 x"), 1m), ("report", 1m)])
+  var chain =
+    no_handler_chain([(each("timeout -k 30 10m x", "timeout -k 30 0 x"), 1m), ("report", 1m)])
   chain[0].timer_count = 2
   with_processes(chain, () => {
     result = deadlines("20")
@@ -911,13 +925,14 @@ test "a report is incomplete if something else has begun a timeout's countdown" 
 
 test "a deadline that only seems past doesn't account for a countdown" with scenarios {
   (is_init, exit_code) = each((true, 1), (false, 0))
-  var chain = nested([("timeout -k 30 10 x", 20s), ("report", if is_init { 5s } else { 20s })])
+  var chain =
+    no_handler_chain([("timeout -k 30 10 x", 20s), ("report", if is_init { 5s } else { 20s })])
   chain[0] = FakeProcess { ..chain[0], is_init, timer_count: 2 }
   with_processes(chain, () => { expect deadlines("20").exit_code == exit_code })
 }
 
 test "a thread's ID doesn't restart a timeout's clock" with scenarios {
-  chain = nested([("timeout -s KILL 60 x", 50s), ("report", 50s)])
+  chain = no_handler_chain([("timeout -s KILL 60 x", 50s), ("report", 50s)])
   with_processes(chain + [FakeProcess { ..chain[1], pid: 21, thread_of: 20, age: 5s }], () => {
     expect section(deadlines("21"), "Job report (20)")
       .ends_with("left:  10s, until KILL from timeout (10)")
@@ -925,7 +940,7 @@ test "a thread's ID doesn't restart a timeout's clock" with scenarios {
 }
 
 test "a signal that only the main thread blocks still ends the job" with scenarios {
-  var chain = nested([("timeout 60 x", 50s), ("report", 50s)])
+  var chain = no_handler_chain([("timeout 60 x", 50s), ("report", 50s)])
   chain.push(FakeProcess { ..chain[1], pid: 21, thread_of: 20 })
   chain[1].blocked = term_bit
   with_processes(chain, () => {
@@ -942,7 +957,7 @@ test "a process gets one report, whichever of its threads is named" (
   others: FakeThreads,
   named: u8,
 ) with scenarios {
-  chain = nested([("timeout -k 30 10m x", 5m), ("report", 5m)])
+  chain = no_handler_chain([("timeout -k 30 10m x", 5m), ("report", 5m)])
   threads = [FakeThread { ..first, age: 255 }] + others
   with_processes(chain, () => {
     // The kernel gives a signal to any thread that doesn't block it.
@@ -963,7 +978,7 @@ test "a process gets one report, whichever of its threads is named" (
 
 test "a warning that a timeout ignores doesn't end the job's time" with scenarios {
   // The job has had the inner timeout's TERM, and has taken its handler off while it cleans up.
-  var chain = nested([("timeout 60 x", 45s), ("timeout -k 30 40 x", 45s), ("job", 45s)])
+  var chain = no_handler_chain([("timeout 60 x", 45s), ("timeout -k 30 40 x", 45s), ("job", 45s)])
   chain[1] = FakeProcess { ..chain[1], group: 20, ignored: term_bit }
   chain[2].group = 20
   with_processes(chain, () => {
@@ -977,7 +992,7 @@ test "a cleanup period is cut by another warning that ends the job" with scenari
     ("timeout -f -s INT -k 80 20 x", "1m 20s   cut to 20s by"),
     ("timeout -f -s INT -k 5 60 x", "5s       lost entirely to"),
   )
-  var chain = nested([("timeout -f 40 x", 0s), (inner, 0s), ("job", 0s)])
+  var chain = no_handler_chain([("timeout -f 40 x", 0s), (inner, 0s), ("job", 0s)])
   chain[1].caught = int_bit | term_bit
   chain[2].caught = int_bit
   with_processes(chain, () => {
@@ -1002,7 +1017,7 @@ test "a wrapper is found behind any program that its #! line names" with scenari
     ("/usr/bin/awk -f ./guard 60 10 x", "guard"),
     ("/usr/bin/perl -I/opt/guard /opt/guard/bin/guard 60 10 x", "guard"),
   )
-  var chain = nested([(command, 0s), ("job", 0s)])
+  var chain = no_handler_chain([(command, 0s), ("job", 0s)])
   chain[0].name = name
   with_processes(chain, () => {
     write_file("w.json", guard_in_seconds)
@@ -1011,7 +1026,7 @@ test "a wrapper is found behind any program that its #! line names" with scenari
 }
 
 test "a report is incomplete if a wrapper has been given another title" with scenarios {
-  var chain = nested([("nightly -s KILL 60 x", 0s), ("job", 0s)])
+  var chain = no_handler_chain([("nightly -s KILL 60 x", 0s), ("job", 0s)])
   chain[0].name = "timeout"
   with_processes(chain, () => {
     result = deadlines("20")
@@ -1030,7 +1045,7 @@ test "a KILL that a timeout stops itself from sending makes no retry impossible"
 }
 
 test "a retry wrapper may be pausing in a subshell" with scenarios {
-  var chain = nested([
+  var chain = no_handler_chain([
     ("timeout -s KILL 60 x", 50s),
     ("retry 3 20 job", 50s),
     ("retry 3 20 job", 50s),
@@ -1052,7 +1067,7 @@ test "a retry wrapper's subshells don't change what's said of its retries" (subs
     with scenarios {
   below: List<(Str, Duration)> =
     each([("sleep 20", 9s)], [("job", 9s)], [("timeout 30 job", 9s), ("job", 9s)])
-  chain = nested([("timeout -s KILL 400 x", 5m), ("retry 20 20 job", 5m)] + below)
+  chain = no_handler_chain([("timeout -s KILL 400 x", 5m), ("retry 20 20 job", 5m)] + below)
   with_processes(chain, () => {
     write_file("w.json", retry_json)
     arguments = "{10 * chain.size} -w w.json"
@@ -1076,7 +1091,7 @@ test "a process that's reaped as any of its files is read is taken to have exite
     ("status", "Tgid:\t0\nSigBlk:\t{0.hex(16)}\nSigIgn:\t{0.hex(16)}\nSigCgt:\t{0.hex(16)}\n"),
     ("limits", ""),
   )
-  with_processes(nested([("sh", 1s), ("job", 1s)]), () => {
+  with_processes(no_handler_chain([("sh", 1s), ("job", 1s)]), () => {
     write_file("/proc/20/{file}", contents)
 
     // Its limits are read after that, when it's no less gone.
@@ -1089,7 +1104,7 @@ test "a process that's reaped as any of its files is read is taken to have exite
 }
 
 test "a job may exit at a warning that it catches or blocks" with scenarios {
-  var chain = started_together(["timeout 60", "job"])
+  var chain = catching_chain(all_aged(10s, ["timeout 60", "job"]))
   chain[1].respond(each(:catches, :blocks))
   with_chain(chain, result => {
     expect times_left(result) == """
@@ -1104,7 +1119,7 @@ test "a warning that the job ignores or has no handler for adds no line" with sc
     (Response.ignores, "nothing was found that would end the job"),
     (Response.no_handler, "50s, until TERM from timeout (10), which the job doesn't handle"),
   )
-  var chain = started_together(["timeout 60", "job"])
+  var chain = catching_chain(all_aged(10s, ["timeout 60", "job"]))
   chain[1].respond(response)
   with_chain(chain, result => { expect times_left(result) == "Time really left:  {left}" })
 }
@@ -1144,7 +1159,7 @@ test "but not at one that a timeout on the way has come to ignore" with scenario
     "timeout --foreground 90",
     "job",
   ]
-  var chain = started_together(["timeout -s INT 8"] + commands)
+  var chain = catching_chain(all_aged(10s, ["timeout -s INT 8"] + commands))
   chain[3] = FakeProcess { ..chain[3], caught: 0, ignored: term_bit | int_bit }
   with_chain(chain, result => {
     expect times_left(result).ends_with("1m 20s, if the job exits at TERM from timeout (50)")
@@ -1152,7 +1167,7 @@ test "but not at one that a timeout on the way has come to ignore" with scenario
 }
 
 test "a job may exit at a warning that's overdue, unless its time is up anyway" with scenarios {
-  var chain = started_together(["timeout -k 30 60", "job"], age: 70s)
+  var chain = catching_chain(all_aged(70s, ["timeout -k 30 60", "job"]))
   chain[0].state = "T"
   with_chain(chain, result => {
     expect times_left(result) == """
@@ -1168,7 +1183,7 @@ test "a job may exit at a warning that's overdue, unless its time is up anyway" 
 
 // Runs the tool on a job under this timeout, which has used 10s and is using a whole core.
 fn with_busy_job(timeout: Str, limits: Str, caught: u64, check: fn(CommandResult)) {
-  var chain = started_together(["sh", timeout, "job"])
+  var chain = catching_chain(all_aged(10s, ["sh", timeout, "job"]))
   chain[2] = FakeProcess { ..chain[2], limits, caught, used: 8s }
   with_processes(chain, () => check(sample_while([FakeProcess { ..chain[2], used: 10s }])))
 }
@@ -1206,7 +1221,7 @@ test "a warning that shortens both times is given once" with scenarios {
 
 // The ticket's chain, in which `tidy` catches TERM, and `retry` and the job ignore it.
 fn tidy_chain(age: Duration = 10s) -> List<FakeProcess> {
-  var chain = started_together(["timeout -k 20 40", "tidy", "retry -n 5 -d 26", "job"], age)
+  var chain = catching_chain(all_aged(age, ["timeout -k 20 40", "tidy", "retry -n 5 -d 26", "job"]))
   chain[1].respond(:catches)
   for edit process in chain[2..] { process.respond(:ignores) }
   chain
@@ -1280,7 +1295,8 @@ test "the note is given if the retry wrapper may live on, though the job won't" 
 test "a process may exit at a second warning that's passed on, though that has no row"
     with scenarios {
   timeouts = ["timeout -s INT 20", "timeout 30", "timeout -k 40 100"]
-  var chain = started_together(timeouts + ["tidy", "retry -n 2 -d 60", "job"], each(10s, 35s))
+  var chain =
+    catching_chain(all_aged(each(10s, 35s), timeouts + ["tidy", "retry -n 2 -d 60", "job"]))
   for edit process in chain[3..] { process.respond(:ignores, int_bit | term_bit) }
   chain[3] = FakeProcess { ..chain[3], caught: term_bit, ignored: int_bit }
   with_chain(chain, result => { expect verdicts(result) == "doubtful" })
@@ -1288,7 +1304,7 @@ test "a process may exit at a second warning that's passed on, though that has n
 
 // Something outside the chain has warned the timeout, and `retry` and the job ignore TERM.
 fn warned_chain() -> List<FakeProcess> {
-  var chain = started_together(["timeout -k 30 100", "retry -n 3 -d 70", "job"])
+  var chain = catching_chain(all_aged(10s, ["timeout -k 30 100", "retry -n 3 -d 70", "job"]))
   chain[0].timer_count = 2
   for edit process in chain[1..] { process.respond(:ignores) }
   chain
@@ -1326,7 +1342,7 @@ test "the shortest countdown is named, and the outermost at a tie" with scenario
     ("timeout -k 30 200", "(10) may come at any time in the next 30s"),
     ("timeout -k 31 200", "(10) may come at any time in the next 30s"),
   )
-  var chain = started_together(["timeout -k 30 100", inner, "retry -n 2 -d 0", "job"])
+  var chain = catching_chain(all_aged(10s, ["timeout -k 30 100", inner, "retry -n 2 -d 0", "job"]))
   for edit process in chain[..2] { process.timer_count = 2 }
   with_chain(chain, result => {
     expect times_left(result).ends_with(named)
@@ -1335,7 +1351,9 @@ test "the shortest countdown is named, and the outermost at a tie" with scenario
 }
 
 test "a countdown only casts doubt on the retries inside its timeout" with scenarios {
-  var chain = started_together(["timeout -k 30 100", "retry -n 3 -d 50", "timeout -k 3 80", "job"])
+  var chain = catching_chain(all_aged(10s, [
+    "timeout -k 30 100", "retry -n 3 -d 50", "timeout -k 3 80", "job",
+  ]))
   chain[2].timer_count = 2
   with_chain(chain, result => {
     expect section(result, "Retries").contains("possible, but after TERM from timeout (10)")
@@ -1356,7 +1374,7 @@ test "a process may exit at the warning that began a countdown at an unknown tim
   // A timeout shows which signal it has sent to its group, since it then ignores that one.
   (sent, verdict) = each((0, "doubtful"), (int_bit, "doubtful"), (term_bit, "impossible"))
   commands = ["timeout -k 30 100", "tidy", "retry -n 2 -d 140", "job"]
-  var chain = started_together(commands)
+  var chain = catching_chain(all_aged(10s, commands))
   chain[0] = FakeProcess { ..chain[0], timer_count: 2, ignored: sent }
   chain[1] = FakeProcess { ..chain[1], caught: int_bit, ignored: term_bit }
   for edit process in chain[2..] { process.respond(:ignores, int_bit | term_bit) }
@@ -1365,8 +1383,9 @@ test "a process may exit at the warning that began a countdown at an unknown tim
 
 test "the KILL of such a countdown may call off another" with scenarios {
   // It ends the inner timeout, and misses that one's group.
-  var chain =
-    started_together(["timeout -k 30 100", "timeout -s KILL 60", "retry -n 2 -d 70", "job"])
+  var chain = catching_chain(all_aged(10s, [
+    "timeout -k 30 100", "timeout -s KILL 60", "retry -n 2 -d 70", "job",
+  ]))
   chain[0].timer_count = 2
   chain[2].respond(:ignores)
   with_chain(chain, result => { expect verdicts(result) == "doubtful" })
@@ -1386,7 +1405,7 @@ fn with_need(
 }
 
 fn one_timeout(response: Response = :no_handler) -> List<FakeProcess> {
-  var chain = started_together(["timeout 60", "job"])
+  var chain = catching_chain(all_aged(10s, ["timeout 60", "job"]))
   chain[1].respond(response)
   chain
 }
@@ -1414,7 +1433,12 @@ test "a need that isn't a length of time gets no report" with scenarios {
 }
 
 fn retried_timeouts() -> List<FakeProcess> {
-  started_together(["timeout -k 10 60", "retry -n 5 -d 20", "timeout --foreground -k 30 50", "job"])
+  catching_chain(all_aged(10s, [
+    "timeout -k 10 60",
+    "retry -n 5 -d 20",
+    "timeout --foreground -k 30 50",
+    "job",
+  ]))
 }
 
 test "no names the end of the time left, and doubtful the first signal" with scenarios {
@@ -1429,14 +1453,14 @@ test "no names the end of the time left, and doubtful the first signal" with sce
 
 test "a warning that's past or a KILL that's overdue is before any need's end" with scenarios {
   (age, text) = each((61s, "doubtful, because of TERM"), (71s, "no, because of KILL"))
-  with_need(started_together(["timeout -k 10 60", "job"], age), "0", result => {
+  with_need(catching_chain(all_aged(age, ["timeout -k 10 60", "job"])), "0", result => {
     expect answer(result) == ("Need 0s:  {text} from timeout (10)", 4)
   })
 }
 
 // Runs the tool on a job with no handler under this timeout, which has used 5s at half a core.
 fn with_half_a_core(timeout: Str, limits: Str, need: Str, check: fn(CommandResult)) {
-  var chain = started_together(["sh", timeout, "job"])
+  var chain = catching_chain(all_aged(10s, ["sh", timeout, "job"]))
   chain[2] = FakeProcess { ..chain[2], limits, caught: 0, used: 4s }
   with_processes(chain, () => {
     check(sample_while([FakeProcess { ..chain[2], used: 5s }], "--need {need}"))
@@ -1453,7 +1477,7 @@ test "an estimate gives neither yes nor no, and doesn't hide a fixed deadline" w
 }
 
 test "an idle ancestor's processor limit is enough to make it probable" with scenarios {
-  var chain = started_together(["sh", "timeout 60", "job"])
+  var chain = catching_chain(all_aged(10s, ["sh", "timeout 60", "job"]))
   chain[0].limits = "20 30"
   with_processes(chain, () => {
     expect answer(sample_while([], "--need 5s")) == ("Need 5s:  probably, at the measured rate", 0)
@@ -1462,7 +1486,7 @@ test "an idle ancestor's processor limit is enough to make it probable" with sce
 
 // Someone has sent the timeout TERM, which the job ignores.
 fn warned_timeout() -> List<FakeProcess> {
-  var chain = started_together(["timeout -k 30 100", "job"])
+  var chain = catching_chain(all_aged(10s, ["timeout -k 30 100", "job"]))
   chain[0] = FakeProcess { ..chain[0], timer_count: 2, caught: int_bit, ignored: term_bit }
   chain[1].respond(:ignores)
   chain
@@ -1518,14 +1542,14 @@ test "a deadline has to be a period's length before its start, or after its end"
     ("timeout -k 80 119.99", "timeout (10)|timeout|40s|200s|for cleanup"),
     ("timeout -k 80 120", "nothing to raise"),
   )
-  with_need(started_together(["timeout 40", inner, "job"]), "20s", result => {
+  with_need(catching_chain(all_aged(10s, ["timeout 40", inner, "job"])), "20s", result => {
     expect answer(result) == ("Need 20s:  yes", 0)
     expect to_raise(result) == [line]
   })
 }
 
 test "each new value is on its wrapper's own clock" with scenarios {
-  var chain = grouped([("timeout 100", 25s), ("timeout 30", 25s), ("job", 5s)])
+  var chain = catching_chain([("timeout 100", 25s), ("timeout 30", 25s), ("job", 5s)])
   chain[2].respond(:no_handler)
   with_need(chain, "2m", result => {
     expect answer(result) == ("Need 2m:  no, because of TERM from timeout (20)", 4)
@@ -1538,7 +1562,7 @@ test "each new value is on its wrapper's own clock" with scenarios {
 
 fn with_guard(defaults: Str, need: Str, check: fn(CommandResult)) {
   described = "[\{\"program\": \"guard\", \"defaults\": \{{defaults}}}]"
-  with_need(started_together(["timeout 70", "guard", "job"]), need, check, described)
+  with_need(catching_chain(all_aged(10s, ["timeout 70", "guard", "job"])), need, check, described)
 }
 
 test "a wrapper's timeout and kill_at move together" with scenarios {
@@ -1564,14 +1588,16 @@ test "a kill_at that comes first is the deadline, and has no period" with scenar
 
 test "a wrapper without a deadline gets none, and a value that can stay isn't rounded"
     with scenarios {
-  with_need(started_together(["timeout 60.5", "timeout -k 5 0", "job"]), "50.5s", result => {
-    expect to_raise(result) == ["nothing to raise"]
-  })
+  with_need(
+    catching_chain(all_aged(10s, ["timeout 60.5", "timeout -k 5 0", "job"])),
+    "50.5s",
+    result => { expect to_raise(result) == ["nothing to raise"] },
+  )
 }
 
 test "a value that's too long to hold becomes no limit" with scenarios {
   with_need(
-    started_together(["timeout 60", "timeout -k 1e12 1e12", "job"]),
+    catching_chain(all_aged(10s, ["timeout 60", "timeout -k 1e12 1e12", "job"])),
     "300000000h",
     result => {
       expect to_raise(result)[0] == "timeout (10)|timeout|60s|no limit|for cleanup"
@@ -1608,7 +1634,7 @@ test "a processor limit that lasts can stay, however long it is" with scenarios 
 }
 
 test "each process's limit is raised by its own use and rate, outermost first" with scenarios {
-  var chain = started_together(["sh", "timeout 60", "job"])
+  var chain = catching_chain(all_aged(10s, ["sh", "timeout 60", "job"]))
   for edit process in chain { process.limits = "20 unlimited" }
   chain[0].used = 20s
   with_processes(chain, () => {
@@ -1621,7 +1647,8 @@ test "each process's limit is raised by its own use and rate, outermost first" w
 }
 
 test "a period that the new values would still cut is shown" with scenarios {
-  chain = started_together(["timeout -k 5 60", "timeout --foreground -k 30 1000", "job"])
+  chain =
+    catching_chain(all_aged(10s, ["timeout -k 5 60", "timeout --foreground -k 30 1000", "job"]))
   with_need(chain, "100s", result => {
     expect answer(result) == ("Need 1m 40s:  no, because of KILL from timeout (10)", 4)
     expect section(result, "For a rerun") == """
@@ -1640,7 +1667,7 @@ test "so is one that a wrapper in between begins early, with nothing to raise" w
     "timeout --foreground -k 30 1000",
     "job",
   ]
-  with_need(started_together(commands), "5s", result => {
+  with_need(catching_chain(all_aged(10s, commands)), "5s", result => {
     expect to_raise(result) == [
       "nothing to raise",
       "TERM passed on by timeout (30)|30s|cut to 15s by KILL from timeout (10)",
@@ -1660,7 +1687,7 @@ test "an estimate moves no deadline, so a processor limit's period may be lost" 
 }
 
 test "a countdown that has begun in this run hasn't begun in the rerun" with scenarios {
-  var chain = started_together(["timeout -k 30 8", "timeout -k 30 1000", "job"])
+  var chain = catching_chain(all_aged(10s, ["timeout -k 30 8", "timeout -k 30 1000", "job"]))
   for edit process in chain[..2] {
     process = FakeProcess { ..process, timer_count: 2, caught: int_bit, ignored: term_bit }
   }
@@ -1673,7 +1700,8 @@ test "a countdown that has begun in this run hasn't begun in the rerun" with sce
 test "a period that only exists if a timer was set late is shown if it would be cut"
     with scenarios {
   // By its fork, the inner timeout sends KILL before the outer one warns it.
-  var chain = grouped([("timeout -k 5 40", 30s), ("timeout -f -s KILL -k 10 35", 30s), ("job", 0s)])
+  var chain =
+    catching_chain([("timeout -k 5 40", 30s), ("timeout -f -s KILL -k 10 35", 30s), ("job", 0s)])
   chain[1].is_init = true
   for edit process in chain { process.group = 10 }
   with_need(chain, "5s", result => {
@@ -1695,40 +1723,61 @@ fn expect_brief(chain: [FakeProcess], line: Str, exit_code: u8 = 0, options: Str
 
 test "--brief gives the whole seconds left, and what ends them" with scenarios {
   (age, left) = each((10.5s, 49), (10s, 50), (10.01s, 49), (59.5s, 0), (60s, 0))
-  expect_brief(around_job(["timeout 60"], age: age), "{left} until TERM from timeout (10)")
+  expect_brief(
+    catching_chain(all_aged(age, ["timeout 60", "job"]), job: :no_handler),
+    "{left} until TERM from timeout (10)",
+  )
 }
 
 test "--brief leaves the answer to a need to the exit code" with scenarios {
   (need, exit_code) = each(("20s", u8(0)), ("49.2s", u8(0)), ("5m", u8(4)))
   line = "49 until TERM from timeout (10)"
-  expect_brief(around_job(["timeout 60"]), line, exit_code, "--need {need}")
+  expect_brief(
+    catching_chain(all_aged(10.5s, ["timeout 60", "job"]), job: :no_handler),
+    line,
+    exit_code,
+    "--need {need}",
+  )
 }
 
 test "--brief looks past a warning that the job ignores" with scenarios {
-  expect_brief(around_job(["timeout -k 30 60"], :ignores), "79 until KILL from timeout (10)")
+  expect_brief(
+    catching_chain(all_aged(10.5s, ["timeout -k 30 60", "job"]), job: :ignores),
+    "79 until KILL from timeout (10)",
+  )
 }
 
 test "--brief has no units, however long is left" with scenarios {
-  expect_brief(around_job(["timeout 3h", "timeout 2h"]), "7189 until TERM from timeout (20)")
+  expect_brief(
+    catching_chain(all_aged(10.5s, ["timeout 3h", "timeout 2h", "job"]), job: :no_handler),
+    "7189 until TERM from timeout (20)",
+  )
 }
 
 test "--brief gives inf if nothing would end the job" with scenarios {
   expect_brief(
-    each(around_job([]), around_job(["timeout 60"], :ignores), around_job(["timeout 0"])),
+    each(
+      catching_chain(all_aged(10.5s, ["job"]), job: :no_handler),
+      catching_chain(all_aged(10.5s, ["timeout 60", "job"]), job: :ignores),
+      catching_chain(all_aged(10.5s, ["timeout 0", "job"]), job: :no_handler),
+    ),
     "inf",
   )
 }
 
 test "--brief gives 0 if the time is already up" with scenarios {
-  var chain = around_job(["timeout -s KILL 5"])
+  var chain = catching_chain(all_aged(10.5s, ["timeout -s KILL 5", "job"]), job: :no_handler)
   chain[0].state = "T"
   expect_brief(chain, "0 until KILL from timeout (10)")
 }
 
 test "--brief marks a report that's incomplete" with scenarios {
   (chain, left) = each(
-    (around_job(["timeout 60", "guard soon"]), "49 until TERM from timeout (10)"),
-    (around_job(["guard soon"]), "inf"),
+    (
+      catching_chain(all_aged(10.5s, ["timeout 60", "guard soon", "job"]), job: :no_handler),
+      "49 until TERM from timeout (10)",
+    ),
+    (catching_chain(all_aged(10.5s, ["guard soon", "job"]), job: :no_handler), "inf"),
   )
   expect_brief(chain, "{left} [incomplete]", exit_code: 1, options: each("", "--need 5m"))
 }
@@ -1750,7 +1799,10 @@ test "--brief takes no value" with scenarios {
 }
 
 test "--brief ends at a warning that the job may exit at" with scenarios {
-  chain = around_job([each("timeout 60", "timeout -k 30 60")], each(:catches, :blocks))
+  chain = catching_chain(
+    all_aged(10.5s, [each("timeout 60", "timeout -k 30 60"), "job"]),
+    job: each(:catches, :blocks),
+  )
   expect_brief(chain, "49 until TERM from timeout (10)")
 }
 
@@ -1758,7 +1810,7 @@ test "--brief gives 0 if that warning is overdue, and the KILL's time once it's 
     with scenarios {
   (state, line) =
     each(("T", "0 until TERM from timeout (10)"), ("S", "19 until KILL from timeout (10)"))
-  var chain = around_job(["timeout -k 30 60"], :catches, age: 70.5s)
+  var chain = catching_chain(all_aged(70.5s, ["timeout -k 30 60", "job"]), job: :catches)
   chain[0].state = state
   expect_brief(chain, line)
 }
@@ -1772,7 +1824,10 @@ test "--brief names a signal as the report does, without its effect" with scenar
     ("timeout 60", "49 until TERM passed on by timeout (20)"),
     ("timeout -s KILL 60", "49 until KILL from timeout (10)"),
   )
-  expect_brief(around_job([outer, "timeout 100"]), line)
+  expect_brief(
+    catching_chain(all_aged(10.5s, [outer, "timeout 100", "job"]), job: :no_handler),
+    line,
+  )
 }
 
 test "--brief marks an estimate, and only an estimate" with scenarios {
@@ -1781,7 +1836,7 @@ test "--brief marks an estimate, and only an estimate" with scenarios {
     ("timeout 20", "9 until TERM from timeout (20)"),
     ("timeout soon", "30 until XCPU at the processor limit of job (30) [estimate] [incomplete]"),
   )
-  var chain = around_job(["sh", wrapper])
+  var chain = catching_chain(all_aged(10.5s, ["sh", wrapper, "job"]), job: :no_handler)
   chain[2] = FakeProcess { ..chain[2], limits: "20 30", caught: each(0, xcpu_bit), used: 4s }
   with_processes(chain, () => {
     expect sample_while([FakeProcess { ..chain[2], used: 5s }], "--brief").stdout == "{line}\n"
@@ -1789,7 +1844,7 @@ test "--brief marks an estimate, and only an estimate" with scenarios {
 }
 
 test "a process's name can't give --brief a second line" with scenarios {
-  var chain = around_job(["sh", "sh"])
+  var chain = catching_chain(all_aged(10.5s, ["sh", "sh", "job"]), job: :no_handler)
   chain[2] = FakeProcess { ..chain[2], command: "a\n9\rb", limits: "20 20", used: 4s }
   with_processes(chain, () => {
     expect sample_while([FakeProcess { ..chain[2], used: 5s }], "--brief").stdout
@@ -1816,7 +1871,10 @@ test "--brief prints one line for any report, and keeps its exit code" (
   half_seconds: u8,
   need: u8?,
 ) with scenarios {
-  var chain = around_job(ancestors.map(each => each.command.text), response, 500ms * half_seconds)
+  var chain = catching_chain(
+    all_aged(500ms * half_seconds, ancestors.map(each => each.command.text) + ["job"]),
+    job: response,
+  )
   for depth, ancestor in ancestors {
     if ancestor.is_suspended { chain[depth].state = "T" }
     if ancestor.is_counting { chain[depth].timer_count = 2 }
@@ -1840,7 +1898,7 @@ test "--brief prints one line for any report, and keeps its exit code" (
 
 // The job is 80s old at the end of the sample, under a shell with the same limit and 40s used.
 fn waiting_chain(used: Duration = 40s) -> List<FakeProcess> {
-  var chain = nested([("sh", 80s), ("sh", 80s), ("job", 80s)])
+  var chain = no_handler_chain([("sh", 80s), ("sh", 80s), ("job", 80s)])
   chain[1] = FakeProcess { ..chain[1], limits: "100 100", used: 40s }
   chain[2] = FakeProcess { ..chain[2], limits: "100 100", used }
   chain
@@ -1901,7 +1959,7 @@ test "a job that has used processor time is given a time by its hard limit, what
   age = 2s + 1s * earlier_seconds
   in_sample = 10ms * (ticks_in_sample else 0)
   used = 10ms * ticks_before + in_sample
-  var chain = nested([("sh", age), ("sh", age), ("job", age)])
+  var chain = no_handler_chain([("sh", age), ("sh", age), ("job", age)])
   chain[2] = FakeProcess { ..chain[2], limits: "{hard} {hard}", used: used - in_sample }
   with_processes(chain, () => {
     word = sample_while([FakeProcess { ..chain[2], used }], "--brief").stdout.trim().cut(' ').0
@@ -1925,7 +1983,7 @@ test "a job that has used processor time is given a time by its hard limit, what
 
 // Returns these wrappers, the last of which retries and has made this arrangement for one signal.
 fn retrying_under(wrappers: [Str], response: Response, bit: u64 = term_bit) -> List<FakeProcess> {
-  var chain = around_job(wrappers, age: 10s)
+  var chain = catching_chain(all_aged(10s, wrappers + ["job"]), job: :no_handler)
   chain[wrappers.size - 1].respond(response, bit)
   chain
 }
@@ -1988,7 +2046,7 @@ test "so may one that's passed on, and has no row on the timeline" with scenario
 
 test "a warning that may be sent late may end a later pause" with scenarios {
   // By its fork the guard warns in 24s, but by its child's start in 29s, after the first pause.
-  var chain = nested([("guard 34 15", 10s), ("retry -n 4 -d 26", 5s), ("job", 5s)])
+  var chain = no_handler_chain([("guard 34 15", 10s), ("retry -n 4 -d 26", 5s), ("job", 5s)])
   chain[1].respond(:catches)
   described = guard_in_seconds.replace("}]", "}, ") + example_json[1..]
   with_chain(chain, described: described, check: result => {
@@ -2001,7 +2059,10 @@ test "a warning that may be sent late may end a later pause" with scenarios {
 }
 
 test "a pause that a warning ends doesn't change the starts if attempts time out" with scenarios {
-  var chain = around_job(["timeout -k 20 40", "retry -n 4 -d 26", "timeout 12"], age: 10s)
+  var chain = catching_chain(
+    all_aged(10s, ["timeout -k 20 40", "retry -n 4 -d 26", "timeout 12", "job"]),
+    job: :no_handler,
+  )
   chain[1].respond(:catches)
   with_chain(chain, result => {
     expect section(result, "Retries") == """
@@ -2023,7 +2084,7 @@ const again_json = `[{"program": "again", "defaults": {"attempts": "2", "delay":
 
 // The top process of `again` has no handler, and its subshell has made this arrangement for TERM.
 fn piped_retry(timeout: Str, response: Response) -> List<FakeProcess> {
-  var chain = around_job([timeout, "again", "again"], age: 10s)
+  var chain = catching_chain(all_aged(10s, [timeout, "again", "again", "job"]), job: :no_handler)
   chain[1].respond(:no_handler)
   make_subshell(edit chain, 2, response)
   chain
@@ -2068,7 +2129,8 @@ fn with_piped_guard(
   check: fn(List<FakeProcess>),
   age: Duration = 10.5s,
 ) {
-  var chain = around_job(["guard 30", "guard 30"] + below, age: age)
+  var chain =
+    catching_chain(all_aged(age, ["guard 30", "guard 30"] + below + ["job"]), job: :no_handler)
   chain[0].respond(:no_handler)
   make_subshell(edit chain, 1, :catches)
   if reach == "child_group" {
@@ -2143,7 +2205,7 @@ fn with_late_guards(chain: [FakeProcess], check: fn(Str)) {
 
 test "a watchdog's warning is overdue if its time has gone by and it would end the job"
     with scenarios {
-  with_late_guards(around_job(["guard 20"], age: 30s), job => {
+  with_late_guards(catching_chain(all_aged(30s, ["guard 20", "job"]), job: :no_handler), job => {
     result = deadlines("{job} --need 1s")
     expect section(result, "Job") == """
       First to strike:   TERM from guard (10), 10s ago
@@ -2158,7 +2220,7 @@ test "a watchdog's warning is overdue if its time has gone by and it would end t
 }
 
 test "so is one that a timeout would pass on to the job" with scenarios {
-  chain = around_job(["narrow 20", "timeout 100"], age: 30s)
+  chain = catching_chain(all_aged(30s, ["narrow 20", "timeout 100", "job"]), job: :no_handler)
   with_late_guards(chain, job => {
     expect deadlines("{job} --brief").stdout == "0 until TERM passed on by timeout (20)\n"
 
@@ -2170,29 +2232,29 @@ test "so is one that a timeout would pass on to the job" with scenarios {
 
 test "the KILL after an overdue warning makes no retry impossible" with scenarios {
   (response, verdict) = each((Response.no_handler, "doubtful"), (Response.ignores, "impossible"))
-  chain = around_job(["graceful 20", "retry -n 2 -d 60"], response, age: 30s)
+  chain = catching_chain(all_aged(30s, ["graceful 20", "retry -n 2 -d 60", "job"]), job: response)
   with_late_guards(chain, job => { expect verdicts(deadlines(job)) == verdict })
 }
 
 test "nor does one that an exit may call off, in case the warning has been sent after all"
     with scenarios {
   wrappers = ["timeout -s KILL 50", "guard 20", "tidy", "retry -n 2 -d 60"]
-  with_late_guards(around_job(wrappers, age: 30s), job => {
+  with_late_guards(catching_chain(all_aged(30s, wrappers + ["job"]), job: :no_handler), job => {
     expect verdicts(deadlines(job)) == "doubtful"
   })
 }
 
 test "a warning is past if the job would survive it or began after it, or if it's GNU timeout's"
     with scenarios {
-  var younger = around_job(["guard 20", "sh"], age: 30s)
+  var younger = catching_chain(all_aged(30s, ["guard 20", "sh", "job"]), job: :no_handler)
   younger[2].age = 5s
   chain = each(
-    around_job(["guard 20"], :ignores, age: 30s),
-    around_job(["guard 20"], :catches, age: 30s),
-    around_job(["narrow 20", "retry -n 1"], age: 30s),
+    catching_chain(all_aged(30s, ["guard 20", "job"]), job: :ignores),
+    catching_chain(all_aged(30s, ["guard 20", "job"]), job: :catches),
+    catching_chain(all_aged(30s, ["narrow 20", "retry -n 1", "job"]), job: :no_handler),
     younger,
-    around_job(["timeout 20"], age: 30s),
-    around_job(["gnu 20"], age: 30s),
+    catching_chain(all_aged(30s, ["timeout 20", "job"]), job: :no_handler),
+    catching_chain(all_aged(30s, ["gnu 20", "job"]), job: :no_handler),
   )
   with_late_guards(chain, job => {
     expect section(deadlines(job), "Timeline").ends_with(" (10)  past")
@@ -2202,7 +2264,7 @@ test "a warning is past if the job would survive it or began after it, or if it'
 
 test "a watchdog that made its child after its time had gone by may have set its timer then"
     with scenarios {
-  var chain = around_job(["guard 20"], age: 30s)
+  var chain = catching_chain(all_aged(30s, ["guard 20", "job"]), job: :no_handler)
   chain[1].age = 5s
   with_late_guards(chain, job => {
     expect deadlines("{job} --brief").stdout == "0 until TERM from guard (10)\n"
@@ -2211,7 +2273,7 @@ test "a watchdog that made its child after its time had gone by may have set its
 
 test "a timeout that already ignores a warning isn't relied on to pass it on" with scenarios {
   // Someone warned the second timeout before the third had started, so the third hasn't had a TERM.
-  var chain = grouped([
+  var chain = catching_chain([
     ("timeout -k 10 20", 10s),
     ("timeout -k 25 100", 10s),
     ("timeout --foreground -k 5 50", 10s),
@@ -2224,35 +2286,45 @@ test "a timeout that already ignores a warning isn't relied on to pass it on" wi
 }
 
 test "a STOP only pauses the job, but it makes a need doubtful" with scenarios {
-  with_need(around_job(["timeout -s STOP 60"], age: 10s), "5m", result => {
-    expect section(result, "Timeline").lines()[1..]
-      == ["in 50s  warning  fixed  STOP from timeout (10)  pauses the job"]
-    expect really_left(result) == "Time really left:  nothing was found that would end the job"
-    expect answer(result) == ("Need 5m:  doubtful, because of STOP from timeout (10)", 4)
-    expect to_raise(result) == ["timeout (10)|timeout|60s|310s|for the work"]
-    expect deadlines("20 --brief").stdout == "inf\n"
-  })
+  with_need(
+    catching_chain(all_aged(10s, ["timeout -s STOP 60", "job"]), job: :no_handler),
+    "5m",
+    result => {
+      expect section(result, "Timeline").lines()[1..]
+        == ["in 50s  warning  fixed  STOP from timeout (10)  pauses the job"]
+      expect really_left(result) == "Time really left:  nothing was found that would end the job"
+      expect answer(result) == ("Need 5m:  doubtful, because of STOP from timeout (10)", 4)
+      expect to_raise(result) == ["timeout (10)|timeout|60s|310s|for the work"]
+      expect deadlines("20 --brief").stdout == "inf\n"
+    },
+  )
 }
 
 test "retries without a limit are grouped by verdict after the first five" with scenarios {
-  with_chain(around_job(["timeout -s KILL 100", "retry -n 0 -d 12"], age: 10s), result => {
-    expect section(result, "Processes").contains("unlimited retries with a pause of 12s")
-    expect section(result, "Retries") == """
-      Retry        Earliest start  If attempts time out  Verdict
-      1            in 12s          -                     possible
-      2            in 24s          -                     possible
-      3            in 36s          -                     possible
-      4            in 48s          -                     possible
-      5            in 1m           -                     possible
-      6 to 7       in 1m 12s       -                     possible
-      8 and later  in 1m 36s       -                     impossible: after KILL from timeout (10)
-      """
-  })
+  with_chain(
+    catching_chain(
+      all_aged(10s, ["timeout -s KILL 100", "retry -n 0 -d 12", "job"]),
+      job: :no_handler,
+    ),
+    result => {
+      expect section(result, "Processes").contains("unlimited retries with a pause of 12s")
+      expect section(result, "Retries") == """
+        Retry        Earliest start  If attempts time out  Verdict
+        1            in 12s          -                     possible
+        2            in 24s          -                     possible
+        3            in 36s          -                     possible
+        4            in 48s          -                     possible
+        5            in 1m           -                     possible
+        6 to 7       in 1m 12s       -                     possible
+        8 and later  in 1m 36s       -                     impossible: after KILL from timeout (10)
+        """
+    },
+  )
 }
 
 test "a warning that cuts a period doesn't hide the forced stop behind it" with scenarios {
   wrappers = ["timeout --foreground -k 30 40", "timeout --foreground -s INT -k 80 20"]
-  var chain = around_job(wrappers, age: 10s)
+  var chain = catching_chain(all_aged(10s, wrappers + ["job"]), job: :no_handler)
   chain[2].respond(:catches, int_bit)
   with_chain(chain, result => {
     expect section(result, "Cleanup") == """
@@ -2265,7 +2337,7 @@ test "a warning that cuts a period doesn't hide the forced stop behind it" with 
 
 test "an ancestor's processor limit may strike first, but doesn't shorten the time left"
     with scenarios {
-  var chain = around_job(["sh", "timeout 300"], age: 10s)
+  var chain = catching_chain(all_aged(10s, ["sh", "timeout 300", "job"]), job: :no_handler)
   chain[0] = FakeProcess { ..chain[0], limits: "50 60", used: 8s }
   with_processes(chain, () => {
     busy = [FakeProcess { ..chain[0], used: 10s }]
@@ -2288,7 +2360,7 @@ test "an ancestor's processor limit may strike first, but doesn't shorten the ti
 
 test "a wrapper with a value that can't be read is left out, and the value is shown"
     with scenarios {
-  with_late_guards(around_job(["guard soon"], age: 10s), job => {
+  with_late_guards(catching_chain(all_aged(10s, ["guard soon", "job"]), job: :no_handler), job => {
     result = deadlines(job)
     expect result.exit_code == 1
     expect section(result, "Incomplete") == `guard (10) is left out: its timeout can't be "soon"`
@@ -2298,7 +2370,7 @@ test "a wrapper with a value that can't be read is left out, and the value is sh
 
 test "--brief names a real-time signal" with scenarios {
   expect_brief(
-    around_job(["timeout -s RTMIN+2 60"], age: 10s),
+    catching_chain(all_aged(10s, ["timeout -s RTMIN+2 60", "job"]), job: :no_handler),
     "50 until RTMIN+2 from timeout (10)",
   )
 }

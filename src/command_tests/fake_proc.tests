@@ -56,8 +56,9 @@ pub fn FakeProcess.respond(edit self, response: Response, bit: u64 = term_bit) {
   @ignored = if response == :ignores { bit } else { 0 }
 }
 
-// Returns processes 10, 20, 30 and so on, each the child of the one before.
-pub fn nested(commands: [(Str, Duration)]) -> List<FakeProcess> {
+// Returns processes 10, 20, 30 and so on, with these commands and ages. Each is the child of the
+// one before, and they're all in one process group.
+pub fn no_handler_chain(commands: [(Str, Duration)]) -> List<FakeProcess> {
   var processes = List<FakeProcess>()
   for index, (command, age) in commands {
     processes.push(FakeProcess { pid: 10 * (index + 1), parent: max(10 * index, 1), command, age })
@@ -66,9 +67,10 @@ pub fn nested(commands: [(Str, Duration)]) -> List<FakeProcess> {
   processes
 }
 
-// Each process has the group that it really would, and all but `retry` catch INT and TERM.
-pub fn grouped(commands: [(Str, Duration)]) -> List<FakeProcess> {
-  var chain = nested(commands), group = 1
+// The same, but all except `retry` catch INT and TERM, and each has the group that it really would.
+// If `job` is given, that's what the last process does about TERM, and it has no other handler.
+pub fn catching_chain(commands: [(Str, Duration)], job: Response? = none) -> List<FakeProcess> {
+  var chain = no_handler_chain(commands), group = 1
   for edit process in chain {
     if process.command.starts_with("timeout") and not process.command.contains("--foreground") {
       group = process.pid
@@ -78,20 +80,10 @@ pub fn grouped(commands: [(Str, Duration)]) -> List<FakeProcess> {
     if not process.command.starts_with("retry") { process.caught = term_bit | int_bit }
   }
 
+  if job is some(response) { chain[chain.size - 1].respond(response) }
   chain
 }
 
-pub fn started_together(commands: [Str], age: Duration = 10s) -> List<FakeProcess> {
-  grouped(commands.map(command => (command, age)))
-}
-
-// Returns these wrappers, around a job that has made this arrangement for TERM.
-pub fn around_job(
-  wrappers: [Str],
-  response: Response = :no_handler,
-  age: Duration = 10.5s,
-) -> List<FakeProcess> {
-  var chain = started_together(wrappers + ["job"], age)
-  chain[wrappers.size].respond(response)
-  chain
+pub fn all_aged(age: Duration, commands: [Str]) -> List<(Str, Duration)> {
+  commands.map(command => (command, age))
 }
