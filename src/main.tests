@@ -9,14 +9,13 @@ import ./command_tests/fake_proc {
 import ./command_tests/output {
   answer, really_left, retry_rows, section, times_left, to_raise, verdicts,
 }
-import ./command_tests/runner { deadlines, sample_while, with_processes }
+import ./command_tests/runner {
+  ask_about, deadlines, example_wrappers, sample_while, with_processes,
+}
 
 test "each ancestor is read by its description" with scenarios {
-  chain = no_handler_chain([
-    ("timeout -k 30 10m x", 90s),
-    ("/bin/sh ./guard --hard 80 x", 5s),
-    ("report", 5s),
-  ])
+  commands = [("timeout -k 30 10m x", 90s), ("/bin/sh ./guard --hard 80 x", 5s), ("report", 5s)]
+  chain = no_handler_chain(commands)
   with_processes(chain, () => {
     write_file("w.json", `[{"program": "guard", "options": {"--hard": "kill_at"}}]`)
     result = deadlines("30 -w w.json")
@@ -73,8 +72,8 @@ test "a process that can't be read gets no report" with scenarios {
 }
 
 test "the timeline, and the time left for a job with and without a handler" with scenarios {
-  var chain =
-    no_handler_chain([("timeout -k 30 2m x", 1m), ("timeout -s KILL 5m x", 1m), ("report", 1m)])
+  commands = [("timeout -k 30 2m x", 1m), ("timeout -s KILL 5m x", 1m), ("report", 1m)]
+  var chain = no_handler_chain(commands)
   chain[1] = FakeProcess { ..chain[1], group: 20, caught: term_bit }
   chain[2].group = 20
   with_processes(chain, () => {
@@ -175,13 +174,14 @@ test "a job that's orphaned during the sample has lost its wrappers" with scenar
 }
 
 test "cleanup periods that are kept, cut short and lost" with scenarios {
-  chain = no_handler_chain([
+  commands = [
     ("timeout -s KILL 60 x", 0s),
     ("guard 58 2 x", 0s),
     ("guard 50 30 x", 0s),
     ("guard 70 30 x", 0s),
     ("report", 0s),
-  ])
+  ]
+  chain = no_handler_chain(commands)
   with_processes(chain, () => {
     write_file("w.json", `[{"program": "guard", "operands": ["timeout", "kill_after"]}]`)
     expect section(deadlines("50 -w w.json"), "Cleanup") == """
@@ -203,12 +203,8 @@ test "a cleanup period that rests on an estimate is marked as one" with scenario
 }
 
 test "a signal that can't reach the job's process group is said to miss it" with scenarios {
-  var chain = no_handler_chain([
-    ("timeout -k 5 10 x", 0s),
-    ("sh", 0s),
-    ("timeout -k 60 12 x", 0s),
-    ("report", 0s),
-  ])
+  commands = [("timeout -k 5 10 x", 0s), ("sh", 0s), ("timeout -k 60 12 x", 0s), ("report", 0s)]
+  var chain = no_handler_chain(commands)
   for index, group in [10, 10, 30, 30] { chain[index].group = group }
   with_processes(chain, () => {
     result = deadlines("40")
@@ -232,45 +228,34 @@ test "doubts about a deadline are noted" with scenarios {
   })
 }
 
-const retry_json = `[{"program": "retry", "operands": ["attempts", "delay"], "options": {"-b": "backoff", "-m": "max_delay"}}]`
-
-// Runs the tool on the last of these processes, with a description of `retry ATTEMPTS DELAY`.
-fn with_retries(commands: [(Str, Duration)], check: fn(CommandResult)) {
-  chain = no_handler_chain(commands)
-  with_processes(chain, () => {
-    write_file("w.json", retry_json)
-    check(deadlines("{10 * chain.size} -w w.json"))
-  })
-}
-
 test "a retry wrapper is shown as it was read" with scenarios {
-  with_retries([("retry -b 1.5 -m 2m 4 30 x", 0s), ("report", 0s)], result => {
-    expect section(result, "Processes")
-      .contains("3 retries with a pause of 30s, growing 1.5 times up to 2m")
-  })
+  described = `[{"program": "backoff", "operands": ["attempts", "delay"], "options": {"-b": "backoff", "-m": "max_delay"}}]`
+  chain = no_handler_chain([("backoff -b 1.5 -m 2m 4 30 x", 0s), ("report", 0s)])
+  expect section(ask_about(chain, described: described), "Processes")
+    .contains("3 retries with a pause of 30s, growing 1.5 times up to 2m")
 }
 
 test "each kind of verdict on a retry" with scenarios {
   commands = [
     ("timeout -k 100 10m x", 5m),
-    ("retry 9 90 x", 5m),
+    ("retry -n 9 -d 90 x", 5m),
     ("timeout 2m x", 1m),
     ("report", 1m),
   ]
-  with_retries(commands, result => {
-    expect result.stdout.contains(
-      "Retries by retry (20), counted from now (up to 2 of its 8 may be used up already)"
-    )
-    expect section(result, "Retries") == """
-      Retry   Earliest start  If attempts time out  Verdict
-      1       in 1m 30s       in 2m 30s             possible
-      2       in 3m           in 6m                 possible, but after TERM from timeout (10) if attempts time out
-      3       in 4m 30s       in 9m 30s             possible, but after TERM from timeout (10) if attempts time out
-      4       in 6m           in 13m                doubtful: after TERM from timeout (10)
-      5       in 7m 30s       in 16m 30s            impossible: after KILL from timeout (10)
-      6 to 8  in 9m           in 20m                impossible: after KILL from timeout (10)
-      """
-  })
+  chain = no_handler_chain(commands)
+  result = ask_about(chain)
+  expect result.stdout.contains(
+    "Retries by retry (20), counted from now (up to 2 of its 8 may be used up already)"
+  )
+  expect section(result, "Retries") == """
+    Retry   Earliest start  If attempts time out  Verdict
+    1       in 1m 30s       in 2m 30s             possible
+    2       in 3m           in 6m                 possible, but after TERM from timeout (10) if attempts time out
+    3       in 4m 30s       in 9m 30s             possible, but after TERM from timeout (10) if attempts time out
+    4       in 6m           in 13m                doubtful: after TERM from timeout (10)
+    5       in 7m 30s       in 16m 30s            impossible: after KILL from timeout (10)
+    6 to 8  in 9m           in 20m                impossible: after KILL from timeout (10)
+    """
 }
 
 test "a forced stop that may never be sent is noted, and a name can't control the terminal"
@@ -286,83 +271,61 @@ test "a forced stop that may never be sent is noted, and a name can't control th
 }
 
 test "a wrapper that's given in place of the job is pointed out" with scenarios {
-  with_retries([(each("timeout 60 x", "retry 3 10 x"), 5s)], result => {
-    expect result.exit_code == 1
-    expect section(result, "Incomplete")
-      .ends_with("(10) is itself a wrapper: give the ID of the process that it runs")
-  })
-}
-
-const example_json = `[{"program": "retry", "options": {"-n": "attempts", "-d": "delay"}}]`
-
-// Runs the tool on a job inside these wrappers, which all started `age` ago.
-fn with_nested(
-  wrappers: [Str],
-  check: fn(CommandResult),
-  age: Duration = 10s,
-  described: Str = example_json,
-) {
-  with_ages(wrappers.map(wrapper => (wrapper, age)) + [("job", age)], check, described)
-}
-
-// Runs the tool on the last of these processes, as `catching_chain` makes them.
-fn with_ages(commands: [(Str, Duration)], check: fn(CommandResult), described: Str = example_json) {
-  with_chain(catching_chain(commands), check, described)
-}
-
-fn with_chain(chain: [FakeProcess], check: fn(CommandResult), described: Str = example_json) {
-  with_processes(chain, () => {
-    write_file("w.json", described)
-    check(deadlines("{10 * chain.size} -w w.json"))
-  })
+  chain = no_handler_chain([(each("timeout 60 x", "retry -n 3 -d 10 x"), 5s)])
+  result = ask_about(chain)
+  expect result.exit_code == 1
+  expect section(result, "Incomplete")
+    .ends_with("(10) is itself a wrapper: give the ID of the process that it runs")
 }
 
 test "a timeout that has passed on a warning sends KILL at its own deadline" with scenarios {
   inner = each("timeout -k 80 60", "timeout -k 80 -s KILL 60")
-  with_nested(["timeout 40", inner], result => {
-    expect really_left(result).ends_with("left:  50s, until KILL from timeout (20)")
-    expect section(result, "Timeline") == """
-      When    Kind         Basis  What                            Effect
-      in 30s  warning      fixed  TERM from timeout (10)          misses the job
-      in 30s  warning      fixed  TERM passed on by timeout (20)  the job catches it
-      in 50s  forced stop  fixed  KILL from timeout (20)          ends the job
-      """
-    expect section(result, "Cleanup") == """
-      After                           Allowed  Outcome
-      TERM passed on by timeout (20)  1m 20s   cut to 20s by KILL from timeout (20)
-      """
-  })
+  chain = catching_chain(all_aged(10s, ["timeout 40", inner, "job"]))
+  result = ask_about(chain)
+  expect really_left(result).ends_with("left:  50s, until KILL from timeout (20)")
+  expect section(result, "Timeline") == """
+    When    Kind         Basis  What                            Effect
+    in 30s  warning      fixed  TERM from timeout (10)          misses the job
+    in 30s  warning      fixed  TERM passed on by timeout (20)  the job catches it
+    in 50s  forced stop  fixed  KILL from timeout (20)          ends the job
+    """
+  expect section(result, "Cleanup") == """
+    After                           Allowed  Outcome
+    TERM passed on by timeout (20)  1m 20s   cut to 20s by KILL from timeout (20)
+    """
 }
 
 test "a cleanup period that has begun is cut by the same KILL" with scenarios {
-  with_nested(["timeout 40", "timeout -k 80 60"], age: 45s, check: result => {
-    expect section(result, "Job").ends_with("left:  15s, until KILL from timeout (20)")
-    expect section(result, "Cleanup").ends_with("1m 20s   cut to 20s by KILL from timeout (20)")
-  })
+  chain = catching_chain(all_aged(45s, ["timeout 40", "timeout -k 80 60", "job"]))
+  result = ask_about(chain)
+  expect section(result, "Job").ends_with("left:  15s, until KILL from timeout (20)")
+  expect section(result, "Cleanup").ends_with("1m 20s   cut to 20s by KILL from timeout (20)")
 }
 
 test "equal timeouts leave no time to clean up" with scenarios {
-  with_nested(["timeout 50", each("timeout -k 80 50", "timeout -k 80 -s KILL 50")], result => {
-    expect section(result, "Job") == """
-      First to strike:   TERM from timeout (10), in 40s
-      Time really left:  40s, until KILL from timeout (20)
-      """
-    expect section(result, "Cleanup") == """
-      After                           Allowed  Outcome
-      TERM passed on by timeout (20)  1m 20s   lost entirely to KILL from timeout (20)
-      """
-  })
+  commands = ["timeout 50", each("timeout -k 80 50", "timeout -k 80 -s KILL 50"), "job"]
+  chain = catching_chain(all_aged(10s, commands))
+  result = ask_about(chain)
+  expect section(result, "Job") == """
+    First to strike:   TERM from timeout (10), in 40s
+    Time really left:  40s, until KILL from timeout (20)
+    """
+  expect section(result, "Cleanup") == """
+    After                           Allowed  Outcome
+    TERM passed on by timeout (20)  1m 20s   lost entirely to KILL from timeout (20)
+    """
 }
 
 test "an early KILL cuts the outer cleanup period too" with scenarios {
-  with_nested(["timeout -k 100 40", "timeout --foreground -k 80 60"], result => {
-    expect really_left(result).ends_with("left:  50s, until KILL from timeout (20)")
-    expect section(result, "Cleanup") == """
-      After                           Allowed  Outcome
-      TERM from timeout (10)          1m 40s   cut to 20s by KILL from timeout (20)
-      TERM passed on by timeout (20)  1m 20s   cut to 20s by KILL from timeout (20)
-      """
-  })
+  commands = ["timeout -k 100 40", "timeout --foreground -k 80 60", "job"]
+  chain = catching_chain(all_aged(10s, commands))
+  result = ask_about(chain)
+  expect really_left(result).ends_with("left:  50s, until KILL from timeout (20)")
+  expect section(result, "Cleanup") == """
+    After                           Allowed  Outcome
+    TERM from timeout (10)          1m 40s   cut to 20s by KILL from timeout (20)
+    TERM passed on by timeout (20)  1m 20s   cut to 20s by KILL from timeout (20)
+    """
 }
 
 test "a period is whole if the inner deadline isn't inside it" with scenarios {
@@ -372,14 +335,16 @@ test "a period is whole if the inner deadline isn't inside it" with scenarios {
     ("timeout 60", "timeout -k 80 40", "1m 50s"),
     ("timeout 50.01", "timeout -k 80 50", "2m"),
   )
-  with_nested([outer, inner], result => {
-    expect really_left(result).ends_with("left:  {left}, until KILL from timeout (20)")
-    expect section(result, "Cleanup").ends_with("not cut short")
-  })
+  chain = catching_chain(all_aged(10s, [outer, inner, "job"]))
+  result = ask_about(chain)
+  expect really_left(result).ends_with("left:  {left}, until KILL from timeout (20)")
+  expect section(result, "Cleanup").ends_with("not cut short")
 }
 
 test "nested timeouts with no -k have no forced stop" with scenarios {
-  with_nested(["timeout 40", "timeout 60"], result => { expect not result.stdout.contains("KILL") })
+  chain = catching_chain(all_aged(10s, ["timeout 40", "timeout 60", "job"]))
+  result = ask_about(chain)
+  expect not result.stdout.contains("KILL")
 }
 
 fn guard_json(signal: Str, more_fields: Str = "") -> Text {
@@ -388,31 +353,31 @@ fn guard_json(signal: Str, more_fields: Str = "") -> Text {
 }
 
 test "a described wrapper that has passed on a warning keeps its own deadline" with scenarios {
-  with_nested(["timeout 40", "guard"], described: guard_json("TERM"), check: result => {
-    expect section(result, "Timeline") == """
-      When       Kind         Basis  What                          Effect
-      in 30s     warning      fixed  TERM from timeout (10)        the job catches it
-      in 30s     warning      fixed  TERM passed on by guard (20)  the job catches it
-      in 50s     warning      fixed  TERM from guard (20)          the job catches it
-      in 1m 50s  forced stop  fixed  KILL from guard (20)          ends the job
-      """
-    expect section(result, "Cleanup").ends_with("1m 20s   not cut short")
-  })
+  chain = catching_chain(all_aged(10s, ["timeout 40", "guard", "job"]))
+  result = ask_about(chain, described: guard_json("TERM"))
+  expect section(result, "Timeline") == """
+    When       Kind         Basis  What                          Effect
+    in 30s     warning      fixed  TERM from timeout (10)        the job catches it
+    in 30s     warning      fixed  TERM passed on by guard (20)  the job catches it
+    in 50s     warning      fixed  TERM from guard (20)          the job catches it
+    in 1m 50s  forced stop  fixed  KILL from guard (20)          ends the job
+    """
+  expect section(result, "Cleanup").ends_with("1m 20s   not cut short")
 }
 
 test "a described wrapper's own KILL cuts the period that a warning began" with scenarios {
-  with_nested(["timeout 40", "guard"], described: guard_json("KILL"), check: result => {
-    expect really_left(result).ends_with("left:  50s, until KILL from guard (20)")
-    expect section(result, "Cleanup").ends_with("1m 20s   cut to 20s by KILL from guard (20)")
-  })
+  chain = catching_chain(all_aged(10s, ["timeout 40", "guard", "job"]))
+  result = ask_about(chain, described: guard_json("KILL"))
+  expect really_left(result).ends_with("left:  50s, until KILL from guard (20)")
+  expect section(result, "Cleanup").ends_with("1m 20s   cut to 20s by KILL from guard (20)")
 }
 
 test "a wrapper can be described as acting as GNU timeout does" with scenarios {
   described = guard_json("TERM", `, "acts_as_gnu_timeout": true`)
-  with_nested(["timeout 40", "guard"], described: described, check: result => {
-    expect really_left(result).ends_with("left:  50s, until KILL from guard (20)")
-    expect section(result, "Cleanup").ends_with("1m 20s   cut to 20s by KILL from guard (20)")
-  })
+  chain = catching_chain(all_aged(10s, ["timeout 40", "guard", "job"]))
+  result = ask_about(chain, described: described)
+  expect really_left(result).ends_with("left:  50s, until KILL from guard (20)")
+  expect section(result, "Cleanup").ends_with("1m 20s   cut to 20s by KILL from guard (20)")
 }
 
 test "an early KILL makes no retry impossible unless it's sure to come" with scenarios {
@@ -423,57 +388,62 @@ test "an early KILL makes no retry impossible unless it's sure to come" with sce
     ("sh", "timeout -k 80 -s KILL 50", true),
     ("timeout -s KILL 45", "timeout -k 80 60", false),
   )
-  with_nested([outermost, "timeout 50", inner, "retry -n 20 -d 20"], result => {
-    expect section(result, "Retries").contains("impossible") == is_sure
-  })
+  commands = [outermost, "timeout 50", inner, "retry -n 20 -d 20", "job"]
+  chain = catching_chain(all_aged(10s, commands))
+  result = ask_about(chain)
+  expect section(result, "Retries").contains("impossible") == is_sure
 }
 
 test "a retry's verdict names the warning that's passed on to its wrapper" with scenarios {
-  with_nested(["timeout 40", "timeout -k 80 60", "retry -n 5 -d 20"], result => {
-    expect section(result, "Retries") == """
-      Retry  Earliest start  If attempts time out  Verdict
-      1      in 20s          -                     possible
-      2      in 40s          -                     doubtful: after TERM passed on by timeout (20)
-      3      in 1m           -                     impossible: after KILL from timeout (20)
-      4      in 1m 20s       -                     impossible: after KILL from timeout (20)
-      """
-  })
+  commands = ["timeout 40", "timeout -k 80 60", "retry -n 5 -d 20", "job"]
+  chain = catching_chain(all_aged(10s, commands))
+  result = ask_about(chain)
+  expect section(result, "Retries") == """
+    Retry  Earliest start  If attempts time out  Verdict
+    1      in 20s          -                     possible
+    2      in 40s          -                     doubtful: after TERM passed on by timeout (20)
+    3      in 1m           -                     impossible: after KILL from timeout (20)
+    4      in 1m 20s       -                     impossible: after KILL from timeout (20)
+    """
 }
 
 test "so does a verdict at a tie, or on attempts that time out" with scenarios {
   inner = each("timeout -k 80 40", "timeout 40")
-  with_nested(["timeout 40", inner, "retry -n 3 -d 20", "timeout 25"], result => {
-    expect section(result, "Retries") == """
-      Retry  Earliest start  If attempts time out  Verdict
-      1      in 20s          in 35s                possible, but after TERM passed on by timeout (20) if attempts time out
-      2      in 40s          in 1m 20s             doubtful: after TERM passed on by timeout (20)
-      """
-  })
+  commands = ["timeout 40", inner, "retry -n 3 -d 20", "timeout 25", "job"]
+  chain = catching_chain(all_aged(10s, commands))
+  result = ask_about(chain)
+  expect section(result, "Retries") == """
+    Retry  Earliest start  If attempts time out  Verdict
+    1      in 20s          in 35s                possible, but after TERM passed on by timeout (20) if attempts time out
+    2      in 40s          in 1m 20s             doubtful: after TERM passed on by timeout (20)
+    """
 }
 
 test "a verdict still says when a warning misses the retry wrapper" with scenarios {
-  with_nested(["timeout 40", "sh", "timeout -k 80 60", "retry -n 3 -d 20"], result => {
-    expect section(result, "Retries")
-      .ends_with("doubtful: after TERM from timeout (10), which misses this wrapper")
-  })
+  commands = ["timeout 40", "sh", "timeout -k 80 60", "retry -n 3 -d 20", "job"]
+  chain = catching_chain(all_aged(10s, commands))
+  result = ask_about(chain)
+  expect section(result, "Retries")
+    .ends_with("doubtful: after TERM from timeout (10), which misses this wrapper")
 }
 
 test "a warning that misses doesn't hide a later one that's passed on" with scenarios {
-  with_nested(["timeout 20", "sh", "timeout 40", "timeout 60", "retry -n 3 -d 20"], result => {
-    expect section(result, "Retries") == """
-      Retry  Earliest start  If attempts time out  Verdict
-      1      in 20s          -                     doubtful: after TERM from timeout (10), which misses this wrapper
-      2      in 40s          -                     doubtful: after TERM passed on by timeout (40)
-      """
-  })
+  commands = ["timeout 20", "sh", "timeout 40", "timeout 60", "retry -n 3 -d 20", "job"]
+  chain = catching_chain(all_aged(10s, commands))
+  result = ask_about(chain)
+  expect section(result, "Retries") == """
+    Retry  Earliest start  If attempts time out  Verdict
+    1      in 20s          -                     doubtful: after TERM from timeout (10), which misses this wrapper
+    2      in 40s          -                     doubtful: after TERM passed on by timeout (40)
+    """
 }
 
 test "a timeout also passes on the signal that it was told to send" with scenarios {
-  with_nested(["timeout -s WINCH 40", "timeout -s WINCH -k 80 60"], result => {
-    expect section(result, "Job").ends_with("left:  50s, until KILL from timeout (20)")
-    expect section(result, "Cleanup")
-      .ends_with("WINCH passed on by timeout (20)  1m 20s   cut to 20s by KILL from timeout (20)")
-  })
+  chain = catching_chain(all_aged(10s, ["timeout -s WINCH 40", "timeout -s WINCH -k 80 60", "job"]))
+  result = ask_about(chain)
+  expect section(result, "Job").ends_with("left:  50s, until KILL from timeout (20)")
+  expect section(result, "Cleanup")
+    .ends_with("WINCH passed on by timeout (20)  1m 20s   cut to 20s by KILL from timeout (20)")
 }
 
 // Runs the tool on a job that has just started, under two timeouts of these ages. Each is process 1
@@ -510,22 +480,25 @@ test "a period that's cut if a timer was set late isn't shown as whole" with sce
 
 test "a report is incomplete if ALRM may bring on a timeout's KILL" with scenarios {
   inner = each("timeout -k 80 60", "timeout -k 80 20", "timeout -s KILL 60")
-  with_nested(["timeout -s ALRM 40", inner], result => {
-    expect result.exit_code == 1
-    expect section(result, "Incomplete")
-      == "timeout (20) takes ALRM from timeout (10) for its own timer, and may send KILL sooner"
-  })
+  chain = catching_chain(all_aged(10s, ["timeout -s ALRM 40", inner, "job"]))
+  result = ask_about(chain)
+  expect result.exit_code == 1
+  expect section(result, "Incomplete")
+    == "timeout (20) takes ALRM from timeout (10) for its own timer, and may send KILL sooner"
 }
 
 test "ALRM leaves a report complete if it brings on no KILL" with scenarios {
   (middle, inner) = each(("sh", "timeout -k 80 60"), ("timeout 60", "sh"))
-  with_nested(["timeout -s ALRM 40", middle, inner], result => { expect result.exit_code == 0 })
+  chain = catching_chain(all_aged(10s, ["timeout -s ALRM 40", middle, inner, "job"]))
+  result = ask_about(chain)
+  expect result.exit_code == 0
 }
 
 test "ALRM can bring on the KILL of a timeout further in" with scenarios {
-  with_nested(["timeout -s ALRM 40", "timeout 100", "timeout -k 80 60"], result => {
-    expect result.exit_code == 1
-  })
+  commands = ["timeout -s ALRM 40", "timeout 100", "timeout -k 80 60", "job"]
+  chain = catching_chain(all_aged(10s, commands))
+  result = ask_about(chain)
+  expect result.exit_code == 1
 }
 
 const guard_in_seconds = `[{"program": "guard", "operands": ["timeout", "kill_after"]}]`
@@ -544,7 +517,7 @@ fn guarded_retry() -> List<FakeProcess> {
 test "every file of descriptions is read, and a later one replaces an earlier one" with scenarios {
   with_processes(guarded_retry(), () => {
     write_file("a.json", guard_in_seconds)
-    write_file("b.json", example_json)
+    write_file("b.json", example_wrappers)
     write_file("c.json", guard_in_minutes)
     both = each("--wrappers a.json --wrappers b.json", "--wrappers b.json --wrappers a.json")
     result = deadlines("{both} 30")
@@ -622,95 +595,95 @@ test "a missing or bad file gets the same error among others as it does alone" (
 }
 
 test "a timeout isn't charged for the setup before it" with scenarios {
-  with_ages([("timeout -k 5 10", 21s), ("job", 1s)], result => {
-    expect result.stdout == """
-      Job job (20)
-        First to strike:   TERM from timeout (10), in 9s
-        Time really left:  14s, until KILL from timeout (10)
-        Or as little as:   9s, if the job exits at TERM from timeout (10)
+  chain = catching_chain([("timeout -k 5 10", 21s), ("job", 1s)])
+  result = ask_about(chain)
+  expect result.stdout == """
+    Job job (20)
+      First to strike:   TERM from timeout (10), in 9s
+      Time really left:  14s, until KILL from timeout (10)
+      Or as little as:   9s, if the job exits at TERM from timeout (10)
 
-      Timeline
-        When    Kind         Basis  What                    Effect
-        in 9s   warning      fixed  TERM from timeout (10)  the job catches it
-        in 14s  forced stop  fixed  KILL from timeout (10)  ends the job
+    Timeline
+      When    Kind         Basis  What                    Effect
+      in 9s   warning      fixed  TERM from timeout (10)  the job catches it
+      in 14s  forced stop  fixed  KILL from timeout (10)  ends the job
 
-      Cleanup periods
-        After                   Allowed  Outcome
-        TERM from timeout (10)  5s       not cut short
+    Cleanup periods
+      After                   Allowed  Outcome
+      TERM from timeout (10)  5s       not cut short
 
-      Processes, from the outermost to the job
-        PID  Program  Age  Read as
-        1    init     1d   -
-        10   timeout  21s  TERM at 10s, KILL 5s after a warning
-        20   job      1s   -
+    Processes, from the outermost to the job
+      PID  Program  Age  Read as
+      1    init     1d   -
+      10   timeout  21s  TERM at 10s, KILL 5s after a warning
+      20   job      1s   -
 
-      """
-  })
+    """
 }
 
 test "setup puts an inner deadline after the outer warning" with scenarios {
-  with_ages([("timeout 40", 12s), ("timeout -k 30 35", 12s), ("job", 2s)], result => {
-    expect really_left(result).ends_with("left:  33s, until KILL from timeout (20)")
-    expect section(result, "Timeline")
-      .contains("in 28s  warning      fixed  TERM passed on by timeout (20)")
-    expect section(result, "Cleanup").ends_with("30s      cut to 5s by KILL from timeout (20)")
-  })
+  chain = catching_chain([("timeout 40", 12s), ("timeout -k 30 35", 12s), ("job", 2s)])
+  result = ask_about(chain)
+  expect really_left(result).ends_with("left:  33s, until KILL from timeout (20)")
+  expect section(result, "Timeline")
+    .contains("in 28s  warning      fixed  TERM passed on by timeout (20)")
+  expect section(result, "Cleanup").ends_with("30s      cut to 5s by KILL from timeout (20)")
 }
 
 test "setup leaves no doubt that an inner deadline comes first" with scenarios {
-  with_ages([("timeout 60", 12s), ("timeout -k 30 35", 12s), ("job", 2s)], result => {
-    expect section(result, "Job") == """
-      First to strike:   TERM from timeout (20), in 33s
-      Time really left:  1m 3s, until KILL from timeout (20)
-      Or as little as:   33s, if the job exits at TERM from timeout (20)
-      """
-    expect section(result, "Timeline")
-      .contains("in 48s    warning      fixed  TERM from timeout (10)")
-    expect section(result, "Cleanup").ends_with("30s      not cut short")
-  })
+  chain = catching_chain([("timeout 60", 12s), ("timeout -k 30 35", 12s), ("job", 2s)])
+  result = ask_about(chain)
+  expect section(result, "Job") == """
+    First to strike:   TERM from timeout (20), in 33s
+    Time really left:  1m 3s, until KILL from timeout (20)
+    Or as little as:   33s, if the job exits at TERM from timeout (20)
+    """
+  expect section(result, "Timeline")
+    .contains("in 48s    warning      fixed  TERM from timeout (10)")
+  expect section(result, "Cleanup").ends_with("30s      not cut short")
 }
 
 test "a warning that was sent during the setup isn't passed on" with scenarios {
-  with_ages([("timeout 5", 12s), ("timeout -k 3 35", 12s), ("job", 2s)], result => {
-    expect really_left(result).ends_with("left:  36s, until KILL from timeout (20)")
-    expect section(result, "Timeline") == """
-      When    Kind         Basis  What                    Effect
-      7s ago  warning      fixed  TERM from timeout (10)  past
-      in 33s  warning      fixed  TERM from timeout (20)  the job catches it
-      in 36s  forced stop  fixed  KILL from timeout (20)  ends the job
-      """
-  })
+  chain = catching_chain([("timeout 5", 12s), ("timeout -k 3 35", 12s), ("job", 2s)])
+  result = ask_about(chain)
+  expect really_left(result).ends_with("left:  36s, until KILL from timeout (20)")
+  expect section(result, "Timeline") == """
+    When    Kind         Basis  What                    Effect
+    7s ago  warning      fixed  TERM from timeout (10)  past
+    in 33s  warning      fixed  TERM from timeout (20)  the job catches it
+    in 36s  forced stop  fixed  KILL from timeout (20)  ends the job
+    """
 }
 
 test "retries aren't charged for the setup before a timeout" with scenarios {
-  with_ages([("timeout -s KILL 30", 25s), ("retry -n 5 -d 10", 5s), ("job", 5s)], result => {
-    expect section(result, "Job").ends_with("left:  25s, until KILL from timeout (10)")
-    expect section(result, "Retries") == """
-      Retry  Earliest start  If attempts time out  Verdict
-      1      in 10s          -                     possible
-      2      in 20s          -                     possible
-      3      in 30s          -                     impossible: after KILL from timeout (10)
-      4      in 40s          -                     impossible: after KILL from timeout (10)
-      """
-  })
+  chain = catching_chain([("timeout -s KILL 30", 25s), ("retry -n 5 -d 10", 5s), ("job", 5s)])
+  result = ask_about(chain)
+  expect section(result, "Job").ends_with("left:  25s, until KILL from timeout (10)")
+  expect section(result, "Retries") == """
+    Retry  Earliest start  If attempts time out  Verdict
+    1      in 10s          -                     possible
+    2      in 20s          -                     possible
+    3      in 30s          -                     impossible: after KILL from timeout (10)
+    4      in 40s          -                     impossible: after KILL from timeout (10)
+    """
 }
 
 fn guard_with(field: Str) -> Text { guard_in_seconds.replace("}", ", {field}}") }
 
 test "a described wrapper is counted from its fork" with scenarios {
   described = guard_with(each(`"acts_as_gnu_timeout": false`, `"acts_as_gnu_timeout": true`))
-  with_ages([("guard 60 10", 25s), ("job", 5s)], described: described, check: result => {
-    expect really_left(result).ends_with("left:  45s, until KILL from guard (10)")
-    expect section(result, "Notes").starts_with("guard (10) is 20s older than its child.")
-  })
+  chain = catching_chain([("guard 60 10", 25s), ("job", 5s)])
+  result = ask_about(chain, described: described)
+  expect really_left(result).ends_with("left:  45s, until KILL from guard (10)")
+  expect section(result, "Notes").starts_with("guard (10) is 20s older than its child.")
 }
 
 test "a description can say that a wrapper's clock starts with its child" with scenarios {
   described = guard_with(`"clock_starts_with_child": true`)
-  with_ages([("guard 60 10", 25s), ("job", 5s)], described: described, check: result => {
-    expect really_left(result).ends_with("left:  1m 5s, until KILL from guard (10)")
-    expect section(result, "Notes") == ""
-  })
+  chain = catching_chain([("guard 60 10", 25s), ("job", 5s)])
+  result = ask_about(chain, described: described)
+  expect really_left(result).ends_with("left:  1m 5s, until KILL from guard (10)")
+  expect section(result, "Notes") == ""
 }
 
 test "a timeout is counted from its fork if it's process 1, or the process that was given"
@@ -745,7 +718,7 @@ test "a suspended timeout is counted from its child, and makes no retry impossib
   var chain = no_handler_chain([("timeout -s KILL 30", 25s), ("retry -n 5 -d 10", 5s), ("job", 5s)])
   chain[0].state = "T"
   with_processes(chain, () => {
-    write_file("w.json", example_json)
+    write_file("w.json", example_wrappers)
     result = deadlines("30 -w w.json")
     expect section(result, "Job").contains("left:  25s, until KILL")
     expect section(result, "Retries").ends_with("doubtful: after KILL from timeout (10)")
@@ -755,27 +728,27 @@ test "a suspended timeout is counted from its child, and makes no retry impossib
 }
 
 test "an attempt's setup is part of its length, and not of the pauses before it" with scenarios {
-  with_ages([("retry -n 3 -d 10", 25s), ("timeout 30", 25s), ("job", 5s)], result => {
-    expect not result.stdout.contains("used up")
-    expect section(result, "Retries") == """
-      Retry  Earliest start  If attempts time out  Verdict
-      1      in 10s          in 35s                possible
-      2      in 20s          in 1m 35s             possible
-      """
-  })
+  chain = catching_chain([("retry -n 3 -d 10", 25s), ("timeout 30", 25s), ("job", 5s)])
+  result = ask_about(chain)
+  expect not result.stdout.contains("used up")
+  expect section(result, "Retries") == """
+    Retry  Earliest start  If attempts time out  Verdict
+    1      in 10s          in 35s                possible
+    2      in 20s          in 1m 35s             possible
+    """
 }
 
 test "an ALRM that was sent during the setup leaves a report complete" with scenarios {
-  with_ages([("timeout -s ALRM 5", 12s), ("timeout -k 3 35", 12s), ("job", 2s)], result => {
-    expect result.exit_code == 0
-  })
+  chain = catching_chain([("timeout -s ALRM 5", 12s), ("timeout -k 3 35", 12s), ("job", 2s)])
+  result = ask_about(chain)
+  expect result.exit_code == 0
 }
 
 test "a timeout isn't warned by one that has already sent that signal to its group" with scenarios {
   commands = [("timeout 20", 12s), ("timeout 5", 12s), ("timeout -k 3 35", 12s), ("job", 2s)]
-  with_ages(commands, result => {
-    expect really_left(result).ends_with("left:  36s, until KILL from timeout (30)")
-  })
+  chain = catching_chain(commands)
+  result = ask_about(chain)
+  expect really_left(result).ends_with("left:  36s, until KILL from timeout (30)")
 }
 
 test "a timeout that was too late for one warning gets the next that's passed on" with scenarios {
@@ -788,9 +761,9 @@ test "a timeout that was too late for one warning gets the next that's passed on
     ("timeout -k 3 35", 12s),
     ("job", 2s),
   ]
-  with_ages(commands, result => {
-    expect really_left(result).ends_with("left:  11s, until KILL from timeout (40)")
-  })
+  chain = catching_chain(commands)
+  result = ask_about(chain)
+  expect really_left(result).ends_with("left:  11s, until KILL from timeout (40)")
 }
 
 test "a warning that may be sent late is followed, though another seems to come with it"
@@ -803,18 +776,18 @@ test "a warning that may be sent late is followed, though another seems to come 
     ("job", 0s),
   ]
   described = guard_with(`"acts_as_gnu_timeout": true, "zero_disables": true, "reach": "own_group"`)
-  with_ages(commands, described: described, check: result => {
-    expect really_left(result).ends_with("left:  1s, until KILL from timeout (40)")
-  })
+  chain = catching_chain(commands)
+  result = ask_about(chain, described: described)
+  expect really_left(result).ends_with("left:  1s, until KILL from timeout (40)")
 }
 
 test "a warning that may have just missed a timeout makes no retry impossible" with scenarios {
   (outer, is_sure) = each(("timeout 10", false), ("timeout 10.01", true))
   commands = [(outer, 12s), ("timeout -k 5 35", 12s), ("retry -n 3 -d 10", 2s), ("job", 2s)]
-  with_ages(commands, result => {
-    expect section(result, "Job").ends_with("left:  3s, until KILL from timeout (20)")
-    expect section(result, "Retries").contains("impossible") == is_sure
-  })
+  chain = catching_chain(commands)
+  result = ask_about(chain)
+  expect section(result, "Job").ends_with("left:  3s, until KILL from timeout (20)")
+  expect section(result, "Retries").contains("impossible") == is_sure
 }
 
 test "a timeout that may have just missed one TERM may pass on the next" with scenarios {
@@ -826,16 +799,16 @@ test "a timeout that may have just missed one TERM may pass on the next" with sc
     ("timeout -s INT -k 1 1", 1s),
     ("job", 0s),
   ]
-  with_ages(commands, result => {
-    expect really_left(result).ends_with("left:  {left}, until KILL from timeout (40)")
-  })
+  chain = catching_chain(commands)
+  result = ask_about(chain)
+  expect really_left(result).ends_with("left:  {left}, until KILL from timeout (40)")
 }
 
 test "a second warning that's passed on is shown if it ends the job" with scenarios {
   // The job has survived the first warning, which is another signal or came while it had a handler.
   (first, caught) = each(("timeout -f -s INT 15", int_bit), ("timeout -f 5", 0))
-  var chain =
-    no_handler_chain([("timeout -f 20", 10s), (first, 10s), ("timeout -f 100", 10s), ("job", 10s)])
+  commands = [("timeout -f 20", 10s), (first, 10s), ("timeout -f 100", 10s), ("job", 10s)]
+  var chain = no_handler_chain(commands)
   for edit process in chain[..3] { process.caught = int_bit | term_bit }
   chain[3].caught = caught
   with_processes(chain, () => {
@@ -851,9 +824,10 @@ test "a period isn't shown as whole if it's cut when its warning is never sent" 
     ("timeout 14", "not cut short"),
     ("timeout 22.01", "not cut short"),
   )
-  with_nested(["timeout -s USR1 13", "timeout -s INT 14", third, "timeout -k 8 22"], result => {
-    expect section(result, "Cleanup").ends_with("by timeout (40)  8s       {outcome}")
-  })
+  commands = ["timeout -s USR1 13", "timeout -s INT 14", third, "timeout -k 8 22", "job"]
+  chain = catching_chain(all_aged(10s, commands))
+  result = ask_about(chain)
+  expect section(result, "Cleanup").ends_with("by timeout (40)  8s       {outcome}")
 }
 
 test "a period that may begin at its own deadline is checked against later stops" with scenarios {
@@ -867,9 +841,9 @@ test "a period that may begin at its own deadline is checked against later stops
     "timeout --foreground 14",
     "timeout --foreground -k 8 30",
   ]
-  with_nested(wrappers, result => {
-    expect section(result, "Cleanup").ends_with("8s       {outcome}")
-  })
+  chain = catching_chain(all_aged(10s, wrappers + ["job"]))
+  result = ask_about(chain)
+  expect section(result, "Cleanup").ends_with("8s       {outcome}")
 }
 
 test "an unsure KILL from before a period may come within it" with scenarios {
@@ -880,9 +854,9 @@ test "an unsure KILL from before a period may come within it" with scenarios {
     ),
     ("timeout -k 50 131", "not cut short"),
   )
-  with_nested([outermost, "timeout 50", "timeout -k 80 50"], result => {
-    expect section(result, "Cleanup").ends_with("50s      {outcome}")
-  })
+  chain = catching_chain(all_aged(10s, [outermost, "timeout 50", "timeout -k 80 50", "job"]))
+  result = ask_about(chain)
+  expect section(result, "Cleanup").ends_with("50s      {outcome}")
 }
 
 test "a KILL isn't sure if a shell under its timeout may exit with its child" with scenarios {
@@ -894,10 +868,10 @@ test "a KILL isn't sure if a shell under its timeout may exit with its child" wi
     "sh",
     "retry -n 4 -d 16",
   ]
-  with_nested(wrappers, result => {
-    expect section(result, "Retries").ends_with("which misses this wrapper")
-    expect section(result, "Notes").starts_with("timeout (10) may never send its KILL")
-  })
+  chain = catching_chain(all_aged(10s, wrappers + ["job"]))
+  result = ask_about(chain)
+  expect section(result, "Retries").ends_with("which misses this wrapper")
+  expect section(result, "Notes").starts_with("timeout (10) may never send its KILL")
 }
 
 test "a period isn't shown as whole if it's cut when just one of two timers is late"
@@ -912,8 +886,8 @@ test "a period isn't shown as whole if it's cut when just one of two timers is l
 }
 
 test "a report is incomplete if something else has begun a timeout's countdown" with scenarios {
-  var chain =
-    no_handler_chain([(each("timeout -k 30 10m x", "timeout -k 30 0 x"), 1m), ("report", 1m)])
+  commands = [(each("timeout -k 30 10m x", "timeout -k 30 0 x"), 1m), ("report", 1m)]
+  var chain = no_handler_chain(commands)
   chain[0].timer_count = 2
   with_processes(chain, () => {
     result = deadlines("20")
@@ -925,8 +899,8 @@ test "a report is incomplete if something else has begun a timeout's countdown" 
 
 test "a deadline that only seems past doesn't account for a countdown" with scenarios {
   (is_init, exit_code) = each((true, 1), (false, 0))
-  var chain =
-    no_handler_chain([("timeout -k 30 10 x", 20s), ("report", if is_init { 5s } else { 20s })])
+  commands = [("timeout -k 30 10 x", 20s), ("report", if is_init { 5s } else { 20s })]
+  var chain = no_handler_chain(commands)
   chain[0] = FakeProcess { ..chain[0], is_init, timer_count: 2 }
   with_processes(chain, () => { expect deadlines("20").exit_code == exit_code })
 }
@@ -1038,22 +1012,23 @@ test "a report is incomplete if a wrapper has been given another title" with sce
 
 test "a KILL that a timeout stops itself from sending makes no retry impossible" with scenarios {
   (options, is_sure) = each(("-s ALRM", false), ("-s STOP", false), ("--foreground -s ALRM", true))
-  with_nested(["timeout {options} -k 5 20", "retry -n 3 -d 20"], result => {
-    expect section(result, "Retries").contains("impossible") == is_sure
-    expect section(result, "Notes").contains("timeout (10) may never send its KILL") == not is_sure
-  })
+  chain = catching_chain(all_aged(10s, ["timeout {options} -k 5 20", "retry -n 3 -d 20", "job"]))
+  result = ask_about(chain)
+  expect section(result, "Retries").contains("impossible") == is_sure
+  expect section(result, "Notes").contains("timeout (10) may never send its KILL") == not is_sure
 }
 
 test "a retry wrapper may be pausing in a subshell" with scenarios {
-  var chain = no_handler_chain([
+  commands = [
     ("timeout -s KILL 60 x", 50s),
-    ("retry 3 20 job", 50s),
-    ("retry 3 20 job", 50s),
+    ("retry -n 3 -d 20 job", 50s),
+    ("retry -n 3 -d 20 job", 50s),
     ("sleep 20", 19s),
-  ])
+  ]
+  var chain = no_handler_chain(commands)
   chain[2].is_fork = true
   with_processes(chain, () => {
-    write_file("w.json", retry_json)
+    write_file("w.json", example_wrappers)
     result = deadlines("40 -w w.json")
     expect section(result, "Retries")
       .contains("1      in 0s           -                     possible")
@@ -1067,9 +1042,9 @@ test "a retry wrapper's subshells don't change what's said of its retries" (subs
     with scenarios {
   below: List<(Str, Duration)> =
     each([("sleep 20", 9s)], [("job", 9s)], [("timeout 30 job", 9s), ("job", 9s)])
-  chain = no_handler_chain([("timeout -s KILL 400 x", 5m), ("retry 20 20 job", 5m)] + below)
+  chain = no_handler_chain([("timeout -s KILL 400 x", 5m), ("retry -n 20 -d 20 job", 5m)] + below)
   with_processes(chain, () => {
-    write_file("w.json", retry_json)
+    write_file("w.json", example_wrappers)
     arguments = "{10 * chain.size} -w w.json"
     direct = deadlines(arguments).stdout
     retries = direct.split_text("\n\n").first_where(part => part.starts_with("Retries"))
@@ -1106,12 +1081,11 @@ test "a process that's reaped as any of its files is read is taken to have exite
 test "a job may exit at a warning that it catches or blocks" with scenarios {
   var chain = catching_chain(all_aged(10s, ["timeout 60", "job"]))
   chain[1].respond(each(:catches, :blocks))
-  with_chain(chain, result => {
-    expect times_left(result) == """
-      Time really left:  no limit, if the job outlives its warnings
-      Or as little as:   50s, if the job exits at TERM from timeout (10)
-      """
-  })
+  result = ask_about(chain)
+  expect times_left(result) == """
+    Time really left:  no limit, if the job outlives its warnings
+    Or as little as:   50s, if the job exits at TERM from timeout (10)
+    """
 }
 
 test "a warning that the job ignores or has no handler for adds no line" with scenarios {
@@ -1121,16 +1095,17 @@ test "a warning that the job ignores or has no handler for adds no line" with sc
   )
   var chain = catching_chain(all_aged(10s, ["timeout 60", "job"]))
   chain[1].respond(response)
-  with_chain(chain, result => { expect times_left(result) == "Time really left:  {left}" })
+  result = ask_about(chain)
+  expect times_left(result) == "Time really left:  {left}"
 }
 
 test "a job may exit at a warning that's passed on" with scenarios {
-  with_nested(["timeout 40", "timeout -k 80 60"], result => {
-    expect times_left(result) == """
-      Time really left:  50s, until KILL from timeout (20)
-      Or as little as:   30s, if the job exits at TERM passed on by timeout (20)
-      """
-  })
+  chain = catching_chain(all_aged(10s, ["timeout 40", "timeout -k 80 60", "job"]))
+  result = ask_about(chain)
+  expect times_left(result) == """
+    Time really left:  50s, until KILL from timeout (20)
+    Or as little as:   30s, if the job exits at TERM passed on by timeout (20)
+    """
 }
 
 test "a warning that's past, or comes with the KILL, adds no line" with scenarios {
@@ -1138,16 +1113,16 @@ test "a warning that's past, or comes with the KILL, adds no line" with scenario
     ("timeout 40", "timeout -k 80 60", 45s, "15s"),
     ("timeout 50", "timeout -k 80 50", 10s, "40s"),
   )
-  with_nested([outer, inner], age: age, check: result => {
-    expect times_left(result) == "Time really left:  {left}, until KILL from timeout (20)"
-  })
+  chain = catching_chain(all_aged(age, [outer, inner, "job"]))
+  result = ask_about(chain)
+  expect times_left(result) == "Time really left:  {left}, until KILL from timeout (20)"
 }
 
 test "a job may exit at a second warning that's passed on, though that has no row" with scenarios {
-  with_nested(["timeout -s INT 5", "timeout 30", "timeout 100"], result => {
-    expect times_left(result).ends_with("20s, if the job exits at TERM passed on by timeout (30)")
-    expect not section(result, "Timeline").contains("TERM passed on")
-  })
+  chain = catching_chain(all_aged(10s, ["timeout -s INT 5", "timeout 30", "timeout 100", "job"]))
+  result = ask_about(chain)
+  expect times_left(result).ends_with("20s, if the job exits at TERM passed on by timeout (30)")
+  expect not section(result, "Timeline").contains("TERM passed on")
 }
 
 test "but not at one that a timeout on the way has come to ignore" with scenarios {
@@ -1161,24 +1136,22 @@ test "but not at one that a timeout on the way has come to ignore" with scenario
   ]
   var chain = catching_chain(all_aged(10s, ["timeout -s INT 8"] + commands))
   chain[3] = FakeProcess { ..chain[3], caught: 0, ignored: term_bit | int_bit }
-  with_chain(chain, result => {
-    expect times_left(result).ends_with("1m 20s, if the job exits at TERM from timeout (50)")
-  })
+  result = ask_about(chain)
+  expect times_left(result).ends_with("1m 20s, if the job exits at TERM from timeout (50)")
 }
 
 test "a job may exit at a warning that's overdue, unless its time is up anyway" with scenarios {
   var chain = catching_chain(all_aged(70s, ["timeout -k 30 60", "job"]))
   chain[0].state = "T"
-  with_chain(chain, result => {
-    expect times_left(result) == """
-      Time really left:  20s, until KILL from timeout (10)
-      Or as little as:   none, if the job exits at TERM from timeout (10), which is overdue
-      """
+  result = ask_about(chain)
+  expect times_left(result) == """
+    Time really left:  20s, until KILL from timeout (10)
+    Or as little as:   none, if the job exits at TERM from timeout (10), which is overdue
+    """
 
-    FakeProcess { ..chain[0], command: "timeout -k 5 60" }.install()
-    expect times_left(deadlines("20"))
-      == "Time really left:  none, since KILL from timeout (10) is overdue"
-  })
+  chain[0].command = "timeout -k 5 60"
+  expect times_left(ask_about(chain))
+    == "Time really left:  none, since KILL from timeout (10) is overdue"
 }
 
 // Runs the tool on a job under this timeout, which has used 10s and is using a whole core.
@@ -1232,21 +1205,19 @@ const never_sent = "timeout (10) may never send its KILL: an earlier deadline en
 test "a KILL isn't sure if a process under its timeout may exit at the warning" with scenarios {
   var chain = tidy_chain()
   chain[1].respond(each(:catches, :blocks))
-  with_chain(chain, result => {
-    expect verdicts(result) == "possible doubtful doubtful doubtful"
-    expect times_left(result) == "Time really left:  50s, until KILL from timeout (10)"
-    expect section(result, "Notes") == never_sent
-  })
+  result = ask_about(chain)
+  expect verdicts(result) == "possible doubtful doubtful doubtful"
+  expect times_left(result) == "Time really left:  50s, until KILL from timeout (10)"
+  expect section(result, "Notes") == never_sent
 }
 
 test "nor is it if that process has already had the warning" with scenarios {
   // A retry wrapper that's still there has outlived the warning, with or without a handler now.
   var chain = tidy_chain(age: 45s)
   chain[2].respond(each(:ignores, :no_handler))
-  with_chain(chain, result => {
-    expect verdicts(result) == "doubtful doubtful doubtful doubtful"
-    expect section(result, "Notes") == never_sent
-  })
+  result = ask_about(chain)
+  expect verdicts(result) == "doubtful doubtful doubtful doubtful"
+  expect section(result, "Notes") == never_sent
 }
 
 test "but it is if that process started after the warning" with scenarios {
@@ -1255,7 +1226,7 @@ test "but it is if that process started after the warning" with scenarios {
   chain[2].parent = 15
   for edit process in chain[2..] { process.age = 4s }
   with_processes(chain, () => {
-    write_file("w.json", example_json)
+    write_file("w.json", example_wrappers)
     expect verdicts(deadlines("40 -w w.json")) == "impossible impossible impossible impossible"
   })
 }
@@ -1277,19 +1248,17 @@ test "retries are still impossible if their wrapper is sure to be ended" with sc
     :forwarder_for_tidy => chain[1].command = "guard"
   }
 
-  described = example_json.replace("[", `[{"program": "guard", "passes_on_warnings": true}, `)
-  with_chain(chain, described: described, check: result => {
-    expect verdicts(result) == "possible impossible impossible impossible"
-  })
+  described = `[{"program": "guard", "passes_on_warnings": true}]`
+  result = ask_about(chain, described: described)
+  expect verdicts(result) == "possible impossible impossible impossible"
 }
 
 test "the note is given if the retry wrapper may live on, though the job won't" with scenarios {
   var chain = tidy_chain()
   chain[3].respond(:no_handler)
-  with_chain(chain, result => {
-    expect verdicts(result) == "possible doubtful doubtful doubtful"
-    expect section(result, "Notes") == never_sent
-  })
+  result = ask_about(chain)
+  expect verdicts(result) == "possible doubtful doubtful doubtful"
+  expect section(result, "Notes") == never_sent
 }
 
 test "a process may exit at a second warning that's passed on, though that has no row"
@@ -1299,7 +1268,8 @@ test "a process may exit at a second warning that's passed on, though that has n
     catching_chain(all_aged(each(10s, 35s), timeouts + ["tidy", "retry -n 2 -d 60", "job"]))
   for edit process in chain[3..] { process.respond(:ignores, int_bit | term_bit) }
   chain[3] = FakeProcess { ..chain[3], caught: term_bit, ignored: int_bit }
-  with_chain(chain, result => { expect verdicts(result) == "doubtful" })
+  result = ask_about(chain)
+  expect verdicts(result) == "doubtful"
 }
 
 // Something outside the chain has warned the timeout, and `retry` and the job ignore TERM.
@@ -1313,18 +1283,17 @@ fn warned_chain() -> List<FakeProcess> {
 test "a countdown from an unknown time promises no time and no retry" with scenarios {
   var chain = warned_chain()
   chain[2].respond(each(:ignores, :catches))
-  with_chain(chain, result => {
-    expect result.exit_code == 1
-    expect section(result, "Job") == """
-      First to strike:   TERM from timeout (10), in 1m 30s
-      Time really left:  none for certain, since KILL from timeout (10) may come at any time in the next 30s
-      """
-    expect section(result, "Retries") == """
-      Retry  Earliest start  If attempts time out  Verdict
-      1      in 1m 10s       -                     doubtful: KILL from timeout (10) may come at any time in the next 30s
-      2      in 2m 20s       -                     impossible: after KILL from timeout (10)
-      """
-  })
+  result = ask_about(chain)
+  expect result.exit_code == 1
+  expect section(result, "Job") == """
+    First to strike:   TERM from timeout (10), in 1m 30s
+    Time really left:  none for certain, since KILL from timeout (10) may come at any time in the next 30s
+    """
+  expect section(result, "Retries") == """
+    Retry  Earliest start  If attempts time out  Verdict
+    1      in 1m 10s       -                     doubtful: KILL from timeout (10) may come at any time in the next 30s
+    2      in 2m 20s       -                     impossible: after KILL from timeout (10)
+    """
 }
 
 test "nor does it leave a time by fixed deadlines" with scenarios {
@@ -1344,30 +1313,27 @@ test "the shortest countdown is named, and the outermost at a tie" with scenario
   )
   var chain = catching_chain(all_aged(10s, ["timeout -k 30 100", inner, "retry -n 2 -d 0", "job"]))
   for edit process in chain[..2] { process.timer_count = 2 }
-  with_chain(chain, result => {
-    expect times_left(result).ends_with(named)
-    expect section(result, "Retries").ends_with("doubtful: KILL from timeout {named}")
-  })
+  result = ask_about(chain)
+  expect times_left(result).ends_with(named)
+  expect section(result, "Retries").ends_with("doubtful: KILL from timeout {named}")
 }
 
 test "a countdown only casts doubt on the retries inside its timeout" with scenarios {
-  var chain = catching_chain(all_aged(10s, [
-    "timeout -k 30 100", "retry -n 3 -d 50", "timeout -k 3 80", "job",
-  ]))
+  commands = ["timeout -k 30 100", "retry -n 3 -d 50", "timeout -k 3 80", "job"]
+  var chain = catching_chain(all_aged(10s, commands))
   chain[2].timer_count = 2
-  with_chain(chain, result => {
-    expect section(result, "Retries").contains("possible, but after TERM from timeout (10)")
+  result = ask_about(chain)
+  expect section(result, "Retries").contains("possible, but after TERM from timeout (10)")
 
-    // A retry that was already doubtful keeps its verdict.
-    FakeProcess { ..chain[0], timer_count: 2 }.install()
-    both = deadlines("40 -w w.json")
-    expect times_left(both).ends_with("timeout (30) may come at any time in the next 3s")
-    expect section(both, "Retries") == """
-      Retry  Earliest start  If attempts time out  Verdict
-      1      in 50s          in 2m                 doubtful: KILL from timeout (10) may come at any time in the next 30s
-      2      in 1m 40s       in 4m 10s             doubtful: after TERM from timeout (10)
-      """
-  })
+  // A retry that was already doubtful keeps its verdict.
+  chain[0].timer_count = 2
+  both = ask_about(chain)
+  expect times_left(both).ends_with("timeout (30) may come at any time in the next 3s")
+  expect section(both, "Retries") == """
+    Retry  Earliest start  If attempts time out  Verdict
+    1      in 50s          in 2m                 doubtful: KILL from timeout (10) may come at any time in the next 30s
+    2      in 1m 40s       in 4m 10s             doubtful: after TERM from timeout (10)
+    """
 }
 
 test "a process may exit at the warning that began a countdown at an unknown time" with scenarios {
@@ -1378,17 +1344,18 @@ test "a process may exit at the warning that began a countdown at an unknown tim
   chain[0] = FakeProcess { ..chain[0], timer_count: 2, ignored: sent }
   chain[1] = FakeProcess { ..chain[1], caught: int_bit, ignored: term_bit }
   for edit process in chain[2..] { process.respond(:ignores, int_bit | term_bit) }
-  with_chain(chain, result => { expect verdicts(result) == verdict })
+  result = ask_about(chain)
+  expect verdicts(result) == verdict
 }
 
 test "the KILL of such a countdown may call off another" with scenarios {
   // It ends the inner timeout, and misses that one's group.
-  var chain = catching_chain(all_aged(10s, [
-    "timeout -k 30 100", "timeout -s KILL 60", "retry -n 2 -d 70", "job",
-  ]))
+  commands = ["timeout -k 30 100", "timeout -s KILL 60", "retry -n 2 -d 70", "job"]
+  var chain = catching_chain(all_aged(10s, commands))
   chain[0].timer_count = 2
   chain[2].respond(:ignores)
-  with_chain(chain, result => { expect verdicts(result) == "doubtful" })
+  result = ask_about(chain)
+  expect verdicts(result) == "doubtful"
 }
 
 // Runs the tool with this need on the last of these processes.
@@ -1396,7 +1363,7 @@ fn with_need(
   chain: [FakeProcess],
   need: Str,
   check: fn(CommandResult),
-  described: Str = example_json,
+  described: Str = example_wrappers,
 ) {
   with_processes(chain, () => {
     write_file("w.json", described)
@@ -1433,12 +1400,8 @@ test "a need that isn't a length of time gets no report" with scenarios {
 }
 
 fn retried_timeouts() -> List<FakeProcess> {
-  catching_chain(all_aged(10s, [
-    "timeout -k 10 60",
-    "retry -n 5 -d 20",
-    "timeout --foreground -k 30 50",
-    "job",
-  ]))
+  commands = ["timeout -k 10 60", "retry -n 5 -d 20", "timeout --foreground -k 30 50", "job"]
+  catching_chain(all_aged(10s, commands))
 }
 
 test "no names the end of the time left, and doubtful the first signal" with scenarios {
@@ -1647,8 +1610,8 @@ test "each process's limit is raised by its own use and rate, outermost first" w
 }
 
 test "a period that the new values would still cut is shown" with scenarios {
-  chain =
-    catching_chain(all_aged(10s, ["timeout -k 5 60", "timeout --foreground -k 30 1000", "job"]))
+  commands = ["timeout -k 5 60", "timeout --foreground -k 30 1000", "job"]
+  chain = catching_chain(all_aged(10s, commands))
   with_need(chain, "100s", result => {
     expect answer(result) == ("Need 1m 40s:  no, because of KILL from timeout (10)", 4)
     expect section(result, "For a rerun") == """
@@ -1700,8 +1663,8 @@ test "a countdown that has begun in this run hasn't begun in the rerun" with sce
 test "a period that only exists if a timer was set late is shown if it would be cut"
     with scenarios {
   // By its fork, the inner timeout sends KILL before the outer one warns it.
-  var chain =
-    catching_chain([("timeout -k 5 40", 30s), ("timeout -f -s KILL -k 10 35", 30s), ("job", 0s)])
+  commands = [("timeout -k 5 40", 30s), ("timeout -f -s KILL -k 10 35", 30s), ("job", 0s)]
+  var chain = catching_chain(commands)
   chain[1].is_init = true
   for edit process in chain { process.group = 10 }
   with_need(chain, "5s", result => {
@@ -1799,10 +1762,8 @@ test "--brief takes no value" with scenarios {
 }
 
 test "--brief ends at a warning that the job may exit at" with scenarios {
-  chain = catching_chain(
-    all_aged(10.5s, [each("timeout 60", "timeout -k 30 60"), "job"]),
-    job: each(:catches, :blocks),
-  )
+  commands = [each("timeout 60", "timeout -k 30 60"), "job"]
+  chain = catching_chain(all_aged(10.5s, commands), job: each(:catches, :blocks))
   expect_brief(chain, "49 until TERM from timeout (10)")
 }
 
@@ -1881,7 +1842,7 @@ test "--brief prints one line for any report, and keeps its exit code" (
   }
 
   with_processes(chain, () => {
-    write_file("w.json", example_json)
+    write_file("w.json", example_wrappers)
     job = "{10 * chain.size} -w w.json"
     options = need.map(seconds => "--need {seconds}s") else ""
     full = deadlines("{job} {options}")
@@ -1995,38 +1956,35 @@ test "a warning may end the pause of a retry wrapper that outlives it" with scen
     ("QUIT", Response.ignores, quit_bit),
   )
   wrappers: List<Text> = ["timeout -s {signal} -k 20 40", "bash retry -n 5 -d 26"]
-  with_chain(retrying_under(wrappers.map(text => text[..]), response, bit), result => {
-    expect retry_rows(result) == [
-      "in 26s|possible",
-      "in 30s|doubtful: after {signal} from timeout (10)",
-      "in 56s|impossible: after KILL from timeout (10)",
-      "in 1m 22s|impossible: after KILL from timeout (10)",
-    ]
-  })
+  result = ask_about(retrying_under(wrappers.map(text => text[..]), response, bit))
+  expect retry_rows(result) == [
+    "in 26s|possible",
+    "in 30s|doubtful: after {signal} from timeout (10)",
+    "in 56s|impossible: after KILL from timeout (10)",
+    "in 1m 22s|impossible: after KILL from timeout (10)",
+  ]
 }
 
 test "a TERM that the retry wrapper ignores or has no handler for ends no pause" with scenarios {
   chain = retrying_under(["timeout -k 20 40", "retry -n 5 -d 26"], each(:ignores, :no_handler))
-  with_chain(chain, result => {
-    expect retry_rows(result) == [
-      "in 26s|possible",
-      "in 52s|impossible: after KILL from timeout (10)",
-      "in 1m 18s|impossible: after KILL from timeout (10)",
-      "in 1m 44s|impossible: after KILL from timeout (10)",
-    ]
-  })
+  result = ask_about(chain)
+  expect retry_rows(result) == [
+    "in 26s|possible",
+    "in 52s|impossible: after KILL from timeout (10)",
+    "in 1m 18s|impossible: after KILL from timeout (10)",
+    "in 1m 44s|impossible: after KILL from timeout (10)",
+  ]
 }
 
 test "each warning that reaches the retry wrapper may end one pause" with scenarios {
   wrappers = ["timeout -k 30 40", "timeout --foreground 20", "retry -n 5 -d 40"]
-  with_chain(retrying_under(wrappers, :catches), result => {
-    expect retry_rows(result) == [
-      "in 10s|doubtful: after TERM from timeout (20)",
-      "in 30s|doubtful: after TERM from timeout (20)",
-      "in 30s|doubtful: after TERM from timeout (20)",
-      "in 1m 10s|impossible: after KILL from timeout (10)",
-    ]
-  })
+  result = ask_about(retrying_under(wrappers, :catches))
+  expect retry_rows(result) == [
+    "in 10s|doubtful: after TERM from timeout (20)",
+    "in 30s|doubtful: after TERM from timeout (20)",
+    "in 30s|doubtful: after TERM from timeout (20)",
+    "in 1m 10s|impossible: after KILL from timeout (10)",
+  ]
 }
 
 test "so may one that's passed on, and has no row on the timeline" with scenarios {
@@ -2037,41 +1995,35 @@ test "so may one that's passed on, and has no row on the timeline" with scenario
     "timeout --foreground 0",
     "retry -n 6 -d 40",
   ]
-  with_chain(retrying_under(wrappers, :catches), result => {
-    expect retry_rows(result).map(row => row.cut('|').0)
-      == ["in 10s", "in 30s", "in 30s", "in 30s", "in 1m 10s"]
-    expect verdicts(result) == "doubtful doubtful doubtful doubtful impossible"
-  })
+  result = ask_about(retrying_under(wrappers, :catches))
+  expect retry_rows(result).map(row => row.cut('|').0)
+    == ["in 10s", "in 30s", "in 30s", "in 30s", "in 1m 10s"]
+  expect verdicts(result) == "doubtful doubtful doubtful doubtful impossible"
 }
 
 test "a warning that may be sent late may end a later pause" with scenarios {
   // By its fork the guard warns in 24s, but by its child's start in 29s, after the first pause.
   var chain = no_handler_chain([("guard 34 15", 10s), ("retry -n 4 -d 26", 5s), ("job", 5s)])
   chain[1].respond(:catches)
-  described = guard_in_seconds.replace("}]", "}, ") + example_json[1..]
-  with_chain(chain, described: described, check: result => {
-    expect retry_rows(result) == [
-      "in 24s|doubtful: after TERM from guard (10)",
-      "in 26s|doubtful: after TERM from guard (10)",
-      "in 52s|impossible: after KILL from guard (10)",
-    ]
-  })
+  result = ask_about(chain, described: guard_in_seconds)
+  expect retry_rows(result) == [
+    "in 24s|doubtful: after TERM from guard (10)",
+    "in 26s|doubtful: after TERM from guard (10)",
+    "in 52s|impossible: after KILL from guard (10)",
+  ]
 }
 
 test "a pause that a warning ends doesn't change the starts if attempts time out" with scenarios {
-  var chain = catching_chain(
-    all_aged(10s, ["timeout -k 20 40", "retry -n 4 -d 26", "timeout 12", "job"]),
-    job: :no_handler,
-  )
+  commands = ["timeout -k 20 40", "retry -n 4 -d 26", "timeout 12", "job"]
+  var chain = catching_chain(all_aged(10s, commands), job: :no_handler)
   chain[1].respond(:catches)
-  with_chain(chain, result => {
-    expect section(result, "Retries") == """
-      Retry  Earliest start  If attempts time out  Verdict
-      1      in 26s          in 28s                possible
-      2      in 30s          in 1m 6s              doubtful: after TERM from timeout (10)
-      3      in 56s          in 1m 44s             impossible: after KILL from timeout (10)
-      """
-  })
+  result = ask_about(chain)
+  expect section(result, "Retries") == """
+    Retry  Earliest start  If attempts time out  Verdict
+    1      in 26s          in 28s                possible
+    2      in 30s          in 1m 6s              doubtful: after TERM from timeout (10)
+    3      in 56s          in 1m 44s             impossible: after KILL from timeout (10)
+    """
 }
 
 // Makes the process at `depth` a subshell of the one above it.
@@ -2093,32 +2045,28 @@ fn piped_retry(timeout: Str, response: Response) -> List<FakeProcess> {
 test "a retry isn't impossible if a subshell may live on to make it" with scenarios {
   (timeout, signal, note) =
     each(("timeout -k 10 30", "TERM", never_sent), ("timeout --foreground -s KILL 40", "KILL", ""))
-  with_chain(piped_retry(timeout, :ignores), described: again_json, check: result => {
-    expect result.stdout.count("Retries by") == 1 and result.stdout.contains("by again (20)")
-    expect retry_rows(result) == ["in 1m|doubtful: after {signal} from timeout (10)"]
-    expect section(result, "Notes") == note
-  })
+  result = ask_about(piped_retry(timeout, :ignores), described: again_json)
+  expect result.stdout.count("Retries by") == 1 and result.stdout.contains("by again (20)")
+  expect retry_rows(result) == ["in 1m|doubtful: after {signal} from timeout (10)"]
+  expect section(result, "Notes") == note
 }
 
 test "but it is if the subshell is sure to be ended too" with scenarios {
   (timeout, response) =
     each(("timeout -s KILL 40", Response.ignores), ("timeout -k 10 30", Response.no_handler))
-  with_chain(piped_retry(timeout, response), described: again_json, check: result => {
-    expect retry_rows(result) == ["in 1m|impossible: after KILL from timeout (10)"]
-  })
+  result = ask_about(piped_retry(timeout, response), described: again_json)
+  expect retry_rows(result) == ["in 1m|impossible: after KILL from timeout (10)"]
 }
 
 test "a script's own KILL doesn't end the subshell that may be sending it" with scenarios {
   described = again_json.replace(`"delay"`, `"kill_at": "35", "delay"`)
-  with_chain(piped_retry("timeout -k 10 30", :ignores), described: described, check: result => {
-    expect verdicts(result) == "doubtful"
-  })
+  result = ask_about(piped_retry("timeout -k 10 30", :ignores), described: described)
+  expect verdicts(result) == "doubtful"
 }
 
 test "a warning may end a pause in a subshell" with scenarios {
-  with_chain(piped_retry("timeout -k 10 30", :catches), described: again_json, check: result => {
-    expect retry_rows(result) == ["in 20s|doubtful: after TERM from timeout (10)"]
-  })
+  result = ask_about(piped_retry("timeout -k 10 30", :catches), described: again_json)
+  expect retry_rows(result) == ["in 20s|doubtful: after TERM from timeout (10)"]
 }
 
 // A script with this reach, whose subshell catches TERM and starts the last of these commands.
@@ -2129,8 +2077,8 @@ fn with_piped_guard(
   check: fn(List<FakeProcess>),
   age: Duration = 10.5s,
 ) {
-  var chain =
-    catching_chain(all_aged(age, ["guard 30", "guard 30"] + below + ["job"]), job: :no_handler)
+  commands = ["guard 30", "guard 30"] + below + ["job"]
+  var chain = catching_chain(all_aged(age, commands), job: :no_handler)
   chain[0].respond(:no_handler)
   make_subshell(edit chain, 1, :catches)
   if reach == "child_group" {
@@ -2139,7 +2087,7 @@ fn with_piped_guard(
 
   guard = "\{\"program\": \"guard\", \"operands\": [\"timeout\"], \"reach\": \"{reach}\", \"defaults\": \{\"signal\": \"{signal}\"}}"
   with_processes(chain, () => {
-    write_file("w.json", example_json.replace("[", "[{guard}, "))
+    write_file("w.json", example_wrappers.replace("[", "[{guard}, "))
     check(chain)
   })
 }
@@ -2273,16 +2221,18 @@ test "a watchdog that made its child after its time had gone by may have set its
 
 test "a timeout that already ignores a warning isn't relied on to pass it on" with scenarios {
   // Someone warned the second timeout before the third had started, so the third hasn't had a TERM.
-  var chain = catching_chain([
+  commands = [
     ("timeout -k 10 20", 10s),
     ("timeout -k 25 100", 10s),
     ("timeout --foreground -k 5 50", 10s),
     ("retry -n 2 -d 30", 5s),
     ("job", 5s),
-  ])
+  ]
+  var chain = catching_chain(commands)
   chain[1] = FakeProcess { ..chain[1], timer_count: 2, caught: int_bit, ignored: term_bit }
   chain[3].respond(:ignores)
-  with_chain(chain, result => { expect verdicts(result) == "doubtful" })
+  result = ask_about(chain)
+  expect verdicts(result) == "doubtful"
 }
 
 test "a STOP only pauses the job, but it makes a need doubtful" with scenarios {
@@ -2301,38 +2251,32 @@ test "a STOP only pauses the job, but it makes a need doubtful" with scenarios {
 }
 
 test "retries without a limit are grouped by verdict after the first five" with scenarios {
-  with_chain(
-    catching_chain(
-      all_aged(10s, ["timeout -s KILL 100", "retry -n 0 -d 12", "job"]),
-      job: :no_handler,
-    ),
-    result => {
-      expect section(result, "Processes").contains("unlimited retries with a pause of 12s")
-      expect section(result, "Retries") == """
-        Retry        Earliest start  If attempts time out  Verdict
-        1            in 12s          -                     possible
-        2            in 24s          -                     possible
-        3            in 36s          -                     possible
-        4            in 48s          -                     possible
-        5            in 1m           -                     possible
-        6 to 7       in 1m 12s       -                     possible
-        8 and later  in 1m 36s       -                     impossible: after KILL from timeout (10)
-        """
-    },
-  )
+  commands = ["timeout -s KILL 100", "retry -n 0 -d 12", "job"]
+  chain = catching_chain(all_aged(10s, commands), job: :no_handler)
+  result = ask_about(chain)
+  expect section(result, "Processes").contains("unlimited retries with a pause of 12s")
+  expect section(result, "Retries") == """
+    Retry        Earliest start  If attempts time out  Verdict
+    1            in 12s          -                     possible
+    2            in 24s          -                     possible
+    3            in 36s          -                     possible
+    4            in 48s          -                     possible
+    5            in 1m           -                     possible
+    6 to 7       in 1m 12s       -                     possible
+    8 and later  in 1m 36s       -                     impossible: after KILL from timeout (10)
+    """
 }
 
 test "a warning that cuts a period doesn't hide the forced stop behind it" with scenarios {
   wrappers = ["timeout --foreground -k 30 40", "timeout --foreground -s INT -k 80 20"]
   var chain = catching_chain(all_aged(10s, wrappers + ["job"]), job: :no_handler)
   chain[2].respond(:catches, int_bit)
-  with_chain(chain, result => {
-    expect section(result, "Cleanup") == """
-      After                   Allowed  Outcome
-      INT from timeout (20)   1m 20s   cut to 20s by TERM passed on by timeout (20); or else cut to 50s by KILL from timeout (10), though the job may outlive that as an orphan
-      TERM from timeout (10)  30s      not cut short
-      """
-  })
+  result = ask_about(chain)
+  expect section(result, "Cleanup") == """
+    After                   Allowed  Outcome
+    INT from timeout (20)   1m 20s   cut to 20s by TERM passed on by timeout (20); or else cut to 50s by KILL from timeout (10), though the job may outlive that as an orphan
+    TERM from timeout (10)  30s      not cut short
+    """
 }
 
 test "an ancestor's processor limit may strike first, but doesn't shorten the time left"

@@ -1,7 +1,7 @@
 // Runs the real main on a simulated machine, with a made-up /proc.
 import tasks
 import unix
-import server/scenarios { CommandResult, run_command }
+import server/scenarios { CommandResult, run_command, write_file }
 import ../main
 import ./fake_proc { FakeProcess, uptime }
 
@@ -29,5 +29,21 @@ pub fn sample_while(changed: [FakeProcess], options: Str = "") -> CommandResult 
       for process in changed { process.install() }
     },
   )
+  result
+}
+
+// This describes `retry [-n ATTEMPTS] [-d SECONDS]`.
+pub const example_wrappers: Str = embed "../../examples/wrappers.json"
+
+// Runs the tool with these options on the last of these processes. It's given the description of
+// the example `retry`, and then those in `described`.
+pub fn ask_about(chain: [FakeProcess], options: Str = "", described: Str = "[]") -> CommandResult {
+  var result = CommandResult {}
+  with_processes(chain, () => {
+    write_file("example.json", example_wrappers)
+    write_file("more.json", described)
+    result = deadlines("{chain[chain.size - 1].pid} -w example.json -w more.json {options}")
+  })
+
   result
 }
