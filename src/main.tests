@@ -446,36 +446,33 @@ test "a timeout also passes on the signal that it was told to send" with scenari
     .ends_with("WINCH passed on by timeout (20)  1m 20s   cut to 20s by KILL from timeout (20)")
 }
 
-// Runs the tool on a job that has just started, under two timeouts of these ages. Each is process 1
-// of a PID namespace, and so is counted from its fork.
-fn with_late_timers(outer: (Str, Duration), inner: (Str, Duration), check: fn(CommandResult)) {
+// A job that has just started, under two timeouts of these ages. All three catch TERM. Each timeout
+// is process 1 of a PID namespace, and so is counted from its fork.
+fn counted_from_forks(outer: (Str, Duration), inner: (Str, Duration)) -> List<FakeProcess> {
   var chain = no_handler_chain([outer, inner, ("job", 0s)])
   for index, group in [10, 20, 20] {
     chain[index] = FakeProcess { ..chain[index], group, caught: term_bit, is_init: index < 2 }
   }
 
-  with_processes(chain, () => check(deadlines("30")))
+  chain
 }
 
 test "an inner timer that may have been set late may go off after the outer warning"
     with scenarios {
-  with_late_timers(("timeout 60", 30s), ("timeout -k 80 40", 30s), result => {
-    expect really_left(result).ends_with("left:  30s, until KILL from timeout (20)")
-    expect section(result, "Cleanup").ends_with("1m 20s   cut to 20s by KILL from timeout (20)")
-  })
+  result = ask_about(counted_from_forks(("timeout 60", 30s), ("timeout -k 80 40", 30s)))
+  expect really_left(result).ends_with("left:  30s, until KILL from timeout (20)")
+  expect section(result, "Cleanup").ends_with("1m 20s   cut to 20s by KILL from timeout (20)")
 }
 
 test "an outer timer that may have been set late may warn a younger timeout" with scenarios {
-  with_late_timers(("timeout 40", 100s), ("timeout -k 80 60", 0s), result => {
-    expect really_left(result).ends_with("left:  1m, until KILL from timeout (20)")
-  })
+  result = ask_about(counted_from_forks(("timeout 40", 100s), ("timeout -k 80 60", 0s)))
+  expect really_left(result).ends_with("left:  1m, until KILL from timeout (20)")
 }
 
 test "a period that's cut if a timer was set late isn't shown as whole" with scenarios {
-  with_late_timers(("timeout 40", 30s), ("timeout -k 40 60", 0s), result => {
-    expect section(result, "Cleanup")
-      .ends_with("40s      if a timer was set late, cut to 20s by KILL from timeout (20)")
-  })
+  result = ask_about(counted_from_forks(("timeout 40", 30s), ("timeout -k 40 60", 0s)))
+  expect section(result, "Cleanup")
+    .ends_with("40s      if a timer was set late, cut to 20s by KILL from timeout (20)")
 }
 
 test "a report is incomplete if ALRM may bring on a timeout's KILL" with scenarios {
@@ -878,11 +875,10 @@ test "a period isn't shown as whole if it's cut when just one of two timers is l
     with scenarios {
   // The period ends 5s before the KILL if both timers are counted alike, and 15s after if they
   // aren't.
-  with_late_timers(("timeout -s KILL 100", 40s), ("timeout -k 10 65", 20s), result => {
-    expect section(result, "Cleanup").ends_with(
-      "10s      if a timer was set late, lost entirely to KILL from timeout (10), though the job may outlive that as an orphan"
-    )
-  })
+  result = ask_about(counted_from_forks(("timeout -s KILL 100", 40s), ("timeout -k 10 65", 20s)))
+  expect section(result, "Cleanup").ends_with(
+    "10s      if a timer was set late, lost entirely to KILL from timeout (10), though the job may outlive that as an orphan"
+  )
 }
 
 test "a report is incomplete if something else has begun a timeout's countdown" with scenarios {
@@ -1358,19 +1354,6 @@ test "the KILL of such a countdown may call off another" with scenarios {
   expect verdicts(result) == "doubtful"
 }
 
-// Runs the tool with this need on the last of these processes.
-fn with_need(
-  chain: [FakeProcess],
-  need: Str,
-  check: fn(CommandResult),
-  described: Str = example_wrappers,
-) {
-  with_processes(chain, () => {
-    write_file("w.json", described)
-    check(deadlines("{10 * chain.size} -w w.json --need {need}"))
-  })
-}
-
 fn one_timeout(response: Response = :no_handler) -> List<FakeProcess> {
   var chain = catching_chain(all_aged(10s, ["timeout 60", "job"]))
   chain[1].respond(response)
@@ -1379,16 +1362,16 @@ fn one_timeout(response: Response = :no_handler) -> List<FakeProcess> {
 
 test "the work fits if it ends by the first signal" with scenarios {
   (need, shown) = each(("50s", "50s"), ("0", "0s"))
-  with_need(one_timeout(), need, result => { expect answer(result) == ("Need {shown}:  yes", 0) })
+  result = ask_about(one_timeout(), "--need {need}")
+  expect answer(result) == ("Need {shown}:  yes", 0)
 }
 
 test "it doesn't fit after a signal that ends the job, and is doubtful after any other"
     with scenarios {
   response = each(Response.all)
   word = if response == :no_handler { "no" } else { "doubtful" }
-  with_need(one_timeout(response), "50.2s", result => {
-    expect answer(result) == ("Need 50.2s:  {word}, because of TERM from timeout (10)", 4)
-  })
+  result = ask_about(one_timeout(response), "--need 50.2s")
+  expect answer(result) == ("Need 50.2s:  {word}, because of TERM from timeout (10)", 4)
 }
 
 test "a need that isn't a length of time gets no report" with scenarios {
@@ -1409,16 +1392,15 @@ test "no names the end of the time left, and doubtful the first signal" with sce
     ("5m", "no, because of KILL from timeout (10)"),
     ("45s", "doubtful, because of TERM from timeout (30)"),
   )
-  with_need(retried_timeouts(), need, result => {
-    expect answer(result) == ("Need {need}:  {text}", 4)
-  })
+  result = ask_about(retried_timeouts(), "--need {need}")
+  expect answer(result) == ("Need {need}:  {text}", 4)
 }
 
 test "a warning that's past or a KILL that's overdue is before any need's end" with scenarios {
   (age, text) = each((61s, "doubtful, because of TERM"), (71s, "no, because of KILL"))
-  with_need(catching_chain(all_aged(age, ["timeout -k 10 60", "job"])), "0", result => {
-    expect answer(result) == ("Need 0s:  {text} from timeout (10)", 4)
-  })
+  chain = catching_chain(all_aged(age, ["timeout -k 10 60", "job"]))
+  result = ask_about(chain, "--need 0")
+  expect answer(result) == ("Need 0s:  {text} from timeout (10)", 4)
 }
 
 // Runs the tool on a job with no handler under this timeout, which has used 5s at half a core.
@@ -1461,9 +1443,8 @@ test "an incomplete report says no or doubtful, and keeps its exit code" with sc
     ("1m40s", "doubtful, since the report is incomplete"),
     ("3m", "no, because of KILL from timeout (10)"),
   )
-  with_need(warned_timeout(), need, result => {
-    expect answer(result).0.ends_with(":  {text}") and result.exit_code == 1
-  })
+  result = ask_about(warned_timeout(), "--need {need}")
+  expect answer(result).0.ends_with(":  {text}") and result.exit_code == 1
 }
 
 test "a deadline is raised to the first whole second that leaves room for the work" with scenarios {
@@ -1472,31 +1453,30 @@ test "a deadline is raised to the first whole second that leaves room for the wo
     ("0", "nothing to raise"),
     ("50.2s", "timeout (10)|timeout|60s|61s|for the work"),
   )
-  with_need(one_timeout(each(Response.all)), need, result => { expect to_raise(result) == [line] })
+  result = ask_about(one_timeout(each(Response.all)), "--need {need}")
+  expect to_raise(result) == [line]
 }
 
 test "the need adds a line to the summary and a section after it, and changes nothing else"
     with scenarios {
-  with_need(retried_timeouts(), "5m", result => {
-    added = """
-        Need 5m:  no, because of KILL from timeout (10)
+  result = ask_about(retried_timeouts(), "--need 5m")
+  added = """
+      Need 5m:  no, because of KILL from timeout (10)
 
-      For a rerun
-        Process       Setting  Present  New   Why
-        timeout (10)  timeout  60s      341s  for cleanup
-        timeout (30)  timeout  50s      310s  for the work
+    For a rerun
+      Process       Setting  Present  New   Why
+      timeout (10)  timeout  60s      341s  for cleanup
+      timeout (30)  timeout  50s      310s  for the work
 
-      Timeline
-      """
-    expect result.stdout == deadlines("40 -w w.json").stdout.replace("\nTimeline", added)
-  })
+    Timeline
+    """
+  expect result.stdout == ask_about(retried_timeouts()).stdout.replace("\nTimeline", added)
 }
 
 test "an outer deadline that leaves room for the work may fall in a raised period" with scenarios {
-  with_need(retried_timeouts(), "45s", result => {
-    expect to_raise(result)
-      == ["timeout (10)|timeout|60s|86s|for cleanup", "timeout (30)|timeout|50s|55s|for the work"]
-  })
+  result = ask_about(retried_timeouts(), "--need 45s")
+  expect to_raise(result)
+    == ["timeout (10)|timeout|60s|86s|for cleanup", "timeout (30)|timeout|50s|55s|for the work"]
 }
 
 test "a deadline has to be a period's length before its start, or after its end" with scenarios {
@@ -1505,38 +1485,34 @@ test "a deadline has to be a period's length before its start, or after its end"
     ("timeout -k 80 119.99", "timeout (10)|timeout|40s|200s|for cleanup"),
     ("timeout -k 80 120", "nothing to raise"),
   )
-  with_need(catching_chain(all_aged(10s, ["timeout 40", inner, "job"])), "20s", result => {
-    expect answer(result) == ("Need 20s:  yes", 0)
-    expect to_raise(result) == [line]
-  })
+  chain = catching_chain(all_aged(10s, ["timeout 40", inner, "job"]))
+  result = ask_about(chain, "--need 20s")
+  expect answer(result) == ("Need 20s:  yes", 0)
+  expect to_raise(result) == [line]
 }
 
 test "each new value is on its wrapper's own clock" with scenarios {
   var chain = catching_chain([("timeout 100", 25s), ("timeout 30", 25s), ("job", 5s)])
   chain[2].respond(:no_handler)
-  with_need(chain, "2m", result => {
-    expect answer(result) == ("Need 2m:  no, because of TERM from timeout (20)", 4)
-    expect to_raise(result) == [
-      "timeout (10)|timeout|100s|145s|for the work",
-      "timeout (20)|timeout|30s|125s|for the work",
-    ]
-  })
+  result = ask_about(chain, "--need 2m")
+  expect answer(result) == ("Need 2m:  no, because of TERM from timeout (20)", 4)
+  expect to_raise(result)
+    == ["timeout (10)|timeout|100s|145s|for the work", "timeout (20)|timeout|30s|125s|for the work"]
 }
 
-fn with_guard(defaults: Str, need: Str, check: fn(CommandResult)) {
-  described = "[\{\"program\": \"guard\", \"defaults\": \{{defaults}}}]"
-  with_need(catching_chain(all_aged(10s, ["timeout 70", "guard", "job"])), need, check, described)
+fn guard_with_defaults(defaults: Str) -> Text {
+  "[\{\"program\": \"guard\", \"defaults\": \{{defaults}}}]"
 }
 
 test "a wrapper's timeout and kill_at move together" with scenarios {
-  with_guard(`"timeout": "40", "kill_at": "55"`, "50s", result => {
-    expect answer(result) == ("Need 50s:  no, because of KILL from guard (20)", 4)
-    expect to_raise(result) == [
-      "timeout (10)|timeout|70s|76s|for cleanup",
-      "guard (20)|timeout|40s|60s|for the work",
-      "guard (20)|kill_at|55s|75s|for the work",
-    ]
-  })
+  chain = catching_chain(all_aged(10s, ["timeout 70", "guard", "job"]))
+  result = ask_about(chain, "--need 50s", guard_with_defaults(`"timeout": "40", "kill_at": "55"`))
+  expect answer(result) == ("Need 50s:  no, because of KILL from guard (20)", 4)
+  expect to_raise(result) == [
+    "timeout (10)|timeout|70s|76s|for cleanup",
+    "guard (20)|timeout|40s|60s|for the work",
+    "guard (20)|kill_at|55s|75s|for the work",
+  ]
 }
 
 test "a kill_at that comes first is the deadline, and has no period" with scenarios {
@@ -1544,36 +1520,29 @@ test "a kill_at that comes first is the deadline, and has no period" with scenar
     (`"kill_at": "55"`, ""),
     (`"kill_at": "55", "timeout": "58.5"`, "guard (20)|timeout|58.5s|64s|for the work\n"),
   )
-  with_guard(defaults, "50s", result => {
-    expect to_raise(result).join("\n") == "{first_row}guard (20)|kill_at|55s|60s|for the work"
-  })
+  chain = catching_chain(all_aged(10s, ["timeout 70", "guard", "job"]))
+  result = ask_about(chain, "--need 50s", guard_with_defaults(defaults))
+  expect to_raise(result).join("\n") == "{first_row}guard (20)|kill_at|55s|60s|for the work"
 }
 
 test "a wrapper without a deadline gets none, and a value that can stay isn't rounded"
     with scenarios {
-  with_need(
-    catching_chain(all_aged(10s, ["timeout 60.5", "timeout -k 5 0", "job"])),
-    "50.5s",
-    result => { expect to_raise(result) == ["nothing to raise"] },
-  )
+  chain = catching_chain(all_aged(10s, ["timeout 60.5", "timeout -k 5 0", "job"]))
+  result = ask_about(chain, "--need 50.5s")
+  expect to_raise(result) == ["nothing to raise"]
 }
 
 test "a value that's too long to hold becomes no limit" with scenarios {
-  with_need(
-    catching_chain(all_aged(10s, ["timeout 60", "timeout -k 1e12 1e12", "job"])),
-    "300000000h",
-    result => {
-      expect to_raise(result)[0] == "timeout (10)|timeout|60s|no limit|for cleanup"
-    },
-  )
+  chain = catching_chain(all_aged(10s, ["timeout 60", "timeout -k 1e12 1e12", "job"]))
+  result = ask_about(chain, "--need 300000000h")
+  expect to_raise(result)[0] == "timeout (10)|timeout|60s|no limit|for cleanup"
 }
 
 test "in an incomplete report, more may need raising" with scenarios {
   (need, line) =
     each(("5s", "nothing to raise"), ("3m", "timeout (10)|timeout|100s|190s|for the work"))
-  with_need(warned_timeout(), need, result => {
-    expect to_raise(result) == [line, "The report is incomplete, so more may need raising."]
-  })
+  result = ask_about(warned_timeout(), "--need {need}")
+  expect to_raise(result) == [line, "The report is incomplete, so more may need raising."]
 }
 
 test "a processor limit is raised to what the process will have used" with scenarios {
@@ -1612,15 +1581,14 @@ test "each process's limit is raised by its own use and rate, outermost first" w
 test "a period that the new values would still cut is shown" with scenarios {
   commands = ["timeout -k 5 60", "timeout --foreground -k 30 1000", "job"]
   chain = catching_chain(all_aged(10s, commands))
-  with_need(chain, "100s", result => {
-    expect answer(result) == ("Need 1m 40s:  no, because of KILL from timeout (10)", 4)
-    expect section(result, "For a rerun") == """
-      Process       Setting  Present  New   Why
-      timeout (10)  timeout  60s      110s  for the work
-      Cleanup still cut after         Allowed  Outcome
-      TERM passed on by timeout (20)  30s      cut to 5s by KILL from timeout (10)
-      """
-  })
+  result = ask_about(chain, "--need 100s")
+  expect answer(result) == ("Need 1m 40s:  no, because of KILL from timeout (10)", 4)
+  expect section(result, "For a rerun") == """
+    Process       Setting  Present  New   Why
+    timeout (10)  timeout  60s      110s  for the work
+    Cleanup still cut after         Allowed  Outcome
+    TERM passed on by timeout (20)  30s      cut to 5s by KILL from timeout (10)
+    """
 }
 
 test "so is one that a wrapper in between begins early, with nothing to raise" with scenarios {
@@ -1630,12 +1598,12 @@ test "so is one that a wrapper in between begins early, with nothing to raise" w
     "timeout --foreground -k 30 1000",
     "job",
   ]
-  with_need(catching_chain(all_aged(10s, commands)), "5s", result => {
-    expect to_raise(result) == [
-      "nothing to raise",
-      "TERM passed on by timeout (30)|30s|cut to 15s by KILL from timeout (10)",
-    ]
-  })
+  chain = catching_chain(all_aged(10s, commands))
+  result = ask_about(chain, "--need 5s")
+  expect to_raise(result) == [
+    "nothing to raise",
+    "TERM passed on by timeout (30)|30s|cut to 15s by KILL from timeout (10)",
+  ]
 }
 
 test "an estimate moves no deadline, so a processor limit's period may be lost" with scenarios {
@@ -1655,9 +1623,8 @@ test "a countdown that has begun in this run hasn't begun in the rerun" with sce
     process = FakeProcess { ..process, timer_count: 2, caught: int_bit, ignored: term_bit }
   }
 
-  with_need(chain, "20s", result => {
-    expect to_raise(result) == ["timeout (10)|timeout|8s|30s|for the work"]
-  })
+  result = ask_about(chain, "--need 20s")
+  expect to_raise(result) == ["timeout (10)|timeout|8s|30s|for the work"]
 }
 
 test "a period that only exists if a timer was set late is shown if it would be cut"
@@ -1667,82 +1634,66 @@ test "a period that only exists if a timer was set late is shown if it would be 
   var chain = catching_chain(commands)
   chain[1].is_init = true
   for edit process in chain { process.group = 10 }
-  with_need(chain, "5s", result => {
-    expect to_raise(result) == [
-      "nothing to raise",
-      "TERM passed on by timeout (20)|10s|if a timer was set late, cut to 5s by KILL from timeout (10)",
-    ]
-  })
+  result = ask_about(chain, "--need 5s")
+  expect to_raise(result) == [
+    "nothing to raise",
+    "TERM passed on by timeout (20)|10s|if a timer was set late, cut to 5s by KILL from timeout (10)",
+  ]
 }
 
-// Runs the tool with --brief on the last of these processes.
-fn expect_brief(chain: [FakeProcess], line: Str, exit_code: u8 = 0, options: Str = "") {
-  with_processes(chain, () => {
-    write_file("w.json", `[{"program": "guard", "operands": ["timeout"]}]`)
-    expect deadlines("{10 * chain.size} -w w.json --brief {options}")
-      == CommandResult { exit_code, stdout: "{line}\n" }
-  })
+const plain_guard = `[{"program": "guard", "operands": ["timeout"]}]`
+
+// The result of a run that prints this line and nothing else.
+fn just(line: Str, exit_code: Int = 0) -> CommandResult {
+  CommandResult { exit_code, stdout: "{line}\n" }
 }
 
 test "--brief gives the whole seconds left, and what ends them" with scenarios {
   (age, left) = each((10.5s, 49), (10s, 50), (10.01s, 49), (59.5s, 0), (60s, 0))
-  expect_brief(
-    catching_chain(all_aged(age, ["timeout 60", "job"]), job: :no_handler),
-    "{left} until TERM from timeout (10)",
-  )
+  chain = catching_chain(all_aged(age, ["timeout 60", "job"]), job: :no_handler)
+  expect ask_about(chain, "--brief") == just("{left} until TERM from timeout (10)")
 }
 
 test "--brief leaves the answer to a need to the exit code" with scenarios {
-  (need, exit_code) = each(("20s", u8(0)), ("49.2s", u8(0)), ("5m", u8(4)))
-  line = "49 until TERM from timeout (10)"
-  expect_brief(
-    catching_chain(all_aged(10.5s, ["timeout 60", "job"]), job: :no_handler),
-    line,
-    exit_code,
-    "--need {need}",
-  )
+  (need, exit_code) = each(("20s", 0), ("49.2s", 0), ("5m", 4))
+  chain = catching_chain(all_aged(10.5s, ["timeout 60", "job"]), job: :no_handler)
+  expect ask_about(chain, "--brief --need {need}")
+    == just("49 until TERM from timeout (10)", exit_code)
 }
 
 test "--brief looks past a warning that the job ignores" with scenarios {
-  expect_brief(
-    catching_chain(all_aged(10.5s, ["timeout -k 30 60", "job"]), job: :ignores),
-    "79 until KILL from timeout (10)",
-  )
+  chain = catching_chain(all_aged(10.5s, ["timeout -k 30 60", "job"]), job: :ignores)
+  expect ask_about(chain, "--brief") == just("79 until KILL from timeout (10)")
 }
 
 test "--brief has no units, however long is left" with scenarios {
-  expect_brief(
-    catching_chain(all_aged(10.5s, ["timeout 3h", "timeout 2h", "job"]), job: :no_handler),
-    "7189 until TERM from timeout (20)",
-  )
+  chain = catching_chain(all_aged(10.5s, ["timeout 3h", "timeout 2h", "job"]), job: :no_handler)
+  expect ask_about(chain, "--brief") == just("7189 until TERM from timeout (20)")
 }
 
 test "--brief gives inf if nothing would end the job" with scenarios {
-  expect_brief(
-    each(
-      catching_chain(all_aged(10.5s, ["job"]), job: :no_handler),
-      catching_chain(all_aged(10.5s, ["timeout 60", "job"]), job: :ignores),
-      catching_chain(all_aged(10.5s, ["timeout 0", "job"]), job: :no_handler),
-    ),
-    "inf",
+  chain = each(
+    catching_chain(all_aged(10.5s, ["job"]), job: :no_handler),
+    catching_chain(all_aged(10.5s, ["timeout 60", "job"]), job: :ignores),
+    catching_chain(all_aged(10.5s, ["timeout 0", "job"]), job: :no_handler),
   )
+  expect ask_about(chain, "--brief") == just("inf")
 }
 
 test "--brief gives 0 if the time is already up" with scenarios {
   var chain = catching_chain(all_aged(10.5s, ["timeout -s KILL 5", "job"]), job: :no_handler)
   chain[0].state = "T"
-  expect_brief(chain, "0 until KILL from timeout (10)")
+  expect ask_about(chain, "--brief") == just("0 until KILL from timeout (10)")
 }
 
 test "--brief marks a report that's incomplete" with scenarios {
-  (chain, left) = each(
-    (
-      catching_chain(all_aged(10.5s, ["timeout 60", "guard soon", "job"]), job: :no_handler),
-      "49 until TERM from timeout (10)",
-    ),
-    (catching_chain(all_aged(10.5s, ["guard soon", "job"]), job: :no_handler), "inf"),
+  (commands, left): (List<Str>, Str) = each(
+    (["timeout 60", "guard soon", "job"], "49 until TERM from timeout (10)"),
+    (["guard soon", "job"], "inf"),
   )
-  expect_brief(chain, "{left} [incomplete]", exit_code: 1, options: each("", "--need 5m"))
+  chain = catching_chain(all_aged(10.5s, commands), job: :no_handler)
+  expect ask_about(chain, each("--brief", "--brief --need 5m"), plain_guard)
+    == just("{left} [incomplete]", exit_code: 1)
 }
 
 test "--brief prints nothing where there's no report" with scenarios {
@@ -1764,7 +1715,7 @@ test "--brief takes no value" with scenarios {
 test "--brief ends at a warning that the job may exit at" with scenarios {
   commands = [each("timeout 60", "timeout -k 30 60"), "job"]
   chain = catching_chain(all_aged(10.5s, commands), job: each(:catches, :blocks))
-  expect_brief(chain, "49 until TERM from timeout (10)")
+  expect ask_about(chain, "--brief") == just("49 until TERM from timeout (10)")
 }
 
 test "--brief gives 0 if that warning is overdue, and the KILL's time once it's sent"
@@ -1773,11 +1724,12 @@ test "--brief gives 0 if that warning is overdue, and the KILL's time once it's 
     each(("T", "0 until TERM from timeout (10)"), ("S", "19 until KILL from timeout (10)"))
   var chain = catching_chain(all_aged(70.5s, ["timeout -k 30 60", "job"]), job: :catches)
   chain[0].state = state
-  expect_brief(chain, line)
+  expect ask_about(chain, "--brief") == just(line)
 }
 
 test "--brief promises no time under a countdown from an unknown time" with scenarios {
-  expect_brief(warned_timeout(), "0 until KILL from timeout (10) [incomplete]", exit_code: 1)
+  expect ask_about(warned_timeout(), "--brief")
+    == just("0 until KILL from timeout (10) [incomplete]", exit_code: 1)
 }
 
 test "--brief names a signal as the report does, without its effect" with scenarios {
@@ -1785,10 +1737,8 @@ test "--brief names a signal as the report does, without its effect" with scenar
     ("timeout 60", "49 until TERM passed on by timeout (20)"),
     ("timeout -s KILL 60", "49 until KILL from timeout (10)"),
   )
-  expect_brief(
-    catching_chain(all_aged(10.5s, [outer, "timeout 100", "job"]), job: :no_handler),
-    line,
-  )
+  chain = catching_chain(all_aged(10.5s, [outer, "timeout 100", "job"]), job: :no_handler)
+  expect ask_about(chain, "--brief") == just(line)
 }
 
 test "--brief marks an estimate, and only an estimate" with scenarios {
@@ -2069,73 +2019,61 @@ test "a warning may end a pause in a subshell" with scenarios {
   expect retry_rows(result) == ["in 20s|doubtful: after TERM from timeout (10)"]
 }
 
-// A script with this reach, whose subshell catches TERM and starts the last of these commands.
-fn with_piped_guard(
-  reach: Str,
-  signal: Str,
-  below: [Str],
-  check: fn(List<FakeProcess>),
-  age: Duration = 10.5s,
-) {
-  commands = ["guard 30", "guard 30"] + below + ["job"]
-  var chain = catching_chain(all_aged(age, commands), job: :no_handler)
+// A script whose top process has no handler, and whose subshell catches TERM and starts the rest.
+fn piped_guard(below: [Str]) -> List<FakeProcess> {
+  var chain = catching_chain(all_aged(10.5s, ["guard 30", "guard 30"] + below), job: :no_handler)
   chain[0].respond(:no_handler)
   make_subshell(edit chain, 1, :catches)
-  if reach == "child_group" {
-    for edit process in chain[2..] { process.group = 30 }
-  }
+  chain
+}
 
-  guard = "\{\"program\": \"guard\", \"operands\": [\"timeout\"], \"reach\": \"{reach}\", \"defaults\": \{\"signal\": \"{signal}\"}}"
-  with_processes(chain, () => {
-    write_file("w.json", example_wrappers.replace("[", "[{guard}, "))
-    check(chain)
-  })
+fn guard_sending(signal: Str, reach: Str) -> Text {
+  "[\{\"program\": \"guard\", \"operands\": [\"timeout\"], \"reach\": \"{reach}\", \"defaults\": \{\"signal\": \"{signal}\"}}]"
 }
 
 test "a watchdog may signal the job from a subshell" with scenarios {
-  with_piped_guard(each("child", "child_group"), "TERM", [], _ => {
-    expect deadlines("30 -w w.json --brief")
-      == CommandResult { exit_code: 0, stdout: "19 until TERM from guard (10)\n" }
-    expect deadlines("30 -w w.json --need 1m").exit_code == 4
-    expect section(deadlines("30 -w w.json"), "Timeline").lines()[1..]
-      == ["in 19.5s  warning  fixed  TERM from guard (10)  ends the job"]
-  })
+  (reach, group) = each(("child", 1), ("child_group", 30))
+  var chain = piped_guard(["job"])
+  chain[2].group = group
+  described = guard_sending("TERM", reach)
+  expect ask_about(chain, "--brief", described) == just("19 until TERM from guard (10)")
+  expect ask_about(chain, "--need 1m", described).exit_code == 4
+  expect section(ask_about(chain, described: described), "Timeline").lines()[1..]
+    == ["in 19.5s  warning  fixed  TERM from guard (10)  ends the job"]
 }
 
 test "or it may end that subshell, if the job would survive the signal" with scenarios {
-  with_piped_guard("child", "TERM", [], chain => {
-    FakeProcess { ..chain[1], caught: 0 }.install()
-    FakeProcess { ..chain[2], ignored: term_bit }.install()
-    expect really_left(deadlines("30 -w w.json"))
-      .ends_with("19.5s, until TERM from guard (10), which ends guard (20) but misses the job")
-  })
+  var chain = piped_guard(["job"])
+  chain[1].respond(:no_handler)
+  chain[2].respond(:ignores)
+  expect really_left(ask_about(chain, described: guard_sending("TERM", "child")))
+    .ends_with("19.5s, until TERM from guard (10), which ends guard (20) but misses the job")
 }
 
 test "a KILL that only a subshell could send makes no retry impossible" with scenarios {
   (reach, verdict) = each(("child", "doubtful"), ("descendants", "impossible"))
-  with_piped_guard(reach, "KILL", ["retry -n 2 -d 60"], _ => {
-    expect verdicts(deadlines("40 -w w.json")) == verdict
-  })
+  chain = piped_guard(["retry -n 2 -d 60", "job"])
+  expect verdicts(ask_about(chain, described: guard_sending("KILL", reach))) == verdict
 }
 
 test "nor does one whose subshell is suspended, or may have set its timer late" with scenarios {
-  with_piped_guard("descendants", "KILL", ["retry -n 2 -d 25"], chain => {
-    expect verdicts(deadlines("40 -w w.json")) == "impossible"
+  var chain = piped_guard(["retry -n 2 -d 25", "job"])
+  described = guard_sending("KILL", "descendants")
+  expect verdicts(ask_about(chain, described: described)) == "impossible"
 
-    if each(true, false) {
-      FakeProcess { ..chain[1], state: "T" }.install()
-    } else {
-      for process in chain[2..] { FakeProcess { ..process, age: 1s }.install() }
-    }
+  if each(true, false) {
+    chain[1].state = "T"
+  } else {
+    for edit process in chain[2..] { process.age = 1s }
+  }
 
-    result = deadlines("40 -w w.json")
-    expect verdicts(result) == "doubtful"
-    expect really_left(result).contains("19.5s, until KILL from guard (10)")
-    expect section(result, "Notes").starts_with("guard (10) is ")
-  })
+  result = ask_about(chain, described: described)
+  expect verdicts(result) == "doubtful"
+  expect really_left(result).contains("19.5s, until KILL from guard (10)")
+  expect section(result, "Notes").starts_with("guard (10) is ")
 }
 
-const late_guards = `
+const watchdogs = `
   [{"program": "guard", "operands": ["timeout"]},
    {"program": "graceful", "operands": ["timeout"], "defaults": {"kill_after": "30"}},
    {"program": "narrow", "operands": ["timeout"], "reach": "child"},
@@ -2143,53 +2081,41 @@ const late_guards = `
    {"program": "retry", "options": {"-n": "attempts", "-d": "delay"}}]
   `
 
-// Gives `check` the arguments that ask about the last of these processes.
-fn with_late_guards(chain: [FakeProcess], check: fn(Str)) {
-  with_processes(chain, () => {
-    write_file("w.json", late_guards)
-    check("{10 * chain.size} -w w.json")
-  })
-}
-
 test "a watchdog's warning is overdue if its time has gone by and it would end the job"
     with scenarios {
-  with_late_guards(catching_chain(all_aged(30s, ["guard 20", "job"]), job: :no_handler), job => {
-    result = deadlines("{job} --need 1s")
-    expect section(result, "Job") == """
-      First to strike:   TERM from guard (10), 10s ago
-      Time really left:  none, since TERM from guard (10) is overdue
-      Need 1s:  no, because of TERM from guard (10)
-      """
-    expect section(result, "Timeline").ends_with("TERM from guard (10)  overdue")
-    expect result.exit_code == 4
-    expect deadlines("{job} --brief")
-      == CommandResult { exit_code: 0, stdout: "0 until TERM from guard (10)\n" }
-  })
+  chain = catching_chain(all_aged(30s, ["guard 20", "job"]), job: :no_handler)
+  result = ask_about(chain, "--need 1s", watchdogs)
+  expect section(result, "Job") == """
+    First to strike:   TERM from guard (10), 10s ago
+    Time really left:  none, since TERM from guard (10) is overdue
+    Need 1s:  no, because of TERM from guard (10)
+    """
+  expect section(result, "Timeline").ends_with("TERM from guard (10)  overdue")
+  expect result.exit_code == 4
+  expect ask_about(chain, "--brief", watchdogs)
+    == CommandResult { exit_code: 0, stdout: "0 until TERM from guard (10)\n" }
 }
 
 test "so is one that a timeout would pass on to the job" with scenarios {
-  chain = catching_chain(all_aged(30s, ["narrow 20", "timeout 100", "job"]), job: :no_handler)
-  with_late_guards(chain, job => {
-    expect deadlines("{job} --brief").stdout == "0 until TERM passed on by timeout (20)\n"
+  var chain = catching_chain(all_aged(30s, ["narrow 20", "timeout 100", "job"]), job: :no_handler)
+  expect ask_about(chain, "--brief", watchdogs).stdout == "0 until TERM passed on by timeout (20)\n"
 
-    // Once the timeout has passed it on, it ignores TERM.
-    FakeProcess { ..chain[1], caught: int_bit, ignored: term_bit }.install()
-    expect deadlines("{job} --brief").stdout == "70 until TERM from timeout (20)\n"
-  })
+  // Once the timeout has passed it on, it ignores TERM.
+  chain[1] = FakeProcess { ..chain[1], caught: int_bit, ignored: term_bit }
+  expect ask_about(chain, "--brief", watchdogs).stdout == "70 until TERM from timeout (20)\n"
 }
 
 test "the KILL after an overdue warning makes no retry impossible" with scenarios {
   (response, verdict) = each((Response.no_handler, "doubtful"), (Response.ignores, "impossible"))
   chain = catching_chain(all_aged(30s, ["graceful 20", "retry -n 2 -d 60", "job"]), job: response)
-  with_late_guards(chain, job => { expect verdicts(deadlines(job)) == verdict })
+  expect verdicts(ask_about(chain, described: watchdogs)) == verdict
 }
 
 test "nor does one that an exit may call off, in case the warning has been sent after all"
     with scenarios {
   wrappers = ["timeout -s KILL 50", "guard 20", "tidy", "retry -n 2 -d 60"]
-  with_late_guards(catching_chain(all_aged(30s, wrappers + ["job"]), job: :no_handler), job => {
-    expect verdicts(deadlines(job)) == "doubtful"
-  })
+  chain = catching_chain(all_aged(30s, wrappers + ["job"]), job: :no_handler)
+  expect verdicts(ask_about(chain, described: watchdogs)) == "doubtful"
 }
 
 test "a warning is past if the job would survive it or began after it, or if it's GNU timeout's"
@@ -2204,19 +2130,15 @@ test "a warning is past if the job would survive it or began after it, or if it'
     catching_chain(all_aged(30s, ["timeout 20", "job"]), job: :no_handler),
     catching_chain(all_aged(30s, ["gnu 20", "job"]), job: :no_handler),
   )
-  with_late_guards(chain, job => {
-    expect section(deadlines(job), "Timeline").ends_with(" (10)  past")
-    expect deadlines("{job} --brief").stdout == "inf\n"
-  })
+  expect section(ask_about(chain, described: watchdogs), "Timeline").ends_with(" (10)  past")
+  expect ask_about(chain, "--brief", watchdogs).stdout == "inf\n"
 }
 
 test "a watchdog that made its child after its time had gone by may have set its timer then"
     with scenarios {
   var chain = catching_chain(all_aged(30s, ["guard 20", "job"]), job: :no_handler)
   chain[1].age = 5s
-  with_late_guards(chain, job => {
-    expect deadlines("{job} --brief").stdout == "0 until TERM from guard (10)\n"
-  })
+  expect ask_about(chain, "--brief", watchdogs).stdout == "0 until TERM from guard (10)\n"
 }
 
 test "a timeout that already ignores a warning isn't relied on to pass it on" with scenarios {
@@ -2236,18 +2158,14 @@ test "a timeout that already ignores a warning isn't relied on to pass it on" wi
 }
 
 test "a STOP only pauses the job, but it makes a need doubtful" with scenarios {
-  with_need(
-    catching_chain(all_aged(10s, ["timeout -s STOP 60", "job"]), job: :no_handler),
-    "5m",
-    result => {
-      expect section(result, "Timeline").lines()[1..]
-        == ["in 50s  warning  fixed  STOP from timeout (10)  pauses the job"]
-      expect really_left(result) == "Time really left:  nothing was found that would end the job"
-      expect answer(result) == ("Need 5m:  doubtful, because of STOP from timeout (10)", 4)
-      expect to_raise(result) == ["timeout (10)|timeout|60s|310s|for the work"]
-      expect deadlines("20 --brief").stdout == "inf\n"
-    },
-  )
+  chain = catching_chain(all_aged(10s, ["timeout -s STOP 60", "job"]), job: :no_handler)
+  result = ask_about(chain, "--need 5m")
+  expect section(result, "Timeline").lines()[1..]
+    == ["in 50s  warning  fixed  STOP from timeout (10)  pauses the job"]
+  expect really_left(result) == "Time really left:  nothing was found that would end the job"
+  expect answer(result) == ("Need 5m:  doubtful, because of STOP from timeout (10)", 4)
+  expect to_raise(result) == ["timeout (10)|timeout|60s|310s|for the work"]
+  expect ask_about(chain, "--brief").stdout == "inf\n"
 }
 
 test "retries without a limit are grouped by verdict after the first five" with scenarios {
@@ -2304,17 +2222,14 @@ test "an ancestor's processor limit may strike first, but doesn't shorten the ti
 
 test "a wrapper with a value that can't be read is left out, and the value is shown"
     with scenarios {
-  with_late_guards(catching_chain(all_aged(10s, ["guard soon", "job"]), job: :no_handler), job => {
-    result = deadlines(job)
-    expect result.exit_code == 1
-    expect section(result, "Incomplete") == `guard (10) is left out: its timeout can't be "soon"`
-    expect section(result, "Processes").lines().has("10   guard    10s  unreadable")
-  })
+  chain = catching_chain(all_aged(10s, ["guard soon", "job"]), job: :no_handler)
+  result = ask_about(chain, described: plain_guard)
+  expect result.exit_code == 1
+  expect section(result, "Incomplete") == `guard (10) is left out: its timeout can't be "soon"`
+  expect section(result, "Processes").lines().has("10   guard    10s  unreadable")
 }
 
 test "--brief names a real-time signal" with scenarios {
-  expect_brief(
-    catching_chain(all_aged(10s, ["timeout -s RTMIN+2 60", "job"]), job: :no_handler),
-    "50 until RTMIN+2 from timeout (10)",
-  )
+  chain = catching_chain(all_aged(10s, ["timeout -s RTMIN+2 60", "job"]), job: :no_handler)
+  expect ask_about(chain, "--brief") == just("50 until RTMIN+2 from timeout (10)")
 }
