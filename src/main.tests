@@ -110,35 +110,34 @@ test "a job with no limits, and one whose forced stop is overdue" with scenarios
   })
 }
 
+// Nothing has a handler. The job has used 80s by the sample's end, at half a core.
 fn limited_chain() -> List<FakeProcess> {
   var chain = no_handler_chain([("timeout -k 30 10m x", 5m), ("sh", 5m), ("report", 4m)])
   chain[1].limits = "100 110"
-  chain[2] = FakeProcess { ..chain[2], limits: "100 110", used: 79s }
+  chain[2] = FakeProcess { ..chain[2], limits: "100 110", used: 79s, used_in_sample: 1s }
   chain
 }
 
 test "processor limits are estimated from the measured rate" with scenarios {
   chain = limited_chain()
-  with_processes(chain, () => {
-    result = sample_while([FakeProcess { ..chain[2], used: 80s }])
-    expect section(result, "Job") == """
-      First to strike:   XCPU at the processor limit of report (30), in about 40s
-      Time really left:  about 40s, until XCPU at the processor limit of report (30), which the job doesn't handle
-      By fixed deadline: 5m, until TERM from timeout (10), which the job doesn't handle
-      """
-    expect section(result, "Timeline") == """
-      When          Kind         Basis     What                                        Effect
-      in about 40s  warning      estimate  XCPU at the processor limit of report (30)  ends the job
-      in about 1m   forced stop  estimate  KILL at the processor limit of report (30)  ends the job
-      in 5m         warning      fixed     TERM from timeout (10)                      ends the job
-      in 5m 30s     forced stop  fixed     KILL from timeout (10)                      ends the job
-      """
-    expect section(result, "Processor limits") == """
-      Process      Used    Soft    Hard    Rate
-      sh (20)      0s      1m 40s  1m 50s  idle for 2s, so no estimate
-      report (30)  1m 20s  1m 40s  1m 50s  50.0% of a core over 2s
-      """
-  })
+  result = ask_about(chain)
+  expect section(result, "Job") == """
+    First to strike:   XCPU at the processor limit of report (30), in about 40s
+    Time really left:  about 40s, until XCPU at the processor limit of report (30), which the job doesn't handle
+    By fixed deadline: 5m, until TERM from timeout (10), which the job doesn't handle
+    """
+  expect section(result, "Timeline") == """
+    When          Kind         Basis     What                                        Effect
+    in about 40s  warning      estimate  XCPU at the processor limit of report (30)  ends the job
+    in about 1m   forced stop  estimate  KILL at the processor limit of report (30)  ends the job
+    in 5m         warning      fixed     TERM from timeout (10)                      ends the job
+    in 5m 30s     forced stop  fixed     KILL from timeout (10)                      ends the job
+    """
+  expect section(result, "Processor limits") == """
+    Process      Used    Soft    Hard    Rate
+    sh (20)      0s      1m 40s  1m 50s  idle for 2s, so no estimate
+    report (30)  1m 20s  1m 40s  1m 50s  50.0% of a core over 2s
+    """
 }
 
 test "a sample that gives no rate gets no report" with scenarios {
@@ -151,14 +150,15 @@ test "a sample that gives no rate gets no report" with scenarios {
       stderr: "deadlines: process 1's rate of use couldn't be measured; try a longer --sample\n",
     }
 
-    expect sample_while([FakeProcess { ..chain[2], used: 1s }]).stderr.contains("process 30's rate")
+    expect sample_while([FakeProcess { ..chain[2], used: 1s }], "30").stderr
+      .contains("process 30's rate")
   })
 }
 
 test "a job whose ID is reused during the sample gets no report" with scenarios {
   chain = limited_chain()
   with_processes(chain, () => {
-    expect sample_while([FakeProcess { ..chain[2], age: 1s, used: 0s }]) == CommandResult {
+    expect sample_while([FakeProcess { ..chain[2], age: 1s, used: 0s }], "30") == CommandResult {
       exit_code: 2,
       stderr: "deadlines: process 30 isn't running, or is hidden from this user\n",
     }
@@ -168,7 +168,7 @@ test "a job whose ID is reused during the sample gets no report" with scenarios 
 test "a job that's orphaned during the sample has lost its wrappers" with scenarios {
   chain = limited_chain()
   with_processes(chain, () => {
-    result = sample_while([FakeProcess { ..chain[2], parent: 1 }])
+    result = sample_while([FakeProcess { ..chain[2], parent: 1 }], "30")
     expect result.exit_code == 0 and not result.stdout.contains("timeout")
   })
 }
@@ -196,10 +196,8 @@ test "cleanup periods that are kept, cut short and lost" with scenarios {
 test "a cleanup period that rests on an estimate is marked as one" with scenarios {
   var chain = limited_chain()
   chain[0].command = "timeout -s KILL 350 x"
-  with_processes(chain, () => {
-    expect section(sample_while([FakeProcess { ..chain[2], used: 80s }]), "Cleanup")
-      .ends_with("(30)  about 20s  cut to about 10s by KILL from timeout (10)")
-  })
+  expect section(ask_about(chain), "Cleanup")
+    .ends_with("(30)  about 20s  cut to about 10s by KILL from timeout (10)")
 }
 
 test "a signal that can't reach the job's process group is said to miss it" with scenarios {
@@ -974,10 +972,8 @@ test "so is a processor limit's period" with scenarios {
   var chain = limited_chain()
   chain[0].command = "timeout 350 x"
   chain[2].caught = 1 << 23  // XCPU
-  with_processes(chain, () => {
-    expect section(sample_while([FakeProcess { ..chain[2], used: 80s }]), "Cleanup")
-      .ends_with("(30)  about 20s  cut to about 10s by TERM from timeout (10)")
-  })
+  expect section(ask_about(chain), "Cleanup")
+    .ends_with("(30)  about 20s  cut to about 10s by TERM from timeout (10)")
 }
 
 test "a wrapper is found behind any program that its #! line names" with scenarios {
@@ -1150,42 +1146,45 @@ test "a job may exit at a warning that's overdue, unless its time is up anyway" 
     == "Time really left:  none, since KILL from timeout (10) is overdue"
 }
 
-// Runs the tool on a job under this timeout, which has used 10s and is using a whole core.
-fn with_busy_job(timeout: Str, limits: Str, caught: u64, check: fn(CommandResult)) {
+// A 10s-old job under a shell and this timeout, which has used this share of a core all along. It
+// has these processor limits, and catches just the signals in `caught`.
+fn busy_job(timeout: Str, limits: Str, percent: u8, caught: u64 = 0) -> List<FakeProcess> {
   var chain = catching_chain(all_aged(10s, ["sh", timeout, "job"]))
-  chain[2] = FakeProcess { ..chain[2], limits, caught, used: 8s }
-  with_processes(chain, () => check(sample_while([FakeProcess { ..chain[2], used: 10s }])))
+  pace = 10ms * percent
+  chain[2] = FakeProcess { ..chain[2], limits, caught, used: pace * 8, used_in_sample: pace * 2 }
+  chain
 }
 
 test "an estimated warning doesn't hide the fixed one that the job may exit at" with scenarios {
-  with_busy_job("timeout -k 30 60", "20 100", term_bit | xcpu_bit, result => {
-    expect times_left(result) == """
-      Time really left:  1m 20s, until KILL from timeout (20)
-      Or as little as:   about 10s, if the job exits at XCPU at the processor limit of job (30)
-      Or as little as:   50s, if the job exits at TERM from timeout (20)
-      """
-  })
+  chain = busy_job("timeout -k 30 60", "20 100", percent: 100, caught: term_bit | xcpu_bit)
+  result = ask_about(chain)
+  expect times_left(result) == """
+    Time really left:  1m 20s, until KILL from timeout (20)
+    Or as little as:   about 10s, if the job exits at XCPU at the processor limit of job (30)
+    Or as little as:   50s, if the job exits at TERM from timeout (20)
+    """
 }
 
 test "a warning that comes after an estimated end only shortens the fixed time" with scenarios {
-  with_busy_job("timeout 60", "20 20", term_bit, result => {
-    expect times_left(result) == """
-      Time really left:  about 10s, until KILL at the processor limit of job (30)
-      By fixed deadline: no limit, if the job outlives its warnings
-      Or as little as:   50s, if the job exits at TERM from timeout (20)
-      """
-  })
+  chain = busy_job("timeout 60", "20 20", percent: 100, caught: term_bit)
+  result = ask_about(chain)
+  expect times_left(result) == """
+    Time really left:  about 10s, until KILL at the processor limit of job (30)
+    By fixed deadline: no limit, if the job outlives its warnings
+    Or as little as:   50s, if the job exits at TERM from timeout (20)
+    """
 }
 
 test "a warning that shortens both times is given once" with scenarios {
   // In the second case, XCPU is estimated to come with it.
-  with_busy_job("timeout 60", each("100 100", "60 100"), term_bit | xcpu_bit, result => {
-    expect times_left(result) == """
-      Time really left:  about 1m 30s, until KILL at the processor limit of job (30)
-      Or as little as:   50s, if the job exits at TERM from timeout (20)
-      By fixed deadline: no limit, if the job outlives its warnings
-      """
-  })
+  chain =
+    busy_job("timeout 60", each("100 100", "60 100"), percent: 100, caught: term_bit | xcpu_bit)
+  result = ask_about(chain)
+  expect times_left(result) == """
+    Time really left:  about 1m 30s, until KILL at the processor limit of job (30)
+    Or as little as:   50s, if the job exits at TERM from timeout (20)
+    By fixed deadline: no limit, if the job outlives its warnings
+    """
 }
 
 // The ticket's chain, in which `tidy` catches TERM, and `retry` and the job ignore it.
@@ -1295,10 +1294,8 @@ test "a countdown from an unknown time promises no time and no retry" with scena
 test "nor does it leave a time by fixed deadlines" with scenarios {
   var chain = limited_chain()
   chain[0].timer_count = 2
-  with_processes(chain, () => {
-    expect times_left(sample_while([FakeProcess { ..chain[2], used: 80s }]))
-      == "Time really left:  none for certain, since KILL from timeout (10) may come at any time in the next 30s"
-  })
+  expect times_left(ask_about(chain))
+    == "Time really left:  none for certain, since KILL from timeout (10) may come at any time in the next 30s"
 }
 
 test "the shortest countdown is named, and the outermost at a tie" with scenarios {
@@ -1403,30 +1400,20 @@ test "a warning that's past or a KILL that's overdue is before any need's end" w
   expect answer(result) == ("Need 0s:  {text} from timeout (10)", 4)
 }
 
-// Runs the tool on a job with no handler under this timeout, which has used 5s at half a core.
-fn with_half_a_core(timeout: Str, limits: Str, need: Str, check: fn(CommandResult)) {
-  var chain = catching_chain(all_aged(10s, ["sh", timeout, "job"]))
-  chain[2] = FakeProcess { ..chain[2], limits, caught: 0, used: 4s }
-  with_processes(chain, () => {
-    check(sample_while([FakeProcess { ..chain[2], used: 5s }], "--need {need}"))
-  })
-}
-
 test "an estimate gives neither yes nor no, and doesn't hide a fixed deadline" with scenarios {
   (need, expected) = each(
     ("20s", ("Need 20s:  probably, at the measured rate", 0)),
     ("100s", ("Need 1m 40s:  doubtful, because of XCPU at the processor limit of job (30)", 4)),
     ("1h", ("Need 1h:  no, because of TERM from timeout (20)", 4)),
   )
-  with_half_a_core("timeout 1h", "20 30", need, result => { expect answer(result) == expected })
+  result = ask_about(busy_job("timeout 1h", "20 30", percent: 50), "--need {need}")
+  expect answer(result) == expected
 }
 
 test "an idle ancestor's processor limit is enough to make it probable" with scenarios {
   var chain = catching_chain(all_aged(10s, ["sh", "timeout 60", "job"]))
   chain[0].limits = "20 30"
-  with_processes(chain, () => {
-    expect answer(sample_while([], "--need 5s")) == ("Need 5s:  probably, at the measured rate", 0)
-  })
+  expect answer(ask_about(chain, "--need 5s")) == ("Need 5s:  probably, at the measured rate", 0)
 }
 
 // Someone has sent the timeout TERM, which the job ignores.
@@ -1552,30 +1539,27 @@ test "a processor limit is raised to what the process will have used" with scena
     ("20 20", "100s", "20s|about 55s", "20s|about 55s"),
     ("3 30", "0", "3s|about 5s", "30s|about 32s"),
   )
-  with_half_a_core("timeout 1h", limits, need, result => {
-    expect to_raise(result)
-      == ["job (30)|soft limit|{soft}|for the work", "job (30)|hard limit|{hard}|for the work"]
-  })
+  result = ask_about(busy_job("timeout 1h", limits, percent: 50), "--need {need}")
+  expect to_raise(result)
+    == ["job (30)|soft limit|{soft}|for the work", "job (30)|hard limit|{hard}|for the work"]
 }
 
 test "a processor limit that lasts can stay, however long it is" with scenarios {
   limits = each("20 30", "20 unlimited", "9223372036854775807 9223372036854775807")
-  with_half_a_core("timeout 1h", limits, each("20s", "30s"), result => {
-    expect to_raise(result) == ["nothing to raise"]
-  })
+  result = ask_about(busy_job("timeout 1h", limits, percent: 50), "--need {each("20s", "30s")}")
+  expect to_raise(result) == ["nothing to raise"]
 }
 
 test "each process's limit is raised by its own use and rate, outermost first" with scenarios {
   var chain = catching_chain(all_aged(10s, ["sh", "timeout 60", "job"]))
   for edit process in chain { process.limits = "20 unlimited" }
   chain[0].used = 20s
-  with_processes(chain, () => {
-    expect to_raise(sample_while([FakeProcess { ..chain[2], used: 4s }], "--need 1m")) == [
-      "sh (10)|soft limit|20s|about 21s|for the work",
-      "timeout (20)|timeout|60s|70s|for the work",
-      "job (30)|soft limit|20s|about 124s|for the work",
-    ]
-  })
+  chain[2].used_in_sample = 4s
+  expect to_raise(ask_about(chain, "--need 1m")) == [
+    "sh (10)|soft limit|20s|about 21s|for the work",
+    "timeout (20)|timeout|60s|70s|for the work",
+    "job (30)|soft limit|20s|about 124s|for the work",
+  ]
 }
 
 test "a period that the new values would still cut is shown" with scenarios {
@@ -1607,14 +1591,13 @@ test "so is one that a wrapper in between begins early, with nothing to raise" w
 }
 
 test "an estimate moves no deadline, so a processor limit's period may be lost" with scenarios {
-  with_half_a_core("timeout -s KILL 100", "20 30", "100s", result => {
-    expect to_raise(result) == [
-      "timeout (20)|timeout|100s|110s|for the work",
-      "job (30)|soft limit|20s|about 55s|for the work",
-      "job (30)|hard limit|30s|about 65s|for the work",
-      "XCPU at the processor limit of job (30)|about 20s|probably lost entirely to KILL from timeout (20)",
-    ]
-  })
+  result = ask_about(busy_job("timeout -s KILL 100", "20 30", percent: 50), "--need 100s")
+  expect to_raise(result) == [
+    "timeout (20)|timeout|100s|110s|for the work",
+    "job (30)|soft limit|20s|about 55s|for the work",
+    "job (30)|hard limit|30s|about 65s|for the work",
+    "XCPU at the processor limit of job (30)|about 20s|probably lost entirely to KILL from timeout (20)",
+  ]
 }
 
 test "a countdown that has begun in this run hasn't begun in the rerun" with scenarios {
@@ -1748,19 +1731,17 @@ test "--brief marks an estimate, and only an estimate" with scenarios {
     ("timeout soon", "30 until XCPU at the processor limit of job (30) [estimate] [incomplete]"),
   )
   var chain = catching_chain(all_aged(10.5s, ["sh", wrapper, "job"]), job: :no_handler)
-  chain[2] = FakeProcess { ..chain[2], limits: "20 30", caught: each(0, xcpu_bit), used: 4s }
-  with_processes(chain, () => {
-    expect sample_while([FakeProcess { ..chain[2], used: 5s }], "--brief").stdout == "{line}\n"
-  })
+  caught = each(0, xcpu_bit)
+  chain[2] = FakeProcess { ..chain[2], limits: "20 30", caught, used: 4s, used_in_sample: 1s }
+  expect ask_about(chain, "--brief").stdout == "{line}\n"
 }
 
 test "a process's name can't give --brief a second line" with scenarios {
   var chain = catching_chain(all_aged(10.5s, ["sh", "sh", "job"]), job: :no_handler)
-  chain[2] = FakeProcess { ..chain[2], command: "a\n9\rb", limits: "20 20", used: 4s }
-  with_processes(chain, () => {
-    expect sample_while([FakeProcess { ..chain[2], used: 5s }], "--brief").stdout
-      == "30 until KILL at the processor limit of a\u{fffd}9\u{fffd}b (30) [estimate]\n"
-  })
+  chain[2] = FakeProcess { ..chain[2], limits: "20 20", used: 4s, used_in_sample: 1s }
+  chain[2].command = "a\n9\rb"
+  expect ask_about(chain, "--brief").stdout
+    == "30 until KILL at the processor limit of a\u{fffd}9\u{fffd}b (30) [estimate]\n"
 }
 
 table Command | text: Str {
@@ -1808,57 +1789,52 @@ test "--brief prints one line for any report, and keeps its exit code" (
 }
 
 // The job is 80s old at the end of the sample, under a shell with the same limit and 40s used.
-fn waiting_chain(used: Duration = 40s) -> List<FakeProcess> {
-  var chain = no_handler_chain([("sh", 80s), ("sh", 80s), ("job", 80s)])
+fn waiting_chain(used: Duration = 40s, used_in_sample: Duration = 0s) -> List<FakeProcess> {
+  var chain = no_handler_chain(all_aged(80s, ["sh", "sh", "job"]))
   chain[1] = FakeProcess { ..chain[1], limits: "100 100", used: 40s }
-  chain[2] = FakeProcess { ..chain[2], limits: "100 100", used }
+  chain[2] = FakeProcess { ..chain[2], limits: "100 100", used, used_in_sample }
   chain
 }
 
 test "a job that's idle during the sample goes by its average, and an idle ancestor doesn't"
     with scenarios {
-  with_processes(waiting_chain(), () => {
-    result = sample_while([])
-    expect times_left(result) == """
-      Time really left:  about 2m, until KILL at the processor limit of job (30)
-      By fixed deadline: nothing was found that would end the job
-      """
-    expect section(result, "Processor limits") == """
-      Process   Used  Soft    Hard    Rate
-      sh (20)   40s   1m 40s  1m 40s  idle for 2s, so no estimate
-      job (30)  40s   1m 40s  1m 40s  50.0% of a core, on average since its start
-      """
-    expect sample_while([], "--brief").stdout
-      == "120 until KILL at the processor limit of job (30) [estimate]\n"
-  })
+  chain = waiting_chain()
+  result = ask_about(chain)
+  expect times_left(result) == """
+    Time really left:  about 2m, until KILL at the processor limit of job (30)
+    By fixed deadline: nothing was found that would end the job
+    """
+  expect section(result, "Processor limits") == """
+    Process   Used  Soft    Hard    Rate
+    sh (20)   40s   1m 40s  1m 40s  idle for 2s, so no estimate
+    job (30)  40s   1m 40s  1m 40s  50.0% of a core, on average since its start
+    """
+  expect ask_about(chain, "--brief").stdout
+    == "120 until KILL at the processor limit of job (30) [estimate]\n"
 }
 
 test "the average also answers a need, and gives the limit for a rerun" with scenarios {
-  with_processes(waiting_chain(), () => {
-    expect answer(sample_while([], "--need 1m")) == ("Need 1m:  probably, at the measured rate", 0)
+  chain = waiting_chain()
+  expect answer(ask_about(chain, "--need 1m")) == ("Need 1m:  probably, at the measured rate", 0)
 
-    result = sample_while([], "--need 5m")
-    expect answer(result)
-      == ("Need 5m:  doubtful, because of KILL at the processor limit of job (30)", 4)
-    expect to_raise(result) == [
-      "job (30)|soft limit|100s|about 190s|for the work",
-      "job (30)|hard limit|100s|about 190s|for the work",
-    ]
-  })
+  result = ask_about(chain, "--need 5m")
+  expect answer(result)
+    == ("Need 5m:  doubtful, because of KILL at the processor limit of job (30)", 4)
+  expect to_raise(result) == [
+    "job (30)|soft limit|100s|about 190s|for the work",
+    "job (30)|hard limit|100s|about 190s|for the work",
+  ]
 }
 
 test "a job that has never used any time gets no estimate" with scenarios {
-  with_processes(waiting_chain(used: 0s), () => {
-    expect sample_while([], "--brief").stdout == "inf\n"
-  })
+  chain = waiting_chain(used: 0s)
+  expect ask_about(chain, "--brief").stdout == "inf\n"
 }
 
 test "a job that's busy during the sample goes by that, and not by its average" with scenarios {
-  chain = waiting_chain(used: 38s)
-  with_processes(chain, () => {
-    expect really_left(sample_while([FakeProcess { ..chain[2], used: 40s }]))
-      == "Time really left:  about 1m, until KILL at the processor limit of job (30)"
-  })
+  chain = waiting_chain(used: 38s, used_in_sample: 2s)
+  expect really_left(ask_about(chain))
+    == "Time really left:  about 1m, until KILL at the processor limit of job (30)"
 }
 
 test "a job that has used processor time is given a time by its hard limit, whatever the sample" (
@@ -1872,24 +1848,23 @@ test "a job that has used processor time is given a time by its hard limit, what
   used = 10ms * ticks_before + in_sample
   var chain = no_handler_chain([("sh", age), ("sh", age), ("job", age)])
   chain[2] = FakeProcess { ..chain[2], limits: "{hard} {hard}", used: used - in_sample }
-  with_processes(chain, () => {
-    word = sample_while([FakeProcess { ..chain[2], used }], "--brief").stdout.trim().cut(' ').0
-    if used == 0s {
-      expect word == if hard == 0 { "0" } else { "inf" }
-      return
-    }
+  chain[2].used_in_sample = in_sample
+  word = ask_about(chain, "--brief").stdout.trim().cut(' ').0
+  if used == 0s {
+    expect word == if hard == 0 { "0" } else { "inf" }
+    return
+  }
 
-    // It has the rest of its allowance, at its pace. No time is given beyond the longest Duration.
-    pace = if in_sample > 0s {
-      in_sample.float_seconds() / 2.0
-    } else {
-      used.float_seconds() / age.float_seconds()
-    }
+  // It has the rest of its allowance, at its pace. No time is given beyond the longest Duration.
+  pace = if in_sample > 0s {
+    in_sample.float_seconds() / 2.0
+  } else {
+    used.float_seconds() / age.float_seconds()
+  }
 
-    longest = durations.forever.float_seconds()
-    left = min(max(min(F64(hard), longest) - used.float_seconds(), 0.0) / pace, longest)
-    expect word.to_int() is some(given) and (F64(given) - left).abs() <= 1.0 + left * 1e-9
-  })
+  longest = durations.forever.float_seconds()
+  left = min(max(min(F64(hard), longest) - used.float_seconds(), 0.0) / pace, longest)
+  expect word.to_int() is some(given) and (F64(given) - left).abs() <= 1.0 + left * 1e-9
 }
 
 // Returns these wrappers, the last of which retries and has made this arrangement for one signal.
@@ -2200,24 +2175,19 @@ test "a warning that cuts a period doesn't hide the forced stop behind it" with 
 test "an ancestor's processor limit may strike first, but doesn't shorten the time left"
     with scenarios {
   var chain = catching_chain(all_aged(10s, ["sh", "timeout 300", "job"]), job: :no_handler)
-  chain[0] = FakeProcess { ..chain[0], limits: "50 60", used: 8s }
-  with_processes(chain, () => {
-    busy = [FakeProcess { ..chain[0], used: 10s }]
-    result = sample_while(busy)
-    expect section(result, "Job") == """
-      First to strike:   XCPU at the processor limit of sh (10), in about 40s
-      Time really left:  4m 50s, until TERM from timeout (20), which the job doesn't handle
-      """
-    expect section(result, "Timeline") == """
-      When          Kind         Basis     What                                    Effect
-      in about 40s  warning      estimate  XCPU at the processor limit of sh (10)  strikes only that process
-      in about 50s  forced stop  estimate  KILL at the processor limit of sh (10)  strikes only that process
-      in 4m 50s     warning      fixed     TERM from timeout (20)                  ends the job
-      """
-
-    chain[0].install()
-    expect sample_while(busy, "--brief").stdout == "290 until TERM from timeout (20)\n"
-  })
+  chain[0] = FakeProcess { ..chain[0], limits: "50 60", used: 8s, used_in_sample: 2s }
+  result = ask_about(chain)
+  expect section(result, "Job") == """
+    First to strike:   XCPU at the processor limit of sh (10), in about 40s
+    Time really left:  4m 50s, until TERM from timeout (20), which the job doesn't handle
+    """
+  expect section(result, "Timeline") == """
+    When          Kind         Basis     What                                    Effect
+    in about 40s  warning      estimate  XCPU at the processor limit of sh (10)  strikes only that process
+    in about 50s  forced stop  estimate  KILL at the processor limit of sh (10)  strikes only that process
+    in 4m 50s     warning      fixed     TERM from timeout (20)                  ends the job
+    """
+  expect ask_about(chain, "--brief").stdout == "290 until TERM from timeout (20)\n"
 }
 
 test "a wrapper with a value that can't be read is left out, and the value is shown"

@@ -10,9 +10,10 @@ pub data FakeProcess {
   group: Int = 1,
   caught: u64 = 0,
   used: Duration = 0s,
-  limits: Text = "unlimited unlimited",
+  used_in_sample: Duration = 0s,  // `ask_about` adds this to `used` during its sample of 2s.
+  limits: Text = no_limits,  // The soft and the hard processor limit, in seconds.
   is_init: Bool = false,  // It's process 1 of a PID namespace inside the tool's.
-  name: Text? = none,     // The kernel's name for it, if that isn't its command's first word.
+  name: Text? = none,  // The kernel's name for it, if that isn't its command's first word.
   is_fork: Bool = false,
   timer_count: Size = 0,
   ignored: u64 = 0,
@@ -20,6 +21,7 @@ pub data FakeProcess {
   thread_of: Int? = none,  // It's another thread of this process.
 }
 
+pub const no_limits = "unlimited unlimited"
 pub const uptime = 24h
 const timer_entry = "ID: 0\nsignal: 14/0000000000000000\nnotify: signal/pid.10\nClockID: 0\n"
 
