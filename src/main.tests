@@ -16,30 +16,26 @@ import ./command_tests/runner {
 test "each ancestor is read by its description" with scenarios {
   commands = [("timeout -k 30 10m x", 90s), ("/bin/sh ./guard --hard 80 x", 5s), ("report", 5s)]
   chain = no_handler_chain(commands)
-  with_processes(chain, () => {
-    write_file("w.json", `[{"program": "guard", "options": {"--hard": "kill_at"}}]`)
-    result = deadlines("30 -w w.json")
-    expect result.exit_code == 0
-    expect section(result, "Processes") == """
-      PID  Program  Age     Read as
-      1    init     1d      -
-      10   timeout  1m 30s  TERM at 10m, KILL 30s after a warning
-      20   guard    5s      KILL at 1m 20s
-      30   report   5s      -
-      """
-  })
+  described = `[{"program": "guard", "options": {"--hard": "kill_at"}}]`
+  result = ask_about(chain, described: described)
+  expect result.exit_code == 0
+  expect section(result, "Processes") == """
+    PID  Program  Age     Read as
+    1    init     1d      -
+    10   timeout  1m 30s  TERM at 10m, KILL 30s after a warning
+    20   guard    5s      KILL at 1m 20s
+    30   report   5s      -
+    """
 }
 
 test "a report that may be missing a deadline says so" with scenarios {
   chain = no_handler_chain([("hidden", 9s), ("timeout --new\u{1b} 60 x", 5s), ("report", 5s)])
-  with_processes(chain[1..], () => {
-    result = deadlines("30")
-    expect result.exit_code == 1
-    expect section(result, "Incomplete") == """
-      process 10 and those above it are hidden
-      timeout (20) is left out: its option --new\u{fffd} isn't described
-      """
-  })
+  result = ask_about(chain[1..])
+  expect result.exit_code == 1
+  expect section(result, "Incomplete") == """
+    process 10 and those above it are hidden
+    timeout (20) is left out: its option --new\u{fffd} isn't described
+    """
 }
 
 test "a bad file of descriptions gets no report" with scenarios {
@@ -76,25 +72,23 @@ test "the timeline, and the time left for a job with and without a handler" with
   var chain = no_handler_chain(commands)
   chain[1] = FakeProcess { ..chain[1], group: 20, caught: term_bit }
   chain[2].group = 20
-  with_processes(chain, () => {
-    expect section(deadlines("30"), "Job report (30)") == """
-      First to strike:   TERM from timeout (10), in 1m
-      Time really left:  1m, until TERM passed on by timeout (20), which the job doesn't handle
-      """
+  expect section(ask_about(chain), "Job report (30)") == """
+    First to strike:   TERM from timeout (10), in 1m
+    Time really left:  1m, until TERM passed on by timeout (20), which the job doesn't handle
+    """
 
-    FakeProcess { ..chain[2], caught: term_bit }.install()
-    result = deadlines("30")
-    expect really_left(result).ends_with(
-      "left:  1m 30s, until KILL from timeout (10), which ends timeout (20) but misses the job"
-    )
-    expect section(result, "Timeline") == """
-      When       Kind         Basis  What                            Effect
-      in 1m      warning      fixed  TERM from timeout (10)          misses the job
-      in 1m      warning      fixed  TERM passed on by timeout (20)  the job catches it
-      in 1m 30s  forced stop  fixed  KILL from timeout (10)          ends timeout (20) but misses the job
-      in 4m      forced stop  fixed  KILL from timeout (20)          ends the job
-      """
-  })
+  chain[2].caught = term_bit
+  result = ask_about(chain)
+  expect really_left(result).ends_with(
+    "left:  1m 30s, until KILL from timeout (10), which ends timeout (20) but misses the job"
+  )
+  expect section(result, "Timeline") == """
+    When       Kind         Basis  What                            Effect
+    in 1m      warning      fixed  TERM from timeout (10)          misses the job
+    in 1m      warning      fixed  TERM passed on by timeout (20)  the job catches it
+    in 1m 30s  forced stop  fixed  KILL from timeout (10)          ends timeout (20) but misses the job
+    in 4m      forced stop  fixed  KILL from timeout (20)          ends the job
+    """
 }
 
 test "a job with no limits, and one whose forced stop is overdue" with scenarios {
@@ -182,15 +176,12 @@ test "cleanup periods that are kept, cut short and lost" with scenarios {
     ("report", 0s),
   ]
   chain = no_handler_chain(commands)
-  with_processes(chain, () => {
-    write_file("w.json", `[{"program": "guard", "operands": ["timeout", "kill_after"]}]`)
-    expect section(deadlines("50 -w w.json"), "Cleanup") == """
-      After                 Allowed  Outcome
-      TERM from guard (30)  30s      cut to 10s by KILL from timeout (10)
-      TERM from guard (20)  2s       not cut short
-      TERM from guard (40)  30s      lost entirely to KILL from timeout (10)
-      """
-  })
+  expect section(ask_about(chain, described: guard_in_seconds), "Cleanup") == """
+    After                 Allowed  Outcome
+    TERM from guard (30)  30s      cut to 10s by KILL from timeout (10)
+    TERM from guard (20)  2s       not cut short
+    TERM from guard (40)  30s      lost entirely to KILL from timeout (10)
+    """
 }
 
 test "a cleanup period that rests on an estimate is marked as one" with scenarios {
@@ -204,26 +195,21 @@ test "a signal that can't reach the job's process group is said to miss it" with
   commands = [("timeout -k 5 10 x", 0s), ("sh", 0s), ("timeout -k 60 12 x", 0s), ("report", 0s)]
   var chain = no_handler_chain(commands)
   for index, group in [10, 10, 30, 30] { chain[index].group = group }
-  with_processes(chain, () => {
-    result = deadlines("40")
-    expect section(result, "Job")
-      .ends_with("10s, until TERM from timeout (10), which ends sh (20) but misses the job")
-    expect section(result, "Cleanup").ends_with(
-      "cut to 3s by KILL from timeout (10), though the job may outlive that as an orphan"
-    )
-  })
+  result = ask_about(chain)
+  expect section(result, "Job")
+    .ends_with("10s, until TERM from timeout (10), which ends sh (20) but misses the job")
+  expect section(result, "Cleanup")
+    .ends_with("cut to 3s by KILL from timeout (10), though the job may outlive that as an orphan")
 }
 
 test "doubts about a deadline are noted" with scenarios {
   var chain = no_handler_chain([("timeout 10m x", 90s), ("report", 30s)])
   chain[0] = FakeProcess { ..chain[0], state: "T", parent: 0, is_init: true }
-  with_processes(chain, () => {
-    expect section(deadlines("20"), "Notes") == """
-      timeout (10) is suspended, and sends nothing until it's resumed.
-      timeout (10) is 1m older than its child. If it set its timer that late, its deadlines are that much later.
-      timeout (10) has no parent in this PID namespace, so any wrappers outside it can't be seen.
-      """
-  })
+  expect section(ask_about(chain), "Notes") == """
+    timeout (10) is suspended, and sends nothing until it's resumed.
+    timeout (10) is 1m older than its child. If it set its timer that late, its deadlines are that much later.
+    timeout (10) has no parent in this PID namespace, so any wrappers outside it can't be seen.
+    """
 }
 
 test "a retry wrapper is shown as it was read" with scenarios {
@@ -260,12 +246,10 @@ test "a forced stop that may never be sent is noted, and a name can't control th
     with scenarios {
   var chain = no_handler_chain([("timeout -k 5 10 x", 0s), ("sh", 0s), ("re\u{1b}port", 0s)])
   chain[2].caught = term_bit
-  with_processes(chain, () => {
-    result = deadlines("30")
-    expect section(result, "Notes")
-      == "timeout (10) may never send its KILL: an earlier deadline ends it or its child, and the job lives on."
-    expect not result.stdout.contains("\u{1b}")
-  })
+  result = ask_about(chain)
+  expect section(result, "Notes")
+    == "timeout (10) may never send its KILL: an earlier deadline ends it or its child, and the job lives on."
+  expect not result.stdout.contains("\u{1b}")
 }
 
 test "a wrapper that's given in place of the job is pointed out" with scenarios {
@@ -712,14 +696,11 @@ test "the same goes for a described wrapper, and for a process 1 with no NSpid" 
 test "a suspended timeout is counted from its child, and makes no retry impossible" with scenarios {
   var chain = no_handler_chain([("timeout -s KILL 30", 25s), ("retry -n 5 -d 10", 5s), ("job", 5s)])
   chain[0].state = "T"
-  with_processes(chain, () => {
-    write_file("w.json", example_wrappers)
-    result = deadlines("30 -w w.json")
-    expect section(result, "Job").contains("left:  25s, until KILL")
-    expect section(result, "Retries").ends_with("doubtful: after KILL from timeout (10)")
-    expect section(result, "Notes")
-      == "timeout (10) is suspended, and sends nothing until it's resumed."
-  })
+  result = ask_about(chain)
+  expect section(result, "Job").contains("left:  25s, until KILL")
+  expect section(result, "Retries").ends_with("doubtful: after KILL from timeout (10)")
+  expect section(result, "Notes")
+    == "timeout (10) is suspended, and sends nothing until it's resumed."
 }
 
 test "an attempt's setup is part of its length, and not of the pauses before it" with scenarios {
@@ -806,10 +787,8 @@ test "a second warning that's passed on is shown if it ends the job" with scenar
   var chain = no_handler_chain(commands)
   for edit process in chain[..3] { process.caught = int_bit | term_bit }
   chain[3].caught = caught
-  with_processes(chain, () => {
-    expect really_left(deadlines("40"))
-      .ends_with("10s, until TERM passed on by timeout (30), which the job doesn't handle")
-  })
+  expect really_left(ask_about(chain))
+    .ends_with("10s, until TERM passed on by timeout (30), which the job doesn't handle")
 }
 
 test "a period isn't shown as whole if it's cut when its warning is never sent" with scenarios {
@@ -883,12 +862,10 @@ test "a report is incomplete if something else has begun a timeout's countdown" 
   commands = [(each("timeout -k 30 10m x", "timeout -k 30 0 x"), 1m), ("report", 1m)]
   var chain = no_handler_chain(commands)
   chain[0].timer_count = 2
-  with_processes(chain, () => {
-    result = deadlines("20")
-    expect result.exit_code == 1
-    expect section(result, "Incomplete")
-      == "timeout (10) began its countdown at an unknown time, and may send KILL at any time in the next 30s"
-  })
+  result = ask_about(chain)
+  expect result.exit_code == 1
+  expect section(result, "Incomplete")
+    == "timeout (10) began its countdown at an unknown time, and may send KILL at any time in the next 30s"
 }
 
 test "a deadline that only seems past doesn't account for a countdown" with scenarios {
@@ -896,7 +873,7 @@ test "a deadline that only seems past doesn't account for a countdown" with scen
   commands = [("timeout -k 30 10 x", 20s), ("report", if is_init { 5s } else { 20s })]
   var chain = no_handler_chain(commands)
   chain[0] = FakeProcess { ..chain[0], is_init, timer_count: 2 }
-  with_processes(chain, () => { expect deadlines("20").exit_code == exit_code })
+  expect ask_about(chain).exit_code == exit_code
 }
 
 test "a thread's ID doesn't restart a timeout's clock" with scenarios {
@@ -949,9 +926,7 @@ test "a warning that a timeout ignores doesn't end the job's time" with scenario
   var chain = no_handler_chain([("timeout 60 x", 45s), ("timeout -k 30 40 x", 45s), ("job", 45s)])
   chain[1] = FakeProcess { ..chain[1], group: 20, ignored: term_bit }
   chain[2].group = 20
-  with_processes(chain, () => {
-    expect section(deadlines("30"), "Job").ends_with("left:  25s, until KILL from timeout (20)")
-  })
+  expect section(ask_about(chain), "Job").ends_with("left:  25s, until KILL from timeout (20)")
 }
 
 test "a cleanup period is cut by another warning that ends the job" with scenarios {
@@ -963,9 +938,7 @@ test "a cleanup period is cut by another warning that ends the job" with scenari
   var chain = no_handler_chain([("timeout -f 40 x", 0s), (inner, 0s), ("job", 0s)])
   chain[1].caught = int_bit | term_bit
   chain[2].caught = int_bit
-  with_processes(chain, () => {
-    expect section(deadlines("30"), "Cleanup").ends_with("{outcome} TERM passed on by timeout (20)")
-  })
+  expect section(ask_about(chain), "Cleanup").ends_with("{outcome} TERM passed on by timeout (20)")
 }
 
 test "so is a processor limit's period" with scenarios {
@@ -985,21 +958,17 @@ test "a wrapper is found behind any program that its #! line names" with scenari
   )
   var chain = no_handler_chain([(command, 0s), ("job", 0s)])
   chain[0].name = name
-  with_processes(chain, () => {
-    write_file("w.json", guard_in_seconds)
-    expect section(deadlines("20 -w w.json"), "Timeline").contains("in 1m 10s  forced stop")
-  })
+  expect section(ask_about(chain, described: guard_in_seconds), "Timeline")
+    .contains("in 1m 10s  forced stop")
 }
 
 test "a report is incomplete if a wrapper has been given another title" with scenarios {
   var chain = no_handler_chain([("nightly -s KILL 60 x", 0s), ("job", 0s)])
   chain[0].name = "timeout"
-  with_processes(chain, () => {
-    result = deadlines("20")
-    expect result.exit_code == 1
-    expect section(result, "Incomplete")
-      == "timeout (10) is left out: its command line has been given another name"
-  })
+  result = ask_about(chain)
+  expect result.exit_code == 1
+  expect section(result, "Incomplete")
+    == "timeout (10) is left out: its command line has been given another name"
 }
 
 test "a KILL that a timeout stops itself from sending makes no retry impossible" with scenarios {
@@ -1019,13 +988,10 @@ test "a retry wrapper may be pausing in a subshell" with scenarios {
   ]
   var chain = no_handler_chain(commands)
   chain[2].is_fork = true
-  with_processes(chain, () => {
-    write_file("w.json", example_wrappers)
-    result = deadlines("40 -w w.json")
-    expect section(result, "Retries")
-      .contains("1      in 0s           -                     possible")
-    expect result.stdout.contains("up to 1 of its 2 may be used up")
-  })
+  result = ask_about(chain)
+  expect section(result, "Retries")
+    .contains("1      in 0s           -                     possible")
+  expect result.stdout.contains("up to 1 of its 2 may be used up")
 }
 
 type Ages = List<u8> where it.size <= 20
@@ -1220,10 +1186,7 @@ test "but it is if that process started after the warning" with scenarios {
   chain.insert(1, FakeProcess { ..chain[2], pid: 15, parent: 10, command: "sh" })
   chain[2].parent = 15
   for edit process in chain[2..] { process.age = 4s }
-  with_processes(chain, () => {
-    write_file("w.json", example_wrappers)
-    expect verdicts(deadlines("40 -w w.json")) == "impossible impossible impossible impossible"
-  })
+  expect verdicts(ask_about(chain)) == "impossible impossible impossible impossible"
 }
 
 type Change =
