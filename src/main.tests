@@ -67,7 +67,7 @@ test "a process that can't be read gets no report" with scenarios {
   })
 }
 
-test "the timeline, and the time left for a job with and without a handler" with scenarios {
+test "the time left ends at a warning without a handler, and at the KILL with one" with scenarios {
   commands = [("timeout -k 30 2m x", 1m), ("timeout -s KILL 5m x", 1m), ("report", 1m)]
   var chain = no_handler_chain(commands)
   chain[1] = FakeProcess { ..chain[1], group: 20, caught: term_bit }
@@ -91,7 +91,8 @@ test "the timeline, and the time left for a job with and without a handler" with
     """
 }
 
-test "a job with no limits, and one whose forced stop is overdue" with scenarios {
+test "a job with no limits has no end, and one whose forced stop is overdue has no time"
+    with scenarios {
   with_processes(no_handler_chain([("timeout -k 5 10 x", 20s), ("report", 20s)]), () => {
     expect section(deadlines("1"), "Job") == """
       First to strike:   nothing
@@ -167,7 +168,7 @@ test "a job that's orphaned during the sample has lost its wrappers" with scenar
   })
 }
 
-test "cleanup periods that are kept, cut short and lost" with scenarios {
+test "a cleanup period is shown as whole, cut short or lost" with scenarios {
   commands = [
     ("timeout -s KILL 60 x", 0s),
     ("guard 58 2 x", 0s),
@@ -219,7 +220,7 @@ test "a retry wrapper is shown as it was read" with scenarios {
     .contains("3 retries with a pause of 30s, growing 1.5 times up to 2m")
 }
 
-test "each kind of verdict on a retry" with scenarios {
+test "later retries go from possible to doubtful to impossible" with scenarios {
   commands = [
     ("timeout -k 100 10m x", 5m),
     ("retry -n 9 -d 90 x", 5m),
@@ -277,7 +278,7 @@ test "a timeout that has passed on a warning sends KILL at its own deadline" wit
     """
 }
 
-test "a cleanup period that has begun is cut by the same KILL" with scenarios {
+test "an inner deadline's KILL also cuts a cleanup period that has begun" with scenarios {
   chain = catching_chain(all_aged(45s, ["timeout 40", "timeout -k 80 60", "job"]))
   result = ask_about(chain)
   expect section(result, "Job").ends_with("left:  15s, until KILL from timeout (20)")
@@ -389,7 +390,7 @@ test "a retry's verdict names the warning that's passed on to its wrapper" with 
     """
 }
 
-test "so does a verdict at a tie, or on attempts that time out" with scenarios {
+test "a verdict names the passed-on warning at a tie, and if attempts time out" with scenarios {
   inner = each("timeout -k 80 40", "timeout 40")
   commands = ["timeout 40", inner, "retry -n 3 -d 20", "timeout 25", "job"]
   chain = catching_chain(all_aged(10s, commands))
@@ -401,7 +402,7 @@ test "so does a verdict at a tie, or on attempts that time out" with scenarios {
     """
 }
 
-test "a verdict still says when a warning misses the retry wrapper" with scenarios {
+test "a verdict says when a warning misses the retry wrapper" with scenarios {
   commands = ["timeout 40", "sh", "timeout -k 80 60", "retry -n 3 -d 20", "job"]
   chain = catching_chain(all_aged(10s, commands))
   result = ask_about(chain)
@@ -681,7 +682,8 @@ test "a timeout is counted from its fork if it's process 1, or the process that 
   })
 }
 
-test "the same goes for a described wrapper, and for a process 1 with no NSpid" with scenarios {
+test "a described wrapper that's process 1 is counted from its fork, even with no NSpid"
+    with scenarios {
   guard = FakeProcess { pid: 1, parent: 0, command: "guard 60 10", age: 25s }
   with_processes([guard, FakeProcess { pid: 20, parent: 1, command: "job", age: 5s }], () => {
     write_file(
@@ -941,7 +943,7 @@ test "a cleanup period is cut by another warning that ends the job" with scenari
   expect section(ask_about(chain), "Cleanup").ends_with("{outcome} TERM passed on by timeout (20)")
 }
 
-test "so is a processor limit's period" with scenarios {
+test "a processor limit's cleanup period is cut by a warning that ends the job" with scenarios {
   var chain = limited_chain()
   chain[0].command = "timeout 350 x"
   chain[2].caught = 1 << 23  // XCPU
@@ -1046,7 +1048,7 @@ test "a job may exit at a warning that it catches or blocks" with scenarios {
     """
 }
 
-test "a warning that the job ignores or has no handler for adds no line" with scenarios {
+test "a warning that the job ignores or has no handler for gives no earlier exit" with scenarios {
   (response, left) = each(
     (Response.ignores, "nothing was found that would end the job"),
     (Response.no_handler, "50s, until TERM from timeout (10), which the job doesn't handle"),
@@ -1066,7 +1068,7 @@ test "a job may exit at a warning that's passed on" with scenarios {
     """
 }
 
-test "a warning that's past, or comes with the KILL, adds no line" with scenarios {
+test "a warning that's past, or comes with the KILL, gives no earlier exit" with scenarios {
   (outer, inner, age, left) = each(
     ("timeout 40", "timeout -k 80 60", 45s, "15s"),
     ("timeout 50", "timeout -k 80 50", 10s, "40s"),
@@ -1083,7 +1085,8 @@ test "a job may exit at a second warning that's passed on, though that has no ro
   expect not section(result, "Timeline").contains("TERM passed on")
 }
 
-test "but not at one that a timeout on the way has come to ignore" with scenarios {
+test "a job can't exit at a second warning that a timeout on the way has come to ignore"
+    with scenarios {
   // The third timeout has passed on a TERM and an INT, and so ignores the second INT.
   commands = [
     "timeout -s INT 20",
@@ -1153,7 +1156,7 @@ test "a warning that shortens both times is given once" with scenarios {
     """
 }
 
-// The ticket's chain, in which `tidy` catches TERM, and `retry` and the job ignore it.
+// `tidy` catches TERM, as a script with an EXIT trap does, and `retry` and the job ignore it.
 fn tidy_chain(age: Duration = 10s) -> List<FakeProcess> {
   var chain = catching_chain(all_aged(age, ["timeout -k 20 40", "tidy", "retry -n 5 -d 26", "job"]))
   chain[1].respond(:catches)
@@ -1172,7 +1175,8 @@ test "a KILL isn't sure if a process under its timeout may exit at the warning" 
   expect section(result, "Notes") == never_sent
 }
 
-test "nor is it if that process has already had the warning" with scenarios {
+test "a KILL isn't sure if a process under its timeout has already caught the warning"
+    with scenarios {
   // A retry wrapper that's still there has outlived the warning, with or without a handler now.
   var chain = tidy_chain(age: 45s)
   chain[2].respond(each(:ignores, :no_handler))
@@ -1181,7 +1185,7 @@ test "nor is it if that process has already had the warning" with scenarios {
   expect section(result, "Notes") == never_sent
 }
 
-test "but it is if that process started after the warning" with scenarios {
+test "a KILL is sure if the process that would catch its warning started after it" with scenarios {
   var chain = tidy_chain(age: 45s)
   chain.insert(1, FakeProcess { ..chain[2], pid: 15, parent: 10, command: "sh" })
   chain[2].parent = 15
@@ -1211,7 +1215,8 @@ test "retries are still impossible if their wrapper is sure to be ended" with sc
   expect verdicts(result) == "possible impossible impossible impossible"
 }
 
-test "the note is given if the retry wrapper may live on, though the job won't" with scenarios {
+test "a KILL is noted as unsure if the retry wrapper may live on, though the job won't"
+    with scenarios {
   var chain = tidy_chain()
   chain[3].respond(:no_handler)
   result = ask_about(chain)
@@ -1254,7 +1259,7 @@ test "a countdown from an unknown time promises no time and no retry" with scena
     """
 }
 
-test "nor does it leave a time by fixed deadlines" with scenarios {
+test "a countdown from an unknown time leaves no time by fixed deadlines" with scenarios {
   var chain = limited_chain()
   chain[0].timer_count = 2
   expect times_left(ask_about(chain))
@@ -1304,7 +1309,7 @@ test "a process may exit at the warning that began a countdown at an unknown tim
   expect verdicts(result) == verdict
 }
 
-test "the KILL of such a countdown may call off another" with scenarios {
+test "the KILL of a countdown from an unknown time may call off another" with scenarios {
   // It ends the inner timeout, and misses that one's group.
   commands = ["timeout -k 30 100", "timeout -s KILL 60", "retry -n 2 -d 70", "job"]
   var chain = catching_chain(all_aged(10s, commands))
@@ -1326,7 +1331,7 @@ test "the work fits if it ends by the first signal" with scenarios {
   expect answer(result) == ("Need {shown}:  yes", 0)
 }
 
-test "it doesn't fit after a signal that ends the job, and is doubtful after any other"
+test "the work doesn't fit after a signal that ends the job, and is doubtful after any other"
     with scenarios {
   response = each(Response.all)
   word = if response == :no_handler { "no" } else { "doubtful" }
@@ -1347,7 +1352,8 @@ fn retried_timeouts() -> List<FakeProcess> {
   catching_chain(all_aged(10s, commands))
 }
 
-test "no names the end of the time left, and doubtful the first signal" with scenarios {
+test "a need's answer names the end of the time left if it's no, and else the first signal"
+    with scenarios {
   (need, text) = each(
     ("5m", "no, because of KILL from timeout (10)"),
     ("45s", "doubtful, because of TERM from timeout (30)"),
@@ -1373,7 +1379,7 @@ test "an estimate gives neither yes nor no, and doesn't hide a fixed deadline" w
   expect answer(result) == expected
 }
 
-test "an idle ancestor's processor limit is enough to make it probable" with scenarios {
+test "an idle ancestor's processor limit turns a need's yes into probably" with scenarios {
   var chain = catching_chain(all_aged(10s, ["sh", "timeout 60", "job"]))
   chain[0].limits = "20 30"
   expect answer(ask_about(chain, "--need 5s")) == ("Need 5s:  probably, at the measured rate", 0)
@@ -1538,7 +1544,8 @@ test "a period that the new values would still cut is shown" with scenarios {
     """
 }
 
-test "so is one that a wrapper in between begins early, with nothing to raise" with scenarios {
+test "a period that a middle wrapper begins early is still cut, with nothing to raise"
+    with scenarios {
   commands = [
     "timeout -s KILL 115",
     "timeout --foreground 100",
@@ -1664,7 +1671,7 @@ test "--brief ends at a warning that the job may exit at" with scenarios {
   expect ask_about(chain, "--brief") == just("49 until TERM from timeout (10)")
 }
 
-test "--brief gives 0 if that warning is overdue, and the KILL's time once it's sent"
+test "--brief gives 0 if a caught warning is overdue, and the KILL's time once it's sent"
     with scenarios {
   (state, line) =
     each(("T", "0 until TERM from timeout (10)"), ("S", "19 until KILL from timeout (10)"))
@@ -1776,7 +1783,7 @@ test "a job that's idle during the sample goes by its average, and an idle ances
     == "120 until KILL at the processor limit of job (30) [estimate]\n"
 }
 
-test "the average also answers a need, and gives the limit for a rerun" with scenarios {
+test "an idle job's average rate answers a need, and gives the limit for a rerun" with scenarios {
   chain = waiting_chain()
   expect answer(ask_about(chain, "--need 1m")) == ("Need 1m:  probably, at the measured rate", 0)
 
@@ -1875,7 +1882,8 @@ test "each warning that reaches the retry wrapper may end one pause" with scenar
   ]
 }
 
-test "so may one that's passed on, and has no row on the timeline" with scenarios {
+test "a warning that's passed on may end a pause, though it has no row on the timeline"
+    with scenarios {
   // The last timeout passes on a TERM in 10s, and two more in 30s.
   wrappers = [
     "timeout -k 30 40",
@@ -1939,7 +1947,7 @@ test "a retry isn't impossible if a subshell may live on to make it" with scenar
   expect section(result, "Notes") == note
 }
 
-test "but it is if the subshell is sure to be ended too" with scenarios {
+test "a retry is impossible if its script's subshell is sure to be ended too" with scenarios {
   (timeout, response) =
     each(("timeout -s KILL 40", Response.ignores), ("timeout -k 10 30", Response.no_handler))
   result = ask_about(piped_retry(timeout, response), described: again_json)
@@ -1980,7 +1988,7 @@ test "a watchdog may signal the job from a subshell" with scenarios {
     == ["in 19.5s  warning  fixed  TERM from guard (10)  ends the job"]
 }
 
-test "or it may end that subshell, if the job would survive the signal" with scenarios {
+test "a watchdog's signal may end its own subshell, if the job would survive it" with scenarios {
   var chain = piped_guard(["job"])
   chain[1].respond(:no_handler)
   chain[2].respond(:ignores)
@@ -1994,7 +2002,8 @@ test "a KILL that only a subshell could send makes no retry impossible" with sce
   expect verdicts(ask_about(chain, described: guard_sending("KILL", reach))) == verdict
 }
 
-test "nor does one whose subshell is suspended, or may have set its timer late" with scenarios {
+test "a script's KILL isn't sure if its subshell is suspended, or may have set its timer late"
+    with scenarios {
   var chain = piped_guard(["retry -n 2 -d 25", "job"])
   described = guard_sending("KILL", "descendants")
   expect verdicts(ask_about(chain, described: described)) == "impossible"
@@ -2034,7 +2043,7 @@ test "a watchdog's warning is overdue if its time has gone by and it would end t
     == CommandResult { exit_code: 0, stdout: "0 until TERM from guard (10)\n" }
 }
 
-test "so is one that a timeout would pass on to the job" with scenarios {
+test "a watchdog's warning is overdue if a timeout would pass it on to the job" with scenarios {
   var chain = catching_chain(all_aged(30s, ["narrow 20", "timeout 100", "job"]), job: :no_handler)
   expect ask_about(chain, "--brief", watchdogs).stdout == "0 until TERM passed on by timeout (20)\n"
 
@@ -2049,7 +2058,7 @@ test "the KILL after an overdue warning makes no retry impossible" with scenario
   expect verdicts(ask_about(chain, described: watchdogs)) == verdict
 }
 
-test "nor does one that an exit may call off, in case the warning has been sent after all"
+test "an exit may call off a KILL, in case an overdue warning has been sent after all"
     with scenarios {
   wrappers = ["timeout -s KILL 50", "guard 20", "tidy", "retry -n 2 -d 60"]
   chain = catching_chain(all_aged(30s, wrappers + ["job"]), job: :no_handler)

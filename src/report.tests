@@ -360,7 +360,9 @@ test "a retry is only called impossible if nested timeouts end its wrapper first
   }
 }
 
-test "the same holds after a warning from outside that shows as a countdown" (cases: List<Case>) {
+test "no retry that's called impossible is made after a warning that shows as a countdown" (
+  cases: List<Case>,
+) {
   for trial in disturbed(cases) {
     depth = trial.chain.script.stray?.depth else panic("nothing disturbed it")
     if timeline.stray_countdown(trial.report.events, depth, trial.report.layers[depth])
@@ -457,7 +459,7 @@ test "a warning that a timeout ignores isn't relied on to end the retry wrapper"
   trial_of(timeouts, retry: Plain { traps: :int_only }).expect_retries_go_on()
 }
 
-test "nor is one whose timeout may be ended by the same signal from an inner one" {
+test "a warning isn't relied on if the same signal from an inner timeout may end its sender" {
   timeouts: List<Timeout> = [
     Timeout { due: 3, kill_after: 7 },
     Timeout { due: 3, is_foreground: true },
@@ -466,7 +468,7 @@ test "nor is one whose timeout may be ended by the same signal from an inner one
   trial_of(timeouts, is_outer_first: false, retry: Plain { traps: :nothing }).expect_retries_go_on()
 }
 
-test "nor is one that may have been sent before the retry wrapper started" {
+test "a warning isn't relied on if it may have been sent before the retry wrapper started" {
   timeouts: List<Timeout> = [
     Timeout { due: 3, is_early: true, kill_after: 4, is_foreground: true },
     Timeout { due: 5, signal: :kill, setup: 2, is_described: true },

@@ -4,7 +4,7 @@ fn split(line: Str) -> List<Text> { line.words().map(word => "{word}") }
 
 fn timeout(line: Str) -> Wrapper { read(descriptions.built_in()[0], split(line)) }
 
-test "GNU timeout's settings" {
+test "GNU timeout's settings are read from its arguments" {
   gnu = Wrapper { reach: :own_group, passes_on_warnings: true, acts_as_gnu_timeout: true }
   expect timeout("-s INT -k 30 10m job")
     == Wrapper { ..gnu, timeout: 10m, signal: 2, kill_after: 30s }
@@ -24,7 +24,7 @@ test "a description sets the units, and what zero means" {
   expect read(guard, split("2 0 job")) == Wrapper { timeout: 2m, kill_after: 0s }
 }
 
-test "a retry wrapper's settings" {
+test "a retry wrapper's policy is read from its arguments" {
   again = Description {
     program: "again",
     options: Map.of_pairs([
