@@ -7,10 +7,14 @@ import ./command_tests/fake_proc {
   uptime, xcpu_bit,
 }
 import ./command_tests/output {
-  answer, really_left, retry_rows, section, times_left, to_raise, verdicts,
+  answer, just, really_left, retry_rows, section, times_left, to_raise, verdicts,
 }
 import ./command_tests/runner {
   ask_about, deadlines, example_wrappers, sample_while, with_processes,
+}
+import ./command_tests/samples {
+  busy_job, guard_in_seconds, guard_sending, guard_with, limited_chain, make_subshell, one_timeout,
+  piped_guard, plain_guard, retried_timeouts, warned_timeout, watchdogs,
 }
 
 test "each ancestor is read by its description" with scenarios {
@@ -103,14 +107,6 @@ test "a job with no limits has no end, and one whose forced stop is overdue has 
       Time really left:  none, since KILL from timeout (10) is overdue
       """
   })
-}
-
-// Nothing has a handler. The job has used 80s by the sample's end, at half a core.
-fn limited_chain() -> List<FakeProcess> {
-  var chain = no_handler_chain([("timeout -k 30 10m x", 5m), ("sh", 5m), ("report", 4m)])
-  chain[1].limits = "100 110"
-  chain[2] = FakeProcess { ..chain[2], limits: "100 110", used: 79s, used_in_sample: 1s }
-  chain
 }
 
 test "processor limits are estimated from the measured rate" with scenarios {
@@ -481,8 +477,6 @@ test "ALRM can bring on the KILL of a timeout further in" with scenarios {
   expect result.exit_code == 1
 }
 
-const guard_in_seconds = `[{"program": "guard", "operands": ["timeout", "kill_after"]}]`
-
 const guard_in_minutes =
   `[{"program": "guard", "operands": ["timeout", "kill_after"], "units": {"timeout": "m"}}]`
 
@@ -647,8 +641,6 @@ test "retries aren't charged for the setup before a timeout" with scenarios {
     4      in 40s          -                     impossible: after KILL from timeout (10)
     """
 }
-
-fn guard_with(field: Str) -> Text { guard_in_seconds.replace("}", ", {field}}") }
 
 test "a described wrapper is counted from its fork" with scenarios {
   described = guard_with(each(`"acts_as_gnu_timeout": false`, `"acts_as_gnu_timeout": true`))
@@ -1115,15 +1107,6 @@ test "a job may exit at a warning that's overdue, unless its time is up anyway" 
     == "Time really left:  none, since KILL from timeout (10) is overdue"
 }
 
-// A 10s-old job under a shell and this timeout, which has used this share of a core all along. It
-// has these processor limits, and catches just the signals in `caught`.
-fn busy_job(timeout: Str, limits: Str, percent: u8, caught: u64 = 0) -> List<FakeProcess> {
-  var chain = catching_chain(all_aged(10s, ["sh", timeout, "job"]))
-  pace = 10ms * percent
-  chain[2] = FakeProcess { ..chain[2], limits, caught, used: pace * 8, used_in_sample: pace * 2 }
-  chain
-}
-
 test "an estimated warning doesn't hide the fixed one that the job may exit at" with scenarios {
   chain = busy_job("timeout -k 30 60", "20 100", percent: 100, caught: term_bit | xcpu_bit)
   result = ask_about(chain)
@@ -1319,12 +1302,6 @@ test "the KILL of a countdown from an unknown time may call off another" with sc
   expect verdicts(result) == "doubtful"
 }
 
-fn one_timeout(response: Response = :no_handler) -> List<FakeProcess> {
-  var chain = catching_chain(all_aged(10s, ["timeout 60", "job"]))
-  chain[1].respond(response)
-  chain
-}
-
 test "the work fits if it ends by the first signal" with scenarios {
   (need, shown) = each(("50s", "50s"), ("0", "0s"))
   result = ask_about(one_timeout(), "--need {need}")
@@ -1345,11 +1322,6 @@ test "a need that isn't a length of time gets no report" with scenarios {
     expect result.exit_code == 2 and result.stdout == ""
     expect result.stderr.starts_with("deadlines: --need")
   })
-}
-
-fn retried_timeouts() -> List<FakeProcess> {
-  commands = ["timeout -k 10 60", "retry -n 5 -d 20", "timeout --foreground -k 30 50", "job"]
-  catching_chain(all_aged(10s, commands))
 }
 
 test "a need's answer names the end of the time left if it's no, and else the first signal"
@@ -1383,14 +1355,6 @@ test "an idle ancestor's processor limit turns a need's yes into probably" with 
   var chain = catching_chain(all_aged(10s, ["sh", "timeout 60", "job"]))
   chain[0].limits = "20 30"
   expect answer(ask_about(chain, "--need 5s")) == ("Need 5s:  probably, at the measured rate", 0)
-}
-
-// Someone has sent the timeout TERM, which the job ignores.
-fn warned_timeout() -> List<FakeProcess> {
-  var chain = catching_chain(all_aged(10s, ["timeout -k 30 100", "job"]))
-  chain[0] = FakeProcess { ..chain[0], timer_count: 2, caught: int_bit, ignored: term_bit }
-  chain[1].respond(:ignores)
-  chain
 }
 
 test "an incomplete report says no or doubtful, and keeps its exit code" with scenarios {
@@ -1592,13 +1556,6 @@ test "a period that only exists if a timer was set late is shown if it would be 
     "nothing to raise",
     "TERM passed on by timeout (20)|10s|if a timer was set late, cut to 5s by KILL from timeout (10)",
   ]
-}
-
-const plain_guard = `[{"program": "guard", "operands": ["timeout"]}]`
-
-// The result of a run that prints this line and nothing else.
-fn just(line: Str, exit_code: Int = 0) -> CommandResult {
-  CommandResult { exit_code, stdout: "{line}\n" }
 }
 
 test "--brief gives the whole seconds left, and what ends them" with scenarios {
@@ -1922,12 +1879,6 @@ test "a pause that a warning ends doesn't change the starts if attempts time out
     """
 }
 
-// Makes the process at `depth` a subshell of the one above it.
-fn make_subshell(edit chain: List<FakeProcess>, depth: Size, response: Response) {
-  chain[depth].is_fork = true
-  chain[depth].respond(response)
-}
-
 const again_json = `[{"program": "again", "defaults": {"attempts": "2", "delay": "60"}}]`
 
 // The top process of `again` has no handler, and its subshell has made this arrangement for TERM.
@@ -1963,18 +1914,6 @@ test "a script's own KILL doesn't end the subshell that may be sending it" with 
 test "a warning may end a pause in a subshell" with scenarios {
   result = ask_about(piped_retry("timeout -k 10 30", :catches), described: again_json)
   expect retry_rows(result) == ["in 20s|doubtful: after TERM from timeout (10)"]
-}
-
-// A script whose top process has no handler, and whose subshell catches TERM and starts the rest.
-fn piped_guard(below: [Str]) -> List<FakeProcess> {
-  var chain = catching_chain(all_aged(10.5s, ["guard 30", "guard 30"] + below), job: :no_handler)
-  chain[0].respond(:no_handler)
-  make_subshell(edit chain, 1, :catches)
-  chain
-}
-
-fn guard_sending(signal: Str, reach: Str) -> Text {
-  "[\{\"program\": \"guard\", \"operands\": [\"timeout\"], \"reach\": \"{reach}\", \"defaults\": \{\"signal\": \"{signal}\"}}]"
 }
 
 test "a watchdog may signal the job from a subshell" with scenarios {
@@ -2019,14 +1958,6 @@ test "a script's KILL isn't sure if its subshell is suspended, or may have set i
   expect really_left(result).contains("19.5s, until KILL from guard (10)")
   expect section(result, "Notes").starts_with("guard (10) is ")
 }
-
-const watchdogs = `
-  [{"program": "guard", "operands": ["timeout"]},
-   {"program": "graceful", "operands": ["timeout"], "defaults": {"kill_after": "30"}},
-   {"program": "narrow", "operands": ["timeout"], "reach": "child"},
-   {"program": "gnu", "operands": ["timeout"], "acts_as_gnu_timeout": true},
-   {"program": "retry", "options": {"-n": "attempts", "-d": "delay"}}]
-  `
 
 test "a watchdog's warning is overdue if its time has gone by and it would end the job"
     with scenarios {

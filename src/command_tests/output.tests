@@ -47,3 +47,8 @@ pub fn verdicts(result: CommandResult) -> Text {
     )
     .join(" ")
 }
+
+// The result of a run that prints this line and nothing else.
+pub fn just(line: Str, exit_code: Int = 0) -> CommandResult {
+  CommandResult { exit_code, stdout: "{line}\n" }
+}
