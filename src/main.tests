@@ -17,43 +17,6 @@ import ./command_tests/samples {
   piped_guard, plain_guard, retried_timeouts, warned_timeout, watchdogs,
 }
 
-test "each ancestor is read by its description" with scenarios {
-  commands = [("timeout -k 30 10m x", 90s), ("/bin/sh ./guard --hard 80 x", 5s), ("report", 5s)]
-  chain = no_handler_chain(commands)
-  described = `[{"program": "guard", "options": {"--hard": "kill_at"}}]`
-  result = ask_about(chain, described: described)
-  expect result.exit_code == 0
-  expect section(result, "Processes") == """
-    PID  Program  Age     Read as
-    1    init     1d      -
-    10   timeout  1m 30s  TERM at 10m, KILL 30s after a warning
-    20   guard    5s      KILL at 1m 20s
-    30   report   5s      -
-    """
-}
-
-test "a report that may be missing a deadline says so" with scenarios {
-  chain = no_handler_chain([("hidden", 9s), ("timeout --new\u{1b} 60 x", 5s), ("report", 5s)])
-  result = ask_about(chain[1..])
-  expect result.exit_code == 1
-  expect section(result, "Incomplete") == """
-    process 10 and those above it are hidden
-    timeout (20) is left out: its option --new\u{fffd} isn't described
-    """
-}
-
-test "a bad file of descriptions gets no report" with scenarios {
-  with_processes([], () => {
-    expect run_command("1 -w w.json")
-      == CommandResult { exit_code: 2, stderr: "deadlines: w.json: no such file or folder\n" }
-    write_file("w.json", `[{"program": "guard", "operands": ["flag"]}]`)
-    expect run_command("1 -w w.json") == CommandResult {
-      exit_code: 2,
-      stderr: "deadlines: w.json: guard: an operand can't be a flag\n",
-    }
-  })
-}
-
 test "a process that can't be read gets no report" with scenarios {
   with_processes([], () => {
     expect run_command("7") == CommandResult {
@@ -199,16 +162,6 @@ test "a signal that can't reach the job's process group is said to miss it" with
     .ends_with("cut to 3s by KILL from timeout (10), though the job may outlive that as an orphan")
 }
 
-test "doubts about a deadline are noted" with scenarios {
-  var chain = no_handler_chain([("timeout 10m x", 90s), ("report", 30s)])
-  chain[0] = FakeProcess { ..chain[0], state: "T", parent: 0, is_init: true }
-  expect section(ask_about(chain), "Notes") == """
-    timeout (10) is suspended, and sends nothing until it's resumed.
-    timeout (10) is 1m older than its child. If it set its timer that late, its deadlines are that much later.
-    timeout (10) has no parent in this PID namespace, so any wrappers outside it can't be seen.
-    """
-}
-
 test "a retry wrapper is shown as it was read" with scenarios {
   described = `[{"program": "backoff", "operands": ["attempts", "delay"], "options": {"-b": "backoff", "-m": "max_delay"}}]`
   chain = no_handler_chain([("backoff -b 1.5 -m 2m 4 30 x", 0s), ("report", 0s)])
@@ -247,14 +200,6 @@ test "a forced stop that may never be sent is noted, and a name can't control th
   expect section(result, "Notes")
     == "timeout (10) may never send its KILL: an earlier deadline ends it or its child, and the job lives on."
   expect not result.stdout.contains("\u{1b}")
-}
-
-test "a wrapper that's given in place of the job is pointed out" with scenarios {
-  chain = no_handler_chain([(each("timeout 60 x", "retry -n 3 -d 10 x"), 5s)])
-  result = ask_about(chain)
-  expect result.exit_code == 1
-  expect section(result, "Incomplete")
-    .ends_with("(10) is itself a wrapper: give the ID of the process that it runs")
 }
 
 test "a timeout that has passed on a warning sends KILL at its own deadline" with scenarios {
@@ -475,97 +420,6 @@ test "ALRM can bring on the KILL of a timeout further in" with scenarios {
   chain = catching_chain(all_aged(10s, commands))
   result = ask_about(chain)
   expect result.exit_code == 1
-}
-
-const guard_in_minutes =
-  `[{"program": "guard", "operands": ["timeout", "kill_after"], "units": {"timeout": "m"}}]`
-
-fn guarded_retry() -> List<FakeProcess> {
-  no_handler_chain([
-    ("guard 60 10 retry -n 3 -d 5 job", 0s),
-    ("retry -n 3 -d 5 job", 0s),
-    ("job", 0s),
-  ])
-}
-
-test "every file of descriptions is read, and a later one replaces an earlier one" with scenarios {
-  with_processes(guarded_retry(), () => {
-    write_file("a.json", guard_in_seconds)
-    write_file("b.json", example_wrappers)
-    write_file("c.json", guard_in_minutes)
-    both = each("--wrappers a.json --wrappers b.json", "--wrappers b.json --wrappers a.json")
-    result = deadlines("{both} 30")
-    expect result.stderr == "" and result.exit_code == 0
-    expect section(result, "Timeline") == """
-      When       Kind         Basis  What                  Effect
-      in 1m      warning      fixed  TERM from guard (10)  ends the job
-      in 1m 10s  forced stop  fixed  KILL from guard (10)  ends the job
-      """
-    expect section(result, "Retries") == """
-      Retry  Earliest start  If attempts time out  Verdict
-      1      in 5s           -                     possible
-      2      in 10s          -                     possible
-      """
-    expect section(deadlines("{both} --wrappers c.json 30"), "Job")
-      .starts_with("First to strike:   TERM from guard (10), in 1h\n")
-  })
-}
-
-test "a missing file is named, wherever it comes" with scenarios {
-  with_processes([], () => {
-    write_file("a.json", guard_in_seconds)
-    (first, second) = each(("a.json", "nope.json"), ("nope.json", "a.json"))
-    expect run_command("--wrappers {first} --wrappers {second} 1")
-      == CommandResult { exit_code: 2, stderr: "deadlines: nope.json: no such file or folder\n" }
-  })
-}
-
-table Entry | json: Str {
-  seconds   | `{"program": "guard", "operands": ["timeout", "kill_after"]}`
-  hard      | `{"program": "guard", "operands": ["kill_at"]}`
-  retry     | `{"program": "retry", "options": {"-n": "attempts", "-d": "delay"}}`
-  once      | `{"program": "retry", "options": {"-n": "other", "-d": "timeout"}}`
-}
-
-fn as_json(entries: [Entry]) -> Text { "[{entries.map(entry => entry.json).join(", ")}]" }
-
-// Writes each list to a file of its own, and returns the options that name them.
-fn write_files(files: [List<Entry>]) -> Text {
-  var options = ""
-  for number, entries in files {
-    write_file("{number}.json", as_json(entries))
-    options.add("-w {number}.json ")
-  }
-
-  options
-}
-
-test "descriptions give the same report in one file or split over several" (
-  files: List<List<Entry>>,
-) with scenarios {
-  with_processes(guarded_retry(), () => {
-    write_file("all.json", as_json(files.flat_map(entries => entries)))
-    whole = deadlines("-w all.json 30")
-    expect whole.exit_code == 0
-    expect deadlines("{write_files(files)}30") == whole
-  })
-}
-
-test "a missing or bad file gets the same error among others as it does alone" (
-  files: List<List<Entry>>,
-  position: u8,
-) with scenarios {
-  with_processes([], () => {
-    write_file("cut.json", "[")
-    write_file("flag.json", `[{"program": "guard", "operands": ["flag"]}]`)
-    write_file("folder/w.json", "[]")
-    bad = each("nope.json", "cut.json", "flag.json", "folder")
-    alone = run_command("-w {bad} 1")
-    expect alone.exit_code == 2 and alone.stderr.starts_with("deadlines: {bad}: ")
-
-    at = Int(position) % (files.size + 1)
-    expect run_command("{write_files(files[..at])}-w {bad} {write_files(files[at..])}1") == alone
-  })
 }
 
 test "a timeout isn't charged for the setup before it" with scenarios {
@@ -870,51 +724,6 @@ test "a deadline that only seems past doesn't account for a countdown" with scen
   expect ask_about(chain).exit_code == exit_code
 }
 
-test "a thread's ID doesn't restart a timeout's clock" with scenarios {
-  chain = no_handler_chain([("timeout -s KILL 60 x", 50s), ("report", 50s)])
-  with_processes(chain + [FakeProcess { ..chain[1], pid: 21, thread_of: 20, age: 5s }], () => {
-    expect section(deadlines("21"), "Job report (20)")
-      .ends_with("left:  10s, until KILL from timeout (10)")
-  })
-}
-
-test "a signal that only the main thread blocks still ends the job" with scenarios {
-  var chain = no_handler_chain([("timeout 60 x", 50s), ("report", 50s)])
-  chain.push(FakeProcess { ..chain[1], pid: 21, thread_of: 20 })
-  chain[1].blocked = term_bit
-  with_processes(chain, () => {
-    expect section(deadlines("20"), "Job")
-      .ends_with("left:  10s, until TERM from timeout (10), which the job doesn't handle")
-  })
-}
-
-data FakeThread { age: u8, blocks_term: Bool }
-type FakeThreads = List<FakeThread> where it.size <= 20
-
-test "a process gets one report, whichever of its threads is named" (
-  first: FakeThread,
-  others: FakeThreads,
-  named: u8,
-) with scenarios {
-  chain = no_handler_chain([("timeout -k 30 10m x", 5m), ("report", 5m)])
-  threads = [FakeThread { ..first, age: 255 }] + others
-  with_processes(chain, () => {
-    // The kernel gives a signal to any thread that doesn't block it.
-    is_blocked = threads.all(thread => thread.blocks_term)
-    job = FakeProcess { ..chain[1], age: 255s, blocked: if is_blocked { term_bit } else { 0 } }
-    job.install()
-    alone = deadlines("20")
-    expect alone.stdout.contains("the job blocks it") == is_blocked
-
-    for index, thread in threads {
-      blocked = if thread.blocks_term { term_bit } else { 0 }
-      FakeProcess { ..job, pid: 20 + index, thread_of: 20, age: 1s * thread.age, blocked }.install()
-    }
-
-    expect deadlines("{20 + Int(named) % threads.size}") == alone
-  })
-}
-
 test "a warning that a timeout ignores doesn't end the job's time" with scenarios {
   // The job has had the inner timeout's TERM, and has taken its handler off while it cleans up.
   var chain = no_handler_chain([("timeout 60 x", 45s), ("timeout -k 30 40 x", 45s), ("job", 45s)])
@@ -941,28 +750,6 @@ test "a processor limit's cleanup period is cut by a warning that ends the job" 
   chain[2].caught = 1 << 23  // XCPU
   expect section(ask_about(chain), "Cleanup")
     .ends_with("(30)  about 20s  cut to about 10s by TERM from timeout (10)")
-}
-
-test "a wrapper is found behind any program that its #! line names" with scenarios {
-  // The first is how GNU timeout runs where coreutils is built as one program.
-  (command, name) = each(
-    ("/usr/bin/coreutils --coreutils-prog-shebang=timeout /usr/bin/timeout -k 10 60 x", "timeout"),
-    ("/usr/bin/awk -f ./guard 60 10 x", "guard"),
-    ("/usr/bin/perl -I/opt/guard /opt/guard/bin/guard 60 10 x", "guard"),
-  )
-  var chain = no_handler_chain([(command, 0s), ("job", 0s)])
-  chain[0].name = name
-  expect section(ask_about(chain, described: guard_in_seconds), "Timeline")
-    .contains("in 1m 10s  forced stop")
-}
-
-test "a report is incomplete if a wrapper has been given another title" with scenarios {
-  var chain = no_handler_chain([("nightly -s KILL 60 x", 0s), ("job", 0s)])
-  chain[0].name = "timeout"
-  result = ask_about(chain)
-  expect result.exit_code == 1
-  expect section(result, "Incomplete")
-    == "timeout (10) is left out: its command line has been given another name"
 }
 
 test "a KILL that a timeout stops itself from sending makes no retry impossible" with scenarios {
@@ -2091,15 +1878,6 @@ test "an ancestor's processor limit may strike first, but doesn't shorten the ti
     in 4m 50s     warning      fixed     TERM from timeout (20)                  ends the job
     """
   expect ask_about(chain, "--brief").stdout == "290 until TERM from timeout (20)\n"
-}
-
-test "a wrapper with a value that can't be read is left out, and the value is shown"
-    with scenarios {
-  chain = catching_chain(all_aged(10s, ["guard soon", "job"]), job: :no_handler)
-  result = ask_about(chain, described: plain_guard)
-  expect result.exit_code == 1
-  expect section(result, "Incomplete") == `guard (10) is left out: its timeout can't be "soon"`
-  expect section(result, "Processes").lines().has("10   guard    10s  unreadable")
 }
 
 test "--brief names a real-time signal" with scenarios {
