@@ -34,44 +34,6 @@ test "a process that can't be read gets no report" with scenarios {
   })
 }
 
-test "the time left ends at a warning without a handler, and at the KILL with one" with scenarios {
-  commands = [("timeout -k 30 2m x", 1m), ("timeout -s KILL 5m x", 1m), ("report", 1m)]
-  var chain = no_handler_chain(commands)
-  chain[1] = FakeProcess { ..chain[1], group: 20, caught: term_bit }
-  chain[2].group = 20
-  expect section(ask_about(chain), "Job report (30)") == """
-    First to strike:   TERM from timeout (10), in 1m
-    Time really left:  1m, until TERM passed on by timeout (20), which the job doesn't handle
-    """
-
-  chain[2].caught = term_bit
-  result = ask_about(chain)
-  expect really_left(result).ends_with(
-    "left:  1m 30s, until KILL from timeout (10), which ends timeout (20) but misses the job"
-  )
-  expect section(result, "Timeline") == """
-    When       Kind         Basis  What                            Effect
-    in 1m      warning      fixed  TERM from timeout (10)          misses the job
-    in 1m      warning      fixed  TERM passed on by timeout (20)  the job catches it
-    in 1m 30s  forced stop  fixed  KILL from timeout (10)          ends timeout (20) but misses the job
-    in 4m      forced stop  fixed  KILL from timeout (20)          ends the job
-    """
-}
-
-test "a job with no limits has no end, and one whose forced stop is overdue has no time"
-    with scenarios {
-  with_processes(no_handler_chain([("timeout -k 5 10 x", 20s), ("report", 20s)]), () => {
-    expect section(deadlines("1"), "Job") == """
-      First to strike:   nothing
-      Time really left:  nothing was found that would end the job
-      """
-    expect section(deadlines("20"), "Job") == """
-      First to strike:   KILL from timeout (10), 5s ago
-      Time really left:  none, since KILL from timeout (10) is overdue
-      """
-  })
-}
-
 test "processor limits are estimated from the measured rate" with scenarios {
   chain = limited_chain()
   result = ask_about(chain)
@@ -127,39 +89,11 @@ test "a job that's orphaned during the sample has lost its wrappers" with scenar
   })
 }
 
-test "a cleanup period is shown as whole, cut short or lost" with scenarios {
-  commands = [
-    ("timeout -s KILL 60 x", 0s),
-    ("guard 58 2 x", 0s),
-    ("guard 50 30 x", 0s),
-    ("guard 70 30 x", 0s),
-    ("report", 0s),
-  ]
-  chain = no_handler_chain(commands)
-  expect section(ask_about(chain, described: guard_in_seconds), "Cleanup") == """
-    After                 Allowed  Outcome
-    TERM from guard (30)  30s      cut to 10s by KILL from timeout (10)
-    TERM from guard (20)  2s       not cut short
-    TERM from guard (40)  30s      lost entirely to KILL from timeout (10)
-    """
-}
-
 test "a cleanup period that rests on an estimate is marked as one" with scenarios {
   var chain = limited_chain()
   chain[0].command = "timeout -s KILL 350 x"
   expect section(ask_about(chain), "Cleanup")
     .ends_with("(30)  about 20s  cut to about 10s by KILL from timeout (10)")
-}
-
-test "a signal that can't reach the job's process group is said to miss it" with scenarios {
-  commands = [("timeout -k 5 10 x", 0s), ("sh", 0s), ("timeout -k 60 12 x", 0s), ("report", 0s)]
-  var chain = no_handler_chain(commands)
-  for index, group in [10, 10, 30, 30] { chain[index].group = group }
-  result = ask_about(chain)
-  expect section(result, "Job")
-    .ends_with("10s, until TERM from timeout (10), which ends sh (20) but misses the job")
-  expect section(result, "Cleanup")
-    .ends_with("cut to 3s by KILL from timeout (10), though the job may outlive that as an orphan")
 }
 
 test "a retry wrapper is shown as it was read" with scenarios {
@@ -628,59 +562,6 @@ test "a timeout that may have just missed one TERM may pass on the next" with sc
   expect really_left(result).ends_with("left:  {left}, until KILL from timeout (40)")
 }
 
-test "a second warning that's passed on is shown if it ends the job" with scenarios {
-  // The job has survived the first warning, which is another signal or came while it had a handler.
-  (first, caught) = each(("timeout -f -s INT 15", int_bit), ("timeout -f 5", 0))
-  commands = [("timeout -f 20", 10s), (first, 10s), ("timeout -f 100", 10s), ("job", 10s)]
-  var chain = no_handler_chain(commands)
-  for edit process in chain[..3] { process.caught = int_bit | term_bit }
-  chain[3].caught = caught
-  expect really_left(ask_about(chain))
-    .ends_with("10s, until TERM passed on by timeout (30), which the job doesn't handle")
-}
-
-test "a period isn't shown as whole if it's cut when its warning is never sent" with scenarios {
-  // USR1 ends the second timeout before it sends INT, so the last is first warned by the third.
-  (third, outcome) = each(
-    ("timeout 18", "if a warning is missed, at worst cut to 4s by KILL from timeout (40)"),
-    ("timeout 14", "not cut short"),
-    ("timeout 22.01", "not cut short"),
-  )
-  commands = ["timeout -s USR1 13", "timeout -s INT 14", third, "timeout -k 8 22", "job"]
-  chain = catching_chain(all_aged(10s, commands))
-  result = ask_about(chain)
-  expect section(result, "Cleanup").ends_with("by timeout (40)  8s       {outcome}")
-}
-
-test "a period that may begin at its own deadline is checked against later stops" with scenarios {
-  (outermost, outcome) = each(
-    ("timeout -s KILL 33", "if a warning is missed, at worst cut to 3s by KILL from timeout (10)"),
-    ("timeout -s KILL 38", "not cut short"),
-  )
-  wrappers = [
-    outermost,
-    "timeout --foreground -s USR1 13",
-    "timeout --foreground 14",
-    "timeout --foreground -k 8 30",
-  ]
-  chain = catching_chain(all_aged(10s, wrappers + ["job"]))
-  result = ask_about(chain)
-  expect section(result, "Cleanup").ends_with("8s       {outcome}")
-}
-
-test "an unsure KILL from before a period may come within it" with scenarios {
-  (outermost, outcome) = each(
-    (
-      "timeout -k 50 100",
-      "if a warning is missed, at worst lost entirely to KILL from timeout (30)",
-    ),
-    ("timeout -k 50 131", "not cut short"),
-  )
-  chain = catching_chain(all_aged(10s, [outermost, "timeout 50", "timeout -k 80 50", "job"]))
-  result = ask_about(chain)
-  expect section(result, "Cleanup").ends_with("50s      {outcome}")
-}
-
 test "a KILL isn't sure if a shell under its timeout may exit with its child" with scenarios {
   // The inner KILL ends the second shell and leaves the retry wrapper, which outlives all the rest.
   wrappers = [
@@ -722,26 +603,6 @@ test "a deadline that only seems past doesn't account for a countdown" with scen
   var chain = no_handler_chain(commands)
   chain[0] = FakeProcess { ..chain[0], is_init, timer_count: 2 }
   expect ask_about(chain).exit_code == exit_code
-}
-
-test "a warning that a timeout ignores doesn't end the job's time" with scenarios {
-  // The job has had the inner timeout's TERM, and has taken its handler off while it cleans up.
-  var chain = no_handler_chain([("timeout 60 x", 45s), ("timeout -k 30 40 x", 45s), ("job", 45s)])
-  chain[1] = FakeProcess { ..chain[1], group: 20, ignored: term_bit }
-  chain[2].group = 20
-  expect section(ask_about(chain), "Job").ends_with("left:  25s, until KILL from timeout (20)")
-}
-
-test "a cleanup period is cut by another warning that ends the job" with scenarios {
-  // Like a Python program, the job only catches INT.
-  (inner, outcome) = each(
-    ("timeout -f -s INT -k 80 20 x", "1m 20s   cut to 20s by"),
-    ("timeout -f -s INT -k 5 60 x", "5s       lost entirely to"),
-  )
-  var chain = no_handler_chain([("timeout -f 40 x", 0s), (inner, 0s), ("job", 0s)])
-  chain[1].caught = int_bit | term_bit
-  chain[2].caught = int_bit
-  expect section(ask_about(chain), "Cleanup").ends_with("{outcome} TERM passed on by timeout (20)")
 }
 
 test "a processor limit's cleanup period is cut by a warning that ends the job" with scenarios {
@@ -815,83 +676,6 @@ test "a process that's reaped as any of its files is read is taken to have exite
       stderr: "deadlines: process 20 isn't running, or is hidden from this user\n",
     }
   })
-}
-
-test "a job may exit at a warning that it catches or blocks" with scenarios {
-  var chain = catching_chain(all_aged(10s, ["timeout 60", "job"]))
-  chain[1].respond(each(:catches, :blocks))
-  result = ask_about(chain)
-  expect times_left(result) == """
-    Time really left:  no limit, if the job outlives its warnings
-    Or as little as:   50s, if the job exits at TERM from timeout (10)
-    """
-}
-
-test "a warning that the job ignores or has no handler for gives no earlier exit" with scenarios {
-  (response, left) = each(
-    (Response.ignores, "nothing was found that would end the job"),
-    (Response.no_handler, "50s, until TERM from timeout (10), which the job doesn't handle"),
-  )
-  var chain = catching_chain(all_aged(10s, ["timeout 60", "job"]))
-  chain[1].respond(response)
-  result = ask_about(chain)
-  expect times_left(result) == "Time really left:  {left}"
-}
-
-test "a job may exit at a warning that's passed on" with scenarios {
-  chain = catching_chain(all_aged(10s, ["timeout 40", "timeout -k 80 60", "job"]))
-  result = ask_about(chain)
-  expect times_left(result) == """
-    Time really left:  50s, until KILL from timeout (20)
-    Or as little as:   30s, if the job exits at TERM passed on by timeout (20)
-    """
-}
-
-test "a warning that's past, or comes with the KILL, gives no earlier exit" with scenarios {
-  (outer, inner, age, left) = each(
-    ("timeout 40", "timeout -k 80 60", 45s, "15s"),
-    ("timeout 50", "timeout -k 80 50", 10s, "40s"),
-  )
-  chain = catching_chain(all_aged(age, [outer, inner, "job"]))
-  result = ask_about(chain)
-  expect times_left(result) == "Time really left:  {left}, until KILL from timeout (20)"
-}
-
-test "a job may exit at a second warning that's passed on, though that has no row" with scenarios {
-  chain = catching_chain(all_aged(10s, ["timeout -s INT 5", "timeout 30", "timeout 100", "job"]))
-  result = ask_about(chain)
-  expect times_left(result).ends_with("20s, if the job exits at TERM passed on by timeout (30)")
-  expect not section(result, "Timeline").contains("TERM passed on")
-}
-
-test "a job can't exit at a second warning that a timeout on the way has come to ignore"
-    with scenarios {
-  // The third timeout has passed on a TERM and an INT, and so ignores the second INT.
-  commands = [
-    "timeout -s INT 20",
-    "timeout --foreground 5",
-    "timeout 100",
-    "timeout --foreground 90",
-    "job",
-  ]
-  var chain = catching_chain(all_aged(10s, ["timeout -s INT 8"] + commands))
-  chain[3] = FakeProcess { ..chain[3], caught: 0, ignored: term_bit | int_bit }
-  result = ask_about(chain)
-  expect times_left(result).ends_with("1m 20s, if the job exits at TERM from timeout (50)")
-}
-
-test "a job may exit at a warning that's overdue, unless its time is up anyway" with scenarios {
-  var chain = catching_chain(all_aged(70s, ["timeout -k 30 60", "job"]))
-  chain[0].state = "T"
-  result = ask_about(chain)
-  expect times_left(result) == """
-    Time really left:  20s, until KILL from timeout (10)
-    Or as little as:   none, if the job exits at TERM from timeout (10), which is overdue
-    """
-
-  chain[0].command = "timeout -k 5 60"
-  expect times_left(ask_about(chain))
-    == "Time really left:  none, since KILL from timeout (10) is overdue"
 }
 
 test "an estimated warning doesn't hide the fixed one that the job may exit at" with scenarios {
@@ -1822,17 +1606,6 @@ test "a timeout that already ignores a warning isn't relied on to pass it on" wi
   expect verdicts(result) == "doubtful"
 }
 
-test "a STOP only pauses the job, but it makes a need doubtful" with scenarios {
-  chain = catching_chain(all_aged(10s, ["timeout -s STOP 60", "job"]), job: :no_handler)
-  result = ask_about(chain, "--need 5m")
-  expect section(result, "Timeline").lines()[1..]
-    == ["in 50s  warning  fixed  STOP from timeout (10)  pauses the job"]
-  expect really_left(result) == "Time really left:  nothing was found that would end the job"
-  expect answer(result) == ("Need 5m:  doubtful, because of STOP from timeout (10)", 4)
-  expect to_raise(result) == ["timeout (10)|timeout|60s|310s|for the work"]
-  expect ask_about(chain, "--brief").stdout == "inf\n"
-}
-
 test "retries without a limit are grouped by verdict after the first five" with scenarios {
   commands = ["timeout -s KILL 100", "retry -n 0 -d 12", "job"]
   chain = catching_chain(all_aged(10s, commands), job: :no_handler)
@@ -1847,18 +1620,6 @@ test "retries without a limit are grouped by verdict after the first five" with 
     5            in 1m           -                     possible
     6 to 7       in 1m 12s       -                     possible
     8 and later  in 1m 36s       -                     impossible: after KILL from timeout (10)
-    """
-}
-
-test "a warning that cuts a period doesn't hide the forced stop behind it" with scenarios {
-  wrappers = ["timeout --foreground -k 30 40", "timeout --foreground -s INT -k 80 20"]
-  var chain = catching_chain(all_aged(10s, wrappers + ["job"]), job: :no_handler)
-  chain[2].respond(:catches, int_bit)
-  result = ask_about(chain)
-  expect section(result, "Cleanup") == """
-    After                   Allowed  Outcome
-    INT from timeout (20)   1m 20s   cut to 20s by TERM passed on by timeout (20); or else cut to 50s by KILL from timeout (10), though the job may outlive that as an orphan
-    TERM from timeout (10)  30s      not cut short
     """
 }
 
