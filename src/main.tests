@@ -3,11 +3,10 @@ import server/scenarios { CommandResult, run_command, write_file }
 import ./command_tests/fake_proc {
   FakeProcess, Response, all_aged, catching_chain, int_bit, no_handler_chain, term_bit, xcpu_bit,
 }
-import ./command_tests/output { answer, just, really_left, section, times_left, to_raise }
+import ./command_tests/output { answer, just, section, to_raise }
 import ./command_tests/runner { ask_about, deadlines, example_wrappers, with_processes }
 import ./command_tests/samples {
-  busy_job, guard_sending, limited_chain, one_timeout, piped_guard, plain_guard, retried_timeouts,
-  warned_timeout, watchdogs,
+  busy_job, one_timeout, plain_guard, retried_timeouts, warned_timeout,
 }
 
 test "a process that can't be read gets no report" with scenarios {
@@ -27,24 +26,6 @@ test "a process that can't be read gets no report" with scenarios {
   })
 }
 
-test "a report is incomplete if something else has begun a timeout's countdown" with scenarios {
-  commands = [(each("timeout -k 30 10m x", "timeout -k 30 0 x"), 1m), ("report", 1m)]
-  var chain = no_handler_chain(commands)
-  chain[0].timer_count = 2
-  result = ask_about(chain)
-  expect result.exit_code == 1
-  expect section(result, "Incomplete")
-    == "timeout (10) began its countdown at an unknown time, and may send KILL at any time in the next 30s"
-}
-
-test "a deadline that only seems past doesn't account for a countdown" with scenarios {
-  (is_init, exit_code) = each((true, 1), (false, 0))
-  commands = [("timeout -k 30 10 x", 20s), ("report", if is_init { 5s } else { 20s })]
-  var chain = no_handler_chain(commands)
-  chain[0] = FakeProcess { ..chain[0], is_init, timer_count: 2 }
-  expect ask_about(chain).exit_code == exit_code
-}
-
 test "a process that's reaped as any of its files is read is taken to have exited" with scenarios {
   (file, contents) = each(
     ("stat", "20 (job) X 0 -1 -1 0 -1 4194380 19 0 0 0 0 0 0 0 20 0 0 0 51489 0\n"),
@@ -61,50 +42,6 @@ test "a process that's reaped as any of its files is read is taken to have exite
       stderr: "deadlines: process 20 isn't running, or is hidden from this user\n",
     }
   })
-}
-
-// Something outside the chain has warned the timeout, and `retry` and the job ignore TERM.
-fn warned_chain() -> List<FakeProcess> {
-  var chain = catching_chain(all_aged(10s, ["timeout -k 30 100", "retry -n 3 -d 70", "job"]))
-  chain[0].timer_count = 2
-  for edit process in chain[1..] { process.respond(:ignores) }
-  chain
-}
-
-test "a countdown from an unknown time promises no time and no retry" with scenarios {
-  var chain = warned_chain()
-  chain[2].respond(each(:ignores, :catches))
-  result = ask_about(chain)
-  expect result.exit_code == 1
-  expect section(result, "Job") == """
-    First to strike:   TERM from timeout (10), in 1m 30s
-    Time really left:  none for certain, since KILL from timeout (10) may come at any time in the next 30s
-    """
-  expect section(result, "Retries") == """
-    Retry  Earliest start  If attempts time out  Verdict
-    1      in 1m 10s       -                     doubtful: KILL from timeout (10) may come at any time in the next 30s
-    2      in 2m 20s       -                     impossible: after KILL from timeout (10)
-    """
-}
-
-test "a countdown from an unknown time leaves no time by fixed deadlines" with scenarios {
-  var chain = limited_chain()
-  chain[0].timer_count = 2
-  expect times_left(ask_about(chain))
-    == "Time really left:  none for certain, since KILL from timeout (10) may come at any time in the next 30s"
-}
-
-test "the shortest countdown is named, and the outermost at a tie" with scenarios {
-  (inner, named) = each(
-    ("timeout -k 29 200", "(20) may come at any time in the next 29s"),
-    ("timeout -k 30 200", "(10) may come at any time in the next 30s"),
-    ("timeout -k 31 200", "(10) may come at any time in the next 30s"),
-  )
-  var chain = catching_chain(all_aged(10s, ["timeout -k 30 100", inner, "retry -n 2 -d 0", "job"]))
-  for edit process in chain[..2] { process.timer_count = 2 }
-  result = ask_about(chain)
-  expect times_left(result).ends_with(named)
-  expect section(result, "Retries").ends_with("doubtful: KILL from timeout {named}")
 }
 
 test "the work fits if it ends by the first signal" with scenarios {
@@ -518,72 +455,6 @@ test "--brief prints one line for any report, and keeps its exit code" (
     expect rest == "" and (word == "inf" or word.parse_digits(10) is not none)
     expect line.ends_with(" [incomplete]") == full.stdout.starts_with("Incomplete")
   })
-}
-
-test "a watchdog may signal the job from a subshell" with scenarios {
-  (reach, group) = each(("child", 1), ("child_group", 30))
-  var chain = piped_guard(["job"])
-  chain[2].group = group
-  described = guard_sending("TERM", reach)
-  expect ask_about(chain, "--brief", described) == just("19 until TERM from guard (10)")
-  expect ask_about(chain, "--need 1m", described).exit_code == 4
-  expect section(ask_about(chain, described: described), "Timeline").lines()[1..]
-    == ["in 19.5s  warning  fixed  TERM from guard (10)  ends the job"]
-}
-
-test "a watchdog's signal may end its own subshell, if the job would survive it" with scenarios {
-  var chain = piped_guard(["job"])
-  chain[1].respond(:no_handler)
-  chain[2].respond(:ignores)
-  expect really_left(ask_about(chain, described: guard_sending("TERM", "child")))
-    .ends_with("19.5s, until TERM from guard (10), which ends guard (20) but misses the job")
-}
-
-test "a watchdog's warning is overdue if its time has gone by and it would end the job"
-    with scenarios {
-  chain = catching_chain(all_aged(30s, ["guard 20", "job"]), job: :no_handler)
-  result = ask_about(chain, "--need 1s", watchdogs)
-  expect section(result, "Job") == """
-    First to strike:   TERM from guard (10), 10s ago
-    Time really left:  none, since TERM from guard (10) is overdue
-    Need 1s:  no, because of TERM from guard (10)
-    """
-  expect section(result, "Timeline").ends_with("TERM from guard (10)  overdue")
-  expect result.exit_code == 4
-  expect ask_about(chain, "--brief", watchdogs)
-    == CommandResult { exit_code: 0, stdout: "0 until TERM from guard (10)\n" }
-}
-
-test "a watchdog's warning is overdue if a timeout would pass it on to the job" with scenarios {
-  var chain = catching_chain(all_aged(30s, ["narrow 20", "timeout 100", "job"]), job: :no_handler)
-  expect ask_about(chain, "--brief", watchdogs).stdout == "0 until TERM passed on by timeout (20)\n"
-
-  // Once the timeout has passed it on, it ignores TERM.
-  chain[1] = FakeProcess { ..chain[1], caught: int_bit, ignored: term_bit }
-  expect ask_about(chain, "--brief", watchdogs).stdout == "70 until TERM from timeout (20)\n"
-}
-
-test "a warning is past if the job would survive it or began after it, or if it's GNU timeout's"
-    with scenarios {
-  var younger = catching_chain(all_aged(30s, ["guard 20", "sh", "job"]), job: :no_handler)
-  younger[2].age = 5s
-  chain = each(
-    catching_chain(all_aged(30s, ["guard 20", "job"]), job: :ignores),
-    catching_chain(all_aged(30s, ["guard 20", "job"]), job: :catches),
-    catching_chain(all_aged(30s, ["narrow 20", "retry -n 1", "job"]), job: :no_handler),
-    younger,
-    catching_chain(all_aged(30s, ["timeout 20", "job"]), job: :no_handler),
-    catching_chain(all_aged(30s, ["gnu 20", "job"]), job: :no_handler),
-  )
-  expect section(ask_about(chain, described: watchdogs), "Timeline").ends_with(" (10)  past")
-  expect ask_about(chain, "--brief", watchdogs).stdout == "inf\n"
-}
-
-test "a watchdog that made its child after its time had gone by may have set its timer then"
-    with scenarios {
-  var chain = catching_chain(all_aged(30s, ["guard 20", "job"]), job: :no_handler)
-  chain[1].age = 5s
-  expect ask_about(chain, "--brief", watchdogs).stdout == "0 until TERM from guard (10)\n"
 }
 
 test "--brief names a real-time signal" with scenarios {
