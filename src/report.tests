@@ -1,4 +1,5 @@
 // These tests compare the report with what nested timeouts go on to do, as timeout_model has it.
+import ./command_tests/output { cells }
 import ./processor { Usage }
 import ./signals { Signal }
 import ./timeout_model { Chain, Plain, Raised, Script, Seconds, Shell, Stray, Timeout }
@@ -537,8 +538,7 @@ test "the work fits if no timer or processor limit is due before it's done" (
 fn Trial.rerun(self, need: Length, is_outer_first: Bool) -> Chain {
   var script = Script { ..@chain.script, stray: none }
   for line in @report.for_a_rerun(need).lines() {
-    cells = line.split_text("  ").map(cell => cell.trim()).filter(cell => cell != "")
-    [process, setting, present, new, _] = cells else continue
+    [process, setting, present, new, _] = cells(line) else continue
     depth = @report.layers.find_where(layer => label(layer) == process) else continue
     added = (durations.parse(new.trim_prefix("about "), :s) else panic("it isn't a time"))
       - (durations.parse(present, :s) else panic("it isn't a time"))

@@ -10,7 +10,8 @@ fn retrying(policy: Policy = Policy { retries: 4, delay: 10s }) -> Layer {
   layer(Wrapper { retry: policy })
 }
 
-fn runs_of(layers: [Layer]) -> List<Run> {
+// Returns the forecast for the outermost retry wrapper.
+pub fn runs_of(layers: [Layer]) -> List<Run> {
   depth = layers.find_where(each => each.wrapper.retry is not none) else panic("no retry wrapper")
   policy = layers[depth].wrapper.retry else panic("no policy")
   built = timeline.build(layers)

@@ -3,7 +3,7 @@
 import ./descriptions { Reach }
 import ./durations { Length }
 import ./report { Report }
-import ./retries { Run }
+import ./retries { Run, runs_of }
 import ./retry_policy { Policy }
 import ./signals { Handling, Signal }
 import ./timeline
@@ -107,21 +107,14 @@ test "the time left is the least that any of a script's processes would give" (c
   }
 }
 
-// With five retries, each has a run of its own.
-fn runs_of(layers: [Layer]) -> List<Run> {
-  depth = layers.find_where(each => each.wrapper.retry is not none) else panic("no retry wrapper")
-  policy = layers[depth].wrapper.retry else panic("no policy")
-  built = timeline.build(layers)
-  volleys = timeline.volleys(built.events, layers)
-  retries.forecast(policy, depth, layers, built.events, built.unlisted, volleys)
-}
-
 fn is_impossible(run: Run) -> Bool { run.verdict is :impossible(_) }
 
 test "a retry starts as soon as any would start it, and is only impossible if it is with each" (
   case: Case,
 ) {
   layers = case.layers()
+
+  // With five retries, each has a run of its own.
   choices = each_choice(layers).map(chain => runs_of(chain))
   for index, run in runs_of(layers) {
     others = choices.map(runs => runs[index])

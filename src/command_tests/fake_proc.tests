@@ -69,7 +69,7 @@ pub fn no_handler_chain(commands: [(Str, Duration)]) -> List<FakeProcess> {
   processes
 }
 
-// The same, but all except `retry` catch INT and TERM, and each has the group that it really would.
+// As above, but all except `retry` catch INT and TERM, and each has the group that it really would.
 // If `job` is given, that's what the last process does about TERM, and it has no other handler.
 pub fn catching_chain(commands: [(Str, Duration)], job: Response? = none) -> List<FakeProcess> {
   var chain = no_handler_chain(commands), group = 1

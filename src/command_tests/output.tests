@@ -18,22 +18,22 @@ pub fn answer(result: CommandResult) -> (Text, Int) {
   (section(result, "Job").lines().last() else "", Int(result.exit_code))
 }
 
+// Splits a table's row at the spaces that line it up.
+pub fn cells(row: Str) -> List<Str> {
+  row.split_text("  ").map(cell => cell.trim()).filter(cell => cell != "")
+}
+
 // Returns the lines under "For a rerun", without any headings, and with | between the columns.
 pub fn to_raise(result: CommandResult) -> List<Text> {
   section(result, "For a rerun")
     .lines()
     .filter(line => not line.ends_with(" Why") and not line.ends_with(" Outcome"))
-    .map(
-      line => line.split_text("  ").map(cell => cell.trim()).filter(cell => cell != "").join("|")
-    )
+    .map(line => cells(line).join("|"))
 }
 
 // Returns each retry's earliest start and verdict.
 pub fn retry_rows(result: CommandResult) -> List<Text> {
-  section(result, "Retries").lines()[1..].map(line => {
-    cells = line.split_text("  ").map(cell => cell.trim()).filter(cell => cell != "")
-    "{cells[1]}|{cells[3]}"
-  })
+  section(result, "Retries").lines()[1..].map(line => "{cells(line)[1]}|{cells(line)[3]}")
 }
 
 // Returns the first word of each retry's verdict.

@@ -1,5 +1,4 @@
-// When each retry can start, and its verdict. retries_in_doubt.tests has the KILLs that aren't
-// sure.
+// When each retry can start, and its verdict. For a KILL that isn't sure, see retries_in_doubt.
 import server/scenarios { write_file }
 import ./fake_proc {
   FakeProcess, Response, all_aged, catching_chain, no_handler_chain, quit_bit, term_bit,

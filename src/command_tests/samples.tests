@@ -13,8 +13,7 @@ pub const watchdogs = `
   [{"program": "guard", "operands": ["timeout"]},
    {"program": "graceful", "operands": ["timeout"], "defaults": {"kill_after": "30"}},
    {"program": "narrow", "operands": ["timeout"], "reach": "child"},
-   {"program": "gnu", "operands": ["timeout"], "acts_as_gnu_timeout": true},
-   {"program": "retry", "options": {"-n": "attempts", "-d": "delay"}}]
+   {"program": "gnu", "operands": ["timeout"], "acts_as_gnu_timeout": true}]
   `
 
 pub fn guard_sending(signal: Str, reach: Str) -> Text {
@@ -23,9 +22,7 @@ pub fn guard_sending(signal: Str, reach: Str) -> Text {
 
 // The job is 10s into its minute, and has made this arrangement for TERM.
 pub fn one_timeout(response: Response = :no_handler) -> List<FakeProcess> {
-  var chain = catching_chain(all_aged(10s, ["timeout 60", "job"]))
-  chain[1].respond(response)
-  chain
+  catching_chain(all_aged(10s, ["timeout 60", "job"]), job: response)
 }
 
 // This is README.md's example after 10s. All but `retry` catch INT and TERM.

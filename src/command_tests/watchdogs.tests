@@ -1,5 +1,5 @@
 // Described scripts that signal from a subshell, or whose warnings are overdue.
-import server/scenarios { CommandResult }
+import server/scenarios
 import ./fake_proc { FakeProcess, all_aged, catching_chain, int_bit, term_bit }
 import ./output { just, really_left, section }
 import ./runner { ask_about }
@@ -35,8 +35,7 @@ test "a watchdog's warning is overdue if its time has gone by and it would end t
     """
   expect section(result, "Timeline").ends_with("TERM from guard (10)  overdue")
   expect result.exit_code == 4
-  expect ask_about(chain, "--brief", watchdogs)
-    == CommandResult { exit_code: 0, stdout: "0 until TERM from guard (10)\n" }
+  expect ask_about(chain, "--brief", watchdogs) == just("0 until TERM from guard (10)")
 }
 
 test "a watchdog's warning is overdue if a timeout would pass it on to the job" with scenarios {
