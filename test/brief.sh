@@ -5,7 +5,7 @@ set -eu
 
 echo "the line names the timeout, and a need only changes the exit code"
 start timeout -s KILL 20 ./job
-wrapper=$(sed -n 's/^PPid:.//p' "/proc/$job/status")
+wrapper=$(parent_of "$job")
 for asked in '0' '0 --need 1s' '4 --need 5m'; do
   ask $asked --brief
   expect "^1?[0-9] until KILL from timeout \($wrapper\)$"

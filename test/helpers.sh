@@ -3,7 +3,7 @@ examples=$(cd "$(dirname "$0")/../examples" && pwd)
 
 fail() {
   echo "$1"
-  cat out
+  cat out err
   exit 1
 }
 
@@ -17,6 +17,7 @@ until [ -e quit ] || [ ! -e job ]; do sleep 0.05; done
 exit 1
 END
 chmod +x job
+touch out err
 trap 'touch quit' EXIT
 
 # Starts a command in a session of its own, and waits for its job. The test runner adopts it, so a
@@ -36,19 +37,26 @@ start() {
 is_running() { grep -qs '^State:.[^ZX]' "/proc/$1/status"; }
 wait_for() { while is_running "$1"; do sleep 0.02; done; }
 stop() { touch quit; wait_for "$job"; }
+parent_of() { sed -n 's/^PPid:.//p' "/proc/$1/status"; }
+group_of() { cut -d ' ' -f 5 "/proc/$1/stat"; }
 now() { cut -d ' ' -f 1 /proc/uptime; }
 
-inspect() { "$PROGRAM" -w "$examples/wrappers.json" "$@" "$job" > out || fail "exit code $?"; }
-expect() { grep -qE -- "$1" out || fail "expected a line like: $1"; }
+# The options that `ask` always gives. A script that tries its own descriptions may clear them.
+cp "$examples/wrappers.json" example.json
+described='-w example.json'
 
-# Runs the program with the other arguments, and checks that it exits with the first.
+# Asks about the job with the other arguments, and checks that the exit code is the first. The
+# output is left in the file "out", and any error in "err".
 ask() {
   wanted=$1
   shift
   code=0
-  "$PROGRAM" -w "$examples/wrappers.json" "$@" "$job" > out || code=$?
-  [ "$code" = "$wanted" ] || fail "exit code $code"
+  "$PROGRAM" $described "$@" "$job" > out 2> err || code=$?
+  [ "$code" = "$wanted" ] || fail "exit code $code, with the options '$*'"
 }
+
+expect() { grep -qE -- "$1" out || fail "expected a line like: $1"; }
+expect_error() { grep -qE -- "$1" err || fail "expected an error like: $1"; }
 
 expect_true_time_left() { expect_end_as_given_by 'Time really left'; }
 
@@ -57,7 +65,7 @@ expect_true_time_left() { expect_end_as_given_by 'Time really left'; }
 expect_end_as_given_by() {
   line=$1
   shift
-  inspect "$@"
+  ask 0 "$@"
   reported=$(now)
   left=$(sed -n "s/^  $line: *\([0-9.]*\)s, .*/\1/p" out)
   [ -n "$left" ] || fail "no time left was given"

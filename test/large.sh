@@ -14,8 +14,8 @@ expect 'Need 5m:  no, because of KILL from timeout'
 [ "$(grep -c ' for cleanup$' out)" -ge 299 ] || fail "expected 299 deadlines raised for cleanup"
 ask 4 --need 5m --brief
 expect '^[0-9]+ until KILL from timeout \([0-9]+\)$'
-inspect
-kill -s KILL -- "-$(cut -d ' ' -f 5 "/proc/$job/stat")"
+ask 0
+kill -s KILL -- "-$(group_of "$job")"
 [ "$(grep -c '^Retries by' out)" = 300 ] || fail "expected 300 retry wrappers"
 expect 'Time really left: .* until KILL from timeout'
 
@@ -53,7 +53,7 @@ chmod +x retry
 set -- ./retry -n 1000 -d 20
 for level in $(seq 300); do set -- timeout --foreground "$((100 + level))" "$@"; done
 start timeout -s KILL 500 "$@"
-inspect
+ask 0
 stop
 [ "$(grep -c '^Retries by' out)" = 1 ] || fail "expected one retry wrapper"
 expect '^  [0-9]+ to 999 .* doubtful: after TERM'

@@ -8,8 +8,8 @@ start timeout 60 ./job
 ask 4 --need 5m
 for options in '' '--brief' '--need 5m'; do
   code=0
-  "$PROGRAM" $options "$job" > /dev/full 2> out || code=$?
+  "$PROGRAM" $options "$job" > /dev/full 2> err || code=$?
   [ "$code" = 3 ] || fail "exit code $code for '$options'"
-  head -n 1 out | grep -q '^deadlines: output was lost:' || fail "expected it to say so"
+  head -n 1 err | grep -q '^deadlines: output was lost:' || fail "expected it to say so"
 done
 stop

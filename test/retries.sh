@@ -5,8 +5,8 @@ set -eu
 
 # Asks about the job and has it fail. Then waits for its group to end, and counts the attempts.
 expect_attempts() {
-  group=$(cut -d ' ' -f 5 "/proc/$job/stat")
-  inspect
+  group=$(group_of "$job")
+  ask 0
   stop
   while cat /proc/[0-9]*/stat 2> /dev/null | grep -q ") [^ZX] [0-9]* $group "; do sleep 0.1; done
   [ "$(wc -l < attempts)" -eq "$1" ] || fail "there were $(wc -l < attempts) attempts"

@@ -34,6 +34,6 @@ END
 describe descendants
 start ./guard 1 sh -c "$plain_job"
 sleep 2
-inspect -w w.json --brief
+ask 0 -w w.json --brief
 expect '^0 until TERM from guard'
 wait_for "$job"

@@ -21,7 +21,7 @@ expect 'TERM passed on by timeout .* 8s +cut to [0-9.]+s by KILL from timeout'
 
 echo "a KILL that's said to miss the job does"
 start timeout -s KILL 5 timeout 60 ./job
-inspect
+ask 0
 expect 'but misses the job'
 sleep 6
 is_running "$job" || fail "the job was killed"
@@ -29,8 +29,8 @@ stop
 
 echo "when every attempt fails at once, just the possible retries happen"
 start timeout -s KILL 11.9 "$examples/retry" -n 9 -d 4 ./job
-wrapper=$(sed -n 's/^PPid:.//p' "/proc/$job/status")
-inspect
+wrapper=$(parent_of "$job")
+ask 0
 stop
 wait_for "$wrapper"
 expect '^  2 +in 8s .* possible$'
@@ -41,20 +41,18 @@ echo "a script's subshell isn't a second wrapper"
 printf '#!/usr/bin/env bash\n( ./job; : )\n:\n' > retry
 chmod +x retry
 start ./retry
-inspect
+ask 0
 stop
 [ "$(grep -c '^Retries by' out)" = 1 ] || fail "expected one retry wrapper"
 
 echo "an inherited processor limit is only estimated for the process that's busy"
 start prlimit --cpu=20:30 sh -c 'sh -c "echo \$\$ > pid; until [ -e quit ]; do :; done"; :'
-inspect --sample 500ms
+ask 0 --sample 500ms
 stop
 expect "Time really left: +about .* XCPU at the processor limit of sh \($job\)"
 expect '20s +30s +idle for'
 [ "$(grep -c ' estimate  ' out)" = 2 ] || fail "expected two estimates"
 
 echo "a job that has exited gets no report"
-code=0
-"$PROGRAM" "$job" > out 2>&1 || code=$?
-[ "$code" = 2 ] || fail "exit code $code"
-expect "isn't running"
+ask 2
+expect_error "isn't running"

@@ -23,17 +23,15 @@ expect_true_time_left
 echo "a period isn't shown as whole when the timeout that was to begin it is ended first"
 start timeout -s USR1 3 timeout -s INT 4 timeout 8 timeout -k 8 12 ./job
 started=$(now)
-inspect
+ask 0
 expect ' 8s +if a warning is missed, at worst cut to [34][0-9.]*s by KILL from timeout'
 wait_for "$job"
 awk "BEGIN { lived = $(now) - $started; exit !(11 < lived && lived < 13) }" ||
   fail "the job wasn't killed after 12s"
 
 expect_warned() {
-  code=0
-  "$PROGRAM" "$job" > out || code=$?
+  ask 1
   stop
-  [ "$code" = 1 ] || fail "exit code $code"
   expect 'began its countdown at an unknown time'
   expect 'Time really left: +none for certain, since KILL from timeout .* in the next 1m$'
 }
@@ -46,8 +44,8 @@ if [ -e /proc/self/timers ]; then
 
   echo "so is one that a person began"
   start timeout -k 60 100 ./job
-  inspect
-  kill "$(sed -n 's/^PPid:.//p' "/proc/$job/status")"
+  ask 0
+  kill "$(parent_of "$job")"
   sleep 1
   expect_warned
 fi
