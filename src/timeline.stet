@@ -1,5 +1,6 @@
 // The one timeline of warnings and forced stops, and the time that it leaves the job.
-part timeline_terms, volleys
+part timeline/terms
+part timeline/volleys
 
 import ./durations { Length }
 import ./proc_files
@@ -93,51 +94,6 @@ fn Event.reaches_from(self, sender: Size, target: Size, layers: [Layer]) -> Bool
   }
 }
 
-// A processor limit strikes its own process. A wrapper always signals its child.
-pub spec fn is_in_reach(event: Event, target: Size, layers: [Layer]) -> Bool {
-  require target < layers.size
-
-  if event.basis == :estimate or target <= event.depth { return target == event.depth }
-
-  any sender in event.depth..target {
-    is_worker(sender, event.depth, layers) and is_signaled(target, sender, event.depth, layers)
-  }
-}
-
-pub spec fn is_in_sure_reach(event: Event, target: Size, layers: [Layer]) -> Bool {
-  require target < layers.size
-
-  if event.basis == :estimate or target <= event.depth { return target == event.depth }
-
-  every sender in event.depth..target {
-    if is_worker(sender, event.depth, layers) { is_signaled(target, sender, event.depth, layers) }
-  }
-}
-
-// The wrapper at `depth` signals `target`, if `sender` is the process that does its work.
-spec fn is_signaled(target: Size, sender: Size, depth: Size, layers: [Layer]) -> Bool {
-  require depth <= sender < target < layers.size
-
-  reach = layers[depth].wrapper.reach
-  group = layers[target].group
-  target == sender + 1
-    or reach == :descendants
-    or (reach == :own_group and group == layers[sender].group)
-    or (reach == :child_group and group == layers[sender + 1].group)
-}
-
-pub spec fn is_lethal(event: Event, target: Size, layers: [Layer]) -> Bool {
-  require target < layers.size
-
-  is_in_reach(event, target, layers) and signals.is_fatal(event.signal, layers[target].handling)
-}
-
-spec fn is_surely_lethal(event: Event, target: Size, layers: [Layer]) -> Bool {
-  require target < layers.size
-
-  is_in_sure_reach(event, target, layers) and is_lethal(event, target, layers)
-}
-
 // Returns the process whose end at this event would end the job's run. That's the job itself if the
 // signal reaches it. Otherwise it's one that the job runs under, and the job is left an orphan.
 pub fn Event.victim(self, layers: [Layer]) -> Size? {
@@ -194,73 +150,6 @@ pub fn Event.may_be_called_off(
         and not event.may_lose_to_exit(target, layers, events, unlisted)
         and not event.may_lose_wrapper(target, layers, with_strays)
     })
-}
-
-// No exit at an earlier warning can call off this stop, or else none can call off another signal
-// that ends `target` by then.
-pub spec fn is_inescapable(
-  stop: Event,
-  target: Size,
-  layers: [Layer],
-  events: [Event],
-  unlisted: [Event],
-) -> Bool {
-  require target < layers.size
-
-  not may_be_escaped(stop, stop.at, target, layers, events + unlisted) or any other in events {
-    other.basis == :fixed
-      and not other.is_unsure
-      and other.at >= 0s
-      and other.latest() <= stop.latest()
-      and is_surely_lethal(other, target, layers)
-      and not is_worker(target, other.depth, layers)
-      and not may_be_escaped(other, other.at, target, layers, events + unlisted)
-  }
-}
-
-// The stop's wrapper, or a process between it and `target`, catches or blocks a warning from before
-// `time`, and isn't trusted to stay. `target` has outlived that warning, or may do so.
-pub spec fn may_be_escaped(
-  stop: Event,
-  time: Duration,
-  target: Size,
-  layers: [Layer],
-  warnings: [Event],
-) -> Bool {
-  require target < layers.size
-
-  any warning in warnings {
-    warning.at < time
-      and warning.depth < target
-      and (warning.latest() < 0s
-        or warning.is_late
-        or warning.at <= -layers[target].age
-        or not is_surely_lethal(warning, target, layers))
-      and any depth in stop.depth..target { is_heeded_by(warning, depth, layers) }
-  }
-}
-
-spec fn is_heeded_by(warning: Event, depth: Size, layers: [Layer]) -> Bool {
-  require depth < layers.size
-
-  (warning.depth < depth or warning.basis == :estimate)
-    and is_in_reach(warning, depth, layers)
-    and warning.latest() >= -layers[depth].age
-    and signals.is_heeded(warning.signal, layers[depth].handling)
-    and (not layers[depth].wrapper.passes_on_warnings or is_worker(depth + 1, depth, layers))
-}
-
-// Only an event that may come before `stop` can call it off. It has to be unsure, or to spare
-// `target` and end the stop's wrapper or a process between the two.
-pub spec fn is_threat(event: Event, stop: Event, target: Size, layers: [Layer]) -> Bool {
-  require target < layers.size
-
-  event.at < stop.latest()
-    and event.depth < target
-    and (event.is_unsure
-      or (not is_surely_lethal(event, target, layers) and any depth in stop.depth..target {
-        (event.depth < depth or event.basis == :estimate) and is_lethal(event, depth, layers)
-      }))
 }
 
 // An earlier event that spares `target` can end this event's wrapper, or a process between the
@@ -724,16 +613,6 @@ fn without_superseded(warnings: [Event], layers: [Layer]) -> List<Event> {
   }
 
   sent
-}
-
-spec fn is_kept(warning: Event, sent: [Event], layers: [Layer]) -> Bool {
-  any other in sent {
-    other.signal == warning.signal
-      and other.at <= warning.at
-      and (other.at == warning.at
-        or (layers.size > 0 and other.at >= -layers[layers.size - 1].age)
-        or (warning.is_passed_on and not other.is_unsure))
-  }
 }
 
 // Returns the other warnings that belong on the timeline. A wrapper may pass on several signals,
@@ -1227,5 +1106,3 @@ pub proof fn no_hard_limit_is_overlooked(layers: [Layer]) {
     if soonest_end(built.events, built.unlisted, layers) returns soonest { soonest is not none }
   }
 }
-
-spec fn is_by(end: Event?, time: Duration) -> Bool { end is some(event) and event.at <= time }

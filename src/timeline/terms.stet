@@ -1,5 +1,124 @@
-// The terms that the claims on `build` and its helpers use.
+// Every term that the timeline's claims use. Some look like the code in the other parts, and are
+// kept apart from it so that one slip can't change both.
 part of timeline
+
+// ---- How far a signal reaches
+
+// A processor limit strikes its own process. A wrapper always signals its child.
+pub spec fn is_in_reach(event: Event, target: Size, layers: [Layer]) -> Bool {
+  require target < layers.size
+
+  if event.basis == :estimate or target <= event.depth { return target == event.depth }
+
+  any sender in event.depth..target {
+    is_worker(sender, event.depth, layers) and is_signaled(target, sender, event.depth, layers)
+  }
+}
+
+pub spec fn is_in_sure_reach(event: Event, target: Size, layers: [Layer]) -> Bool {
+  require target < layers.size
+
+  if event.basis == :estimate or target <= event.depth { return target == event.depth }
+
+  every sender in event.depth..target {
+    if is_worker(sender, event.depth, layers) { is_signaled(target, sender, event.depth, layers) }
+  }
+}
+
+// The wrapper at `depth` signals `target`, if `sender` is the process that does its work.
+spec fn is_signaled(target: Size, sender: Size, depth: Size, layers: [Layer]) -> Bool {
+  require depth <= sender < target < layers.size
+
+  reach = layers[depth].wrapper.reach
+  group = layers[target].group
+  target == sender + 1
+    or reach == :descendants
+    or (reach == :own_group and group == layers[sender].group)
+    or (reach == :child_group and group == layers[sender + 1].group)
+}
+
+pub spec fn is_lethal(event: Event, target: Size, layers: [Layer]) -> Bool {
+  require target < layers.size
+
+  is_in_reach(event, target, layers) and signals.is_fatal(event.signal, layers[target].handling)
+}
+
+spec fn is_surely_lethal(event: Event, target: Size, layers: [Layer]) -> Bool {
+  require target < layers.size
+
+  is_in_sure_reach(event, target, layers) and is_lethal(event, target, layers)
+}
+
+// ---- What may call off a stop
+
+// No exit at an earlier warning can call off this stop, or else none can call off another signal
+// that ends `target` by then.
+pub spec fn is_inescapable(
+  stop: Event,
+  target: Size,
+  layers: [Layer],
+  events: [Event],
+  unlisted: [Event],
+) -> Bool {
+  require target < layers.size
+
+  not may_be_escaped(stop, stop.at, target, layers, events + unlisted) or any other in events {
+    other.basis == :fixed
+      and not other.is_unsure
+      and other.at >= 0s
+      and other.latest() <= stop.latest()
+      and is_surely_lethal(other, target, layers)
+      and not is_worker(target, other.depth, layers)
+      and not may_be_escaped(other, other.at, target, layers, events + unlisted)
+  }
+}
+
+// The stop's wrapper, or a process between it and `target`, catches or blocks a warning from before
+// `time`, and isn't trusted to stay. `target` has outlived that warning, or may do so.
+pub spec fn may_be_escaped(
+  stop: Event,
+  time: Duration,
+  target: Size,
+  layers: [Layer],
+  warnings: [Event],
+) -> Bool {
+  require target < layers.size
+
+  any warning in warnings {
+    warning.at < time
+      and warning.depth < target
+      and (warning.latest() < 0s
+        or warning.is_late
+        or warning.at <= -layers[target].age
+        or not is_surely_lethal(warning, target, layers))
+      and any depth in stop.depth..target { is_heeded_by(warning, depth, layers) }
+  }
+}
+
+spec fn is_heeded_by(warning: Event, depth: Size, layers: [Layer]) -> Bool {
+  require depth < layers.size
+
+  (warning.depth < depth or warning.basis == :estimate)
+    and is_in_reach(warning, depth, layers)
+    and warning.latest() >= -layers[depth].age
+    and signals.is_heeded(warning.signal, layers[depth].handling)
+    and (not layers[depth].wrapper.passes_on_warnings or is_worker(depth + 1, depth, layers))
+}
+
+// Only an event that may come before `stop` can call it off. It has to be unsure, or to spare
+// `target` and end the stop's wrapper or a process between the two.
+pub spec fn is_threat(event: Event, stop: Event, target: Size, layers: [Layer]) -> Bool {
+  require target < layers.size
+
+  event.at < stop.latest()
+    and event.depth < target
+    and (event.is_unsure
+      or (not is_surely_lethal(event, target, layers) and any depth in stop.depth..target {
+        (event.depth < depth or event.basis == :estimate) and is_lethal(event, depth, layers)
+      }))
+}
+
+// ---- What the timeline has to hold, and all that it may
 
 pub spec fn is_in_order(events: [Event]) -> Bool {
   every later in 0..events.size {
@@ -258,3 +377,17 @@ spec fn is_reached_by(event: Event, usage: Usage) -> Bool {
   limit = if event.signal == 9 { usage.limits.hard } else { usage.limits.soft }
   limit is some(allowed) and usage.time_until(allowed) == event.at
 }
+
+spec fn is_kept(warning: Event, sent: [Event], layers: [Layer]) -> Bool {
+  any other in sent {
+    other.signal == warning.signal
+      and other.at <= warning.at
+      and (other.at == warning.at
+        or (layers.size > 0 and other.at >= -layers[layers.size - 1].age)
+        or (warning.is_passed_on and not other.is_unsure))
+  }
+}
+
+// ---- The time left
+
+spec fn is_by(end: Event?, time: Duration) -> Bool { end is some(event) and event.at <= time }
