@@ -1,4 +1,6 @@
 // The one timeline of warnings and forced stops, and the time that it leaves the job.
+part timeline/called_off
+part timeline/reach
 part timeline/terms
 part timeline/volleys
 
@@ -40,287 +42,6 @@ pub fn Event.seconds_left(self) -> Int {
 
 // A forced stop whose time has passed is overdue, since the job is still here.
 pub fn Event.is_pending(self) -> Bool { @latest() >= 0s or @is_forced() }
-
-// A wrapper acts on what it wraps, but a processor limit only on the process that has it.
-pub fn Event.is_aimed_at(self, depth: Size) -> Bool {
-  match @basis {
-    :fixed => @depth <= depth
-    :estimate => @depth == depth
-  }
-}
-
-// A signal can miss what it's aimed at. GNU timeout signals only its own process group, for
-// example, and a second timeout inside it starts a new one. This is true if it would reach `target`
-// from any of its wrapper's workers.
-pub fn Event.reaches(self, target: Size, layers: [Layer]) -> Bool {
-  require target < layers.size
-
-  claim result == is_in_reach(self, target, layers)
-
-  if not @is_aimed_at(target) { return false }
-  if target <= @depth + 1 { return true }
-
-  any_worker(@depth, layers, sender => sender < target and @reaches_from(sender, target, layers))
-}
-
-// It reaches `target` whichever of the workers above that sends it.
-pub fn Event.surely_reaches(self, target: Size, layers: [Layer]) -> Bool {
-  require target < layers.size
-
-  claim result == is_in_sure_reach(self, target, layers)
-
-  if not @is_aimed_at(target) { return false }
-  if target <= @depth + 1 { return true }
-
-  not any_worker(
-    @depth,
-    layers,
-    sender => sender < target and not @reaches_from(sender, target, layers),
-  )
-}
-
-pub fn Event.reaches_any_worker(self, depth: Size, layers: [Layer]) -> Bool {
-  any_worker(depth, layers, worker => @reaches(worker, layers))
-}
-
-fn Event.reaches_from(self, sender: Size, target: Size, layers: [Layer]) -> Bool {
-  require @depth <= sender < target < layers.size
-
-  target == sender + 1 or match layers[@depth].wrapper.reach {
-    :descendants => true
-    :own_group => layers[target].group == layers[sender].group
-    :child_group => layers[target].group == layers[sender + 1].group
-    :child => false
-  }
-}
-
-// Returns the process whose end at this event would end the job's run. That's the job itself if the
-// signal reaches it. Otherwise it's one that the job runs under, and the job is left an orphan.
-pub fn Event.victim(self, layers: [Layer]) -> Size? {
-  require @depth < layers.size
-
-  job = layers.size - 1
-  if not @is_aimed_at(job) { return none }
-  if @reaches(job, layers) and @is_fatal_to(layers[job]) { return job }
-
-  for sender in @depth..min(past_workers(@depth, layers), job) {
-    if @reaches_from(sender, job, layers) { continue }
-
-    for depth in sender + 1..job {
-      if @reaches_from(sender, depth, layers) and @is_fatal_to(layers[depth]) { return depth }
-    }
-  }
-
-  none
-}
-
-// A signal may never be sent if its wrapper is gone first. That doesn't matter if another that's
-// sure to be still to come ends `target` by then, and isn't one that `target` may be sending.
-pub fn Event.may_be_called_off(
-  self,
-  target: Size,
-  layers: [Layer],
-  events: [Event],
-  unlisted: [Event],
-) -> Bool {
-  require target < layers.size
-
-  claim if result {
-    (any event in events { is_threat(event, self, target, layers) })
-      or (any event in unlisted { event.signal == 9 and is_threat(event, self, target, layers) })
-      or may_be_escaped(self, @latest(), target, layers, events + unlisted)
-  }
-
-  claim if not result and @basis == :fixed and @latest() >= 0s {
-    is_inescapable(self, target, layers, events, unlisted)
-  }
-
-  with_strays = events + unlisted.filter(event => event.is_forced())
-  @basis == :fixed
-    and (@may_lose_to_exit(target, layers, events, unlisted)
-      or @may_lose_wrapper(target, layers, with_strays))
-    and not events.any(event => {
-      event.may_precede(self)
-        and event.basis == :fixed
-        and event.at >= 0s
-        and event.latest() <= @latest()
-        and not event.is_unsure
-        and event.surely_ends(target, layers)
-        and past_workers(event.depth, layers) <= target
-        and not event.may_lose_to_exit(target, layers, events, unlisted)
-        and not event.may_lose_wrapper(target, layers, with_strays)
-    })
-}
-
-// An earlier event that spares `target` can end this event's wrapper, or a process between the
-// two. Any process may exit with its child, even a retry wrapper, if that was its last attempt.
-fn Event.may_lose_wrapper(self, target: Size, layers: [Layer], events: [Event]) -> Bool {
-  require target < layers.size
-
-  claim if result {
-    any event in events { is_threat(event, self, target, layers) }
-  }
-
-  is_raced = @is_raced(events)
-  var earlier = events.filter(event => event.may_precede(self, is_raced))
-
-  prove every event in earlier { events.has(event) and event.at < @latest() }
-
-  // In place of an unsure event, its wrapper may send its usual signal.
-  earlier += earlier
-    .filter(event => event.is_unsure)
-    .map(event => Event { ..event, signal: layers[event.depth].wrapper.signal })
-  prove every event in earlier {
-    event.at < @latest()
-      and (events.has(event) or any other in events {
-        other.is_unsure and other.at == event.at and other.depth == event.depth
-      })
-  }
-
-  earlier.retain(event => event.depth < target and not event.surely_ends(target, layers))
-  prove every event in earlier {
-    event.depth < target and not is_surely_lethal(event, target, layers)
-  }
-
-  // There are few signals among many events, so a process that survives them all is soon passed.
-  var sent = List<Signal>()
-  for event in earlier { sent.push_unique(event.signal) }
-  for depth in @depth..target {
-    is_at_risk = sent.any(signal => layers[depth].handling.reaction(signal) == :ends)
-    if is_at_risk and earlier.any(event => event.ends(depth, layers)) { return true }
-  }
-
-  false
-}
-
-// A process may exit at a warning, at once or later, which does as much as its being ended by it.
-pub fn Event.may_lose_to_exit(
-  self,
-  target: Size,
-  layers: [Layer],
-  events: [Event],
-  unlisted: [Event],
-) -> Bool {
-  require target < layers.size
-
-  claim if result {
-    may_be_escaped(self, @latest(), target, layers, events + unlisted)
-  }
-
-  claim if not result and @latest() >= 0s {
-    not may_be_escaped(self, @at, target, layers, events + unlisted)
-  }
-
-  // Every process in the chain is still here, so no exit has called off what's past.
-  if @latest() < 0s { return false }
-
-  is_raced = @is_raced(events)
-  earlier = (events + unlisted).filter(
-    warning => warning.depth < target
-      and (not warning.is_pending() or warning.may_precede(self, is_raced))
-      and not warning.is_yet_to_end(target, layers)
-  )
-
-  may_any_exit(earlier, @depth, target, layers)
-}
-
-fn may_any_exit(warnings: [Event], from: Size, to: Size, layers: [Layer]) -> Bool {
-  require to <= layers.size
-
-  claim result == any warning in warnings {
-    any depth in from..to { is_heeded_by(warning, depth, layers) }
-  }
-
-  // There are few signals among many warnings, so a process that heeds none of them is soon passed.
-  var sent = List<Signal>()
-  for index, warning in warnings {
-    invariant every done in warnings[..index] { sent.has(done.signal) }
-
-    sent.push_unique(warning.signal)
-  }
-
-  for depth in from..to {
-    invariant every done in from..depth {
-      every warning in warnings { not is_heeded_by(warning, done, layers) }
-    }
-
-    is_at_risk = not wrappers.is_trusted(depth, layers)
-      and sent.any(signal => layers[depth].handling.may_exit_at(signal))
-    if is_at_risk and warnings.any(warning => warning.may_prompt_exit(depth, layers)) {
-      return true
-    }
-  }
-
-  false
-}
-
-// A warning that's past has spared `target`, and so may one that seems late, or is from before its
-// start.
-fn Event.is_yet_to_end(self, target: Size, layers: [Layer]) -> Bool {
-  require target < layers.size
-
-  @latest() >= 0s and not @is_late and @at > -layers[target].age and @surely_ends(target, layers)
-}
-
-fn Event.may_prompt_exit(self, depth: Size, layers: [Layer]) -> Bool {
-  require depth < layers.size
-
-  claim result == is_heeded_by(self, depth, layers)
-
-  (@depth < depth or @basis == :estimate)
-    and @reaches(depth, layers)
-    and @latest() >= -layers[depth].age
-    and layers[depth].handling.may_exit_at(@signal)
-    and not wrappers.is_trusted(depth, layers)
-}
-
-// If an inner wrapper may send the same warning first, that's the one that may be passed on.
-fn Event.is_raced(self, events: [Event]) -> Bool {
-  events.any(
-    event => event.depth > @depth
-      and not event.is_passed_on
-      and event.signal == @signal
-      and event.may_precede(self)
-  )
-}
-
-// Two signals can come in either order at a tie. But a wrapper's own timers keep their order, and a
-// warning can't be passed on before it's sent.
-fn Event.may_precede(self, other: Event, is_raced: Bool = false) -> Bool {
-  can_overtake = if @is_passed_on {
-    @depth < other.depth or @signal != other.signal or is_raced
-  } else {
-    @depth != other.depth or other.is_passed_on or @basis == :estimate
-  }
-
-  @is_pending() and @at < if can_overtake { other.latest() } else { other.at }
-}
-
-pub fn Event.ends(self, target: Size, layers: [Layer]) -> Bool {
-  require target < layers.size
-
-  claim result == ((@depth < target or @basis == :estimate) and is_lethal(self, target, layers))
-
-  (@depth < target or @basis == :estimate)
-    and @reaches(target, layers)
-    and @is_fatal_to(layers[target])
-}
-
-fn Event.surely_ends(self, target: Size, layers: [Layer]) -> Bool {
-  require target < layers.size
-
-  @ends(target, layers) and @surely_reaches(target, layers)
-}
-
-fn Event.ends_any(self, layers: [Layer]) -> Bool {
-  for depth in @depth + 1..layers.size {
-    if @ends(depth, layers) { return true }
-  }
-
-  false
-}
-
-fn Event.is_fatal_to(self, layer: Layer) -> Bool { layer.handling.reaction(@signal) == :ends }
 
 pub data Timeline {
   events: List<Event>,    // They're in the order in which they strike.
