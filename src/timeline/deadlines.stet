@@ -1,0 +1,233 @@
+// The rows that one process puts on the timeline, by its settings and its processor limits.
+part of timeline
+
+fn deadlines(
+  layer: Layer,
+  depth: Size,
+  leeway: Length,
+  is_late: Bool,
+  forwarded: Event?,
+) -> List<Event> {
+  require not (is_late and layer.wrapper.acts_as_gnu_timeout)
+  require if forwarded is some(warning) {
+    layer.wrapper.passes_on_warnings
+      and warning.is_passed_on
+      and warning.depth == depth
+      and warning.basis == :fixed
+  }
+
+  proved require if forwarded is some(warning) { warning.signal != 9 and warning.cuts_off == 0s }
+
+  claim every event in result { event.signal == 9 or event.cuts_off == 0s }
+  claim every event in result {
+    event.depth == depth
+      and event.basis == :fixed
+      and if event.is_passed_on {
+        forwarded == event
+      } else {
+        is_on_own_clock(event, layer)
+          or (event.signal == 9 and forwarded is some(warning) and brings_on(warning, event, layer))
+      }
+  }
+
+  claim has_deadlines(result, depth, layer)
+  claim keeps_period(result, depth, layer.wrapper)
+  claim if is_late and layer.wrapper.timeout is not none { awaits_deadline(result, depth, layer) }
+
+  // No KILL that a late wrapper counts down to is sure to come by any time.
+  claim every stop in result {
+    if is_late
+        and stop.signal == 9
+        and layer.wrapper.timeout is not none
+        and layer.wrapper.kill_at is none {
+      stop.latest() == durations.forever
+    }
+  }
+
+  claim if forwarded is some(warning) { is_answered(warning.at, result, depth, layer) }
+
+  // Each deadline is counted from the wrapper's own start, unless an outer warning may come first.
+  claim if layer.wrapper.timeout is some(timeout)
+      and not (forwarded is some(warning) and warning.at <= timeout - layer.clock()) {
+    any event in result {
+      event.at == timeout - layer.clock() and event.signal == layer.wrapper.signal
+    }
+      and if layer.wrapper.signal != 9 and layer.wrapper.kill_after is some(grace) {
+        any event in result {
+          event.signal == 9
+            and (event.at == timeout - layer.clock() + grace
+              or (layer.wrapper.acts_as_gnu_timeout
+                and forwarded is some(warning)
+                and event.at == warning.at < timeout - layer.clock() + min(leeway, grace)))
+        }
+      }
+  }
+
+  // Whatever comes first, its own deadline is on the timeline unless it has sent KILL by then.
+  claim if layer.wrapper.timeout is some(timeout) {
+    any event in result {
+      (event.at == timeout - layer.clock() and event.signal == layer.wrapper.signal)
+        or (event.at <= timeout - layer.clock() and event.signal == 9)
+    }
+  }
+
+  // After an outer warning, GNU timeout's KILL comes when the period ends or at its own deadline.
+  claim if layer.wrapper.acts_as_gnu_timeout
+      and layer.wrapper.timeout is some(timeout)
+      and layer.wrapper.kill_after is some(grace)
+      and forwarded is some(warning)
+      and warning.signal != 9
+      and warning.at <= timeout - layer.clock() {
+    any event in result {
+      event.signal == 9 and event.at == min(warning.at + grace, timeout - layer.clock())
+    }
+  }
+
+  claim if layer.wrapper.kill_at is some(kill_at) {
+    any event in result { event.at == kill_at - layer.clock() and event.signal == 9 }
+  }
+
+  wrapper = layer.wrapper
+  own = own_deadline(layer, depth, leeway).map(event => Event { ..event, is_late })
+  var events = List<Event>()
+  if own is some(event) { events.push(event) }
+  if forwarded is some(event) { events.push(event) }
+
+  // The first warning starts the countdown to KILL. At a tie, that's the one from outside.
+  if wrapper.kill_after is some(grace) {
+    if forwarded is some(warning) and own is some(deadline) and warning.at <= deadline.at {
+      events = [warning] + after_passing_on(warning, grace, deadline, wrapper.acts_as_gnu_timeout)
+    } else if events.first() is some(first) and not first.is_forced() {
+      var stop = first.countdown(grace)
+      if wrapper.halts_own_countdown() { stop.is_unsure = true }
+
+      // If GNU timeout set its timer late, the warning may come first, with KILL just after it.
+      if wrapper.acts_as_gnu_timeout
+          and forwarded is some(warning)
+          and first.at < warning.at < min(first.latest(), stop.at) {
+        stop = Event { ..stop, at: warning.at, cuts_off: stop.at - warning.at, is_unsure: true }
+      }
+
+      events.push(stop)
+    }
+  }
+
+  if wrapper.kill_at is some(kill_at) {
+    events.push(Event {
+      at: kill_at - layer.clock(),
+      depth,
+      signal: signals.kill,
+      basis: :fixed,
+      leeway,
+    })
+  }
+
+  events
+}
+
+fn own_deadline(layer: Layer, depth: Size, leeway: Length) -> Event? {
+  Event { at: try layer.deadline(), depth, signal: layer.wrapper.signal, basis: :fixed, leeway }
+}
+
+// Returns the KILL at the end of the countdown that this warning starts.
+fn Event.countdown(self, grace: Length) -> Event {
+  Event { ..self, at: @at + grace, signal: signals.kill, is_passed_on: false }
+}
+
+// Returns what a wrapper sends once it has passed on a warning, with its own timer still running.
+fn after_passing_on(
+  warning: Event,
+  grace: Length,
+  deadline: Event,
+  acts_as_gnu_timeout: Bool,
+) -> List<Event> {
+  // If the deadline really came first, it would only send the wrapper's usual signal.
+  is_unsure = acts_as_gnu_timeout
+    and not deadline.is_forced()
+    and (warning.is_unsure or deadline.at <= warning.latest())
+  stop = Event { ..warning.countdown(grace), is_late: warning.is_late or deadline.is_late }
+  if stop.at <= deadline.at {
+    return [Event { ..stop, is_unsure: is_unsure or stop.is_unsure }]
+  }
+
+  early_stop = Event {
+    ..deadline,
+    signal: signals.kill,
+    cuts_off: stop.at - deadline.at,
+    is_unsure,
+  }
+
+  if acts_as_gnu_timeout { return [early_stop] }
+  [if deadline.is_forced() { early_stop } else { deadline }, stop]
+}
+
+// A clock that's counted from a process's fork may be early, since a shell may have worked for a
+// while before it replaced itself with the wrapper. But it was running once the child was made,
+// which is the first process under its workers.
+pub fn wait_for_child(layers: [Layer], depth: Size) -> Length {
+  child = min(past_workers(depth, layers), layers.size - 1)
+  max(layers[depth].clock() - layers[child].age, 0s)
+}
+
+fn leeway(layers: [Layer], depth: Size) -> Length {
+  if wrappers.is_suspended(depth, layers) { return durations.forever }
+  wait_for_child(layers, depth) + proc_files.tick  // Start times are rounded down to a tick.
+}
+
+// A described wrapper may only check the time now and then. If its warning would have ended the
+// job, then it hasn't been sent yet. GNU timeout's timer is trusted.
+fn is_running_late(depth: Size, layers: [Layer]) -> Bool {
+  require depth < layers.size
+
+  claim if is_overdue(depth, layers) { result }
+  claim if result { not layers[depth].wrapper.acts_as_gnu_timeout }
+
+  warning = own_deadline(layers[depth], depth, 0s) else return false
+  not layers[depth].wrapper.acts_as_gnu_timeout
+    and not warning.is_forced()
+    and -layers[layers.size - 1].age <= warning.at < 0s
+    and warning.would_end_job(layers)
+}
+
+// It would, as the handlers are now, by itself or when it's passed on.
+fn Event.would_end_job(self, layers: [Layer]) -> Bool {
+  require @depth < layers.size
+
+  claim if @depth < layers.size - 1 and is_lethal(self, layers.size - 1, layers) { result }
+
+  job = layers.size - 1
+  if not @is_fatal_to(layers[job]) { return false }
+
+  var sent: List<Event> = [self]
+  for depth in @depth + 1..job {
+    if layers[depth].wrapper.forwards(@signal)
+        and not is_ignored_now(@signal, depth, layers)
+        and sent.any(warning => warning.reaches(depth, layers)) {
+      sent.push(Event { ..self, depth })
+    }
+  }
+
+  sent.any(warning => warning.ends(job, layers))
+}
+
+fn estimates(usage: Usage, depth: Size) -> List<Event> {
+  claim every event in result {
+    event.basis == :estimate and event.depth == depth and is_reached_by(event, usage)
+  }
+
+  claim has_estimates(result, depth, usage)
+
+  var events = List<Event>()
+  if usage.limits.hard is some(hard) and usage.time_until(hard) is some(at) {
+    events.push(Event { at, depth, signal: signals.kill, basis: :estimate })
+  }
+
+  // If the two limits are equal, as `ulimit -t` sets them, there's no warning.
+  if usage.limits.soft is some(soft)
+      and soft != usage.limits.hard
+      and usage.time_until(soft) is some(at) {
+    events.push(Event { at, depth, signal: signals.xcpu, basis: :estimate })
+  }
+
+  events
+}
