@@ -1,5 +1,7 @@
 // Which of a wrapper's coming retries can still happen. They're numbered from now, so retry 1 is
 // the next, since /proc doesn't say how many there have been.
+part retries_terms
+
 import ./durations { Length }
 import ./proc_files
 import ./retry_policy { Count, Policy, last_where }
@@ -83,167 +85,6 @@ pub fn forecast(
   }
 
   runs
-}
-
-// Only the first of a run is named here, since no later retry can start before it has.
-spec fn is_justified(
-  run: Run,
-  policy: Policy,
-  depth: Size,
-  layers: [Layer],
-  events: [Event],
-  unlisted: [Event],
-) -> Bool {
-  require depth < layers.size
-
-  if run.verdict is :impossible(stop) {
-    events.has(stop)
-      and stops_workers(stop, depth, layers.size, layers, events, unlisted)
-      and run.earliest > stop.latest()
-      and retry_policy.exact_total(policy, run.first) - served(policy, layers[depth])
-        > stop.latest().micros()
-  } else {
-    true
-  }
-}
-
-// It encloses one of the wrapper's workers above `past`, and each of those is enclosed by a stop
-// that comes no later.
-spec fn stops_workers(
-  last: Event,
-  depth: Size,
-  past: Size,
-  layers: [Layer],
-  events: [Event],
-  unlisted: [Event],
-) -> Bool {
-  require past <= layers.size
-
-  (any worker in depth..past {
-    is_worker(worker, depth, layers) and encloses(last, depth, worker, layers)
-  })
-    and every worker in depth..past {
-      if is_worker(worker, depth, layers) {
-        any stop in events {
-          stop.latest() <= last.latest()
-            and encloses(stop, depth, worker, layers)
-            and timeline.is_inescapable(stop, worker, layers, events, unlisted)
-        }
-      }
-    }
-}
-
-// By retry_policy.totals_never_fall, the last of a run stands for them all if no pause can be ended
-// early. Times stop at the longest Duration.
-spec fn misses_no_stop(
-  run: Run,
-  policy: Policy,
-  depth: Size,
-  layers: [Layer],
-  events: [Event],
-  unlisted: [Event],
-  volleys: [Volley],
-) -> Bool {
-  require depth < layers.size
-
-  in_full = min(retry_policy.exact_total(policy, run.last), 1 << 60) - served(policy, layers[depth])
-  run.verdict is :impossible(_) or every stop in events {
-    if is_stopped_by(stop.latest(), depth, layers, events, unlisted) {
-      run.earliest <= stop.latest()
-        and if is_undisturbed(depth, layers, volleys) { in_full <= stop.latest().micros() }
-    }
-  }
-}
-
-// Each of the wrapper's workers has a stop by this time, which nothing can call off.
-spec fn is_stopped_by(
-  time: Duration,
-  depth: Size,
-  layers: [Layer],
-  events: [Event],
-  unlisted: [Event],
-) -> Bool {
-  every worker in depth..layers.size {
-    if is_worker(worker, depth, layers) {
-      any stop in events {
-        stop.latest() <= time and is_unopposed(stop, depth, worker, layers, events, unlisted)
-      }
-    }
-  }
-}
-
-spec fn is_undisturbed(depth: Size, layers: [Layer], volleys: [Volley]) -> Bool {
-  every worker in depth..layers.size {
-    every volley in volleys {
-      not (is_worker(worker, depth, layers)
-        and may_end_pause(volley.warning, depth, worker, layers))
-    }
-  }
-}
-
-// It's still to come from outside and reaches the worker, which heeds it, or ignores it as bash
-// does QUIT.
-spec fn may_end_pause(warning: Event, depth: Size, worker: Size, layers: [Layer]) -> Bool {
-  require worker < layers.size
-
-  handling = layers[worker].handling
-  warning.depth < depth
-    and warning.latest() >= 0s
-    and timeline.is_in_reach(warning, worker, layers)
-    and (signals.is_heeded(warning.signal, handling)
-      or (warning.signal == 3 and not signals.is_fatal(3, handling)))
-}
-
-spec fn heeds_countdowns(verdict: Verdict, depth: Size, layers: [Layer], events: [Event]) -> Bool {
-  require depth < layers.size
-
-  if verdict is :possible | :late_if_timed_out(_) {
-    every outer in 0..depth + 1 {
-      timeline.stray_countdown(events, outer, layers[outer]) is none
-    }
-  }
-}
-
-spec fn served(policy: Policy, layer: Layer) -> Int {
-  if layer.may_be_pausing { retry_policy.exact_total(policy, 1) } else { 0 }
-}
-
-// It's a fixed KILL from outside the wrapper at `depth`, which is sure to reach this worker of it,
-// and isn't unsure or overdue.
-spec fn encloses(stop: Event, depth: Size, worker: Size, layers: [Layer]) -> Bool {
-  require worker < layers.size
-
-  stop.signal == 9
-    and stop.basis == :fixed
-    and not stop.is_unsure
-    and stop.depth < depth
-    and stop.latest() >= 0s
-    and timeline.is_in_sure_reach(stop, worker, layers)
-}
-
-spec fn is_unopposed(
-  stop: Event,
-  depth: Size,
-  worker: Size,
-  layers: [Layer],
-  events: [Event],
-  unlisted: [Event],
-) -> Bool {
-  require worker < layers.size
-
-  encloses(stop, depth, worker, layers)
-    and not timeline.may_be_escaped(stop, stop.latest(), worker, layers, events + unlisted)
-    and (every event in events { not timeline.is_threat(event, stop, worker, layers) })
-    and every event in unlisted {
-      if event.signal == 9 { not timeline.is_threat(event, stop, worker, layers) }
-    }
-}
-
-// The runs go from retry 1 to this one, with no gap or overlap.
-spec fn counts_up_to(runs: [Run], last: Int) -> Bool {
-  (runs.last()?.last else 0) == last and every index, run in runs {
-    run.first <= run.last and run.first == if index == 0 { 1 } else { runs[index - 1].last + 1 }
-  }
 }
 
 // Returns the most retries that the wrapper has had time for, before its running attempt.
