@@ -408,7 +408,7 @@ fn numbers(run: Run) -> Text {
 fn Report.verdict_text(self, verdict: Verdict, depth: Size) -> Text {
   match verdict {
     :possible => "possible"
-    :late_if_timed_out(event) => "possible, but after {@describe(event)} if attempts time out"
+    :only_if_quick(event) => "possible, but after {@describe(event)} if attempts time out"
     :doubtful(event) if not event.reaches_any_worker(depth, @layers) =>
       "doubtful: after {@describe(event)}, which misses this wrapper"
     :doubtful(event) => "doubtful: after {@describe(event)}"

@@ -247,7 +247,7 @@ test "after a warning from outside, no retry that comes too late is called possi
   for trial in disturbed(cases) {
     ended_at = trial.chain.processes[trial.chain.retry_depth()].ended_at else continue
     for run in trial.retries() {
-      if run.verdict is :possible | :late_if_timed_out(_) {
+      if run.verdict is :possible | :only_if_quick(_) {
         expect timeout_model.policy.total_pause(run.last) <= trial.until(ended_at)
       }
     }

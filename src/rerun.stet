@@ -77,7 +77,7 @@ fn own_period(layer: Layer) -> Span? {
 fn Span.last_safe_warning(self) -> Duration { @start - (@end - @start) }
 
 fn raised_wrapper(layer: Layer, need: Length, inner: [Span]) -> Wrapper {
-  claim is_late_enough(result, layer.clock(), need)
+  claim wrapper_leaves_room(result, layer.clock(), need)
   claim if first_signal(result) is some(first) {
     every period in inner { is_clear(first, layer.clock(), period) }
   }
@@ -112,7 +112,7 @@ fn clear_of(periods: [Span], least: Length, clock: Duration) -> Length {
 }
 
 fn raised_limits(usage: Usage, need: Length) -> Limits {
-  claim lasts(result, usage, need)
+  claim limits_leave_room(result, usage, need)
 
   limits = usage.limits
   first = earlier(limits.soft, limits.hard) else return limits

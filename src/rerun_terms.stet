@@ -18,16 +18,16 @@ spec fn is_no_lower(raised: Length?, present: Length?) -> Bool {
 }
 
 spec fn leaves_room(layer: Layer, need: Length) -> Bool {
-  is_late_enough(layer.wrapper, layer.clock(), need)
-    and lasts(layer.usage.limits, layer.usage, need)
+  wrapper_leaves_room(layer.wrapper, layer.clock(), need)
+    and limits_leave_room(layer.usage.limits, layer.usage, need)
 }
 
-spec fn is_late_enough(wrapper: Wrapper, clock: Duration, need: Length) -> Bool {
+spec fn wrapper_leaves_room(wrapper: Wrapper, clock: Duration, need: Length) -> Bool {
   (if wrapper.timeout is some(timeout) { timeout - clock >= need })
     and if wrapper.kill_at is some(kill_at) { kill_at - clock >= need }
 }
 
-spec fn lasts(limits: Limits, usage: Usage, need: Length) -> Bool {
+spec fn limits_leave_room(limits: Limits, usage: Usage, need: Length) -> Bool {
   (if limits.soft is some(soft) and usage.time_until(soft) is some(at) { at >= need })
     and if limits.hard is some(hard) and usage.time_until(hard) is some(at) { at >= need }
 }

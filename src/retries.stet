@@ -13,9 +13,9 @@ import ./wrappers { Layer, any_worker, is_worker, past_workers }
 // Each case holds what the retry would come after, or may.
 pub type Verdict =
   | possible
-  | late_if_timed_out(Event)  // It's only in time if an attempt fails before its own timeout.
-  | doubtful(Event)           // It's after an event that isn't sure to stop the wrapper.
-  | at_risk(Countdown)        // It would be possible, but for a KILL that may come at any time.
+  | only_if_quick(Event)  // It's only in time if an attempt fails before its own timeout.
+  | doubtful(Event)       // It's after an event that isn't sure to stop the wrapper.
+  | at_risk(Countdown)    // It would be possible, but for a KILL that may come at any time.
   | impossible(Event)
 
 // Retries in a row that have the same verdict. The times are those of the first of them.
@@ -302,7 +302,7 @@ fn Obstacles.judge(self, schedule: Schedule, number: Count) -> Verdict {
 
   if @countdown is some(countdown) { return :at_risk(countdown) }
   if schedule.if_timed_out(number) is some(start) and @before(start) is some(event) {
-    return :late_if_timed_out(event)
+    return :only_if_quick(event)
   }
 
   :possible

@@ -28,7 +28,7 @@ pub fn runs_of(layers: [Layer]) -> List<Run> {
 fn letter(verdict: Verdict) -> Text {
   match verdict {
     :possible => "p"
-    :late_if_timed_out(_) => "l"
+    :only_if_quick(_) => "q"
     :doubtful(_) | :at_risk(_) => "d"
     :impossible(_) => "X"
   }
@@ -49,7 +49,7 @@ test "a retry is impossible after a forced stop, but not at it or after a warnin
 test "an inner timeout makes no retry impossible, since an attempt can fail sooner" {
   inner = layer(Wrapper { kill_at: 20s })
   expect verdicts([retrying(), inner]) == "pppp"
-  expect verdicts([layer(Wrapper { kill_at: 35s }), retrying(), inner]) == "pllX"
+  expect verdicts([layer(Wrapper { kill_at: 35s }), retrying(), inner]) == "pqqX"
   expect verdicts([layer(Wrapper { kill_at: 35s }), retrying(), retrying(), inner]) == "pppX"
 }
 
@@ -218,7 +218,7 @@ test "the verdicts match a run of the wrappers" (
     } else if quick > warning {
       "d"
     } else if slow > warning {
-      "l"
+      "q"
     } else {
       "p"
     }

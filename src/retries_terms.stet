@@ -113,7 +113,7 @@ spec fn may_end_pause(warning: Event, depth: Size, worker: Size, layers: [Layer]
 spec fn heeds_countdowns(verdict: Verdict, depth: Size, layers: [Layer], events: [Event]) -> Bool {
   require depth < layers.size
 
-  if verdict is :possible | :late_if_timed_out(_) {
+  if verdict is :possible | :only_if_quick(_) {
     every outer in 0..depth + 1 {
       timeline.stray_countdown(events, outer, layers[outer]) is none
     }

@@ -160,7 +160,7 @@ fn would_end_job(sender: Size, signal: Signal, chain: [Layer], passes: fn(Layer)
 
 // Returns the wrappers whose warnings should have come since the job began, and would have ended
 // it.
-fn late_wrappers(chain: [Layer], passes: fn(Layer) -> Bool) -> List<Size> {
+fn overdue_wrappers(chain: [Layer], passes: fn(Layer) -> Bool) -> List<Size> {
   List.filled_by(chain.size, depth => Size(depth)).filter(depth => {
     wrapper = chain[depth].wrapper
     chain[depth].deadline() is some(at)
@@ -183,7 +183,7 @@ test "there's no time left while a warning that would end the job is overdue, an
   // A drawn timeout may not show a signal as ignored that it has already sent to its group.
   choices = each_choice(layers)
   surely = choices.flat_map(
-    chain => late_wrappers(chain, layer => not layer.wrapper.ignores_after_sending())
+    chain => overdue_wrappers(chain, layer => not layer.wrapper.ignores_after_sending())
   )
   if not surely.is_empty() {
     expect Report(layers, none).brief().starts_with("0 until ")
@@ -192,7 +192,7 @@ test "there's no time left while a warning that would end the job is overdue, an
 
   if choices is [_] {
     events = timeline.build(layers).events
-    if late_wrappers(layers, _ => true).is_empty() {
+    if overdue_wrappers(layers, _ => true).is_empty() {
       expect events.all(event => event.is_forced() or event.at >= 0s or not event.is_pending())
     }
 

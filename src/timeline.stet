@@ -23,18 +23,18 @@ pub data Event {
   depth: Size,   // The position in the chain of the process that it comes from.
   signal: Signal,
   basis: Basis,
-  leeway: Length = 0s,         // How much later than `at` a fixed deadline could really be.
+  leeway: Length = 0s,  // How much later than `at` a fixed deadline could really be.
   is_passed_on: Bool = false,  // It's an outer wrapper's warning, which this one forwards.
-  cuts_off: Length = 0s,       // How much of its own wrapper's cleanup period this KILL takes away.
-  is_unsure: Bool = false,     // It rests on something that may not happen, or not in that order.
-  is_late: Bool = false,       // It rests on a wrapper that's overdue, and may act at any time.
+  cuts_off: Length = 0s,  // How much of its own wrapper's cleanup period this KILL takes away.
+  is_unsure: Bool = false,  // It rests on something that may not happen, or not in that order.
+  rests_on_overdue: Bool = false,  // It's an overdue warning or comes of one, so it has no bound.
 }
 
 // A job can catch any other signal, so the others are warnings.
 pub fn Event.is_forced(self) -> Bool { @signal == signals.kill }
 
 pub fn Event.latest(self) -> Duration {
-  if @is_late { durations.forever } else { @at + @leeway }
+  if @rests_on_overdue { durations.forever } else { @at + @leeway }
 }
 
 // Returns the whole seconds until it, or 0 if it's overdue.
@@ -94,7 +94,7 @@ pub fn build(layers: [Layer]) -> Timeline {
       layer,
       depth,
       leeway(layers, depth),
-      is_running_late(depth, layers),
+      has_overdue_warning(depth, layers),
       passed_on(received, events, unlisted, depth, layers),
     )
     sent = warnings_sent(shown, received, depth, layers)

@@ -24,7 +24,7 @@ describe child_group
 start ./guard 4 sh -c "$plain_job"
 expect_end_as_given_by 'Time really left' -w w.json
 
-echo "a watchdog that only checks now and then leaves no time once it's late"
+echo "a watchdog that only checks now and then leaves no time once it's overdue"
 cat > guard <<'END'
 #!/usr/bin/env bash
 limit=$1; shift

@@ -141,12 +141,15 @@ fn may_any_exit(warnings: [Event], from: Size, to: Size, layers: [Layer]) -> Boo
   false
 }
 
-// A warning that's past has spared `target`, and so may one that seems late, or is from before its
-// start.
+// A warning that's past has spared `target`, and so may one that seems overdue, or is from before
+// its start.
 fn Event.is_yet_to_end(self, target: Size, layers: [Layer]) -> Bool {
   require target < layers.size
 
-  @latest() >= 0s and not @is_late and @at > -layers[target].age and @surely_ends(target, layers)
+  @latest() >= 0s
+    and not @rests_on_overdue
+    and @at > -layers[target].age
+    and @surely_ends(target, layers)
 }
 
 fn Event.may_prompt_exit(self, depth: Size, layers: [Layer]) -> Bool {

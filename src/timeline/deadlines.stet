@@ -5,10 +5,10 @@ fn deadlines(
   layer: Layer,
   depth: Size,
   leeway: Length,
-  is_late: Bool,
+  rests_on_overdue: Bool,
   forwarded: Event?,
 ) -> List<Event> {
-  require not (is_late and layer.wrapper.acts_as_gnu_timeout)
+  require not (rests_on_overdue and layer.wrapper.acts_as_gnu_timeout)
   require if forwarded is some(warning) {
     layer.wrapper.passes_on_warnings
       and warning.is_passed_on
@@ -32,11 +32,13 @@ fn deadlines(
 
   claim has_deadlines(result, depth, layer)
   claim keeps_period(result, depth, layer.wrapper)
-  claim if is_late and layer.wrapper.timeout is not none { awaits_deadline(result, depth, layer) }
+  claim if rests_on_overdue and layer.wrapper.timeout is not none {
+    awaits_deadline(result, depth, layer)
+  }
 
-  // No KILL that a late wrapper counts down to is sure to come by any time.
+  // No KILL after an overdue warning is sure to come by any time.
   claim every stop in result {
-    if is_late
+    if rests_on_overdue
         and stop.signal == 9
         and layer.wrapper.timeout is not none
         and layer.wrapper.kill_at is none {
@@ -88,7 +90,7 @@ fn deadlines(
   }
 
   wrapper = layer.wrapper
-  own = own_deadline(layer, depth, leeway).map(event => Event { ..event, is_late })
+  own = own_deadline(layer, depth, leeway).map(event => Event { ..event, rests_on_overdue })
   var events = List<Event>()
   if own is some(event) { events.push(event) }
   if forwarded is some(event) { events.push(event) }
@@ -145,7 +147,11 @@ fn after_passing_on(
   is_unsure = acts_as_gnu_timeout
     and not deadline.is_forced()
     and (warning.is_unsure or deadline.at <= warning.latest())
-  stop = Event { ..warning.countdown(grace), is_late: warning.is_late or deadline.is_late }
+  stop = Event {
+    ..warning.countdown(grace),
+    rests_on_overdue: warning.rests_on_overdue or deadline.rests_on_overdue,
+  }
+
   if stop.at <= deadline.at {
     return [Event { ..stop, is_unsure: is_unsure or stop.is_unsure }]
   }
@@ -176,7 +182,7 @@ fn leeway(layers: [Layer], depth: Size) -> Length {
 
 // A described wrapper may only check the time now and then. If its warning would have ended the
 // job, then it hasn't been sent yet. GNU timeout's timer is trusted.
-fn is_running_late(depth: Size, layers: [Layer]) -> Bool {
+fn has_overdue_warning(depth: Size, layers: [Layer]) -> Bool {
   require depth < layers.size
 
   claim if is_overdue(depth, layers) { result }

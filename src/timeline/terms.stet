@@ -88,7 +88,7 @@ pub spec fn may_be_escaped(
     warning.at < time
       and warning.depth < target
       and (warning.latest() < 0s
-        or warning.is_late
+        or warning.rests_on_overdue
         or warning.at <= -layers[target].age
         or not is_surely_lethal(warning, target, layers))
       and any depth in stop.depth..target { is_heeded_by(warning, depth, layers) }
@@ -160,7 +160,7 @@ spec fn awaits_deadline(events: [Event], depth: Int, layer: Layer) -> Bool {
   any event in events {
     event.depth == depth
       and event.basis == :fixed
-      and ((event.is_late and is_deadline(event, layer))
+      and ((event.rests_on_overdue and is_deadline(event, layer))
         or (event.signal == 9 and layer.deadline() is some(at) and event.at <= at))
   }
 }
@@ -339,7 +339,7 @@ spec fn began_at(event: Event, origin: Int, layers: [Layer]) -> Bool {
     and outer.wrapper.timeout is some(timeout)
     and (event.at == timeout - outer.clock()
       or (event.at > timeout - outer.clock()
-        and any late in origin + 1..event.depth + 1 { event.at == -layers[late].clock() }))
+        and any inner in origin + 1..event.depth + 1 { event.at == -layers[inner].clock() }))
 }
 
 // After a warning, KILL comes at the end of the countdown. GNU timeout also sends it at a deadline
