@@ -66,11 +66,11 @@ pub fn read(given: Pid, sample: Duration) -> Ancestry {
   }
 
   // A job that asks about itself is idle while it waits for the answer.
-  edit working = after.chain[after.chain.size - 1]
-  if working.usage.rate?.used == 0s and working.usage.used > 0s {
-    age = after.now - working.stat.started
+  edit reading = after.chain[after.chain.size - 1]
+  if reading.usage.rate?.used == 0s and reading.usage.used > 0s {
+    age = after.now - reading.stat.started
     if age <= 0s { fail ReadError.no_rate(job) }
-    working.usage.rate = Rate { used: working.usage.used, over: age, is_average: true }
+    reading.usage.rate = Rate { used: reading.usage.used, over: age, is_average: true }
   }
 
   after

@@ -41,7 +41,7 @@ expect parse_stat(each("", "1 (cat", "1 (cat) S 0")) is none
 
 expect parse_arguments("") == []
 expect parse_arguments("sh\0\0a b\0") == ["sh", "", "a b"]
-expect parse_arguments("retitled: worker") == ["retitled: worker"]
+expect parse_arguments("retitled: member") == ["retitled: member"]
 
 test "status gives the signal masks" {
   status = "Name:\tSigCgt: 1\nSigBlk:\t0000000000010000\nSigIgn:\t0000000000000004\nSigCgt:\t8000000000004002\n"

@@ -409,7 +409,7 @@ fn Report.verdict_text(self, verdict: Verdict, depth: Size) -> Text {
   match verdict {
     :possible => "possible"
     :only_if_quick(event) => "possible, but after {@describe(event)} if attempts time out"
-    :doubtful(event) if not event.reaches_any_worker(depth, @layers) =>
+    :doubtful(event) if not event.reaches_any_member(depth, @layers) =>
       "doubtful: after {@describe(event)}, which misses this wrapper"
     :doubtful(event) => "doubtful: after {@describe(event)}"
     :at_risk(countdown) => "doubtful: {@countdown_text(countdown)}"
@@ -489,12 +489,12 @@ fn Report.may_be_outlived(self, stop: Event) -> Bool {
   for depth, layer in @layers {
     if layer.wrapper.retry is none { continue }
 
-    for worker in depth..wrappers.past_workers(depth, @layers) {
+    for member in depth..wrappers.past_members(depth, @layers) {
       // A subshell may also outlive its script's top process, which the timeout then exits with.
-      if stop.reaches(worker, @layers)
-          and (stop.may_lose_to_exit(worker, @layers, @events, @unlisted)
-            or (stop.depth < depth < worker))
-          and stop.may_be_called_off(worker, @layers, @events, @unlisted) {
+      if stop.reaches(member, @layers)
+          and (stop.may_lose_to_exit(member, @layers, @events, @unlisted)
+            or (stop.depth < depth < member))
+          and stop.may_be_called_off(member, @layers, @events, @unlisted) {
         return true
       }
     }

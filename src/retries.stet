@@ -8,7 +8,7 @@ import ./retry_policy { Count, Policy, last_where }
 import ./signals
 import ./starts { Interruption, Starts }
 import ./timeline { Countdown, Event, Volley }
-import ./wrappers { Layer, any_worker, is_worker, past_workers }
+import ./wrappers { Layer, any_member, is_member, past_members }
 
 // Each case holds what the retry would come after, or may.
 pub type Verdict =
@@ -45,10 +45,10 @@ pub fn forecast(
   // never because of one that a process's exit at a warning may call off.
   claim every run in result { is_justified(run, policy, depth, layers, events, unlisted) }
 
-  // That start is no later than any worker's, of which starts.no_retry_starts_sooner holds.
+  // That start is no later than any member's, of which starts.no_retry_starts_sooner holds.
   claim every run in result {
-    every worker in depth..past_workers(depth, layers) {
-      run.earliest <= starts_by(worker, policy, depth, layers, volleys).earliest(run.first)
+    every member in depth..past_members(depth, layers) {
+      run.earliest <= starts_by(member, policy, depth, layers, volleys).earliest(run.first)
     }
   }
 
@@ -117,22 +117,22 @@ fn attempt(depth: Size, layers: [Layer]) -> Attempt? {
   Attempt { left: max(end, 0s), length: max(end + attempt_age(depth, layers), 0s) }
 }
 
-// Returns the coming warnings that may each end one pause, if this worker is the one that retries.
+// Returns the coming warnings that may each end one pause, if this member is the one that retries.
 fn interruptions(
   volleys: [Volley],
   depth: Size,
-  worker: Size,
+  member: Size,
   layers: [Layer],
 ) -> List<Interruption> {
-  require worker < layers.size
+  require member < layers.size
 
   claim if not result.is_empty() {
-    any volley in volleys { may_end_pause(volley.warning, depth, worker, layers) }
+    any volley in volleys { may_end_pause(volley.warning, depth, member, layers) }
   }
 
-  timeline.received(volleys, depth, worker, layers).filter_map(volley => {
+  timeline.received(volleys, depth, member, layers).filter_map(volley => {
     warning = volley.warning
-    if not layers[worker].handling.may_wake_at(warning.signal) { return none }
+    if not layers[member].handling.may_wake_at(warning.signal) { return none }
 
     latest = try Length.of(warning.latest())
     Interruption { at: max(warning.at, 0s), latest, count: volley.count }
@@ -140,20 +140,20 @@ fn interruptions(
 }
 
 fn starts_by(
-  worker: Size,
+  member: Size,
   policy: Policy,
   depth: Size,
   layers: [Layer],
   volleys: [Volley],
 ) -> Starts {
-  require depth <= worker < layers.size
+  require depth <= member < layers.size
 
-  Starts(policy, layers[depth].may_be_pausing, interruptions(volleys, depth, worker, layers))
+  Starts(policy, layers[depth].may_be_pausing, interruptions(volleys, depth, member, layers))
 }
 
 data Schedule {
   unhurried: Starts,        // Every pause runs in full.
-  by_worker: List<Starts>,  // The warnings that reach that worker end some.
+  by_member: List<Starts>,  // The warnings that reach that member end some.
   attempt: Attempt?,
 }
 
@@ -162,36 +162,36 @@ fn Schedule.find(policy: Policy, depth: Size, layers: [Layer], volleys: [Volley]
 
   claim result.unhurried.policy == policy and result.unhurried.shortcuts.is_empty()
   claim result.unhurried.served.micros() == served(policy, layers[depth])
-  claim every starts in result.by_worker {
+  claim every starts in result.by_member {
     starts.policy == policy
       and starts.served == result.unhurried.served
       and if is_undisturbed(depth, layers, volleys) { starts.shortcuts.is_empty() }
   }
 
-  claim every worker in depth..past_workers(depth, layers) {
-    result.by_worker.has(starts_by(worker, policy, depth, layers, volleys))
+  claim every member in depth..past_members(depth, layers) {
+    result.by_member.has(starts_by(member, policy, depth, layers, volleys))
   }
 
-  var by_worker = List<Starts>()
-  for worker in depth..past_workers(depth, layers) {
-    by_worker.push(starts_by(worker, policy, depth, layers, volleys))
+  var by_member = List<Starts>()
+  for member in depth..past_members(depth, layers) {
+    by_member.push(starts_by(member, policy, depth, layers, volleys))
   }
 
   Schedule {
     unhurried: Starts(policy, layers[depth].may_be_pausing, []),
-    by_worker,
+    by_member,
     attempt: attempt(depth, layers),
   }
 }
 
 fn Schedule.earliest(self, number: Count) -> Length {
   claim result <= @unhurried.earliest(number)
-  claim every starts in @by_worker { result <= starts.earliest(number) }
+  claim every starts in @by_member { result <= starts.earliest(number) }
   claim result == @unhurried.earliest(number)
-    or any starts in @by_worker { result == starts.earliest(number) }
+    or any starts in @by_member { result == starts.earliest(number) }
 
   var earliest = @unhurried.earliest(number)
-  for starts in @by_worker { earliest = min(earliest, starts.earliest(number)) }
+  for starts in @by_member { earliest = min(earliest, starts.earliest(number)) }
   earliest
 }
 
@@ -203,7 +203,7 @@ fn Schedule.if_timed_out(self, number: Count) -> Length? {
 data Obstacles {
   first: Event?,      // The first event of any kind that's aimed at the retry wrapper.
   passed_on: Event?,  // If that one misses it, the first warning that's passed on to it.
-  certain: Event?,    // The first by which each of its workers is sure to be stopped.
+  certain: Event?,    // The first by which each of its members is sure to be stopped.
   countdown: Countdown?,
 }
 
@@ -213,25 +213,25 @@ fn Obstacles.find(depth: Size, layers: [Layer], events: [Event], unlisted: [Even
   claim if result.countdown is none { heeds_countdowns(:possible, depth, layers, events) }
 
   first = events
-    .filter(event => any_worker(depth, layers, worker => event.is_aimed_at(worker)))
+    .filter(event => any_member(depth, layers, member => event.is_aimed_at(member)))
     .min_by(event => event.at)
-  misses = first is some(event) and not event.reaches_any_worker(depth, layers)
+  misses = first is some(event) and not event.reaches_any_member(depth, layers)
   Obstacles {
     first,
     passed_on: events
-      .filter(event => misses and event.is_passed_on and event.reaches_any_worker(depth, layers))
+      .filter(event => misses and event.is_passed_on and event.reaches_any_member(depth, layers))
       .min_by(event => event.at),
     certain: certain_stop(depth, layers, events, unlisted),
     countdown: timeline.shortest_countdown(events, layers[..depth + 1]),
   }
 }
 
-// Each worker needs a stop that's sure to end it. Returns the last of those.
+// Each member needs a stop that's sure to end it. Returns the last of those.
 fn certain_stop(depth: Size, layers: [Layer], events: [Event], unlisted: [Event]) -> Event? {
   require depth < layers.size
 
   claim if result is some(stop) {
-    events.has(stop) and stops_workers(stop, depth, layers.size, layers, events, unlisted)
+    events.has(stop) and stops_members(stop, depth, layers.size, layers, events, unlisted)
   }
 
   claim every stop in events {
@@ -241,10 +241,10 @@ fn certain_stop(depth: Size, layers: [Layer], events: [Event], unlisted: [Event]
   }
 
   var last: Event? = none
-  for worker in depth..past_workers(depth, layers) {
-    invariant (last is none) == (worker == depth)
+  for member in depth..past_members(depth, layers) {
+    invariant (last is none) == (member == depth)
     invariant if last is some(found) {
-      events.has(found) and stops_workers(found, depth, worker, layers, events, unlisted)
+      events.has(found) and stops_members(found, depth, member, layers, events, unlisted)
     }
 
     invariant every bound in events {
@@ -254,7 +254,7 @@ fn certain_stop(depth: Size, layers: [Layer], events: [Event], unlisted: [Event]
     }
 
     stop = try events
-      .filter(event => is_certain_stop(event, depth, worker, layers, events, unlisted))
+      .filter(event => is_certain_stop(event, depth, member, layers, events, unlisted))
       .min_by(event => event.latest())
     if not (last is some(other) and other.latest() >= stop.latest()) { last = stop }
   }
@@ -267,27 +267,27 @@ fn certain_stop(depth: Size, layers: [Layer], events: [Event], unlisted: [Event]
 fn is_certain_stop(
   event: Event,
   depth: Size,
-  worker: Size,
+  member: Size,
   layers: [Layer],
   events: [Event],
   unlisted: [Event],
 ) -> Bool {
-  require worker < layers.size
+  require member < layers.size
 
   claim if result {
-    encloses(event, depth, worker, layers)
-      and timeline.is_inescapable(event, worker, layers, events, unlisted)
+    encloses(event, depth, member, layers)
+      and timeline.is_inescapable(event, member, layers, events, unlisted)
   }
 
-  claim if is_unopposed(event, depth, worker, layers, events, unlisted) { result }
+  claim if is_unopposed(event, depth, member, layers, events, unlisted) { result }
 
   event.is_forced()
     and event.basis == :fixed
     and not event.is_unsure
     and event.depth < depth
-    and event.surely_reaches(worker, layers)
+    and event.surely_reaches(member, layers)
     and event.latest() >= 0s
-    and not event.may_be_called_off(worker, layers, events, unlisted)
+    and not event.may_be_called_off(member, layers, events, unlisted)
 }
 
 fn Obstacles.judge(self, schedule: Schedule, number: Count) -> Verdict {

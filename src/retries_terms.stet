@@ -14,7 +14,7 @@ spec fn is_justified(
 
   if run.verdict is :impossible(stop) {
     events.has(stop)
-      and stops_workers(stop, depth, layers.size, layers, events, unlisted)
+      and stops_members(stop, depth, layers.size, layers, events, unlisted)
       and run.earliest > stop.latest()
       and retry_policy.exact_total(policy, run.first) - served(policy, layers[depth])
         > stop.latest().micros()
@@ -23,9 +23,9 @@ spec fn is_justified(
   }
 }
 
-// It encloses one of the wrapper's workers above `past`, and each of those is enclosed by a stop
+// It encloses one of the wrapper's members above `past`, and each of those is enclosed by a stop
 // that comes no later.
-spec fn stops_workers(
+spec fn stops_members(
   last: Event,
   depth: Size,
   past: Size,
@@ -35,15 +35,15 @@ spec fn stops_workers(
 ) -> Bool {
   require past <= layers.size
 
-  (any worker in depth..past {
-    is_worker(worker, depth, layers) and encloses(last, depth, worker, layers)
+  (any member in depth..past {
+    is_member(member, depth, layers) and encloses(last, depth, member, layers)
   })
-    and every worker in depth..past {
-      if is_worker(worker, depth, layers) {
+    and every member in depth..past {
+      if is_member(member, depth, layers) {
         any stop in events {
           stop.latest() <= last.latest()
-            and encloses(stop, depth, worker, layers)
-            and timeline.is_inescapable(stop, worker, layers, events, unlisted)
+            and encloses(stop, depth, member, layers)
+            and timeline.is_inescapable(stop, member, layers, events, unlisted)
         }
       }
     }
@@ -71,7 +71,7 @@ spec fn misses_no_stop(
   }
 }
 
-// Each of the wrapper's workers has a stop by this time, which nothing can call off.
+// Each of the wrapper's members has a stop by this time, which nothing can call off.
 spec fn is_stopped_by(
   time: Duration,
   depth: Size,
@@ -79,33 +79,33 @@ spec fn is_stopped_by(
   events: [Event],
   unlisted: [Event],
 ) -> Bool {
-  every worker in depth..layers.size {
-    if is_worker(worker, depth, layers) {
+  every member in depth..layers.size {
+    if is_member(member, depth, layers) {
       any stop in events {
-        stop.latest() <= time and is_unopposed(stop, depth, worker, layers, events, unlisted)
+        stop.latest() <= time and is_unopposed(stop, depth, member, layers, events, unlisted)
       }
     }
   }
 }
 
 spec fn is_undisturbed(depth: Size, layers: [Layer], volleys: [Volley]) -> Bool {
-  every worker in depth..layers.size {
+  every member in depth..layers.size {
     every volley in volleys {
-      not (is_worker(worker, depth, layers)
-        and may_end_pause(volley.warning, depth, worker, layers))
+      not (is_member(member, depth, layers)
+        and may_end_pause(volley.warning, depth, member, layers))
     }
   }
 }
 
-// It's still to come from outside and reaches the worker, which heeds it, or ignores it as bash
+// It's still to come from outside and reaches the member, which heeds it, or ignores it as bash
 // does QUIT.
-spec fn may_end_pause(warning: Event, depth: Size, worker: Size, layers: [Layer]) -> Bool {
-  require worker < layers.size
+spec fn may_end_pause(warning: Event, depth: Size, member: Size, layers: [Layer]) -> Bool {
+  require member < layers.size
 
-  handling = layers[worker].handling
+  handling = layers[member].handling
   warning.depth < depth
     and warning.latest() >= 0s
-    and timeline.is_in_reach(warning, worker, layers)
+    and timeline.is_in_reach(warning, member, layers)
     and (signals.is_heeded(warning.signal, handling)
       or (warning.signal == 3 and not signals.is_fatal(3, handling)))
 }
@@ -124,34 +124,34 @@ spec fn served(policy: Policy, layer: Layer) -> Int {
   if layer.may_be_pausing { retry_policy.exact_total(policy, 1) } else { 0 }
 }
 
-// It's a fixed KILL from outside the wrapper at `depth`, which is sure to reach this worker of it,
+// It's a fixed KILL from outside the wrapper at `depth`, which is sure to reach this member of it,
 // and isn't unsure or overdue.
-spec fn encloses(stop: Event, depth: Size, worker: Size, layers: [Layer]) -> Bool {
-  require worker < layers.size
+spec fn encloses(stop: Event, depth: Size, member: Size, layers: [Layer]) -> Bool {
+  require member < layers.size
 
   stop.signal == 9
     and stop.basis == :fixed
     and not stop.is_unsure
     and stop.depth < depth
     and stop.latest() >= 0s
-    and timeline.is_in_sure_reach(stop, worker, layers)
+    and timeline.is_in_sure_reach(stop, member, layers)
 }
 
 spec fn is_unopposed(
   stop: Event,
   depth: Size,
-  worker: Size,
+  member: Size,
   layers: [Layer],
   events: [Event],
   unlisted: [Event],
 ) -> Bool {
-  require worker < layers.size
+  require member < layers.size
 
-  encloses(stop, depth, worker, layers)
-    and not timeline.may_be_escaped(stop, stop.latest(), worker, layers, events + unlisted)
-    and (every event in events { not timeline.is_threat(event, stop, worker, layers) })
+  encloses(stop, depth, member, layers)
+    and not timeline.may_be_escaped(stop, stop.latest(), member, layers, events + unlisted)
+    and (every event in events { not timeline.is_threat(event, stop, member, layers) })
     and every event in unlisted {
-      if event.signal == 9 { not timeline.is_threat(event, stop, worker, layers) }
+      if event.signal == 9 { not timeline.is_threat(event, stop, member, layers) }
     }
 }
 

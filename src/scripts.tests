@@ -66,7 +66,7 @@ fn Case.layers(self) -> List<Layer> {
   layers
 }
 
-// Returns a chain for each choice of workers, in which no process is anybody's subshell.
+// Returns a chain for each choice of members, in which no process is anybody's subshell.
 fn each_choice(layers: [Layer]) -> List<List<Layer>> {
   var chains: List<List<Layer>> = [layers.map(layer => Layer { ..layer, is_subshell: false })]
   var top = 0

@@ -13,7 +13,7 @@ import ./proc_files
 import ./processor { Usage }
 import ./retry_policy { Count }
 import ./signals { Signal }
-import ./wrappers { Layer, Wrapper, any_worker, is_worker, past_workers }
+import ./wrappers { Layer, Wrapper, any_member, is_member, past_members }
 
 // A wrapper's deadline is fixed. The time at which a processor limit strikes is an estimate.
 pub type Basis = fixed | estimate

@@ -64,34 +64,34 @@ pub fn Layer.is_wrapper(self) -> Bool {
     or @wrapper.retry is not none
 }
 
-// /proc can't say which of a script's processes does its work. Its workers are its top process, at
-// `depth`, and the subshells under that.
-pub spec fn is_worker(worker: Int, depth: Size, layers: [Layer]) -> Bool {
-  depth <= worker < layers.size
-    and every inner in depth + 1..worker + 1 { layers[inner].is_subshell }
+// A wrapper's members are its top process, at `depth`, and the subshells under that. /proc can't
+// say which of them sends its signals or makes its retries.
+pub spec fn is_member(member: Int, depth: Size, layers: [Layer]) -> Bool {
+  depth <= member < layers.size
+    and every inner in depth + 1..member + 1 { layers[inner].is_subshell }
 }
 
-// Returns the depth that's just past the workers.
-pub fn past_workers(depth: Size, layers: [Layer]) -> Size {
+// Returns the depth that's just past the members.
+pub fn past_members(depth: Size, layers: [Layer]) -> Size {
   require depth < layers.size
 
   claim depth < result <= layers.size
-  claim every worker in depth..layers.size { is_worker(worker, depth, layers) == (worker < result) }
+  claim every member in depth..layers.size { is_member(member, depth, layers) == (member < result) }
 
   var past = depth + 1
   while past < layers.size and layers[past].is_subshell { past += 1 }
   past
 }
 
-// Says whether this is true of any of the wrapper's workers, by their depths.
-pub fn any_worker(depth: Size, layers: [Layer], is_true_of: fn(Size) -> Bool) -> Bool {
+// Says whether this is true of any of the wrapper's members, by their depths.
+pub fn any_member(depth: Size, layers: [Layer], is_true_of: fn(Size) -> Bool) -> Bool {
   require depth < layers.size
 
   claim result
-    == any worker in depth..layers.size { is_worker(worker, depth, layers) and is_true_of(worker) }
+    == any member in depth..layers.size { is_member(member, depth, layers) and is_true_of(member) }
 
-  for worker in depth..past_workers(depth, layers) {
-    if is_true_of(worker) { return true }
+  for member in depth..past_members(depth, layers) {
+    if is_true_of(member) { return true }
   }
 
   false
@@ -100,7 +100,7 @@ pub fn any_worker(depth: Size, layers: [Layer], is_true_of: fn(Size) -> Bool) ->
 pub fn is_suspended(depth: Size, layers: [Layer]) -> Bool {
   require depth < layers.size
 
-  any_worker(depth, layers, worker => layers[worker].is_suspended)
+  any_member(depth, layers, member => layers[member].is_suspended)
 }
 
 // Of the processes above the job, only one that's sure to pass on warnings is trusted to stay.

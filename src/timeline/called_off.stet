@@ -33,7 +33,7 @@ pub fn Event.may_be_called_off(
         and event.latest() <= @latest()
         and not event.is_unsure
         and event.surely_ends(target, layers)
-        and past_workers(event.depth, layers) <= target
+        and past_members(event.depth, layers) <= target
         and not event.may_lose_to_exit(target, layers, events, unlisted)
         and not event.may_lose_wrapper(target, layers, with_strays)
     })

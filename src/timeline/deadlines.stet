@@ -169,9 +169,9 @@ fn after_passing_on(
 
 // A clock that's counted from a process's fork may be early, since a shell may have worked for a
 // while before it replaced itself with the wrapper. But it was running once the child was made,
-// which is the first process under its workers.
+// which is the first process under its members.
 pub fn wait_for_child(layers: [Layer], depth: Size) -> Length {
-  child = min(past_workers(depth, layers), layers.size - 1)
+  child = min(past_members(depth, layers), layers.size - 1)
   max(layers[depth].clock() - layers[child].age, 0s)
 }
 

@@ -101,11 +101,11 @@ fn passed_on(
       or may_be_ignored
       or (first.at >= 0s and is_ignored_now(first.signal, depth, layers))
       or first.at < child_made_by
-      or any_worker(
+      or any_member(
         depth,
         layers,
-        worker => not first.surely_reaches(worker, layers)
-          or first.may_be_called_off(worker, layers, outer_events, unlisted),
+        member => not first.surely_reaches(member, layers)
+          or first.may_be_called_off(member, layers, outer_events, unlisted),
       ),
   }
 }
@@ -215,7 +215,7 @@ fn Event.is_dropped(self, events: [Event], unlisted: [Event], layers: [Layer]) -
 }
 
 fn is_ignored_now(signal: Signal, depth: Size, layers: [Layer]) -> Bool {
-  not any_worker(depth, layers, worker => layers[worker].handling.reaction(signal) != :ignores)
+  not any_member(depth, layers, member => layers[member].handling.reaction(signal) != :ignores)
 }
 
 // GNU timeout takes an outer ALRM for its own timer, which can bring on a KILL from it or from a

@@ -11,7 +11,7 @@ pub fn Event.is_aimed_at(self, depth: Size) -> Bool {
 
 // A signal can miss what it's aimed at. GNU timeout signals only its own process group, for
 // example, and a second timeout inside it starts a new one. This is true if it would reach `target`
-// from any of its wrapper's workers.
+// from any of its wrapper's members.
 pub fn Event.reaches(self, target: Size, layers: [Layer]) -> Bool {
   require target < layers.size
 
@@ -20,10 +20,10 @@ pub fn Event.reaches(self, target: Size, layers: [Layer]) -> Bool {
   if not @is_aimed_at(target) { return false }
   if target <= @depth + 1 { return true }
 
-  any_worker(@depth, layers, sender => sender < target and @reaches_from(sender, target, layers))
+  any_member(@depth, layers, sender => sender < target and @reaches_from(sender, target, layers))
 }
 
-// It reaches `target` whichever of the workers above that sends it.
+// It reaches `target` whichever of the members above that sends it.
 pub fn Event.surely_reaches(self, target: Size, layers: [Layer]) -> Bool {
   require target < layers.size
 
@@ -32,15 +32,15 @@ pub fn Event.surely_reaches(self, target: Size, layers: [Layer]) -> Bool {
   if not @is_aimed_at(target) { return false }
   if target <= @depth + 1 { return true }
 
-  not any_worker(
+  not any_member(
     @depth,
     layers,
     sender => sender < target and not @reaches_from(sender, target, layers),
   )
 }
 
-pub fn Event.reaches_any_worker(self, depth: Size, layers: [Layer]) -> Bool {
-  any_worker(depth, layers, worker => @reaches(worker, layers))
+pub fn Event.reaches_any_member(self, depth: Size, layers: [Layer]) -> Bool {
+  any_member(depth, layers, member => @reaches(member, layers))
 }
 
 fn Event.reaches_from(self, sender: Size, target: Size, layers: [Layer]) -> Bool {
@@ -89,7 +89,7 @@ pub fn Event.victim(self, layers: [Layer]) -> Size? {
   if not @is_aimed_at(job) { return none }
   if @reaches(job, layers) and @is_fatal_to(layers[job]) { return job }
 
-  for sender in @depth..min(past_workers(@depth, layers), job) {
+  for sender in @depth..min(past_members(@depth, layers), job) {
     if @reaches_from(sender, job, layers) { continue }
 
     for depth in sender + 1..job {

@@ -11,7 +11,7 @@ pub spec fn is_in_reach(event: Event, target: Size, layers: [Layer]) -> Bool {
   if event.basis == :estimate or target <= event.depth { return target == event.depth }
 
   any sender in event.depth..target {
-    is_worker(sender, event.depth, layers) and is_signaled(target, sender, event.depth, layers)
+    is_member(sender, event.depth, layers) and is_signaled(target, sender, event.depth, layers)
   }
 }
 
@@ -21,7 +21,7 @@ pub spec fn is_in_sure_reach(event: Event, target: Size, layers: [Layer]) -> Boo
   if event.basis == :estimate or target <= event.depth { return target == event.depth }
 
   every sender in event.depth..target {
-    if is_worker(sender, event.depth, layers) { is_signaled(target, sender, event.depth, layers) }
+    if is_member(sender, event.depth, layers) { is_signaled(target, sender, event.depth, layers) }
   }
 }
 
@@ -68,7 +68,7 @@ pub spec fn is_inescapable(
       and other.at >= 0s
       and other.latest() <= stop.latest()
       and is_surely_lethal(other, target, layers)
-      and not is_worker(target, other.depth, layers)
+      and not is_member(target, other.depth, layers)
       and not may_be_escaped(other, other.at, target, layers, events + unlisted)
   }
 }
@@ -102,7 +102,7 @@ spec fn is_heeded_by(warning: Event, depth: Size, layers: [Layer]) -> Bool {
     and is_in_reach(warning, depth, layers)
     and warning.latest() >= -layers[depth].age
     and signals.is_heeded(warning.signal, layers[depth].handling)
-    and (not layers[depth].wrapper.passes_on_warnings or is_worker(depth + 1, depth, layers))
+    and (not layers[depth].wrapper.passes_on_warnings or is_member(depth + 1, depth, layers))
 }
 
 // Only an event that may come before `stop` can call it off. It has to be unsure, or to spare

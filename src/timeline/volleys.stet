@@ -25,21 +25,21 @@ pub fn volleys(events: [Event], layers: [Layer]) -> List<Volley> {
   sent
 }
 
-// Returns those from outside the wrapper at `depth` that reach this worker of it, with one volley
+// Returns those from outside the wrapper at `depth` that reach this member of it, with one volley
 // for each signal and time.
-pub fn received(sent: [Volley], depth: Size, worker: Size, layers: [Layer]) -> List<Volley> {
-  require worker < layers.size
+pub fn received(sent: [Volley], depth: Size, member: Size, layers: [Layer]) -> List<Volley> {
+  require member < layers.size
 
   claim every volley in result {
     volley.warning.depth < depth
-      and is_in_reach(volley.warning, worker, layers)
+      and is_in_reach(volley.warning, member, layers)
       and any other in sent { other.warning == volley.warning }
   }
 
   var merged = Map<(Signal, Duration), Volley>()
   for volley in sent {
     warning = volley.warning
-    if warning.depth >= depth or not warning.reaches(worker, layers) { continue }
+    if warning.depth >= depth or not warning.reaches(member, layers) { continue }
 
     edit same = merged.get_or_insert((warning.signal, warning.at), Volley { warning, count: 0 })
     same.count = min(same.count + volley.count, retry_policy.unlimited)
