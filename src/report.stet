@@ -10,7 +10,7 @@ import ./rerun { Raise }
 import ./retries { Run, Verdict }
 import ./retry_policy { Policy }
 import ./signals { Reaction }
-import ./timeline { Basis, Countdown, Event, TimeLeft, Timeline, Volley }
+import ./timeline { Basis, UntimedCountdown, Event, TimeLeft, Timeline, Volley }
 import ./wrappers { Layer }
 
 pub type Report {
@@ -40,12 +40,12 @@ pub fn Report.gaps(self) -> List<Text> {
   }
 
   for depth, layer in @layers {
-    alarm = timeline.stray_alarm(@events, depth, @layers) else continue
+    alarm = timeline.outer_alarm(@events, depth, @layers) else continue
     gaps.push("{label(layer)} takes {@describe(alarm)} for its own timer, and may send KILL sooner")
   }
 
   for depth, layer in @layers {
-    grace = timeline.stray_countdown(@events, depth, layer) else continue
+    grace = timeline.untimed_countdown(@events, depth, layer) else continue
     gaps.push(
       "{label(layer)} began its countdown at an unknown time, and may send KILL at any time in the next {show(grace)}"
     )
@@ -135,7 +135,7 @@ fn Report.times_left(self) -> List<Text> {
   lines
 }
 
-fn Report.countdown_text(self, countdown: Countdown) -> Text {
+fn Report.countdown_text(self, countdown: UntimedCountdown) -> Text {
   source = label(@layers[countdown.depth])
   "KILL from {source} may come at any time in the next {show(countdown.length)}"
 }

@@ -2,7 +2,7 @@
 import ./command_tests/output { cells }
 import ./processor { Usage }
 import ./signals { Signal }
-import ./timeout_model { Chain, Plain, Raised, Script, Seconds, Shell, Stray, Timeout }
+import ./timeout_model { Chain, Plain, Raised, Script, Seconds, Shell, OutsideTerm, Timeout }
 
 // The report is made `wait` seconds after the job's start, or just as the first process ends.
 data Case {
@@ -216,7 +216,7 @@ fn disturbed(cases: [Case]) -> List<Trial> {
   for undisturbed in trials(cases, Beginning.all) {
     now = undisturbed.now
     for depth in 0..undisturbed.chain.retry_depth() {
-      script = Script { ..undisturbed.chain.script, stray: Stray { at: now, depth } }
+      script = Script { ..undisturbed.chain.script, outside_term: OutsideTerm { at: now, depth } }
       chain = timeout_model.play(script, is_outer_first: true)
       if chain.first_end() is some(end) and end <= now { continue }
 
@@ -365,8 +365,8 @@ test "no retry that's called impossible is made after a warning that shows as a 
   cases: List<Case>,
 ) {
   for trial in disturbed(cases) {
-    depth = trial.chain.script.stray?.depth else panic("nothing disturbed it")
-    if timeline.stray_countdown(trial.report.events, depth, trial.report.layers[depth])
+    depth = trial.chain.script.outside_term?.depth else panic("nothing disturbed it")
+    if timeline.untimed_countdown(trial.report.events, depth, trial.report.layers[depth])
         is not none {
       trial.expect_no_impossible_retry_is_made()
     }
@@ -511,7 +511,7 @@ test "the work only fits if the summary gives that long, and the job hears nothi
 
     expect not trial.report.summary().contains(" none")
     expect trial.times_given().all(((time, _)) => time >= need)
-    if trial.chain.script.stray is none {
+    if trial.chain.script.outside_term is none {
       for (at, signal) in trial.chain.job().received {
         // A processor limit that's been passed is on the timeline at 0s.
         expect trial.until(at) >= need or (need == 0s and signal == signals.xcpu)
@@ -536,7 +536,7 @@ test "the work fits if no timer or processor limit is due before it's done" (
 
 // Plays the trial again, undisturbed, with the new values as the report prints them.
 fn Trial.rerun(self, need: Length, is_outer_first: Bool) -> Chain {
-  var script = Script { ..@chain.script, stray: none }
+  var script = Script { ..@chain.script, outside_term: none }
   for line in @report.for_a_rerun(need).lines() {
     [process, setting, present, new, _] = cells(line) else continue
     depth = @report.layers.find_where(layer => label(layer) == process) else continue

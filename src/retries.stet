@@ -7,15 +7,15 @@ import ./proc_files
 import ./retry_policy { Count, Policy, last_where }
 import ./signals
 import ./starts { Interruption, Starts }
-import ./timeline { Countdown, Event, Volley }
+import ./timeline { UntimedCountdown, Event, Volley }
 import ./wrappers { Layer, any_member, is_member, past_members }
 
 // Each case holds what the retry would come after, or may.
 pub type Verdict =
   | possible
-  | only_if_quick(Event)  // It's only in time if an attempt fails before its own timeout.
-  | doubtful(Event)       // It's after an event that isn't sure to stop the wrapper.
-  | at_risk(Countdown)    // It would be possible, but for a KILL that may come at any time.
+  | only_if_quick(Event)       // It's only in time if an attempt fails before its own timeout.
+  | doubtful(Event)            // It's after an event that isn't sure to stop the wrapper.
+  | at_risk(UntimedCountdown)  // It would be possible, but for a KILL that may come at any time.
   | impossible(Event)
 
 // Retries in a row that have the same verdict. The times are those of the first of them.
@@ -204,7 +204,7 @@ data Obstacles {
   first: Event?,      // The first event of any kind that's aimed at the retry wrapper.
   passed_on: Event?,  // If that one misses it, the first warning that's passed on to it.
   certain: Event?,    // The first by which each of its members is sure to be stopped.
-  countdown: Countdown?,
+  countdown: UntimedCountdown?,
 }
 
 fn Obstacles.find(depth: Size, layers: [Layer], events: [Event], unlisted: [Event]) -> Obstacles {

@@ -115,7 +115,7 @@ spec fn heeds_countdowns(verdict: Verdict, depth: Size, layers: [Layer], events:
 
   if verdict is :possible | :only_if_quick(_) {
     every outer in 0..depth + 1 {
-      timeline.stray_countdown(events, outer, layers[outer]) is none
+      timeline.untimed_countdown(events, outer, layers[outer]) is none
     }
   }
 }

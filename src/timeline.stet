@@ -49,7 +49,7 @@ pub fn Event.is_pending(self) -> Bool { @latest() >= 0s or @is_forced() }
 
 pub data Timeline {
   events: List<Event>,    // They're in the order in which they strike.
-  unlisted: List<Event>,  // Later warnings that are passed on, and a stray countdown's signals.
+  unlisted: List<Event>,  // Later warnings that are passed on, and an untimed countdown's signals.
 }
 
 pub fn build(layers: [Layer]) -> Timeline {
@@ -72,7 +72,7 @@ pub fn build(layers: [Layer]) -> Timeline {
   }
 
   var events = List<Event>(), warnings = List<Event>(), unlisted = List<Event>()
-  var strays = List<Event>()
+  var untimed = List<Event>()
   for depth, layer in layers {
     invariant every done in 0..depth { has_deadlines(events, done, layers[done]) }
     invariant every done in 0..depth { has_estimates(events, done, layers[done].usage) }
@@ -105,11 +105,11 @@ pub fn build(layers: [Layer]) -> Timeline {
     )
     warnings += sent
 
-    countdown = stray_countdown(rows, depth, layer)
-    sent_astray = stray_warnings(countdown is not none, strays, depth, layers)
-    strays += sent_astray
-    unlisted += sent_astray
-    if countdown is some(length) { unlisted.push(Countdown { depth, length }.kill()) }
+    countdown = untimed_countdown(rows, depth, layer)
+    sent_untimed = untimed_warnings(countdown is not none, untimed, depth, layers)
+    untimed += sent_untimed
+    unlisted += sent_untimed
+    if countdown is some(length) { unlisted.push(UntimedCountdown { depth, length }.kill()) }
 
     events += estimates(layer.usage, depth)
   }

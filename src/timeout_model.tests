@@ -109,13 +109,13 @@ fn Process.handled(self) -> List<Signal> {
 }
 
 // A TERM from outside the chain, which comes after everything else in its second.
-pub data Stray { at: Int, depth: Size }
+pub data OutsideTerm { at: Int, depth: Size }
 
 pub data Script {
   timeouts: List<Timeout>,
   retry: Plain = Plain {},
   job: Plain = Plain {},
-  stray: Stray? = none,
+  outside_term: OutsideTerm? = none,
   last_sends_alarm: Bool = false,     // The innermost timeout has -s ALRM, in place of its signal.
   raised: Map<Size, Raised> = Map(),  // In a rerun, what each depth has been given.
 }
@@ -179,8 +179,10 @@ pub fn play(script: Script, is_outer_first: Bool) -> Chain {
       chain.tick(if is_outer_first { turn } else { count - 1 - turn }, now)
     }
 
-    if script.stray is some(stray) and stray.at == now and chain.deliver(stray.depth, 15, now) {
-      chain.end(stray.depth, now)
+    if script.outside_term is some(outside_term)
+        and outside_term.at == now
+        and chain.deliver(outside_term.depth, 15, now) {
+      chain.end(outside_term.depth, now)
     }
   }
 
@@ -298,7 +300,7 @@ pub const policy = Policy { retries: 20, delay: 1s }
 
 // Returns the first second that's still to come at a report. A TERM from outside came before it.
 fn Chain.first_to_come(self, now: Int) -> Int {
-  if @script.stray is none { now } else { now + 1 }
+  if @script.outside_term is none { now } else { now + 1 }
 }
 
 // Returns when each retry would start, if every attempt from `now` on failed at once and nothing

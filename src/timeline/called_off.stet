@@ -22,10 +22,10 @@ pub fn Event.may_be_called_off(
     is_inescapable(self, target, layers, events, unlisted)
   }
 
-  with_strays = events + unlisted.filter(event => event.is_forced())
+  with_untimed = events + unlisted.filter(event => event.is_forced())
   @basis == :fixed
     and (@may_lose_to_exit(target, layers, events, unlisted)
-      or @may_lose_wrapper(target, layers, with_strays))
+      or @may_lose_wrapper(target, layers, with_untimed))
     and not events.any(event => {
       event.may_precede(self)
         and event.basis == :fixed
@@ -35,7 +35,7 @@ pub fn Event.may_be_called_off(
         and event.surely_ends(target, layers)
         and past_members(event.depth, layers) <= target
         and not event.may_lose_to_exit(target, layers, events, unlisted)
-        and not event.may_lose_wrapper(target, layers, with_strays)
+        and not event.may_lose_wrapper(target, layers, with_untimed)
     })
 }
 

@@ -100,7 +100,7 @@ fn deadlines(
     if forwarded is some(warning) and own is some(deadline) and warning.at <= deadline.at {
       events = [warning] + after_passing_on(warning, grace, deadline, wrapper.acts_as_gnu_timeout)
     } else if events.first() is some(first) and not first.is_forced() {
-      var stop = first.countdown(grace)
+      var stop = first.kill_after(grace)
       if wrapper.halts_own_countdown() { stop.is_unsure = true }
 
       // If GNU timeout set its timer late, the warning may come first, with KILL just after it.
@@ -132,7 +132,7 @@ fn own_deadline(layer: Layer, depth: Size, leeway: Length) -> Event? {
 }
 
 // Returns the KILL at the end of the countdown that this warning starts.
-fn Event.countdown(self, grace: Length) -> Event {
+fn Event.kill_after(self, grace: Length) -> Event {
   Event { ..self, at: @at + grace, signal: signals.kill, is_passed_on: false }
 }
 
@@ -148,7 +148,7 @@ fn after_passing_on(
     and not deadline.is_forced()
     and (warning.is_unsure or deadline.at <= warning.latest())
   stop = Event {
-    ..warning.countdown(grace),
+    ..warning.kill_after(grace),
     rests_on_overdue: warning.rests_on_overdue or deadline.rests_on_overdue,
   }
 

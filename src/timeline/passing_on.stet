@@ -220,7 +220,7 @@ fn is_ignored_now(signal: Signal, depth: Size, layers: [Layer]) -> Bool {
 
 // GNU timeout takes an outer ALRM for its own timer, which can bring on a KILL from it or from a
 // wrapper inside it. The timeline doesn't follow that, since one ALRM can arrive once or twice.
-pub fn stray_alarm(events: [Event], depth: Size, layers: [Layer]) -> Event? {
+pub fn outer_alarm(events: [Event], depth: Size, layers: [Layer]) -> Event? {
   require depth < layers.size
 
   if not layers[depth].wrapper.acts_as_gnu_timeout { return none }

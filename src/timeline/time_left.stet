@@ -126,7 +126,7 @@ pub fn soonest_end(events: [Event], unlisted: [Event], layers: [Layer]) -> Event
 
   // A countdown from an unknown time leaves no time. Otherwise the end is one that may still come.
   spec is_counting = any depth in 0..layers.size {
-    stray_countdown(events, depth, layers[depth]) is not none
+    untimed_countdown(events, depth, layers[depth]) is not none
   }
 
   claim if is_counting { is_by(result, 0s) }

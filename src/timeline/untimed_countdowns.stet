@@ -2,15 +2,15 @@
 part of timeline
 
 // The wrapper at `depth` may send KILL at any time within this length from now.
-pub data Countdown { depth: Size, length: Length }
+pub data UntimedCountdown { depth: Size, length: Length }
 
-fn Countdown.kill(self) -> Event {
+fn UntimedCountdown.kill(self) -> Event {
   Event { at: 0s, depth: @depth, signal: signals.kill, basis: :fixed, leeway: @length }
 }
 
 // GNU timeout makes a second timer when its countdown begins. A person may have begun it, or a
 // wrapper that has since exited. Returns its whole length, if the timeline doesn't account for it.
-pub fn stray_countdown(events: [Event], depth: Size, layer: Layer) -> Length? {
+pub fn untimed_countdown(events: [Event], depth: Size, layer: Layer) -> Length? {
   if not layer.wrapper.acts_as_gnu_timeout or layer.timer_count < 2 { return none }
 
   // If its own timer was set late and is still running, that may yet send an early KILL.
@@ -20,9 +20,14 @@ pub fn stray_countdown(events: [Event], depth: Size, layer: Layer) -> Length? {
   if is_accounted_for { none } else { layer.wrapper.kill_after }
 }
 
-// A stray countdown began with a warning, at any time since its wrapper's start. Returns each that
-// the wrapper at `depth` may have passed on, as its own countdown began or an outer one did.
-fn stray_warnings(is_counting: Bool, outer: [Event], depth: Size, layers: [Layer]) -> List<Event> {
+// An untimed countdown began with a warning, at any time since its wrapper's start. Returns each
+// that the wrapper at `depth` may have passed on, as its own countdown began or an outer one did.
+fn untimed_warnings(
+  is_counting: Bool,
+  outer: [Event],
+  depth: Size,
+  layers: [Layer],
+) -> List<Event> {
   layer = layers[depth]
   var candidates = List
     .filled_by(64, index => Signal(index + 1))
@@ -48,10 +53,10 @@ fn stray_warnings(is_counting: Bool, outer: [Event], depth: Size, layers: [Layer
   })
 }
 
-// Returns the shortest of these wrappers' stray countdowns, and the outermost at a tie.
-pub fn shortest_countdown(events: [Event], layers: [Layer]) -> Countdown? {
+// Returns the shortest of these wrappers' untimed countdowns, and the outermost at a tie.
+pub fn shortest_countdown(events: [Event], layers: [Layer]) -> UntimedCountdown? {
   claim every depth in 0..layers.size {
-    if stray_countdown(events, depth, layers[depth]) is some(length) {
+    if untimed_countdown(events, depth, layers[depth]) is some(length) {
       result is some(shortest)
         and (shortest.length < length or (shortest.length == length and shortest.depth <= depth))
     }
@@ -59,14 +64,14 @@ pub fn shortest_countdown(events: [Event], layers: [Layer]) -> Countdown? {
 
   claim if result is some(shortest) {
     shortest.depth < layers.size
-      and stray_countdown(events, shortest.depth, layers[shortest.depth]) == shortest.length
+      and untimed_countdown(events, shortest.depth, layers[shortest.depth]) == shortest.length
   }
 
-  var shortest: Countdown? = none
+  var shortest: UntimedCountdown? = none
   for depth, layer in layers {
-    length = stray_countdown(events, depth, layer) else continue
+    length = untimed_countdown(events, depth, layer) else continue
     if not (shortest is some(outer) and outer.length <= length) {
-      shortest = Countdown { depth, length }
+      shortest = UntimedCountdown { depth, length }
     }
   }
 
