@@ -49,7 +49,7 @@ pub fn Period.cut_by(self, events: [Event], layers: [Layer], basis: Basis) -> Ev
   claim every stop in events {
     if basis == :fixed
         and stop.basis == :fixed
-        and stop.signal == 9
+        and stop.signal == signals.kill
         and (stop.depth <= @warning.depth
           or (@warning.basis == :fixed and stop.depth <= job_depth and stop.at >= @warning.at))
         and stop.at < @end {
@@ -73,7 +73,7 @@ pub fn Period.cut_by(self, events: [Event], layers: [Layer], basis: Basis) -> Ev
     events.has(cut)
       and cut.basis == basis
       and cut.at < @end
-      and (cut.signal == 9
+      and (cut.signal == signals.kill
         or timeline.is_lethal(cut, job_depth, layers)
         or (@warning.basis == :estimate and timeline.is_lethal(cut, @warning.depth, layers)))
   }
@@ -194,7 +194,7 @@ pub proof fn no_period_is_overlooked(layers: [Layer], depth: Size) {
     if periods(built.events) returns listed {
       if layers[depth].deadline() is some(deadline)
           and deadline < durations.forever
-          and wrapper.signal != 9
+          and wrapper.signal != signals.kill
           and wrapper.kill_at is none
           and wrapper.kill_after is some(grace)
           and grace > 0s {

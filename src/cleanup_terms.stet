@@ -32,7 +32,7 @@ spec fn is_first(first: Event, events: [Event]) -> Bool {
 }
 
 spec fn is_kill_of(stop: Event, first: Event) -> Bool {
-  stop.signal == 9 and has_source_of(stop, first)
+  stop.signal == signals.kill and has_source_of(stop, first)
 }
 
 spec fn has_source_of(event: Event, other: Event) -> Bool {

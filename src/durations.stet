@@ -4,6 +4,9 @@ import json { Json }
 // The longest Duration, about 36,000 years. Arithmetic on Durations stops there.
 pub const forever = 1us * (1 << 60)
 
+// The claims use this name as the code does, so this holds it to its value.
+claim forever.micros() == 1 << 60
+
 pub type Length = Duration where it >= 0s
 
 pub table Unit | length: Duration {

@@ -1,5 +1,6 @@
 // Whether the running attempt has the time that it needs.
 import ./durations { Length }
+import ./signals
 import ./timeline { Event }
 import ./wrappers { Layer }
 
@@ -29,7 +30,7 @@ pub fn answer(need: Length, events: [Event], layers: [Layer], is_complete: Bool)
   // "No" never rests on an estimate, and is given for any wrapper's KILL that comes too soon.
   claim if result is :no(end) { events.has(end) and end.basis == :fixed and end.at < need }
   claim every stop in events {
-    if stop.basis == :fixed and stop.signal == 9 and stop.at < need { result is :no(_) }
+    if stop.basis == :fixed and stop.signal == signals.kill and stop.at < need { result is :no(_) }
   }
 
   fixed = events.filter(event => event.basis == :fixed)

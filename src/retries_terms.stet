@@ -62,7 +62,8 @@ spec fn misses_no_stop(
 ) -> Bool {
   require depth < layers.size
 
-  in_full = min(retry_policy.exact_total(policy, run.last), 1 << 60) - served(policy, layers[depth])
+  in_full = min(retry_policy.exact_total(policy, run.last), durations.forever.micros())
+    - served(policy, layers[depth])
   run.verdict is :impossible(_) or every stop in events {
     if is_stopped_by(stop.latest(), depth, layers, events, unlisted) {
       run.earliest <= stop.latest()
@@ -107,7 +108,7 @@ spec fn may_end_pause(warning: Event, depth: Size, member: Size, layers: [Layer]
     and warning.latest() >= 0s
     and timeline.is_in_reach(warning, member, layers)
     and (signals.is_heeded(warning.signal, handling)
-      or (warning.signal == 3 and not signals.is_fatal(3, handling)))
+      or (warning.signal == signals.quit and not signals.is_fatal(signals.quit, handling)))
 }
 
 spec fn heeds_countdowns(verdict: Verdict, depth: Size, layers: [Layer], events: [Event]) -> Bool {
@@ -129,7 +130,7 @@ spec fn served(policy: Policy, layer: Layer) -> Int {
 spec fn encloses(stop: Event, depth: Size, member: Size, layers: [Layer]) -> Bool {
   require member < layers.size
 
-  stop.signal == 9
+  stop.signal == signals.kill
     and stop.basis == :fixed
     and not stop.is_unsure
     and stop.depth < depth
@@ -151,7 +152,7 @@ spec fn is_unopposed(
     and not timeline.may_be_escaped(stop, stop.latest(), member, layers, events + unlisted)
     and (every event in events { not timeline.is_threat(event, stop, member, layers) })
     and every event in unlisted {
-      if event.signal == 9 { not timeline.is_threat(event, stop, member, layers) }
+      if event.signal == signals.kill { not timeline.is_threat(event, stop, member, layers) }
     }
 }
 

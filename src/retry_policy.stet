@@ -5,6 +5,9 @@ import ./durations { Length }
 // for, at a microsecond each.
 pub const unlimited = 1 << 61
 
+// The claims use this name as the code does, so this holds it to its value.
+claim unlimited == 1 << 61
+
 pub type Count = Int where 0 <= it <= unlimited
 
 // What each pause is multiplied by to give the next, in thousandths.
@@ -45,14 +48,14 @@ fn Policy.pause_after(self, pause: Length) -> Length {
 
 // Returns the sum of the pauses before the first `count` retries.
 pub fn Policy.total_pause(self, count: Count) -> Length {
-  claim result.micros() == min(exact_total(self, count), 1 << 60)
+  claim result.micros() == min(exact_total(self, count), durations.forever.micros())
 
   var total: Length = 0s, pause = @first_pause()
   for done in 0..count {
     invariant pause.micros() == exact_pause(self, done)
 
     // The total is exact until it reaches the longest Duration, and then stays there.
-    invariant total.micros() == min(exact_total(self, done), 1 << 60)
+    invariant total.micros() == min(exact_total(self, done), durations.forever.micros())
 
     // The pauses soon stop growing, which keeps this quick for any count.
     next = @pause_after(pause)
@@ -72,7 +75,7 @@ pub fn Policy.total_pause(self, count: Count) -> Length {
 pub fn Policy.pauses_within(self, time: Duration) -> Count {
   claim result <= @retries
   claim every count in result + 1..@retries + 1 {
-    min(exact_total(self, count), 1 << 60) > time.micros()
+    min(exact_total(self, count), durations.forever.micros()) > time.micros()
   }
 
   last_where(0, @retries, count => @total_pause(count) <= time)

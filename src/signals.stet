@@ -11,11 +11,14 @@ pub const term: Signal = 15
 pub const stop: Signal = 19
 pub const xcpu: Signal = 24
 
+// The claims use these names as the code does, so this holds them to their numbers in signal(7).
+claim quit == 3 and kill == 9 and xcpu == 24
+
 // HUP, INT, QUIT and TERM ask a process to stop.
 pub fn asks_to_stop(signal: Signal) -> Bool { signal is 1 | 2 | 3 | 15 }
 
 // Signal 0 is never delivered, and no process can catch KILL or STOP.
-pub fn can_be_caught(signal: Signal) -> Bool { signal is not 0 | 9 | 19 }
+pub fn can_be_caught(signal: Signal) -> Bool { signal != 0 and signal != kill and signal != stop }
 
 // Reads a number, or a name in either case, with or without "SIG".
 pub fn parse(text: Str) -> Signal? {
@@ -50,7 +53,7 @@ pub spec fn is_fatal(signal: Signal, handling: Handling) -> Bool {
   if signal is 0 | 17..=23 | 28 { return false }
 
   bit = u64(1) << (signal - 1)
-  signal == 9
+  signal == kill
     or [handling.caught, handling.ignored, handling.blocked].all(mask => (mask & bit) == 0)
 }
 
@@ -74,7 +77,7 @@ pub fn Handling.reaction(self, signal: Signal) -> Reaction {
 
 // The process has a handler for the signal or holds it back, and doesn't ignore it.
 pub spec fn is_heeded(signal: Signal, handling: Handling) -> Bool {
-  if signal is 0 | 9 { return false }
+  if signal == 0 or signal == kill { return false }
 
   bit = u64(1) << (signal - 1)
   (handling.ignored & bit) == 0 and ((handling.caught & bit) != 0 or (handling.blocked & bit) != 0)

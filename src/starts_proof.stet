@@ -64,7 +64,9 @@ spec fn ended_from(pauses: [Pause], index: Int, number: Int) -> Int {
 }
 
 // Times stop at the longest Duration.
-pub spec fn total(policy: Policy, count: Int) -> Int { min(exact_total(policy, count), 1 << 60) }
+pub spec fn total(policy: Policy, count: Int) -> Int {
+  min(exact_total(policy, count), durations.forever.micros())
+}
 
 spec fn counted(shortcuts: [Shortcut], from: Int) -> Int {
   shortcuts[from.clamp(0, shortcuts.size)..].sum(shortcut => shortcut.cause.count)

@@ -84,7 +84,9 @@ pub fn build(layers: [Layer]) -> Timeline {
     invariant every event in events { event.depth < depth }
     invariant every done in 0..depth { answers_warnings(events, done, layers) }
     invariant every event in events {
-      if event.basis == :fixed and event.signal != 9 { is_followed(event, warnings, layers) }
+      if event.basis == :fixed and event.signal != signals.kill {
+        is_followed(event, warnings, layers)
+      }
     }
 
     invariant every warning in warnings { is_sent(warning, layers) and warning.depth < depth }

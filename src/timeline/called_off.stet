@@ -14,7 +14,9 @@ pub fn Event.may_be_called_off(
 
   claim if result {
     (any event in events { is_threat(event, self, target, layers) })
-      or (any event in unlisted { event.signal == 9 and is_threat(event, self, target, layers) })
+      or (any event in unlisted {
+        event.signal == signals.kill and is_threat(event, self, target, layers)
+      })
       or may_be_escaped(self, @latest(), target, layers, events + unlisted)
   }
 

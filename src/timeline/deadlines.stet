@@ -16,9 +16,11 @@ fn deadlines(
       and warning.basis == :fixed
   }
 
-  proved require if forwarded is some(warning) { warning.signal != 9 and warning.cuts_off == 0s }
+  proved require if forwarded is some(warning) {
+    warning.signal != signals.kill and warning.cuts_off == 0s
+  }
 
-  claim every event in result { event.signal == 9 or event.cuts_off == 0s }
+  claim every event in result { event.signal == signals.kill or event.cuts_off == 0s }
   claim every event in result {
     event.depth == depth
       and event.basis == :fixed
@@ -26,7 +28,9 @@ fn deadlines(
         forwarded == event
       } else {
         is_on_own_clock(event, layer)
-          or (event.signal == 9 and forwarded is some(warning) and brings_on(warning, event, layer))
+          or (event.signal == signals.kill
+            and forwarded is some(warning)
+            and brings_on(warning, event, layer))
       }
   }
 
@@ -39,7 +43,7 @@ fn deadlines(
   // No KILL after an overdue warning is sure to come by any time.
   claim every stop in result {
     if rests_on_overdue
-        and stop.signal == 9
+        and stop.signal == signals.kill
         and layer.wrapper.timeout is not none
         and layer.wrapper.kill_at is none {
       stop.latest() == durations.forever
@@ -54,9 +58,9 @@ fn deadlines(
     any event in result {
       event.at == timeout - layer.clock() and event.signal == layer.wrapper.signal
     }
-      and if layer.wrapper.signal != 9 and layer.wrapper.kill_after is some(grace) {
+      and if layer.wrapper.signal != signals.kill and layer.wrapper.kill_after is some(grace) {
         any event in result {
-          event.signal == 9
+          event.signal == signals.kill
             and (event.at == timeout - layer.clock() + grace
               or (layer.wrapper.acts_as_gnu_timeout
                 and forwarded is some(warning)
@@ -69,7 +73,7 @@ fn deadlines(
   claim if layer.wrapper.timeout is some(timeout) {
     any event in result {
       (event.at == timeout - layer.clock() and event.signal == layer.wrapper.signal)
-        or (event.at <= timeout - layer.clock() and event.signal == 9)
+        or (event.at <= timeout - layer.clock() and event.signal == signals.kill)
     }
   }
 
@@ -78,15 +82,17 @@ fn deadlines(
       and layer.wrapper.timeout is some(timeout)
       and layer.wrapper.kill_after is some(grace)
       and forwarded is some(warning)
-      and warning.signal != 9
+      and warning.signal != signals.kill
       and warning.at <= timeout - layer.clock() {
     any event in result {
-      event.signal == 9 and event.at == min(warning.at + grace, timeout - layer.clock())
+      event.signal == signals.kill and event.at == min(warning.at + grace, timeout - layer.clock())
     }
   }
 
   claim if layer.wrapper.kill_at is some(kill_at) {
-    any event in result { event.at == kill_at - layer.clock() and event.signal == 9 }
+    any event in result {
+      event.at == kill_at - layer.clock() and event.signal == signals.kill
+    }
   }
 
   wrapper = layer.wrapper

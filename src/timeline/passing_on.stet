@@ -115,7 +115,7 @@ fn passed_on(
 fn warnings_sent(shown: [Event], received: [Event], depth: Size, layers: [Layer]) -> List<Event> {
   proved require every warning in received { is_for(warning, depth, layers) }
   proved require every event in shown {
-    event.depth == depth and (event.signal == 9 or is_sent(event, layers))
+    event.depth == depth and (event.signal == signals.kill or is_sent(event, layers))
   }
 
   proved require every one in shown {
@@ -133,7 +133,7 @@ fn warnings_sent(shown: [Event], received: [Event], depth: Size, layers: [Layer]
   }
 
   claim every event in shown {
-    if event.signal != 9 { is_followed(event, result, layers) }
+    if event.signal != signals.kill { is_followed(event, result, layers) }
   }
 
   var others = received.map(event => Event { ..event.forwarded_by(depth, layers), is_unsure: true })
@@ -147,7 +147,7 @@ fn warnings_sent(shown: [Event], received: [Event], depth: Size, layers: [Layer]
   warnings = (shown + others).filter(event => not event.is_forced())
   prove every warning in warnings { warning.depth == depth and is_sent(warning, layers) }
   prove every event in shown {
-    if event.signal != 9 { warnings.has(event) }
+    if event.signal != signals.kill { warnings.has(event) }
   }
 
   without_superseded(warnings, layers)

@@ -149,7 +149,7 @@ spec fn is_overdue(depth: Size, layers: [Layer]) -> Bool {
   wrapper = layers[depth].wrapper
   depth < job
     and not wrapper.acts_as_gnu_timeout
-    and wrapper.signal != 9
+    and wrapper.signal != signals.kill
     and layers[depth].deadline() is some(at)
     and -layers[job].age <= at < 0s
     and is_lethal(Event { at, depth, signal: wrapper.signal, basis: :fixed }, job, layers)
@@ -161,14 +161,14 @@ spec fn awaits_deadline(events: [Event], depth: Int, layer: Layer) -> Bool {
     event.depth == depth
       and event.basis == :fixed
       and ((event.rests_on_overdue and is_deadline(event, layer))
-        or (event.signal == 9 and layer.deadline() is some(at) and event.at <= at))
+        or (event.signal == signals.kill and layer.deadline() is some(at) and event.at <= at))
   }
 }
 
 // A wrapper's KILL, with what it cuts off, is its whole cleanup period after its first warning.
 pub spec fn keeps_period(events: [Event], depth: Int, wrapper: Wrapper) -> Bool {
   if wrapper.timeout is not none
-      and wrapper.signal != 9
+      and wrapper.signal != signals.kill
       and wrapper.kill_at is none
       and wrapper.kill_after is some(grace) {
     any first in events {
@@ -181,7 +181,7 @@ pub spec fn begins_period(first: Event, grace: Length, events: [Event]) -> Bool 
   every event in events {
     if event.depth == first.depth and event.basis == :fixed {
       first.at <= event.at
-        and if event.signal == 9 { event.at + event.cuts_off == first.at + grace }
+        and if event.signal == signals.kill { event.at + event.cuts_off == first.at + grace }
     }
   }
 }
@@ -259,18 +259,21 @@ spec fn stands_for(other: Event, warning: Event, layers: [Layer]) -> Bool {
 
 spec fn has_kill_by(events: [Event], depth: Int, time: Duration) -> Bool {
   any event in events {
-    event.depth == depth and event.basis == :fixed and event.signal == 9 and event.at <= time
+    event.depth == depth
+      and event.basis == :fixed
+      and event.signal == signals.kill
+      and event.at <= time
   }
 }
 
 spec fn has_estimates(events: [Event], depth: Int, usage: Usage) -> Bool {
   (if usage.limits.hard is some(hard) and usage.time_until(hard) is some(at) {
-    has_estimate(events, depth, 9, at)
+    has_estimate(events, depth, signals.kill, at)
   })
     and if usage.limits.soft is some(soft)
         and soft != usage.limits.hard
         and usage.time_until(soft) is some(at) {
-          has_estimate(events, depth, 24, at)
+          has_estimate(events, depth, signals.xcpu, at)
         }
 }
 
@@ -298,7 +301,7 @@ spec fn is_set_by(event: Event, layers: [Layer]) -> Bool {
   if event.is_passed_on { return is_forwarded(event, layers) }
 
   is_on_own_clock(event, layer)
-    or (event.signal == 9 and any warning: Event {
+    or (event.signal == signals.kill and any warning: Event {
       warning.depth == event.depth
         and is_forwarded(warning, layers)
         and brings_on(warning, event, layer)
@@ -308,10 +311,10 @@ spec fn is_set_by(event: Event, layers: [Layer]) -> Bool {
 spec fn is_on_own_clock(event: Event, layer: Layer) -> Bool {
   wrapper = layer.wrapper
   is_deadline(event, layer)
-    or (event.signal == 9
+    or (event.signal == signals.kill
       and wrapper.kill_at is some(kill_at)
       and event.at == kill_at - layer.clock())
-    or (event.signal == 9
+    or (event.signal == signals.kill
       and wrapper.timeout is some(timeout)
       and wrapper.kill_after is some(grace)
       and event.at == timeout - layer.clock() + grace)
@@ -357,7 +360,7 @@ spec fn brings_on(warning: Event, kill: Event, layer: Layer) -> Bool {
 spec fn is_sent(warning: Event, layers: [Layer]) -> Bool {
   warning.depth < layers.size
     and warning.basis == :fixed
-    and warning.signal != 9
+    and warning.signal != signals.kill
     and warning.cuts_off == 0s
     and if warning.is_passed_on {
       is_forwarded(warning, layers)
@@ -374,7 +377,7 @@ spec fn is_for(warning: Event, depth: Size, layers: [Layer]) -> Bool {
 }
 
 spec fn is_reached_by(event: Event, usage: Usage) -> Bool {
-  limit = if event.signal == 9 { usage.limits.hard } else { usage.limits.soft }
+  limit = if event.signal == signals.kill { usage.limits.hard } else { usage.limits.soft }
   limit is some(allowed) and usage.time_until(allowed) == event.at
 }
 

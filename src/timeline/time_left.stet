@@ -20,7 +20,7 @@ pub fn end_of_job(events: [Event], layers: [Layer]) -> Event? {
 
   // The time left is never more than a wrapper's forced stop allows, or the job's own hard limit.
   claim every stop in events {
-    if stop.signal == 9
+    if stop.signal == signals.kill
         and (stop.depth == job_depth or (stop.depth < job_depth and stop.basis == :fixed)) {
       result is some(end) and end.at <= stop.at
     }
@@ -35,7 +35,7 @@ pub fn end_of_job(events: [Event], layers: [Layer]) -> Event? {
 
   // It only ends at a signal that ends the job, or that misses it and ends a process above it.
   claim if result is some(end) {
-    (end.signal == 9 or end.latest() >= 0s)
+    (end.signal == signals.kill or end.latest() >= 0s)
       and (is_lethal(end, job_depth, layers)
         or (not is_in_sure_reach(end, job_depth, layers)
           and any depth in end.depth + 1..job_depth { is_lethal(end, depth, layers) }))
@@ -102,7 +102,7 @@ pub fn soonest_end(events: [Event], unlisted: [Event], layers: [Layer]) -> Event
 
   // It's no later than a wrapper's forced stop, or the job's own hard limit.
   claim every stop in events {
-    if stop.signal == 9 and (stop.basis == :fixed or stop.depth == job_depth) {
+    if stop.signal == signals.kill and (stop.basis == :fixed or stop.depth == job_depth) {
       is_by(result, max(stop.at, 0s))
     }
   }
@@ -131,7 +131,7 @@ pub fn soonest_end(events: [Event], unlisted: [Event], layers: [Layer]) -> Event
 
   claim if is_counting { is_by(result, 0s) }
   claim if not is_counting and result is some(end) {
-    (events.has(end) or unlisted.has(end)) and (end.signal == 9 or end.latest() >= 0s)
+    (events.has(end) or unlisted.has(end)) and (end.signal == signals.kill or end.latest() >= 0s)
   }
 
   if shortest_countdown(events, layers) is some(countdown) { return countdown.kill() }
@@ -150,7 +150,7 @@ pub proof fn no_wrapper_is_overlooked(layers: [Layer], depth: Size) {
     if end_of_job(built.events, layers) returns end {
       (if wrapper.kill_at is some(kill_at) { is_by(end, kill_at - layer.clock()) })
         and if layer.deadline() is some(deadline) {
-          (if wrapper.signal == 9 { is_by(end, deadline) })
+          (if wrapper.signal == signals.kill { is_by(end, deadline) })
             and if wrapper.kill_after is some(grace) { is_by(end, deadline + grace) }
         }
     }
