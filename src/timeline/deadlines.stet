@@ -1,6 +1,7 @@
 // The rows that one process puts on the timeline, by its settings and its processor limits.
 part of timeline
 
+// Returns a wrapper's rows. `forwarded` is the first outer warning that it passes on.
 fn deadlines(
   layer: Layer,
   depth: Size,
@@ -20,114 +21,26 @@ fn deadlines(
     warning.signal != signals.kill and warning.cuts_off == 0s
   }
 
-  claim every event in result { event.signal == signals.kill or event.cuts_off == 0s }
-  claim every event in result {
-    event.depth == depth
-      and event.basis == :fixed
-      and if event.is_passed_on {
-        forwarded == event
-      } else {
-        is_on_own_clock(event, layer)
-          or (event.signal == signals.kill
-            and forwarded is some(warning)
-            and brings_on(warning, event, layer))
-      }
-  }
+  // It sends nothing but what its settings and that warning account for.
+  claim every event in result { is_row_of(event, depth, layer, forwarded) }
 
+  // `build` claims these of the whole timeline.
   claim has_deadlines(result, depth, layer)
   claim keeps_period(result, depth, layer.wrapper)
-  claim if rests_on_overdue and layer.wrapper.timeout is not none {
-    awaits_deadline(result, depth, layer)
-  }
-
-  // No KILL after an overdue warning is sure to come by any time.
-  claim every stop in result {
-    if rests_on_overdue
-        and stop.signal == signals.kill
-        and layer.wrapper.timeout is not none
-        and layer.wrapper.kill_at is none {
-      stop.latest() == durations.forever
-    }
-  }
-
   claim if forwarded is some(warning) { is_answered(warning.at, result, depth, layer) }
 
-  // Each deadline is counted from the wrapper's own start, unless an outer warning may come first.
-  claim if layer.wrapper.timeout is some(timeout)
-      and not (forwarded is some(warning) and warning.at <= timeout - layer.clock()) {
-    any event in result {
-      event.at == timeout - layer.clock() and event.signal == layer.wrapper.signal
-    }
-      and if layer.wrapper.signal != signals.kill and layer.wrapper.kill_after is some(grace) {
-        any event in result {
-          event.signal == signals.kill
-            and (event.at == timeout - layer.clock() + grace
-              or (layer.wrapper.acts_as_gnu_timeout
-                and forwarded is some(warning)
-                and event.at == warning.at < timeout - layer.clock() + min(leeway, grace)))
-        }
-      }
+  // Those allow its KILL to be early, but it isn't.
+  claim counts_from_first_warning(result, layer, leeway, forwarded)
+
+  claim if rests_on_overdue and layer.wrapper.timeout is not none {
+    awaits_deadline(result, depth, layer) and has_no_sure_kill(result, layer.wrapper)
   }
 
-  // Whatever comes first, its own deadline is on the timeline unless it has sent KILL by then.
-  claim if layer.wrapper.timeout is some(timeout) {
-    any event in result {
-      (event.at == timeout - layer.clock() and event.signal == layer.wrapper.signal)
-        or (event.at <= timeout - layer.clock() and event.signal == signals.kill)
-    }
-  }
-
-  // After an outer warning, GNU timeout's KILL comes when the period ends or at its own deadline.
-  claim if layer.wrapper.acts_as_gnu_timeout
-      and layer.wrapper.timeout is some(timeout)
-      and layer.wrapper.kill_after is some(grace)
-      and forwarded is some(warning)
-      and warning.signal != signals.kill
-      and warning.at <= timeout - layer.clock() {
-    any event in result {
-      event.signal == signals.kill and event.at == min(warning.at + grace, timeout - layer.clock())
-    }
-  }
-
-  claim if layer.wrapper.kill_at is some(kill_at) {
-    any event in result {
-      event.at == kill_at - layer.clock() and event.signal == signals.kill
-    }
-  }
-
-  wrapper = layer.wrapper
   own = own_deadline(layer, depth, leeway).map(event => Event { ..event, rests_on_overdue })
-  var events = List<Event>()
-  if own is some(event) { events.push(event) }
-  if forwarded is some(event) { events.push(event) }
-
-  // The first warning starts the countdown to KILL. At a tie, that's the one from outside.
-  if wrapper.kill_after is some(grace) {
-    if forwarded is some(warning) and own is some(deadline) and warning.at <= deadline.at {
-      events = [warning] + after_passing_on(warning, grace, deadline, wrapper.acts_as_gnu_timeout)
-    } else if events.first() is some(first) and not first.is_forced() {
-      var stop = first.kill_after(grace)
-      if wrapper.halts_own_countdown() { stop.is_unsure = true }
-
-      // If GNU timeout set its timer late, the warning may come first, with KILL just after it.
-      if wrapper.acts_as_gnu_timeout
-          and forwarded is some(warning)
-          and first.at < warning.at < min(first.latest(), stop.at) {
-        stop = Event { ..stop, at: warning.at, cuts_off: stop.at - warning.at, is_unsure: true }
-      }
-
-      events.push(stop)
-    }
-  }
-
-  if wrapper.kill_at is some(kill_at) {
-    events.push(Event {
-      at: kill_at - layer.clock(),
-      depth,
-      signal: signals.kill,
-      basis: :fixed,
-      leeway,
-    })
+  var events = warnings_and_kill(own, forwarded, layer.wrapper)
+  if layer.wrapper.kill_at is some(kill_at) {
+    at = kill_at - layer.clock()
+    events.push(Event { at, depth, signal: signals.kill, basis: :fixed, leeway })
   }
 
   events
@@ -137,9 +50,40 @@ fn own_deadline(layer: Layer, depth: Size, leeway: Length) -> Event? {
   Event { at: try layer.deadline(), depth, signal: layer.wrapper.signal, basis: :fixed, leeway }
 }
 
+// The first warning starts the countdown to KILL. At a tie, that's the one from outside.
+fn warnings_and_kill(own: Event?, forwarded: Event?, wrapper: Wrapper) -> List<Event> {
+  var sent = List<Event>()
+  if own is some(deadline) { sent.push(deadline) }
+  if forwarded is some(warning) { sent.push(warning) }
+
+  grace = wrapper.kill_after else return sent
+  match (own, forwarded) {
+    (none, none) => []
+    (none, some(warning)) => [warning, warning.kill_after(grace)]
+    (some(deadline), some(warning)) if warning.at <= deadline.at =>
+      [warning] + after_passing_on(warning, grace, deadline, wrapper.acts_as_gnu_timeout)
+    (some(deadline), _) if deadline.is_forced() => sent
+    (some(deadline), _) => sent + [after_own_warning(deadline, grace, forwarded, wrapper)]
+  }
+}
+
 // Returns the KILL at the end of the countdown that this warning starts.
 fn Event.kill_after(self, grace: Length) -> Event {
   Event { ..self, at: @at + grace, signal: signals.kill, is_passed_on: false }
+}
+
+// Returns the KILL of a wrapper whose own warning seems to come before any that it passes on.
+fn after_own_warning(deadline: Event, grace: Length, forwarded: Event?, wrapper: Wrapper) -> Event {
+  stop = deadline.kill_after(grace)
+
+  // If GNU timeout set its timer late, the outer warning may come first, with KILL just after it.
+  if wrapper.acts_as_gnu_timeout
+      and forwarded is some(warning)
+      and deadline.at < warning.at < min(deadline.latest(), stop.at) {
+    return Event { ..stop, at: warning.at, cuts_off: stop.at - warning.at, is_unsure: true }
+  }
+
+  Event { ..stop, is_unsure: wrapper.halts_own_countdown() }
 }
 
 // Returns what a wrapper sends once it has passed on a warning, with its own timer still running.

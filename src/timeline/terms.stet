@@ -126,11 +126,11 @@ pub spec fn is_in_order(events: [Event]) -> Bool {
   }
 }
 
-// A wrapper's deadline is there unless it has sent KILL by then, and its KILL is never later than
-// its own clock says.
+// A wrapper's deadline is there unless it has sent KILL by then. So is its `kill_at`, and the KILL
+// after its warning is never later than its own clock says.
 spec fn has_deadlines(events: [Event], depth: Int, layer: Layer) -> Bool {
   wrapper = layer.wrapper
-  (if wrapper.kill_at is some(kill_at) { has_kill_by(events, depth, kill_at - layer.clock()) })
+  (if wrapper.kill_at is some(kill_at) { has_kill_at(events, depth, kill_at - layer.clock()) })
     and if wrapper.timeout is some(timeout) {
       (has_kill_by(events, depth, timeout - layer.clock()) or any event in events {
         event.depth == depth and event.basis == :fixed and is_deadline(event, layer)
@@ -266,6 +266,15 @@ spec fn has_kill_by(events: [Event], depth: Int, time: Duration) -> Bool {
   }
 }
 
+spec fn has_kill_at(events: [Event], depth: Int, time: Duration) -> Bool {
+  any event in events {
+    event.depth == depth
+      and event.basis == :fixed
+      and event.signal == signals.kill
+      and event.at == time
+  }
+}
+
 spec fn has_estimates(events: [Event], depth: Int, usage: Usage) -> Bool {
   (if usage.limits.hard is some(hard) and usage.time_until(hard) is some(at) {
     has_estimate(events, depth, signals.kill, at)
@@ -388,6 +397,75 @@ spec fn is_kept(warning: Event, sent: [Event], layers: [Layer]) -> Bool {
       and (other.at == warning.at
         or (layers.size > 0 and other.at >= -layers[layers.size - 1].age)
         or (warning.is_passed_on and not other.is_unsure))
+  }
+}
+
+// ---- One wrapper's rows
+
+spec fn is_row_of(event: Event, depth: Int, layer: Layer, forwarded: Event?) -> Bool {
+  is_kill = event.signal == signals.kill
+  event.depth == depth
+    and event.basis == :fixed
+    and (is_kill or event.cuts_off == 0s)
+    and if event.is_passed_on {
+      forwarded == event
+    } else {
+      is_on_own_clock(event, layer)
+        or (is_kill and forwarded is some(warning) and brings_on(warning, event, layer))
+    }
+}
+
+spec fn counts_from_first_warning(
+  rows: [Event],
+  layer: Layer,
+  leeway: Length,
+  forwarded: Event?,
+) -> Bool {
+  wrapper = layer.wrapper
+  if wrapper.timeout is some(timeout) {
+    due = timeout - layer.clock()
+    if forwarded is some(warning) and warning.at <= due {
+      counts_from_outer(rows, due, wrapper, warning)
+    } else {
+      counts_from_own(rows, due, wrapper, leeway, forwarded)
+    }
+  }
+}
+
+// After an outer warning, GNU timeout's KILL comes when the period ends or at its own deadline.
+spec fn counts_from_outer(rows: [Event], due: Duration, wrapper: Wrapper, warning: Event) -> Bool {
+  if wrapper.acts_as_gnu_timeout and wrapper.kill_after is some(grace) {
+    any row in rows {
+      row.signal == signals.kill and row.at == min(warning.at + grace, due)
+    }
+  }
+}
+
+// The wrapper's own signal comes when it's due, and its KILL a whole period later. GNU timeout's
+// KILL may come with an outer warning instead, if a late timer could put that warning first.
+spec fn counts_from_own(
+  rows: [Event],
+  due: Duration,
+  wrapper: Wrapper,
+  leeway: Length,
+  forwarded: Event?,
+) -> Bool {
+  (any row in rows { row.at == due and row.signal == wrapper.signal })
+    and if wrapper.signal != signals.kill and wrapper.kill_after is some(grace) {
+      any row in rows {
+        row.signal == signals.kill
+          and (row.at == due + grace
+            or (wrapper.acts_as_gnu_timeout
+              and forwarded is some(warning)
+              and row.at == warning.at < due + min(leeway, grace)))
+      }
+    }
+}
+
+// No KILL that the wrapper counts down to is sure to come by any time.
+spec fn has_no_sure_kill(rows: [Event], wrapper: Wrapper) -> Bool {
+  every row in rows {
+    if row.signal == signals.kill and wrapper.kill_at is none { row.latest() == durations.forever }
   }
 }
 
