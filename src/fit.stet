@@ -1,7 +1,7 @@
 // Whether the running attempt has the time that it needs.
 import ./durations { Length }
 import ./signals
-import ./timeline { Event }
+import ./timeline { Event, Timeline }
 import ./wrappers { Layer }
 
 pub type Answer =
@@ -13,12 +13,12 @@ pub type Answer =
 
 pub fn Answer.fits(self) -> Bool { self is :probably | :yes }
 
-pub fn answer(need: Length, events: [Event], layers: [Layer], is_complete: Bool) -> Answer {
-  require every event in events { event.depth < layers.size }
+pub fn answer(need: Length, timeline: Timeline, layers: [Layer], is_complete: Bool) -> Answer {
+  require every event in timeline.events { event.depth < layers.size }
 
   // Work is never said to fit if the report is incomplete, or if any signal comes before it's done.
   // Otherwise it always is.
-  claim result.fits() == (is_complete and every event in events { event.at >= need })
+  claim result.fits() == (is_complete and every event in timeline.events { event.at >= need })
 
   // It's only plain "yes" if no process has a processor limit.
   claim if result == :yes {
@@ -28,14 +28,22 @@ pub fn answer(need: Length, events: [Event], layers: [Layer], is_complete: Bool)
   }
 
   // "No" never rests on an estimate, and is given for any wrapper's KILL that comes too soon.
-  claim if result is :no(end) { events.has(end) and end.basis == :fixed and end.at < need }
-  claim every stop in events {
+  claim if result is :no(end) {
+    timeline.events.has(end) and end.basis == :fixed and end.at < need
+  }
+
+  claim every stop in timeline.events {
     if stop.basis == :fixed and stop.signal == signals.kill and stop.at < need { result is :no(_) }
   }
 
-  fixed = events.filter(event => event.basis == :fixed)
-  if timeline.end_of_job(fixed, layers) is some(end) and end.at < need { return :no(end) }
+  if timeline.without_estimates().end_of_job(layers) is some(end) and end.at < need {
+    return :no(end)
+  }
+
   if not is_complete { return :incomplete }
-  if events.min_by(event => event.at) is some(first) and first.at < need { return :doubtful(first) }
+  if timeline.events.min_by(event => event.at) is some(first) and first.at < need {
+    return :doubtful(first)
+  }
+
   if layers.any(layer => layer.usage.limits.is_limited()) { :probably } else { :yes }
 }

@@ -7,25 +7,24 @@ import ./fit { Answer }
 import ./proc_files { Pid }
 import ./processor { Rate }
 import ./rerun { Raise }
-import ./retries { Run, Verdict }
+import ./retries { Forecast, Run, Verdict }
 import ./retry_policy { Policy }
 import ./signals { Reaction }
-import ./timeline { Basis, UntimedCountdown, Event, TimeLeft, Timeline, Volley }
+import ./timeline { Basis, UntimedCountdown, Event, TimeLeft, Timeline }
 import ./wrappers { Layer }
 
 pub type Report {
   layers: List<Layer>,  // The outermost comes first, and the job last.
   hidden_parent: Pid?,
-  events: List<Event>,
-  unlisted: List<Event>,
+  timeline: Timeline,
   periods: List<Period>,
 }
 
 pub fn Report.new(take layers: List<Layer>, hidden_parent: Pid?) -> Report {
   require not layers.is_empty()
 
-  Timeline { events, unlisted } = timeline.build(layers)
-  Report { layers, hidden_parent, periods: cleanup.periods(events), events, unlisted }
+  built = timeline.build(layers)
+  Report { layers, hidden_parent, periods: cleanup.periods(built.events), timeline: built }
 }
 
 fn Report.job_depth(self) -> Size { @layers.size - 1 }
@@ -40,14 +39,13 @@ pub fn Report.gaps(self) -> List<Text> {
   }
 
   for depth, layer in @layers {
-    alarm = timeline.outer_alarm(@events, depth, @layers) else continue
+    alarm = @timeline.outer_alarm(depth, @layers) else continue
     gaps.push("{label(layer)} takes {@describe(alarm)} for its own timer, and may send KILL sooner")
   }
 
-  for depth, layer in @layers {
-    grace = timeline.untimed_countdown(@events, depth, layer) else continue
+  for countdown in @timeline.untimed_countdowns {
     gaps.push(
-      "{label(layer)} began its countdown at an unknown time, and may send KILL at any time in the next {show(grace)}"
+      "{label(@layers[countdown.depth])} began its countdown at an unknown time, and may send KILL at any time in the next {show(countdown.length)}"
     )
   }
 
@@ -59,7 +57,7 @@ pub fn Report.gaps(self) -> List<Text> {
 }
 
 pub fn Report.answer(self, need: Length) -> Answer {
-  fit.answer(need, @events, @layers, is_complete: @gaps().is_empty())
+  fit.answer(need, @timeline, @layers, is_complete: @gaps().is_empty())
 }
 
 pub fn Report.render(self, need: Length?) -> Text {
@@ -67,7 +65,7 @@ pub fn Report.render(self, need: Length?) -> Text {
     list_section("Incomplete: there may be less time than this shows", @gaps()),
     @summary(need),
     need.map(length => @for_a_rerun(length)) else "",
-    @timeline(),
+    @timeline_section(),
     @cleanup_periods(),
     @all_retries(),
     @processor_limits(),
@@ -84,7 +82,7 @@ pub fn Report.brief(self) -> Text {
   claim every at in 0..result.size { (result[at] == '\n') == (at == result.size - 1) }
 
   var line = "inf"
-  if timeline.soonest_end(@events, @unlisted, @layers) is some(end) {
+  if @timeline.soonest_end(@layers) is some(end) {
     line = "{end.seconds_left()} until {@describe(end)}"
     if end.basis == :estimate { line.add(" [estimate]") }
   }
@@ -94,7 +92,7 @@ pub fn Report.brief(self) -> Text {
 }
 
 fn Report.summary(self, need: Length? = none) -> Text {
-  first = if timeline.first_to_strike(@events) is some(event) {
+  first = if @timeline.first_to_strike() is some(event) {
     "{@describe(event)}, {when(event)}"
   } else {
     "nothing"
@@ -119,16 +117,16 @@ fn Report.answer_text(self, answer: Answer) -> Text {
 }
 
 fn Report.times_left(self) -> List<Text> {
-  if timeline.shortest_countdown(@events, @layers) is some(countdown) {
+  if @timeline.shortest_untimed(@job_depth()) is some(countdown) {
     return ["Time really left:  none for certain, since {@countdown_text(countdown)}"]
   }
 
-  left = timeline.time_left(@events, @unlisted, @layers)
+  left = @timeline.time_left(@layers)
   var lines: List<Text> = ["Time really left:  {@time_until(left)}"]
   if left.early_exit is some(warning) { lines.push(@early_exit_line(warning)) }
 
   // An estimate may not come true, so it never hides the fixed deadline behind it.
-  fixed = timeline.time_left(@events.filter(event => event.basis == :fixed), @unlisted, @layers)
+  fixed = @timeline.without_estimates().time_left(@layers)
   if left.end?.basis == :estimate { lines.push("By fixed deadline: {@time_until(fixed)}") }
   if fixed.early_exit is some(warning) { lines.push_unique(@early_exit_line(warning)) }
 
@@ -191,8 +189,8 @@ fn raise_row(layer: Layer, raise: Raise) -> List<Text> {
   ]
 }
 
-fn Report.timeline(self) -> Text {
-  rows = @events.map(event => row([
+fn Report.timeline_section(self) -> Text {
+  rows = @timeline.events.map(event => row([
     when(event),
     if event.is_forced() { "forced stop" } else { "warning" },
     event.basis.name,
@@ -333,16 +331,16 @@ fn Report.period_like(self, other: Period) -> Period? {
 }
 
 fn Report.cut_if_missed(self, period: Period) -> Text? {
-  cut = try period.cut_if_missed(@events, @layers)
+  cut = try period.cut_if_missed(@timeline.events, @layers)
   "at worst {@cut_text(cut.period, cut.stop)}"
 }
 
 fn Report.cuts(self, period: Period) -> Text? {
   // The job may yet set a handler, so a warning never hides the forced stop behind it.
-  stops = @events.filter(event => event.is_forced())
+  stops = @timeline.events.filter(event => event.is_forced())
   var cuts = List<Event>()
   for basis in Basis.all {
-    if period.cut_by(@events, @layers, basis) is some(cut) { cuts.push(cut) }
+    if period.cut_by(@timeline.events, @layers, basis) is some(cut) { cuts.push(cut) }
     if period.cut_by(stops, @layers, basis) is some(cut) { cuts.push_unique(cut) }
   }
 
@@ -372,26 +370,19 @@ fn Report.cut_text(self, period: Period, cut: Event) -> Text {
 }
 
 fn Report.all_retries(self) -> Text {
-  if @layers.all(layer => layer.wrapper.retry is none) { return "" }
-
-  volleys = timeline.volleys(@events, @layers)
-  var sections = List<Text>()
-  for depth, layer in @layers {
-    policy = layer.wrapper.retry else continue
-    if policy.retries > 0 { sections.push(@retries_of(policy, depth, volleys)) }
-  }
-
-  sections.join("\n")
+  retries.forecasts(@layers, @timeline).map(forecast => @retries_of(forecast)).join("\n")
 }
 
-fn Report.retries_of(self, policy: Policy, depth: Size, volleys: [Volley]) -> Text {
+fn Report.retries_of(self, forecast: Forecast) -> Text {
+  depth = forecast.depth
+  policy = forecast.policy
   var title = "Retries by {label(@layers[depth])}, counted from now"
   used = retries.most_used(policy, depth, @layers)
   if used > 0 and policy.retries != retry_policy.unlimited {
     title.add(" (up to {used} of its {policy.retries} may be used up already)")
   }
 
-  rows = retries.forecast(policy, depth, @layers, @events, @unlisted, volleys).map(run => row([
+  rows = forecast.runs.map(run => row([
     numbers(run),
     "in {show(run.earliest)}",
     run.if_timed_out.map(start => "in {show(start)}") else "-",
@@ -445,13 +436,17 @@ const notable_wait = 1s
 fn Report.notes(self) -> List<Text> {
   var notes = List<Text>()
   for depth, layer in @layers {
-    if not @events.any(event => event.depth == depth and event.basis == :fixed) { continue }
+    if not @timeline.events.any(event => event.depth == depth and event.basis == :fixed) {
+      continue
+    }
 
     if wrappers.is_suspended(depth, @layers) {
       notes.push("{label(layer)} is suspended, and sends nothing until it's resumed.")
     }
 
-    if @events.any(stop => stop.depth == depth and stop.is_forced() and @may_be_outlived(stop)) {
+    if @timeline.events.any(
+      stop => stop.depth == depth and stop.is_forced() and @may_be_outlived(stop)
+    ) {
       notes.push(
         "{label(layer)} may never send its KILL: an earlier deadline ends it or its child, and the job lives on."
       )
@@ -482,9 +477,7 @@ fn Report.notes(self) -> List<Text> {
 
 // The job may outlive a KILL that's called off. So may a retry wrapper, which runs the job again.
 fn Report.may_be_outlived(self, stop: Event) -> Bool {
-  if @reaches_job(stop) and stop.may_be_called_off(@job_depth(), @layers, @events, @unlisted) {
-    return true
-  }
+  if @reaches_job(stop) and stop.may_be_called_off(@job_depth(), @layers, @timeline) { return true }
 
   for depth, layer in @layers {
     if layer.wrapper.retry is none { continue }
@@ -492,9 +485,8 @@ fn Report.may_be_outlived(self, stop: Event) -> Bool {
     for member in depth..wrappers.past_members(depth, @layers) {
       // A subshell may also outlive its script's top process, which the timeout then exits with.
       if stop.reaches(member, @layers)
-          and (stop.may_lose_to_exit(member, @layers, @events, @unlisted)
-            or (stop.depth < depth < member))
-          and stop.may_be_called_off(member, @layers, @events, @unlisted) {
+          and (stop.may_lose_to_exit(member, @layers, @timeline) or (stop.depth < depth < member))
+          and stop.may_be_called_off(member, @layers, @timeline) {
         return true
       }
     }

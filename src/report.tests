@@ -94,7 +94,7 @@ fn trials(cases: [Case], beginnings: [Beginning], is_outer_first: Bool = true) -
   beginnings.flat_map(beginning => cases.filter_map(case => case.run(beginning, is_outer_first)))
 }
 
-fn Trial.time_left(self) -> Duration? { timeline.end_of_job(@report.events, @report.layers)?.at }
+fn Trial.time_left(self) -> Duration? { @report.timeline.end_of_job(@report.layers)?.at }
 
 fn Trial.until(self, time: Int?) -> Duration {
   time.map(at => 1s * (at - @now)) else durations.forever
@@ -123,7 +123,7 @@ test "a timeout isn't shown to pass on a signal that it has already sent to its 
   cases: List<Case>,
 ) {
   for trial in trials(cases, exact) {
-    for event in trial.report.events.filter(event => event.is_passed_on) {
+    for event in trial.report.timeline.events.filter(event => event.is_passed_on) {
       process = trial.chain.processes[event.depth]
       at = trial.now + event.at.seconds()
       has_sent_it = process.signal == event.signal and process.alarms[0] < at
@@ -136,7 +136,7 @@ test "setup moves no deadline, and adds no doubt" (cases: List<Case>) {
   for case in cases {
     [prompt, slow] = trials([case], [:at_once, :after_setup]).map(trial => trial.report)
       else panic("the job didn't start")
-    expect slow.events == prompt.events
+    expect slow.timeline.events == prompt.timeline.events
     expect slow.cleanup_periods() == prompt.cleanup_periods()
     expect slow.all_retries() == prompt.all_retries()
     expect slow.notes() == prompt.notes()
@@ -325,17 +325,15 @@ test "a processor limit's own period is shown as cut if a timeout ends the job f
 test "estimates are marked, and don't change the time left by fixed deadlines" (cases: List<Case>) {
   for trial in trials(cases, [:as_drawn]) {
     report = trial.report
-    unlimited =
-      timeline.build(report.layers.map(layer => Layer { ..layer, usage: Usage {} })).events
-    fixed = report.events.filter(event => event.basis == :fixed)
-    expect timeline.end_of_job(fixed, report.layers)?.at
-      == timeline.end_of_job(unlimited, report.layers)?.at
+    unlimited = timeline.build(report.layers.map(layer => Layer { ..layer, usage: Usage {} }))
+    expect report.timeline.without_estimates().end_of_job(report.layers)?.at
+      == unlimited.end_of_job(report.layers)?.at
 
-    for line in (report.summary() + report.timeline()).lines() {
+    for line in (report.summary() + report.timeline_section()).lines() {
       expect line.contains("about ") == line.contains("processor limit")
     }
 
-    for line in report.timeline().lines() {
+    for line in report.timeline_section().lines() {
       expect line.contains(" estimate ") == line.contains("processor limit")
     }
   }
@@ -346,9 +344,8 @@ fn Trial.retries(self, delay: Seconds = 1) -> List<Run> {
     Policy { ..timeout_model.policy, delay: 1s * delay },
     @chain.retry_depth(),
     @report.layers,
-    @report.events,
-    @report.unlisted,
-    timeline.volleys(@report.events, @report.layers),
+    @report.timeline,
+    @report.timeline.volleys(@report.layers),
   )
 }
 
@@ -366,8 +363,7 @@ test "no retry that's called impossible is made after a warning that shows as a 
 ) {
   for trial in disturbed(cases) {
     depth = trial.chain.script.outside_term?.depth else panic("nothing disturbed it")
-    if timeline.untimed_countdown(trial.report.events, depth, trial.report.layers[depth])
-        is not none {
+    if trial.report.timeline.untimed_countdowns.any(countdown => countdown.depth == depth) {
       trial.expect_no_impossible_retry_is_made()
     }
   }
@@ -394,7 +390,7 @@ test "the earliest starts count no warning that the retry wrapper doesn't get" (
     // The report allows for either order at a tie, and for warnings from timeouts that have ended.
     timeouts = trial.chain.processes.filter(process => process.timeout is not none)
     if Set.of(timeouts.map(process => process.alarms[0])).size < timeouts.size { continue }
-    if trial.report.events.any(event => event.is_unsure) { continue }
+    if trial.report.timeline.events.any(event => event.is_unsure) { continue }
 
     starts = trial.chain.retry_starts(trial.now, delay)
     for run in trial.retries(delay) {
@@ -411,7 +407,9 @@ test "a KILL that an exit calls off has its note" (cases: List<Case>, is_outer_f
     killed_at = staying.chain.processes[depth].ended_at else continue
     if trial.chain.processes[depth].ended_at is not none { continue }
 
-    for stop in trial.report.events.filter(event => event.is_forced() and not event.is_unsure) {
+    for stop in trial.report.timeline.events.filter(
+      event => event.is_forced() and not event.is_unsure
+    ) {
       sender_ended_at = staying.chain.processes[stop.depth].ended_at
       if sender_ended_at is some(end) and end < killed_at { continue }
 
@@ -568,7 +566,7 @@ test "with the new values, no process gets a signal before the work is done" (
       expect process.received.all(((at, _)) => trial.until(at) >= need)
     }
 
-    expect Report(again.layers(trial.now), none).events.all(event => event.at >= need)
+    expect Report(again.layers(trial.now), none).timeline.events.all(event => event.at >= need)
   }
 }
 

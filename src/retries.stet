@@ -7,7 +7,10 @@ import ./proc_files
 import ./retry_policy { Count, Policy, last_where }
 import ./signals
 import ./starts { Interruption, Starts }
-import ./timeline { UntimedCountdown, Event, Volley }
+import ./timeline {
+  Event, Timeline, UntimedCountdown, Volley, is_in_reach, is_in_sure_reach, is_inescapable,
+  is_threatened, may_be_escaped, received,
+}
 import ./wrappers { Layer, any_member, is_member, past_members }
 
 // Each case holds what the retry would come after, or may.
@@ -30,20 +33,37 @@ pub data Run {
 // This many retries get a run each, before the rest are grouped.
 const listed_singly = 5
 
+pub data Forecast { depth: Size, policy: Policy, runs: List<Run> }
+
+// Returns one for each wrapper that may retry, from the outermost in.
+pub fn forecasts(layers: [Layer], timeline: Timeline) -> List<Forecast> {
+  if layers.all(layer => layer.wrapper.retry is none) { return [] }
+
+  volleys = timeline.volleys(layers)
+  var found = List<Forecast>()
+  for depth, layer in layers {
+    policy = layer.wrapper.retry else continue
+    if policy.retries == 0 { continue }
+
+    found.push(Forecast { depth, policy, runs: forecast(policy, depth, layers, timeline, volleys) })
+  }
+
+  found
+}
+
 // Returns the verdicts on all the retries that the wrapper at `depth` could have left.
 pub fn forecast(
   policy: Policy,
   depth: Size,
   layers: [Layer],
-  events: [Event],
-  unlisted: [Event],
+  timeline: Timeline,
   volleys: [Volley],
 ) -> List<Run> {
   require depth < layers.size
 
   // A retry is called impossible only if its earliest start is after an enclosing forced stop, and
   // never because of one that a process's exit at a warning may call off.
-  claim every run in result { is_justified(run, policy, depth, layers, events, unlisted) }
+  claim every run in result { is_justified(run, policy, depth, layers, timeline) }
 
   // That start is no later than any member's, of which starts.no_retry_starts_sooner holds.
   claim every run in result {
@@ -55,14 +75,14 @@ pub fn forecast(
   // Each retry has a verdict, and none that's sure to be too late is missed.
   claim counts_up_to(result, policy.retries)
   claim every run in result {
-    misses_no_stop(run, policy, depth, layers, events, unlisted, volleys)
+    misses_no_stop(run, policy, depth, layers, timeline, volleys)
   }
 
   // None is called possible inside a timeout that's counting down from an unknown time.
-  claim every run in result { heeds_countdowns(run.verdict, depth, layers, events) }
+  claim every run in result { heeds_countdowns(run.verdict, depth, timeline) }
 
   schedule = Schedule.find(policy, depth, layers, volleys)
-  obstacles = Obstacles.find(depth, layers, events, unlisted)
+  obstacles = Obstacles.find(depth, layers, timeline)
   var runs = List<Run>(), done: Count = 0
   while done < policy.retries {
     first: Count = done + 1
@@ -130,7 +150,7 @@ fn interruptions(
     any volley in volleys { may_end_pause(volley.warning, depth, member, layers) }
   }
 
-  timeline.received(volleys, depth, member, layers).filter_map(volley => {
+  received(volleys, depth, member, layers).filter_map(volley => {
     warning = volley.warning
     if not layers[member].handling.may_wake_at(warning.signal) { return none }
 
@@ -207,35 +227,35 @@ data Obstacles {
   countdown: UntimedCountdown?,
 }
 
-fn Obstacles.find(depth: Size, layers: [Layer], events: [Event], unlisted: [Event]) -> Obstacles {
+fn Obstacles.find(depth: Size, layers: [Layer], timeline: Timeline) -> Obstacles {
   require depth < layers.size
 
-  claim if result.countdown is none { heeds_countdowns(:possible, depth, layers, events) }
+  claim if result.countdown is none { heeds_countdowns(:possible, depth, timeline) }
 
-  first = events
+  first = timeline.events
     .filter(event => any_member(depth, layers, member => event.is_aimed_at(member)))
     .min_by(event => event.at)
   misses = first is some(event) and not event.reaches_any_member(depth, layers)
   Obstacles {
     first,
-    passed_on: events
+    passed_on: timeline.events
       .filter(event => misses and event.is_passed_on and event.reaches_any_member(depth, layers))
       .min_by(event => event.at),
-    certain: certain_stop(depth, layers, events, unlisted),
-    countdown: timeline.shortest_countdown(events, layers[..depth + 1]),
+    certain: certain_stop(depth, layers, timeline),
+    countdown: timeline.shortest_untimed(depth),
   }
 }
 
 // Each member needs a stop that's sure to end it. Returns the last of those.
-fn certain_stop(depth: Size, layers: [Layer], events: [Event], unlisted: [Event]) -> Event? {
+fn certain_stop(depth: Size, layers: [Layer], timeline: Timeline) -> Event? {
   require depth < layers.size
 
   claim if result is some(stop) {
-    events.has(stop) and stops_members(stop, depth, layers.size, layers, events, unlisted)
+    timeline.events.has(stop) and stops_members(stop, depth, layers.size, layers, timeline)
   }
 
-  claim every stop in events {
-    if is_stopped_by(stop.latest(), depth, layers, events, unlisted) {
+  claim every stop in timeline.events {
+    if is_stopped_by(stop.latest(), depth, layers, timeline) {
       result is some(found) and found.latest() <= stop.latest()
     }
   }
@@ -244,17 +264,17 @@ fn certain_stop(depth: Size, layers: [Layer], events: [Event], unlisted: [Event]
   for member in depth..past_members(depth, layers) {
     invariant (last is none) == (member == depth)
     invariant if last is some(found) {
-      events.has(found) and stops_members(found, depth, member, layers, events, unlisted)
+      timeline.events.has(found) and stops_members(found, depth, member, layers, timeline)
     }
 
-    invariant every bound in events {
-      if is_stopped_by(bound.latest(), depth, layers, events, unlisted) and last is some(found) {
+    invariant every bound in timeline.events {
+      if is_stopped_by(bound.latest(), depth, layers, timeline) and last is some(found) {
         found.latest() <= bound.latest()
       }
     }
 
-    stop = try events
-      .filter(event => is_certain_stop(event, depth, member, layers, events, unlisted))
+    stop = try timeline.events
+      .filter(event => is_certain_stop(event, depth, member, layers, timeline))
       .min_by(event => event.latest())
     if not (last is some(other) and other.latest() >= stop.latest()) { last = stop }
   }
@@ -269,17 +289,15 @@ fn is_certain_stop(
   depth: Size,
   member: Size,
   layers: [Layer],
-  events: [Event],
-  unlisted: [Event],
+  timeline: Timeline,
 ) -> Bool {
   require member < layers.size
 
   claim if result {
-    encloses(event, depth, member, layers)
-      and timeline.is_inescapable(event, member, layers, events, unlisted)
+    encloses(event, depth, member, layers) and is_inescapable(event, member, layers, timeline)
   }
 
-  claim if is_unopposed(event, depth, member, layers, events, unlisted) { result }
+  claim if is_unopposed(event, depth, member, layers, timeline) { result }
 
   event.is_forced()
     and event.basis == :fixed
@@ -287,7 +305,7 @@ fn is_certain_stop(
     and event.depth < depth
     and event.surely_reaches(member, layers)
     and event.latest() >= 0s
-    and not event.may_be_called_off(member, layers, events, unlisted)
+    and not event.may_be_called_off(member, layers, timeline)
 }
 
 fn Obstacles.judge(self, schedule: Schedule, number: Count) -> Verdict {

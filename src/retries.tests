@@ -11,19 +11,7 @@ fn retrying(policy: Policy = Policy { retries: 4, delay: 10s }) -> Layer {
 }
 
 // Returns the forecast for the outermost retry wrapper.
-pub fn runs_of(layers: [Layer]) -> List<Run> {
-  depth = layers.find_where(each => each.wrapper.retry is not none) else panic("no retry wrapper")
-  policy = layers[depth].wrapper.retry else panic("no policy")
-  built = timeline.build(layers)
-  forecast(
-    policy,
-    depth,
-    layers,
-    built.events,
-    built.unlisted,
-    timeline.volleys(built.events, layers),
-  )
-}
+pub fn runs_of(layers: [Layer]) -> List<Run> { forecasts(layers, timeline.build(layers))[0].runs }
 
 fn letter(verdict: Verdict) -> Text {
   match verdict {

@@ -7,14 +7,13 @@ spec fn is_justified(
   policy: Policy,
   depth: Size,
   layers: [Layer],
-  events: [Event],
-  unlisted: [Event],
+  timeline: Timeline,
 ) -> Bool {
   require depth < layers.size
 
   if run.verdict is :impossible(stop) {
-    events.has(stop)
-      and stops_members(stop, depth, layers.size, layers, events, unlisted)
+    timeline.events.has(stop)
+      and stops_members(stop, depth, layers.size, layers, timeline)
       and run.earliest > stop.latest()
       and retry_policy.exact_total(policy, run.first) - served(policy, layers[depth])
         > stop.latest().micros()
@@ -30,8 +29,7 @@ spec fn stops_members(
   depth: Size,
   past: Size,
   layers: [Layer],
-  events: [Event],
-  unlisted: [Event],
+  timeline: Timeline,
 ) -> Bool {
   require past <= layers.size
 
@@ -40,10 +38,10 @@ spec fn stops_members(
   })
     and every member in depth..past {
       if is_member(member, depth, layers) {
-        any stop in events {
+        any stop in timeline.events {
           stop.latest() <= last.latest()
             and encloses(stop, depth, member, layers)
-            and timeline.is_inescapable(stop, member, layers, events, unlisted)
+            and is_inescapable(stop, member, layers, timeline)
         }
       }
     }
@@ -56,16 +54,15 @@ spec fn misses_no_stop(
   policy: Policy,
   depth: Size,
   layers: [Layer],
-  events: [Event],
-  unlisted: [Event],
+  timeline: Timeline,
   volleys: [Volley],
 ) -> Bool {
   require depth < layers.size
 
   in_full = min(retry_policy.exact_total(policy, run.last), durations.forever.micros())
     - served(policy, layers[depth])
-  run.verdict is :impossible(_) or every stop in events {
-    if is_stopped_by(stop.latest(), depth, layers, events, unlisted) {
+  run.verdict is :impossible(_) or every stop in timeline.events {
+    if is_stopped_by(stop.latest(), depth, layers, timeline) {
       run.earliest <= stop.latest()
         and if is_undisturbed(depth, layers, volleys) { in_full <= stop.latest().micros() }
     }
@@ -73,17 +70,11 @@ spec fn misses_no_stop(
 }
 
 // Each of the wrapper's members has a stop by this time, which nothing can call off.
-spec fn is_stopped_by(
-  time: Duration,
-  depth: Size,
-  layers: [Layer],
-  events: [Event],
-  unlisted: [Event],
-) -> Bool {
+spec fn is_stopped_by(time: Duration, depth: Size, layers: [Layer], timeline: Timeline) -> Bool {
   every member in depth..layers.size {
     if is_member(member, depth, layers) {
-      any stop in events {
-        stop.latest() <= time and is_unopposed(stop, depth, member, layers, events, unlisted)
+      any stop in timeline.events {
+        stop.latest() <= time and is_unopposed(stop, depth, member, layers, timeline)
       }
     }
   }
@@ -106,18 +97,14 @@ spec fn may_end_pause(warning: Event, depth: Size, member: Size, layers: [Layer]
   handling = layers[member].handling
   warning.depth < depth
     and warning.latest() >= 0s
-    and timeline.is_in_reach(warning, member, layers)
+    and is_in_reach(warning, member, layers)
     and (signals.is_heeded(warning.signal, handling)
       or (warning.signal == signals.quit and not signals.is_fatal(signals.quit, handling)))
 }
 
-spec fn heeds_countdowns(verdict: Verdict, depth: Size, layers: [Layer], events: [Event]) -> Bool {
-  require depth < layers.size
-
+spec fn heeds_countdowns(verdict: Verdict, depth: Size, timeline: Timeline) -> Bool {
   if verdict is :possible | :only_if_quick(_) {
-    every outer in 0..depth + 1 {
-      timeline.untimed_countdown(events, outer, layers[outer]) is none
-    }
+    every countdown in timeline.untimed_countdowns { countdown.depth > depth }
   }
 }
 
@@ -135,7 +122,7 @@ spec fn encloses(stop: Event, depth: Size, member: Size, layers: [Layer]) -> Boo
     and not stop.is_unsure
     and stop.depth < depth
     and stop.latest() >= 0s
-    and timeline.is_in_sure_reach(stop, member, layers)
+    and is_in_sure_reach(stop, member, layers)
 }
 
 spec fn is_unopposed(
@@ -143,17 +130,13 @@ spec fn is_unopposed(
   depth: Size,
   member: Size,
   layers: [Layer],
-  events: [Event],
-  unlisted: [Event],
+  timeline: Timeline,
 ) -> Bool {
   require member < layers.size
 
   encloses(stop, depth, member, layers)
-    and not timeline.may_be_escaped(stop, stop.latest(), member, layers, events + unlisted)
-    and (every event in events { not timeline.is_threat(event, stop, member, layers) })
-    and every event in unlisted {
-      if event.signal == signals.kill { not timeline.is_threat(event, stop, member, layers) }
-    }
+    and not may_be_escaped(stop, stop.latest(), member, layers, timeline)
+    and not is_threatened(stop, member, layers, timeline)
 }
 
 // The runs go from retry 1 to this one, with no gap or overlap.

@@ -87,7 +87,7 @@ fn each_choice(layers: [Layer]) -> List<List<Layer>> {
 }
 
 fn time_left(layers: [Layer]) -> Duration {
-  timeline.end_of_job(timeline.build(layers).events, layers)?.at else durations.forever
+  timeline.build(layers).end_of_job(layers)?.at else durations.forever
 }
 
 fn brief_time(layers: [Layer]) -> Int {

@@ -47,9 +47,29 @@ pub fn Event.seconds_left(self) -> Int {
 // A forced stop whose time has passed is overdue, since the job is still here.
 pub fn Event.is_pending(self) -> Bool { @latest() >= 0s or @is_forced() }
 
-pub data Timeline {
-  events: List<Event>,    // They're in the order in which they strike.
-  unlisted: List<Event>,  // Later warnings that are passed on, and an untimed countdown's signals.
+// Other modules read `events` for what the report lists. For what may happen, they call a method,
+// which also looks at the signals that have no row. `volleys` says how many times each one comes.
+pub type Timeline {
+  // The rows, in the order in which they strike.
+  pub readonly events: List<Event> = [],
+
+  // Warnings that have a time but no row, such as the second that a wrapper passes on.
+  unlisted_warnings: List<Event> = [],
+
+  // Countdowns that began at an unknown time, from the outermost in. No row has their KILLs.
+  pub readonly untimed_countdowns: List<UntimedCountdown> = [],
+
+  // The warnings that may have begun those, as each wrapper would have passed them on.
+  untimed_warnings: List<Event> = [],
+}
+
+// Returns the rows that pass this test, and the warnings that do and have no row.
+fn Timeline.signals_where(self, passes: fn(Event) -> Bool) -> List<Event> {
+  @events.filter(passes) + @unlisted_warnings.filter(passes) + @untimed_warnings.filter(passes)
+}
+
+pub fn Timeline.without_estimates(self) -> Timeline {
+  Timeline { ..self, events: @events.filter(event => event.basis == :fixed) }
 }
 
 pub fn build(layers: [Layer]) -> Timeline {
@@ -71,19 +91,19 @@ pub fn build(layers: [Layer]) -> Timeline {
     if is_overdue(depth, layers) { awaits_deadline(listed, depth, layers[depth]) }
   }
 
-  var events = List<Event>(), warnings = List<Event>(), unlisted = List<Event>()
-  var untimed = List<Event>()
+  // Each wrapper's rows depend on the warnings that those outside it send inward.
+  var built = Timeline {}, warnings = List<Event>()
   for depth, layer in layers {
-    invariant every done in 0..depth { has_deadlines(events, done, layers[done]) }
-    invariant every done in 0..depth { has_estimates(events, done, layers[done].usage) }
-    invariant every done in 0..depth { keeps_period(events, done, layers[done].wrapper) }
+    invariant every done in 0..depth { has_deadlines(built.events, done, layers[done]) }
+    invariant every done in 0..depth { has_estimates(built.events, done, layers[done].usage) }
+    invariant every done in 0..depth { keeps_period(built.events, done, layers[done].wrapper) }
     invariant every done in 0..depth {
-      if is_overdue(done, layers) { awaits_deadline(events, done, layers[done]) }
+      if is_overdue(done, layers) { awaits_deadline(built.events, done, layers[done]) }
     }
 
-    invariant every event in events { event.depth < depth }
-    invariant every done in 0..depth { answers_warnings(events, done, layers) }
-    invariant every event in events {
+    invariant every event in built.events { event.depth < depth }
+    invariant every done in 0..depth { answers_warnings(built.events, done, layers) }
+    invariant every event in built.events {
       if event.basis == :fixed and event.signal != signals.kill {
         is_followed(event, warnings, layers)
       }
@@ -97,28 +117,23 @@ pub fn build(layers: [Layer]) -> Timeline {
       depth,
       leeway(layers, depth),
       has_overdue_warning(depth, layers),
-      passed_on(received, events, unlisted, depth, layers),
+      passed_on(received, built, depth, layers),
     )
     sent = warnings_sent(shown, received, depth, layers)
     rows = shown + later_fatal(shown, sent, layers)
-    events += rows
-    unlisted += sent.filter(
-      warning => not rows.has(warning) and not warning.is_dropped(events, unlisted, layers)
-    )
+    built.events += rows
+    unlisted =
+      sent.filter(warning => not rows.has(warning) and not warning.is_dropped(built, layers))
+    built.unlisted_warnings += unlisted
     warnings += sent
 
-    countdown = untimed_countdown(rows, depth, layer)
-    sent_untimed = untimed_warnings(countdown is not none, untimed, depth, layers)
-    untimed += sent_untimed
-    unlisted += sent_untimed
-    if countdown is some(length) { unlisted.push(UntimedCountdown { depth, length }.kill()) }
-
-    events += estimates(layer.usage, depth)
+    built.add_untimed(rows, depth, layers)
+    built.events += estimates(layer.usage, depth)
   }
 
   // At a tie a forced stop comes first, unless it has to follow the warning that brought it on.
-  in_order = events.sorted_by(
+  built.events = built.events.sorted_by(
     event => (event.at, not event.is_forced() or event.cuts_off > 0s, event.basis == :estimate)
   )
-  Timeline { events: in_order, unlisted }
+  built
 }

@@ -25,20 +25,20 @@ test "at a tie, a forced stop comes first, and a KILL has no cleanup period" {
 }
 
 test "a warning ends a job that doesn't handle it" {
-  events = build([layer(0s, Wrapper { timeout: 5s, kill_after: 3s })]).events
-  expect end_of_job(events, [layer(0s), layer(0s)])?.at == 5s
+  built = build([layer(0s, Wrapper { timeout: 5s, kill_after: 3s })])
+  expect built.end_of_job([layer(0s), layer(0s)])?.at == 5s
 
   term = u64(1) << 14
   handling = each(Handling { caught: term }, Handling { ignored: term }, Handling { blocked: term })
-  expect end_of_job(events, [layer(0s), Layer { ..layer(0s), handling }])?.at == 8s
+  expect built.end_of_job([layer(0s), Layer { ..layer(0s), handling }])?.at == 8s
 }
 
 test "a past warning has been survived, but a past forced stop is overdue" {
   wrapper = Wrapper { timeout: 5s, kill_after: 3s }
   age = each(6s, 60s)
-  events = build([layer(age, wrapper)]).events
-  expect first_to_strike(events)?.at == 8s - age
-  expect end_of_job(events, [layer(0s), layer(0s)])?.at == 8s - age
+  built = build([layer(age, wrapper)])
+  expect built.first_to_strike()?.at == 8s - age
+  expect built.end_of_job([layer(0s), layer(0s)])?.at == 8s - age
 }
 
 fn busy(limits: Limits, used: Duration, percent: u8) -> Layer {
@@ -51,10 +51,10 @@ fn busy(limits: Limits, used: Duration, percent: u8) -> Layer {
 test "an inherited processor limit applies to each process by its own use" {
   limits = Limits { soft: 50s, hard: 60s }
   layers = [busy(limits, 1s, 0), busy(limits, 49s, 100), busy(limits, 10s, 50)]
-  events = build(layers).events
-  expect outline(events) == ["1s XCPU 1", "11s KILL 1", "80s XCPU 2", "100s KILL 2"]
-  expect first_to_strike(events)?.at == 1s
-  expect end_of_job(events, layers)?.at == 80s
+  built = build(layers)
+  expect outline(built.events) == ["1s XCPU 1", "11s KILL 1", "80s XCPU 2", "100s KILL 2"]
+  expect built.first_to_strike()?.at == 1s
+  expect built.end_of_job(layers)?.at == 80s
 }
 
 expect outline(build([busy(Limits { soft: 5s, hard: 5s }, 0s, 100)]).events) == ["5s KILL 0"]

@@ -3,32 +3,23 @@ part of timeline
 
 // A signal may never be sent if its wrapper is gone first. That doesn't matter if another that's
 // sure to be still to come ends `target` by then, and isn't one that `target` may be sending.
-pub fn Event.may_be_called_off(
-  self,
-  target: Size,
-  layers: [Layer],
-  events: [Event],
-  unlisted: [Event],
-) -> Bool {
+pub fn Event.may_be_called_off(self, target: Size, layers: [Layer], timeline: Timeline) -> Bool {
   require target < layers.size
 
   claim if result {
-    (any event in events { is_threat(event, self, target, layers) })
-      or (any event in unlisted {
-        event.signal == signals.kill and is_threat(event, self, target, layers)
-      })
-      or may_be_escaped(self, @latest(), target, layers, events + unlisted)
+    is_threatened(self, target, layers, timeline)
+      or may_be_escaped(self, @latest(), target, layers, timeline)
   }
 
   claim if not result and @basis == :fixed and @latest() >= 0s {
-    is_inescapable(self, target, layers, events, unlisted)
+    is_inescapable(self, target, layers, timeline)
   }
 
-  with_untimed = events + unlisted.filter(event => event.is_forced())
+  with_untimed = timeline.events + timeline.untimed_countdowns.map(each => each.kill())
   @basis == :fixed
-    and (@may_lose_to_exit(target, layers, events, unlisted)
+    and (@may_lose_to_exit(target, layers, timeline)
       or @may_lose_wrapper(target, layers, with_untimed))
-    and not events.any(event => {
+    and not timeline.events.any(event => {
       event.may_precede(self)
         and event.basis == :fixed
         and event.at >= 0s
@@ -36,7 +27,7 @@ pub fn Event.may_be_called_off(
         and not event.is_unsure
         and event.surely_ends(target, layers)
         and past_members(event.depth, layers) <= target
-        and not event.may_lose_to_exit(target, layers, events, unlisted)
+        and not event.may_lose_to_exit(target, layers, timeline)
         and not event.may_lose_wrapper(target, layers, with_untimed)
     })
 }
@@ -83,28 +74,20 @@ fn Event.may_lose_wrapper(self, target: Size, layers: [Layer], events: [Event]) 
 }
 
 // A process may exit at a warning, at once or later, which does as much as its being ended by it.
-pub fn Event.may_lose_to_exit(
-  self,
-  target: Size,
-  layers: [Layer],
-  events: [Event],
-  unlisted: [Event],
-) -> Bool {
+pub fn Event.may_lose_to_exit(self, target: Size, layers: [Layer], timeline: Timeline) -> Bool {
   require target < layers.size
 
-  claim if result {
-    may_be_escaped(self, @latest(), target, layers, events + unlisted)
-  }
+  claim if result { may_be_escaped(self, @latest(), target, layers, timeline) }
 
   claim if not result and @latest() >= 0s {
-    not may_be_escaped(self, @at, target, layers, events + unlisted)
+    not may_be_escaped(self, @at, target, layers, timeline)
   }
 
   // Every process in the chain is still here, so no exit has called off what's past.
   if @latest() < 0s { return false }
 
-  is_raced = @is_raced(events)
-  earlier = (events + unlisted).filter(
+  is_raced = @is_raced(timeline.events)
+  earlier = timeline.signals_where(
     warning => warning.depth < target
       and (not warning.is_pending() or warning.may_precede(self, is_raced))
       and not warning.is_yet_to_end(target, layers)

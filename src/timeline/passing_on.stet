@@ -65,13 +65,7 @@ fn Event.forwarded_by(self, depth: Size, layers: [Layer]) -> Event {
 }
 
 // Returns the first warning that the wrapper passes on, which is the one that starts its countdown.
-fn passed_on(
-  received: [Event],
-  outer_events: [Event],
-  unlisted: [Event],
-  depth: Size,
-  layers: [Layer],
-) -> Event? {
+fn passed_on(received: [Event], timeline: Timeline, depth: Size, layers: [Layer]) -> Event? {
   require received.is_empty() or layers[depth].wrapper.passes_on_warnings
   proved require every warning in received { is_for(warning, depth, layers) }
 
@@ -105,7 +99,7 @@ fn passed_on(
         depth,
         layers,
         member => not first.surely_reaches(member, layers)
-          or first.may_be_called_off(member, layers, outer_events, unlisted),
+          or first.may_be_called_off(member, layers, timeline),
       ),
   }
 }
@@ -205,11 +199,11 @@ fn later_fatal(shown: [Event], sent: [Event], layers: [Layer]) -> List<Event> {
 
 // Says whether /proc shows that this coming warning won't be passed on, since its wrapper now
 // ignores the signal, or so does one that it would come through.
-fn Event.is_dropped(self, events: [Event], unlisted: [Event], layers: [Layer]) -> Bool {
+fn Event.is_dropped(self, timeline: Timeline, layers: [Layer]) -> Bool {
   if not @is_passed_on or @at < 0s { return false }
 
-  is_coming = (events + unlisted)
-    .filter(outer => outer.depth < @depth and outer.signal == @signal)
+  is_coming = timeline
+    .signals_where(outer => outer.depth < @depth and outer.signal == @signal)
     .any(outer => outer.is_pending() and outer.reaches(@depth, layers))
   not is_coming or is_ignored_now(@signal, @depth, layers)
 }
@@ -220,15 +214,17 @@ fn is_ignored_now(signal: Signal, depth: Size, layers: [Layer]) -> Bool {
 
 // GNU timeout takes an outer ALRM for its own timer, which can bring on a KILL from it or from a
 // wrapper inside it. The timeline doesn't follow that, since one ALRM can arrive once or twice.
-pub fn outer_alarm(events: [Event], depth: Size, layers: [Layer]) -> Event? {
+pub fn Timeline.outer_alarm(self, depth: Size, layers: [Layer]) -> Event? {
   require depth < layers.size
 
   if not layers[depth].wrapper.acts_as_gnu_timeout { return none }
-  if not events.any(event => event.is_forced() and event.basis == :fixed and event.depth >= depth) {
+  if not @events.any(
+    event => event.is_forced() and event.basis == :fixed and event.depth >= depth
+  ) {
     return none
   }
 
-  events
+  @events
     .filter(event => event.signal == signals.alarm and event.latest() > -layers[depth].clock())
     .first_where(event => event.depth < depth and event.reaches(depth, layers))
 }

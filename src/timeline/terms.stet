@@ -53,23 +53,17 @@ spec fn is_surely_lethal(event: Event, target: Size, layers: [Layer]) -> Bool {
 
 // No exit at an earlier warning can call off this stop, or else none can call off another signal
 // that ends `target` by then.
-pub spec fn is_inescapable(
-  stop: Event,
-  target: Size,
-  layers: [Layer],
-  events: [Event],
-  unlisted: [Event],
-) -> Bool {
+pub spec fn is_inescapable(stop: Event, target: Size, layers: [Layer], timeline: Timeline) -> Bool {
   require target < layers.size
 
-  not may_be_escaped(stop, stop.at, target, layers, events + unlisted) or any other in events {
+  not may_be_escaped(stop, stop.at, target, layers, timeline) or any other in timeline.events {
     other.basis == :fixed
       and not other.is_unsure
       and other.at >= 0s
       and other.latest() <= stop.latest()
       and is_surely_lethal(other, target, layers)
       and not is_member(target, other.depth, layers)
-      and not may_be_escaped(other, other.at, target, layers, events + unlisted)
+      and not may_be_escaped(other, other.at, target, layers, timeline)
   }
 }
 
@@ -80,11 +74,11 @@ pub spec fn may_be_escaped(
   time: Duration,
   target: Size,
   layers: [Layer],
-  warnings: [Event],
+  timeline: Timeline,
 ) -> Bool {
   require target < layers.size
 
-  any warning in warnings {
+  any warning in timeline.events + timeline.unlisted_warnings + timeline.untimed_warnings {
     warning.at < time
       and warning.depth < target
       and (warning.latest() < 0s
@@ -105,9 +99,18 @@ spec fn is_heeded_by(warning: Event, depth: Size, layers: [Layer]) -> Bool {
     and (not layers[depth].wrapper.passes_on_warnings or is_member(depth + 1, depth, layers))
 }
 
+pub spec fn is_threatened(stop: Event, target: Size, layers: [Layer], timeline: Timeline) -> Bool {
+  require target < layers.size
+
+  (any event in timeline.events { is_threat(event, stop, target, layers) })
+    or any countdown in timeline.untimed_countdowns {
+      is_threat(countdown.kill(), stop, target, layers)
+    }
+}
+
 // Only an event that may come before `stop` can call it off. It has to be unsure, or to spare
 // `target` and end the stop's wrapper or a process between the two.
-pub spec fn is_threat(event: Event, stop: Event, target: Size, layers: [Layer]) -> Bool {
+spec fn is_threat(event: Event, stop: Event, target: Size, layers: [Layer]) -> Bool {
   require target < layers.size
 
   event.at < stop.latest()

@@ -1,25 +1,25 @@
 // The time that the timeline leaves the job.
 part of timeline
 
-pub fn first_to_strike(events: [Event]) -> Event? {
-  claim (result is none) == events.all(event => not event.is_pending())
+pub fn Timeline.first_to_strike(self) -> Event? {
+  claim (result is none) == @events.all(event => not event.is_pending())
   claim if result is some(first) {
-    events.has(first) and first.is_pending() and every event in events {
+    @events.has(first) and first.is_pending() and every event in @events {
       if event.at >= 0s { first.at <= event.at }
     }
   }
 
-  events.filter(event => event.is_pending()).min_by(event => event.at)
+  @events.filter(event => event.is_pending()).min_by(event => event.at)
 }
 
 // Returns the first event that the job's run won't survive, which may be a mere warning.
-pub fn end_of_job(events: [Event], layers: [Layer]) -> Event? {
-  require every event in events { event.depth < layers.size }
+pub fn Timeline.end_of_job(self, layers: [Layer]) -> Event? {
+  require every event in @events { event.depth < layers.size }
 
   spec job_depth = layers.size - 1
 
   // The time left is never more than a wrapper's forced stop allows, or the job's own hard limit.
-  claim every stop in events {
+  claim every stop in @events {
     if stop.signal == signals.kill
         and (stop.depth == job_depth or (stop.depth < job_depth and stop.basis == :fixed)) {
       result is some(end) and end.at <= stop.at
@@ -27,7 +27,7 @@ pub fn end_of_job(events: [Event], layers: [Layer]) -> Event? {
   }
 
   // Nor does it run past a warning that the job doesn't handle, and that's to come or overdue.
-  claim every warning in events {
+  claim every warning in @events {
     if warning.latest() >= 0s and is_lethal(warning, job_depth, layers) {
       result is some(end) and end.at <= warning.at
     }
@@ -43,10 +43,10 @@ pub fn end_of_job(events: [Event], layers: [Layer]) -> Event? {
 
   // Another process's processor limit is never taken for the job's.
   claim if result is some(end) {
-    events.has(end) and (end.basis == :fixed or end.depth == job_depth)
+    @events.has(end) and (end.basis == :fixed or end.depth == job_depth)
   }
 
-  events
+  @events
     .filter(event => event.is_pending() and event.victim(layers) is not none)
     .min_by(event => event.at)
 }
@@ -56,15 +56,16 @@ pub data TimeLeft {
   early_exit: Event?,  // The first warning before that end which the job may exit at.
 }
 
-pub fn time_left(events: [Event], unlisted: [Event], layers: [Layer]) -> TimeLeft {
+// This goes by the signals whose times are known. An untimed countdown leaves none for certain.
+pub fn Timeline.time_left(self, layers: [Layer]) -> TimeLeft {
   require not layers.is_empty()
-  require every event in events { event.depth < layers.size }
+  require every event in @events { event.depth < layers.size }
 
   spec job_depth = layers.size - 1
   spec job = layers[job_depth]
 
   // Whichever coming signal the job ends at, one of the two times is no later.
-  claim every event in events {
+  claim every event in @events {
     if event.at >= 0s
         and is_in_reach(event, job_depth, layers)
         and (signals.is_fatal(event.signal, job.handling)
@@ -75,16 +76,16 @@ pub fn time_left(events: [Event], unlisted: [Event], layers: [Layer]) -> TimeLef
 
   // The shorter time is only given for a coming warning that the job catches or blocks.
   claim if result.early_exit is some(warning) {
-    (events.has(warning) or unlisted.has(warning))
+    (@events.has(warning) or @unlisted_warnings.has(warning))
       and warning.latest() >= 0s
       and is_in_reach(warning, job_depth, layers)
       and signals.is_heeded(warning.signal, job.handling)
       and not is_by(result.end, max(warning.at, 0s))
   }
 
-  end = end_of_job(events, layers)
+  end = @end_of_job(layers)
   last = layers.size - 1
-  early_exit = (events + unlisted)
+  early_exit = (@events + @unlisted_warnings)
     .filter(event => event.is_pending() and event.reaches(last, layers))
     .filter(event => layers[last].handling.may_exit_at(event.signal))
     .filter(event => not (end is some(stop) and stop.at <= max(event.at, 0s)))
@@ -93,22 +94,22 @@ pub fn time_left(events: [Event], unlisted: [Event], layers: [Layer]) -> TimeLef
 }
 
 // Returns the first signal that the job may end at, for a reader who gets just one time.
-pub fn soonest_end(events: [Event], unlisted: [Event], layers: [Layer]) -> Event? {
+pub fn Timeline.soonest_end(self, layers: [Layer]) -> Event? {
   require not layers.is_empty()
-  require every event in events { event.depth < layers.size }
+  require every event in @events { event.depth < layers.size }
 
   spec job_depth = layers.size - 1
   spec job = layers[job_depth]
 
   // It's no later than a wrapper's forced stop, or the job's own hard limit.
-  claim every stop in events {
+  claim every stop in @events {
     if stop.signal == signals.kill and (stop.basis == :fixed or stop.depth == job_depth) {
       is_by(result, max(stop.at, 0s))
     }
   }
 
   // Nor than any coming signal that the job could end at, whether or not it catches it.
-  claim every event in events {
+  claim every event in @events {
     if event.at >= 0s
         and is_in_reach(event, job_depth, layers)
         and (signals.is_fatal(event.signal, job.handling)
@@ -118,25 +119,24 @@ pub fn soonest_end(events: [Event], unlisted: [Event], layers: [Layer]) -> Event
   }
 
   // A warning that would end the job counts even if it's overdue.
-  claim every warning in events {
+  claim every warning in @events {
     if warning.latest() >= 0s and is_lethal(warning, job_depth, layers) {
       is_by(result, max(warning.at, 0s))
     }
   }
 
   // A countdown from an unknown time leaves no time. Otherwise the end is one that may still come.
-  spec is_counting = any depth in 0..layers.size {
-    untimed_countdown(events, depth, layers[depth]) is not none
-  }
+  spec is_counting = any countdown in @untimed_countdowns { countdown.depth <= job_depth }
 
   claim if is_counting { is_by(result, 0s) }
   claim if not is_counting and result is some(end) {
-    (events.has(end) or unlisted.has(end)) and (end.signal == signals.kill or end.latest() >= 0s)
+    (@events.has(end) or @unlisted_warnings.has(end))
+      and (end.signal == signals.kill or end.latest() >= 0s)
   }
 
-  if shortest_countdown(events, layers) is some(countdown) { return countdown.kill() }
+  if @shortest_untimed(layers.size - 1) is some(countdown) { return countdown.kill() }
 
-  left = time_left(events, unlisted, layers)
+  left = @time_left(layers)
   left.early_exit else left.end
 }
 
@@ -147,7 +147,7 @@ pub proof fn no_wrapper_is_overlooked(layers: [Layer], depth: Size) {
   spec layer = layers[depth]
   spec wrapper = layer.wrapper
   claim if build(layers) returns built {
-    if end_of_job(built.events, layers) returns end {
+    if built.end_of_job(layers) returns end {
       (if wrapper.kill_at is some(kill_at) { is_by(end, kill_at - layer.clock()) })
         and if layer.deadline() is some(deadline) {
           (if wrapper.signal == signals.kill { is_by(end, deadline) })
@@ -162,7 +162,7 @@ pub proof fn no_time_while_overdue(layers: [Layer], depth: Size) {
   require depth < layers.size, is_overdue(depth, layers)
 
   claim if build(layers) returns built {
-    if soonest_end(built.events, built.unlisted, layers) returns soonest {
+    if built.soonest_end(layers) returns soonest {
       soonest is some(end) and end.seconds_left() == 0
     }
   }
@@ -173,6 +173,6 @@ pub proof fn no_hard_limit_is_overlooked(layers: [Layer]) {
   require layers.last() is some(job) and job.usage.is_running_out()
 
   claim if build(layers) returns built {
-    if soonest_end(built.events, built.unlisted, layers) returns soonest { soonest is not none }
+    if built.soonest_end(layers) returns soonest { soonest is not none }
   }
 }

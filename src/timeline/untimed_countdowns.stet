@@ -8,16 +8,25 @@ fn UntimedCountdown.kill(self) -> Event {
   Event { at: 0s, depth: @depth, signal: signals.kill, basis: :fixed, leeway: @length }
 }
 
+// `rows` has the events of the wrapper at `depth`.
+fn Timeline.add_untimed(edit self, rows: [Event], depth: Size, layers: [Layer]) {
+  countdown = untimed_countdown(rows, depth, layers[depth])
+  sent = untimed_warnings(countdown is not none, @untimed_warnings, depth, layers)
+  @untimed_warnings += sent
+  if countdown is some(found) { @untimed_countdowns.push(found) }
+}
+
 // GNU timeout makes a second timer when its countdown begins. A person may have begun it, or a
-// wrapper that has since exited. Returns its whole length, if the timeline doesn't account for it.
-pub fn untimed_countdown(events: [Event], depth: Size, layer: Layer) -> Length? {
+// wrapper that has since exited. Returns that countdown, if its rows don't account for it.
+fn untimed_countdown(rows: [Event], depth: Size, layer: Layer) -> UntimedCountdown? {
   if not layer.wrapper.acts_as_gnu_timeout or layer.timer_count < 2 { return none }
 
   // If its own timer was set late and is still running, that may yet send an early KILL.
-  is_accounted_for = events
-    .filter(event => event.depth == depth and event.basis == :fixed and event.at <= 0s)
+  is_accounted_for = rows
+    .filter(event => event.at <= 0s)
     .any(event => event.is_passed_on or event.latest() <= proc_files.tick)
-  if is_accounted_for { none } else { layer.wrapper.kill_after }
+  if is_accounted_for { return none }
+  UntimedCountdown { depth, length: try layer.wrapper.kill_after }
 }
 
 // An untimed countdown began with a warning, at any time since its wrapper's start. Returns each
@@ -53,27 +62,20 @@ fn untimed_warnings(
   })
 }
 
-// Returns the shortest of these wrappers' untimed countdowns, and the outermost at a tie.
-pub fn shortest_countdown(events: [Event], layers: [Layer]) -> UntimedCountdown? {
-  claim every depth in 0..layers.size {
-    if untimed_countdown(events, depth, layers[depth]) is some(length) {
+// Returns the shortest of those from the wrapper at `depth` and the ones outside it, and the
+// outermost at a tie.
+pub fn Timeline.shortest_untimed(self, depth: Size) -> UntimedCountdown? {
+  claim every each in @untimed_countdowns {
+    if each.depth <= depth {
       result is some(shortest)
-        and (shortest.length < length or (shortest.length == length and shortest.depth <= depth))
+        and (shortest.length < each.length
+          or (shortest.length == each.length and shortest.depth <= each.depth))
     }
   }
 
   claim if result is some(shortest) {
-    shortest.depth < layers.size
-      and untimed_countdown(events, shortest.depth, layers[shortest.depth]) == shortest.length
+    shortest.depth <= depth and @untimed_countdowns.has(shortest)
   }
 
-  var shortest: UntimedCountdown? = none
-  for depth, layer in layers {
-    length = untimed_countdown(events, depth, layer) else continue
-    if not (shortest is some(outer) and outer.length <= length) {
-      shortest = UntimedCountdown { depth, length }
-    }
-  }
-
-  shortest
+  @untimed_countdowns.filter(each => each.depth <= depth).min_by(each => (each.length, each.depth))
 }

@@ -1,15 +1,16 @@
-// How many warnings each process gets. The timeline only keeps those that can begin a countdown or
-// end a process, but any of the others may end a retry wrapper's pause.
+// How many warnings each process gets. A Timeline keeps no warning that an earlier one stands for,
+// but each of those may end a retry wrapper's pause. Nothing else needs them, so they're counted
+// from the rows when the retries are forecast, and aren't stored.
 part of timeline
 
 // A warning that comes this many times at once. Each wrapper that passes it on can double that.
 pub data Volley { warning: Event, count: Count }
 
 // Returns every warning that a wrapper has sent or may send, whether its own or one passed on.
-pub fn volleys(events: [Event], layers: [Layer]) -> List<Volley> {
+pub fn Timeline.volleys(self, layers: [Layer]) -> List<Volley> {
   var sent = List<Volley>()
   for depth, layer in layers {
-    rows = events.filter(event => event.depth == depth and event.basis == :fixed)
+    rows = @events.filter(event => event.depth == depth and event.basis == :fixed)
     if layer.wrapper.passes_on_warnings {
       sent += received(sent, depth, depth, layers)
         .filter(volley => volley.warning.may_be_passed_on(rows, depth, layers))
