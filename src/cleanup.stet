@@ -1,7 +1,7 @@
 // Cleanup periods, and the signals that would cut them short.
 part cleanup_terms
 
-import ./durations
+import ./durations { Length }
 import ./signals { Signal }
 import ./timeline { Basis, Event }
 import ./wrappers { Layer }
@@ -9,6 +9,21 @@ import ./wrappers { Layer }
 // The time from the first warning of a wrapper or a processor limit to its own forced stop, as that
 // would be if nothing brought it forward.
 pub data Period { warning: Event, end: Duration }
+
+// An event, and the period as it would be if that event cut it.
+pub data Cut { period: Period, stop: Event }
+
+// What it would take for a period to be cut, besides the timeline coming true.
+pub type Condition = as_shown | late_timer | missed_warning | both
+
+// Each of the cuts comes if those before it don't.
+pub type Outcome = whole | cut(Condition, List<Cut>)
+
+pub data Finding {
+  period: Period,
+  outcome: Outcome,
+  needs_late_timer: Bool = false,  // There's no such period unless a timer was set late.
+}
 
 pub fn periods(events: [Event]) -> List<Period> {
   proved require timeline.is_in_order(events)
@@ -36,6 +51,102 @@ pub fn periods(events: [Event]) -> List<Period> {
   }
 
   found
+}
+
+// Returns what would become of each of these periods.
+pub fn findings(listed: [Period], events: [Event], layers: [Layer]) -> List<Finding> {
+  late = with_late_timers(layers)
+  listed.map(period => Finding { period, outcome: period.outcome(events, layers, late) })
+}
+
+// Returns each period that may be cut in this chain, including any that a report wouldn't list.
+pub fn cut_periods(layers: [Layer]) -> List<Finding> {
+  events = timeline.build(layers).events
+  late = with_late_timers(layers)
+  var found =
+    periods(events).map(period => Finding { period, outcome: period.outcome(events, layers, late) })
+
+  // A wrapper that seems to send KILL before it's warned may have a period if its timer is late.
+  for mix in late {
+    for period in mix.periods {
+      if found.any(finding => finding.period.shares_source(period)) { continue }
+
+      outcome = period.outcome(mix.events, mix.layers, [])
+      if outcome != :whole {
+        found.push(Finding { period, outcome, needs_late_timer: true })
+      }
+    }
+  }
+
+  found.filter(finding => finding.outcome != :whole)
+}
+
+// The chain as it would be if some of its wrappers had set their timers late.
+data LateTimers { layers: List<Layer>, events: List<Event>, periods: List<Period> }
+
+// Each mix of this many late timers gets a timeline. Any more are taken to go with the last.
+const timers_told_apart = 4
+
+// A wrapper that acts as GNU timeout does, and is counted from a fork that's notably older than its
+// child, may have set its timer that late. Returns each mix of those that did.
+fn with_late_timers(layers: [Layer]) -> List<LateTimers> {
+  var waits = List<(Size, Length)>()
+  for depth, layer in layers {
+    wait = timeline.notable_wait(layers, depth) else continue
+    if layer.wrapper.acts_as_gnu_timeout { waits.push((depth, wait)) }
+  }
+
+  var mixes = List<LateTimers>()
+  for bits in reverse 1..(1 << min(waits.size, timers_told_apart)) {
+    var moved = copy layers
+    for index, (depth, wait) in waits {
+      if ((bits >> min(index, timers_told_apart - 1)) & 1) == 1 { moved[depth].age -= wait }
+    }
+
+    events = timeline.build(moved).events
+    mixes.push(LateTimers { layers: moved, periods: periods(events), events })
+  }
+
+  mixes
+}
+
+// Returns the cuts under the first condition that brings any, in the order of Condition.
+fn Period.outcome(self, events: [Event], layers: [Layer], late: [LateTimers]) -> Outcome {
+  if @cuts(events, layers) is some(cuts) { return :cut(:as_shown, cuts) }
+
+  moved = late.map(mix => mix.periods.first_where(period => @shares_source(period)))
+  for index, mix in late {
+    if moved[index] is some(period) and period.cuts(mix.events, mix.layers) is some(cuts) {
+      return :cut(:late_timer, cuts)
+    }
+  }
+
+  if @cut_if_missed(events, layers) is some(cut) { return :cut(:missed_warning, [cut]) }
+  for index, mix in late {
+    if moved[index] is some(period) and period.cut_if_missed(mix.events, mix.layers) is some(cut) {
+      return :cut(:both, [cut])
+    }
+  }
+
+  :whole
+}
+
+fn Period.shares_source(self, other: Period) -> Bool {
+  @warning.depth == other.warning.depth and @warning.basis == other.warning.basis
+}
+
+// Returns the first cut on each basis, in order of time. The job may yet set a handler, so a
+// warning never hides the forced stop behind it.
+fn Period.cuts(self, events: [Event], layers: [Layer]) -> List<Cut>? {
+  stops = events.filter(event => event.is_forced())
+  var found = List<Event>()
+  for basis in Basis.all {
+    if @cut_by(events, layers, basis) is some(stop) { found.push(stop) }
+    if @cut_by(stops, layers, basis) is some(stop) { found.push_unique(stop) }
+  }
+
+  if found.is_empty() { return none }
+  found.sorted_by(stop => stop.at).map(stop => Cut { period: self, stop })
 }
 
 // Returns the first event on this basis that cuts the period short. It's asked for each basis, so
@@ -116,12 +227,9 @@ fn Period.excused_signal(self, layers: [Layer]) -> Signal? {
   if has_cleanup or not @warning.is_pending() { none } else { @warning.signal }
 }
 
-// An event, and the period as it would be if that event cut it.
-pub data Cut { period: Period, stop: Event }
-
 // The timeline takes an unsure warning to be passed on. If it's missed, that wrapper's period
 // begins later, and its KILL comes later. Returns the worst cut that either could bring about.
-pub fn Period.cut_if_missed(self, events: [Event], layers: [Layer]) -> Cut? {
+fn Period.cut_if_missed(self, events: [Event], layers: [Layer]) -> Cut? {
   require @warning.depth < layers.size
 
   if @warning.basis != :fixed { return none }

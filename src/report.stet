@@ -1,7 +1,7 @@
 // Words the findings for a person to read.
 import printf
 import unicode
-import ./cleanup { Period }
+import ./cleanup { Condition, Cut, Finding, Outcome, Period }
 import ./durations { Length, show }
 import ./fit { Answer }
 import ./proc_files { Pid }
@@ -10,7 +10,7 @@ import ./rerun { Raise }
 import ./retries { Forecast, Run, Verdict }
 import ./retry_policy { Policy }
 import ./signals { Reaction }
-import ./timeline { Basis, UntimedCountdown, Event, TimeLeft, Timeline }
+import ./timeline { UntimedCountdown, Event, TimeLeft, Timeline }
 import ./wrappers { Layer }
 
 pub type Report {
@@ -173,7 +173,7 @@ fn Report.for_a_rerun(self, need: Length) -> Text {
     lines.push("The report is incomplete, so more may need raising.")
   }
 
-  still_cut = Report(settled, @hidden_parent).cut_period_rows()
+  still_cut = cleanup.cut_periods(settled).map(finding => @period_row(finding))
   lines += table_lines(["Cleanup still cut after", "Allowed", "Outcome"], still_cut)
   list_section("For a rerun", lines)
 }
@@ -243,130 +243,50 @@ fn span(length: Duration, from: [Event]) -> Text {
 }
 
 fn Report.cleanup_periods(self) -> Text {
-  late = @with_late_timers()
-  rows = @periods.map(period => @period_row(period, @outcome(period, late)))
+  rows = cleanup.findings(@periods, @timeline.events, @layers).map(finding => @period_row(finding))
   table_section("Cleanup periods", ["After", "Allowed", "Outcome"], rows)
 }
 
-const whole = "not cut short"
-
-fn Report.cut_period_rows(self) -> List<List<Text>> {
-  late = @with_late_timers()
-  var rows = List<List<Text>>()
-  for period in @periods {
-    outcome = @outcome(period, late)
-    if outcome != whole { rows.push(@period_row(period, outcome)) }
-  }
-
-  // A wrapper that seems to send KILL before it's warned may have a period if its timer is late.
-  var added = Set<Size>()
-  for report in late {
-    for period in report.periods {
-      if @period_like(period) is not none or added.has(period.warning.depth) { continue }
-
-      outcome = report.outcome(period, [])
-      if outcome != whole {
-        added.add(period.warning.depth)
-        rows.push(report.period_row(period, "if a timer was set late, {outcome}"))
-      }
-    }
-  }
-
-  rows
+fn Report.period_row(self, finding: Finding) -> List<Text> {
+  warning = finding.period.warning
+  condition = if finding.needs_late_timer { condition_text(:late_timer) } else { "" }
+  [
+    @describe(warning),
+    span(finding.period.end - warning.at, [warning]),
+    "{condition}{@outcome_text(finding.outcome)}",
+  ]
 }
 
-fn Report.period_row(self, period: Period, outcome: Str) -> List<Text> {
-  [@describe(period.warning), span(period.end - period.warning.at, [period.warning]), outcome]
-}
-
-// Each mix of this many late timers gets a timeline. Any more are taken to go with the last.
-const timers_told_apart = 4
-
-// A wrapper that acts as GNU timeout does, and is counted from a fork that's notably older than its
-// child, may have set its timer that late. Returns the report as it would be if some of them had.
-fn Report.with_late_timers(self) -> List<Report> {
-  var waits = List<(Size, Length)>()
-  for depth, layer in @layers {
-    wait = timeline.wait_for_child(@layers, depth)
-    if layer.wrapper.acts_as_gnu_timeout and wait >= notable_wait { waits.push((depth, wait)) }
+fn Report.outcome_text(self, outcome: Outcome) -> Text {
+  match outcome {
+    :whole => "not cut short"
+    :cut(condition, cuts) =>
+      condition_text(condition) + cuts.map(cut => @cut_text(cut)).join("; or else ")
   }
-
-  var reports = List<Report>()
-  for mix in reverse 1..(1 << min(waits.size, timers_told_apart)) {
-    var layers = @layers
-    for index, (depth, wait) in waits {
-      if ((mix >> min(index, timers_told_apart - 1)) & 1) == 1 { layers[depth].age -= wait }
-    }
-
-    reports.push(Report(layers, @hidden_parent))
-  }
-
-  reports
 }
 
-fn Report.outcome(self, period: Period, late: [Report]) -> Text {
-  if @cuts(period) is some(text) { return text }
-
-  moved = late.map(report => report.period_like(period))
-  for index, report in late {
-    if moved[index] is some(found) and report.cuts(found) is some(text) {
-      return "if a timer was set late, {text}"
-    }
-  }
-
-  if @cut_if_missed(period) is some(text) { return "if a warning is missed, {text}" }
-  for index, report in late {
-    if moved[index] is some(found) and report.cut_if_missed(found) is some(text) {
-      return "if a timer was set late and a warning is missed, {text}"
-    }
-  }
-
-  whole
+table condition_text(condition: Condition) -> Str {
+  :as_shown       => ""
+  :late_timer     => "if a timer was set late, "
+  :missed_warning => "if a warning is missed, at worst "
+  :both           => "if a timer was set late and a warning is missed, at worst "
 }
 
-// Returns the period here that has the same source as one from another report.
-fn Report.period_like(self, other: Period) -> Period? {
-  source = (other.warning.depth, other.warning.basis)
-  @periods.first_where(each => (each.warning.depth, each.warning.basis) == source)
-}
-
-fn Report.cut_if_missed(self, period: Period) -> Text? {
-  cut = try period.cut_if_missed(@timeline.events, @layers)
-  "at worst {@cut_text(cut.period, cut.stop)}"
-}
-
-fn Report.cuts(self, period: Period) -> Text? {
-  // The job may yet set a handler, so a warning never hides the forced stop behind it.
-  stops = @timeline.events.filter(event => event.is_forced())
-  var cuts = List<Event>()
-  for basis in Basis.all {
-    if period.cut_by(@timeline.events, @layers, basis) is some(cut) { cuts.push(cut) }
-    if period.cut_by(stops, @layers, basis) is some(cut) { cuts.push_unique(cut) }
-  }
-
-  if cuts.is_empty() { return none }
-  cuts.sorted_by(cut => cut.at).map(cut => @cut_text(period, cut)).join("; or else ")
-}
-
-fn Report.cut_text(self, period: Period, cut: Event) -> Text {
-  kept = cut.at - period.warning.at
-  caveat = if cut.surely_reaches(@job_depth(), @layers) {
+fn Report.cut_text(self, cut: Cut) -> Text {
+  warning = cut.period.warning
+  kept = cut.stop.at - warning.at
+  caveat = if cut.stop.surely_reaches(@job_depth(), @layers) {
     ""
   } else {
     ", though the job may outlive that as an orphan"
   }
 
   if kept > 0s {
-    return "cut to {span(kept, [period.warning, cut])} by {@describe(cut)}{caveat}"
+    return "cut to {span(kept, [warning, cut.stop])} by {@describe(cut.stop)}{caveat}"
   }
 
-  doubt = if [period.warning, cut].any(event => event.basis == :estimate) {
-    "probably "
-  } else {
-    ""
-  }
-
-  "{doubt}lost entirely to {@describe(cut)}{caveat}"
+  doubt = if [warning, cut.stop].any(event => event.basis == :estimate) { "probably " } else { "" }
+  "{doubt}lost entirely to {@describe(cut.stop)}{caveat}"
 }
 
 fn Report.all_retries(self) -> Text {
@@ -430,9 +350,6 @@ fn rate_text(measured: Rate?) -> Text {
   "{share} over {show(rate.over)}"
 }
 
-// A wrapper usually takes some milliseconds to start its child, which isn't worth a note.
-const notable_wait = 1s
-
 fn Report.notes(self) -> List<Text> {
   var notes = List<Text>()
   for depth, layer in @layers {
@@ -457,8 +374,7 @@ fn Report.notes(self) -> List<Text> {
       notes.push("{label(layer)} may never send its KILL: its own {signal} halts its countdown.")
     }
 
-    wait = timeline.wait_for_child(@layers, depth)
-    if wait >= notable_wait {
+    if timeline.notable_wait(@layers, depth) is some(wait) {
       notes.push(
         "{label(layer)} is {show(wait)} older than its child. If it set its timer that late, its deadlines are that much later."
       )

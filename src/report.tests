@@ -278,11 +278,11 @@ test "a cleanup period that nested timeouts shorten is shown as cut" (
   is_outer_first: Bool,
 ) {
   for trial in trials(cases, Beginning.all, is_outer_first) {
-    late = trial.report.with_late_timers()
+    report = trial.report
+    findings = cleanup.findings(report.periods, report.timeline.events, report.layers)
     for (depth, timeout) in shortened_periods(trial.chain) {
-      period = trial.report.periods.first_where(each => each.warning.depth == depth)
-      if period is some(shown) {
-        expect trial.report.outcome(shown, late) != "not cut short"
+      if findings.first_where(each => each.period.warning.depth == depth) is some(shown) {
+        expect report.outcome_text(shown.outcome) != "not cut short"
       } else {
         // By /proc's start times, this timeout sends KILL before it's warned.
         expect timeout.signal == :kill

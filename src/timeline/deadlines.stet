@@ -120,9 +120,16 @@ fn after_passing_on(
 // A clock that's counted from a process's fork may be early, since a shell may have worked for a
 // while before it replaced itself with the wrapper. But it was running once the child was made,
 // which is the first process under its members.
-pub fn wait_for_child(layers: [Layer], depth: Size) -> Length {
+fn wait_for_child(layers: [Layer], depth: Size) -> Length {
   child = min(past_members(depth, layers), layers.size - 1)
   max(layers[depth].clock() - layers[child].age, 0s)
+}
+
+// Returns how late the wrapper may have set its timer, if that's a second or more. It usually takes
+// some milliseconds to start its child, which don't matter.
+pub fn notable_wait(layers: [Layer], depth: Size) -> Length? {
+  wait = wait_for_child(layers, depth)
+  if wait >= 1s { wait } else { none }
 }
 
 fn leeway(layers: [Layer], depth: Size) -> Length {
