@@ -361,9 +361,7 @@ fn Report.notes(self) -> List<Text> {
       notes.push("{label(layer)} is suspended, and sends nothing until it's resumed.")
     }
 
-    if @timeline.events.any(
-      stop => stop.depth == depth and stop.is_forced() and @may_be_outlived(stop)
-    ) {
+    if @timeline.may_lose_kill(depth, @layers) {
       notes.push(
         "{label(layer)} may never send its KILL: an earlier deadline ends it or its child, and the job lives on."
       )
@@ -389,26 +387,6 @@ fn Report.notes(self) -> List<Text> {
   }
 
   notes
-}
-
-// The job may outlive a KILL that's called off. So may a retry wrapper, which runs the job again.
-fn Report.may_be_outlived(self, stop: Event) -> Bool {
-  if @reaches_job(stop) and stop.may_be_called_off(@job_depth(), @layers, @timeline) { return true }
-
-  for depth, layer in @layers {
-    if layer.wrapper.retry is none { continue }
-
-    for member in depth..wrappers.past_members(depth, @layers) {
-      // A subshell may also outlive its script's top process, which the timeout then exits with.
-      if stop.reaches(member, @layers)
-          and (stop.may_lose_to_exit(member, @layers, @timeline) or (stop.depth < depth < member))
-          and stop.may_be_called_off(member, @layers, @timeline) {
-        return true
-      }
-    }
-  }
-
-  false
 }
 
 // Other arguments aren't shown, since they may hold secrets.

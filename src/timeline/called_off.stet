@@ -74,7 +74,7 @@ fn Event.may_lose_wrapper(self, target: Size, layers: [Layer], events: [Event]) 
 }
 
 // A process may exit at a warning, at once or later, which does as much as its being ended by it.
-pub fn Event.may_lose_to_exit(self, target: Size, layers: [Layer], timeline: Timeline) -> Bool {
+fn Event.may_lose_to_exit(self, target: Size, layers: [Layer], timeline: Timeline) -> Bool {
   require target < layers.size
 
   claim if result { may_be_escaped(self, @latest(), target, layers, timeline) }
@@ -169,4 +169,32 @@ fn Event.may_precede(self, other: Event, is_raced: Bool = false) -> Bool {
   }
 
   @is_pending() and @at < if can_overtake { other.latest() } else { other.at }
+}
+
+// The wrapper at `depth` may never send a KILL that it's shown to, and leave the job to run on.
+pub fn Timeline.may_lose_kill(self, depth: Size, layers: [Layer]) -> Bool {
+  @events.any(
+    stop => stop.depth == depth and stop.is_forced() and stop.may_be_outlived(layers, self)
+  )
+}
+
+// The job may outlive a KILL that's called off. So may a retry wrapper, which runs the job again.
+fn Event.may_be_outlived(self, layers: [Layer], timeline: Timeline) -> Bool {
+  job = layers.size - 1
+  if @reaches(job, layers) and @may_be_called_off(job, layers, timeline) { return true }
+
+  for depth, layer in layers {
+    if layer.wrapper.retry is none { continue }
+
+    for member in depth..past_members(depth, layers) {
+      // A subshell may also outlive its script's top process, which the timeout then exits with.
+      if @reaches(member, layers)
+          and (@may_lose_to_exit(member, layers, timeline) or @depth < depth < member)
+          and @may_be_called_off(member, layers, timeline) {
+        return true
+      }
+    }
+  }
+
+  false
 }
