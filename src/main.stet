@@ -41,6 +41,6 @@ fn main() -> u8 {
   output = if options.brief { findings.brief() } else { findings.render(options.need) }
   io.write_stdout(output) catch e { return report_error(3, "output was lost: {e}") }
 
-  if not findings.gaps().is_empty() { return 1 }
+  if not findings.is_complete() { return 1 }
   if options.need is some(need) and not findings.answer(need).fits() { 4 } else { 0 }
 }

@@ -1,9 +1,10 @@
-// Words the findings for a person to read.
+// Asks the other modules for their findings, and words those for a person to read.
 import printf
 import unicode
 import ./cleanup { Condition, Cut, Finding, Outcome, Period }
 import ./durations { Length, show }
 import ./fit { Answer }
+import ./gaps { Gap }
 import ./proc_files { Pid }
 import ./processor { Rate }
 import ./rerun { Raise }
@@ -18,51 +19,33 @@ pub type Report {
   hidden_parent: Pid?,
   timeline: Timeline,
   periods: List<Period>,
+  gaps: List<Gap>,
 }
 
 pub fn Report.new(take layers: List<Layer>, hidden_parent: Pid?) -> Report {
   require not layers.is_empty()
 
   built = timeline.build(layers)
-  Report { layers, hidden_parent, periods: cleanup.periods(built.events), timeline: built }
+  periods = cleanup.periods(built.events)
+  found = gaps.find(layers, hidden_parent, built)
+  Report { layers, hidden_parent, timeline: built, periods, gaps: found }
 }
 
 fn Report.job_depth(self) -> Size { @layers.size - 1 }
 fn Report.job(self) -> read Layer { @layers[@job_depth()] }
 
-// Returns the reasons why there may be deadlines that the report doesn't have.
-pub fn Report.gaps(self) -> List<Text> {
-  var gaps = List<Text>()
-  if @hidden_parent is some(pid) { gaps.push("process {pid} and those above it are hidden") }
-  for layer in @layers {
-    if layer.unreadable is some(reason) { gaps.push("{label(layer)} is left out: {reason}") }
-  }
-
-  for depth, layer in @layers {
-    alarm = @timeline.outer_alarm(depth, @layers) else continue
-    gaps.push("{label(layer)} takes {@describe(alarm)} for its own timer, and may send KILL sooner")
-  }
-
-  for countdown in @timeline.untimed_countdowns {
-    gaps.push(
-      "{label(@layers[countdown.depth])} began its countdown at an unknown time, and may send KILL at any time in the next {show(countdown.length)}"
-    )
-  }
-
-  if @job().is_wrapper() {
-    gaps.push("{label(@job())} is itself a wrapper: give the ID of the process that it runs")
-  }
-
-  gaps
-}
+pub fn Report.is_complete(self) -> Bool { @gaps.is_empty() }
 
 pub fn Report.answer(self, need: Length) -> Answer {
-  fit.answer(need, @timeline, @layers, is_complete: @gaps().is_empty())
+  fit.answer(need, @timeline, @layers, is_complete: @is_complete())
 }
 
 pub fn Report.render(self, need: Length?) -> Text {
   sections = [
-    list_section("Incomplete: there may be less time than this shows", @gaps()),
+    list_section(
+      "Incomplete: there may be less time than this shows",
+      @gaps.map(gap => @gap_text(gap)),
+    ),
     @summary(need),
     need.map(length => @for_a_rerun(length)) else "",
     @timeline_section(),
@@ -87,8 +70,20 @@ pub fn Report.brief(self) -> Text {
     if end.basis == :estimate { line.add(" [estimate]") }
   }
 
-  if not @gaps().is_empty() { line.add(" [incomplete]") }
+  if not @is_complete() { line.add(" [incomplete]") }
   "{printf.replace_control_chars(line)}\n"
+}
+
+fn Report.gap_text(self, gap: Gap) -> Text {
+  match gap {
+    :hidden_parent(pid) => "process {pid} and those above it are hidden"
+    :unreadable(depth, reason) => "{label(@layers[depth])} is left out: {reason}"
+    :outer_alarm(depth, alarm) =>
+      "{label(@layers[depth])} takes {@describe(alarm)} for its own timer, and may send KILL sooner"
+    :untimed_countdown(countdown) => "{label(@layers[countdown.depth])} began its countdown at an unknown time, and may send KILL at any time in the next {show(countdown.length)}"
+    :job_is_wrapper =>
+      "{label(@job())} is itself a wrapper: give the ID of the process that it runs"
+  }
 }
 
 fn Report.summary(self, need: Length? = none) -> Text {
@@ -169,7 +164,7 @@ fn Report.for_a_rerun(self, need: Length) -> Text {
 
   var lines = table_lines(["Process", "Setting", "Present", "New", "Why"], rows)
   if rows.is_empty() { lines.push("nothing to raise") }
-  if not @gaps().is_empty() {
+  if not @is_complete() {
     lines.push("The report is incomplete, so more may need raising.")
   }
 

@@ -206,7 +206,7 @@ test "the summary gives no time before a process ends or the job hears a signal"
 test "a report is complete if no warning came from outside, and no timer may be late" (
   cases: List<Case>,
 ) {
-  for trial in trials(cases, exact) { expect trial.report.gaps().is_empty() }
+  for trial in trials(cases, exact) { expect trial.report.is_complete() }
 }
 
 // Returns the trials as they would be if any one process above the retry wrapper had just had a
@@ -233,7 +233,7 @@ test "after a warning from outside, the summary gives no more time than there is
   for trial in disturbed(cases) {
     killed_at = trial.chain.job().ended_at else continue
     left = trial.until(killed_at)
-    if trial.report.gaps().is_empty() {
+    if trial.report.is_complete() {
       expect trial.time_left() is some(time) and time <= left
     } else {
       expect trial.times_given() == [(0s, false)]
