@@ -1,4 +1,5 @@
-// The one timeline of warnings and forced stops, and the time that it leaves the job.
+// The one timeline of warnings and forced stops. This file builds it, and each part has one job.
+// `layers` is the chain of processes, from the outermost to the job, and a depth is a place in it.
 part timeline/called_off
 part timeline/deadlines
 part timeline/passing_on
@@ -47,8 +48,8 @@ pub fn Event.seconds_left(self) -> Int {
 // A forced stop whose time has passed is overdue, since the job is still here.
 pub fn Event.is_pending(self) -> Bool { @latest() >= 0s or @is_forced() }
 
-// Other modules read `events` for what the report lists. For what may happen, they call a method,
-// which also looks at the signals that have no row. `volleys` says how many times each one comes.
+// Read `events` for the rows that the report lists. To learn what may happen, call a method, such
+// as `time_left` or `Event.may_be_called_off`, which knows which of the other lists matter to it.
 pub type Timeline {
   // The rows, in the order in which they strike.
   pub readonly events: List<Event> = [],
