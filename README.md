@@ -210,7 +210,7 @@ runs, or one under it, and not one that the shell left in the background before 
 GNU `timeout` passes on HUP, INT, QUIT, TERM or its own `-s` signal from an outer wrapper, and starts
 its `-k` period then. If its own deadline comes before that period ends, it sends KILL at that
 deadline. So `timeout 40 timeout -k 80 60 job` gets TERM at 40s and KILL at 60s, and its cleanup
-period of 1m 20s is cut to 20s.
+period of 1m 20s is cut to 20s. The report misses that KILL [after `-k inf`](#limits).
 
 /proc can't always tell whether the outer warning or the inner deadline comes first. It gives start
 times to 10 ms, and a wrapper that's counted from its fork may have set its timer as late as its
@@ -228,7 +228,8 @@ The timeline shows the first warning that each wrapper passes on, and the next o
 that would end a process, such as a TERM for a job that only catches INT.
 
 GNU `timeout` takes an outer ALRM for its own timer. The timeline doesn't follow that, so the report
-is marked incomplete if it could bring on a KILL.
+is marked incomplete if it could bring on a KILL. If it only brings on a warning,
+[the report misses that](#limits).
 
 A warning can also come from a person, or from a wrapper that has since exited. /proc/PID/timers
 shows that a GNU `timeout` has begun its `-k` period, but not when, so the report is marked
@@ -239,8 +240,8 @@ impossible. The tool can't see such a warning to any other wrapper, or on a kern
 file, and may then give too much time without saying so.
 
 ## Describing wrappers
-GNU `timeout` is [built in](src/built_in_wrappers.json), and limits from `ulimit -t` or `prlimit`
-need no description. Describe other wrappers in a JSON list, in as many files as you like. They're
+GNU `timeout` is [built in](src/built_in_wrappers.json), and limits from `ulimit -t` or
+`prlimit --cpu` need no description. Describe other wrappers in a JSON list, in as many files as you like. They're
 read in order, and a later description of a program replaces an earlier one, even the built-in one.
 This one is for `guard [-v] [--grace SECONDS] MINUTES COMMAND...`:
 
@@ -283,49 +284,93 @@ This one is for `guard [-v] [--grace SECONDS] MINUTES COMMAND...`:
 A time may be written as `90`, `1.5m`, `1h30m` or `inf`.
 
 ## Limits
-- The tool can't see a deadline that isn't in an ancestor's arguments, description or limits, such as
-  one from a config file, an environment variable, a sibling watchdog, systemd or a cgroup.
-- It [can't tell what a handler does](#warnings-that-are-caught), so it can't say which of the times
-  in the summary will come true.
-- A late warning is still taken to be past if the job would survive it or began after its time, if
-  it would only end a process above the job, or if it's GNU `timeout`'s. The job may then be told
-  `inf`, and the KILL after it may come too late to stop a retry that was called impossible.
-- A job that has had a described wrapper's warning, and has since removed its handler, is told that
-  the warning is overdue.
-- Where a script has subshells, the report may mix what different ones would do, as when it passes on
-  a warning. It may then give less time, an earlier start or more doubt than any one of them would.
-- A subshell's signal to its own group isn't seen to hit the processes above it, such as its script's
+A report isn't marked incomplete in any of these cases.
+
+### A deadline may be missed altogether
+The job may then be told `inf`, or that its work fits, just before it's ended.
+- The tool can't see a deadline that isn't in an ancestor's arguments, description or limits. That
+  includes one from a config file, an environment variable, a sibling watchdog, systemd or a cgroup,
+  and an alarm that the job inherits, as in `perl -e 'alarm 3; exec @ARGV' job`.
+- It doesn't read the limit on a real-time job's unbroken processor use, from `prlimit --rttime`.
+- A job whose parent has exited has lost its ancestors, but a timeout may still signal its group, as
+  in `timeout 3 sh -c '(job &); sleep 9'`.
+- GNU `timeout` isn't recognized through a link with another name, such as `gtimeout`.
+- A wrapper that you've described isn't recognized if:
+  - It sets its own title, as a Perl script does with `$0`.
+  - It's a script that's run as `nodejs guard.js`, and not as `node guard.js`.
+  - Its interpreter is given an unusual option with a value in the next word, as in
+    `node --unhandled-rejections strict guard.js`.
+  - It's a script with no `#!` line, and bash runs it.
+  - It's a script for a program such as awk, and its name has a letter like ü at its 15th byte.
+  - Its main thread has ended, and another thread keeps the time.
+
+### The job may have less time than it's told
+- The tool [can't tell what a handler does](#warnings-that-are-caught), so it can't say which of the
+  times in the summary will come true.
+- A process above the job may answer a warning by signaling the job, as `script` or a shell's trap
+  does. Unless it's described as passing on warnings, the warning is shown to miss the job.
+- GNU `timeout` takes an outer ALRM for its own timer, and sends its own signal at once. So
+  `timeout -s ALRM 3 timeout 100 job` is given 100s, and ends after 3s.
+- A wrapper's signal to its own group isn't seen to hit the processes above it. It may begin an outer
+  timeout's `-k` period, or end an outer retry wrapper. Nor is a subshell's seen to hit its script's
   top process.
-- Anything else that ends a pause can bring on a retry that was called impossible. A person's signal
-  may, or an XCPU, or an inner wrapper's signal to its whole group, or a warning that the retry
+- `-k inf` is read as no `-k` at all. So in `timeout 2 timeout -k inf 4 job`, the KILL at 4s isn't
+  shown, and nor is the cleanup period that it cuts.
+- Wrappers with the same file name share the last description. If one `guard` takes minutes and
+  another takes seconds, one of them is read wrongly.
+- A person's TERM to a wrapper isn't seen, unless that acts as GNU `timeout`, so its KILL may come
+  sooner than it's shown. Even there it's forgotten once an outer or its own deadline has passed, and
+  the countdown is taken to have begun at that deadline.
+- A warning that the job has blocked counts as past once it's sent, though it ends the job as soon as
+  it's unblocked.
+- A warning that hasn't been sent on time is still taken to be past if the job would survive it or
+  began after its time, if it would only end a process above the job, or if it's GNU `timeout`'s.
+- A job may work faster than its average, as after a long wait, or than a sample in which it used
+  just a little. Its estimate is then too long. /proc counts use in steps of 10 ms, so a job that
+  has used less may seem to have used none.
+
+### A retry may get the wrong verdict
+- A retry that was called impossible may happen if a warning was sent late and is taken to be past,
+  since the KILL then comes late too. That's so if the chain was suspended over a timeout's
+  deadline and then resumed, as by Ctrl-Z and `fg`.
+- It may also happen if anything but an outer wrapper's warning ends a pause. A person's signal may,
+  or an XCPU, or an inner wrapper's signal to its whole group. So may a warning that the retry
   wrapper ignores and its `sleep` doesn't, other than QUIT.
-- A job that's waiting in `sigwait`, or is process 1 of a namespace, survives a warning with no
-  handler. It's taken to be ended, so the time left is too short.
+- In `helper & sleep 20; exec timeout 10 job`, the helper is the timeout's child too. If you give it
+  as PID, the timeout is counted from the helper's start. Its deadlines are then shown too early, and
+  a retry may wrongly be called impossible. The same goes for an orphan that a timeout has adopted.
+- "If attempts time out" ends an attempt at its timeout's first signal, even one that the job
+  ignores. The attempt really lasts until the KILL, so a retry that's plainly "possible" may never
+  come.
+
+### A cleanup period may be shown as whole when it isn't
 - A wrapper's own `kill_at` isn't shown as cutting its `kill_after`. With a `timeout` of 5, a
   `kill_after` of 30 and a `kill_at` of 8, the period reads "3s, not cut short".
 - If five or more wrappers may have set their timers late, not every mix is tried. A period that's
   only cut if the fifth is late and the fourth isn't reads "not cut short".
-- In `helper & sleep 20; exec timeout 10 job`, the helper is the timeout's child too. If you give it
-  as PID, the timeout is counted from the helper's start. Its deadlines are then shown too early, and
-  a retry may wrongly be called impossible. The same goes for an orphan that a timeout has adopted.
-- The timeline may have a signal that's never sent, such as the INT in
+
+### The job may have more time than it's told
+- A very short `--sample` can give a rate that's far too high, and so an estimate that's too short.
+- A job that has had a described wrapper's warning, and has since removed its handler, is told that
+  the warning is overdue.
+- A job that's waiting in `sigwait`, or is process 1 of a namespace, survives a warning with no
+  handler, but it's taken to be ended.
+- Where a script has subshells, the report may mix what different ones would do, as when it passes on
+  a warning. It may then give less time, an earlier start or more doubt than any one of them would.
+
+### The report may show a secret, or a wrong detail
+- A process that sets its own title is named by that title, from its last slash on. So
+  `worker --password=hunter2` is printed whole, and `sshd: alice@pts/0` is called `0`.
+- The timeline keeps the signals of a timeout that's sure to be ended first, such as the INT in
   `timeout -s USR1 3 timeout -s INT 4 timeout 8 timeout -k 8 12 job`. The period that it would begin
   is shown as cut "if a warning is missed", though there that's certain.
-- A job may work faster than its average, as after a long wait, or than a sample in which it used
-  just a little. Its estimate is then too long. /proc counts use in steps of 10 ms, so a job that
-  has used less may seem to have used none.
 - Linux adds a second to a soft processor limit each time it sends XCPU. For a process that has had
   one, the present value is then more than you set, and the row may be missing if it's now idle.
 
 ## What's proved, and what's tested
 The proofs are about the timeline that the tool builds from what it has read: the wrappers' settings,
 and the processes' ages, groups, handlers, limits and use. That real wrappers follow the timeline is
-only tested, and they don't always. Besides the cases under [Limits](#limits), a job can end sooner
-than a complete report says if:
-- A wrapper sends its warning late, and that isn't found to be overdue.
-- A process above the job answers a warning by signaling the job, and isn't described as passing
-  that warning on. A shell's trap may do so, and GNU `timeout` does at an outer ALRM.
-- The job goes on to use the processor faster than the rate that it was given.
+only tested, and under [Limits](#limits) are the cases where they don't.
 
 Each rule below is proved, except where it says "only tested".
 
@@ -333,7 +378,7 @@ Each rule below is proved, except where it says "only tested".
 - It's in order of time.
 - It has each wrapper's deadline, unless that wrapper has sent KILL by then. A wrapper's KILL is
   never later than its settings say.
-- It has each processor limit that the measured rate will reach.
+- It has each processor limit that was read, if the measured rate will reach it.
 - Nothing else is on it but an outer wrapper's warning that's passed on, or a KILL that such a
   warning brings on.
 - When a warning reaches a running wrapper that forwards that signal, the wrapper passes it on,
