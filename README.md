@@ -1,23 +1,16 @@
 # Which Deadline Comes First
 
-`deadlines` collects the timeouts and processor limits wrapped around a running Linux job. It shows
-which will strike first, the time really left, the cleanup periods that would be cut short, and the
-retries that can never happen. It only reads /proc and the descriptions that you give it.
-
-    deadlines [--wrappers FILE]... [--sample TIME] [--need TIME] [--brief] PID
-
-PID is the working process, inside all of its wrappers, or any of its threads. If any process in the
-chain has a processor limit, the tool measures the rate of use for `--sample`, which is 1s by
-default. If the job uses no processor time then, as when it's waiting for the answer, its rate is its
-average so far: the time that it has used, divided by its age. The report says so beside the rate. A
-job that has never used any time gets no estimate, and nor does an idle ancestor.
-
-It exits with 0 after a report, 1 after a report that's marked incomplete, 2 if there's no report,
-and 3 if the output was lost. With [`--need`](#will-the-work-fit), a complete report exits with 4 if
-the answer is no or doubtful.
+A long job often runs inside several timeouts and retry scripts that different people wrote, and
+nobody can say which of them will end it. `deadlines` looks at a running Linux job and tells you
+which limit will strike first, how much time is really left, which cleanup periods would be cut
+short, and which retries can never happen.
 
 ## Try it
-Build it with `stet build`, which writes tmp/main. Then:
+Run `stet build` in this folder. It writes the program to tmp/main, and the rest of this page calls
+that `deadlines`.
+
+These commands start a busy job inside two timeouts, a retry script and a processor limit. They ask
+about it, and then end it.
 
 ```sh
 timeout -k 10 60 examples/retry -n 5 -d 20 timeout --foreground -k 30 50 \
@@ -27,7 +20,8 @@ tmp/main --wrappers examples/wrappers.json "$(cat tmp/job.pid)"
 kill -s KILL -- -$!
 ```
 
-The report begins like this, and goes on to list the limits and how each ancestor was read.
+The report begins like this, with your own process IDs and slightly different times. It goes on to
+list the processor limits, and how each of the job's ancestors was read.
 
 ```text
 Job sh (16462)
@@ -59,18 +53,170 @@ Retries by retry (16460), counted from now
   4      in 1m 20s       in 4m 37.9s           impossible: after KILL from timeout (16458)
 ```
 
-KILL is a *forced stop*, and any other signal is a *warning*. The time really left runs to the first
-forced stop, or to an earlier warning that the job has no handler for. Either can cut a cleanup
-period short.
+The report uses these words:
+- KILL is a *forced stop*. Any other signal is a *warning*, since a job can usually catch it.
+- A wrapper's deadline is *fixed*. The time at which a *processor limit* strikes, as set by
+  `ulimit -t` or `prlimit --cpu`, is an *estimate* from the rate at which the process is working.
+- The *time really left* runs to the first forced stop, or to an earlier warning that the job has no
+  handler for.
+- A *cleanup period* runs from a warning to the KILL that follows it. Either a forced stop or a
+  warning that the job has no handler for can cut it short.
+- Retries are counted from now, so 1 is the next. Any attempt may fail at once, so a retry's
+  *earliest start* is just the pauses before it, though
+  [a warning may end one](#warnings-that-end-a-pause).
+- A retry is *impossible* if its earliest start is after an enclosing forced stop. It's *doubtful* if
+  that's after something less sure, such as a warning or an estimate.
 
-Retries are counted from now, so 1 is the next. Any attempt may fail at once, so a retry's earliest
-start is just the pauses before it, though [a warning may end one](#warnings-that-end-a-pause). It's
-*impossible* if that's after an enclosing forced stop, and *doubtful* if it's after something less
-sure, such as a warning or an estimate.
+## Ask about your own job
+
+    deadlines [--wrappers FILE]... [--sample TIME] [--need TIME] [--brief] PID
+
+Add [`--need 5m`](#will-the-work-fit) to ask whether five more minutes of work will fit, and what to
+raise if they won't. Add [`--brief`](#one-line-for-a-script) to get one line that a script can read.
+
+### Find the PID
+PID is the ID of the process that does the work, inside all of its wrappers. The ID of any of its
+threads will do too.
+
+If the job's program is called `report`, then `pgrep -x report` prints its ID. Don't use `pgrep -f`,
+which also finds the wrappers, since they have the job's command in their arguments. If you aren't
+sure, `ps -e --forest -o pid,args` shows each job under its wrappers. A script can ask about itself
+with `deadlines $$`.
+
+### Describe your wrappers
+GNU `timeout` is [built in](src/built_in_wrappers.json), and processor limits need no description.
+Any other wrapper is taken to have no deadline and no retries until you describe it, by saying what
+its arguments mean.
+
+Say that you have a script `guard [-v] [--grace SECONDS] MINUTES COMMAND...`, which sends TERM after
+that many minutes, and KILL after a grace period of 30 seconds by default. Put this in guard.json:
+
+```json
+[
+  {
+    "program": "guard",
+    "options": { "-g --grace": "kill_after", "-v": "flag" },
+    "operands": ["timeout"],
+    "defaults": { "kill_after": "30" },
+    "units": { "timeout": "m" }
+  }
+]
+```
+
+Then run `deadlines --wrappers guard.json PID`, and look at the report's table of processes. Under
+"Read as", `guard 10 report` should have "TERM at 10m, KILL 30s after a warning". If it has "-", the
+wrapper wasn't recognized, or was read as having nothing to do.
+
+[examples/wrappers.json](examples/wrappers.json) describes a retry script, and
+[Descriptions](#descriptions) has every field.
+
+## What's proved, and what's only tested
+The tool builds a timeline from what it has read. These promises about it are proved for every chain
+of wrappers:
+- The time really left never runs past a wrapper's KILL, or past the job's own hard processor limit
+  if that's on the timeline.
+- A retry is called impossible only if its earliest start is after a fixed forced stop from an outer
+  wrapper, and never because of an estimate.
+- If an outer wrapper's forced stop comes before a cleanup period's end, the period is found to be
+  cut.
+- `--need` never answers "yes" or "probably" if the report is incomplete, or if anything on the
+  timeline comes before the work is done.
+
+The tool only reads /proc and the descriptions that you give it. The limits in package.stet keep it
+to that, and are checked at build time and at run time. Code that could signal a process doesn't
+build.
+
+Reading /proc and the wrappers' arguments, measuring rates and wording the report are only tested.
+So is that real wrappers follow the timeline, and they don't always. Read the limits below before you
+rely on an answer. [The proofs and tests in full](#the-proofs-and-tests-in-full) has the rest.
+
+## Limits
+Each of these can happen in a report that isn't marked incomplete.
+
+### A deadline may be missed altogether
+The job may then be told `inf`, or that its work fits, just before it's ended.
+- The tool can't see a deadline that isn't in an ancestor's arguments, description or limits. That
+  includes one from a config file, an environment variable, a sibling watchdog, systemd or a cgroup,
+  and an alarm that the job inherits, as in `perl -e 'alarm 3; exec @ARGV' job`.
+- It doesn't read the limit on a real-time job's unbroken processor use, from `prlimit --rttime`.
+- A job whose parent has exited has lost its ancestors, but a timeout may still signal its group, as
+  in `timeout 3 sh -c '(job &); sleep 9'`.
+- GNU `timeout` isn't recognized through a link with another name, such as `gtimeout`.
+- A wrapper that you've described isn't recognized if:
+  - It sets its own title, as a Perl script does with `$0`.
+  - It's a script that's run as `nodejs guard.js`, and not as `node guard.js`.
+  - Its interpreter is given an unusual option with a value in the next word, as in
+    `node --unhandled-rejections strict guard.js`.
+  - It's a script with no `#!` line, and bash runs it.
+  - It's a script for a program such as awk, and its name has a letter like ü at its 15th byte.
+  - Its main thread has ended, and another thread keeps the time.
+
+### The job may have less time than it's told
+- The tool [can't tell what a handler does](#warnings-that-are-caught), so it can't say which of the
+  times in the summary will come true.
+- A process above the job may answer a warning by signaling the job, as `script` or a shell's trap
+  does. Unless it's described as passing on warnings, the warning is shown to miss the job.
+- GNU `timeout` takes an outer ALRM for its own timer, and sends its own signal at once. So
+  `timeout -s ALRM 3 timeout 100 job` is given 100s, and ends after 3s.
+- A wrapper's signal to its own group isn't seen to hit the processes above it. It may begin an outer
+  timeout's `-k` period, or end an outer retry wrapper. Nor is a subshell's seen to hit its script's
+  top process.
+- `-k inf` is read as no `-k` at all. So in `timeout 2 timeout -k inf 4 job`, the KILL at 4s isn't
+  shown, and nor is the cleanup period that it cuts.
+- Wrappers with the same file name share the last description. If one `guard` takes minutes and
+  another takes seconds, one of them is read wrongly.
+- A person's TERM to a wrapper isn't seen, unless that acts as GNU `timeout`, so its KILL may come
+  sooner than it's shown. Even there it's forgotten once an outer or its own deadline has passed, and
+  the countdown is taken to have begun at that deadline.
+- A warning that the job has blocked counts as past once it's sent, though it ends the job as soon as
+  it's unblocked.
+- A warning that hasn't been sent on time is still taken to be past if the job would survive it or
+  began after its time, if it would only end a process above the job, or if it's GNU `timeout`'s.
+- A job may work faster than its average, as after a long wait, or than a sample in which it used
+  just a little. Its estimate is then too long. /proc counts use in steps of 10 ms, so a job that
+  has used less may seem to have used none.
+
+### A retry may get the wrong verdict
+- A retry that was called impossible may happen if a warning was sent late and is taken to be past,
+  since the KILL then comes late too. That's so if the chain was suspended over a timeout's
+  deadline and then resumed, as by Ctrl-Z and `fg`.
+- It may also happen if anything but an outer wrapper's warning ends a pause. A person's signal may,
+  or an XCPU, or an inner wrapper's signal to its whole group. So may a warning that the retry
+  wrapper ignores and its `sleep` doesn't, other than QUIT.
+- In `helper & sleep 20; exec timeout 10 job`, the helper is the timeout's child too. If you give it
+  as PID, the timeout is counted from the helper's start. Its deadlines are then shown too early, and
+  a retry may wrongly be called impossible. The same goes for an orphan that a timeout has adopted.
+- "If attempts time out" ends an attempt at its timeout's first signal, even one that the job
+  ignores. The attempt really lasts until the KILL, so a retry that's plainly "possible" may never
+  come.
+
+### A cleanup period may be shown as whole when it isn't
+- A wrapper's own `kill_at` isn't shown as cutting its `kill_after`. With a `timeout` of 5, a
+  `kill_after` of 30 and a `kill_at` of 8, the period reads "3s, not cut short".
+- If five or more wrappers may have set their timers late, not every mix is tried. A period that's
+  only cut if the fifth is late and the fourth isn't reads "not cut short".
+
+### The job may have more time than it's told
+- A very short `--sample` can give a rate that's far too high, and so an estimate that's too short.
+- A job that has had a described wrapper's warning, and has since removed its handler, is told that
+  the warning is overdue.
+- A job that's waiting in `sigwait`, or is process 1 of a namespace, survives a warning with no
+  handler, but it's taken to be ended.
+- Where a script has subshells, the report may mix what different ones would do, as when it passes on
+  a warning. It may then give less time, an earlier start or more doubt than any one of them would.
+
+### The report may show a secret, or a wrong detail
+- A process that sets its own title is named by that title, from its last slash on. So
+  `worker --password=hunter2` is printed whole, and `sshd: alice@pts/0` is called `0`.
+- The timeline keeps the signals of a timeout that's sure to be ended first, such as the INT in
+  `timeout -s USR1 3 timeout -s INT 4 timeout 8 timeout -k 8 12 job`. The period that it would begin
+  is shown as cut "if a warning is missed", though there that's certain.
+- Linux adds a second to a soft processor limit each time it sends XCPU. For a process that has had
+  one, the present value is then more than you set, and the row may be missing if it's now idle.
 
 ## Will the work fit?
 `--need TIME` says how much longer, by the clock, the running attempt needs. It's written like
-`--sample`, as in `90s` or `1h30m`, and may be 0. With `--need 5m`, the summary above goes on:
+`--sample`, as in `90s` or `1h30m`, and may be 0. With `--need 5m`, the example's summary goes on:
 
 ```text
   Need 5m:  no, because of KILL from timeout (16458)
@@ -143,6 +289,51 @@ for batch in batches/*; do
   run_batch "$batch"
 done
 ```
+
+## Descriptions
+A file of descriptions is a JSON list, and you can give as many files as you like. They're read in
+order, and a later description of a program replaces an earlier one, even the built-in one.
+
+| Field | Meaning |
+|-|-|
+| `program` | The file name of the program or script. Only this field is required. |
+| `options` | The role of every option that it takes, which is read as getopt_long would. |
+| `operands` | The roles of the words before the wrapped command. |
+| `defaults` | The text for a role that the command line leaves out, or that's fixed in the wrapper. |
+| `units` | What a bare number means for a role: `ms`, `s` (the default), `m`, `h` or `d`. |
+| `zero_disables` | True if 0 turns off a `timeout`, `kill_after`, `kill_at` or `max_delay`. |
+| `reach` | What it signals: `descendants` (the default), `own_group`, `child_group` or `child`. |
+| `passes_on_warnings` | True if it forwards HUP, INT, QUIT and TERM, and starts its `kill_after` then. Its own deadline still sends its `signal`, if that's before the KILL. |
+| `acts_as_gnu_timeout` | True if it passes on warnings as under [Nested timeouts](#nested-timeouts), so that its own deadline then sends KILL. |
+| `clock_starts_with_child` | True if it sets its timer when it makes its child, as under [When a wrapper's clock starts](#when-a-wrappers-clock-starts). `acts_as_gnu_timeout` doesn't imply this. |
+
+| Role | Meaning |
+|-|-|
+| `timeout`, `signal` | The time from the wrapper's start until it sends the signal, TERM by default. |
+| `kill_after` | The cleanup period, from that signal until KILL. |
+| `kill_at` | The time from the wrapper's start until KILL. |
+| `attempts` or `retries` | How many tries there are, with or without the first. -1 or `inf` means no limit. |
+| `delay` | The pause before the first retry. If it's random, give the least. |
+| `backoff`, `max_delay` | What each pause is multiplied by for the next, and the longest pause. |
+| `child_only` | An option with no value, which narrows the reach to `child`. |
+| `flag`, `other` | Something that doesn't matter here, without a value or with one. |
+
+A time may be written as `90`, `1.5m`, `1h30m` or `inf`.
+
+## Exit status
+| Status | Meaning |
+|-|-|
+| 0 | There's a complete report, and any `--need` fits. |
+| 1 | There's a report, but it's marked incomplete. |
+| 2 | There's no report. |
+| 3 | The output was lost. |
+| 4 | There's a complete report, and the answer to `--need` is no or doubtful. |
+
+## Processor limits
+If any process in the chain has a processor limit, the tool measures the rate of use for `--sample`,
+which is 1s by default. If the job uses no processor time then, as when it's waiting for the answer,
+its rate is its average so far: the time that it has used, divided by its age. The report says so
+beside the rate. A job that has never used any time gets no estimate, and nor does an idle ancestor.
 
 ## Warnings that are caught
 The tool can't tell what a handler does. Node, and a bash script with an EXIT trap, catch TERM only
@@ -239,138 +430,10 @@ a time left. A retry inside that timeout that would have been possible is doubtf
 impossible. The tool can't see such a warning to any other wrapper, or on a kernel without that
 file, and may then give too much time without saying so.
 
-## Describing wrappers
-GNU `timeout` is [built in](src/built_in_wrappers.json), and limits from `ulimit -t` or
-`prlimit --cpu` need no description. Describe other wrappers in a JSON list, in as many files as you like. They're
-read in order, and a later description of a program replaces an earlier one, even the built-in one.
-This one is for `guard [-v] [--grace SECONDS] MINUTES COMMAND...`:
-
-```json
-[
-  {
-    "program": "guard",
-    "options": { "-g --grace": "kill_after", "-v": "flag" },
-    "operands": ["timeout"],
-    "defaults": { "kill_after": "30" },
-    "units": { "timeout": "m" }
-  }
-]
-```
-
-| Field | Meaning |
-|-|-|
-| `program` | The file name of the program or script. Only this field is required. |
-| `options` | The role of every option that it takes, which is read as getopt_long would. |
-| `operands` | The roles of the words before the wrapped command. |
-| `defaults` | The text for a role that the command line leaves out, or that's fixed in the wrapper. |
-| `units` | What a bare number means for a role: `ms`, `s` (the default), `m`, `h` or `d`. |
-| `zero_disables` | True if 0 turns off a `timeout`, `kill_after`, `kill_at` or `max_delay`. |
-| `reach` | What it signals: `descendants` (the default), `own_group`, `child_group` or `child`. |
-| `passes_on_warnings` | True if it forwards HUP, INT, QUIT and TERM, and starts its `kill_after` then. Its own deadline still sends its `signal`, if that's before the KILL. |
-| `acts_as_gnu_timeout` | True if it passes on warnings as under [Nested timeouts](#nested-timeouts), so that its own deadline then sends KILL. |
-| `clock_starts_with_child` | True if it sets its timer when it makes its child, as under [When a wrapper's clock starts](#when-a-wrappers-clock-starts). `acts_as_gnu_timeout` doesn't imply this. |
-
-| Role | Meaning |
-|-|-|
-| `timeout`, `signal` | The time from the wrapper's start until it sends the signal, TERM by default. |
-| `kill_after` | The cleanup period, from that signal until KILL. |
-| `kill_at` | The time from the wrapper's start until KILL. |
-| `attempts` or `retries` | How many tries there are, with or without the first. -1 or `inf` means no limit. |
-| `delay` | The pause before the first retry. If it's random, give the least. |
-| `backoff`, `max_delay` | What each pause is multiplied by for the next, and the longest pause. |
-| `child_only` | An option with no value, which narrows the reach to `child`. |
-| `flag`, `other` | Something that doesn't matter here, without a value or with one. |
-
-A time may be written as `90`, `1.5m`, `1h30m` or `inf`.
-
-## Limits
-A report isn't marked incomplete in any of these cases.
-
-### A deadline may be missed altogether
-The job may then be told `inf`, or that its work fits, just before it's ended.
-- The tool can't see a deadline that isn't in an ancestor's arguments, description or limits. That
-  includes one from a config file, an environment variable, a sibling watchdog, systemd or a cgroup,
-  and an alarm that the job inherits, as in `perl -e 'alarm 3; exec @ARGV' job`.
-- It doesn't read the limit on a real-time job's unbroken processor use, from `prlimit --rttime`.
-- A job whose parent has exited has lost its ancestors, but a timeout may still signal its group, as
-  in `timeout 3 sh -c '(job &); sleep 9'`.
-- GNU `timeout` isn't recognized through a link with another name, such as `gtimeout`.
-- A wrapper that you've described isn't recognized if:
-  - It sets its own title, as a Perl script does with `$0`.
-  - It's a script that's run as `nodejs guard.js`, and not as `node guard.js`.
-  - Its interpreter is given an unusual option with a value in the next word, as in
-    `node --unhandled-rejections strict guard.js`.
-  - It's a script with no `#!` line, and bash runs it.
-  - It's a script for a program such as awk, and its name has a letter like ü at its 15th byte.
-  - Its main thread has ended, and another thread keeps the time.
-
-### The job may have less time than it's told
-- The tool [can't tell what a handler does](#warnings-that-are-caught), so it can't say which of the
-  times in the summary will come true.
-- A process above the job may answer a warning by signaling the job, as `script` or a shell's trap
-  does. Unless it's described as passing on warnings, the warning is shown to miss the job.
-- GNU `timeout` takes an outer ALRM for its own timer, and sends its own signal at once. So
-  `timeout -s ALRM 3 timeout 100 job` is given 100s, and ends after 3s.
-- A wrapper's signal to its own group isn't seen to hit the processes above it. It may begin an outer
-  timeout's `-k` period, or end an outer retry wrapper. Nor is a subshell's seen to hit its script's
-  top process.
-- `-k inf` is read as no `-k` at all. So in `timeout 2 timeout -k inf 4 job`, the KILL at 4s isn't
-  shown, and nor is the cleanup period that it cuts.
-- Wrappers with the same file name share the last description. If one `guard` takes minutes and
-  another takes seconds, one of them is read wrongly.
-- A person's TERM to a wrapper isn't seen, unless that acts as GNU `timeout`, so its KILL may come
-  sooner than it's shown. Even there it's forgotten once an outer or its own deadline has passed, and
-  the countdown is taken to have begun at that deadline.
-- A warning that the job has blocked counts as past once it's sent, though it ends the job as soon as
-  it's unblocked.
-- A warning that hasn't been sent on time is still taken to be past if the job would survive it or
-  began after its time, if it would only end a process above the job, or if it's GNU `timeout`'s.
-- A job may work faster than its average, as after a long wait, or than a sample in which it used
-  just a little. Its estimate is then too long. /proc counts use in steps of 10 ms, so a job that
-  has used less may seem to have used none.
-
-### A retry may get the wrong verdict
-- A retry that was called impossible may happen if a warning was sent late and is taken to be past,
-  since the KILL then comes late too. That's so if the chain was suspended over a timeout's
-  deadline and then resumed, as by Ctrl-Z and `fg`.
-- It may also happen if anything but an outer wrapper's warning ends a pause. A person's signal may,
-  or an XCPU, or an inner wrapper's signal to its whole group. So may a warning that the retry
-  wrapper ignores and its `sleep` doesn't, other than QUIT.
-- In `helper & sleep 20; exec timeout 10 job`, the helper is the timeout's child too. If you give it
-  as PID, the timeout is counted from the helper's start. Its deadlines are then shown too early, and
-  a retry may wrongly be called impossible. The same goes for an orphan that a timeout has adopted.
-- "If attempts time out" ends an attempt at its timeout's first signal, even one that the job
-  ignores. The attempt really lasts until the KILL, so a retry that's plainly "possible" may never
-  come.
-
-### A cleanup period may be shown as whole when it isn't
-- A wrapper's own `kill_at` isn't shown as cutting its `kill_after`. With a `timeout` of 5, a
-  `kill_after` of 30 and a `kill_at` of 8, the period reads "3s, not cut short".
-- If five or more wrappers may have set their timers late, not every mix is tried. A period that's
-  only cut if the fifth is late and the fourth isn't reads "not cut short".
-
-### The job may have more time than it's told
-- A very short `--sample` can give a rate that's far too high, and so an estimate that's too short.
-- A job that has had a described wrapper's warning, and has since removed its handler, is told that
-  the warning is overdue.
-- A job that's waiting in `sigwait`, or is process 1 of a namespace, survives a warning with no
-  handler, but it's taken to be ended.
-- Where a script has subshells, the report may mix what different ones would do, as when it passes on
-  a warning. It may then give less time, an earlier start or more doubt than any one of them would.
-
-### The report may show a secret, or a wrong detail
-- A process that sets its own title is named by that title, from its last slash on. So
-  `worker --password=hunter2` is printed whole, and `sshd: alice@pts/0` is called `0`.
-- The timeline keeps the signals of a timeout that's sure to be ended first, such as the INT in
-  `timeout -s USR1 3 timeout -s INT 4 timeout 8 timeout -k 8 12 job`. The period that it would begin
-  is shown as cut "if a warning is missed", though there that's certain.
-- Linux adds a second to a soft processor limit each time it sends XCPU. For a process that has had
-  one, the present value is then more than you set, and the row may be missing if it's now idle.
-
-## What's proved, and what's tested
+## The proofs and tests in full
 The proofs are about the timeline that the tool builds from what it has read: the wrappers' settings,
-and the processes' ages, groups, handlers, limits and use. That real wrappers follow the timeline is
-only tested, and under [Limits](#limits) are the cases where they don't.
+and the processes' ages, groups, handlers, limits and use. Under [Limits](#limits) are the cases in
+which that isn't what really happens.
 
 Each rule below is proved, except where it says "only tested".
 
@@ -417,7 +480,8 @@ Each rule below is proved, except where it says "only tested".
 - A period is also found to be cut by a wrapper's coming warning within it, if that reaches the job,
   the job doesn't handle it, and it isn't the signal that begins the period. This leaves out the
   period of an ancestor's processor limit.
-- Other cuts are only tested, such as by a late timer or after a missed warning.
+- Other cuts are only tested, such as by a late timer or after a missed warning. So is gathering a
+  period's cuts into its row.
 
 **Retries**
 - Every retry that may be left gets one verdict.
@@ -488,5 +552,26 @@ the new values that the report prints, and a third model finds wrappers' new val
 Both of the first two let warnings end pauses. Drawn chains of scripts are compared with the report
 that each choice of their processes would get, and their overdue warnings are followed to the job.
 
-The limits in package.stet keep the tool to reading, and are checked at build time and at run time.
-Code that could signal a process doesn't build.
+## Working on the code
+[NOTES.md](NOTES.md) has the rules that a change has to keep. Run `stet test` as you work, and
+`sh .ci/run` before you finish.
+
+| Where | What it does |
+|-|-|
+| src/main.stet | It reads the options, and chooses the exit status. |
+| ancestry, proc_files | They read the job and its ancestors from /proc. |
+| descriptions, command_lines, wrappers | They work out what each process has been told to do. |
+| timeline, and its parts in src/timeline/ | They build the timeline, and find the time left. |
+| cleanup, retries, starts, fit, rerun, gaps | Each answers one question about the timeline. |
+| report | It words those answers. |
+| Files named `terms` or `*_terms` | They define the terms that claims use, apart from the code. |
+| src/command_tests/ | These run the whole command on a made-up /proc, by subject. Start at runner.tests. |
+| src/report.tests, src/scripts.tests | These compare reports with the slow models, on drawn chains. |
+| test/ | These scripts run the built program on real processes. |
+
+The code has a few words of its own:
+- A *layer* is one process in the chain, and its *depth* is its place there, from 0 for the outermost.
+- A wrapper's *members* are its top process and its subshells on the way to the job.
+- A timer is *late* if it was set after its wrapper's fork. A warning is *overdue* if it should have
+  been sent by now.
+- A *countdown* runs from a warning to its KILL. It's *untimed* if it began at an unknown time.
