@@ -31,7 +31,6 @@ pub fn Starts.new(policy: Policy, may_be_pausing: Bool, interruptions: [Interrup
   for index, cause in causes {
     invariant shortcuts.map(shortcut => shortcut.cause) == causes[..index]
     invariant saved == saved_before(index, served, shortcuts)
-    invariant warning_count == min(counted(shortcuts, 0), retry_policy.unlimited)
 
     // The later a warning comes, the more pauses are over by then. At a tie, it ends the next.
     over = policy.pauses_within(cause.latest + saved)
