@@ -113,8 +113,8 @@ wrapper wasn't recognized, or was read as having nothing to do.
 ## What's proved, and what's only tested
 The tool builds a timeline from what it has read. These promises about it are proved for every chain
 of wrappers:
-- The time really left never runs past a wrapper's KILL, or past the job's own hard processor limit
-  if that's on the timeline.
+- The time really left never runs past a wrapper's KILL on the timeline, or past the job's own hard
+  processor limit there.
 - A retry is called impossible only if its earliest start is after a fixed forced stop from an outer
   wrapper, and never because of an estimate.
 - If an outer wrapper's forced stop comes before a cleanup period's end, the period is found to be
